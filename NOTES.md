@@ -1,0 +1,18 @@
+# Notes
+
+## Open questions
+- **Must the yarns take turns?** The spec says only that each row uses one yarn. Here they alternate,
+  as in ordinary mosaic knitting, and "no legal chart is nearer" is about such charts.
+- **What is beneath the bottom row?** Here it's a plain foundation in the other yarn, which isn't part
+  of the picture. So the bottom row may slip stitches.
+- **Does the picture repeat upward too?** Here it only repeats sideways. Working the bottom row
+  straight after the top one may not be legal.
+
+## Rules that must always hold
+1. Every stitch that I slip sits above a stitch of its own color.
+2. I never slip more stitches together than the limit, even where one repeat meets the next.
+3. A stitch that I locked never changes.
+4. No legal chart differs from my picture in fewer stitches.
+5. I'm only told that my locks can't be knitted if no legal chart keeps them.
+6. If I follow the written instructions, I get the chart, and the marks show just where it differs
+   from my picture.
