@@ -1,0 +1,32 @@
+// slipfit [PICTURE]
+import cli
+import io
+import system
+import ./picture { Picture }
+
+// Turns a two-color picture into the nearest workable mosaic knitting chart.
+//
+// Draw a line for each row, up to 16 stitches wide, with # for dark and . for light. To lock a
+// stitch, write X for dark or O for light.
+data Options {
+  picture: cli.FileOrDash?,  // the picture's file, or standard input if it's left out
+}
+
+Options is cli.Cli { picture as "PICTURE" }
+
+const bad_input: u8 = 2
+
+fn report(exit_code: u8, message: Str) -> u8 {
+  io.report(exit_code, "slipfit: {system.unquoted_line(message)}")
+}
+
+fn main() -> u8 {
+  options = cli.read<Options>("slipfit") catch e { return cli.report(e) }
+  input = io.reader_or_stdin(options.picture?.path()).read_all() catch e {
+    return report(bad_input, "{e}")
+  }
+
+  wanted = Picture.parse(input.utf8_lossy()) catch e { return report(bad_input, e.message()) }
+  Console.print("{wanted.width} by {wanted.rows.size}")
+  0
+}
