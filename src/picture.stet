@@ -5,6 +5,10 @@ import ./stitches { Stitches, Width, max_width }
 
 pub type Color = dark | light
 
+pub fn Color.other(self) -> Color {
+  if self is :dark { :light } else { :dark }
+}
+
 pub data Row { dark: Stitches, locked: Stitches }
 
 // The rows are in the order that they're knitted, from the bottom up.

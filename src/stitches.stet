@@ -5,6 +5,9 @@ pub const max_width = 16
 // The number of stitches in one repeat.
 pub type Width = Int where 1 <= it <= max_width
 
+// The most stitches that may be slipped together. One more than 15 would be a whole row.
+pub type MaxRun = Int where 0 <= it < max_width
+
 // Bit 0 is the rightmost stitch, which a knitter works first and calls stitch 1.
 pub type Stitches = u16
 
@@ -16,4 +19,27 @@ pub fn whole_row(width: Width) -> Stitches {
   claim every stitch in 0..16 { has(result, stitch) == (stitch < width) } by bits
 
   u16(0xffff) >> (max_width - width)
+}
+
+// Tests whether the set has more than max_run stitches together, when the row is repeated sideways.
+pub inline fn has_long_run(set: Stitches, width: Width, max_run: MaxRun) -> Bool {
+  claim result == exceeds_run(set, width, max_run) by bits
+
+  once = u32(set & whole_row(width))
+  twice = once | (once << width)
+
+  // A run as long as the row never ends, so there's no need to look further than that.
+  var starts = once
+  for step in 1..max_width {
+    if step <= max_run and step < width { starts &= twice >> step }
+  }
+
+  starts != 0
+}
+
+// The rule about runs, a stitch at a time.
+pub spec fn exceeds_run(set: Stitches, width: Width, max_run: MaxRun) -> Bool {
+  any start in 0..16 {
+    start < width and every step in 0..16 { step > max_run or has(set, (start + step) % width) }
+  }
 }

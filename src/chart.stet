@@ -1,0 +1,91 @@
+// A mosaic chart, and the rules that make one legal.
+//
+// The two yarns take turns, a chart row each. A row knits the stitches that show its own yarn, and
+// slips the rest. Beneath row 0 is a plain foundation in the other yarn, which counts as row -1.
+import ./picture { Color, Picture }
+import ./stitches { MaxRun, Stitches, exceeds_run, has, has_long_run, whole_row }
+
+// A picture, and the choices that decide which of its stitches are slipped and how many may be.
+pub data Design { picture: Picture, first_yarn: Color, max_run: MaxRun }
+
+pub fn Design.yarn(self, row: Int) -> Color {
+  if row % 2 == 0 { @first_yarn } else { @first_yarn.other() }
+}
+
+// Returns the stitches that a row would have to slip to match the picture.
+pub fn Design.wanted_slips(self, row: Int) -> Stitches {
+  dark = @picture.rows[row].dark
+  whole_row(@picture.width) & if @yarn(row) is :dark { ~dark } else { dark }
+}
+
+// Only `Chart.of` makes one, so every chart is legal.
+pub type Chart { pub readonly design: Design, pub readonly slips: List<Stitches> }
+  claim @slips.size == @design.picture.rows.size
+  claim every row in 0..@slips.size { follows_rules(@design, @slips, row) }
+
+pub fn Chart.of(take design: Design, take slips: List<Stitches>) -> Chart? {
+  if slips.size != design.picture.rows.size { return none }
+  for row in 0..slips.size {
+    if not is_legal_row(design, slips, row) { return none }
+  }
+
+  Chart { design, slips }
+}
+
+pub fn Chart.color(self, row: Int, stitch: Int) -> Color {
+  require 0 <= row < @slips.size
+  claim result == shown(@design, @slips, row, stitch)
+
+  yarn = @design.yarn(row)
+  if has(@slips[row], stitch) { yarn.other() } else { yarn }
+}
+
+// Returns the stitches of a row that differ from the picture.
+pub fn Chart.changes(self, row: Int) -> Stitches {
+  require 0 <= row < @slips.size
+  claim every stitch in 0..@design.picture.width {
+    has(result, stitch) == (shown(@design, @slips, row, stitch) != drawn(@design, row, stitch))
+  }
+
+  @slips[row] ^ @design.wanted_slips(row)
+}
+
+pub fn Chart.change_count(self) -> Int {
+  var count = 0
+  for row in 0..@slips.size { count += @changes(row).count_ones() }
+  count
+}
+
+fn is_legal_row(design: Design, slips: [Stitches], row: Int) -> Bool {
+  require 0 <= row < slips.size, slips.size == design.picture.rows.size
+  claim if result { follows_rules(design, slips, row) }
+
+  width = design.picture.width
+  slips[row] & ~whole_row(width) == 0
+    and (row == 0 or slips[row] & slips[row - 1] == 0)
+    and not has_long_run(slips[row], width, design.max_run)
+    and (slips[row] ^ design.wanted_slips(row)) & design.picture.rows[row].locked == 0
+}
+
+// The spec's rules for one row, in terms of the colors that a knitter sees.
+spec fn follows_rules(design: Design, slips: [Stitches], row: Int) -> Bool {
+  0 <= row < slips.size
+    and row < design.picture.rows.size
+    and not exceeds_run(slips[row], design.picture.width, design.max_run)
+    and every stitch in 0..design.picture.width {
+      color = shown(design, slips, row, stitch)
+      (not has(slips[row], stitch) or color == shown(design, slips, row - 1, stitch))
+        and (not has(design.picture.rows[row].locked, stitch)
+          or color == drawn(design, row, stitch))
+    }
+}
+
+spec fn shown(design: Design, slips: [Stitches], row: Int, stitch: Int) -> Color {
+  is_slipped = 0 <= row < slips.size and has(slips[row], stitch)
+  if (row % 2 == 0) != is_slipped { design.first_yarn } else { design.first_yarn.other() }
+}
+
+spec fn drawn(design: Design, row: Int, stitch: Int) -> Color {
+  rows = design.picture.rows
+  if 0 <= row < rows.size and has(rows[row].dark, stitch) { :dark } else { :light }
+}
