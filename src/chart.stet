@@ -68,7 +68,7 @@ fn is_legal_row(design: Design, slips: [Stitches], row: Int) -> Bool {
 }
 
 // The spec's rules for one row, in terms of the colors that a knitter sees.
-spec fn follows_rules(design: Design, slips: [Stitches], row: Int) -> Bool {
+pub spec fn follows_rules(design: Design, slips: [Stitches], row: Int) -> Bool {
   0 <= row < slips.size
     and row < design.picture.rows.size
     and not exceeds_run(slips[row], design.picture.width, design.max_run)

@@ -1,0 +1,71 @@
+// Locks that no chart can keep.
+//
+// Knitting a stitch instead of slipping it can only break a lock. So a design has a legal chart
+// exactly when it's legal to slip what the locks demand, and nothing else.
+import ./chart { Design, follows_rules }
+import ./stitches { MaxRun, Stitches, Width, exceeds_run, has_long_run }
+
+pub type Conflict =
+  | stacked(row: Int, stitch: Int)  // The stitch would be slipped in this row and the one below.
+  | long_run(row: Int)
+
+// Returns the stitches of a row that every chart has to slip. Rows outside the picture have none.
+pub fn forced_slips(design: Design, row: Int) -> Stitches {
+  drawn = design.picture.rows.get(row) else return 0
+  design.wanted_slips(row) & drawn.locked
+}
+
+// Returns the lowest conflict.
+pub fn find_conflict(design: Design) -> Conflict? {
+  claim if result is not none {
+    any row in 0..design.picture.rows.size { conflict_in(design, row) is not none }
+  }
+
+  for row in 0..design.picture.rows.size {
+    if conflict_in(design, row) is some(conflict) { return conflict }
+  }
+
+  none
+}
+
+fn conflict_in(design: Design, row: Int) -> Conflict? {
+  forced = forced_slips(design, row)
+  stacked = forced & forced_slips(design, row - 1)
+  if stacked != 0 { return :stacked(row, stacked.trailing_zeros()) }
+  if has_long_run(forced, design.picture.width, design.max_run) { return :long_run(row) }
+  none
+}
+
+// If any legal chart keeps the locks, no conflict is reported.
+pub proof fn conflicts_are_real(design: Design, slips: [Stitches]) {
+  require every row in 0..design.picture.rows.size { follows_rules(design, slips, row) }
+  claim find_conflict(design) is none
+
+  prove every row in 0..design.picture.rows.size { conflict_in(design, row) is none } by {
+    legal_row_has_no_conflict(design, slips, row)
+  }
+}
+
+proof fn legal_row_has_no_conflict(design: Design, slips: [Stitches], row: Size) {
+  require follows_rules(design, slips, row), row == 0 or follows_rules(design, slips, row - 1)
+  claim conflict_in(design, row) is none
+
+  slips_what_is_forced(design, slips, row)
+  fewer_slips_make_no_run(
+    forced_slips(design, row),
+    slips[row],
+    design.picture.width,
+    design.max_run,
+  )
+  if row > 0 { slips_what_is_forced(design, slips, row - 1) }
+}
+
+proof fn slips_what_is_forced(design: Design, slips: [Stitches], row: Size) {
+  require follows_rules(design, slips, row)
+  claim forced_slips(design, row) & ~slips[row] == 0
+}
+
+proof fn fewer_slips_make_no_run(fewer: Stitches, more: Stitches, width: Width, max_run: MaxRun) {
+  require fewer & ~more == 0, not exceeds_run(more, width, max_run)
+  claim not exceeds_run(fewer, width, max_run) by bits
+}
