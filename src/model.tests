@@ -1,0 +1,124 @@
+// Slow, plain versions of the spec, which share no code with the program.
+import random
+
+// The rows go from the bottom up, and hold a picture's own symbols.
+pub type Grid = List<Text>
+
+pub fn drawing(grid: Grid) -> Text { grid.reversed().join("\n") }
+
+pub fn is_dark(symbol: u8) -> Bool { symbol is '#' | 'X' }
+
+fn is_locked(symbol: u8) -> Bool { symbol is 'X' | 'O' }
+
+// Each row leans toward one color by its own amount, so that long runs and stripes are common.
+pub fn random_grid(seed: u64, width: Int, height: Int, lock_percent: Int) -> Grid {
+  var rng = random.new(seed), grid = List<Text>()
+  for _ in 0..height {
+    dark_percent = [5, 30, 50, 70, 95][rng.below(5)]
+    var row = ""
+    for _ in 0..width {
+      symbols = if rng.below(100) < dark_percent { "#X" } else { ".O" }
+      row.push_char(Char(symbols[Int(rng.below(100) < lock_percent)]))
+    }
+
+    grid.push(row)
+  }
+
+  grid
+}
+
+pub fn is_legal(picture: Grid, chart: Grid, starts_dark: Bool, max_run: Int) -> Bool {
+  var below = foundation(picture, starts_dark), yarn_is_dark = starts_dark
+  for index, row in chart {
+    if not is_workable(picture[index], row, yarn_is_dark, max_run) { return false }
+    if not sits_on(row, below, yarn_is_dark) { return false }
+    below = row
+    yarn_is_dark = not yarn_is_dark
+  }
+
+  true
+}
+
+pub fn differences(a: Str, b: Str) -> Int {
+  var count = 0
+  for at in 0..a.size { count += Int(is_dark(a[at]) != is_dark(b[at])) }
+  count
+}
+
+// Tries every row on top of every other. Returns none if no chart is legal.
+pub fn fewest_changes(picture: Grid, starts_dark: Bool, max_run: Int) -> Int? {
+  var tops: List<(Text, Int)> = [(foundation(picture, starts_dark), 0)], yarn_is_dark = starts_dark
+  for wanted in picture {
+    var next = List<(Text, Int)>()
+    for number in 0..1 << wanted.size {
+      row = nth_row(number, wanted.size, yarn_is_dark)
+      if not is_workable(wanted, row, yarn_is_dark, max_run) { continue }
+      costs = tops.filter_map(top => if sits_on(row, top.0, yarn_is_dark) { top.1 } else { none })
+      if costs.min() is some(cost) { next.push((row, cost + differences(row, wanted))) }
+    }
+
+    tops = next
+    yarn_is_dark = not yarn_is_dark
+  }
+
+  tops.map(top => top.1).min()
+}
+
+// The same answer, quickly enough for 16 stitches. It has a full table of whole costs, and leaves
+// out no mask.
+pub fn fewest_changes_by_table(picture: Grid, starts_dark: Bool, max_run: Int) -> Int? {
+  width = picture[0].size
+  count = 1 << width
+  no_chart = width * picture.size + 1
+  var least = List.filled(count, 0), yarn_is_dark = starts_dark
+  for wanted in picture {
+    var next = List.filled(count, no_chart)
+    for slips in 0..count {
+      row = nth_row(slips, width, yarn_is_dark)
+      if is_workable(wanted, row, yarn_is_dark, max_run) {
+        next[slips] = least[count - 1 - slips] + differences(row, wanted)
+      }
+
+      for at in 0..width { next[slips] = min(next[slips], next[slips & ~(1 << at)]) }
+    }
+
+    least = next
+    yarn_is_dark = not yarn_is_dark
+  }
+
+  if least[count - 1] < no_chart { least[count - 1] } else { none }
+}
+
+fn foundation(picture: Grid, starts_dark: Bool) -> Text {
+  (if starts_dark { "." } else { "#" }).repeat(picture[0].size)
+}
+
+// Returns the row that slips a stitch for each bit of a number.
+fn nth_row(slips: Int, width: Int, yarn_is_dark: Bool) -> Text {
+  var row = ""
+  for at in 0..width {
+    row.push(if ((slips >> at) & 1 == 1) == yarn_is_dark { '.' } else { '#' })
+  }
+
+  row
+}
+
+fn sits_on(row: Str, below: Str, yarn_is_dark: Bool) -> Bool {
+  for at, symbol in row.bytes {
+    if is_dark(symbol) != yarn_is_dark and symbol != below[at] { return false }
+  }
+
+  true
+}
+
+fn is_workable(wanted: Str, row: Str, yarn_is_dark: Bool, max_run: Int) -> Bool {
+  var run = 0
+  for place in 0..row.size + max_run {
+    at = place % row.size
+    if is_locked(wanted[at]) and is_dark(row[at]) != is_dark(wanted[at]) { return false }
+    run = if is_dark(row[at]) == yarn_is_dark { 0 } else { run + 1 }
+    if run > max_run { return false }
+  }
+
+  true
+}

@@ -1,0 +1,65 @@
+// Finds the legal chart that's nearest to a picture.
+//
+// One pass goes up the rows and builds a subset minimum table for each. A second comes back down,
+// and takes each row's cheapest mask among those that suit the row above.
+import ./chart { Chart, Design }
+import ./locks { Conflict, find_conflict, forced_slips }
+import ./picture { Picture }
+import ./row_search { Choices, RunTable, build_table, cheapest_mask }
+import ./stitches { MaxRun, Stitches }
+import ./subset_table { SubsetTable }
+
+// Why the locks can't be kept, for each yarn that the bottom row could use.
+pub data Unworkable { dark_first: Conflict, light_first: Conflict }
+
+// Tries both yarns in the bottom row. If they tie, it starts with dark.
+pub fn nearest_chart(picture: Picture, max_run: MaxRun) -> Chart {
+  dark = Design { picture, first_yarn: :dark, max_run }
+  light = Design { picture, first_yarn: :light, max_run }
+  match (find_conflict(dark), find_conflict(light)) {
+    (some(dark_first), some(light_first)) => fail Unworkable { dark_first, light_first }
+    (none, some(_)) => fit(dark)
+    (some(_), none) => fit(light)
+    (none, none) => nearer(fit(dark), fit(light))
+  }
+}
+
+fn nearer(take first: Chart, take second: Chart) -> Chart {
+  if second.change_count() < first.change_count() { second } else { first }
+}
+
+// Returns the nearest chart for a design whose locks have no conflict.
+fn fit(design: Design) -> Chart {
+  height = design.picture.rows.size
+  runs = RunTable.new(design.picture.width, design.max_run)
+
+  // The foundation slips nothing, so it suits every mask at no cost.
+  var below: List<SubsetTable> = [SubsetTable.filled(0, 0)]
+  for row in 0..height - 1 { below.push(table_of(design, runs, row, below[row])) }
+
+  var slips = List.filled(height, u16(0)), above: Stitches = 0
+  for row in reverse 0..height {
+    var choices = choices_of(design, row)
+    choices.optional &= ~above
+    above = cheapest_mask(choices, runs, below[row])
+    slips[row] = above
+  }
+
+  Chart.of(design, slips) else panic("the search only tries legal masks")
+}
+
+// Only the stitches that are optional in both this row and the next can make one depend on the
+// other.
+fn table_of(design: Design, runs: RunTable, row: Int, below: SubsetTable) -> SubsetTable {
+  choices = choices_of(design, row)
+  build_table(choices, runs, below, choices.optional & choices_of(design, row + 1).optional)
+}
+
+// A nearest chart never slips a stitch that the picture has in the row's own yarn, since knitting
+// it would be just as legal, and one change nearer.
+fn choices_of(design: Design, row: Int) -> Choices {
+  wanted = design.wanted_slips(row)
+  forced = forced_slips(design, row)
+  blocked = forced_slips(design, row - 1) | forced_slips(design, row + 1)
+  Choices { wanted, forced, optional: wanted & ~forced & ~blocked }
+}

@@ -1,0 +1,88 @@
+import ./model { Grid }
+import ./stitches { Width }
+
+type Narrow = Int where 1 <= it <= 7
+type Height = Int where 1 <= it <= 8
+type LockPercent = Int where 0 <= it <= 50
+
+fn grid_of(chart: Chart) -> Grid {
+  List.filled_by(chart.slips.size, row => {
+    var symbols = ""
+    for stitch in reverse 0..chart.design.picture.width {
+      symbols.push(if chart.color(row, stitch) is :dark { '#' } else { '.' })
+    }
+
+    symbols
+  })
+}
+
+// Has the model check that the chart is legal, and count its changes. Returns none for a refusal.
+fn changes_found(grid: Grid, max_run: MaxRun) -> Int? {
+  picture = Picture.parse(model.drawing(grid))
+  chart = nearest_chart(picture, max_run) catch _ { return none }
+  expect model.is_legal(grid, grid_of(chart), chart.design.first_yarn is :dark, max_run)
+  expect chart.change_count() == model.differences(grid.join(""), grid_of(chart).join(""))
+  chart.change_count()
+}
+
+fn with_best_yarn(changes: fn(Bool) -> Int?) -> Int? { [true, false].filter_map(changes).min() }
+
+test "no legal chart is nearer" (
+  seed: u64,
+  width: Narrow,
+  height: Height,
+  lock_percent: LockPercent,
+  max_run: MaxRun,
+) {
+  grid = model.random_grid(seed, width, height, lock_percent)
+  expected = with_best_yarn(dark => model.fewest_changes(grid, dark, max_run))
+  expect changes_found(grid, max_run) == expected
+  expect with_best_yarn(dark => model.fewest_changes_by_table(grid, dark, max_run)) == expected
+}
+
+test "no legal chart is nearer, up to the full width" {
+  set_time_limit(120s)
+  width: Width = each(8..=16)
+  (max_run, lock_percent) = each((1, 0), (2, 10), (3, 0), (4, 25), (15, 10))
+  grid = model.random_grid(u64(100 * width + max_run), width, 8, lock_percent)
+  expect changes_found(grid, max_run)
+    == with_best_yarn(dark => model.fewest_changes_by_table(grid, dark, max_run))
+}
+
+test "every picture of six stitches, with every choice of locks" {
+  width = each(1, 2, 3)
+  for number in 0..1 << 12 {
+    var grid = List.filled<Text>(6 / width, "")
+    for at in 0..6 {
+      grid[at / width].push_char(Char("#.XO"[(number >> (2 * at)) & 3]))
+    }
+
+    expect changes_found(grid, 1) == with_best_yarn(dark => model.fewest_changes(grid, dark, 1))
+  }
+}
+
+test "a chart is its own nearest chart, even with every stitch locked" (
+  seed: u64,
+  width: Width,
+  height: Height,
+  max_run: MaxRun,
+) {
+  picture = Picture.parse(model.drawing(model.random_grid(seed, width, height, 0)))
+  grid = grid_of(nearest_chart(picture, max_run))
+  expect changes_found(grid, max_run) == 0
+  expect changes_found(grid.map(row => row.replace("#", "X").replace(".", "O")), max_run) == 0
+}
+
+test "the bottom row takes the yarn that needs fewer changes, or dark in a tie" {
+  expect nearest_chart(Picture.parse("####\n...."), 3).design.first_yarn == :light
+  expect nearest_chart(Picture.parse("....\n####"), 3).design.first_yarn == :dark
+  expect nearest_chart(Picture.parse("#.#."), 3).design.first_yarn == :dark
+}
+
+test "stripes in the wrong yarns, where every stitch is contested" {
+  set_time_limit(120s)
+  max_run: MaxRun = each(1, 3, 15)
+  grid = List.filled_by(5, row => (if row % 2 == 0 { "." } else { "#" }).repeat(16))
+  chart = fit(Design { picture: Picture.parse(model.drawing(grid)), first_yarn: :dark, max_run })
+  expect chart.change_count() == model.fewest_changes_by_table(grid, true, max_run)
+}
