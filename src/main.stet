@@ -1,8 +1,11 @@
-// slipfit [PICTURE]
+// slipfit [--max-run N] [PICTURE]
 import cli
 import io
 import system
+import ./drawing
 import ./picture { Picture }
+import ./search
+import ./stitches { MaxRun }
 
 // Turns a two-color picture into the nearest workable mosaic knitting chart.
 //
@@ -10,11 +13,14 @@ import ./picture { Picture }
 // stitch, write X for dark or O for light.
 data Options {
   picture: cli.FileOrDash?,  // the picture's file, or standard input if it's left out
+  max_run: MaxRun = 3,       // the most stitches to slip together
 }
 
-Options is cli.Cli { picture as "PICTURE" }
+Options is cli.Cli { picture as "PICTURE", max_run as "-r --max-run" }
 
+const unworkable_locks: u8 = 1
 const bad_input: u8 = 2
+const lost_output: u8 = 3
 
 fn report(exit_code: u8, message: Str) -> u8 {
   io.report(exit_code, "slipfit: {system.unquoted_line(message)}")
@@ -27,6 +33,13 @@ fn main() -> u8 {
   }
 
   wanted = Picture.parse(input.utf8_lossy()) catch e { return report(bad_input, e.message()) }
-  Console.print("{wanted.width} by {wanted.rows.size}")
+  chart = search.nearest_chart(wanted, options.max_run) catch e {
+    return report(unworkable_locks, e.message(wanted))
+  }
+
+  io.with_stdout(add => add(drawing.draw(chart))) catch e {
+    return report(lost_output, "the output is incomplete: {e}")
+  }
+
   0
 }

@@ -31,3 +31,27 @@ test "a picture that can't be read is refused" with scenarios {
     )
   })
 }
+
+test "the limit on runs is 3, unless another is given" with scenarios {
+  with_tool(() => {
+    plain = "............\n............\n"
+    for (options, changes) in [("", 3), ("-r 0", 12), ("--max-run 1", 6), ("-r 15", 1)] {
+      summary = "12 stitches by 2 chart rows, with {changes} change"
+      expect run_command(options, input: plain).stdout.starts_with(summary)
+    }
+
+    for limit in ["-1", "16", "few"] { expect run_command("step.txt -r {limit}").exit_code == 2 }
+  })
+}
+
+test "locks that can't be knitted are explained for both yarns" with scenarios {
+  with_tool(() => {
+    expect run_command("", input: ".....\n.X...\n.O...\n.....\nXX.XX") == refusal(
+      1,
+      "no chart can keep these locks. "
+        + "With dark yarn in the bottom row, stitch 2 would be slipped in both rows 2 and 3. "
+        + "With light, row 5 would slip too many stitches together. "
+        + "Count from the picture's top left.",
+    )
+  })
+}

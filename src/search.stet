@@ -12,6 +12,13 @@ import ./subset_table { SubsetTable }
 // Why the locks can't be kept, for each yarn that the bottom row could use.
 pub data Unworkable { dark_first: Conflict, light_first: Conflict }
 
+pub fn Unworkable.message(self, picture: Picture) -> Text {
+  "no chart can keep these locks. "
+    + "With dark yarn in the bottom row, {@dark_first.message(picture)}. "
+    + "With light, {@light_first.message(picture)}. "
+    + "Count from the picture's top left."
+}
+
 // Tries both yarns in the bottom row. If they tie, it starts with dark.
 pub fn nearest_chart(picture: Picture, max_run: MaxRun) -> Chart {
   dark = Design { picture, first_yarn: :dark, max_run }

@@ -1,0 +1,13 @@
+................
+..X..........X..
+..##........##..
+..###......###..
+..############..
+..############..
+..##OO####OO##..
+..##OO####OO##..
+..############..
+..#####OO#####..
+...##########...
+....########....
+................
