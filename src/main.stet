@@ -3,6 +3,7 @@ import cli
 import io
 import system
 import ./drawing
+import ./instructions
 import ./picture { Picture }
 import ./search
 import ./stitches { MaxRun }
@@ -37,7 +38,11 @@ fn main() -> u8 {
     return report(unworkable_locks, e.message(wanted))
   }
 
-  io.with_stdout(add => add(drawing.draw(chart))) catch e {
+  io.with_stdout(add => {
+    add(drawing.draw(chart))
+    add("\n")
+    add(instructions.write(chart))
+  }) catch e {
     return report(lost_output, "the output is incomplete: {e}")
   }
 

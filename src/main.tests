@@ -1,5 +1,8 @@
 // These tests run the real main on a simulated machine.
 import server/scenarios { CommandResult, run_command }
+import ./knitter
+import ./model
+import ./stitches { Width }
 
 fn with_tool(scene: fn()) {
   scenarios.run(main, autostart: false, files: [("step.txt", "##..\n#...\n")], scene)
@@ -53,5 +56,37 @@ test "locks that can't be knitted are explained for both yarns" with scenarios {
         + "With light, row 5 would slip too many stitches together. "
         + "Count from the picture's top left.",
     )
+  })
+}
+
+type Height = Int where 1 <= it <= 12
+
+// Reads one of the two printed grids back, from the bottom up.
+fn printed_grid(lines: [Str], panel: Int, height: Int) -> model.Grid {
+  lines[3..3 + height].reversed().map(line => {
+    line.split_text("   ").filter(cell => not cell.is_blank())[panel].replace(" ", "")
+  })
+}
+
+test "the instructions knit the printed chart, whose marks show just what changed" (
+  seed: u64,
+  width: Width,
+  height: Height,
+  max_run: MaxRun,
+) with scenarios {
+  grid = model.random_grid(seed, width, height, 0)
+  with_tool(() => {
+    output = run_command("-r {max_run}", input: model.drawing(grid)).stdout
+    lines = output.lines()
+    chart = printed_grid(lines, 0, height)
+    expect knitter.knit(lines, 3 * width, max_run) == chart.map(row => row.repeat(3))
+
+    (wanted, charted) = (grid.join(""), chart.join(""))
+    for at, mark in printed_grid(lines, 1, height).join("").bytes {
+      changed_mark = if charted[at] == '#' { u8('D') } else { 'L' }
+      expect mark == if charted[at] == wanted[at] { wanted[at] } else { changed_mark }
+    }
+
+    expect lines[0].contains("with {model.differences(wanted, charted)} change")
   })
 }

@@ -1,0 +1,44 @@
+// A knitter who follows the written instructions, and never sees the chart. Knitting puts a loop of
+// the row's yarn on the needle, and slipping keeps the loop that's there.
+
+// Returns the loops between the edges after each pair of rows, as the right side shows them.
+pub fn knit(lines: [Str], stitch_count: Int, max_run: Int) -> List<Text> {
+  var needle = List<u8>(), fabric = List<Text>()
+  for line in lines {
+    yarn: u8 = if line.contains("dark") { '#' } else { '.' }
+    if line.contains("cast on") { needle = List.filled(stitch_count + 2, yarn) }
+    if not line.starts_with("Row ") { continue }
+
+    slips = read_row(line, needle.size)
+    expect slips.size == needle.size
+    is_right_side = line.contains("(RS")
+    var run = 0
+    for index, is_slipped in slips {
+      at = if is_right_side { needle.size - 1 - index } else { index }
+      if is_slipped { expect needle[at] != yarn } else { needle[at] = yarn }
+      run = if is_slipped { run + 1 } else { 0 }
+      expect run <= max_run
+    }
+
+    loops = needle[1..needle.size - 1].utf8_lossy()
+    if is_right_side { fabric.push(loops) } else { expect fabric.last() == loops }
+  }
+
+  fabric
+}
+
+// Returns whether each stitch is slipped, in the order that they're worked.
+fn read_row(line: Str, size: Int) -> List<Bool> {
+  if line.ends_with(": knit.") { return List.filled(size, false) }
+  rest = line.cut_text(": k1, *").1 else panic("no repeat begins")
+  repeat = rest.strip_suffix("; repeat from * to the last stitch, k1.") else panic("no repeat ends")
+  var slips: List<Bool> = [false]
+  while slips.size < size - 1 {
+    for step in repeat.split_text(", ") {
+      count = step.trim_prefix("sl").trim_prefix("k").to_int() else panic("unknown step")
+      slips.grow_by(count, step.starts_with("sl"))
+    }
+  }
+
+  slips + [false]
+}
