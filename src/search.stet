@@ -36,23 +36,45 @@ fn nearer(take first: Chart, take second: Chart) -> Chart {
 }
 
 // Returns the nearest chart for a design whose locks have no conflict.
-fn fit(design: Design) -> Chart {
+//
+// A table can take 64 KB, so a tall picture is cut into bands. The way up keeps only the table
+// below each band, and the way down builds a band's other tables again when it gets there.
+fn fit(design: Design, band_height: Size = 256) -> Chart {
+  require band_height > 0
+
   height = design.picture.rows.size
   runs = RunTable.new(design.picture.width, design.max_run)
-
-  // The foundation slips nothing, so it suits every mask at no cost.
-  var below: List<SubsetTable> = [SubsetTable.filled(0, 0)]
-  for row in 0..height - 1 { below.push(table_of(design, runs, row, below[row])) }
-
   var slips = List.filled(height, u16(0)), above: Stitches = 0
-  for row in reverse 0..height {
-    var choices = choices_of(design, row)
-    choices.optional &= ~above
-    above = cheapest_mask(choices, runs, below[row])
-    slips[row] = above
+  for band, base in reverse band_bases(design, runs, band_height) {
+    start = band * band_height
+    end = min(start + band_height, height)
+    var below: List<SubsetTable> = [base]
+    for row in start..end - 1 { below.push(table_of(design, runs, row, below[row - start])) }
+
+    for row in reverse start..end {
+      var choices = choices_of(design, row)
+      choices.optional &= ~above
+      above = cheapest_mask(choices, runs, below[row - start])
+      slips[row] = above
+    }
   }
 
   Chart.of(design, slips) else panic("the search only tries legal masks")
+}
+
+// Returns the table of the row below each band.
+fn band_bases(design: Design, runs: RunTable, band_height: Size) -> List<SubsetTable> {
+  require band_height > 0
+
+  // The foundation slips nothing, so it suits every mask at no cost.
+  var below = SubsetTable.filled(0, 0)
+  var bases: List<SubsetTable> = [below]
+  for row in 0..(design.picture.rows.size - 1).round_down(band_height) {
+    below = table_of(design, runs, row, below)
+    if (row + 1) % band_height == 0 { bases.push(below) }
+  }
+
+  bases
 }
 
 // Only the stitches that are optional in both this row and the next can make one depend on the

@@ -86,3 +86,20 @@ test "stripes in the wrong yarns, where every stitch is contested" {
   chart = fit(Design { picture: Picture.parse(model.drawing(grid)), first_yarn: :dark, max_run })
   expect chart.change_count() == model.fewest_changes_by_table(grid, true, max_run)
 }
+
+test "the height of the bands makes no difference" (
+  seed: u64,
+  width: Width,
+  height: Height,
+  band_height: Height,
+) {
+  picture = Picture.parse(model.drawing(model.random_grid(seed, width, height, 0)))
+  design = Design { picture, first_yarn: :dark, max_run: 2 }
+  expect fit(design, band_height).slips == fit(design).slips
+}
+
+test "a picture of several bands, with more changes than a byte can count" {
+  grid = model.random_grid(1, 7, each(512, 513, 700), 0)
+  expected = with_best_yarn(dark => model.fewest_changes(grid, dark, 2)) else panic("no locks")
+  expect expected > 255 and changes_found(grid, 2) == expected
+}
