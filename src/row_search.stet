@@ -72,7 +72,8 @@ inline fn each_block(
 ) {
   below_bits = index_bits(below, choices)
   mask_bits = for_stepped_stitches(choices, stitch => 1 << stitch)
-  in_lanes = lane_costs(choices)
+  lane_changes = left_out_by_lane(choices.wanted)
+  barred = barred_lanes(choices)
   least_below = below.least()
 
   var mask = choices.forced & ~lane_stitches, index = 0, complement = below.blocks.size - 1
@@ -83,9 +84,10 @@ inline fn each_block(
     var costs = [u8(0); lane_count]
     for lane in 0..lane_count { costs[lane] = beneath[lane_count - 1 - lane] }
     for lane in 0..lane_count {
-      // Nothing is under the least, so this never wraps. The sums saturate to keep `impossible`.
-      extra = costs[lane] -% least_below
-      costs[lane] = extra.saturating_add(in_lanes[lane]).saturating_add(changes) | run_costs[lane]
+      // The sum only wraps in a lane that's barred, which then has all of its bits set. A
+      // saturating sum takes twice as many instructions for the whole loop.
+      sum = costs[lane] -% least_below +% lane_changes[lane] +% changes
+      costs[lane] = sum | barred[lane] | run_costs[lane]
     }
 
     visit(mask, index, costs)
@@ -96,17 +98,25 @@ inline fn each_block(
   }
 }
 
-// Returns how many of the first five stitches each lane changes, or `impossible` if it's no choice.
-inline fn lane_costs(choices: Choices) -> Block {
-  var costs = [impossible; lane_count]
+// Returns how many of a set's first five stitches each lane doesn't slip.
+inline fn left_out_by_lane(set: Stitches) -> Block {
+  var counts = [u8(0); lane_count]
   for lane in 0..lane_count {
-    mask = u16(lane)
-    is_choice = (mask ^ choices.forced) & ~choices.optional & lane_stitches == 0
-    changes = u8((choices.wanted & lane_stitches & ~mask).count_ones())
-    costs[lane] = if is_choice { changes } else { impossible }
+    counts[lane] = u8((set & lane_stitches & ~u16(lane)).count_ones())
   }
 
-  costs
+  counts
+}
+
+// Returns `impossible` in each lane that isn't one of the choices, and 0 in the rest.
+inline fn barred_lanes(choices: Choices) -> Block {
+  var barred = [u8(0); lane_count]
+  for lane in 0..lane_count {
+    is_choice = (u16(lane) ^ choices.forced) & ~choices.optional & lane_stitches == 0
+    barred[lane] = if is_choice { 0 } else { impossible }
+  }
+
+  barred
 }
 
 inline fn index_bits(minimums: SubsetTable, choices: Choices) -> [Int; max_width] {

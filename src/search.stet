@@ -2,6 +2,7 @@
 //
 // One pass goes up the rows and builds a subset minimum table for each. A second comes back down,
 // and takes each row's cheapest mask among those that suit the row above.
+import parallel
 import ./chart { Chart, Design }
 import ./locks { Conflict, find_conflict, forced_slips }
 import ./picture { Picture }
@@ -27,12 +28,14 @@ pub fn nearest_chart(picture: Picture, max_run: MaxRun) -> Chart {
     (some(dark_first), some(light_first)) => fail Unworkable { dark_first, light_first }
     (none, some(_)) => fit(dark)
     (some(_), none) => fit(light)
-    (none, none) => nearer(fit(dark), fit(light))
+    (none, none) => nearest_of([dark, light])
   }
 }
 
-fn nearer(take first: Chart, take second: Chart) -> Chart {
-  if second.change_count() < first.change_count() { second } else { first }
+// Searches each design on its own core. A tie goes to the first.
+fn nearest_of(designs: [Design; 2]) -> Chart {
+  charts = parallel.map(designs, design => fit(design))
+  charts.min_by(chart => chart.change_count()) else panic("each design has a chart")
 }
 
 // Returns the nearest chart for a design whose locks have no conflict.
