@@ -5,7 +5,7 @@
 import parallel
 import ./chart { Chart, Design }
 import ./locks { Conflict, find_conflict, forced_slips }
-import ./picture { Picture }
+import ./picture { Color, Picture }
 import ./row_search { Choices, RunTable, build_table, cheapest_mask }
 import ./stitches { MaxRun, Stitches }
 import ./subset_table { SubsetTable }
@@ -22,6 +22,16 @@ pub fn Unworkable.message(self, picture: Picture) -> Text {
 
 // Tries both yarns in the bottom row. If they tie, it starts with dark.
 pub fn nearest_chart(picture: Picture, max_run: MaxRun) -> Chart {
+  claim if succeeds {
+    result.design.picture == picture and result.design.max_run == max_run
+  }
+
+  claim if fails {
+    every first_yarn: Color {
+      find_conflict(Design { picture, first_yarn, max_run }) is not none
+    }
+  }
+
   dark = Design { picture, first_yarn: :dark, max_run }
   light = Design { picture, first_yarn: :light, max_run }
   match (find_conflict(dark), find_conflict(light)) {
@@ -44,6 +54,7 @@ fn nearest_of(designs: [Design; 2]) -> Chart {
 // below each band, and the way down builds a band's other tables again when it gets there.
 fn fit(design: Design, band_height: Size = 256) -> Chart {
   require band_height > 0
+  claim result.design == design
 
   height = design.picture.rows.size
   runs = RunTable.new(design.picture.width, design.max_run)
