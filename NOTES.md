@@ -16,3 +16,14 @@
 5. I'm only told that my locks can't be knitted if no legal chart keeps them.
 6. If I follow the written instructions, I get the chart, and the marks show just where it differs
    from my picture.
+
+## Other rules
+- The bottom row takes whichever yarn needs fewer changes, and dark in a tie.
+- Equally near charts are chosen from the top row down, each keeping its changes as far left as it
+  can. So a symmetrical picture may not give a symmetrical chart.
+- A row can never be all slipped, whatever the limit, since its run would have no end.
+- The two edge stitches in the instructions aren't part of the chart, and don't shorten a run across
+  the repeat.
+- In a picture, blank lines, spaces, tabs and a byte-order mark are skipped, and `x` and `o` lock too.
+- Messages count rows and stitches from the picture's top left. The chart and the instructions count
+  knitted rows from the bottom, two to each chart row.

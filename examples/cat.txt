@@ -1,13 +1,0 @@
-................
-..X..........X..
-..##........##..
-..###......###..
-..############..
-..############..
-..##OO####OO##..
-..##OO####OO##..
-..############..
-..#####OO#####..
-...##########...
-....########....
-................
