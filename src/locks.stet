@@ -63,19 +63,12 @@ proof fn legal_row_has_no_conflict(design: Design, slips: [Stitches], row: Size)
   require follows_rules(design, slips, row), row == 0 or follows_rules(design, slips, row - 1)
   claim conflict_in(design, row) is none
 
-  slips_what_is_forced(design, slips, row)
   fewer_slips_make_no_run(
     forced_slips(design, row),
     slips[row],
     design.picture.width,
     design.max_run,
   )
-  if row > 0 { slips_what_is_forced(design, slips, row - 1) }
-}
-
-proof fn slips_what_is_forced(design: Design, slips: [Stitches], row: Size) {
-  require follows_rules(design, slips, row)
-  claim forced_slips(design, row) & ~slips[row] == 0
 }
 
 proof fn fewer_slips_make_no_run(fewer: Stitches, more: Stitches, width: Width, max_run: MaxRun) {
