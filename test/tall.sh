@@ -11,6 +11,7 @@ awk -v height="${thousands}000" 'BEGIN {
 }' > stripes.txt
 
 "$PROGRAM" stripes.txt > out
-summary="16 stitches by $thousands,000 chart rows, with $((4 * thousands)),000 changes."
+changes=$(echo "$((4 * thousands)),000" | sed 's/\([0-9]\)\([0-9]\{3\}\),/\1,\2,/')
+summary="16 stitches by $thousands,000 chart rows, with $changes changes."
 test "$(head -n 1 out)" = "$summary"
 test "$(grep -c '^Row ' out)" = "$((2000 * thousands))"
