@@ -1,0 +1,156 @@
+// What the limit on runs costs one row, whatever is above and below it.
+//
+// Its main part is a subset minimum table, with the best legal subset of every mask.
+import ./stitches { MaxRun, Stitches, Width, has, has_long_run, max_width, whole_row }
+
+// A mask in the low half, and a cost in the high half. So the lesser of two offers is the cheaper,
+// or else the lower mask, which makes the changes in a plain area line up.
+pub type Offer = u32
+
+pub const unit_cost: Offer = 1 << max_width
+
+pub fn mask_of(offer: Offer) -> Stitches { u16(offer % unit_cost) }
+
+// A mask costs one for each stitch that it doesn't slip. A search only slips stitches that the
+// picture wants slipped, so that's the row's changes plus a constant.
+pub fn offer_of(slips: Stitches) -> Offer { u32((~slips).count_ones()) * unit_cost + slips }
+
+// A way to break up one long run, in which every knitted stitch is needed.
+pub data Break {
+  knits: Stitches,
+  movable: Stitches,  // Each of these knits could be one stitch further left, and still do.
+}
+
+pub type RowTable {
+  pub readonly width: Width,
+  best: List<Offer>,          // by mask
+  breaks: List<List<Break>>,  // by `run_index`
+}
+
+pub fn RowTable.new(width: Width, max_run: MaxRun) -> RowTable {
+  RowTable { width, best: best_subsets(width, max_run), breaks: list_breaks(width, max_run) }
+}
+
+// Returns the best legal mask among a set's subsets.
+pub inline fn RowTable.best_within(self, allowed: Stitches) -> Offer { @best[allowed] }
+
+// The same, for masks that slip all that's forced, which has to be legal itself.
+pub fn RowTable.best_between(self, forced: Stitches, allowed: Stitches) -> Offer {
+  var slips = mask_of(@best[allowed])
+  while forced & ~slips != 0 {
+    run = @run_around(allowed, (forced & ~slips).trailing_zeros())
+    var best = u32.max_value()
+    for way in @breaks_of(run) {
+      offer = offer_of(run.stitches & ~way.knits)
+      best = min(best, if way.knits & forced == 0 { offer } else { u32.max_value() })
+    }
+
+    if best == u32.max_value() { panic("slipping only what's forced is legal") }
+    slips = (slips & ~run.stitches) | mask_of(best)
+  }
+
+  offer_of(slips)
+}
+
+// Slipped stitches that are together, perhaps across the repeat.
+pub type Run { pub readonly stitches: Stitches, index: Int }
+
+// Returns the run that a slipped stitch belongs to.
+pub inline fn RowTable.run_around(self, slips: Stitches, stitch: Int) -> Run {
+  if slips == whole_row(@width) { return Run { stitches: slips, index: run_index(0, @width) } }
+
+  // Turned like this, the row starts with the end of the run, and ends with the start of it.
+  turned = turn(slips, @width - stitch, @width)
+  before = (~(turned <<% (max_width - @width))).leading_zeros()
+  length = before + (~turned).trailing_zeros()
+  start = stitch - before + @width * Int(stitch < before)
+  Run { stitches: turn(first_stitches(length), start, @width), index: run_index(start, length) }
+}
+
+// Lists every way to break up a run.
+pub inline fn RowTable.breaks_of(self, run: Run) -> [Break] { @breaks[run.index] }
+
+// Moves each stitch to the left, around the repeat.
+pub inline fn turn(set: Stitches, steps: Int, width: Width) -> Stitches {
+  require 0 <= steps <= width
+
+  moved = u32(set) << steps
+  u16((moved | (moved >> width)) & whole_row(width))
+}
+
+inline fn first_stitches(count: Int) -> Stitches { u16((1 << count) - 1) }
+
+fn run_index(start: Int, length: Int) -> Int { (length - 1) * max_width + start }
+
+simd fn best_subsets(width: Width, max_run: MaxRun) -> List<Offer> {
+  var best = List.filled(1 << width, u32(0))
+  for mask, edit offer in best {
+    offer = offer_of(if has_long_run(u16(mask), width, max_run) { 0 } else { u16(mask) })
+  }
+
+  // Pass each mask's offer on to all of its supersets, one stitch at a time.
+  for stitch in 0..width {
+    bit = 1 << stitch
+    for start in 0..best.size by 2 * bit {
+      lower(edit best[start + bit..start + 2 * bit], best[start..start + bit])
+    }
+  }
+
+  best
+}
+
+inline fn lower(edit offers: [Offer], others: [Offer]) {
+  require offers.size == others.size
+
+  for index in 0..offers.size { offers[index] = min(offers[index], others[index]) }
+}
+
+fn list_breaks(width: Width, max_run: MaxRun) -> List<List<Break>> {
+  var breaks = List.filled(width * max_width, List<Break>())
+
+  // These are the knits for each length of run that starts at stitch 0. A long run has a first
+  // knit, and beyond it a shorter run.
+  var by_length = List<List<Stitches>>()
+  for length in 0..=width {
+    run = first_stitches(length)
+    var ways = List<Stitches>()
+    if not has_long_run(run, width, max_run) {
+      ways.push(0)
+    } else {
+      for first in 0..min(max_run + 1, length) {
+        // A whole row has no ends, so there the shorter run goes on around to the first knit.
+        for rest in by_length[if length == width { width - 1 } else { length - first - 1 }] {
+          knits = turn(rest, first + 1, width) | (u16(1) << first)
+          is_needed = has_long_run((run & ~knits) | (u16(1) << first), width, max_run)
+          if is_needed and knits.trailing_zeros() == first { ways.push(knits) }
+        }
+      }
+    }
+
+    if length > 0 {
+      at_start = ways.map(knits => Break { knits, movable: movable(run, knits, width, max_run) })
+      for start in 0..if length == width { 1 } else { width } {
+        breaks[run_index(start, length)] = at_start.map(way => Break {
+          knits: turn(way.knits, start, width),
+          movable: turn(way.movable, start, width),
+        })
+      }
+    }
+
+    by_length.push(ways)
+  }
+
+  breaks
+}
+
+fn movable(run: Stitches, knits: Stitches, width: Width, max_run: MaxRun) -> Stitches {
+  var found: Stitches = 0
+  for stitch in 0..width {
+    if not has(knits, stitch) { continue }
+    knit = u16(1) << stitch
+    moved = (knits & ~knit) | turn(knit, 1, width)
+    if not has_long_run(run & ~moved, width, max_run) { found |= knit }
+  }
+
+  found
+}
