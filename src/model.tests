@@ -27,6 +27,28 @@ pub fn random_grid(seed: u64, width: Int, height: Int, lock_percent: Int) -> Gri
   grid
 }
 
+// If dark yarn starts, these want nearly every stitch slipped, so each row depends on the next.
+pub fn worn_stripes(
+  seed: u64,
+  width: Int,
+  height: Int,
+  lock_percent: Int,
+  wear_percent: Int = 8,
+) -> Grid {
+  var rng = random.new(seed), grid = List<Text>()
+  for index in 0..height {
+    var row = ""
+    for _ in 0..width {
+      symbols = if (rng.below(100) < wear_percent) == (index % 2 == 0) { "#X" } else { ".O" }
+      row.push_char(Char(symbols[Int(rng.below(100) < lock_percent)]))
+    }
+
+    grid.push(row)
+  }
+
+  grid
+}
+
 pub fn is_legal(picture: Grid, chart: Grid, starts_dark: Bool, max_run: Int) -> Bool {
   var below = foundation(picture, starts_dark), yarn_is_dark = starts_dark
   for index, row in chart {

@@ -6,7 +6,8 @@ import parallel
 import ./chart { Chart, Design }
 import ./locks { Conflict, find_conflict, forced_slips }
 import ./picture { Color, Picture }
-import ./row_search { Choices, RunTable, build_table, cheapest_mask }
+import ./row_search { Choices, build_table, cheapest_mask }
+import ./row_table { RowTable }
 import ./stitches { MaxRun, Stitches }
 import ./subset_table { SubsetTable }
 
@@ -49,60 +50,89 @@ fn nearest_of(designs: [Design; 2]) -> Chart {
 }
 
 // Returns the nearest chart for a design whose locks have no conflict.
-//
-// A table can take 64 KB, so a tall picture is cut into bands. The way up keeps only the table
-// below each band, and the way down builds a band's other tables again when it gets there.
-fn fit(design: Design, band_height: Size = 256) -> Chart {
-  require band_height > 0
+fn fit(design: Design, band_height: BandHeight = 256) -> Chart {
   claim result.design == design
 
-  height = design.picture.rows.size
-  runs = RunTable.new(design.picture.width, design.max_run)
-  var slips = List.filled(height, u16(0)), above: Stitches = 0
-  for band, base in reverse band_bases(design, runs, band_height) {
-    start = band * band_height
-    end = min(start + band_height, height)
-    var below: List<SubsetTable> = [base]
-    for row in start..end - 1 { below.push(table_of(design, runs, row, below[row - start])) }
-
-    for row in reverse start..end {
-      var choices = choices_of(design, row)
-      choices.optional &= ~above
-      above = cheapest_mask(choices, runs, below[row - start])
-      slips[row] = above
-    }
-  }
-
+  rows = RowTable.new(design.picture.width, design.max_run)
+  var slips = List.filled(design.picture.rows.size, u16(0))
+  fit_rows(design, rows, 0, edit slips, band_height)
   Chart.of(design, slips) else panic("the search only tries legal masks")
 }
 
-// Returns the table of the row below each band.
-fn band_bases(design: Design, runs: RunTable, band_height: Size) -> List<SubsetTable> {
-  require band_height > 0
+// A row adds at most 16 to a cost, and each band counts from 0, so its costs fit in 16 bits.
+type BandHeight = Int where 1 <= it <= 2048
 
-  // The foundation slips nothing, so it suits every mask at no cost.
-  var below = SubsetTable.filled(0, 0)
-  var bases: List<SubsetTable> = [below]
-  for row in 0..(design.picture.rows.size - 1).round_down(band_height) {
-    below = table_of(design, runs, row, below)
-    if (row + 1) % band_height == 0 { bases.push(below) }
+// Chooses the slips of the rows from `first` up, a stretch at a time. A stretch ends at a row that
+// has no stitch in contest with the row above, so each has its own best masks.
+simd fn fit_rows(
+  design: Design,
+  rows: RowTable,
+  first: Size,
+  edit slips: [Stitches],
+  band_height: BandHeight,
+) {
+  var stretch = List<Choices>(), tables = List.filled(band_height + 1, SubsetTable.free())
+  var choices = choices_of(design, first)
+  for at in 0..slips.size {
+    above = choices_of(design, first + at + 1)
+    stretch.push(choices)
+    if choices.allowed & above.allowed == 0 {
+      fit_stretch(rows, stretch, edit tables, edit slips[at + 1 - stretch.size..at + 1])
+      stretch.clear()
+    }
+
+    choices = above
   }
-
-  bases
 }
 
-// Only the stitches that are optional in both this row and the next can make one depend on the
-// other.
-fn table_of(design: Design, runs: RunTable, row: Int, below: SubsetTable) -> SubsetTable {
-  choices = choices_of(design, row)
-  build_table(choices, runs, below, choices.optional & choices_of(design, row + 1).optional)
+// A tall stretch is cut into bands. The way up keeps only the table below each band, and the way
+// down builds a band's other tables again when it gets there.
+inline fn fit_stretch(
+  rows: RowTable,
+  stretch: [Choices],
+  edit tables: [SubsetTable],
+  edit slips: [Stitches],
+) {
+  band_height = tables.size - 1
+  var bases = List<SubsetTable>(), start = 0
+  while stretch.size - start > band_height {
+    build_tables(rows, stretch[start..start + band_height + 1], edit tables)
+    tables[band_height].thin()
+    next = tables[band_height].rebased()
+    bases.push(replace(edit tables[0], next))
+    start += band_height
+  }
+
+  var end = stretch.size, above: Stitches = 0
+  loop {
+    build_tables(rows, stretch[start..end], edit tables)
+    for row in reverse start..end {
+      above = cheapest_mask(rows, stretch[row], tables[row - start], above)
+      slips[row] = above
+    }
+
+    tables[0] = bases.pop() else return
+    (start, end) = (start - band_height, start)
+  }
+}
+
+// Builds the table below each row, given the one below the first.
+inline fn build_tables(rows: RowTable, band: [Choices], edit tables: [SubsetTable]) {
+  for row in 1..band.size {
+    build_table(rows, band[row - 1], band[row].allowed, tables[row - 1], edit tables[row])
+
+    // Thinning seldom helps a table that has neither grown nor lost a stitch. And the last table
+    // is only read once, which takes less time than thinning it would.
+    has_grown = tables[row].offers.size > tables[row - 1].offers.size
+    has_narrowed = band[row - 1].allowed & ~band[row].allowed != 0
+    if row + 1 < band.size and (has_grown or has_narrowed) { tables[row].thin() }
+  }
 }
 
 // A nearest chart never slips a stitch that the picture has in the row's own yarn, since knitting
 // it would be just as legal, and one change nearer.
-fn choices_of(design: Design, row: Int) -> Choices {
-  wanted = design.wanted_slips(row)
-  forced = forced_slips(design, row)
+inline fn choices_of(design: Design, row: Int) -> Choices {
+  if row == design.picture.rows.size { return Choices { forced: 0, allowed: 0 } }
   blocked = forced_slips(design, row - 1) | forced_slips(design, row + 1)
-  Choices { wanted, forced, optional: wanted & ~forced & ~blocked }
+  Choices { forced: forced_slips(design, row), allowed: design.wanted_slips(row) & ~blocked }
 }

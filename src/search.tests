@@ -1,3 +1,4 @@
+import ./dense_search
 import ./model { Grid }
 import ./stitches { Width }
 
@@ -102,4 +103,54 @@ test "a picture of several bands, with more changes than a byte can count" {
   grid = model.random_grid(1, 7, each(512, 513, 700), 0)
   expected = with_best_yarn(dark => model.fewest_changes(grid, dark, 2)) else panic("no locks")
   expect expected > 255 and changes_found(grid, 2) == expected
+}
+
+// Returns how many designs had a chart to compare.
+fn compare_with_plain_search(grid: Grid, max_run: MaxRun) -> Int {
+  picture = Picture.parse(model.drawing(grid))
+  Color.all.count(first_yarn => {
+    design = Design { picture, first_yarn, max_run }
+    if find_conflict(design) is not none { return false }
+    expect fit(design).slips == dense_search.nearest_slips(design)
+    true
+  })
+}
+
+type FewPercent = Int where 0 <= it <= 12
+
+test "the plain search chooses the same masks" (
+  seed: u64,
+  width: Width,
+  lock_percent: FewPercent,
+  max_run: MaxRun,
+) {
+  _ = compare_with_plain_search(model.random_grid(seed, width, 16, lock_percent), max_run)
+  _ = compare_with_plain_search(model.worn_stripes(seed, width, 8, lock_percent), max_run)
+}
+
+test "the plain search chooses the same masks at the full width" {
+  set_time_limit(120s)
+  max_run: MaxRun = each(1, 2, 3, 5, 8)
+  expect compare_with_plain_search(model.random_grid(u64(max_run), 16, 150, 1), max_run) > 0
+  expect compare_with_plain_search(model.worn_stripes(u64(max_run), 16, 30, 3), max_run) > 0
+}
+
+test "the bands make no difference where every row is contested" (
+  seed: u64,
+  width: Width,
+  band_height: Height,
+) {
+  picture = Picture.parse(model.drawing(model.worn_stripes(seed, width, 20, 0)))
+  design = Design { picture, first_yarn: :dark, max_run: 2 }
+  expect fit(design, band_height).slips == fit(design).slips
+}
+
+test "a contested stretch can cost more than 16 bits can count" {
+  design = Design {
+    picture: Picture.parse(model.drawing(model.worn_stripes(1, 6, 6000, 0, wear_percent: 0))),
+    first_yarn: :dark,
+    max_run: 2,
+  }
+
+  expect fit(design).slips == dense_search.nearest_slips(design)
 }

@@ -1,75 +1,44 @@
-// A subset minimum table: for each set of stitches, the least cost of any of its subsets.
+// A subset minimum table: for each set of stitches, the least that the rows so far can cost if the
+// top one slips no others.
 //
-// A cost is one byte. The first five stitches choose a lane in a block of 32, which is one vector.
-// Of the other eleven, a table only tells apart those that it tracks, so it has from 1 to 2,048
-// blocks.
-import ./stitches { Stitches, has, max_width }
+// Any slipped stitch can be knitted instead, for one change. So an offer stands for all of its
+// subsets too, each at one more for every stitch that it leaves out. That lets a few offers, and
+// seldom more than 250, give all 65,536 entries.
+import ./row_table { Offer, mask_of, unit_cost }
 
-pub const lane_count = 32
-pub const lane_stitches: Stitches = lane_count - 1
+pub type SubsetTable { pub offers: List<Offer> }
 
-// The cost of a set that isn't allowed.
-pub const impossible: u8 = 255
+// The table of a row that slips nothing, which suits every mask above it at no cost.
+pub fn SubsetTable.free() -> SubsetTable { SubsetTable { offers: [0] } }
 
-pub type Block = [u8; lane_count]
-
-pub type SubsetTable { tracked: Stitches, pub readonly blocks: List<Block> }
-
-// Returns a table in which every set has the same cost.
-pub fn SubsetTable.filled(tracked: Stitches, cost: u8) -> SubsetTable {
-  beyond_lanes = tracked & ~lane_stitches
-  blocks = List.filled(1 << beyond_lanes.count_ones(), [cost; lane_count])
-  SubsetTable { tracked: beyond_lanes, blocks }
+// Returns the same table, with its costs counted up from the least.
+pub fn SubsetTable.rebased(self) -> SubsetTable {
+  least = @offers.min() else panic("slipping only what's forced is legal")
+  SubsetTable { offers: @offers.map(offer => offer - least.round_down(unit_cost)) }
 }
 
-// Returns the bit that a stitch sets in a block's index, or 0 if it isn't tracked.
-pub fn SubsetTable.index_bit(self, stitch: Int) -> Int {
-  require 0 <= stitch < max_width
-
-  if not has(@tracked, stitch) { return 0 }
-  1 << (@tracked & ((u16(1) << stitch) - 1)).count_ones()
-}
-
-// Lowers the costs in one block. Call `spread` after the last offer.
-pub inline fn SubsetTable.offer(edit self, index: Int, costs: Block) {
-  lower(edit @blocks[index], costs)
-}
-
-// Passes each set's cost on to all of its supersets, one stitch at a time.
-pub simd fn SubsetTable.spread(edit self) {
-  for edit block in @blocks {
-    var costs = copy block
-    spread_in_block(edit costs, 1)
-    spread_in_block(edit costs, 2)
-    spread_in_block(edit costs, 4)
-    spread_in_block(edit costs, 8)
-    spread_in_block(edit costs, 16)
-    block = costs
-  }
-
-  var bit = 1
-  while bit < @blocks.size {
-    for start in 0..@blocks.size by 2 * bit {
-      for index in start..start + bit {
-        without = copy @blocks[index]
-        lower(edit @blocks[index + bit], without)
-      }
+// Drops the offers that others stand for, which changes no entry.
+pub simd fn SubsetTable.thin(edit self) {
+  var kept = 0, size = @offers.size
+  var best = @offers.min() else return
+  while kept < size {
+    var left = kept, next = u32.max_value()
+    for index in kept..size {
+      offer = @offers[index]
+      stays = not stands_for(best, offer)
+      @offers[left] = offer
+      left += Int(stays)
+      next = min(next, offer | (u32(stays) -% 1))
     }
 
-    bit *= 2
+    @offers[left] = @offers[kept]
+    @offers[kept] = best
+    (kept, size, best) = (kept + 1, left + 1, next)
   }
+
+  @offers.truncate(size)
 }
 
-// Returns the least cost of all, which `spread` leaves with the set of every stitch.
-pub fn SubsetTable.least(self) -> u8 { @blocks[@blocks.size - 1][lane_count - 1] }
-
-// The bit has to be a literal, so that this compiles to one shuffle and one minimum.
-inline fn spread_in_block(edit costs: Block, bit: Int) {
-  var without = [u8(0); lane_count]
-  for lane in 0..lane_count { without[lane] = costs[lane & ~bit] }
-  lower(edit costs, without)
-}
-
-inline fn lower(edit costs: Block, others: Block) {
-  for lane in 0..lane_count { costs[lane] = min(costs[lane], others[lane]) }
+inline fn stands_for(offer: Offer, other: Offer) -> Bool {
+  offer / unit_cost + u32((mask_of(offer) & ~mask_of(other)).count_ones()) <= other / unit_cost
 }

@@ -1,35 +1,32 @@
-fn SubsetTable.index_of(self, set: Stitches) -> Int {
-  var index = 0
-  for stitch in 0..max_width {
-    if has(set, stitch) { index |= @index_bit(stitch) }
-  }
+import ./stitches { Stitches }
 
-  index
+// Returns the least cost of slipping nothing outside a set.
+fn SubsetTable.entry(self, set: Stitches) -> Int? {
+  @offers.map(offer => Int(offer / unit_cost) + (mask_of(offer) & ~set).count_ones()).min()
 }
 
-test "each set gets the least cost among its subsets" (
-  tracked: Stitches,
-  offers: List<(Stitches, u8)>,
-  extra: Stitches,
-) {
-  var minimums = SubsetTable.filled(tracked, impossible)
-  for (set, cost) in offers {
-    var costs = [impossible; lane_count]
-    costs[set % 32] = cost
-    minimums.offer(minimums.index_of(set), costs)
+type Cost = Int where 0 <= it <= 6
+
+fn table_of(offers: [(u8, Cost)]) -> SubsetTable {
+  SubsetTable { offers: offers.map(((mask, cost)) => u32(cost) * unit_cost + u32(mask) * 0x81) }
+}
+
+test "thinning changes no entry, and leaves no offer to spare" (offers: List<(u8, Cost)>) {
+  full = table_of(offers)
+  var thinned = copy full
+  thinned.thin()
+  for offer in full.offers {
+    expect thinned.entry(mask_of(offer)) == full.entry(mask_of(offer))
   }
 
-  minimums.spread()
-  expect minimums.least() == (offers.map(offer => offer.1).min() else impossible)
-  for asked in offers.map(offer => offer.0 | extra) + [extra] {
-    subsets = offers.filter(offer => offer.0 & ~asked & (tracked | 31) == 0)
-    expected = subsets.map(offer => offer.1).min() else impossible
-    expect minimums.blocks[minimums.index_of(asked)][asked % 32] == expected
+  for index, offer in thinned.offers {
+    expect full.offers.has(offer)
+    var others = copy thinned
+    others.offers.remove(index)
+    expect others.entry(mask_of(offer)) != thinned.entry(mask_of(offer))
   }
 }
 
-test "a table only has room for the stitches that it tracks" {
-  expect SubsetTable.filled(0x001f, 0).blocks.size == 1
-  expect SubsetTable.filled(0x8100, 0).blocks.size == 4
-  expect SubsetTable.filled(0xffff, 0).blocks.size == 2048
+test "rebasing lowers every cost by the least" {
+  expect table_of([(3, 5), (1, 4), (0, 6)]).rebased() == table_of([(3, 1), (1, 0), (0, 2)])
 }
