@@ -1,62 +1,83 @@
 // Draws a chart as text, beside a copy that marks its changes and locks.
 import ./chart { Chart }
+import ./page { Numerals, Page, Piece, put }
 import ./picture { Color }
-import ./stitches { has }
+import ./stitches { Stitches, max_width }
 
-type Mark = plain | changed | locked
-
-table symbol(mark: Mark, color: Color) -> Str {
-  :plain   | :dark  => "#"
-  :plain   | :light => "."
-  :changed | :dark  => "D"
-  :changed | :light => "L"
-  :locked  | :dark  => "X"
-  :locked  | :light => "O"
-}
-
-const key = """
+pub const key = """
   # dark    D changed to dark    X locked dark
   . light   L changed to light   O locked light
   """
 
-pub fn draw(chart: Chart) -> Text {
+pub fn heading(chart: Chart) -> Text {
   width = chart.design.picture.width
   height = chart.slips.size
   size = "{width.with_noun("stitch", "stitches")} by {height.with_noun("chart row", "chart rows")}"
-  var out = "{size}, with {chart.change_count().with_noun("change", "changes")}.\n\n"
+  panel = panel_size(chart)
+  "{size}, with {chart.change_count().with_noun("change", "changes")}.\n\n"
+    + "{"Chart".pad_end(panel)}{"Changes".pad_end(panel)}{"Rows".pad_end(rows_size(chart))}Yarn\n"
+}
 
-  panel = max(2 * width - 1, "Changes".size) + 3
-  columns = [panel, panel, max(knitted_rows(height - 1).size, "Rows".size) + 2]
-  add_line(edit out, columns, ["Chart", "Changes", "Rows"], "Yarn")
-  for row in reverse 0..height {
-    plain = draw_row(chart, row, _ => :plain)
-    marked = draw_row(chart, row, stitch => mark_of(chart, row, stitch))
-    add_line(edit out, columns, [plain, marked, knitted_rows(row)], chart.design.yarn(row).name)
+fn panel_size(chart: Chart) -> Int { max(2 * chart.design.picture.width - 1, "Changes".size) + 3 }
+
+// A chart row is knitted across and back, so it has two numbers.
+fn rows_size(chart: Chart) -> Int {
+  last = 2 * chart.slips.size
+  max("{last - 1}-{last}".size, "Rows".size) + 2
+}
+
+const blank: Piece<16> = Piece.of("")
+const yarn_names: [Piece<8>; 2] = [Piece.of("dark\n"), Piece.of("light\n")]
+
+// Draws the rows from `end - 1` down to `start`.
+pub simd fn draw_rows(chart: Chart, start: Size, end: Size, edit page: Page) {
+  picture = chart.design.picture
+  panel = panel_size(chart)
+  yarn_at = 2 * panel + rows_size(chart)
+  var numerals = Numerals.new(), column_bits = [u16(0); max_width]
+  for column in 0..picture.width { column_bits[column] = u16(1) << (picture.width - 1 - column) }
+
+  for row in reverse start..end {
+    drawn = picture.rows[row]
+    changes = chart.changes(row)
+    dark = drawn.dark ^ changes
+    page.write((edit line) => {
+      draw_panel(edit line[..panel_room], column_bits, dark, 0, 0)
+      draw_panel(edit line[panel..panel + panel_room], column_bits, dark, changes, drawn.locked)
+      var at = numerals.put(edit line, 2 * panel, 2 * row + 1)
+      line[at] = '-'
+      at = numerals.put(edit line, at + 1, 2 * row + 2)
+      while at < yarn_at { at = put(edit line, at, blank) + blank.bytes.size }
+      put(edit line, yarn_at, yarn_names[Int(chart.design.yarn(row))])
+    })
+  }
+}
+
+// Two bytes for each column, and two more spaces.
+const panel_room = 2 * max_width + 2
+
+// Each column has a stitch's bit, or 0 if it's beyond the picture.
+inline fn draw_panel(
+  edit panel: [u8],
+  column_bits: [Stitches; max_width],
+  dark: Stitches,
+  changed: Stitches,
+  locked: Stitches,
+) {
+  require panel.size == panel_room
+
+  var cells = [u16(0); max_width]
+  for column in 0..max_width {
+    bit = column_bits[column]
+    is_dark = dark & bit != 0
+    var cell = if is_dark { spaced('#') } else if bit != 0 { spaced('.') } else { spaced(' ') }
+    cell = if locked & bit == 0 { cell } else if is_dark { spaced('X') } else { spaced('O') }
+    cell = if changed & bit == 0 { cell } else if is_dark { spaced('D') } else { spaced('L') }
+    cells[column] = cell
   }
 
-  out.add("\n{key}\n")
-  out
+  for column in 0..max_width { panel.store_le16(2 * column, cells[column]) }
+  panel.store_le16(2 * max_width, spaced(' '))
 }
 
-fn add_line(edit out: Text, columns: [Int; 3], cells: [Str; 3], last: Str) {
-  for index, cell in cells { out.add(cell.pad_end(columns[index])) }
-  out.add("{last}\n")
-}
-
-// A chart row is knitted across and back.
-fn knitted_rows(row: Int) -> Text { "{2 * row + 1}-{2 * row + 2}" }
-
-fn draw_row(chart: Chart, row: Int, mark: fn(Int) -> Mark) -> Text {
-  var out = ""
-  for stitch in reverse 0..chart.design.picture.width {
-    out.add(symbol(mark(stitch), chart.color(row, stitch)))
-    if stitch > 0 { out.push(' ') }
-  }
-
-  out
-}
-
-fn mark_of(chart: Chart, row: Int, stitch: Int) -> Mark {
-  if has(chart.changes(row), stitch) { return :changed }
-  if has(chart.design.picture.rows[row].locked, stitch) { :locked } else { :plain }
-}
+inline fn spaced(symbol: u8) -> u16 { u16(symbol) | (u16(' ') << 8) }

@@ -1,6 +1,12 @@
 import ./chart { Design }
 import ./picture { Picture }
 
+fn draw(chart: Chart) -> Text {
+  var page = Page.new()
+  draw_rows(chart, 0, chart.slips.size, edit page)
+  "{heading(chart)}{page.text().utf8_lossy()}\n{key}\n"
+}
+
 test "each kind of stitch has its own mark" {
   design = Design { picture: Picture.parse("X#.#\n#.O."), first_yarn: :dark, max_run: 2 }
   chart = Chart.of(design, [0b0110, 0b1001]) else panic("it's legal")

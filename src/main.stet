@@ -2,9 +2,8 @@
 import cli
 import io
 import system
-import ./drawing
-import ./instructions
 import ./picture { Picture }
+import ./printout
 import ./search
 import ./stitches { MaxRun }
 
@@ -38,11 +37,7 @@ fn main() -> u8 {
     return report(unworkable_locks, e.message(wanted))
   }
 
-  io.with_stdout(add => {
-    add(drawing.draw(chart))
-    add("\n")
-    add(instructions.write(chart))
-  }) catch e {
+  io.with_stdout(add => printout.print(chart, add)) catch e {
     return report(lost_output, "the output is incomplete: {e}")
   }
 
