@@ -1,6 +1,12 @@
 import ./chart { Design }
 import ./picture { Picture }
 
+fn write(chart: Chart) -> Text {
+  var page = Page.new()
+  write_rows(chart, 0, chart.slips.size, edit page)
+  heading(chart) + page.text().utf8_lossy()
+}
+
 test "each chart row is worked across and back, by its shortest repeat" {
   design = Design {
     picture: Picture.parse("######\n#..#..\n#.##.."),

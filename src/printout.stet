@@ -17,5 +17,10 @@ pub fn print<E>(chart: Chart, add: fn([u8]) fails E, page_rows: Size = 1024) {
   }
 
   add("\n{drawing.key}\n\n")
-  add(instructions.write(chart))
+  add(instructions.heading(chart))
+  for start in 0..height by page_rows {
+    page.clear()
+    instructions.write_rows(chart, start, min(start + page_rows, height), edit page)
+    add(page.text())
+  }
 }

@@ -1,14 +1,20 @@
+import ./chart { Chart, Design }
 import ./model
-import ./picture { Picture }
+import ./picture { Picture, Row }
 import ./plain_drawing
+import ./plain_instructions
 import ./search
-import ./stitches { MaxRun, Width }
+import ./stitches { MaxRun, Width, whole_row }
 
 fn expect_plain_text(grid: model.Grid, max_run: MaxRun, page_rows: Size) {
   chart = search.nearest_chart(Picture.parse(model.drawing(grid)), max_run) catch _ { return }
+  expect_plain_chart(chart, page_rows)
+}
+
+fn expect_plain_chart(chart: Chart, page_rows: Size) {
   var printed = ""
   print(chart, bytes => printed.add(bytes.utf8_lossy()), page_rows)
-  expect printed == "{plain_drawing.draw(chart)}\n{instructions.write(chart)}"
+  expect printed == "{plain_drawing.draw(chart)}\n{plain_instructions.write(chart)}"
 }
 
 type Count = Int where 1 <= it <= 12
@@ -26,4 +32,15 @@ test "the plain versions print the same" (
 test "the plain versions print the same as the row numbers grow" {
   grid = model.random_grid(1, each(1, 5, 16), each(5, 50, 499, 500, 501, 5001), 0)
   expect_plain_text(grid, 3, 1024)
+}
+
+test "the plain versions print the same for every mask" {
+  set_time_limit(120s)
+  width: Width = each(1..=16)
+
+  // A row that slips nothing goes on top of each.
+  slips = List.filled_by(2 * Int(whole_row(width)), row => u16(row / 2 * (1 - row % 2)))
+  picture = Picture { width, rows: List.filled(slips.size, Row { dark: 0, locked: 0 }) }
+  chart = Chart.of(Design { picture, first_yarn: :dark, max_run: 15 }, slips)
+  expect_plain_chart(chart else panic("it's legal"), 1024)
 }
