@@ -2,7 +2,7 @@
 import cli
 import io
 import system
-import ./picture { Picture }
+import ./picture { ParseError, Parser, Picture }
 import ./printout
 import ./search
 import ./stitches { MaxRun }
@@ -26,13 +26,30 @@ fn report(exit_code: u8, message: Str) -> u8 {
   io.report(exit_code, "slipfit: {system.unquoted_line(message)}")
 }
 
-fn main() -> u8 {
-  options = cli.read<Options>("slipfit") catch e { return cli.report(e) }
-  input = io.reader_or_stdin(options.picture?.path()).read_all() catch e {
-    return report(bad_input, "{e}")
+fn read_picture(path: Path?) -> Picture {
+  var input = io.reader_or_stdin(path), parser = Parser.new()
+  while input.fill(1) > 0 {
+    parser.add(input.buffered()) catch mistake {
+      // Read to the end even so, or a program that's writing the picture would be cut off.
+      while input.next() is not none {}
+      fail mistake
+    }
+
+    input.skip(input.buffered().size)
   }
 
-  wanted = Picture.parse(input.utf8_lossy()) catch e { return report(bad_input, e.message()) }
+  parser.finish()
+}
+
+fn main() -> u8 {
+  options = cli.read<Options>("slipfit") catch e { return cli.report(e) }
+  wanted = read_picture(options.picture?.path()) catch e {
+    return match e {
+      ParseError(mistake) => report(bad_input, mistake.message())
+      io.Error(failure) => report(bad_input, "{failure}")
+    }
+  }
+
   chart = search.nearest_chart(wanted, options.max_run) catch e {
     return report(unworkable_locks, e.message(wanted))
   }

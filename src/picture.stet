@@ -1,7 +1,8 @@
 // The picture that the knitter wants, and the text that it's drawn in.
 must only panic explicitly
 
-import ./stitches { Stitches, Width, max_width }
+import masks
+import ./stitches { Stitches, Width, max_width, whole_row }
 
 pub type Color = dark | light
 
@@ -30,29 +31,101 @@ pub fn ParseError.message(self) -> Text {
   }
 }
 
-// Reads a line for each row, from the top down. Blank lines and spaces are skipped.
-pub fn Picture.parse(text: Str) -> Picture {
-  var rows = List<Row>(), expected_width: Width? = none
-  for index, line in text.trim_prefix("\u{feff}").lines() {
-    (row, count) = parse_row(line, index + 1)
-    if count == 0 { continue }
-    width = Width.of(count) else fail ParseError.too_wide(index + 1)
-    if expected_width is some(expected) and width != expected {
-      fail ParseError.uneven(index + 1, width, expected)
-    }
+pub fn Picture.parse(text: [u8]) -> Picture {
+  var parser = Parser.new()
+  parser.add(text)
+  parser.finish()
+}
 
-    expected_width = width
-    rows.push(row)
+// Reads a line for each row, from the top down. Blank lines and spaces are skipped. The text can
+// come in pieces, which may end anywhere.
+pub type Parser {
+  rows: List<Row> = [],
+  width: Width? = none,
+  line_count: Size = 0,
+  unfinished_line: List<u8> = [],
+}
+
+pub fn Parser.new() -> Parser { Parser {} }
+
+pub fn Parser.add(edit self, piece: [u8]) {
+  var rest = piece
+  while rest.cut('\n') is (line, some(after)) {
+    @unfinished_line.extend(line)
+    if @unfinished_line.last() == '\r' { @unfinished_line.pop() }
+    @end_line()
+    rest = after
+    if @width is some(width) {
+      had = @rows.size
+      rest = add_tidy_lines(edit @rows, rest, width)
+      @line_count += @rows.size - had
+    }
   }
 
-  if rows.is_empty() { fail ParseError.empty }
-  Picture { width: expected_width else panic("each row sets the width"), rows: rows.reversed() }
+  @unfinished_line.extend(rest)
+}
+
+pub fn Parser.finish(take self) -> Picture {
+  @end_line()
+  if @rows.is_empty() { fail ParseError.empty }
+  @rows.reverse()
+  Picture { width: @width else panic("each row sets the width"), rows: take @rows }
+}
+
+fn Parser.end_line(edit self) {
+  @line_count += 1
+  var line = @unfinished_line[..]
+  if @line_count == 1 {
+    // An editor may have put a second byte-order mark in front of the first.
+    for _ in 0..2 { line = line.strip_prefix("\u{feff}") else line }
+  }
+
+  (row, count) = parse_row(line, @line_count)
+  @unfinished_line.clear()
+  if count == 0 { return }
+  width = Width.of(count) else fail ParseError.too_wide(@line_count)
+  if @width is some(expected) and width != expected {
+    fail ParseError.uneven(@line_count, width, expected)
+  }
+
+  @width = width
+  @rows.push(row)
+}
+
+// Reads lines that have the right number of stitches and nothing else, each as one vector. It stops
+// at any other line, or near the end, and returns the text from there on.
+simd fn add_tidy_lines(edit rows: List<Row>, text: [u8], width: Width) -> [u8] {
+  from text
+
+  var at: Size = 0
+  while at + max_width + 2 <= text.size {
+    line = text[at..at + max_width + 2]
+    var symbols = [u8(0); max_width]
+    for stitch in 0..max_width { symbols[stitch] = line[max_width - 1 - stitch] }
+
+    spare = max_width - width
+    dark = masks.bitmask_x16(k => (symbols[k] == '#') | (symbols[k] | 0x20 == 'x')) >> spare
+    light = masks.bitmask_x16(k => (symbols[k] == '.') | (symbols[k] | 0x20 == 'o')) >> spare
+    letters = masks.bitmask_x16(k => symbols[k] & 0x40 != 0) >> spare
+    if dark | light != whole_row(width) { break }
+    if line[width] == '\n' {
+      at += width + 1
+    } else if line[width] == '\r' and line[width + 1] == '\n' {
+      at += width + 2
+    } else {
+      break
+    }
+
+    rows.push(Row { dark, locked: letters })
+  }
+
+  text[at..]
 }
 
 // Returns the line's last 16 stitches, and how many it has in all.
-fn parse_row(line: Str, line_number: Int) -> (Row, Int) {
+fn parse_row(line: [u8], line_number: Int) -> (Row, Int) {
   var row = Row { dark: 0, locked: 0 }, count = 0
-  for index, symbol in line.bytes {
+  for index, symbol in line {
     if symbol is ' ' | '\t' { continue }
     (is_dark, is_locked) = match symbol {
       '#' => (true, false)

@@ -1,3 +1,6 @@
+import ./model
+import ./plain_picture
+
 test "rows count from the bottom, and stitches from the right" {
   rows: List<Row> = [Row { dark: 0b001, locked: 0b011 }, Row { dark: 0b100, locked: 0 }]
   expect Picture.parse("#..\n.OX\n") == Picture { width: 3, rows }
@@ -18,4 +21,59 @@ test "a picture is 1 to 16 stitches wide" {
 test "a mistake is reported by its place in the text" {
   expect Picture.parse("##\n\n#") fails :uneven(3, 1, 2)
   expect Picture.parse("##\n# é") fails :unknown_symbol(2, 3)
+}
+
+type Outcome = parsed(Picture) | refused(ParseError)
+
+fn outcome(parse: fn() -> Picture fails ParseError) -> Outcome {
+  :parsed(parse() catch e { return :refused(e) })
+}
+
+fn expect_plain_outcome(text: [u8], piece_size: Size) {
+  in_pieces = outcome(() => {
+    var parser = Parser.new()
+    for piece in text.chunks(piece_size) { parser.add(piece) }
+    parser.finish()
+  })
+
+  expect in_pieces == outcome(() => plain_picture.parse(text.utf8_lossy()))
+}
+
+const intruders: List<Text> = [" ", "\t", "\n", "\r", "\r\n", "#", "x", "o", "\u{feff}", "é"]
+
+test "the plain parser agrees, wherever the text is cut" (
+  seed: u64,
+  width: Width,
+  has_returns: Bool,
+  insertions: List<(u8, u8)>,
+  piece_size: u8,
+) {
+  tidy = model.drawing(model.random_grid(seed, width, 30, 20))
+  var text = copy tidy.replace("\n", if has_returns { "\r\n" } else { "\n" }).bytes
+  expect_plain_outcome(text, Int(piece_size) + 1)
+  for (place, which) in insertions {
+    at = place % (text.size + 1)
+    text.replace_range(at, at, copy intruders[which % intruders.size].bytes)
+    expect_plain_outcome(text, Int(piece_size) + 1)
+  }
+}
+
+test "the plain parser agrees about every byte, in every place of a line" {
+  width: Width = each(1, 7, 16)
+  ending = each("\n", "\r\n")
+  line = ".".repeat(width) + ending
+  for place in 0..line.size {
+    for byte in 0..256 {
+      var text = copy line.repeat(2 + 18 / line.size).bytes
+      text[line.size + place] = u8(byte)
+      expect_plain_outcome(text, text.size)
+    }
+  }
+}
+
+test "the plain parser agrees about the start and the end of the text" {
+  text = each("", "\u{feff}", "\u{feff}\u{feff}", "\n\u{feff}", "\u{feff}?")
+    + each("", "#.")
+    + each("", "\r", "\r\n", "\r\r\n", "\n\r")
+  expect_plain_outcome(text, each(1, 2, 99))
 }
