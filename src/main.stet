@@ -51,7 +51,7 @@ fn main() -> u8 {
   }
 
   chart = search.nearest_chart(wanted, options.max_run) catch e {
-    return report(unworkable_locks, e.message(wanted))
+    return report(unworkable_locks, e.message())
   }
 
   io.with_stdout(add => printout.print(chart, add)) catch e {

@@ -12,51 +12,82 @@ import ./stitches { MaxRun, Stitches }
 import ./subset_table { SubsetTable }
 
 // Why the locks can't be kept, for each yarn that the bottom row could use.
-pub data Unworkable { dark_first: Conflict, light_first: Conflict }
+pub data Unworkable { picture: Picture, dark_first: Conflict, light_first: Conflict }
 
-pub fn Unworkable.message(self, picture: Picture) -> Text {
+pub fn Unworkable.message(self) -> Text {
   "no chart can keep these locks. "
-    + "With dark yarn in the bottom row, {@dark_first.message(picture)}. "
-    + "With light, {@light_first.message(picture)}. "
+    + "With dark yarn in the bottom row, {@dark_first.message(@picture)}. "
+    + "With light, {@light_first.message(@picture)}. "
     + "Count from the picture's top left."
 }
 
 // Tries both yarns in the bottom row. If they tie, it starts with dark.
-pub fn nearest_chart(picture: Picture, max_run: MaxRun) -> Chart {
-  claim if succeeds {
-    result.design.picture == picture and result.design.max_run == max_run
+pub fn nearest_chart(take picture: Picture, max_run: MaxRun) -> Chart {
+  tested claim if succeeds {
+    result.design.picture == old picture and result.design.max_run == max_run
   }
 
-  claim if fails {
+  tested claim if fails {
     every first_yarn: Color {
-      find_conflict(Design { picture, first_yarn, max_run }) is not none
+      find_conflict(Design { picture: old picture, first_yarn, max_run }) is not none
     }
   }
 
-  dark = Design { picture, first_yarn: :dark, max_run }
-  light = Design { picture, first_yarn: :light, max_run }
-  match (find_conflict(dark), find_conflict(light)) {
-    (some(dark_first), some(light_first)) => fail Unworkable { dark_first, light_first }
-    (none, some(_)) => fit(dark)
-    (some(_), none) => fit(light)
-    (none, none) => nearest_of([dark, light])
+  var design = Design { picture, first_yarn: :dark, max_run }
+  dark_conflict = find_conflict(design)
+  design.first_yarn = :light
+  light_conflict = find_conflict(design)
+  if dark_conflict is some(dark_first) and light_conflict is some(light_first) {
+    fail Unworkable { picture: take design.picture, dark_first, light_first }
   }
-}
 
-// Searches each design on its own core. A tie goes to the first.
-fn nearest_of(designs: [Design; 2]) -> Chart {
-  charts = parallel.map(designs, design => fit(design))
-  charts.min_by(chart => chart.change_count()) else panic("each design has a chart")
-}
+  // What one yarn may slip, the other never does. So one list has room for both of their masks.
+  rows = RowTable.new(design.picture.width, max_run)
+  var slips = List.filled(design.picture.rows.size, u16(0)), fewest = Int.max_value()
+  if light_conflict is none { fewest = add_slips(design, rows, edit slips) }
+  if dark_conflict is none {
+    design.first_yarn = :dark
+    if add_slips(design, rows, edit slips) > fewest { design.first_yarn = :light }
+  }
 
-// Returns the nearest chart for a design whose locks have no conflict.
-fn fit(design: Design, band_height: BandHeight = 256) -> Chart {
-  claim result.design == design
-
-  rows = RowTable.new(design.picture.width, design.max_run)
-  var slips = List.filled(design.picture.rows.size, u16(0))
-  fit_rows(design, rows, 0, edit slips, band_height)
+  drop_unwanted(design, edit slips)
   Chart.of(design, slips) else panic("the search only tries legal masks")
+}
+
+simd fn drop_unwanted(design: Design, edit slips: [Stitches]) {
+  require slips.size == design.picture.rows.size
+
+  for row in 0..slips.size { slips[row] &= design.wanted_slips(row) }
+}
+
+// Adds the nearest chart's slips to each row's, for a design whose locks have no conflict. Returns
+// how many changes that chart has.
+fn add_slips(
+  design: Design,
+  rows: RowTable,
+  edit slips: [Stitches],
+  band_height: BandHeight = 256,
+  part_height: Size = 4096,
+) -> Int {
+  var bounds: List<Int> = [0], end = 0
+  while end < slips.size {
+    end = min(end + part_height, slips.size)
+    while end < slips.size and is_contested(design, end - 1) { end += 1 }
+    bounds.push(end)
+  }
+
+  parallel
+    .map_parts(
+      edit slips,
+      bounds,
+      (part, edit part_slips) => fit_rows(design, rows, bounds[part], edit part_slips, band_height),
+    )
+    .sum()
+}
+
+// Tests whether this row and the one above could both slip some stitch.
+fn is_contested(design: Design, row: Int) -> Bool {
+  choices_of(design, row).allowed & choices_of(design, row + 1).allowed != 0
 }
 
 // A row adds at most 16 to a cost, and each band counts from 0, so its costs fit in 16 bits.
@@ -70,7 +101,7 @@ simd fn fit_rows(
   first: Size,
   edit slips: [Stitches],
   band_height: BandHeight,
-) {
+) -> Int {
   var stretch = List<Choices>(), tables = List.filled(band_height + 1, SubsetTable.free())
   var choices = choices_of(design, first)
   for at in 0..slips.size {
@@ -83,6 +114,13 @@ simd fn fit_rows(
 
     choices = above
   }
+
+  var changes = 0
+  for at in 0..slips.size {
+    changes += (design.wanted_slips(first + at) & ~slips[at]).count_ones()
+  }
+
+  changes
 }
 
 // A tall stretch is cut into bands. The way up keeps only the table below each band, and the way
@@ -108,7 +146,7 @@ inline fn fit_stretch(
     build_tables(rows, stretch[start..end], edit tables)
     for row in reverse start..end {
       above = cheapest_mask(rows, stretch[row], tables[row - start], above)
-      slips[row] = above
+      slips[row] |= above
     }
 
     tables[0] = bases.pop() else return

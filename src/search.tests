@@ -6,6 +6,16 @@ type Narrow = Int where 1 <= it <= 7
 type Height = Int where 1 <= it <= 8
 type LockPercent = Int where 0 <= it <= 50
 
+// Returns the nearest chart that starts with a design's own yarn.
+fn fit(design: Design, band_height: BandHeight = 256, part_height: Size = 4096) -> Chart {
+  rows = RowTable.new(design.picture.width, design.max_run)
+  var slips = List.filled(design.picture.rows.size, u16(0))
+  changes = add_slips(design, rows, edit slips, band_height, part_height)
+  chart = Chart.of(design, slips) else panic("the search only tries legal masks")
+  expect changes == chart.change_count()
+  chart
+}
+
 fn grid_of(chart: Chart) -> Grid {
   List.filled_by(chart.slips.size, row => {
     var symbols = ""
@@ -153,4 +163,11 @@ test "a contested stretch can cost more than 16 bits can count" {
   }
 
   expect fit(design).slips == dense_search.nearest_slips(design)
+}
+
+test "the height of the parts makes no difference" (seed: u64, width: Width, part_height: Height) {
+  picture = Picture.parse(model.drawing(model.random_grid(seed, width, 40, 3)))
+  design = Design { picture, first_yarn: :dark, max_run: 2 }
+  if find_conflict(design) is not none { return }
+  expect fit(design, part_height: part_height).slips == fit(design).slips
 }
