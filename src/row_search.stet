@@ -48,15 +48,19 @@ simd fn offer_breaks(
 
   // A knit that's no use to the row above may as well move left, if it can.
   restless = ~contested & ~turn(forced, rows.width - 1, rows.width)
-  for way in rows.breaks_of(run) {
-    if (way.knits & forced) | (way.movable & restless) != 0 { continue }
-    broken = offer + u32(way.knits.count_ones()) * unit_cost - way.knits
-    if other_marks == 0 {
-      built.offers.push(broken & ~u32(~contested))
-    } else {
-      offer_breaks(rows, broken, other_marks, forced, contested, edit built)
-    }
+  if other_marks == 0 {
+    rows.each_break(run, forced, restless, knits => {
+      built.offers.push(knitting(offer, knits) & ~u32(~contested))
+    })
+  } else {
+    rows.each_break(run, forced, restless, knits => {
+      offer_breaks(rows, knitting(offer, knits), other_marks, forced, contested, edit built)
+    })
   }
+}
+
+inline fn knitting(offer: Offer, knits: Stitches) -> Offer {
+  (offer ^ knits) + u32(knits.count_ones()) * unit_cost
 }
 
 // Returns the cheapest mask that suits the row above. A tie goes to the lowest.

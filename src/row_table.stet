@@ -1,6 +1,7 @@
 // What the limit on runs costs one row, whatever is above and below it.
 //
 // Its main part is a subset minimum table, with the best legal subset of every mask.
+import masks
 import ./stitches { MaxRun, Stitches, Width, has, has_long_run, max_width, whole_row }
 
 // A mask in the low half, and a cost in the high half. So the lesser of two offers is the cheaper,
@@ -16,35 +17,49 @@ pub fn mask_of(offer: Offer) -> Stitches { u16(offer % unit_cost) }
 pub fn offer_of(slips: Stitches) -> Offer { u32((~slips).count_ones()) * unit_cost + slips }
 
 // A way to break up one long run, in which every knitted stitch is needed.
-pub data Break {
+data Break {
   knits: Stitches,
   movable: Stitches,  // Each of these knits could be one stitch further left, and still do.
 }
 
 pub type RowTable {
   pub readonly width: Width,
-  best: List<Offer>,          // by mask
-  breaks: List<List<Break>>,  // by `run_index`
+  best: List<Offer>,  // by mask
+
+  // The breaks of every run, with padding so that a whole block can be read from any of them.
+  knits: List<Stitches>,
+  movable: List<Stitches>,
+  starts: List<u32>,  // by `run_index`
 }
 
+const block_size = 64
+
 pub fn RowTable.new(width: Width, max_run: MaxRun) -> RowTable {
-  RowTable { width, best: best_subsets(width, max_run), breaks: list_breaks(width, max_run) }
+  var knits = List<Stitches>(), movable = List<Stitches>(), starts: List<u32> = [0]
+  for ways in list_breaks(width, max_run) {
+    for way in ways {
+      knits.push(way.knits)
+      movable.push(way.movable)
+    }
+
+    starts.push(u32(knits.size))
+  }
+
+  knits.grow_by(block_size, 0)
+  movable.grow_by(block_size, 0)
+  RowTable { width, best: best_subsets(width, max_run), knits, movable, starts }
 }
 
 // Returns the best legal mask among a set's subsets.
 pub inline fn RowTable.best_within(self, allowed: Stitches) -> Offer { @best[allowed] }
 
 // The same, for masks that slip all that's forced, which has to be legal itself.
-pub fn RowTable.best_between(self, forced: Stitches, allowed: Stitches) -> Offer {
+pub simd fn RowTable.best_between(self, forced: Stitches, allowed: Stitches) -> Offer {
   var slips = mask_of(@best[allowed])
   while forced & ~slips != 0 {
     run = @run_around(allowed, (forced & ~slips).trailing_zeros())
     var best = u32.max_value()
-    for way in @breaks_of(run) {
-      offer = offer_of(run.stitches & ~way.knits)
-      best = min(best, if way.knits & forced == 0 { offer } else { u32.max_value() })
-    }
-
+    @each_break(run, forced, 0, knits => { best = min(best, offer_of(run.stitches & ~knits)) })
     if best == u32.max_value() { panic("slipping only what's forced is legal") }
     slips = (slips & ~run.stitches) | mask_of(best)
   }
@@ -67,8 +82,27 @@ pub inline fn RowTable.run_around(self, slips: Stitches, stitch: Int) -> Run {
   Run { stitches: turn(first_stitches(length), start, @width), index: run_index(start, length) }
 }
 
-// Lists every way to break up a run.
-pub inline fn RowTable.breaks_of(self, run: Run) -> [Break] { @breaks[run.index] }
+// Visits the knits of each way to break up a run that keeps what's forced, unless it has a knit in
+// `restless` that could move left.
+pub inline fn RowTable.each_break(
+  self,
+  run: Run,
+  forced: Stitches,
+  restless: Stitches,
+  visit: fn(Stitches),
+) {
+  end = Int(@starts[run.index + 1])
+  for at in Int(@starts[run.index])..end by block_size {
+    knits = @knits[at..at + block_size]
+    movable = @movable[at..at + block_size]
+    var found = masks.bitmask_x64(k => (knits[k] & forced) | (movable[k] & restless) == 0)
+    found &= u64.max_value() >> max(at + block_size - end, 0)
+    while found != 0 {
+      visit(knits[masks.first_set_bit(found)])
+      found = masks.clear_first_set_bit(found)
+    }
+  }
+}
 
 // Moves each stitch to the left, around the repeat.
 pub inline fn turn(set: Stitches, steps: Int, width: Width) -> Stitches {
@@ -128,7 +162,8 @@ fn list_breaks(width: Width, max_run: MaxRun) -> List<List<Break>> {
     }
 
     if length > 0 {
-      at_start = ways.map(knits => Break { knits, movable: movable(run, knits, width, max_run) })
+      at_start =
+        ways.map(knits => Break { knits, movable: movable_knits(run, knits, width, max_run) })
       for start in 0..if length == width { 1 } else { width } {
         breaks[run_index(start, length)] = at_start.map(way => Break {
           knits: turn(way.knits, start, width),
@@ -143,7 +178,7 @@ fn list_breaks(width: Width, max_run: MaxRun) -> List<List<Break>> {
   breaks
 }
 
-fn movable(run: Stitches, knits: Stitches, width: Width, max_run: MaxRun) -> Stitches {
+fn movable_knits(run: Stitches, knits: Stitches, width: Width, max_run: MaxRun) -> Stitches {
   var found: Stitches = 0
   for stitch in 0..width {
     if not has(knits, stitch) { continue }

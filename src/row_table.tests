@@ -10,6 +10,12 @@ fn subsets(set: Stitches) -> List<Stitches> {
   found
 }
 
+fn RowTable.breaks(self, run: Run, forced: Stitches, restless: Stitches) -> List<Stitches> {
+  var found = List<Stitches>()
+  @each_break(run, forced, restless, knits => found.push(knits))
+  found
+}
+
 test "each set gets the best legal mask that slips what's forced" (
   width: Width,
   max_run: MaxRun,
@@ -48,12 +54,14 @@ test "a run's breaks are all the legal ones with no knit to spare" (
   })
 
   rows = RowTable.new(width, max_run)
-  found = rows.breaks_of(rows.run_around(run, start % width)).map(way => way.knits)
+  found = rows.breaks(rows.run_around(run, start % width), 0, 0)
   expect found.sorted() == expected.sorted()
 }
 
 test "a knit can move left unless the run behind it is at the limit" {
   rows = RowTable.new(8, 2)
-  expect rows.breaks_of(rows.run_around(0b1111, 0)).map(way => (way.knits, way.movable))
-    == [(0b1001, 0b0001), (0b0010, 0b0010), (0b0100, 0)]
+  run = rows.run_around(0b1111, 0)
+  expect rows.breaks(run, 0, each(0, 0b1100)) == [0b1001, 0b0010, 0b0100]
+  expect rows.breaks(run, 0, 0b0001) == [0b0010, 0b0100]
+  expect rows.breaks(run, 0, 0b0010) == [0b1001, 0b0100]
 }

@@ -163,7 +163,9 @@ inline fn build_tables(rows: RowTable, band: [Choices], edit tables: [SubsetTabl
     // is only read once, which takes less time than thinning it would.
     has_grown = tables[row].offers.size > tables[row - 1].offers.size
     has_narrowed = band[row - 1].allowed & ~band[row].allowed != 0
-    if row + 1 < band.size and (has_grown or has_narrowed) { tables[row].thin() }
+    if tables[row].offers.size > 1 and row + 1 < band.size and (has_grown or has_narrowed) {
+      tables[row].thin()
+    }
   }
 }
 
