@@ -8,14 +8,15 @@ import ./stitches { MaxRun, Stitches, exceeds_run, has, has_long_run, whole_row 
 // A picture, and the choices that decide which of its stitches are slipped and how many may be.
 pub data Design { picture: Picture, first_yarn: Color, max_run: MaxRun }
 
-pub fn Design.yarn(self, row: Int) -> Color {
+pub inline fn Design.yarn(self, row: Int) -> Color {
   if row % 2 == 0 { @first_yarn } else { @first_yarn.other() }
 }
 
 // Returns the stitches that a row would have to slip to match the picture.
-pub fn Design.wanted_slips(self, row: Int) -> Stitches {
-  dark = @picture.rows[row].dark
-  whole_row(@picture.width) & if @yarn(row) is :dark { ~dark } else { dark }
+pub inline fn Design.wanted_slips(self, row: Int) -> Stitches {
+  // This is `@yarn(row) is :dark`, in a form that the loops over all rows can use in vectors.
+  is_dark_yarn = (u16.wrap(row) ^ u16(@first_yarn is :dark)) & 1
+  whole_row(@picture.width) & (@picture.rows[row].dark ^ (0 -% is_dark_yarn))
 }
 
 // Only `Chart.of` makes one, so every chart is legal.
@@ -25,10 +26,7 @@ pub type Chart { pub readonly design: Design, pub readonly slips: List<Stitches>
 
 pub fn Chart.of(take design: Design, take slips: List<Stitches>) -> Chart? {
   if slips.size != design.picture.rows.size { return none }
-  for row in 0..slips.size {
-    if not is_legal_row(design, slips, row) { return none }
-  }
-
+  if not is_legal(design, slips) { return none }
   Chart { design, slips }
 }
 
@@ -41,7 +39,7 @@ pub fn Chart.color(self, row: Int, stitch: Int) -> Color {
 }
 
 // Returns the stitches of a row that differ from the picture.
-pub fn Chart.changes(self, row: Int) -> Stitches {
+pub inline fn Chart.changes(self, row: Int) -> Stitches {
   require 0 <= row < @slips.size
   claim every stitch in 0..@design.picture.width {
     has(result, stitch) == (shown(@design, @slips, row, stitch) != drawn(@design, row, stitch))
@@ -50,21 +48,32 @@ pub fn Chart.changes(self, row: Int) -> Stitches {
   @slips[row] ^ @design.wanted_slips(row)
 }
 
-pub fn Chart.change_count(self) -> Int {
+pub simd fn Chart.change_count(self) -> Int {
   var count = 0
   for row in 0..@slips.size { count += @changes(row).count_ones() }
   count
 }
 
-fn is_legal_row(design: Design, slips: [Stitches], row: Int) -> Bool {
+simd fn is_legal(design: Design, slips: [Stitches]) -> Bool {
+  require slips.size == design.picture.rows.size
+  tested claim if result {
+    every row in 0..slips.size { follows_rules(design, slips, row) }
+  }
+
+  var found = faults(design, slips, 0, 0)
+  for row in 1..slips.size { found |= faults(design, slips, row, slips[row - 1]) }
+  found == 0
+}
+
+// Returns 0 if a row is legal. It has no branches, so that many rows can be checked at once.
+inline fn faults(design: Design, slips: [Stitches], row: Int, below: Stitches) -> u16 {
   require 0 <= row < slips.size, slips.size == design.picture.rows.size
-  claim if result { follows_rules(design, slips, row) }
 
   width = design.picture.width
-  slips[row] & ~whole_row(width) == 0
-    and (row == 0 or slips[row] & slips[row - 1] == 0)
-    and not has_long_run(slips[row], width, design.max_run)
-    and (slips[row] ^ design.wanted_slips(row)) & design.picture.rows[row].locked == 0
+  (slips[row] & ~whole_row(width))
+    | (slips[row] & below)
+    | u16(has_long_run(slips[row], width, design.max_run))
+    | ((slips[row] ^ design.wanted_slips(row)) & design.picture.rows[row].locked)
 }
 
 // The spec's rules for one row, in terms of the colors that a knitter sees.

@@ -27,3 +27,12 @@ test "a chart has the picture's size" {
   expect chart_of("####", [0, 0]) is none
   expect chart_of("####", [0b1_0000]) is none
 }
+
+test "a mistake is caught in any row of a tall chart" {
+  row = each(1..70)
+  var slips = List.filled(70, u16(0))
+  drawing = "####\n".repeat(70)
+  expect chart_of(drawing, slips) is not none
+  (slips[row - 1], slips[row]) = each((0b0001, 0b0001), (0, 0b1011), (0, 0b1_0000))
+  expect chart_of(drawing, slips) is none
+}

@@ -30,15 +30,37 @@ pub fn forced_slips(design: Design, row: Int) -> Stitches {
 
 // Returns the lowest conflict.
 pub fn find_conflict(design: Design) -> Conflict? {
-  claim if result is not none {
+  tested claim if result is not none {
     any row in 0..design.picture.rows.size { conflict_in(design, row) is not none }
   }
 
-  for row in 0..design.picture.rows.size {
-    if conflict_in(design, row) is some(conflict) { return conflict }
+  height = design.picture.rows.size
+  for start in 0..height by block_height {
+    end = min(start + block_height, height)
+    if start > 0 and not has_conflict(design, start, end) { continue }
+    for row in start..end {
+      if conflict_in(design, row) is some(conflict) { return conflict }
+    }
   }
 
   none
+}
+
+const block_height = 512
+
+// Tests many rows at once.
+simd fn has_conflict(design: Design, start: Size, end: Size) -> Bool {
+  require start > 0, end <= design.picture.rows.size
+
+  rows = design.picture.rows
+  var found: u16 = 0
+  for row in start..end {
+    forced = design.wanted_slips(row) & rows[row].locked
+    found |= forced & design.wanted_slips(row - 1) & rows[row - 1].locked
+    found |= u16(has_long_run(forced, design.picture.width, design.max_run))
+  }
+
+  found != 0
 }
 
 fn conflict_in(design: Design, row: Int) -> Conflict? {

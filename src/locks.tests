@@ -17,3 +17,20 @@ test "locks can't force a long run, even across the repeat" {
 test "stitches that aren't locked are never in conflict" {
   expect conflict_of("####\nOO..", each(:dark, :light)) is none
 }
+
+test "the lowest conflict is found in any block of a tall picture" {
+  row = each(2, 510, 512, 1024, 1098)
+  (lower, upper, expected) =
+    each(("O...", "X...", Conflict.stacked(row + 1, 3)), ("OO.O", "....", Conflict.long_run(row)))
+
+  var lines = List.filled<Str>(1100, "O.O.") + ["OOOO"]
+  (lines[row], lines[row + 1], lines[row + 2]) = (lower, upper, "OOOO")
+  expect conflict_of(lines.reversed().join("\n"), :dark) == expected
+}
+
+test "locks can clash across the edge of a block" {
+  var lines = List.filled<Str>(600, "....")
+  (lines[511], lines[512]) = ("X...", "O...")
+  expect conflict_of(lines.reversed().join("\n"), :dark) == :stacked(512, 3)
+  expect conflict_of(lines.reversed().join("\n"), :light) is none
+}

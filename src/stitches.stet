@@ -23,15 +23,18 @@ pub fn whole_row(width: Width) -> Stitches {
 
 // Tests whether the set has more than max_run stitches together, when the row is repeated sideways.
 pub inline fn has_long_run(set: Stitches, width: Width, max_run: MaxRun) -> Bool {
-  claim result == exceeds_run(set, width, max_run) by bits
-
-  once = u32(set & whole_row(width))
-  twice = once | (once << width)
+  tested claim result == exceeds_run(set, width, max_run)
 
   // A run as long as the row never ends, so there's no need to look further than that.
-  var starts = once
-  for step in 1..max_width {
-    if step <= max_run and step < width { starts &= twice >> step }
+  too_many = min(max_run + 1, width)
+
+  // These are the starts of runs of `length`, which doubles at each step until it's too many.
+  once = u32(set & whole_row(width))
+  var starts = once | (once << width), length = 1
+  for _ in 0..4 {
+    step = min(length, too_many - length)
+    starts &= starts >> step
+    length += step
   }
 
   starts != 0
