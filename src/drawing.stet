@@ -18,7 +18,9 @@ pub fn heading(chart: Chart) -> Text {
     + "{"Chart".pad_end(panel)}{"Changes".pad_end(panel)}{"Rows".pad_end(rows_size(chart))}Yarn\n"
 }
 
-fn panel_size(chart: Chart) -> Int { max(2 * chart.design.picture.width - 1, "Changes".size) + 3 }
+inline fn panel_size(chart: Chart) -> Int {
+  max(2 * chart.design.picture.width - 1, "Changes".size) + 3
+}
 
 // A chart row is knitted across and back, so it has two numbers.
 fn rows_size(chart: Chart) -> Int {
@@ -26,31 +28,31 @@ fn rows_size(chart: Chart) -> Int {
   max("{last - 1}-{last}".size, "Rows".size) + 2
 }
 
-const blank: Piece<16> = Piece.of("")
+const blank: Piece<48> = Piece.of("")
 const yarn_names: [Piece<8>; 2] = [Piece.of("dark\n"), Piece.of("light\n")]
 
-// Draws the rows from `end - 1` down to `start`.
-pub simd fn draw_rows(chart: Chart, start: Size, end: Size, edit page: Page) {
+// Goes on from the top down until the page is full, and returns how many rows are then done.
+pub simd fn draw_rows(chart: Chart, done: Size, edit page: Page) -> Size {
   picture = chart.design.picture
+  height = chart.slips.size
   panel = panel_size(chart)
   yarn_at = 2 * panel + rows_size(chart)
-  var numerals = Numerals.new(), column_bits = [u16(0); max_width]
+  var numerals = Numerals.new(0), column_bits = [u16(0); max_width]
   for column in 0..picture.width { column_bits[column] = u16(1) << (picture.width - 1 - column) }
 
-  for row in reverse start..end {
+  page.fill(done, height, (number, edit line) => {
+    row = height - 1 - number
     drawn = picture.rows[row]
     changes = chart.changes(row)
     dark = drawn.dark ^ changes
-    page.write((edit line) => {
-      draw_panel(edit line[..panel_room], column_bits, dark, 0, 0)
-      draw_panel(edit line[panel..panel + panel_room], column_bits, dark, changes, drawn.locked)
-      var at = numerals.put(edit line, 2 * panel, 2 * row + 1)
-      line[at] = '-'
-      at = numerals.put(edit line, at + 1, 2 * row + 2)
-      while at < yarn_at { at = put(edit line, at, blank) + blank.bytes.size }
-      put(edit line, yarn_at, yarn_names[Int(chart.design.yarn(row))])
-    })
-  }
+    draw_panel(edit line[..panel_room], column_bits, dark, 0, 0)
+    draw_panel(edit line[panel..panel + panel_room], column_bits, dark, changes, drawn.locked)
+    _ = put(edit line, 2 * panel, blank)
+    dash = numerals.put(edit line, 2 * panel, 2 * row + 1)
+    line[dash] = '-'
+    _ = numerals.put(edit line, dash + 1, 2 * row + 2)
+    put(edit line, yarn_at, yarn_names[Int(chart.design.yarn(row))])
+  })
 }
 
 // Two bytes for each column, and two more spaces.

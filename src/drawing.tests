@@ -2,8 +2,8 @@ import ./chart { Design }
 import ./picture { Picture }
 
 fn draw(chart: Chart) -> Text {
-  var page = Page.new()
-  draw_rows(chart, 0, chart.slips.size, edit page)
+  var page = Page.new(4096)
+  expect draw_rows(chart, 0, edit page) == chart.slips.size
   "{heading(chart)}{page.text().utf8_lossy()}\n{key}\n"
 }
 

@@ -1,4 +1,5 @@
 // Writes a chart out row by row, for knitting flat in garter stitch.
+import masks
 import ./chart { Chart }
 import ./page { Numerals, Page, Piece, put }
 import ./stitches { Stitches, Width, max_width, whole_row }
@@ -18,41 +19,35 @@ const row_label: Piece<4> = Piece.of("Row ")
 const right_sides: [Piece<16>; 2] = [Piece.of(" (RS, dark): "), Piece.of(" (RS, light): ")]
 const wrong_sides: [Piece<16>; 2] = [Piece.of(" (WS, dark): "), Piece.of(" (WS, light): ")]
 
-// Writes the chart rows from `start` up to `end`, each across and back.
-pub simd fn write_rows(chart: Chart, start: Size, end: Size, edit page: Page) {
-  width = chart.design.picture.width
-  divisors = List.filled_by<Width>(width, size => size + 1).filter(size => width % size == 0)
-  var numerals = Numerals.new()
-  for row in start..end {
+// Writes each chart row across and back. It goes on from the bottom up until the page is full, and
+// returns how many rows are then done.
+pub simd fn write_rows(chart: Chart, done: Size, edit page: Page) -> Size {
+  var numerals = Numerals.new(0)
+  page.fill(done, chart.slips.size, (row, edit line) => {
     yarn = Int(chart.design.yarn(row))
     slips = chart.slips[row]
-    page.write((edit line) => {
-      var at = numerals.put(edit line, put(edit line, 0, row_label), 2 * row + 1)
-      at = put(edit line, at, right_sides[yarn])
-      if slips == 0 {
-        at = put(edit line, at, plain_row)
-        at = numerals.put(edit line, put(edit line, at, row_label), 2 * row + 2)
-        return put(edit line, put(edit line, at, wrong_sides[yarn]), plain_row)
-      }
-
-      size = shortest_repeat(slips, width, divisors)
-      at = put_repeat(edit line, at, slips & whole_row(size), size)
+    var at = numerals.put(edit line, put(edit line, 0, row_label), 2 * row + 1)
+    at = put(edit line, at, right_sides[yarn])
+    if slips == 0 {
+      at = put(edit line, at, plain_row)
       at = numerals.put(edit line, put(edit line, at, row_label), 2 * row + 2)
-      at = put(edit line, at, wrong_sides[yarn])
-      put_repeat(edit line, at, slips.reverse_bits() >> (max_width - size), size)
-    })
-  }
+      return put(edit line, put(edit line, at, wrong_sides[yarn]), plain_row)
+    }
+
+    size = shortest_repeat(slips, chart.design.picture.width)
+    at = put_repeat(edit line, at, slips & whole_row(size), size)
+    at = numerals.put(edit line, put(edit line, at, row_label), 2 * row + 2)
+    at = put(edit line, at, wrong_sides[yarn])
+    put_repeat(edit line, at, slips.reverse_bits() >> (max_width - size), size)
+  })
 }
 
-// A row may repeat sooner than the picture does, which makes it easier to remember.
-inline fn shortest_repeat(slips: Stitches, width: Width, divisors: [Width]) -> Width {
-  twice = u32(slips) | (u32(slips) << width)
-  var shortest = width
-  for size in divisors {
-    shortest = min(shortest, if (twice >> size) & whole_row(width) == slips { size } else { width })
-  }
-
-  shortest
+// A row may repeat sooner than the picture does, which makes it easier to remember. The shortest
+// turn that brings it back to itself always divides the width.
+inline fn shortest_repeat(slips: Stitches, width: Width) -> Width {
+  turned = (u32(slips) | (u32(slips) << width)) >> 1
+  whole = u32(whole_row(width))
+  masks.bitmask_x16(more => (turned >> more) & whole == u32(slips)).trailing_zeros() + 1
 }
 
 // The edge stitches are always knitted, so that the yarn reaches both sides of the fabric.

@@ -54,7 +54,8 @@ fn main() -> u8 {
     return report(unworkable_locks, e.message())
   }
 
-  io.with_stdout(add => printout.print(chart, add)) catch e {
+  // This fails if any output is lost, however it was written.
+  io.with_stdout(_ => printout.print(chart)) catch e {
     return report(lost_output, "the output is incomplete: {e}")
   }
 

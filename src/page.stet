@@ -2,9 +2,10 @@
 //
 // Each piece is copied with the padding that brings it up to a fixed size, which takes one or two
 // instructions. The next piece then overwrites the padding.
+import hint
 
 // Text of up to n bytes, padded with spaces.
-pub data Piece<n> { bytes: [u8; n], size: u8 }
+pub data Piece<n> { bytes: [u8; n], size: u8 } where size <= n
 
 pub fn Piece.of<n>(text: Str) -> Piece<n> {
   var bytes = [u8(' '); n]
@@ -19,37 +20,69 @@ pub inline fn put<n>(edit line: [u8], at: Int, piece: Piece<n>) -> Int {
 }
 
 // Writes numbers that are near each other, by keeping the digits of their thousands.
-pub type Numerals { thousands: Size, prefix: Piece<16> }
+pub type Numerals { thousand: Size, prefix: Piece<16> }
 
-pub fn Numerals.new() -> Numerals { Numerals { thousands: 0, prefix: Piece.of("") } }
+// Starts with the thousand that a number is in.
+pub fn Numerals.new(number: Size) -> Numerals {
+  hint.no_inline()
+  prefix = if number < 1000 { "" } else { "{number / 1000}" }
+  Numerals { thousand: number.round_down(1000), prefix: Piece.of(prefix) }
+}
 
-const three_digits: List<[u8; 4]> = List.filled_by(1000, n => Piece<4>.of(n.zero_pad(3)).bytes)
+// The last digits of the numbers below 2,000, of which the first thousand have no leading zeros.
+const endings: List<Piece<4>> = List.filled_by(2000, n => Piece.of("{n}".last_bytes(3)))
 
 // Writes a number and a space into a line, and returns where the number ends.
 pub inline fn Numerals.put(edit self, edit line: [u8], at: Int, number: Size) -> Int {
-  if number < 1000 { return put(edit line, at, Piece<4>.of("{number}")) }
-  if not (0 <= number - 1000 * @thousands < 1000) {
-    @thousands = number / 1000
-    @prefix = Piece.of("{@thousands}")
+  if not (0 <= number - @thousand < 1000) {
+    hint.cold_path()
+    self = Numerals.new(number)
   }
 
-  end = put(edit line, at, @prefix)
-  put(edit line, end, Piece { bytes: three_digits[number - 1000 * @thousands], size: 3 })
+  put(edit line, put(edit line, at, @prefix), endings[number - @thousand + min(@thousand, 1000)])
 }
 
-// The most that one call of `Page.write` may touch, padding included.
+// The most that one write may touch, padding included.
 pub const room = 512
 
-pub type Page { bytes: List<u8> = [], size: Size = 0 }
+// The write that fills a page may run over, and what doesn't fit goes on the next.
+pub type Page { bytes: List<u8>, capacity: Size, size: Size }
 
-pub fn Page.new() -> Page { Page {} }
+pub fn Page.new(capacity: Size) -> Page {
+  Page { bytes: List.filled(capacity + room, 0), capacity, size: 0 }
+}
 
-pub fn Page.text(self) -> [u8] { @bytes[..@size] }
+pub fn Page.text(self) -> [u8] { @bytes[..min(@size, @capacity)] }
+
+pub fn Page.overflow(self) -> [u8] { @bytes[min(@size, @capacity)..@size] }
+
+pub fn Page.is_full(self) -> Bool { @size >= @capacity }
 
 pub fn Page.clear(edit self) { @size = 0 }
 
-// Has `fill` write at the start of some spare room, and keeps as many bytes as it returns.
-pub inline fn Page.write(edit self, fill: fn(edit [u8]) -> Int) {
-  if @bytes.size < @size + room { @bytes.grow_to(@size + 8 * room, 0) }
-  @size += fill(edit @bytes[@size..@size + room])
+pub fn Page.add(edit self, text: [u8]) {
+  require not @is_full(), text.size <= room
+
+  @bytes[@size..@size + text.size].copy_from(text)
+  @size += text.size
+}
+
+// Calls `write` with each number from `start` up to `end`, until the page is full, and returns the
+// next number. Each call gets some spare room, and returns how much of that to keep.
+pub inline fn Page.fill(
+  edit self,
+  start: Size,
+  end: Size,
+  write: fn(Size, edit [u8]) -> Int,
+) -> Size {
+  var next = start, size = @size
+  capacity = @capacity
+  edit bytes = @bytes[..capacity + room]
+  while next < end and size < capacity {
+    size += write(next, edit bytes[size..size + room])
+    next += 1
+  }
+
+  @size = size
+  next
 }

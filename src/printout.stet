@@ -4,23 +4,50 @@ import ./drawing
 import ./instructions
 import ./page { Page }
 
-pub fn print<E>(chart: Chart, add: fn([u8]) fails E, page_rows: Size = 1024) {
-  require page_rows > 0
+// A file takes its pages fastest if they all have the same size, and that's a power of two.
+const page_size = 256 * 1024
 
-  height = chart.slips.size
-  var page = Page.new()
-  add(drawing.heading(chart))
-  for drawn in 0..height by page_rows {
-    page.clear()
-    drawing.draw_rows(chart, max(height - drawn - page_rows, 0), height - drawn, edit page)
-    add(page.text())
+// Writes to standard output. Another core fills the next page while one is being written.
+pub fn print(chart: Chart) {
+  var pages = List.filled_by(2, _ => Page.new(page_size)), progress = Progress {}
+  _ = pages.pipeline(
+    Int.max_value(),
+    (_, edit page) => fill_page(chart, edit progress, edit page),
+    (_, edit page) => Stdout.write(page.text()),
+  )
+}
+
+type Section = summary | rows(done: Size) | steps(done: Size) | end
+
+// What comes next, after the text that didn't fit on the last page.
+type Progress { overflow: List<u8> = [], section: Section = :summary }
+
+// Returns false if there was nothing left to put on it.
+fn fill_page(chart: Chart, edit progress: Progress, edit page: Page) -> Bool {
+  page.clear()
+  page.add(progress.overflow)
+  while not page.is_full() and progress.section is not :end {
+    progress.section = add_section(chart, progress.section, edit page)
   }
 
-  add("\n{drawing.key}\n\n")
-  add(instructions.heading(chart))
-  for start in 0..height by page_rows {
-    page.clear()
-    instructions.write_rows(chart, start, min(start + page_rows, height), edit page)
-    add(page.text())
+  progress.overflow = copy page.overflow()
+  not page.text().is_empty()
+}
+
+// Adds a section, or as many of its rows as fit, and returns what comes next.
+fn add_section(chart: Chart, section: Section, edit page: Page) -> Section {
+  match section {
+    :summary => {
+      page.add(drawing.heading(chart))
+      :rows(0)
+    }
+    :rows(done) if done < chart.slips.size => :rows(drawing.draw_rows(chart, done, edit page))
+    :rows(_) => {
+      page.add("\n{drawing.key}\n\n{instructions.heading(chart)}")
+      :steps(0)
+    }
+    :steps(done) if done < chart.slips.size =>
+      :steps(instructions.write_rows(chart, done, edit page))
+    :steps(_) | :end => :end
   }
 }

@@ -6,14 +6,18 @@ import ./plain_instructions
 import ./search
 import ./stitches { MaxRun, Width, whole_row }
 
-fn expect_plain_text(grid: model.Grid, max_run: MaxRun, page_rows: Size) {
+fn expect_plain_text(grid: model.Grid, max_run: MaxRun, page_size: Size) {
   chart = search.nearest_chart(Picture.parse(model.drawing(grid)), max_run) catch _ { return }
-  expect_plain_chart(chart, page_rows)
+  expect_plain_chart(chart, page_size)
 }
 
-fn expect_plain_chart(chart: Chart, page_rows: Size) {
-  var printed = ""
-  print(chart, bytes => printed.add(bytes.utf8_lossy()), page_rows)
+fn expect_plain_chart(chart: Chart, page_size: Size) {
+  var printed = "", progress = Progress {}, page = Page.new(page_size)
+  while fill_page(chart, edit progress, edit page) {
+    expect printed.size % page_size == 0
+    printed.add(page.text().utf8_lossy())
+  }
+
   expect printed == "{plain_drawing.draw(chart)}\n{plain_instructions.write(chart)}"
 }
 
@@ -24,9 +28,13 @@ test "the plain versions print the same" (
   width: Width,
   height: Count,
   max_run: MaxRun,
-  page_rows: Count,
+  page_size: u8,
 ) {
-  expect_plain_text(model.random_grid(seed, width, height, Int(seed % 8)), max_run, page_rows)
+  expect_plain_text(
+    model.random_grid(seed, width, height, Int(seed % 8)),
+    max_run,
+    Int(page_size) + 1,
+  )
 }
 
 test "the plain versions print the same as the row numbers grow" {
