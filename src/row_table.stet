@@ -1,6 +1,7 @@
 // What the limit on runs costs one row, whatever is above and below it.
 //
 // Its main part is a subset minimum table, with the best legal subset of every mask.
+import hint
 import masks
 import ./stitches { MaxRun, Stitches, Width, has, has_long_run, max_width, whole_row }
 
@@ -54,7 +55,14 @@ pub fn RowTable.new(width: Width, max_run: MaxRun) -> RowTable {
 pub inline fn RowTable.best_within(self, allowed: Stitches) -> Offer { @best[allowed] }
 
 // The same, for masks that slip all that's forced, which has to be legal itself.
-pub simd fn RowTable.best_between(self, forced: Stitches, allowed: Stitches) -> Offer {
+pub inline fn RowTable.best_between(self, forced: Stitches, allowed: Stitches) -> Offer {
+  best = @best[allowed]
+  if forced & ~mask_of(best) == 0 { best } else { @restore(forced, allowed) }
+}
+
+// Breaks each run another way, if its best break knits a stitch that's forced.
+simd fn RowTable.restore(self, forced: Stitches, allowed: Stitches) -> Offer {
+  hint.no_inline()
   var slips = mask_of(@best[allowed])
   while forced & ~slips != 0 {
     run = @run_around(allowed, (forced & ~slips).trailing_zeros())

@@ -7,7 +7,7 @@ import ./chart { Chart, Design }
 import ./locks { Conflict, find_conflict, forced_slips }
 import ./picture { Color, Picture }
 import ./row_search { Choices, build_table, cheapest_mask }
-import ./row_table { RowTable }
+import ./row_table { RowTable, mask_of }
 import ./stitches { MaxRun, Stitches }
 import ./subset_table { SubsetTable }
 
@@ -87,7 +87,8 @@ fn add_slips(
 
 // Tests whether this row and the one above could both slip some stitch.
 fn is_contested(design: Design, row: Int) -> Bool {
-  choices_of(design, row).allowed & choices_of(design, row + 1).allowed != 0
+  choices = list_choices(design, row, 2)
+  choices[0].allowed & choices[1].allowed != 0
 }
 
 // A row adds at most 16 to a cost, and each band counts from 0, so its costs fit in 16 bits.
@@ -102,17 +103,18 @@ simd fn fit_rows(
   edit slips: [Stitches],
   band_height: BandHeight,
 ) -> Int {
-  var stretch = List<Choices>(), tables = List.filled(band_height + 1, SubsetTable.free())
-  var choices = choices_of(design, first)
-  for at in 0..slips.size {
-    above = choices_of(design, first + at + 1)
-    stretch.push(choices)
-    if choices.allowed & above.allowed == 0 {
-      fit_stretch(rows, stretch, edit tables, edit slips[at + 1 - stretch.size..at + 1])
-      stretch.clear()
+  choices = list_choices(design, first, slips.size)
+  var tables: List<SubsetTable> = [SubsetTable.free()], start = 0
+  while start < slips.size {
+    var end = start + 1
+    while end < slips.size and choices[end - 1].allowed & choices[end].allowed != 0 { end += 1 }
+    if end == start + 1 {
+      slips[start] |= mask_of(rows.best_between(choices[start].forced, choices[start].allowed))
+    } else {
+      fit_stretch(rows, choices[start..end], band_height, edit tables, edit slips[start..end])
     }
 
-    choices = above
+    start = end
   }
 
   var changes = 0
@@ -128,10 +130,12 @@ simd fn fit_rows(
 inline fn fit_stretch(
   rows: RowTable,
   stretch: [Choices],
-  edit tables: [SubsetTable],
+  band_height: BandHeight,
+  edit tables: List<SubsetTable>,
   edit slips: [Stitches],
 ) {
-  band_height = tables.size - 1
+  while tables.size < min(stretch.size, band_height + 1) { tables.push(SubsetTable.free()) }
+
   var bases = List<SubsetTable>(), start = 0
   while stretch.size - start > band_height {
     build_tables(rows, stretch[start..start + band_height + 1], edit tables)
@@ -171,8 +175,19 @@ inline fn build_tables(rows: RowTable, band: [Choices], edit tables: [SubsetTabl
 
 // A nearest chart never slips a stitch that the picture has in the row's own yarn, since knitting
 // it would be just as legal, and one change nearer.
-inline fn choices_of(design: Design, row: Int) -> Choices {
-  if row == design.picture.rows.size { return Choices { forced: 0, allowed: 0 } }
-  blocked = forced_slips(design, row - 1) | forced_slips(design, row + 1)
-  Choices { forced: forced_slips(design, row), allowed: design.wanted_slips(row) & ~blocked }
+simd fn list_choices(design: Design, first: Size, count: Size) -> List<Choices> {
+  require first + count <= design.picture.rows.size
+
+  // This has the rows below and above as well.
+  var forced = List.filled(count + 2, u16(0))
+  forced[0] = forced_slips(design, first - 1)
+  forced[count + 1] = forced_slips(design, first + count)
+  for at in 0..count {
+    forced[at + 1] = design.wanted_slips(first + at) & design.picture.rows[first + at].locked
+  }
+
+  List.filled_by(count, at => Choices {
+    forced: forced[at + 1],
+    allowed: design.wanted_slips(first + at) & ~(forced[at] | forced[at + 2]),
+  })
 }
