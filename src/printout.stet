@@ -7,9 +7,14 @@ import ./page { Page }
 // A file takes its pages fastest if they all have the same size, and that's a power of two.
 const page_size = 256 * 1024
 
-// Writes to standard output. Another core fills the next page while one is being written.
+// A chart of this many rows takes about one page.
+const short_chart = 1000
+
+// Writes to standard output. Another core fills the next page while one is being written, unless
+// the chart is too short to be worth starting a thread.
 pub fn print(chart: Chart) {
-  var pages = List.filled_by(2, _ => Page.new(page_size)), progress = Progress {}
+  page_count = if chart.slips.size <= short_chart { 1 } else { 2 }
+  var pages = List.filled_by(page_count, _ => Page.new(page_size)), progress = Progress {}
   _ = pages.pipeline(
     Int.max_value(),
     (_, edit page) => fill_page(chart, edit progress, edit page),
