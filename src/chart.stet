@@ -56,18 +56,28 @@ pub simd fn Chart.change_count(self) -> Int {
 
 simd fn is_legal(design: Design, slips: [Stitches]) -> Bool {
   require slips.size == design.picture.rows.size
-  tested claim if result {
+  claim if result {
     every row in 0..slips.size { follows_rules(design, slips, row) }
   }
 
   var found = faults(design, slips, 0, 0)
-  for row in 1..slips.size { found |= faults(design, slips, row, slips[row - 1]) }
+  for row in 1..slips.size {
+    invariant if found == 0 {
+      every done in 0..row { follows_rules(design, slips, done) }
+    }
+
+    found |= faults(design, slips, row, slips[row - 1])
+  }
+
   found == 0
 }
 
 // Returns 0 if a row is legal. It has no branches, so that many rows can be checked at once.
 inline fn faults(design: Design, slips: [Stitches], row: Int, below: Stitches) -> u16 {
   require 0 <= row < slips.size, slips.size == design.picture.rows.size
+  claim if result == 0 and below == (if row == 0 { 0 } else { slips[row - 1] }) {
+    follows_rules(design, slips, row)
+  }
 
   width = design.picture.width
   (slips[row] & ~whole_row(width))

@@ -30,7 +30,7 @@ pub fn forced_slips(design: Design, row: Int) -> Stitches {
 
 // Returns the lowest conflict.
 pub fn find_conflict(design: Design) -> Conflict? {
-  tested claim if result is not none {
+  claim if result is not none {
     any row in 0..design.picture.rows.size { conflict_in(design, row) is not none }
   }
 

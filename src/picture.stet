@@ -42,7 +42,7 @@ pub fn Picture.parse(text: [u8]) -> Picture {
 pub type Parser {
   rows: List<Row> = [],
   width: Width? = none,
-  line_count: Size = 0,
+  blank_lines: Size = 0,
   unfinished_line: List<u8> = [],
 }
 
@@ -54,12 +54,7 @@ pub fn Parser.add(edit self, piece: [u8]) {
     @unfinished_line.extend(line)
     if @unfinished_line.last() == '\r' { @unfinished_line.pop() }
     @end_line()
-    rest = after
-    if @width is some(width) {
-      had = @rows.size
-      rest = add_tidy_lines(edit @rows, rest, width)
-      @line_count += @rows.size - had
-    }
+    rest = if @width is some(width) { add_tidy_lines(edit @rows, after, width) } else { after }
   }
 
   @unfinished_line.extend(rest)
@@ -73,19 +68,23 @@ pub fn Parser.finish(take self) -> Picture {
 }
 
 fn Parser.end_line(edit self) {
-  @line_count += 1
+  line_number = @rows.size + @blank_lines + 1
   var line = @unfinished_line[..]
-  if @line_count == 1 {
+  if line_number == 1 {
     // An editor may have put a second byte-order mark in front of the first.
     for _ in 0..2 { line = line.strip_prefix("\u{feff}") else line }
   }
 
-  (row, count) = parse_row(line, @line_count)
+  (row, count) = parse_row(line, line_number)
   @unfinished_line.clear()
-  if count == 0 { return }
-  width = Width.of(count) else fail ParseError.too_wide(@line_count)
+  if count == 0 {
+    @blank_lines += 1
+    return
+  }
+
+  width = Width.of(count) else fail ParseError.too_wide(line_number)
   if @width is some(expected) and width != expected {
-    fail ParseError.uneven(@line_count, width, expected)
+    fail ParseError.uneven(line_number, width, expected)
   }
 
   @width = width

@@ -23,11 +23,11 @@ pub fn Unworkable.message(self) -> Text {
 
 // Tries both yarns in the bottom row. If they tie, it starts with dark.
 pub fn nearest_chart(take picture: Picture, max_run: MaxRun) -> Chart {
-  tested claim if succeeds {
+  claim if succeeds {
     result.design.picture == old picture and result.design.max_run == max_run
   }
 
-  tested claim if fails {
+  claim if fails {
     every first_yarn: Color {
       find_conflict(Design { picture: old picture, first_yarn, max_run }) is not none
     }

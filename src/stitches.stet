@@ -23,7 +23,7 @@ pub fn whole_row(width: Width) -> Stitches {
 
 // Tests whether the set has more than max_run stitches together, when the row is repeated sideways.
 pub inline fn has_long_run(set: Stitches, width: Width, max_run: MaxRun) -> Bool {
-  tested claim result == exceeds_run(set, width, max_run)
+  claim result == exceeds_run(set, width, max_run) by bits
 
   // A run as long as the row never ends, so there's no need to look further than that.
   too_many = min(max_run + 1, width)
