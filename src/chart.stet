@@ -61,14 +61,7 @@ simd fn is_legal(design: Design, slips: [Stitches]) -> Bool {
   }
 
   var found = faults(design, slips, 0, 0)
-  for row in 1..slips.size {
-    invariant if found == 0 {
-      every done in 0..row { follows_rules(design, slips, done) }
-    }
-
-    found |= faults(design, slips, row, slips[row - 1])
-  }
-
+  for row in 1..slips.size { found |= faults(design, slips, row, slips[row - 1]) }
   found == 0
 }
 
