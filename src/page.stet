@@ -2,7 +2,6 @@
 //
 // Each piece is copied with the padding that brings it up to a fixed size, which takes one or two
 // instructions. The next piece then overwrites the padding.
-import hint
 
 // Text of up to n bytes, padded with spaces.
 pub data Piece<n> { bytes: [u8; n], size: u8 } where size <= n
@@ -24,7 +23,6 @@ pub type Numerals { thousand: Size, prefix: Piece<16> }
 
 // Starts with the thousand that a number is in.
 pub fn Numerals.new(number: Size) -> Numerals {
-  hint.no_inline()
   prefix = if number < 1000 { "" } else { "{number / 1000}" }
   Numerals { thousand: number.round_down(1000), prefix: Piece.of(prefix) }
 }
@@ -34,11 +32,7 @@ const endings: List<Piece<4>> = List.filled_by(2000, n => Piece.of("{n}".last_by
 
 // Writes a number and a space into a line, and returns where the number ends.
 pub inline fn Numerals.put(edit self, edit line: [u8], at: Int, number: Size) -> Int {
-  if not (0 <= number - @thousand < 1000) {
-    hint.cold_path()
-    self = Numerals.new(number)
-  }
-
+  if not (0 <= number - @thousand < 1000) { self = Numerals.new(number) }
   put(edit line, put(edit line, at, @prefix), endings[number - @thousand + min(@thousand, 1000)])
 }
 

@@ -1,7 +1,6 @@
 // What the limit on runs costs one row, whatever is above and below it.
 //
 // Its main part is a subset minimum table, with the best legal subset of every mask.
-import hint
 import masks
 import ./stitches { MaxRun, Stitches, Width, has, has_long_run, max_width, whole_row }
 
@@ -62,7 +61,6 @@ pub inline fn RowTable.best_between(self, forced: Stitches, allowed: Stitches) -
 
 // Breaks each run another way, if its best break knits a stitch that's forced.
 simd fn RowTable.restore(self, forced: Stitches, allowed: Stitches) -> Offer {
-  hint.no_inline()
   var slips = mask_of(@best[allowed])
   while forced & ~slips != 0 {
     run = @run_around(allowed, (forced & ~slips).trailing_zeros())
