@@ -2,6 +2,9 @@
 import server/scenarios { CommandResult, run_command }
 import ./knitter
 import ./model
+import ./plain_drawing
+import ./plain_instructions
+import ./plain_picture
 import ./stitches { Width }
 
 fn with_tool(scene: fn()) {
@@ -88,5 +91,15 @@ test "the instructions knit the printed chart, whose marks show just what change
     }
 
     expect lines[0].contains("with {model.differences(wanted, charted)} change")
+  })
+}
+
+test "a picture of several pages prints as the plain versions would" with scenarios {
+  set_time_limit(120s)
+  text = model.drawing(model.random_grid(1, 16, 5000, 0))
+  chart = search.nearest_chart(plain_picture.parse(text), 3)
+  expected = "{plain_drawing.draw(chart)}\n{plain_instructions.write(chart)}"
+  with_tool(() => {
+    expect run_command("", input: text) == CommandResult { exit_code: 0, stdout: expected }
   })
 }
