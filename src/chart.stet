@@ -92,12 +92,12 @@ pub spec fn follows_rules(design: Design, slips: [Stitches], row: Int) -> Bool {
     }
 }
 
-spec fn shown(design: Design, slips: [Stitches], row: Int, stitch: Int) -> Color {
+pub spec fn shown(design: Design, slips: [Stitches], row: Int, stitch: Int) -> Color {
   is_slipped = 0 <= row < slips.size and has(slips[row], stitch)
   if (row % 2 == 0) != is_slipped { design.first_yarn } else { design.first_yarn.other() }
 }
 
-spec fn drawn(design: Design, row: Int, stitch: Int) -> Color {
+pub spec fn drawn(design: Design, row: Int, stitch: Int) -> Color {
   rows = design.picture.rows
   if 0 <= row < rows.size and has(rows[row].dark, stitch) { :dark } else { :light }
 }

@@ -2,9 +2,9 @@
 //
 // Knitting a stitch instead of slipping it can only break a lock. So a design has a legal chart
 // exactly when it's legal to slip what the locks demand, and nothing else.
-import ./chart { Design, follows_rules }
+import ./chart { Design, drawn, follows_rules, shown }
 import ./picture { Picture }
-import ./stitches { MaxRun, Stitches, Width, exceeds_run, has_long_run }
+import ./stitches { MaxRun, Stitches, Width, exceeds_run, has, has_long_run }
 
 pub type Conflict =
   | stacked(row: Int, stitch: Int)  // The stitch would be slipped in this row and the one below.
@@ -24,21 +24,59 @@ pub fn Conflict.message(self, picture: Picture) -> Text {
 
 // Returns the stitches of a row that every chart has to slip. Rows outside the picture have none.
 pub fn forced_slips(design: Design, row: Int) -> Stitches {
-  drawn = design.picture.rows.get(row) else return 0
-  design.wanted_slips(row) & drawn.locked
+  claim every stitch in 0..16 { has(result, stitch) == must_slip(design, row, stitch) }
+
+  wanted = design.picture.rows.get(row) else return 0
+  design.wanted_slips(row) & wanted.locked
+}
+
+// A stitch has to be slipped if it's locked, and knitting it would show the other color.
+spec fn must_slip(design: Design, row: Int, stitch: Int) -> Bool {
+  0 <= row < design.picture.rows.size
+    and stitch < design.picture.width
+    and has(design.picture.rows[row].locked, stitch)
+    and drawn(design, row, stitch) != shown(design, [], row, stitch)
+}
+
+// The locks do clash in the place that a conflict names, and in the way that it says.
+pub spec fn is_real(design: Design, conflict: Conflict) -> Bool {
+  match conflict {
+    :stacked(row, stitch) => must_slip(design, row, stitch) and must_slip(design, row - 1, stitch)
+    :long_run(row) => exceeds_run(forced_slips(design, row), design.picture.width, design.max_run)
+  }
+}
+
+// The locks clash in none of the rows below `end`.
+pub spec fn is_clear(design: Design, end: Int) -> Bool {
+  every row in 0..min(end, design.picture.rows.size) { is_row_clear(design, row) }
+}
+
+pub spec fn is_row_clear(design: Design, row: Size) -> Bool {
+  forced_slips(design, row) & forced_slips(design, row - 1) == 0
+    and not has_long_run(forced_slips(design, row), design.picture.width, design.max_run)
+}
+
+pub spec fn Conflict.row(self) -> Int {
+  match self {
+    :stacked(row, _) | :long_run(row) => row
+  }
 }
 
 // Returns the lowest conflict.
 pub fn find_conflict(design: Design) -> Conflict? {
-  claim if result is not none {
-    any row in 0..design.picture.rows.size { conflict_in(design, row) is not none }
-  }
+  claim never panics
+  claim (result is none) == is_clear(design, design.picture.rows.size)
+  claim if result is some(found) { is_real(design, found) and is_clear(design, found.row()) }
 
   height = design.picture.rows.size
   for start in 0..height by block_height {
+    invariant is_clear(design, start)
+
     end = min(start + block_height, height)
     if start > 0 and not has_conflict(design, start, end) { continue }
     for row in start..end {
+      invariant is_clear(design, row)
+
       if conflict_in(design, row) is some(conflict) { return conflict }
     }
   }
@@ -51,19 +89,29 @@ const block_height = 512
 // Tests many rows at once.
 simd fn has_conflict(design: Design, start: Size, end: Size) -> Bool {
   require start > 0, end <= design.picture.rows.size
+  claim if not result {
+    every row in start..end { is_row_clear(design, row) }
+  }
 
   rows = design.picture.rows
   var found: u16 = 0
   for row in start..end {
+    invariant found != 0 or every done in start..row { is_row_clear(design, done) }
+
     forced = design.wanted_slips(row) & rows[row].locked
-    found |= forced & design.wanted_slips(row - 1) & rows[row - 1].locked
+    prove forced == forced_slips(design, row)
+    prove design.wanted_slips(row - 1) & rows[row - 1].locked == forced_slips(design, row - 1)
+    found |= forced & (design.wanted_slips(row - 1) & rows[row - 1].locked)
     found |= u16(has_long_run(forced, design.picture.width, design.max_run))
   }
 
   found != 0
 }
 
-fn conflict_in(design: Design, row: Int) -> Conflict? {
+fn conflict_in(design: Design, row: Size) -> Conflict? {
+  claim (result is none) == is_row_clear(design, row)
+  claim if result is some(found) { is_real(design, found) and found.row() == row }
+
   forced = forced_slips(design, row)
   stacked = forced & forced_slips(design, row - 1)
   if stacked != 0 { return :stacked(row, stacked.trailing_zeros()) }
@@ -76,14 +124,14 @@ pub proof fn conflicts_are_real(design: Design, slips: [Stitches]) {
   require every row in 0..design.picture.rows.size { follows_rules(design, slips, row) }
   claim find_conflict(design) is none
 
-  prove every row in 0..design.picture.rows.size { conflict_in(design, row) is none } by {
+  prove every row in 0..design.picture.rows.size { is_row_clear(design, row) } by {
     legal_row_has_no_conflict(design, slips, row)
   }
 }
 
 proof fn legal_row_has_no_conflict(design: Design, slips: [Stitches], row: Size) {
   require follows_rules(design, slips, row), row == 0 or follows_rules(design, slips, row - 1)
-  claim conflict_in(design, row) is none
+  claim is_row_clear(design, row)
 
   fewer_slips_make_no_run(
     forced_slips(design, row),

@@ -111,6 +111,28 @@ pub fn fewest_changes_by_table(picture: Grid, starts_dark: Bool, max_run: Int) -
   if least[count - 1] < no_chart { least[count - 1] } else { none }
 }
 
+// Says where the locks first clash on the way up, as the knitter who typed them would count.
+pub fn clash(picture: Grid, starts_dark: Bool, max_run: Int) -> Text? {
+  lines = picture.reversed()
+  var slipped: u8 = if starts_dark { 'O' } else { 'X' }
+  for index, line in reverse lines {
+    slipped_below: u8 = if slipped == 'O' { 'X' } else { 'O' }
+    for column in reverse 0..line.size {
+      if line[column] == slipped and lines.get(index + 1)?.get(column) == slipped_below {
+        return "stitch {column + 1} would be slipped in both rows {index + 1} and {index + 2}"
+      }
+    }
+
+    if line.repeat(max_run + 1).contains("{Char(slipped)}".repeat(max_run + 1)) {
+      return "row {index + 1} would slip too many stitches together"
+    }
+
+    slipped = slipped_below
+  }
+
+  none
+}
+
 fn foundation(picture: Grid, starts_dark: Bool) -> Text {
   (if starts_dark { "." } else { "#" }).repeat(picture[0].size)
 }

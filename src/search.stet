@@ -4,7 +4,7 @@
 // and takes each row's cheapest mask among those that suit the row above.
 import parallel
 import ./chart { Chart, Design }
-import ./locks { Conflict, find_conflict, forced_slips }
+import ./locks { Conflict, find_conflict, forced_slips, is_real }
 import ./picture { Color, Picture }
 import ./row_search { Choices, build_table, cheapest_mask }
 import ./row_table { RowTable, mask_of }
@@ -31,6 +31,13 @@ pub fn nearest_chart(take picture: Picture, max_run: MaxRun) -> Chart {
     every first_yarn: Color {
       find_conflict(Design { picture: old picture, first_yarn, max_run }) is not none
     }
+  }
+
+  // A refusal names a place where the locks really clash, for each yarn.
+  claim if fails Unworkable(refusal) {
+    refusal.picture == picture
+      and is_real(Design { picture, first_yarn: :dark, max_run }, refusal.dark_first)
+      and is_real(Design { picture, first_yarn: :light, max_run }, refusal.light_first)
   }
 
   var design = Design { picture, first_yarn: :dark, max_run }

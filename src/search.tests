@@ -171,3 +171,36 @@ test "the height of the parts makes no difference" (seed: u64, width: Width, par
   if find_conflict(design) is not none { return }
   expect fit(design, part_height: part_height).slips == fit(design).slips
 }
+
+// Returns whether the picture was refused.
+fn expect_refusal_as_in_model(grid: Grid, max_run: MaxRun) -> Bool {
+  (dark, light) = (model.clash(grid, true, max_run), model.clash(grid, false, max_run))
+  picture = Picture.parse(model.drawing(grid))
+  _ = nearest_chart(picture, max_run) catch refusal {
+    expect refusal.message()
+      == "no chart can keep these locks. With dark yarn in the bottom row, {dark else "none"}. "
+        + "With light, {light else "none"}. Count from the picture's top left."
+    return true
+  }
+
+  expect dark is none or light is none
+  false
+}
+
+test "a refusal names the lowest clash for each yarn" (
+  seed: u64,
+  width: Width,
+  height: Height,
+  max_run: MaxRun,
+) {
+  for lock_percent in [20, 50, 90] {
+    grid = model.random_grid(seed, width, 3 * height, lock_percent)
+    _ = expect_refusal_as_in_model(grid, max_run)
+  }
+}
+
+test "a refusal names clashes that are many blocks of rows up" {
+  seed = each(u64(1), 2, 3)
+  grid = model.random_grid(seed, 9, each(510, 1023, 1500), 0) + model.random_grid(seed, 9, 60, 40)
+  expect expect_refusal_as_in_model(grid, each(1, 4))
+}
