@@ -19,8 +19,9 @@
 
 ## Other rules
 - The bottom row takes whichever yarn needs fewer changes, and dark in a tie.
-- Equally near charts are chosen from the top row down, each keeping its changes as far left as it
-  can. So a symmetrical picture may not give a symmetrical chart.
+- Equally near charts with the same yarns are compared from the top row down, and from left to right.
+  At the first stitch where they differ, the one that changes it is chosen. So changes keep to the
+  top and the left, and a symmetrical picture may not give a symmetrical chart.
 - A row can never be all slipped, whatever the limit, since its run would have no end.
 - The two edge stitches in the instructions aren't part of the chart, and don't shorten a run across
   the repeat.

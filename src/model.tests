@@ -111,6 +111,42 @@ pub fn fewest_changes_by_table(picture: Grid, starts_dark: Bool, max_run: Int) -
   if least[count - 1] < no_chart { least[count - 1] } else { none }
 }
 
+// Lists every legal chart, so it's only for small pictures.
+pub fn legal_charts(picture: Grid, starts_dark: Bool, max_run: Int) -> List<Grid> {
+  var charts: List<Grid> = [[]], yarn_is_dark = starts_dark
+  for wanted in picture {
+    var next = List<Grid>()
+    for number in 0..1 << wanted.size {
+      row = nth_row(number, wanted.size, yarn_is_dark)
+      if not is_workable(wanted, row, yarn_is_dark, max_run) { continue }
+      for chart in charts {
+        below = chart.last() else foundation(picture, starts_dark)
+        if sits_on(row, below, yarn_is_dark) { next.push(chart + [row]) }
+      }
+    }
+
+    charts = next
+    yarn_is_dark = not yarn_is_dark
+  }
+
+  charts
+}
+
+// Returns the chart that NOTES.md says is chosen, and whether it starts with dark. That has the
+// fewest changes, then dark yarn first, and then the earliest change, reading from the top left.
+pub fn chosen_chart(picture: Grid, max_run: Int) -> (Grid, Bool)? {
+  charts = [true, false].flat_map(starts_dark => {
+    legal_charts(picture, starts_dark, max_run).map(chart => (chart, starts_dark))
+  })
+
+  wanted = picture.reversed().join("")
+  charts.min_by(((chart, starts_dark)) => {
+    charted = chart.reversed().join("")
+    is_kept = List.filled_by(wanted.size, at => is_dark(charted[at]) == is_dark(wanted[at]))
+    (differences(wanted, charted), not starts_dark, is_kept)
+  })
+}
+
 // Says where the locks first clash on the way up, as the knitter who typed them would count.
 pub fn clash(picture: Grid, starts_dark: Bool, max_run: Int) -> Text? {
   lines = picture.reversed()

@@ -90,6 +90,38 @@ test "the bottom row takes the yarn that needs fewer changes, or dark in a tie" 
   expect nearest_chart(Picture.parse("#.#."), 3).design.first_yarn == :dark
 }
 
+fn expect_chosen_as_in_notes(grid: Grid, max_run: MaxRun) {
+  picture = Picture.parse(model.drawing(grid))
+  expected = model.chosen_chart(grid, max_run)
+  chart = nearest_chart(picture, max_run) catch _ {
+    expect expected is none
+    return
+  }
+
+  expect (grid_of(chart), chart.design.first_yarn is :dark) == expected
+}
+
+test "of equally near charts, the one with the earliest change is chosen" (
+  seed: u64,
+  width: Narrow,
+  lock_percent: FewPercent,
+) {
+  height = min(14 / width, 6)
+  for max_run in [1, 2, 3] {
+    expect_chosen_as_in_notes(model.random_grid(seed, width, height, lock_percent), max_run)
+    expect_chosen_as_in_notes(model.worn_stripes(seed, width, height, lock_percent, 30), max_run)
+  }
+}
+
+test "the choice among equally near charts, for every picture of eight stitches" {
+  (width, max_run) = each((2, 1), (4, 1), (4, 2), (8, 1), (8, 2))
+  for number in 0..1 << 8 {
+    var grid = List.filled<Text>(8 / width, "")
+    for at in 0..8 { grid[at / width].push_char(Char("#."[(number >> at) & 1])) }
+    expect_chosen_as_in_notes(grid, max_run)
+  }
+}
+
 test "stripes in the wrong yarns, where every stitch is contested" {
   set_time_limit(120s)
   max_run: MaxRun = each(1, 3, 15)
@@ -118,12 +150,21 @@ test "a picture of several bands, with more changes than a byte can count" {
 // Returns how many designs had a chart to compare.
 fn compare_with_plain_search(grid: Grid, max_run: MaxRun) -> Int {
   picture = Picture.parse(model.drawing(grid))
-  Color.all.count(first_yarn => {
+  var charts = List<Chart>()
+  for first_yarn in [Color.dark, :light] {
     design = Design { picture, first_yarn, max_run }
-    if find_conflict(design) is not none { return false }
-    expect fit(design).slips == dense_search.nearest_slips(design)
-    true
-  })
+    if find_conflict(design) is not none { continue }
+    chart = fit(design)
+    expect chart.slips == dense_search.nearest_slips(design)
+    charts.push(chart)
+  }
+
+  // Sharing one list between the yarns makes no difference.
+  if charts.min_by(chart => chart.change_count()) is some(nearer) {
+    expect nearest_chart(picture, max_run) == nearer
+  }
+
+  charts.size
 }
 
 type FewPercent = Int where 0 <= it <= 12
