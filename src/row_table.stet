@@ -2,6 +2,7 @@
 //
 // Its main part is a subset minimum table, with the best legal subset of every mask.
 import masks
+import ./one_row { Limit }
 import ./stitches { MaxRun, Stitches, Width, has, has_long_run, max_width, whole_row }
 
 // A mask in the low half, and a cost in the high half. So the lesser of two offers is the cheaper,
@@ -24,6 +25,7 @@ data Break {
 
 pub type RowTable {
   pub readonly width: Width,
+  pub readonly max_run: MaxRun,
   best: List<Offer>,  // by mask
 
   // The breaks of every run, with padding so that a whole block can be read from any of them.
@@ -31,10 +33,22 @@ pub type RowTable {
   movable: List<Stitches>,
   starts: List<u32>,  // by `run_index`
 }
+  claim has_best_subsets(Limit { width: @width, max_run: @max_run }, @best, @width)
+
+pub spec fn RowTable.limit(self) -> Limit { Limit { width: @width, max_run: @max_run } }
+
+// Each mask has the best offer that comes of knitting some of its first `count` stitches.
+spec fn has_best_subsets(limit: Limit, best: [Offer], count: Int) -> Bool {
+  0 <= count <= limit.width
+    and best.size == Int(whole_row(limit.width)) + 1
+    and every mask in 0..best.size { best[mask] == limit.best_by_knitting(0, u16(mask), count) }
+}
 
 const block_size = 64
 
 pub fn RowTable.new(width: Width, max_run: MaxRun) -> RowTable {
+  claim result.width == width and result.max_run == max_run
+
   var knits = List<Stitches>(), movable = List<Stitches>(), starts: List<u32> = [0]
   for ways in list_breaks(width, max_run) {
     for way in ways {
@@ -47,11 +61,15 @@ pub fn RowTable.new(width: Width, max_run: MaxRun) -> RowTable {
 
   knits.grow_by(block_size, 0)
   movable.grow_by(block_size, 0)
-  RowTable { width, best: best_subsets(width, max_run), knits, movable, starts }
+  RowTable { width, max_run, best: best_subsets(width, max_run), knits, movable, starts }
 }
 
 // Returns the best legal mask among a set's subsets.
-pub inline fn RowTable.best_within(self, allowed: Stitches) -> Offer { @best[allowed] }
+pub inline fn RowTable.best_within(self, allowed: Stitches) -> Offer {
+  claim result == @limit().best(0, allowed)
+
+  @best[allowed]
+}
 
 // The same, for masks that slip all that's forced, which has to be legal itself.
 pub inline fn RowTable.best_between(self, forced: Stitches, allowed: Stitches) -> Offer {
@@ -123,24 +141,60 @@ inline fn first_stitches(count: Int) -> Stitches { u16((1 << count) - 1) }
 fn run_index(start: Int, length: Int) -> Int { (length - 1) * max_width + start }
 
 simd fn best_subsets(width: Width, max_run: MaxRun) -> List<Offer> {
+  spec limit = Limit { width, max_run }
+  claim never panics
+  claim has_best_subsets(limit, result, width)
+
   var best = List.filled(1 << width, u32(0))
   for mask, edit offer in best {
+    invariant every done in 0..mask { best[done] == limit.best_by_knitting(0, u16(done), 0) }
+
     offer = offer_of(if has_long_run(u16(mask), width, max_run) { 0 } else { u16(mask) })
   }
 
   // Pass each mask's offer on to all of its supersets, one stitch at a time.
   for stitch in 0..width {
-    bit = 1 << stitch
-    for start in 0..best.size by 2 * bit {
-      lower(edit best[start + bit..start + 2 * bit], best[start..start + bit])
-    }
+    invariant has_best_subsets(limit, best, stitch)
+
+    pass_on(edit best, width, stitch)
   }
 
   best
 }
 
+// Gives each mask that has a stitch the offer of the mask without it, if that's better.
+inline fn pass_on(edit best: [Offer], width: Width, stitch: Int) {
+  proved require 0 <= stitch < width, best.size == Int(whole_row(width)) + 1
+  claim never panics
+  claim every mask in 0..best.size { best[mask] == passed_on(old best, u16(mask), stitch) }
+
+  bit = 1 << stitch
+  for start in 0..best.size by 2 * bit {
+    invariant start & (2 * bit - 1) == 0
+    invariant every mask in 0..min(start, best.size) {
+      best[mask] == passed_on(old best, u16(mask), stitch)
+    }
+
+    invariant every mask in start..best.size { best[mask] == (old best)[mask] }
+
+    prove start + 2 * bit <= best.size
+    prove every mask in start..start + 2 * bit {
+      u16(mask) & ~(u16(1) << stitch) == if mask < start + bit { mask } else { mask - bit }
+    }
+
+    lower(edit best[start + bit..start + 2 * bit], best[start..start + bit])
+  }
+}
+
+spec fn passed_on(best: [Offer], mask: Stitches, stitch: Int) -> Offer {
+  require mask < best.size, 0 <= stitch < max_width
+
+  min(best[mask], best[mask & ~(u16(1) << stitch)])
+}
+
 inline fn lower(edit offers: [Offer], others: [Offer]) {
   require offers.size == others.size
+  claim every index in 0..offers.size { offers[index] == min((old offers)[index], others[index]) }
 
   for index in 0..offers.size { offers[index] = min(offers[index], others[index]) }
 }

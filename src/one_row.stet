@@ -1,0 +1,108 @@
+// What's true of one row's masks, whatever is above and below it. This is only for proofs.
+import ./row_table { Offer, mask_of, offer_of }
+import ./stitches { MaxRun, Stitches, Width, has, has_long_run, whole_row }
+
+// All that decides whether a mask has a long run.
+pub data Limit { width: Width, max_run: MaxRun }
+
+pub spec fn is_within(part: Stitches, set: Stitches) -> Bool { part & ~set == 0 }
+
+pub spec fn Limit.allows(self, slips: Stitches) -> Bool {
+  is_within(slips, whole_row(@width)) and not has_long_run(slips, @width, @max_run)
+}
+
+pub proof fn allows_fewer(limit: Limit, fewer: Stitches, more: Stitches) {
+  require is_within(fewer, more), limit.allows(more)
+  claim limit.allows(fewer) by bits
+}
+
+// A legal mask that slips all that's forced, and nothing but what's allowed.
+pub spec fn Limit.fits(self, forced: Stitches, allowed: Stitches, slips: Stitches) -> Bool {
+  is_within(forced, slips) and is_within(slips, allowed) and @allows(slips)
+}
+
+// Some mask fits.
+pub spec fn Limit.has_room(self, forced: Stitches, allowed: Stitches) -> Bool {
+  @fits(forced, allowed, forced) and is_within(allowed, whole_row(@width))
+}
+
+// The least offer of a mask that fits, as `best_fits` and `best_is_least` show.
+pub spec fn Limit.best(self, forced: Stitches, allowed: Stitches) -> Offer {
+  opaque
+  @best_by_knitting(forced, allowed, @width)
+}
+
+// The same, if only the first `count` of the allowed stitches may be knitted.
+pub spec fn Limit.best_by_knitting(self, forced: Stitches, allowed: Stitches, count: Int) -> Offer {
+  require 0 <= count <= 16
+  decreases count
+
+  if count == 0 {
+    return offer_of(if @fits(forced, allowed, allowed) { allowed } else { forced })
+  }
+
+  min(
+    @best_by_knitting(forced, allowed, count - 1),
+    @best_by_knitting(forced, allowed & ~(u16(1) << (count - 1)), count - 1),
+  )
+}
+
+pub proof fn best_fits(limit: Limit, forced: Stitches, allowed: Stitches) {
+  require limit.has_room(forced, allowed)
+
+  spec best = limit.best(forced, allowed)
+  claim best == offer_of(mask_of(best)), limit.fits(forced, allowed, mask_of(best))
+
+  unfold limit.best(forced, allowed)
+  knitting_fits(limit, forced, allowed, allowed, limit.width)
+}
+
+proof fn knitting_fits(
+  limit: Limit,
+  forced: Stitches,
+  allowed: Stitches,
+  left: Stitches,
+  count: Int,
+) {
+  require limit.has_room(forced, allowed), is_within(left, allowed), 0 <= count <= 16
+  decreases count
+
+  spec best = limit.best_by_knitting(forced, left, count)
+  claim best == offer_of(mask_of(best)), limit.fits(forced, allowed, mask_of(best))
+
+  if count > 0 {
+    knitting_fits(limit, forced, allowed, left, count - 1)
+    knitting_fits(limit, forced, allowed, left & ~(u16(1) << (count - 1)), count - 1)
+  }
+}
+
+pub proof fn best_is_least(limit: Limit, forced: Stitches, allowed: Stitches, slips: Stitches) {
+  require limit.fits(forced, allowed, slips), is_within(allowed, whole_row(limit.width))
+  claim limit.best(forced, allowed) <= offer_of(slips)
+
+  unfold limit.best(forced, allowed)
+  knitting_is_least(limit, forced, allowed, slips, limit.width)
+}
+
+proof fn knitting_is_least(
+  limit: Limit,
+  forced: Stitches,
+  left: Stitches,
+  slips: Stitches,
+  count: Int,
+) {
+  require limit.fits(forced, left, slips), 0 <= count <= 16, u32(left ^ slips) >> count == 0
+  decreases count
+  claim limit.best_by_knitting(forced, left, count) <= offer_of(slips)
+
+  if count > 0 {
+    fewer = left & ~(u16(1) << (count - 1))
+    knitting_is_least(
+      limit,
+      forced,
+      if has(slips, count - 1) { left } else { fewer },
+      slips,
+      count - 1,
+    )
+  }
+}
