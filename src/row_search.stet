@@ -3,8 +3,8 @@
 // A row never has to knit a stitch just to make room for the row above, since that row can knit it
 // instead, at the same cost and with a lower mask. So on top of each offer, the only masks to try
 // are those that slip all that they can, apart from the knits that break up their long runs.
-import ./row_table { Offer, RowTable, mask_of, offer_of, turn, unit_cost }
-import ./stitches { Stitches }
+import ./row_table { Offer, RowTable, mask_of, offer_of, unit_cost }
+import ./stitches { Stitches, turn }
 import ./subset_table { SubsetTable }
 
 // A row's masks slip all that's forced, and nothing but what's allowed. A stitch that's forced

@@ -2,8 +2,11 @@
 //
 // Its main part is a subset minimum table, with the best legal subset of every mask.
 import masks
+import ./breaks { list_breaks, run_index }
 import ./one_row { Limit }
-import ./stitches { MaxRun, Stitches, Width, has, has_long_run, max_width, whole_row }
+import ./stitches {
+  MaxRun, Stitches, Width, first_stitches, has_long_run, max_width, turn, whole_row,
+}
 
 // A mask in the low half, and a cost in the high half. So the lesser of two offers is the cheaper,
 // or else the lower mask, which makes the changes in a plain area line up.
@@ -16,12 +19,6 @@ pub fn mask_of(offer: Offer) -> Stitches { u16(offer % unit_cost) }
 // A mask costs one for each stitch that it doesn't slip. A search only slips stitches that the
 // picture wants slipped, so that's the row's changes plus a constant.
 pub fn offer_of(slips: Stitches) -> Offer { u32((~slips).count_ones()) * unit_cost + slips }
-
-// A way to break up one long run, in which every knitted stitch is needed.
-data Break {
-  knits: Stitches,
-  movable: Stitches,  // Each of these knits could be one stitch further left, and still do.
-}
 
 pub type RowTable {
   pub readonly width: Width,
@@ -128,18 +125,6 @@ pub inline fn RowTable.each_break(
   }
 }
 
-// Moves each stitch to the left, around the repeat.
-pub inline fn turn(set: Stitches, steps: Int, width: Width) -> Stitches {
-  require 0 <= steps <= width
-
-  moved = u32(set) << steps
-  u16((moved | (moved >> width)) & whole_row(width))
-}
-
-inline fn first_stitches(count: Int) -> Stitches { u16((1 << count) - 1) }
-
-fn run_index(start: Int, length: Int) -> Int { (length - 1) * max_width + start }
-
 simd fn best_subsets(width: Width, max_run: MaxRun) -> List<Offer> {
   spec limit = Limit { width, max_run }
   claim never panics
@@ -197,55 +182,4 @@ inline fn lower(edit offers: [Offer], others: [Offer]) {
   claim every index in 0..offers.size { offers[index] == min((old offers)[index], others[index]) }
 
   for index in 0..offers.size { offers[index] = min(offers[index], others[index]) }
-}
-
-fn list_breaks(width: Width, max_run: MaxRun) -> List<List<Break>> {
-  var breaks = List.filled(width * max_width, List<Break>())
-
-  // These are the knits for each length of run that starts at stitch 0. A long run has a first
-  // knit, and beyond it a shorter run.
-  var by_length = List<List<Stitches>>()
-  for length in 0..=width {
-    run = first_stitches(length)
-    var ways = List<Stitches>()
-    if not has_long_run(run, width, max_run) {
-      ways.push(0)
-    } else {
-      for first in 0..min(max_run + 1, length) {
-        // A whole row has no ends, so there the shorter run goes on around to the first knit.
-        for rest in by_length[if length == width { width - 1 } else { length - first - 1 }] {
-          knits = turn(rest, first + 1, width) | (u16(1) << first)
-          is_needed = has_long_run((run & ~knits) | (u16(1) << first), width, max_run)
-          if is_needed and knits.trailing_zeros() == first { ways.push(knits) }
-        }
-      }
-    }
-
-    if length > 0 {
-      at_start =
-        ways.map(knits => Break { knits, movable: movable_knits(run, knits, width, max_run) })
-      for start in 0..if length == width { 1 } else { width } {
-        breaks[run_index(start, length)] = at_start.map(way => Break {
-          knits: turn(way.knits, start, width),
-          movable: turn(way.movable, start, width),
-        })
-      }
-    }
-
-    by_length.push(ways)
-  }
-
-  breaks
-}
-
-fn movable_knits(run: Stitches, knits: Stitches, width: Width, max_run: MaxRun) -> Stitches {
-  var found: Stitches = 0
-  for stitch in 0..width {
-    if not has(knits, stitch) { continue }
-    knit = u16(1) << stitch
-    moved = (knits & ~knit) | turn(knit, 1, width)
-    if not has_long_run(run & ~moved, width, max_run) { found |= knit }
-  }
-
-  found
 }

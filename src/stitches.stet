@@ -46,3 +46,13 @@ pub spec fn exceeds_run(set: Stitches, width: Width, max_run: MaxRun) -> Bool {
     start < width and every step in 0..16 { step > max_run or has(set, (start + step) % width) }
   }
 }
+
+// Moves each stitch to the left, around the repeat.
+pub inline fn turn(set: Stitches, steps: Int, width: Width) -> Stitches {
+  require 0 <= steps <= width
+
+  moved = u32(set) << steps
+  u16((moved | (moved >> width)) & whole_row(width))
+}
+
+pub inline fn first_stitches(count: Int) -> Stitches { u16((1 << count) - 1) }
