@@ -1,11 +1,17 @@
 // What's true of one row's masks, whatever is above and below it. This is only for proofs.
 import ./row_table { Offer, mask_of, offer_of }
-import ./stitches { MaxRun, Stitches, Width, has, has_long_run, whole_row }
+import ./stitches { MaxRun, Stitches, Width, has, has_long_run, turn, whole_row }
 
 // All that decides whether a mask has a long run.
 pub data Limit { width: Width, max_run: MaxRun }
 
 pub spec fn is_within(part: Stitches, set: Stitches) -> Bool { part & ~set == 0 }
+
+pub spec fn only(stitch: Int) -> Stitches {
+  require 0 <= stitch < 16
+
+  u16(1) << stitch
+}
 
 pub spec fn Limit.allows(self, slips: Stitches) -> Bool {
   is_within(slips, whole_row(@width)) and not has_long_run(slips, @width, @max_run)
@@ -14,6 +20,37 @@ pub spec fn Limit.allows(self, slips: Stitches) -> Bool {
 pub proof fn allows_fewer(limit: Limit, fewer: Stitches, more: Stitches) {
   require is_within(fewer, more), limit.allows(more)
   claim limit.allows(fewer) by bits
+}
+
+// It makes no difference where the repeat starts.
+pub proof fn allows_turned(limit: Limit, slips: Stitches, steps: Int) {
+  require is_within(slips, whole_row(limit.width)), 0 <= steps <= limit.width
+  decreases steps
+  claim limit.allows(turn(slips, steps, limit.width)) == limit.allows(slips)
+
+  if steps > 0 {
+    less = turn(slips, steps - 1, limit.width)
+    prove turn(slips, steps, limit.width) == turn(less, 1, limit.width) by bits
+    allows_turned(limit, slips, steps - 1)
+    allows_turned_once(limit, less)
+  } else {
+    prove turn(slips, 0, limit.width) == slips by bits
+  }
+}
+
+proof fn allows_turned_once(limit: Limit, slips: Stitches) {
+  require is_within(slips, whole_row(limit.width))
+  claim limit.allows(turn(slips, 1, limit.width)) == limit.allows(slips) by bits
+}
+
+// No stitch of one set is in the other, or next to it.
+pub spec fn is_apart(width: Width, a: Stitches, b: Stitches) -> Bool {
+  a & b == 0 and turn(a, 1, width) & b == 0 and a & turn(b, 1, width) == 0
+}
+
+pub proof fn allows_both(limit: Limit, a: Stitches, b: Stitches) {
+  require limit.allows(a), limit.allows(b), is_apart(limit.width, a, b)
+  claim limit.allows(a | b) by bits
 }
 
 // A legal mask that slips all that's forced, and nothing but what's allowed.
