@@ -23,6 +23,14 @@ pub spec fn is_tight(limit: Limit, run: Stitches, knits: Stitches) -> Bool {
   is_break(limit, run, knits) and every stitch in 0..16 { not can_spare(limit, run, knits, stitch) }
 }
 
+// A tight break in which no restless knit could move left.
+pub spec fn is_settled(limit: Limit, run: Stitches, restless: Stitches, knits: Stitches) -> Bool {
+  opaque
+  is_tight(limit, run, knits) and every stitch in 0..16 {
+    not (has(restless, stitch) and can_move(limit, run, knits, stitch))
+  }
+}
+
 pub spec fn can_spare(limit: Limit, run: Stitches, knits: Stitches, stitch: Int) -> Bool {
   has(knits, stitch) and limit.allows(run & ~(knits & ~only(stitch)))
 }

@@ -53,6 +53,24 @@ pub proof fn allows_both(limit: Limit, a: Stitches, b: Stitches) {
   claim limit.allows(a | b) by bits
 }
 
+// One legal mask's part of a run goes with another's stitches outside it.
+pub proof fn allows_mixed(
+  limit: Limit,
+  allowed: Stitches,
+  run: Stitches,
+  inside: Stitches,
+  outside: Stitches,
+) {
+  require is_apart(limit.width, run, allowed & ~run), is_within(outside, allowed)
+  require limit.allows(inside), limit.allows(outside)
+  claim limit.allows((inside & run) | (outside & ~run))
+
+  allows_fewer(limit, inside & run, inside)
+  allows_fewer(limit, outside & ~run, outside)
+  prove is_apart(limit.width, inside & run, outside & ~run) by bits
+  allows_both(limit, inside & run, outside & ~run)
+}
+
 // A legal mask that slips all that's forced, and nothing but what's allowed.
 pub spec fn Limit.fits(self, forced: Stitches, allowed: Stitches, slips: Stitches) -> Bool {
   is_within(forced, slips) and is_within(slips, allowed) and @allows(slips)
@@ -142,4 +160,15 @@ proof fn knitting_is_least(
       count - 1,
     )
   }
+}
+
+// An offer can be worked out from those of its stitches inside and outside any set.
+pub proof fn offers_add_up(slips: Stitches, set: Stitches) {
+  claim offer_of(slips) + offer_of(0) == offer_of(slips & set) + offer_of(slips & ~set)
+
+  counts_add_up(slips, set)
+}
+
+pub proof fn counts_add_up(slips: Stitches, set: Stitches) {
+  claim slips.count_ones() == (slips & set).count_ones() + (slips & ~set).count_ones() by bits
 }

@@ -48,14 +48,13 @@ simd fn offer_breaks(
 
   // A knit that's no use to the row above may as well move left, if it can.
   restless = ~contested & ~turn(forced, rows.width - 1, rows.width)
-  if other_marks == 0 {
-    rows.each_break(run, forced, restless, knits => {
+  var cursor = rows.breaks_of(run, forced, restless)
+  while rows.next_break(edit cursor) is some(knits) {
+    if other_marks == 0 {
       built.offers.push(knitting(offer, knits) & ~u32(~contested))
-    })
-  } else {
-    rows.each_break(run, forced, restless, knits => {
+    } else {
       offer_breaks(rows, knitting(offer, knits), other_marks, forced, contested, edit built)
-    })
+    }
   }
 }
 

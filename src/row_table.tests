@@ -11,8 +11,8 @@ fn subsets(set: Stitches) -> List<Stitches> {
 }
 
 fn RowTable.breaks(self, run: Run, forced: Stitches, restless: Stitches) -> List<Stitches> {
-  var found = List<Stitches>()
-  @each_break(run, forced, restless, knits => found.push(knits))
+  var found = List<Stitches>(), cursor = @breaks_of(run, forced, restless)
+  while @next_break(edit cursor) is some(knits) { found.push(knits) }
   found
 }
 

@@ -1,0 +1,206 @@
+// How the row table's lists hold the breaks.
+part of row_table
+
+spec fn is_stored(way: Break, knits: [Stitches], movable: [Stitches], at: Int) -> Bool {
+  0 <= at < min(knits.size, movable.size) and knits[at] == way.knits and movable[at] == way.movable
+}
+
+// The first `count` lists of breaks are stored one after another.
+spec fn is_laid_out(
+  breaks: [List<Break>],
+  count: Int,
+  knits: [Stitches],
+  movable: [Stitches],
+  starts: [Size],
+) -> Bool {
+  0 <= count <= breaks.size
+    and starts.size == count + 1
+    and knits.size == movable.size
+    and (every start in starts { start <= knits.size })
+    and every index in 0..count {
+      starts[index + 1] == starts[index] + breaks[index].size
+        and every at, way in breaks[index] { is_stored(way, knits, movable, starts[index] + at) }
+    }
+}
+
+proof fn layout_has_all_breaks(
+  limit: Limit,
+  breaks: [List<Break>],
+  knits: [Stitches],
+  movable: [Stitches],
+  starts: [Size],
+) {
+  require lists_runs(limit, breaks, breaks.size)
+  require is_laid_out(breaks, breaks.size, knits, movable, starts)
+  require every start in starts { start + block_size <= knits.size }
+  claim has_all_breaks(limit, knits, movable, starts)
+
+  prove every index in 0..breaks.size {
+    if is_run(limit.width, index) {
+      has_breaks(
+        limit,
+        run_at(limit.width, index),
+        knits,
+        movable,
+        starts[index],
+        starts[index + 1],
+      )
+    }
+  } by {
+    run = run_at(limit.width, index)
+    stored_breaks(limit, run, breaks[index], knits, movable, starts[index], starts[index + 1])
+  }
+}
+
+proof fn stored_breaks(
+  limit: Limit,
+  run: Stitches,
+  ways: [Break],
+  knits: [Stitches],
+  movable: [Stitches],
+  start: Size,
+  end: Size,
+) {
+  require lists_breaks(limit, run, ways), end == start + ways.size
+  require end <= knits.size, knits.size == movable.size
+  require every at, way in ways { is_stored(way, knits, movable, start + at) }
+  claim has_breaks(limit, run, knits, movable, start, end)
+
+  prove every at in start..end {
+    ways[at - start] == Break { knits: knits[at], movable: movable[at] }
+  }
+
+  prove every tight: Stitches {
+    if is_tight(limit, run, tight) {
+      any at in start..end { knits[at] == tight }
+    }
+  } by {
+    if ways.find_where(way => way.knits == tight) is some(at) { prove knits[start + at] == tight }
+  }
+}
+
+proof fn listed_is_break(rows: RowTable, run: Run, at: Int) {
+  require rows.has_run(run), rows.starts[run.index] <= at < rows.starts[run.index + 1]
+  claim is_break(rows.limit(), run.stitches, rows.knits[at])
+
+  prove is_right(rows.limit(), run.stitches, Break {
+    knits: rows.knits[at],
+    movable: rows.movable[at],
+  })
+}
+
+proof fn settled_is_coming(rows: RowTable, cursor: Cursor, knits: Stitches) {
+  require rows.has_run(cursor.run), cursor.next == rows.starts[cursor.run.index]
+  require cursor.end == rows.starts[cursor.run.index + 1], knits & cursor.forced == 0
+  require is_settled(rows.limit(), cursor.run.stitches, cursor.restless, knits)
+  claim rows.is_coming(cursor, knits)
+
+  limit = rows.limit()
+  run = cursor.run.stitches
+  prove has_breaks(limit, run, rows.knits, rows.movable, cursor.next, cursor.end)
+  prove is_tight(limit, run, knits)
+  prove every at in cursor.next..cursor.end {
+    if rows.knits[at] == knits { rows.awaits(cursor, at) }
+  } by {
+    prove is_right(limit, run, Break { knits, movable: rows.movable[at] })
+    both = rows.movable[at] & cursor.restless
+    if both != 0 {
+      stitch = both.trailing_zeros()
+      prove has(rows.movable[at], stitch) and has(cursor.restless, stitch) by bits
+      prove can_move(limit, run, knits, stitch)
+    }
+  }
+}
+
+proof fn keeps_low_bits(word: u64, spare: Int) {
+  require 0 <= spare < 64
+  claim every lane in 0..64 {
+    has_bit(word & (u64.max_value() >> spare), lane) == (has_bit(word, lane) and lane + spare < 64)
+  } by bits
+}
+
+// No mask is better, among those that slip as many of the forced stitches.
+spec fn is_best_so_far(limit: Limit, forced: Stitches, allowed: Stitches, slips: Stitches) -> Bool {
+  limit.fits(forced & slips, allowed, slips)
+    and offer_of(slips) == limit.best(forced & slips, allowed)
+}
+
+proof fn best_keeps_what_it_slips(limit: Limit, forced: Stitches, allowed: Stitches) {
+  require limit.has_room(forced, allowed)
+
+  spec slips = mask_of(limit.best(0, allowed))
+  claim is_best_so_far(limit, forced, allowed, slips), offer_of(slips) == limit.best(0, allowed)
+
+  allows_fewer(limit, 0, forced)
+  allows_fewer(limit, forced & slips, forced)
+  best_fits(limit, 0, allowed)
+  best_fits(limit, forced & slips, allowed)
+  best_is_least(limit, forced & slips, allowed, slips)
+  best_is_least(limit, 0, allowed, mask_of(limit.best(forced & slips, allowed)))
+}
+
+proof fn run_has_room(limit: Limit, forced: Stitches, allowed: Stitches, run: Stitches) {
+  require limit.has_room(forced, allowed), is_within(run, allowed)
+  claim limit.has_room(forced & run, run)
+
+  allows_fewer(limit, forced & run, forced)
+}
+
+// If the best mask of a run had a knit to spare, slipping that would be better.
+proof fn best_is_tight(limit: Limit, forced: Stitches, run: Stitches) {
+  require limit.has_room(forced & run, run)
+
+  spec best = limit.best(forced & run, run)
+  spec knits = run & ~mask_of(best)
+  claim is_settled(limit, run, 0, knits), knits & forced == 0, offer_of(run & ~knits) == best
+
+  best_fits(limit, forced & run, run)
+  prove run & ~knits == mask_of(best)
+  prove every stitch in 0..16 { not can_spare(limit, run, knits, stitch) } by {
+    if can_spare(limit, run, knits, stitch) {
+      more = run & ~(knits & ~only(stitch))
+      best_is_least(limit, forced & run, run, more)
+      prove offer_of(more) < offer_of(run & ~knits) by bits
+    }
+  }
+
+  prove is_tight(limit, run, knits)
+}
+
+// The runs are apart, so each can be chosen by itself.
+proof fn best_run_keeps_it_best(
+  limit: Limit,
+  forced: Stitches,
+  allowed: Stitches,
+  slips: Stitches,
+  run: Stitches,
+) {
+  require limit.has_room(forced, allowed), is_best_so_far(limit, forced, allowed, slips)
+  require is_within(run, allowed), is_apart(limit.width, run, allowed & ~run)
+
+  spec inside = mask_of(limit.best(forced & run, run))
+  spec next = (slips & ~run) | inside
+  claim is_best_so_far(limit, forced, allowed, next), forced & ~next == forced & ~slips & ~run
+
+  run_has_room(limit, forced, allowed, run)
+  best_fits(limit, forced & run, run)
+  allows_mixed(limit, allowed, run, inside, slips)
+  prove next == (inside & run) | (slips & ~run) and next & run == inside
+  prove next & ~run == slips & ~run
+  allows_fewer(limit, forced & next, forced)
+  best_is_least(limit, forced & next, allowed, next)
+  best_fits(limit, forced & next, allowed)
+
+  // Any rival is no better inside the run, and no better outside it.
+  rival = mask_of(limit.best(forced & next, allowed))
+  allows_fewer(limit, rival & run, rival)
+  best_is_least(limit, forced & run, run, rival & run)
+  mixed = (slips & run) | (rival & ~run)
+  allows_mixed(limit, allowed, run, slips, rival)
+  best_is_least(limit, forced & slips, allowed, mixed)
+  prove mixed & run == slips & run and mixed & ~run == rival & ~run
+  offers_add_up(slips, run)
+  offers_add_up(mixed, run)
+  offers_add_up(rival, run)
+  offers_add_up(next, run)
+}
