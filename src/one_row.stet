@@ -1,5 +1,5 @@
 // What's true of one row's masks, whatever is above and below it. This is only for proofs.
-import ./row_table { Offer, mask_of, offer_of }
+import ./row_table { Offer, mask_of, offer_of, unit_cost }
 import ./stitches { MaxRun, Stitches, Width, has, has_long_run, turn, whole_row }
 
 // All that decides whether a mask has a long run.
@@ -171,4 +171,31 @@ pub proof fn offers_add_up(slips: Stitches, set: Stitches) {
 
 pub proof fn counts_add_up(slips: Stitches, set: Stitches) {
   claim slips.count_ones() == (slips & set).count_ones() + (slips & ~set).count_ones() by bits
+}
+
+// The least that a mask that fits can cost.
+pub spec fn Limit.fewest(self, forced: Stitches, allowed: Stitches) -> Int {
+  @best(forced, allowed) / unit_cost
+}
+
+pub spec fn knit_count(slips: Stitches) -> Int { (~slips).count_ones() }
+
+pub proof fn offer_has_both(slips: Stitches) {
+  claim offer_of(slips) == knit_count(slips) * unit_cost + slips, 0 <= knit_count(slips) <= 16
+  claim offer_of(slips) / unit_cost == knit_count(slips), mask_of(offer_of(slips)) == slips
+}
+
+// Each stitch that's knitted instead costs one more.
+pub proof fn knitting_costs(slips: Stitches, knits: Stitches) {
+  claim knit_count(slips & ~knits) == knit_count(slips) + (slips & knits).count_ones() by bits
+}
+
+pub proof fn more_room_is_no_worse(limit: Limit, forced: Stitches, less: Stitches, more: Stitches) {
+  require limit.has_room(forced, less),
+    is_within(less, more),
+    is_within(more, whole_row(limit.width))
+  claim limit.best(forced, more) <= limit.best(forced, less)
+
+  best_fits(limit, forced, less)
+  best_is_least(limit, forced, more, mask_of(limit.best(forced, less)))
 }

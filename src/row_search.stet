@@ -3,13 +3,61 @@
 // A row never has to knit a stitch just to make room for the row above, since that row can knit it
 // instead, at the same cost and with a lower mask. So on top of each offer, the only masks to try
 // are those that slip all that they can, apart from the knits that break up their long runs.
+import ./breaks { can_move, can_spare, is_break, is_settled, is_tight, moved_left }
+import ./one_row {
+  Limit, allows_fewer, allows_mixed, best_fits, best_is_least, is_apart, is_within, knit_count,
+  knitting_costs, more_room_is_no_worse, offer_has_both, offers_add_up, only,
+}
 import ./row_table { Offer, RowTable, mask_of, offer_of, unit_cost }
-import ./stitches { Stitches, turn }
-import ./subset_table { SubsetTable }
+import ./stitches { Stitches, Width, has, turn, whole_row }
+import ./subset_table {
+  SubsetTable, entry, entry_after_push, highest_cost, is_bounded, no_entry, price, stays_within,
+}
+
+part proofs/row_search
 
 // A row's masks slip all that's forced, and nothing but what's allowed. A stitch that's forced
 // isn't allowed in the rows above and below.
 pub data Choices { forced: Stitches, allowed: Stitches }
+
+// The best that a row can do on top of a table and beneath another row, as an offer.
+pub spec fn best_on(limit: Limit, choices: Choices, below: [Offer], above: Stitches) -> Int {
+  opaque
+
+  claim every beneath in below { result <= best_over(limit, choices, beneath, above) }
+  claim if below.is_empty() {
+    result == no_entry * unit_cost
+  } else {
+    any beneath in below { result == best_over(limit, choices, beneath, above) }
+  }
+
+  last = below.last() else return no_entry * unit_cost
+  min(
+    best_on(limit, choices, below[..below.size - 1], above),
+    best_over(limit, choices, last, above),
+  )
+}
+
+// The same on top of one offer.
+pub spec fn best_over(limit: Limit, choices: Choices, beneath: Offer, above: Stitches) -> Int {
+  beneath / unit_cost * unit_cost
+    + limit.best(choices.forced, choices.allowed & ~above & ~mask_of(beneath))
+}
+
+// A row's cost can be added to this without reaching the highest one.
+pub const max_cost = 65_000
+
+// Each offer leaves the row room for what's forced.
+pub spec fn can_sit_on(limit: Limit, choices: Choices, below: [Offer]) -> Bool {
+  limit.has_room(choices.forced, choices.allowed)
+    and not below.is_empty()
+    and stays_within(below, max_cost, ~choices.forced)
+}
+
+// The row above may slip some stitches, but none that this row has to.
+pub spec fn can_contest(limit: Limit, forced: Stitches, contested: Stitches) -> Bool {
+  contested != 0 and is_within(contested, whole_row(limit.width)) and forced & contested == 0
+}
 
 // Builds the table that the row above will look its masks up in. It only tells apart the stitches
 // that the row above is allowed to slip.
@@ -20,15 +68,47 @@ pub inline fn build_table(
   below: SubsetTable,
   edit built: SubsetTable,
 ) {
+  spec limit = rows.limit()
+  proved require can_sit_on(limit, choices, below.offers)
+  proved require can_contest(limit, choices.forced, allowed_above)
+  claim never panics except ["deep recursion"]
+  claim terminates
+  claim is_built_on(limit, choices, allowed_above, below.offers, built.offers)
+  claim stays_within(built.offers, highest_cost(below.offers) + 16, choices.allowed)
+
   built.offers.clear()
-  for beneath in below.offers {
+  for at, beneath in below.offers {
+    invariant is_built_on(limit, choices, allowed_above, below.offers[..at], built.offers)
+    invariant stays_within(built.offers, highest_cost(below.offers) + 16, choices.allowed)
+
+    spec before = built.offers
+    proof free_is_offered(limit, choices, beneath)
     free = choices.allowed & ~mask_of(beneath)
     offer = cost_of(beneath) + offer_of(free)
     breaks = free & ~mask_of(rows.best_within(free))
     if breaks == 0 {
-      built.offers.push(offer & ~u32(~allowed_above))
+      offer_whole(rows, offer, choices.forced, allowed_above, edit built)
     } else {
       offer_breaks(rows, offer, breaks, choices.forced, allowed_above, edit built)
+    }
+
+    proof builds_on_one_more(
+      limit, choices, allowed_above, below.offers, at, before, built.offers, offer,
+    )
+  }
+}
+
+// Each entry is the least that the row can cost on top of the table below.
+pub spec fn is_built_on(
+  limit: Limit,
+  choices: Choices,
+  allowed_above: Stitches,
+  below: [Offer],
+  built: [Offer],
+) -> Bool {
+  every above: Stitches {
+    if is_within(above, allowed_above) {
+      entry(built, above) == best_on(limit, choices, below, above) / unit_cost
     }
   }
 }
@@ -43,19 +123,76 @@ simd fn offer_breaks(
   contested: Stitches,
   edit built: SubsetTable,
 ) {
+  spec limit = rows.limit()
+  spec slips = mask_of(offer)
+  proved require limit.has_room(forced, slips), cost_beneath(offer) <= max_cost
+  proved require marks != 0, is_within(marks, slips), limit.allows(slips & ~marks)
+  proved require can_contest(limit, forced, contested)
+  decreases marks
+  claim never panics except ["deep recursion"]
+  claim terminates
+  claim has_offered(limit, old built.offers, built.offers, offer, forced, contested)
+
   run = rows.run_around(mask_of(offer), marks.trailing_zeros())
   other_marks = marks & ~run.stitches
-
-  // A knit that's no use to the row above may as well move left, if it can.
-  restless = ~contested & ~turn(forced, rows.width - 1, rows.width)
-  var cursor = rows.breaks_of(run, forced, restless)
-  while rows.next_break(edit cursor) is some(knits) {
-    if other_marks == 0 {
-      built.offers.push(knitting(offer, knits) & ~u32(~contested))
-    } else {
-      offer_breaks(rows, knitting(offer, knits), other_marks, forced, contested, edit built)
+  prove other_marks < marks
+  var cursor = rows.breaks_of(run, forced, restless_stitches(rows.width, forced, contested))
+  prove every above: Stitches {
+    if is_within(above, contested) {
+      rows.is_coming(cursor, good_break(limit, slips, run.stitches, forced, contested, above))
     }
+  } by {
+    good_break_is_good(limit, slips, run.stitches, forced, contested, above)
   }
+
+  while rows.next_break(edit cursor) is some(knits) {
+    invariant rows.can_read(cursor), cursor.run == run, cursor.forced == forced
+    invariant only_adds(old built.offers, built.offers, offer)
+    invariant every above: Stitches {
+      if is_within(above, contested) {
+        wanted = min(entry(old built.offers, above), least_price(limit, offer, forced, above))
+        good = good_break(limit, slips, run.stitches, forced, contested, above)
+        wanted <= entry(built.offers, above) <= entry(old built.offers, above)
+          and (entry(built.offers, above) == wanted or rows.is_coming(cursor, good))
+      }
+    }
+
+    decreases cursor.left()
+
+    spec before = built.offers
+    proof break_leaves_the_rest(limit, offer, marks, forced, run.stitches, knits)
+    broken = knitting(offer, knits)
+    if other_marks == 0 {
+      offer_whole(rows, broken, forced, contested, edit built)
+    } else {
+      offer_breaks(rows, broken, other_marks, forced, contested, edit built)
+    }
+
+    proof adds_in_turn(old built.offers, before, built.offers, offer, broken)
+    proof break_is_no_better(limit, offer, broken, run.stitches, knits, forced, contested)
+  }
+}
+
+// Offers a mask that has no long run.
+inline fn offer_whole(
+  rows: RowTable,
+  offer: Offer,
+  forced: Stitches,
+  contested: Stitches,
+  edit built: SubsetTable,
+) {
+  spec limit = rows.limit()
+  proved require limit.fits(forced, mask_of(offer), mask_of(offer)), forced & contested == 0
+  claim never panics
+  claim has_offered(limit, old built.offers, built.offers, offer, forced, contested)
+
+  proof whole_is_offered(limit, built.offers, offer, forced, contested)
+  built.offers.push(offer & ~u32(~contested))
+}
+
+// A knit that's no use to the row above may as well move left, if it can.
+inline fn restless_stitches(width: Width, forced: Stitches, contested: Stitches) -> Stitches {
+  ~contested & ~turn(forced, width - 1, width)
 }
 
 inline fn knitting(offer: Offer, knits: Stitches) -> Offer {
@@ -69,17 +206,33 @@ pub inline fn cheapest_mask(
   below: SubsetTable,
   above: Stitches,
 ) -> Stitches {
+  spec limit = rows.limit()
+  spec unlocked = Choices { ..choices, forced: 0 }
+  proved require can_sit_on(limit, choices, below.offers), choices.forced & above == 0
+  claim never panics
+  claim terminates
+  claim result == best_on(limit, choices, below.offers, above) % unit_cost
+
   allowed = choices.allowed & ~above
   var best = u32.max_value()
-  for beneath in below.offers {
+  for at, beneath in below.offers {
+    invariant best == min(best_on(limit, unlocked, below.offers[..at], above), u32.max_value())
+
+    proof best_on_one_more(limit, unlocked, below.offers, at, above)
+    proof locks_only_cost(limit, choices, beneath, above)
     best = min(best, cost_of(beneath) + rows.best_within(allowed & ~mask_of(beneath)))
   }
 
   // Locks are rare, so the best mask usually keeps them without being asked to.
+  proof kept_locks_cost_nothing(limit, choices, below.offers, above)
   if choices.forced & ~mask_of(best) == 0 { return mask_of(best) }
 
   best = u32.max_value()
-  for beneath in below.offers {
+  for at, beneath in below.offers {
+    invariant best == min(best_on(limit, choices, below.offers[..at], above), u32.max_value())
+
+    proof best_on_one_more(limit, choices, below.offers, at, above)
+    proof locks_only_cost(limit, choices, beneath, above)
     free = allowed & ~mask_of(beneath)
     if cost_of(beneath) + rows.best_within(free) >= best { continue }
     best = min(best, cost_of(beneath) + rows.best_between(choices.forced, free))

@@ -16,20 +16,50 @@ pub spec fn price(offer: Offer, above: Stitches) -> Int {
   offer / unit_cost + (mask_of(offer) & above).count_ones()
 }
 
+pub const no_entry = 1 << 20
+
 // The least price of any offer.
 pub spec fn entry(offers: [Offer], above: Stitches) -> Int {
   opaque
 
   claim every offer in offers { result <= price(offer, above) }
-  claim offers.is_empty() or any offer in offers { result == price(offer, above) }
+  claim if offers.is_empty() {
+    result == no_entry
+  } else {
+    any offer in offers { result == price(offer, above) }
+  }
 
-  last = offers.last() else return 1 << 20
+  last = offers.last() else return no_entry
   min(entry(offers[..offers.size - 1], above), price(last, above))
+}
+
+pub proof fn entry_after_push(offers: [Offer], offer: Offer, above: Stitches) {
+  claim entry(offers + [offer], above) == min(entry(offers, above), price(offer, above))
+
+  unfold entry(offers + [offer], above)
+}
+
+pub spec fn highest_cost(offers: [Offer]) -> Int {
+  opaque
+
+  claim every offer in offers { offer / unit_cost <= result }
+  claim if offers.is_empty() {
+    result == 0
+  } else {
+    any offer in offers { result == offer / unit_cost }
+  }
+
+  last = offers.last() else return 0
+  max(highest_cost(offers[..offers.size - 1]), Int(last / unit_cost))
 }
 
 // No offer costs more than this, or slips a stitch outside the set.
 pub spec fn stays_within(offers: [Offer], max_cost: Int, set: Stitches) -> Bool {
-  every offer in offers { offer / unit_cost <= max_cost and mask_of(offer) & ~set == 0 }
+  every offer in offers { is_bounded(offer, max_cost, set) }
+}
+
+pub spec fn is_bounded(offer: Offer, max_cost: Int, set: Stitches) -> Bool {
+  offer / unit_cost <= max_cost and mask_of(offer) & ~set == 0
 }
 
 // The table of a row that slips nothing, which suits every mask above it at no cost.
