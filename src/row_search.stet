@@ -54,6 +54,14 @@ pub spec fn can_sit_on(limit: Limit, choices: Choices, below: [Offer]) -> Bool {
     and stays_within(below, max_cost, ~choices.forced)
 }
 
+pub proof fn best_is_finite(limit: Limit, choices: Choices, below: [Offer], above: Stitches) {
+  require can_sit_on(limit, choices, below), choices.forced & above == 0
+  claim best_on(limit, choices, below, above) < (max_cost + 17) * unit_cost
+
+  locks_only_cost(limit, choices, below[0], above)
+  prove best_on(limit, choices, below, above) <= best_over(limit, choices, below[0], above)
+}
+
 // The row above may slip some stitches, but none that this row has to.
 pub spec fn can_contest(limit: Limit, forced: Stitches, contested: Stitches) -> Bool {
   contested != 0 and is_within(contested, whole_row(limit.width)) and forced & contested == 0
@@ -211,7 +219,7 @@ pub inline fn cheapest_mask(
   proved require can_sit_on(limit, choices, below.offers), choices.forced & above == 0
   claim never panics
   claim terminates
-  claim result == best_on(limit, choices, below.offers, above) % unit_cost
+  claim result == best_on(limit, choices, below.offers, above).floor_mod(unit_cost)
 
   allowed = choices.allowed & ~above
   var best = u32.max_value()

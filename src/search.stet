@@ -4,12 +4,25 @@
 // and takes each row's cheapest mask among those that suit the row above.
 import parallel
 import ./chart { Chart, Design }
-import ./locks { Conflict, find_conflict, forced_slips, is_real }
+import ./full_search {
+  chosen, chosen_suits, base_cost, is_cut, is_part, is_table_below, is_workable, least_cost,
+  least_mask, least_suits, next_table, part_is_chosen_alone, table_gives_least,
+}
+import ./locks { Conflict, find_conflict, forced_slips, is_clear, is_real, is_row_clear }
+import ./one_row { Limit, best_fits, best_is_least, is_within }
 import ./picture { Color, Picture }
-import ./row_search { Choices, build_table, cheapest_mask }
-import ./row_table { RowTable, mask_of }
-import ./stitches { MaxRun, Stitches }
-import ./subset_table { SubsetTable }
+import ./row_search {
+  Choices, best_is_finite, best_on, build_table, can_contest, can_sit_on, cheapest_mask,
+  is_built_on, max_cost,
+}
+import ./row_table { Offer, RowTable, mask_of, unit_cost }
+import ./stitches { MaxRun, Stitches, whole_row }
+import ./subset_table {
+  SubsetTable, entry, highest_cost, is_lowered, is_thinned, is_near, is_unmarked, lowers_each_entry,
+  price, stays_within,
+}
+
+part proofs/stretch, proofs/parts
 
 // Why the locks can't be kept, for each yarn that the bottom row could use.
 pub data Unworkable { picture: Picture, dark_first: Conflict, light_first: Conflict }
@@ -50,10 +63,15 @@ pub fn nearest_chart(take picture: Picture, max_run: MaxRun) -> Chart {
 
   // What one yarn may slip, the other never does. So one list has room for both of their masks.
   rows = RowTable.new(design.picture.width, max_run)
+  spec light = design
   var slips = List.filled(design.picture.rows.size, u16(0)), fewest = Int.max_value()
   if light_conflict is none { fewest = add_slips(design, rows, edit slips) }
   if dark_conflict is none {
     design.first_yarn = :dark
+    prove has_no_slips(design, 0, slips) by {
+      if light_conflict is none { yarns_keep_apart(light, design) }
+    }
+
     if add_slips(design, rows, edit slips) > fewest { design.first_yarn = :light }
   }
 
@@ -63,6 +81,8 @@ pub fn nearest_chart(take picture: Picture, max_run: MaxRun) -> Chart {
 
 simd fn drop_unwanted(design: Design, edit slips: [Stitches]) {
   require slips.size == design.picture.rows.size
+  claim never panics
+  claim every row in 0..slips.size { slips[row] == (old slips)[row] & wanted(design, row) }
 
   for row in 0..slips.size { slips[row] &= design.wanted_slips(row) }
 }
@@ -76,24 +96,58 @@ fn add_slips(
   band_height: BandHeight = 256,
   part_height: Size = 4096,
 ) -> Int {
+  proved require can_search(design, rows), slips.size == design.picture.rows.size
+  proved require 0 < part_height <= 1 << 32
+  claim never panics except ["deep recursion"]
+  claim terminates
+  claim has_nearest(design, 0, old slips, slips)
+  claim if has_no_slips(design, 0, old slips) { result == fewest_changes(design, 0, slips.size) }
+
+  bounds = list_bounds(design, part_height)
+  counts = parallel.map_parts(edit slips, bounds, (part, edit part_slips) => {
+    invariant every row in 0..slips.size {
+      slips[row]
+        == if row < bounds[part] {
+          (old slips)[row] | nearest(design, row)
+        } else {
+          (old slips)[row]
+        }
+    }
+
+    fit_rows(design, rows, bounds[part], edit part_slips, band_height)
+  })
+
+  proof parts_add_up(design, old slips, bounds, counts, counts.size)
+  counts.sum()
+}
+
+// Returns where the picture can be cut into parts of about this height, and its two ends.
+fn list_bounds(design: Design, part_height: Size) -> List<Int> {
+  spec height = design.picture.rows.size
+  proved require 0 < part_height <= 1 << 32
+  claim never panics
+  claim terminates
+  claim are_cuts(design, result), result.last() == height
+
   var bounds: List<Int> = [0], end = 0
-  while end < slips.size {
-    end = min(end + part_height, slips.size)
-    while end < slips.size and is_contested(design, end - 1) { end += 1 }
+  while end < design.picture.rows.size {
+    invariant are_cuts(design, bounds), bounds.last() == end
+    decreases height - end
+
+    end = min(end + part_height, design.picture.rows.size)
+    while end < design.picture.rows.size and is_contested(design, end - 1) { end += 1 }
     bounds.push(end)
   }
 
-  parallel
-    .map_parts(
-      edit slips,
-      bounds,
-      (part, edit part_slips) => fit_rows(design, rows, bounds[part], edit part_slips, band_height),
-    )
-    .sum()
+  bounds
 }
 
 // Tests whether this row and the one above could both slip some stitch.
 fn is_contested(design: Design, row: Int) -> Bool {
+  proved require 0 <= row < design.picture.rows.size - 1
+  claim never panics
+  claim result == not is_cut(all_choices(design), row + 1)
+
   choices = list_choices(design, row, 2)
   choices[0].allowed & choices[1].allowed != 0
 }
@@ -110,15 +164,46 @@ simd fn fit_rows(
   edit slips: [Stitches],
   band_height: BandHeight,
 ) -> Int {
+  spec all = all_choices(design)
+  proved require can_search(design, rows), first + slips.size <= design.picture.rows.size
+  proved require is_cut(all, first), is_cut(all, first + slips.size)
+  claim never panics except ["deep recursion"]
+  claim terminates
+  claim has_nearest(design, first, old slips, slips)
+  claim 0 <= result <= 16 * slips.size
+  claim if has_no_slips(design, first, old slips) {
+    result == fewest_changes(design, first, first + slips.size)
+  }
+
   choices = list_choices(design, first, slips.size)
+  proof clear_is_workable(design)
   var tables: List<SubsetTable> = [SubsetTable.free()], start = 0
   while start < slips.size {
+    invariant 0 <= start <= slips.size, starts_free(tables), is_cut(all, first + start)
+    invariant has_nearest(design, first, (old slips)[..start], slips[..start])
+    invariant every at in start..slips.size { slips[at] == (old slips)[at] }
+    decreases slips.size - start
+
     var end = start + 1
-    while end < slips.size and choices[end - 1].allowed & choices[end].allowed != 0 { end += 1 }
+    while end < slips.size and choices[end - 1].allowed & choices[end].allowed != 0 {
+      invariant start < end <= slips.size
+      invariant every at in start + 1..end { choices[at - 1].allowed & choices[at].allowed != 0 }
+
+      end += 1
+    }
+
+    proof stretch_is_nearest(design, first + start, choices[start..end])
     if end == start + 1 {
+      proof lone_row_takes_its_best(rows.limit(), choices[start..end])
       slips[start] |= mask_of(rows.best_between(choices[start].forced, choices[start].allowed))
     } else {
       fit_stretch(rows, choices[start..end], band_height, edit tables, edit slips[start..end])
+    }
+
+    prove every at in start..end { slips[at] == (old slips)[at] | nearest(design, first + at) } by {
+      prove nearest(design, first + start + (at - start))
+        == chosen(rows.limit(), choices[start..end], at - start)
+      prove slips[start..end][at - start] == slips[at]
     }
 
     start = end
@@ -126,6 +211,16 @@ simd fn fit_rows(
 
   var changes = 0
   for at in 0..slips.size {
+    invariant 0 <= changes <= 16 * at
+    invariant if has_no_slips(design, first, old slips) {
+      changes == fewest_changes(design, first, first + at)
+    }
+
+    prove if (old slips)[at] & wanted(design, first + at) == 0 {
+      wanted(design, first + at) & ~slips[at]
+        == wanted(design, first + at) & ~nearest(design, first + at)
+    }
+
     changes += (design.wanted_slips(first + at) & ~slips[at]).count_ones()
   }
 
@@ -141,21 +236,62 @@ inline fn fit_stretch(
   edit tables: List<SubsetTable>,
   edit slips: [Stitches],
 ) {
-  while tables.size < min(stretch.size, band_height + 1) { tables.push(SubsetTable.free()) }
+  spec limit = rows.limit()
+  proved require is_stretch(limit, stretch), slips.size == stretch.size, starts_free(tables)
+  claim never panics except ["deep recursion"]
+  claim terminates
+  claim starts_free(tables), has_chosen(limit, stretch, 0, old slips, slips)
+
+  while tables.size < min(stretch.size, band_height + 1) {
+    invariant starts_free(tables)
+
+    tables.push(SubsetTable.free())
+  }
 
   var bases = List<SubsetTable>(), start = 0
+  proof free_is_first_base(limit, stretch, tables[0].offers)
   while stretch.size - start > band_height {
+    invariant 0 <= start < stretch.size, tables.size >= min(stretch.size, band_height + 1)
+    invariant are_bases(limit, stretch, band_height, start, bases)
+    invariant is_base(limit, stretch, start, tables[0].offers)
+
+    proof band_is_stretch(limit, stretch, start, start + band_height + 1)
     build_tables(rows, stretch[start..start + band_height + 1], edit tables)
+    proof band_has_table(limit, stretch, start, start + band_height + 1, tables, band_height)
+    spec full = tables[band_height].offers
     tables[band_height].thin()
     next = tables[band_height].rebased()
+    proof next_base(
+      limit,
+      stretch,
+      start + band_height,
+      full,
+      tables[band_height].offers,
+      next.offers,
+    )
     bases.push(replace(edit tables[0], next))
     start += band_height
   }
 
   var end = stretch.size, above: Stitches = 0
+  prove chosen(limit, stretch, end) == 0 by { unfold chosen(limit, stretch, end) }
   loop {
+    invariant 0 <= start < end <= min(stretch.size, start + band_height)
+    invariant tables.size >= min(stretch.size, band_height + 1)
+    invariant are_bases(limit, stretch, band_height, start, bases)
+    invariant is_base(limit, stretch, start, tables[0].offers)
+    invariant above == chosen(limit, stretch, end),
+      has_chosen(limit, stretch, end, old slips, slips)
+    decreases start
+
+    proof band_is_stretch(limit, stretch, start, end)
     build_tables(rows, stretch[start..end], edit tables)
     for row in reverse start..end {
+      invariant above == chosen(limit, stretch, row),
+        has_chosen(limit, stretch, row, old slips, slips)
+
+      proof band_has_table(limit, stretch, start, end, tables, row - start)
+      proof table_gives_chosen(limit, stretch, row, tables[row - start].offers)
       above = cheapest_mask(rows, stretch[row], tables[row - start], above)
       slips[row] |= above
     }
@@ -167,8 +303,20 @@ inline fn fit_stretch(
 
 // Builds the table below each row, given the one below the first.
 inline fn build_tables(rows: RowTable, band: [Choices], edit tables: [SubsetTable]) {
+  spec limit = rows.limit()
+  proved require is_stretch(limit, band), band.size <= min(tables.size, 2049)
+  proved require is_sound(band, 0, tables[0].offers)
+  claim never panics except ["deep recursion"]
+  claim terminates
+  claim tables[0] == (old tables)[0], are_built(limit, band, tables, band.size)
+
   for row in 1..band.size {
+    invariant tables[0] == (old tables)[0], are_built(limit, band, tables, row)
+
+    proof can_build_on(limit, band, row - 1, tables[row - 1].offers)
     build_table(rows, band[row - 1], band[row].allowed, tables[row - 1], edit tables[row])
+    spec full = tables[row].offers
+    proof built_is_step(limit, band, row, tables[row - 1].offers, full)
 
     // Thinning seldom helps a table that has neither grown nor lost a stitch. And the last table
     // is only read once, which takes less time than thinning it would.
@@ -176,6 +324,7 @@ inline fn build_tables(rows: RowTable, band: [Choices], edit tables: [SubsetTabl
     has_narrowed = band[row - 1].allowed & ~band[row].allowed != 0
     if tables[row].offers.size > 1 and row + 1 < band.size and (has_grown or has_narrowed) {
       tables[row].thin()
+      proof thinned_is_step(limit, band, row, tables[row - 1].offers, full, tables[row].offers)
     }
   }
 }
@@ -184,12 +333,18 @@ inline fn build_tables(rows: RowTable, band: [Choices], edit tables: [SubsetTabl
 // it would be just as legal, and one change nearer.
 simd fn list_choices(design: Design, first: Size, count: Size) -> List<Choices> {
   require first + count <= design.picture.rows.size
+  claim never panics
+  claim result.size == count, every at in 0..count { result[at] == all_choices(design)[first + at] }
 
   // This has the rows below and above as well.
   var forced = List.filled(count + 2, u16(0))
   forced[0] = forced_slips(design, first - 1)
   forced[count + 1] = forced_slips(design, first + count)
   for at in 0..count {
+    invariant every done in 0..count + 2 {
+      if done <= at or done == count + 1 { forced[done] == forced_slips(design, first + done - 1) }
+    }
+
     forced[at + 1] = design.wanted_slips(first + at) & design.picture.rows[first + at].locked
   }
 

@@ -100,12 +100,10 @@ const dropped = u32.max_value()
 // a round of them that drops less than a quarter, as long as the rest is small enough.
 pub simd fn SubsetTable.thin(edit self, small_enough: Size = 512) {
   spec all = old @offers
-  proved require every offer in @offers { is_real(offer) }
+  proved require every offer in @offers { is_unmarked(offer) }
   claim never panics
   claim terminates
-  claim every above: Stitches { entry(@offers, above) == entry(all, above) }
-  claim @offers.is_empty() == all.is_empty()
-  claim every offer in @offers { all.has(offer) and is_near(all, offer) }
+  claim is_thinned(all, @offers)
 
   size = @offers.size
   @offers.extend([dropped; lane_count])
@@ -142,8 +140,14 @@ pub simd fn SubsetTable.thin(edit self, small_enough: Size = 512) {
   proof thinning_keeps_entries(all, leading, left)
 }
 
+pub spec fn is_thinned(all: [Offer], kept: [Offer]) -> Bool {
+  (every above: Stitches { entry(kept, above) == entry(all, above) })
+    and kept.is_empty() == all.is_empty()
+    and every offer in kept { all.has(offer) and is_near(all, offer) }
+}
+
 // The highest cost is kept for marking what's dropped.
-pub spec fn is_real(offer: Offer) -> Bool { offer / unit_cost < dropped / unit_cost }
+pub spec fn is_unmarked(offer: Offer) -> Bool { offer / unit_cost < dropped / unit_cost }
 
 // No offer is much cheaper. So the costs in a thinned table stay close together.
 pub spec fn is_near(offers: [Offer], offer: Offer) -> Bool {
@@ -154,7 +158,7 @@ pub spec fn is_near(offers: [Offer], offer: Offer) -> Bool {
 inline fn pick_leaders(edit offers: [Offer], edit leaders: [Offer; round_size]) -> (Int, Bool) {
   spec size = offers.size - lane_count
   spec rest = (old offers)[..size]
-  proved require is_padded(offers), size > 0, every offer in offers[..size] { is_real(offer) }
+  proved require is_padded(offers), size > 0, every offer in offers[..size] { is_unmarked(offer) }
   claim never panics
   claim terminates
   claim 1 <= result.0 <= round_size, is_padded(offers)

@@ -37,7 +37,7 @@ proof fn one_more_leader(
   after: [Offer],
 ) {
   require if leaders.is_empty() { before == offers } else { has_led(offers, leaders, before) }
-  require every offer in offers { is_real(offer) }
+  require every offer in offers { is_unmarked(offer) }
   require is_least(before, leader), leader != dropped, after.size == before.size
   require every index in 0..before.size { after[index] == unless_led(leader, before[index]) }
   claim has_led(offers, leaders + [leader], after)

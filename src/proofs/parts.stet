@@ -1,0 +1,185 @@
+// Why a picture gets the masks of the full search, though it's cut into parts and stretches.
+part of search
+
+spec fn limit_of(design: Design) -> Limit {
+  Limit { width: design.picture.width, max_run: design.max_run }
+}
+
+spec fn wanted(design: Design, row: Int) -> Stitches {
+  if 0 <= row < design.picture.rows.size { design.wanted_slips(row) } else { 0 }
+}
+
+spec fn choices_of(design: Design, row: Size) -> Choices {
+  Choices {
+    forced: forced_slips(design, row),
+    allowed: wanted(design, row) & ~(forced_slips(design, row - 1) | forced_slips(design, row + 1)),
+  }
+}
+
+spec fn all_choices(design: Design) -> [Choices] {
+  opaque
+
+  claim result.size == design.picture.rows.size
+  claim every row in 0..result.size { result[row] == choices_of(design, row) }
+
+  range_list(0, design.picture.rows.size).map(row => choices_of(design, row))
+}
+
+// A row's mask in the full search.
+spec fn nearest(design: Design, row: Int) -> Stitches {
+  chosen(limit_of(design), all_choices(design), row)
+}
+
+// How many changes those masks make to some rows.
+spec fn fewest_changes(design: Design, start: Int, end: Int) -> Int {
+  decreases end - start
+  claim 0 <= result <= 16 * max(end - start, 0)
+
+  if end <= start { return 0 }
+  fewest_changes(design, start, end - 1)
+    + (wanted(design, end - 1) & ~nearest(design, end - 1)).count_ones()
+}
+
+spec fn can_search(design: Design, rows: RowTable) -> Bool {
+  rows.limit() == limit_of(design) and is_clear(design, design.picture.rows.size)
+}
+
+// These rows, from `first` up, have at most the other yarn's slips.
+spec fn has_no_slips(design: Design, first: Int, slips: [Stitches]) -> Bool {
+  every at in 0..slips.size { slips[at] & wanted(design, first + at) == 0 }
+}
+
+spec fn has_nearest(design: Design, first: Int, before: [Stitches], after: [Stitches]) -> Bool {
+  before.size == after.size
+    and every at in 0..after.size { after[at] == before[at] | nearest(design, first + at) }
+}
+
+spec fn are_cuts(design: Design, bounds: [Int]) -> Bool {
+  bounds.first() == 0
+    and (every bound in bounds {
+      0 <= bound <= design.picture.rows.size and is_cut(all_choices(design), bound)
+    })
+    and every part in 1..bounds.size { bounds[part - 1] <= bounds[part] }
+}
+
+proof fn forced_is_wanted(design: Design, row: Size) {
+  require row < design.picture.rows.size
+  claim forced_slips(design, row) == wanted(design, row) & design.picture.rows[row].locked
+  claim is_within(wanted(design, row), whole_row(design.picture.width))
+}
+
+proof fn clear_row_has_room(design: Design, row: Size) {
+  spec height = design.picture.rows.size
+
+  require row < height,
+    is_row_clear(design, row),
+    row + 1 == height or is_row_clear(design, row + 1)
+
+  claim limit_of(design).has_room(choices_of(design, row).forced, choices_of(design, row).allowed)
+
+  forced_is_wanted(design, row)
+  prove forced_slips(design, row + 1) & forced_slips(design, row) == 0
+  prove is_within(forced_slips(design, row), choices_of(design, row).allowed)
+  prove limit_of(design).allows(forced_slips(design, row))
+}
+
+// What one yarn may slip, the other never does.
+proof fn yarns_keep_apart(design: Design, other: Design) {
+  require other == Design { ..design, first_yarn: design.first_yarn.other() }
+  require is_clear(design, design.picture.rows.size)
+  claim every row in 0..design.picture.rows.size {
+    is_within(nearest(design, row), wanted(design, row))
+      and nearest(design, row) & wanted(other, row) == 0
+  } by {
+    clear_is_workable(design)
+    chosen_suits(limit_of(design), all_choices(design), row)
+    prove wanted(design, row) & wanted(other, row) == 0
+    prove is_within(nearest(design, row), choices_of(design, row).allowed)
+  }
+}
+
+proof fn clear_is_workable(design: Design) {
+  require is_clear(design, design.picture.rows.size)
+  claim is_workable(limit_of(design), all_choices(design))
+
+  all = all_choices(design)
+  prove every row, choices in all {
+    limit_of(design).has_room(choices.forced, choices.allowed)
+  } by {
+    prove is_row_clear(design, row) and (row + 1 == all.size or is_row_clear(design, row + 1))
+    clear_row_has_room(design, row)
+  }
+
+  prove every row in 1..all.size {
+    all[row - 1].forced & all[row].allowed == 0 and all[row - 1].allowed & all[row].forced == 0
+  }
+}
+
+proof fn stretch_is_nearest(design: Design, first: Int, stretch: [Choices]) {
+  spec limit = limit_of(design)
+
+  require is_workable(limit, all_choices(design)), is_part(all_choices(design), first, stretch)
+
+  claim is_workable(limit, stretch)
+  claim every at in 0..stretch.size { nearest(design, first + at) == chosen(limit, stretch, at) }
+
+  all = all_choices(design)
+  prove every at, choices in stretch { limit.has_room(choices.forced, choices.allowed) } by {
+    prove choices == all[first + at]
+  }
+
+  prove every at in 1..stretch.size {
+    stretch[at - 1].forced & stretch[at].allowed == 0
+      and stretch[at - 1].allowed & stretch[at].forced == 0
+  } by {
+    prove stretch[at] == all[first + at] and stretch[at - 1] == all[first + at - 1]
+  }
+
+  prove every at in 0..stretch.size {
+    nearest(design, first + at) == chosen(limit, stretch, at)
+  } by {
+    part_is_chosen_alone(limit, all, first, stretch, at)
+  }
+}
+
+proof fn lone_row_takes_its_best(limit: Limit, rows: [Choices]) {
+  require rows.size == 1, is_workable(limit, rows)
+  claim chosen(limit, rows, 0) == mask_of(limit.best(rows[0].forced, rows[0].allowed))
+
+  free: [Offer] = [0]
+  free_is_first_base(limit, rows, free)
+  table_gives_chosen(limit, rows, 0, free)
+  unfold chosen(limit, rows, 1)
+  prove best_on(limit, rows[0], free, 0) == limit.best(rows[0].forced, rows[0].allowed)
+}
+
+proof fn changes_add_up(design: Design, start: Int, middle: Int, end: Int) {
+  require start <= middle <= end
+  decreases end - middle
+  claim fewest_changes(design, start, end)
+    == fewest_changes(design, start, middle) + fewest_changes(design, middle, end)
+
+  if middle < end { changes_add_up(design, start, middle, end - 1) }
+}
+
+proof fn parts_add_up(design: Design, before: [Stitches], bounds: [Int], counts: [Int], end: Int) {
+  require are_cuts(design, bounds), counts.size == bounds.size - 1, 0 <= end <= counts.size
+  require before.size == design.picture.rows.size
+  require every part, count in counts {
+    0 <= count <= 16 * (bounds[part + 1] - bounds[part])
+      and if has_no_slips(design, 0, before) {
+        count == fewest_changes(design, bounds[part], bounds[part + 1])
+      }
+  }
+
+  decreases end
+  claim 0 <= counts[..end].sum() <= 16 * bounds[end]
+  claim if has_no_slips(design, 0, before) {
+    counts[..end].sum() == fewest_changes(design, 0, bounds[end])
+  }
+
+  if end > 0 {
+    parts_add_up(design, before, bounds, counts, end - 1)
+    changes_add_up(design, 0, bounds[end - 1], bounds[end])
+  }
+}
