@@ -74,7 +74,11 @@ spec fn lists_each_length(limit: Limit, by_length: [List<Stitches>]) -> Bool {
     and every length, ways in by_length { lists_knits(limit, first_stitches(length), ways) }
 }
 
-pub fn run_index(start: Int, length: Int) -> Int { (length - 1) * max_width + start }
+pub fn run_index(start: Int, length: Int) -> Int {
+  require 0 <= start <= max_width, 1 <= length <= max_width + 1
+
+  (length - 1) * max_width + start
+}
 
 // A whole row has no start, so it's only listed at stitch 0.
 pub spec fn is_run(width: Width, index: Int) -> Bool {

@@ -3,7 +3,7 @@
 // The two yarns take turns, a chart row each. A row knits the stitches that show its own yarn, and
 // slips the rest. Beneath row 0 is a plain foundation in the other yarn, which counts as row -1.
 import ./picture { Color, Picture }
-import ./stitches { MaxRun, Stitches, exceeds_run, has, has_long_run, whole_row }
+import ./stitches { MaxRun, Stitches, exceeds_run, first_stitches, has, has_long_run, whole_row }
 
 // A picture, and the choices that decide which of its stitches are slipped and how many may be.
 pub data Design { picture: Picture, first_yarn: Color, max_run: MaxRun }
@@ -14,6 +14,8 @@ pub inline fn Design.yarn(self, row: Int) -> Color {
 
 // Returns the stitches that a row would have to slip to match the picture.
 pub inline fn Design.wanted_slips(self, row: Int) -> Stitches {
+  require 0 <= row < @picture.rows.size
+
   // This is `@yarn(row) is :dark`, in a form that the loops over all rows can use in vectors.
   is_dark_yarn = (u16.wrap(row) ^ u16(@first_yarn is :dark)) & 1
   whole_row(@picture.width) & (@picture.rows[row].dark ^ (0 -% is_dark_yarn))
@@ -21,10 +23,13 @@ pub inline fn Design.wanted_slips(self, row: Int) -> Stitches {
 
 // Only `Chart.of` makes one, so every chart is legal.
 pub type Chart { pub readonly design: Design, pub readonly slips: List<Stitches> }
-  claim @slips.size == @design.picture.rows.size
-  claim every row in 0..@slips.size { follows_rules(@design, @slips, row) }
+  claim is_chart(@design, @slips), stays_in_width(@design, @slips)
 
 pub fn Chart.of(take design: Design, take slips: List<Stitches>) -> Chart? {
+  claim never panics
+  claim (result is not none) == (is_chart(design, slips) and stays_in_width(design, slips))
+  claim if result is some(chart) { chart.design == design and chart.slips == slips }
+
   if slips.size != design.picture.rows.size { return none }
   if not is_legal(design, slips) { return none }
   Chart { design, slips }
@@ -49,34 +54,60 @@ pub inline fn Chart.changes(self, row: Int) -> Stitches {
 }
 
 pub simd fn Chart.change_count(self) -> Int {
+  claim never panics
+  claim result == distance(@design, @slips)
+
   var count = 0
-  for row in 0..@slips.size { count += @changes(row).count_ones() }
+  for row in 0..@slips.size {
+    invariant count == distance_below(@design, @slips, row), count <= 16 * row
+
+    proof distance_by_masks(@design, @slips, row)
+    count += @changes(row).count_ones()
+  }
+
   count
 }
 
 simd fn is_legal(design: Design, slips: [Stitches]) -> Bool {
   require slips.size == design.picture.rows.size
-  claim if result {
-    every row in 0..slips.size { follows_rules(design, slips, row) }
-  }
+  claim never panics
+  claim result == (is_chart(design, slips) and stays_in_width(design, slips))
 
   var found = faults(design, slips, 0, 0)
-  for row in 1..slips.size { found |= faults(design, slips, row, slips[row - 1]) }
+  for row in 1..slips.size {
+    invariant (found == 0) == every done in 0..row { is_faultless(design, slips, done) }
+
+    found |= faults(design, slips, row, slips[row - 1])
+  }
+
   found == 0
 }
 
 // Returns 0 if a row is legal. It has no branches, so that many rows can be checked at once.
 inline fn faults(design: Design, slips: [Stitches], row: Int, below: Stitches) -> u16 {
   require 0 <= row < slips.size, slips.size == design.picture.rows.size
-  claim if result == 0 and below == (if row == 0 { 0 } else { slips[row - 1] }) {
-    follows_rules(design, slips, row)
-  }
+  proved require below == if row == 0 { 0 } else { slips[row - 1] }
+  claim (result == 0) == is_faultless(design, slips, row)
 
+  proof rules_by_masks(design, slips, row)
   width = design.picture.width
   (slips[row] & ~whole_row(width))
     | (slips[row] & below)
     | u16(has_long_run(slips[row], width, design.max_run))
     | ((slips[row] ^ design.wanted_slips(row)) & design.picture.rows[row].locked)
+}
+
+spec fn is_faultless(design: Design, slips: [Stitches], row: Int) -> Bool {
+  follows_rules(design, slips, row) and slips[row] & ~whole_row(design.picture.width) == 0
+}
+
+pub spec fn is_chart(design: Design, slips: [Stitches]) -> Bool {
+  slips.size == design.picture.rows.size
+    and every row in 0..slips.size { follows_rules(design, slips, row) }
+}
+
+pub spec fn stays_in_width(design: Design, slips: [Stitches]) -> Bool {
+  every row in slips { row & ~whole_row(design.picture.width) == 0 }
 }
 
 // The spec's rules for one row, in terms of the colors that a knitter sees.
@@ -100,4 +131,93 @@ pub spec fn shown(design: Design, slips: [Stitches], row: Int, stitch: Int) -> C
 pub spec fn drawn(design: Design, row: Int, stitch: Int) -> Color {
   rows = design.picture.rows
   if 0 <= row < rows.size and has(rows[row].dark, stitch) { :dark } else { :light }
+}
+
+pub spec fn is_changed(design: Design, slips: [Stitches], row: Int, stitch: Int) -> Bool {
+  shown(design, slips, row, stitch) != drawn(design, row, stitch)
+}
+
+// How many stitches differ from the picture.
+pub spec fn distance(design: Design, slips: [Stitches]) -> Int {
+  distance_below(design, slips, design.picture.rows.size)
+}
+
+pub spec fn distance_below(design: Design, slips: [Stitches], end: Int) -> Int {
+  opaque
+
+  decreases end
+  claim end > 0 or result == 0
+
+  if end <= 0 { return 0 }
+  distance_below(design, slips, end - 1) + range_list(0, design.picture.width)
+    .count(stitch => is_changed(design, slips, end - 1, stitch))
+}
+
+pub proof fn rules_by_masks(design: Design, slips: [Stitches], row: Int) {
+  require 0 <= row < slips.size, slips.size == design.picture.rows.size
+
+  spec width = design.picture.width
+  spec stacked = slips[row] & (if row == 0 { 0 } else { slips[row - 1] }) & whole_row(width)
+  spec unlocked =
+    (slips[row] ^ design.wanted_slips(row)) & design.picture.rows[row].locked & whole_row(width)
+  claim follows_rules(design, slips, row)
+    == (stacked == 0 and unlocked == 0 and not has_long_run(slips[row], width, design.max_run))
+
+  changes_by_masks(design, slips, row)
+  prove every stitch in 0..width {
+    has(stacked, stitch)
+      == (has(slips[row], stitch)
+        and shown(design, slips, row, stitch) != shown(design, slips, row - 1, stitch))
+  }
+
+  prove every stitch in 0..width {
+    has(unlocked, stitch)
+      == (has(design.picture.rows[row].locked, stitch) and is_changed(design, slips, row, stitch))
+  }
+
+  prove stacked == 0
+    or (stacked.trailing_zeros() < width and has(stacked, stacked.trailing_zeros()))
+  prove unlocked == 0
+    or (unlocked.trailing_zeros() < width and has(unlocked, unlocked.trailing_zeros()))
+}
+
+pub proof fn changes_by_masks(design: Design, slips: [Stitches], row: Int) {
+  require 0 <= row < slips.size, slips.size == design.picture.rows.size
+  claim every stitch in 0..design.picture.width {
+    is_changed(design, slips, row, stitch) == has(slips[row] ^ design.wanted_slips(row), stitch)
+  }
+}
+
+pub proof fn distance_by_masks(design: Design, slips: [Stitches], row: Int) {
+  require 0 <= row < slips.size, slips.size == design.picture.rows.size
+
+  spec changes = (slips[row] ^ design.wanted_slips(row)) & whole_row(design.picture.width)
+  claim distance_below(design, slips, row + 1)
+    == distance_below(design, slips, row) + changes.count_ones()
+
+  stitches = range_list(0, design.picture.width)
+  differing = slips[row] ^ design.wanted_slips(row)
+  unfold distance_below(design, slips, row + 1)
+  changes_by_masks(design, slips, row)
+  count_same(
+    stitches,
+    stitch => is_changed(design, slips, row, stitch),
+    stitch => has(differing, stitch),
+  )
+  ones_are_counted(differing, design.picture.width)
+  prove first_stitches(design.picture.width) == whole_row(design.picture.width) by bits
+}
+
+proof fn ones_are_counted(set: Stitches, end: Int) {
+  require 0 <= end <= 16
+  decreases end
+  claim range_list(0, end).count(stitch => has(set, stitch))
+    == (set & first_stitches(end)).count_ones()
+
+  if end > 0 {
+    ones_are_counted(set, end - 1)
+    prove range_list(0, end) == range_list(0, end - 1) + [end - 1]
+    prove (set & first_stitches(end)).count_ones()
+      == (set & first_stitches(end - 1)).count_ones() + Int(has(set, end - 1)) by bits
+  }
 }

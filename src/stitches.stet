@@ -55,4 +55,8 @@ pub inline fn turn(set: Stitches, steps: Int, width: Width) -> Stitches {
   u16((moved | (moved >> width)) & whole_row(width))
 }
 
-pub inline fn first_stitches(count: Int) -> Stitches { u16((1 << count) - 1) }
+pub inline fn first_stitches(count: Int) -> Stitches {
+  require 0 <= count <= max_width
+
+  u16((1 << count) - 1)
+}
