@@ -3,26 +3,33 @@
 // One pass goes up the rows and builds a subset minimum table for each. A second comes back down,
 // and takes each row's cheapest mask among those that suit the row above.
 import parallel
-import ./chart { Chart, Design }
+import ./chart {
+  Chart, Design, changes_by_masks, distance, distance_below, distance_by_masks, follows_rules,
+  is_changed, is_chart, rules_by_masks, shown, stays_in_width,
+}
 import ./full_search {
   chosen, chosen_suits, base_cost, is_cut, is_part, is_table_below, is_workable, least_cost,
-  least_mask, least_suits, next_table, part_is_chosen_alone, table_gives_least,
+  least_is_least, least_mask, least_score, score, suits, least_suits, next_table,
+  part_is_chosen_alone, table_gives_least,
 }
-import ./locks { Conflict, find_conflict, forced_slips, is_clear, is_real, is_row_clear }
-import ./one_row { Limit, best_fits, best_is_least, is_within }
+import ./locks {
+  Conflict, conflicts_are_real, find_conflict, forced_slips, is_clear, is_real, is_row_clear,
+}
+import ./nearest { changes_early, first_differ_at, has_no_chart, is_nearest, prefers_dark }
+import ./one_row { Limit, allows_fewer, is_within, knit_count, knitting_costs, offer_has_both }
 import ./picture { Color, Picture }
 import ./row_search {
   Choices, best_is_finite, best_on, build_table, can_contest, can_sit_on, cheapest_mask,
   is_built_on, max_cost,
 }
 import ./row_table { Offer, RowTable, mask_of, unit_cost }
-import ./stitches { MaxRun, Stitches, whole_row }
+import ./stitches { MaxRun, Stitches, Width, has, has_long_run, whole_row }
 import ./subset_table {
   SubsetTable, entry, highest_cost, is_lowered, is_thinned, is_near, is_unmarked, lowers_each_entry,
   price, stays_within,
 }
 
-part proofs/stretch, proofs/parts
+part proofs/stretch, proofs/parts, proofs/rivals
 
 // Why the locks can't be kept, for each yarn that the bottom row could use.
 pub data Unworkable { picture: Picture, dark_first: Conflict, light_first: Conflict }
@@ -36,8 +43,15 @@ pub fn Unworkable.message(self) -> Text {
 
 // Tries both yarns in the bottom row. If they tie, it starts with dark.
 pub fn nearest_chart(take picture: Picture, max_run: MaxRun) -> Chart {
+  claim never panics except ["deep recursion"]
+  claim terminates
   claim if succeeds {
     result.design.picture == old picture and result.design.max_run == max_run
+  }
+
+  claim if succeeds { is_nearest(result) }
+  claim if succeeds {
+    prefers_dark(result) and changes_early(result.design, result.slips)
   }
 
   claim if fails {
@@ -45,6 +59,8 @@ pub fn nearest_chart(take picture: Picture, max_run: MaxRun) -> Chart {
       find_conflict(Design { picture: old picture, first_yarn, max_run }) is not none
     }
   }
+
+  claim if fails { has_no_chart(old picture, max_run) }
 
   // A refusal names a place where the locks really clash, for each yarn.
   claim if fails Unworkable(refusal) {
@@ -58,6 +74,7 @@ pub fn nearest_chart(take picture: Picture, max_run: MaxRun) -> Chart {
   design.first_yarn = :light
   light_conflict = find_conflict(design)
   if dark_conflict is some(dark_first) and light_conflict is some(light_first) {
+    proof conflicts_leave_no_chart(design.picture, max_run)
     fail Unworkable { picture: take design.picture, dark_first, light_first }
   }
 
@@ -75,8 +92,14 @@ pub fn nearest_chart(take picture: Picture, max_run: MaxRun) -> Chart {
     if add_slips(design, rows, edit slips) > fewest { design.first_yarn = :light }
   }
 
+  prove has_both_yarns(light, slips) and is_clear(design, slips.size) and is_best_yarn(design)
+  spec both = slips
   drop_unwanted(design, edit slips)
-  Chart.of(design, slips) else panic("the search only tries legal masks")
+  proof one_yarn_is_left(light, design, both, slips)
+  proof nearest_is_chart(design, slips)
+  chart = Chart.of(design, slips) else panic("the search only tries legal masks")
+  proof beats_every_rival(chart)
+  chart
 }
 
 simd fn drop_unwanted(design: Design, edit slips: [Stitches]) {
