@@ -14,6 +14,8 @@ pub fn Piece.of<n>(text: Str) -> Piece<n> {
 
 // Writes a piece into a line, and returns where it ends.
 pub inline fn put<n>(edit line: [u8], at: Int, piece: Piece<n>) -> Int {
+  claim result == at + piece.size, every before in 0..at { line[before] == (old line)[before] }
+
   line[at..at + n].copy_from(piece.bytes)
   at + piece.size
 }
@@ -32,6 +34,8 @@ const endings: List<Piece<4>> = List.filled_by(2000, n => Piece.of("{n}".last_by
 
 // Writes a number and a space into a line, and returns where the number ends.
 pub inline fn Numerals.put(edit self, edit line: [u8], at: Int, number: Size) -> Int {
+  claim result >= at, every before in 0..at { line[before] == (old line)[before] }
+
   if not (0 <= number - @thousand < 1000) { self = Numerals.new(number) }
   put(edit line, put(edit line, at, @prefix), endings[number - @thousand + min(@thousand, 1000)])
 }
