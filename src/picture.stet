@@ -2,7 +2,11 @@
 must only panic explicitly
 
 import masks
-import ./stitches { Stitches, Width, max_width, whole_row }
+import ./stitches { Stitches, Width, has, max_width, whole_row }
+import ./typed {
+  Typed, capital, is_stitch, nothing_typed, past_a_line, spelled, spelled_rows, stitches_in,
+  stitches_join, symbol_of, within_a_line,
+}
 
 pub type Color = dark | light
 
@@ -32,6 +36,8 @@ pub fn ParseError.message(self) -> Text {
 }
 
 pub fn Picture.parse(text: [u8]) -> Picture {
+  claim if succeeds { nothing_typed().after(text).draws(result) }
+
   var parser = Parser.new()
   parser.add(text)
   parser.finish()
@@ -45,22 +51,43 @@ pub type Parser {
   blank_lines: Size = 0,
   unfinished_line: List<u8> = [],
 }
+  claim @width is not none or @rows.is_empty()
 
-pub fn Parser.new() -> Parser { Parser {} }
+pub spec fn Parser.typed(self) -> Typed {
+  Typed { lines: spelled_rows(@rows, @width else 1), open: stitches_in(@unfinished_line) }
+}
+
+pub fn Parser.new() -> Parser {
+  claim result.typed() == nothing_typed()
+
+  Parser {}
+}
 
 pub fn Parser.add(edit self, piece: [u8]) {
+  claim if succeeds { @typed() == (old self).typed().after(piece) }
+
   var rest = piece
   while rest.cut('\n') is (line, some(after)) {
+    invariant @typed().after(rest) == (old self).typed().after(piece)
+
+    proof past_a_line(@typed(), rest, line.size)
+    proof stitches_join(@unfinished_line, line)
     @unfinished_line.extend(line)
+    spec stitches = stitches_in(@unfinished_line)
     if @unfinished_line.last() == '\r' { @unfinished_line.pop() }
+    prove stitches_in(@unfinished_line) == stitches
     @end_line()
     rest = if @width is some(width) { add_tidy_lines(edit @rows, after, width) } else { after }
   }
 
+  proof within_a_line(@typed(), rest)
+  proof stitches_join(@unfinished_line, rest)
   @unfinished_line.extend(rest)
 }
 
 pub fn Parser.finish(take self) -> Picture {
+  claim if succeeds { (old self).typed().draws(result) }
+
   @end_line()
   if @rows.is_empty() { fail ParseError.empty }
   @rows.reverse()
@@ -68,11 +95,15 @@ pub fn Parser.finish(take self) -> Picture {
 }
 
 fn Parser.end_line(edit self) {
+  claim if succeeds {
+    @typed() == (old self).typed().ended() and @unfinished_line.is_empty()
+  }
+
   line_number = @rows.size + @blank_lines + 1
   var line = @unfinished_line[..]
   if line_number == 1 {
     // An editor may have put a second byte-order mark in front of the first.
-    for _ in 0..2 { line = line.strip_prefix("\u{feff}") else line }
+    for _ in 0..2 { line = without_mark(line) }
   }
 
   (row, count) = parse_row(line, line_number)
@@ -87,26 +118,36 @@ fn Parser.end_line(edit self) {
     fail ParseError.uneven(line_number, width, expected)
   }
 
+  prove spelled(row, width) == stitches_in(old @unfinished_line)
   @width = width
   @rows.push(row)
+}
+
+fn without_mark(line: [u8]) -> [u8] {
+  from line
+  claim stitches_in(result) == stitches_in(line)
+
+  rest = line.strip_prefix("\u{feff}") else return line
+  prove line == [0xef, 0xbb, 0xbf] + rest
+  proof stitches_join([0xef, 0xbb, 0xbf], rest)
+  rest
 }
 
 // Reads lines that have the right number of stitches and nothing else, each as one vector. It stops
 // at any other line, or near the end, and returns the text from there on.
 simd fn add_tidy_lines(edit rows: List<Row>, text: [u8], width: Width) -> [u8] {
   from text
+  claim between_lines(rows, width).after(result) == between_lines(old rows, width).after(text)
 
   var at: Size = 0
   while at + max_width + 2 <= text.size {
-    line = text[at..at + max_width + 2]
-    var symbols = [u8(0); max_width]
-    for stitch in 0..max_width { symbols[stitch] = line[max_width - 1 - stitch] }
+    invariant at <= text.size
+    invariant between_lines(rows, width).after(text[at..])
+      == between_lines(old rows, width).after(text)
 
-    spare = max_width - width
-    dark = masks.bitmask_x16(k => (symbols[k] == '#') | (symbols[k] | 0x20 == 'x')) >> spare
-    light = masks.bitmask_x16(k => (symbols[k] == '.') | (symbols[k] | 0x20 == 'o')) >> spare
-    letters = masks.bitmask_x16(k => symbols[k] & 0x40 != 0) >> spare
-    if dark | light != whole_row(width) { break }
+    line = text[at..at + max_width + 2]
+    row = tidy_row(line, width) else break
+    spec start = at
     if line[width] == '\n' {
       at += width + 1
     } else if line[width] == '\r' and line[width + 1] == '\n' {
@@ -115,16 +156,64 @@ simd fn add_tidy_lines(edit rows: List<Row>, text: [u8], width: Width) -> [u8] {
       break
     }
 
-    rows.push(Row { dark, locked: letters })
+    proof past_a_tidy_line(rows, width, row, text[start..], at - start - 1)
+    prove text[start..][at - start..] == text[at..]
+    rows.push(row)
   }
 
   text[at..]
 }
 
+// Returns the row that a line starts with, if it has nothing else among those stitches.
+inline fn tidy_row(line: [u8], width: Width) -> Row? {
+  require line.size == max_width + 2
+  claim if result is some(row) { starts_with_row(line, row, width) }
+
+  var symbols = [u8(0); max_width]
+  for stitch in 0..max_width { symbols[stitch] = line[max_width - 1 - stitch] }
+
+  spare = max_width - width
+  dark = masks.bitmask_x16(k => (symbols[k] == '#') | (symbols[k] | 0x20 == 'x')) >> spare
+  light = masks.bitmask_x16(k => (symbols[k] == '.') | (symbols[k] | 0x20 == 'o')) >> spare
+  letters = masks.bitmask_x16(k => symbols[k] & 0x40 != 0) >> spare
+  if dark | light != whole_row(width) { return none }
+  Row { dark, locked: letters }
+}
+
+spec fn starts_with_row(text: [u8], row: Row, width: Width) -> Bool {
+  text.size >= width and every column in 0..width {
+    is_stitch(text[column]) and capital(text[column]) == symbol_of(row, width - 1 - column)
+  }
+}
+
+spec fn between_lines(rows: [Row], width: Width) -> Typed {
+  Typed { lines: spelled_rows(rows, width), open: [] }
+}
+
+proof fn past_a_tidy_line(rows: [Row], width: Width, row: Row, text: [u8], end: Int) {
+  require starts_with_row(text, row, width), 0 <= end < text.size, text[end] == '\n'
+  require end == width or (end == width + 1 and text[width] == '\r')
+  claim between_lines(rows, width).after(text)
+    == between_lines(rows + [row], width).after(text[end + 1..])
+
+  prove text[..width].filter(is_stitch) == text[..width]
+  prove stitches_in(text[..width]) == spelled(row, width)
+  prove text[..end] == text[..width] + text[width..end] and stitches_in(text[width..end]).is_empty()
+
+  stitches_join(text[..width], text[width..end])
+  past_a_line(between_lines(rows, width), text, end)
+}
+
 // Returns the line's last 16 stitches, and how many it has in all.
 fn parse_row(line: [u8], line_number: Int) -> (Row, Int) {
+  claim if succeeds { ends_with_row(stitches_in(line), result.0, result.1) }
+
   var row = Row { dark: 0, locked: 0 }, count = 0
   for index, symbol in line {
+    invariant ends_with_row(stitches_in(line[..index]), row, count)
+
+    proof stitches_join(line[..index], [symbol])
+    prove line[..index + 1] == line[..index] + [symbol]
     if symbol is ' ' | '\t' { continue }
     (is_dark, is_locked) = match symbol {
       '#' => (true, false)
@@ -134,10 +223,19 @@ fn parse_row(line: [u8], line_number: Int) -> (Row, Int) {
       else => fail ParseError.unknown_symbol(line_number, index + 1)
     }
 
+    spec before = row
     row.dark = (row.dark <<% 1) | u16(is_dark)
     row.locked = (row.locked <<% 1) | u16(is_locked)
+    prove every stitch in 1..16 { symbol_of(row, stitch) == symbol_of(before, stitch - 1) } by bits
+    prove stitches_in([symbol]) == [symbol_of(row, 0)]
     count += 1
   }
 
   (row, count)
+}
+
+spec fn ends_with_row(stitches: [u8], row: Row, count: Int) -> Bool {
+  count == stitches.size and every stitch in 0..min(count, max_width) {
+    symbol_of(row, stitch) == stitches[count - 1 - stitch]
+  }
 }
