@@ -1,8 +1,10 @@
 import ./chart { Design }
-import ./picture { Picture }
+import ./knitter
+import ./page { room }
+import ./picture { Color, Picture, Row }
 
 fn write(chart: Chart) -> Text {
-  var page = Page.new(4096)
+  var page = Page.new(room * chart.slips.size)
   expect write_rows(chart, 0, edit page) == chart.slips.size
   heading(chart) + page.text().utf8_lossy()
 }
@@ -27,4 +29,22 @@ test "each chart row is worked across and back, by its shortest repeat" {
     Row 6 (WS, dark): knit.
 
     """
+}
+
+test "the knitter makes every mask of every width, in both yarns" {
+  set_time_limit(120s)
+  width: Width = each(1..=16)
+  first_yarn = each(Color.all)
+
+  // A row that slips nothing goes on top of each.
+  slips = List.filled_by(2 * Int(whole_row(width)), row => u16(row / 2 * (1 - row % 2)))
+  picture = Picture { width, rows: List.filled(slips.size, Row { dark: 0, locked: 0 }) }
+  chart = Chart.of(Design { picture, first_yarn, max_run: 15 }, slips) else panic("it's legal")
+  fabric = knitter.knit(write(chart).lines(), 2 * width, 15)
+  expect fabric.size == slips.size
+  for row, loops in fabric {
+    for at, symbol in loops.bytes {
+      expect (symbol == '#') == (chart.color(row, width - 1 - at % width) is :dark)
+    }
+  }
 }

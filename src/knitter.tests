@@ -3,15 +3,24 @@
 
 // Returns the loops between the edges after each pair of rows, as the right side shows them.
 pub fn knit(lines: [Str], stitch_count: Int, max_run: Int) -> List<Text> {
-  var needle = List<u8>(), fabric = List<Text>()
+  var needle = List<u8>(), fabric = List<Text>(), last_yarn: u8 = 0, number = 0
   for line in lines {
     yarn: u8 = if line.contains("dark") { '#' } else { '.' }
-    if line.contains("cast on") { needle = List.filled(stitch_count + 2, yarn) }
+    if line.contains("cast on") {
+      (needle, last_yarn) = (List.filled(stitch_count + 2, yarn), yarn)
+    }
+
     if not line.starts_with("Row ") { continue }
+
+    // The work is turned after each row, and the other yarn waits at the start of the right side.
+    number += 1
+    is_right_side = number % 2 == 1
+    expect line.starts_with("Row {number} ({if is_right_side { "RS" } else { "WS" }}, ")
+    expect (yarn != last_yarn) == is_right_side
+    last_yarn = yarn
 
     slips = read_row(line, needle.size)
     expect slips.size == needle.size
-    is_right_side = line.contains("(RS")
     var run = 0
     for index, is_slipped in slips {
       at = if is_right_side { needle.size - 1 - index } else { index }

@@ -71,27 +71,75 @@ fn printed_grid(lines: [Str], panel: Int, height: Int) -> model.Grid {
   })
 }
 
+// Checks all that's printed against the picture alone. Returns false if the locks were refused.
+fn knit_as_printed(grid: model.Grid, max_run: MaxRun) -> Bool {
+  run = run_command("-r {max_run}", input: model.drawing(grid))
+  if [true, false].all(starts_dark => model.clash(grid, starts_dark, max_run) is not none) {
+    expect run.exit_code == 1 and run.stdout == ""
+    return false
+  }
+
+  expect run.exit_code == 0
+  lines = run.stdout.lines()
+  chart = printed_grid(lines, 0, grid.size)
+  expect knitter.knit(lines, 3 * grid[0].size, max_run) == chart.map(row => row.repeat(3))
+
+  (wanted, charted) = (grid.join(""), chart.join(""))
+  marks = printed_grid(lines, 1, grid.size).join("")
+  expect marks.size == wanted.size
+  for at, mark in marks.bytes {
+    if model.is_dark(charted[at]) == model.is_dark(wanted[at]) {
+      expect mark == wanted[at]
+    } else {
+      expect wanted[at] is '#' | '.'
+      expect mark == if charted[at] == '#' { u8('D') } else { 'L' }
+    }
+  }
+
+  expect lines[0].contains("with {model.differences(wanted, charted).with_commas()} change")
+  true
+}
+
+// Locks some stitches in every other row, too far apart to clash if they may be slipped at all.
+fn with_scattered_locks(grid: model.Grid) -> model.Grid {
+  List.filled_by(grid.size, row => {
+    var symbols = copy grid[row].bytes
+    for at in 1 + row % 3..symbols.size by 2 {
+      if row % 2 == 0 {
+        symbols[at] = if model.is_dark(symbols[at]) { 'X' } else { 'O' }
+      }
+    }
+
+    symbols.utf8_lossy()
+  })
+}
+
+type LockPercent = Int where 0 <= it <= 30
+
 test "the instructions knit the printed chart, whose marks show just what changed" (
   seed: u64,
   width: Width,
   height: Height,
   max_run: MaxRun,
+  lock_percent: LockPercent,
 ) with scenarios {
   grid = model.random_grid(seed, width, height, 0)
   with_tool(() => {
-    output = run_command("-r {max_run}", input: model.drawing(grid)).stdout
-    lines = output.lines()
-    chart = printed_grid(lines, 0, height)
-    expect knitter.knit(lines, 3 * width, max_run) == chart.map(row => row.repeat(3))
-
-    (wanted, charted) = (grid.join(""), chart.join(""))
-    for at, mark in printed_grid(lines, 1, height).join("").bytes {
-      changed_mark = if charted[at] == '#' { u8('D') } else { 'L' }
-      expect mark == if charted[at] == wanted[at] { wanted[at] } else { changed_mark }
-    }
-
-    expect lines[0].contains("with {model.differences(wanted, charted)} change")
+    expect knit_as_printed(grid, max_run)
+    expect knit_as_printed(with_scattered_locks(grid), max(max_run, 1))
+    _ = knit_as_printed(model.random_grid(seed, width, height, lock_percent), max_run)
   })
+}
+
+test "the instructions knit a scarf of several pages, with its locks" with scenarios {
+  set_time_limit(120s)
+  grid = if each(true, false) {
+    model.random_grid(2, 16, 2500, 0)
+  } else {
+    model.worn_stripes(3, 13, 2500, 0)
+  }
+
+  with_tool(() => { expect knit_as_printed(with_scattered_locks(grid), 3) })
 }
 
 test "a picture of several pages prints as the plain versions would" with scenarios {
