@@ -1,5 +1,5 @@
 // The ways to break up one run of slipped stitches, so that no part of it is over the limit.
-import ./one_row { Limit, allows_both, allows_fewer, allows_turned, is_apart, is_within, only }
+import ./one_row { Limit, is_within, only }
 import ./stitches {
   MaxRun, Stitches, Width, first_stitches, has, has_long_run, max_width, turn, whole_row,
 }

@@ -3,7 +3,9 @@
 // The two yarns take turns, a chart row each. A row knits the stitches that show its own yarn, and
 // slips the rest. Beneath row 0 is a plain foundation in the other yarn, which counts as row -1.
 import ./picture { Color, Picture }
-import ./stitches { MaxRun, Stitches, exceeds_run, first_stitches, has, has_long_run, whole_row }
+import ./stitches { MaxRun, Stitches, exceeds_run, has, has_long_run, whole_row }
+
+part proofs/chart
 
 // A picture, and the choices that decide which of its stitches are slipped and how many may be.
 pub data Design { picture: Picture, first_yarn: Color, max_run: MaxRun }
@@ -151,73 +153,4 @@ pub spec fn distance_below(design: Design, slips: [Stitches], end: Int) -> Int {
   if end <= 0 { return 0 }
   distance_below(design, slips, end - 1) + range_list(0, design.picture.width)
     .count(stitch => is_changed(design, slips, end - 1, stitch))
-}
-
-pub proof fn rules_by_masks(design: Design, slips: [Stitches], row: Int) {
-  require 0 <= row < slips.size, slips.size == design.picture.rows.size
-
-  spec width = design.picture.width
-  spec stacked = slips[row] & (if row == 0 { 0 } else { slips[row - 1] }) & whole_row(width)
-  spec unlocked =
-    (slips[row] ^ design.wanted_slips(row)) & design.picture.rows[row].locked & whole_row(width)
-  claim follows_rules(design, slips, row)
-    == (stacked == 0 and unlocked == 0 and not has_long_run(slips[row], width, design.max_run))
-
-  changes_by_masks(design, slips, row)
-  prove every stitch in 0..width {
-    has(stacked, stitch)
-      == (has(slips[row], stitch)
-        and shown(design, slips, row, stitch) != shown(design, slips, row - 1, stitch))
-  }
-
-  prove every stitch in 0..width {
-    has(unlocked, stitch)
-      == (has(design.picture.rows[row].locked, stitch) and is_changed(design, slips, row, stitch))
-  }
-
-  prove stacked == 0
-    or (stacked.trailing_zeros() < width and has(stacked, stacked.trailing_zeros()))
-  prove unlocked == 0
-    or (unlocked.trailing_zeros() < width and has(unlocked, unlocked.trailing_zeros()))
-}
-
-pub proof fn changes_by_masks(design: Design, slips: [Stitches], row: Int) {
-  require 0 <= row < slips.size, slips.size == design.picture.rows.size
-  claim every stitch in 0..design.picture.width {
-    is_changed(design, slips, row, stitch) == has(slips[row] ^ design.wanted_slips(row), stitch)
-  }
-}
-
-pub proof fn distance_by_masks(design: Design, slips: [Stitches], row: Int) {
-  require 0 <= row < slips.size, slips.size == design.picture.rows.size
-
-  spec changes = (slips[row] ^ design.wanted_slips(row)) & whole_row(design.picture.width)
-  claim distance_below(design, slips, row + 1)
-    == distance_below(design, slips, row) + changes.count_ones()
-
-  stitches = range_list(0, design.picture.width)
-  differing = slips[row] ^ design.wanted_slips(row)
-  unfold distance_below(design, slips, row + 1)
-  changes_by_masks(design, slips, row)
-  count_same(
-    stitches,
-    stitch => is_changed(design, slips, row, stitch),
-    stitch => has(differing, stitch),
-  )
-  ones_are_counted(differing, design.picture.width)
-  prove first_stitches(design.picture.width) == whole_row(design.picture.width) by bits
-}
-
-proof fn ones_are_counted(set: Stitches, end: Int) {
-  require 0 <= end <= 16
-  decreases end
-  claim range_list(0, end).count(stitch => has(set, stitch))
-    == (set & first_stitches(end)).count_ones()
-
-  if end > 0 {
-    ones_are_counted(set, end - 1)
-    prove range_list(0, end) == range_list(0, end - 1) + [end - 1]
-    prove (set & first_stitches(end)).count_ones()
-      == (set & first_stitches(end - 1)).count_ones() + Int(has(set, end - 1)) by bits
-  }
 }

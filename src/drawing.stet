@@ -1,7 +1,6 @@
 // Draws a chart as text, beside a copy that marks its changes and locks.
 import ./chart { Chart, drawn, is_changed, shown }
 import ./page { Numerals, Page, Piece, put }
-import ./picture { Color }
 import ./stitches { Stitches, Width, has, max_width }
 
 pub const key = """

@@ -6,7 +6,7 @@ import ./one_row {
 import ./row_search { Choices, best_on, best_over, is_built_on }
 import ./row_table { Offer, mask_of, offer_of, unit_cost }
 import ./stitches { Stitches }
-import ./subset_table { entry, no_entry, price, stays_within }
+import ./subset_table { entry, price }
 
 // Each row can slip what it has to, and its neighbors leave those stitches alone.
 pub spec fn is_workable(limit: Limit, rows: [Choices]) -> Bool {

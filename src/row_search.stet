@@ -3,16 +3,10 @@
 // A row never has to knit a stitch just to make room for the row above, since that row can knit it
 // instead, at the same cost and with a lower mask. So on top of each offer, the only masks to try
 // are those that slip all that they can, apart from the knits that break up their long runs.
-import ./breaks { can_move, can_spare, is_break, is_settled, is_tight, moved_left }
-import ./one_row {
-  Limit, allows_fewer, allows_mixed, best_fits, best_is_least, is_apart, is_within, knit_count,
-  knitting_costs, more_room_is_no_worse, offer_has_both, offers_add_up, only,
-}
+import ./one_row { Limit, is_within }
 import ./row_table { Offer, RowTable, mask_of, offer_of, unit_cost }
-import ./stitches { Stitches, Width, has, turn, whole_row }
-import ./subset_table {
-  SubsetTable, entry, entry_after_push, highest_cost, is_bounded, no_entry, price, stays_within,
-}
+import ./stitches { Stitches, Width, turn, whole_row }
+import ./subset_table { SubsetTable, entry, highest_cost, no_entry, stays_within }
 
 part proofs/row_search
 

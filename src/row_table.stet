@@ -3,13 +3,9 @@
 // Its main part is a subset minimum table, with the best legal subset of every mask.
 import masks
 import ./breaks {
-  Break, can_move, can_spare, is_break, is_right, is_run, is_settled, is_tight, list_breaks,
-  lists_breaks, lists_runs, run_at, run_index,
+  Break, is_break, is_right, is_run, is_settled, is_tight, list_breaks, run_at, run_index,
 }
-import ./one_row {
-  Limit, allows_fewer, allows_mixed, best_fits, best_is_least, is_apart, is_within, offers_add_up,
-  only,
-}
+import ./one_row { Limit, best_is_least, is_apart, is_within }
 import ./stitches {
   MaxRun, Stitches, Width, first_stitches, has, has_long_run, max_width, turn, whole_row,
 }

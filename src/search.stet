@@ -3,31 +3,15 @@
 // One pass goes up the rows and builds a subset minimum table for each. A second comes back down,
 // and takes each row's cheapest mask among those that suit the row above.
 import parallel
-import ./chart {
-  Chart, Design, changes_by_masks, distance, distance_below, distance_by_masks, follows_rules,
-  is_changed, is_chart, rules_by_masks, shown, stays_in_width,
-}
-import ./full_search {
-  chosen, chosen_suits, base_cost, is_cut, is_part, is_table_below, is_workable, least_cost,
-  least_is_least, least_mask, least_score, score, suits, least_suits, next_table,
-  part_is_chosen_alone, table_gives_least,
-}
-import ./locks {
-  Conflict, conflicts_are_real, find_conflict, forced_slips, is_clear, is_real, is_row_clear,
-}
-import ./nearest { changes_early, first_differ_at, has_no_chart, is_nearest, prefers_dark }
-import ./one_row { Limit, allows_fewer, is_within, knit_count, knitting_costs, offer_has_both }
+import ./chart { Chart, Design }
+import ./full_search { chosen, is_cut }
+import ./locks { Conflict, find_conflict, forced_slips, is_clear, is_real }
+import ./nearest { changes_early, has_no_chart, is_nearest, prefers_dark }
 import ./picture { Color, Picture }
-import ./row_search {
-  Choices, best_is_finite, best_on, build_table, can_contest, can_sit_on, cheapest_mask,
-  is_built_on, max_cost,
-}
-import ./row_table { Offer, RowTable, mask_of, unit_cost }
-import ./stitches { MaxRun, Stitches, Width, has, has_long_run, whole_row }
-import ./subset_table {
-  SubsetTable, entry, highest_cost, is_lowered, is_thinned, is_near, is_unmarked, lowers_each_entry,
-  price, stays_within,
-}
+import ./row_search { Choices, build_table, cheapest_mask }
+import ./row_table { RowTable, mask_of }
+import ./stitches { MaxRun, Stitches }
+import ./subset_table { SubsetTable }
 
 part proofs/stretch, proofs/parts, proofs/rivals
 

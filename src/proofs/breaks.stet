@@ -1,6 +1,8 @@
 // Why the listing of breaks misses no tight one.
 part of breaks
 
+import ../one_row { allows_both, allows_fewer, allows_turned, is_apart }
+
 // Has each tight break whose first knit comes before a stitch.
 spec fn has_tight_before(limit: Limit, run: Stitches, ways: [Stitches], end: Int) -> Bool {
   every knits: Stitches {

@@ -1,6 +1,10 @@
 // Why a picture gets the masks of the full search, though it's cut into parts and stretches.
 part of search
 
+import ../full_search { is_part, part_is_chosen_alone }
+import ../locks { is_row_clear }
+import ../stitches { whole_row }
+
 spec fn limit_of(design: Design) -> Limit {
   Limit { width: design.picture.width, max_run: design.max_run }
 }

@@ -1,6 +1,16 @@
 // Why no legal chart beats the one that the full search chooses.
 part of search
 
+import ../chart {
+  changes_by_masks, distance, distance_below, distance_by_masks, follows_rules, is_changed,
+  is_chart, rules_by_masks, shown, stays_in_width,
+}
+import ../full_search { least_cost, least_is_least, least_score, least_suits, suits }
+import ../locks { conflicts_are_real }
+import ../nearest { first_differ_at }
+import ../one_row { allows_fewer, knit_count, offer_has_both }
+import ../stitches { Width, has, has_long_run }
+
 spec fn is_searched(design: Design, slips: [Stitches]) -> Bool {
   is_clear(design, design.picture.rows.size)
     and slips.size == design.picture.rows.size

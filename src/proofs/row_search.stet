@@ -1,6 +1,14 @@
 // Why the few masks that a row tries are enough.
 part of row_search
 
+import ../breaks { can_move, can_spare, is_break, is_settled, is_tight, moved_left }
+import ../one_row {
+  allows_fewer, allows_mixed, best_fits, best_is_least, is_apart, knit_count, knitting_costs,
+  more_room_is_no_worse, offer_has_both, only,
+}
+import ../stitches { has }
+import ../subset_table { entry_after_push, is_bounded }
+
 // What an offer costs, apart from its own row.
 spec fn cost_beneath(offer: Offer) -> Int { offer / unit_cost - knit_count(mask_of(offer)) }
 

@@ -1,6 +1,9 @@
 // How the row table's lists hold the breaks.
 part of row_table
 
+import ../breaks { can_move, can_spare, lists_breaks, lists_runs }
+import ../one_row { allows_fewer, allows_mixed, best_fits, offers_add_up, only }
+
 spec fn is_stored(way: Break, knits: [Stitches], movable: [Stitches], at: Int) -> Bool {
   0 <= at < min(knits.size, movable.size) and knits[at] == way.knits and movable[at] == way.movable
 }

@@ -1,6 +1,15 @@
 // Why a stretch gets the masks of the full search, though it's built a band at a time.
 part of search
 
+import ../full_search { chosen_suits, is_table_below, is_workable, next_table, table_gives_least }
+import ../one_row { Limit, is_within }
+import ../row_search { best_is_finite, best_on, can_contest, can_sit_on, is_built_on }
+import ../row_table { Offer, unit_cost }
+import ../subset_table {
+  entry, highest_cost, is_lowered, is_near, is_thinned, is_unmarked, lowers_each_entry,
+  stays_within,
+}
+
 // Each row has a stitch in contest with the next.
 spec fn is_stretch(limit: Limit, rows: [Choices]) -> Bool {
   rows.size > 0
