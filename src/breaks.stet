@@ -158,14 +158,12 @@ fn list_knits(shorter: [List<Stitches>], width: Width, max_run: MaxRun) -> List<
   var ways = List<Stitches>()
   for first in 0..min(max_run + 1, length) {
     invariant every knits in ways { is_break(limit, run, knits) }
+
+    // The tight breaks come in the order of their first knits.
     invariant has_tight_before(limit, run, ways, first)
 
     rests = shorter[rest_length(width, length, first)][..]
-    for at, rest in rests {
-      invariant every knits in ways { is_break(limit, run, knits) }
-      invariant has_tight_before(limit, run, ways, first)
-      invariant has_tight_from(limit, run, ways, first, rests[..at])
-
+    for rest in rests {
       knits = joined(width, first, rest)
       proof rest_decides(limit, length, first, rest)
       proof first_is_needed(limit, length, knits, first)

@@ -75,7 +75,6 @@ pub proof fn least_is_least(
   claim least_score(limit, rows, row, above) <= score(limit, rows, row, slips)
 
   among_is_least(limit, rows, row, above, slips, unit_cost)
-  unfold least_score(limit, rows, row, above)
 }
 
 proof fn among_is_least(
@@ -90,7 +89,6 @@ proof fn among_is_least(
   decreases count
   claim least_among(limit, rows, row, above, count) <= score(limit, rows, row, slips)
 
-  unfold least_among(limit, rows, row, above, count)
   score_unfolds(limit, rows, row, slips)
   if slips < count - 1 { among_is_least(limit, rows, row, above, slips, count - 1) }
 }
@@ -99,9 +97,6 @@ proof fn score_unfolds(limit: Limit, rows: [Choices], row: Int, slips: Stitches)
   require 0 <= row < rows.size
   claim score(limit, rows, row, slips)
     == least_among(limit, rows, row - 1, slips, unit_cost) / unit_cost * unit_cost + offer_of(slips)
-
-  unfold least_score(limit, rows, row - 1, slips)
-  if row == 0 { unfold least_among(limit, rows, -1, slips, unit_cost) }
 }
 
 pub proof fn least_suits(limit: Limit, rows: [Choices], row: Int, above: Stitches) {
@@ -115,10 +110,7 @@ pub proof fn least_suits(limit: Limit, rows: [Choices], row: Int, above: Stitche
   claim least_cost(limit, rows, row, above)
     == least_cost(limit, rows, row - 1, slips) + knit_count(slips)
 
-  prove suits(limit, rows[row], above, rows[row].forced)
   among_suits(limit, rows, row, above, unit_cost)
-  unfold least_score(limit, rows, row, above)
-  offer_has_both(slips)
 }
 
 proof fn among_suits(limit: Limit, rows: [Choices], row: Int, above: Stitches, count: Int) {
@@ -130,12 +122,9 @@ proof fn among_suits(limit: Limit, rows: [Choices], row: Int, above: Stitches, c
   claim suits(limit, rows[row], above, u16(least % unit_cost))
   claim least == score(limit, rows, row, u16(least % unit_cost))
 
-  unfold least_among(limit, rows, row, above, count)
   is_tried = count > 0 and suits(limit, rows[row], above, u16(count - 1))
   slips = if is_tried { u16(count - 1) } else { rows[row].forced }
   score_unfolds(limit, rows, row, slips)
-  offer_has_both(slips)
-  prove score(limit, rows, row, slips) % unit_cost == slips
   if count > 0 { among_suits(limit, rows, row, above, count - 1) }
 }
 
@@ -148,13 +137,7 @@ pub proof fn chosen_suits(limit: Limit, rows: [Choices], row: Int) {
   claim chosen(limit, rows, row) == least_mask(limit, rows, row, above)
   claim suits(limit, rows[row], above, chosen(limit, rows, row))
 
-  unfold chosen(limit, rows, row)
-  if row + 1 < rows.size {
-    chosen_suits(limit, rows, row + 1)
-    prove rows[row].forced & rows[row + 1].allowed == 0
-  } else {
-    unfold chosen(limit, rows, row + 1)
-  }
+  if row + 1 < rows.size { chosen_suits(limit, rows, row + 1) }
 
   least_suits(limit, rows, row, above)
 }
@@ -212,7 +195,6 @@ pub proof fn table_gives_least(
     allows_fewer(limit, clear, least)
     best_is_least(limit, choices.forced, choices.allowed & ~above & ~mask_of(offer), clear)
     knitting_costs(least, mask_of(offer))
-    offer_has_both(least)
     offer_has_both(clear)
     prove clear <= least and least & mask_of(offer) == mask_of(offer) & least
     prove best <= best_over(limit, choices, offer, above)
@@ -226,8 +208,6 @@ pub proof fn next_table(limit: Limit, rows: [Choices], row: Int, below: [Offer],
     every offer in built { is_within(mask_of(offer), rows[row].allowed) }
   claim is_table_below(limit, rows, row + 1, built)
 
-  prove rows[row].forced & rows[row + 1].allowed == 0
-    and rows[row].allowed & rows[row + 1].forced == 0
   prove every slips: Stitches {
     if is_within(slips, rows[row + 1].allowed) {
       entry(built, slips) + base_cost(limit, rows, row, below)
@@ -236,9 +216,6 @@ pub proof fn next_table(limit: Limit, rows: [Choices], row: Int, below: [Offer],
   } by {
     table_gives_least(limit, rows, row, below, slips)
   }
-
-  prove is_within(0, rows[row + 1].allowed)
-  prove base_cost(limit, rows, row + 1, built) == base_cost(limit, rows, row, below)
 }
 
 // No stitch is in contest between this row and the one below.
@@ -268,17 +245,13 @@ pub proof fn part_is_chosen_alone(
   claim chosen(limit, rows, first + at) == chosen(limit, part, at)
 
   chosen_suits(limit, rows, first + at)
-  chosen_suits(limit, part, at)
   if at + 1 < part.size {
     part_is_chosen_alone(limit, rows, first, part, at + 1)
   } else {
-    unfold chosen(limit, part, at + 1)
     if first + at + 1 < rows.size {
       chosen_suits(limit, rows, first + at + 1)
       prove is_within(chosen(limit, rows, first + at + 1), rows[first + at + 1].allowed)
       prove rows[first + at].allowed & rows[first + at + 1].allowed == 0
-    } else {
-      unfold chosen(limit, rows, first + at + 1)
     }
 
     ignores_whats_not_allowed(limit, rows, first + at, chosen(limit, rows, first + at + 1))

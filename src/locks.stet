@@ -70,8 +70,6 @@ pub fn find_conflict(design: Design) -> Conflict? {
 
   height = design.picture.rows.size
   for start in 0..height by block_height {
-    invariant is_clear(design, start)
-
     end = min(start + block_height, height)
     if start > 0 and not has_conflict(design, start, end) { continue }
     for row in start..end {

@@ -67,7 +67,6 @@ pub proof fn allows_mixed(
 
   allows_fewer(limit, inside & run, inside)
   allows_fewer(limit, outside & ~run, outside)
-  prove is_apart(limit.width, inside & run, outside & ~run) by bits
   allows_both(limit, inside & run, outside & ~run)
 }
 
@@ -108,7 +107,6 @@ pub proof fn best_fits(limit: Limit, forced: Stitches, allowed: Stitches) {
   spec best = limit.best(forced, allowed)
   claim best == offer_of(mask_of(best)), limit.fits(forced, allowed, mask_of(best))
 
-  unfold limit.best(forced, allowed)
   knitting_fits(limit, forced, allowed, allowed, limit.width)
 }
 
@@ -135,7 +133,6 @@ pub proof fn best_is_least(limit: Limit, forced: Stitches, allowed: Stitches, sl
   require limit.fits(forced, allowed, slips), is_within(allowed, whole_row(limit.width))
   claim limit.best(forced, allowed) <= offer_of(slips)
 
-  unfold limit.best(forced, allowed)
   knitting_is_least(limit, forced, allowed, slips, limit.width)
 }
 

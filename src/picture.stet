@@ -120,7 +120,6 @@ fn Parser.end_line(edit self) {
     fail ParseError.uneven(line_number, width, expected)
   }
 
-  prove spelled(row, width) == stitches_in(old @unfinished_line)
   @width = width
   @rows.push(row)
 }
@@ -129,10 +128,7 @@ fn without_mark(line: [u8]) -> [u8] {
   from line
   claim stitches_in(result) == stitches_in(line)
 
-  rest = line.strip_prefix("\u{feff}") else return line
-  prove line == [0xef, 0xbb, 0xbf] + rest
-  proof stitches_join([0xef, 0xbb, 0xbf], rest)
-  rest
+  line.strip_prefix("\u{feff}") else line
 }
 
 // Reads lines that have the right number of stitches and nothing else, each as one vector. It stops
@@ -143,10 +139,6 @@ simd fn add_tidy_lines(edit rows: List<Row>, text: [u8], width: Width) -> [u8] {
 
   var at: Size = 0
   while at + max_width + 2 <= text.size {
-    invariant at <= text.size
-    invariant between_lines(rows, width).after(text[at..])
-      == between_lines(old rows, width).after(text)
-
     line = text[at..at + max_width + 2]
     row = tidy_row(line, width) else break
     spec start = at
@@ -159,7 +151,6 @@ simd fn add_tidy_lines(edit rows: List<Row>, text: [u8], width: Width) -> [u8] {
     }
 
     proof past_a_tidy_line(rows, width, row, text[start..], at - start - 1)
-    prove text[start..][at - start..] == text[at..]
     rows.push(row)
   }
 
@@ -190,8 +181,6 @@ fn parse_row(line: [u8], line_number: Int) -> (Row, Int) {
   for index, symbol in line {
     invariant ends_with_row(stitches_in(line[..index]), row, count)
 
-    proof stitches_join(line[..index], [symbol])
-    prove line[..index + 1] == line[..index] + [symbol]
     if symbol is ' ' | '\t' { continue }
     (is_dark, is_locked) = match symbol {
       '#' => (true, false)
@@ -205,7 +194,6 @@ fn parse_row(line: [u8], line_number: Int) -> (Row, Int) {
     row.dark = (row.dark <<% 1) | u16(is_dark)
     row.locked = (row.locked <<% 1) | u16(is_locked)
     prove every stitch in 1..16 { symbol_of(row, stitch) == symbol_of(before, stitch - 1) } by bits
-    prove stitches_in([symbol]) == [symbol_of(row, 0)]
     count += 1
   }
 

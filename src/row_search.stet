@@ -48,14 +48,6 @@ pub spec fn can_sit_on(limit: Limit, choices: Choices, below: [Offer]) -> Bool {
     and stays_within(below, max_cost, ~choices.forced)
 }
 
-pub proof fn best_is_finite(limit: Limit, choices: Choices, below: [Offer], above: Stitches) {
-  require can_sit_on(limit, choices, below), choices.forced & above == 0
-  claim best_on(limit, choices, below, above) < (max_cost + 17) * unit_cost
-
-  locks_only_cost(limit, choices, below[0], above)
-  prove best_on(limit, choices, below, above) <= best_over(limit, choices, below[0], above)
-}
-
 // The row above may slip some stitches, but none that this row has to.
 pub spec fn can_contest(limit: Limit, forced: Stitches, contested: Stitches) -> Bool {
   contested != 0 and is_within(contested, whole_row(limit.width)) and forced & contested == 0
@@ -80,8 +72,8 @@ pub inline fn build_table(
 
   built.offers.clear()
   for at, beneath in below.offers {
+    // The table is right for the offers so far.
     invariant is_built_on(limit, choices, allowed_above, below.offers[..at], built.offers)
-    invariant stays_within(built.offers, highest_cost(below.offers) + 16, choices.allowed)
 
     spec before = built.offers
     proof free_is_offered(limit, choices, beneath)
@@ -137,7 +129,6 @@ simd fn offer_breaks(
 
   run = rows.run_around(mask_of(offer), marks.trailing_zeros())
   other_marks = marks & ~run.stitches
-  prove other_marks < marks
   var cursor = rows.breaks_of(run, forced, restless_stitches(rows.width, forced, contested))
   prove every above: Stitches {
     if is_within(above, contested) {
@@ -148,8 +139,9 @@ simd fn offer_breaks(
   }
 
   while rows.next_break(edit cursor) is some(knits) {
-    invariant rows.can_read(cursor), cursor.run == run, cursor.forced == forced
     invariant only_adds(old built.offers, built.offers, offer)
+
+    // Each entry has its least price already, or a break that gives it is still to come.
     invariant every above: Stitches {
       if is_within(above, contested) {
         wanted = min(entry(old built.offers, above), least_price(limit, offer, forced, above))
@@ -220,7 +212,6 @@ pub inline fn cheapest_mask(
   for at, beneath in below.offers {
     invariant best == min(best_on(limit, unlocked, below.offers[..at], above), u32.max_value())
 
-    proof best_on_one_more(limit, unlocked, below.offers, at, above)
     proof locks_only_cost(limit, choices, beneath, above)
     best = min(best, cost_of(beneath) + rows.best_within(allowed & ~mask_of(beneath)))
   }
@@ -233,7 +224,6 @@ pub inline fn cheapest_mask(
   for at, beneath in below.offers {
     invariant best == min(best_on(limit, choices, below.offers[..at], above), u32.max_value())
 
-    proof best_on_one_more(limit, choices, below.offers, at, above)
     proof locks_only_cost(limit, choices, beneath, above)
     free = allowed & ~mask_of(beneath)
     if cost_of(beneath) + rows.best_within(free) >= best { continue }

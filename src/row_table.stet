@@ -93,8 +93,6 @@ pub fn RowTable.new(width: Width, max_run: MaxRun) -> RowTable {
   breaks = list_breaks(width, max_run)
   var knits = List<Stitches>(), movable = List<Stitches>(), starts: List<Size> = [0]
   for index, ways in breaks {
-    invariant is_laid_out(breaks, index, knits, movable, starts), starts[index] == knits.size
-
     for at, way in ways {
       invariant is_laid_out(breaks, index, knits, movable, starts)
       invariant knits.size == starts[index] + at
@@ -285,7 +283,6 @@ pub inline fn RowTable.next_break(self, edit cursor: Cursor) -> Stitches? {
 
   while cursor.found == 0 {
     invariant @can_read(cursor), cursor.left() <= (old cursor).left()
-    invariant cursor == Cursor { ..old cursor, next: cursor.next, found: cursor.found }
     invariant every at in 0..@knits.size { @awaits(cursor, at) == @awaits(old cursor, at) }
 
     if cursor.next >= cursor.end { return none }
@@ -315,7 +312,6 @@ inline fn RowTable.next_block(self, cursor: Cursor) -> u64 {
   movable = @movable[cursor.next..cursor.next + block_size]
   found = masks.bitmask_x64(k => (knits[k] & cursor.forced) | (movable[k] & cursor.restless) == 0)
   spare = max(cursor.next + block_size - cursor.end, 0)
-  proof keeps_low_bits(found, spare)
   found & (u64.max_value() >> spare)
 }
 
@@ -333,11 +329,7 @@ simd fn best_subsets(width: Width, max_run: MaxRun) -> List<Offer> {
   }
 
   // Pass each mask's offer on to all of its supersets, one stitch at a time.
-  for stitch in 0..width {
-    invariant has_best_subsets(limit, best, stitch)
-
-    pass_on(edit best, width, stitch)
-  }
+  for stitch in 0..width { pass_on(edit best, width, stitch) }
 
   best
 }

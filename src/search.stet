@@ -76,6 +76,7 @@ pub fn nearest_chart(take picture: Picture, max_run: MaxRun) -> Chart {
     if add_slips(design, rows, edit slips) > fewest { design.first_yarn = :light }
   }
 
+  // The yarn is settled, and its masks only have to be told from the other's.
   prove has_both_yarns(light, slips) and is_clear(design, slips.size) and is_best_yarn(design)
   spec both = slips
   drop_unwanted(design, edit slips)
@@ -192,12 +193,7 @@ simd fn fit_rows(
     decreases slips.size - start
 
     var end = start + 1
-    while end < slips.size and choices[end - 1].allowed & choices[end].allowed != 0 {
-      invariant start < end <= slips.size
-      invariant every at in start + 1..end { choices[at - 1].allowed & choices[at].allowed != 0 }
-
-      end += 1
-    }
+    while end < slips.size and choices[end - 1].allowed & choices[end].allowed != 0 { end += 1 }
 
     proof stretch_is_nearest(design, first + start, choices[start..end])
     if end == start + 1 {
@@ -262,7 +258,6 @@ inline fn fit_stretch(
     invariant are_bases(limit, stretch, band_height, start, bases)
     invariant is_base(limit, stretch, start, tables[0].offers)
 
-    proof band_is_stretch(limit, stretch, start, start + band_height + 1)
     build_tables(rows, stretch[start..start + band_height + 1], edit tables)
     proof band_has_table(limit, stretch, start, start + band_height + 1, tables, band_height)
     spec full = tables[band_height].offers
@@ -281,17 +276,14 @@ inline fn fit_stretch(
   }
 
   var end = stretch.size, above: Stitches = 0
-  prove chosen(limit, stretch, end) == 0 by { unfold chosen(limit, stretch, end) }
   loop {
     invariant 0 <= start < end <= min(stretch.size, start + band_height)
-    invariant tables.size >= min(stretch.size, band_height + 1)
     invariant are_bases(limit, stretch, band_height, start, bases)
     invariant is_base(limit, stretch, start, tables[0].offers)
     invariant above == chosen(limit, stretch, end),
       has_chosen(limit, stretch, end, old slips, slips)
     decreases start
 
-    proof band_is_stretch(limit, stretch, start, end)
     build_tables(rows, stretch[start..end], edit tables)
     for row in reverse start..end {
       invariant above == chosen(limit, stretch, row),

@@ -35,8 +35,6 @@ pub spec fn entry(offers: [Offer], above: Stitches) -> Int {
 
 pub proof fn entry_after_push(offers: [Offer], offer: Offer, above: Stitches) {
   claim entry(offers + [offer], above) == min(entry(offers, above), price(offer, above))
-
-  unfold entry(offers + [offer], above)
 }
 
 pub spec fn highest_cost(offers: [Offer]) -> Int {
@@ -73,7 +71,6 @@ pub fn SubsetTable.rebased(self) -> SubsetTable {
   claim is_lowered(@offers, base, result.offers)
 
   least = @offers.min() else panic("slipping only what's forced is legal")
-  prove least / unit_cost == base
   SubsetTable { offers: @offers.map(offer => offer - least.round_down(unit_cost)) }
 }
 
@@ -119,24 +116,19 @@ pub simd fn SubsetTable.thin(edit self, small_enough: Size = 512) {
     spec (earlier, rest) = (@offers[..kept], @offers[start..size])
     var leaders = [dropped; round_size]
     (count, is_done) = pick_leaders(edit @offers[start..], edit leaders)
-    spec survivors = @offers[start..size].filter(offer => offer != dropped)
     proof round_keeps_thinning(all, earlier, rest, leaders[..count], @offers[start..size])
 
     before = size - start
     start = if is_done { size } else { start + close_up(edit @offers[start..size]) }
-    prove @offers[start..size] == survivors and @offers[..kept] == earlier
     @offers[kept..kept + round_size].copy_from(leaders)
     kept += count
-    prove @offers[start..size] == survivors and @offers[..kept] == earlier + leaders[..count]
     left = size - start
     if 4 * (before - left - count) < before and left <= small_enough { break }
   }
 
   spec (leading, left) = (@offers[..kept], @offers[start..size])
-  prove is_thinning(all, leading, left) and (kept > 0 or start == size)
   @offers.copy_items(start, kept, size - start)
   @offers.truncate(kept + size - start)
-  prove @offers == leading + left
   proof thinning_keeps_entries(all, leading, left)
 }
 
@@ -172,19 +164,13 @@ inline fn pick_leaders(edit offers: [Offer], edit leaders: [Offer; round_size]) 
   var count = 0, least = drop_followers(edit offers, dropped)
   prove offers == old offers
   while least != dropped and count < round_size {
-    invariant 0 <= count <= round_size, is_padded(offers), is_least(offers, least)
-    invariant if count == 0 {
-      offers == old offers
-    } else {
-      has_led(rest, leaders[..count], offers[..size])
-    }
+    // Only what the leaders so far stand for has been dropped.
+    invariant count == 0 or has_led(rest, leaders[..count], offers[..size])
 
     spec (earlier, before) = (leaders[..count], offers[..size])
-    prove is_least(before, least)
     leaders[count] = least
     count += 1
     least = drop_followers(edit offers, least)
-    prove leaders[..count] == earlier + [leaders[count - 1]]
     proof one_more_leader(rest, earlier, before, leaders[count - 1], offers[..size])
   }
 
@@ -200,10 +186,8 @@ inline fn close_up(edit offers: [Offer]) -> Int {
   var start = offers.size
   for index in reverse 0..offers.size {
     invariant index <= start <= offers.size, offers[..index] == (old offers)[..index]
-    invariant offers[start..] == (old offers)[index..].filter(offer => offer != dropped)
 
     offer = offers[index]
-    prove (old offers)[index..] == [offer] + (old offers)[index + 1..]
     offers[start - 1] = offer
     start -= Int(offer != dropped)
   }

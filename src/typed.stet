@@ -62,12 +62,7 @@ pub proof fn pieces_join(typed: Typed, first: [u8], second: [u8]) {
   decreases second.size
   claim typed.after(first + second) == typed.after(first).after(second)
 
-  if not second.is_empty() {
-    pieces_join(typed, first, second[..second.size - 1])
-    prove (first + second)[..first.size + second.size - 1] == first + second[..second.size - 1]
-    unfold typed.after(first + second)
-    unfold typed.after(first).after(second)
-  }
+  if not second.is_empty() { pieces_join(typed, first, second[..second.size - 1]) }
 }
 
 pub proof fn stitches_join(first: [u8], second: [u8]) {
@@ -81,9 +76,7 @@ pub proof fn within_a_line(typed: Typed, text: [u8]) {
 
   if text.last() is some(last) {
     within_a_line(typed, text[..text.size - 1])
-    prove text == text[..text.size - 1] + [last]
     stitches_join(text[..text.size - 1], [last])
-    unfold typed.after(text)
   }
 }
 
@@ -91,9 +84,5 @@ pub proof fn past_a_line(typed: Typed, text: [u8], end: Int) {
   require 0 <= end < text.size, text[end] == '\n', not text[..end].has('\n')
   claim typed.after(text) == typed.with(stitches_in(text[..end])).ended().after(text[end + 1..])
 
-  prove text == text[..end + 1] + text[end + 1..] and text[..end + 1][..end] == text[..end]
-
-  pieces_join(typed, text[..end + 1], text[end + 1..])
   within_a_line(typed, text[..end])
-  unfold typed.after(text[..end + 1])
 }

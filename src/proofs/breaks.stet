@@ -43,7 +43,6 @@ proof fn legal_run_needs_no_knits(limit: Limit, run: Stitches) {
   prove every knits: Stitches { knits == 0 or not is_tight(limit, run, knits) } by {
     if knits != 0 {
       allows_fewer(limit, run & ~(knits & ~only(knits.trailing_zeros())), run)
-      prove can_spare(limit, run, knits, knits.trailing_zeros())
     }
   }
 }
@@ -57,7 +56,6 @@ proof fn first_is_needed(limit: Limit, length: Int, knits: Stitches, first: Int)
   }
 
   if is_tight(limit, run, knits) and knits.trailing_zeros() == first {
-    prove not can_spare(limit, run, knits, first)
     prove (run & ~knits) | only(first) == run & ~(knits & ~only(first))
   }
 }
@@ -174,7 +172,6 @@ proof fn turned_breaks(limit: Limit, run: Stitches, ways: [Break], steps: Int, t
     prove is_within(knits, turn(run, steps, width))
     prove turn(back, steps, width) == knits and is_within(back, run) by bits
     tight_when_turned(limit, run, back, steps)
-    if ways.find_where(way => way.knits == back) is some(at) { prove turned[at].knits == knits }
   }
 }
 
@@ -193,8 +190,6 @@ proof fn turns_as_it_moves(width: Width, knits: Stitches, before: Int, after: In
 
   next = turn(only(before), 1, width)
   prove turn(next, steps, width) == turn(only(after), 1, width) by bits
-  prove is_within(knits | only(before), whole_row(width)) by bits
-  prove is_within((knits & ~only(before)) | next, whole_row(width)) by bits
   turns_by_parts(width, knits, only(before), steps)
   turns_by_parts(width, knits & ~only(before), next, steps)
 }
@@ -236,7 +231,6 @@ proof fn turned_is_right(limit: Limit, run: Stitches, way: Break, steps: Int) {
     moved = moved_left(width, way.knits, place)
     prove turn(only(place), steps, width) == only(stitch) and place < width by bits
     turns_as_it_moves(width, way.knits, place, stitch, steps)
-    prove can_move(limit, run, way.knits, place)
     turned_leaves_the_same(limit, run, moved, steps)
   }
 }

@@ -110,12 +110,7 @@ proof fn clear_is_workable(design: Design) {
   prove every row, choices in all {
     limit_of(design).has_room(choices.forced, choices.allowed)
   } by {
-    prove is_row_clear(design, row) and (row + 1 == all.size or is_row_clear(design, row + 1))
     clear_row_has_room(design, row)
-  }
-
-  prove every row in 1..all.size {
-    all[row - 1].forced & all[row].allowed == 0 and all[row - 1].allowed & all[row].forced == 0
   }
 }
 
@@ -128,16 +123,6 @@ proof fn stretch_is_nearest(design: Design, first: Int, stretch: [Choices]) {
   claim every at in 0..stretch.size { nearest(design, first + at) == chosen(limit, stretch, at) }
 
   all = all_choices(design)
-  prove every at, choices in stretch { limit.has_room(choices.forced, choices.allowed) } by {
-    prove choices == all[first + at]
-  }
-
-  prove every at in 1..stretch.size {
-    stretch[at - 1].forced & stretch[at].allowed == 0
-      and stretch[at - 1].allowed & stretch[at].forced == 0
-  } by {
-    prove stretch[at] == all[first + at] and stretch[at - 1] == all[first + at - 1]
-  }
 
   prove every at in 0..stretch.size {
     nearest(design, first + at) == chosen(limit, stretch, at)
@@ -151,9 +136,7 @@ proof fn lone_row_takes_its_best(limit: Limit, rows: [Choices]) {
   claim chosen(limit, rows, 0) == mask_of(limit.best(rows[0].forced, rows[0].allowed))
 
   free: [Offer] = [0]
-  free_is_first_base(limit, rows, free)
   table_gives_chosen(limit, rows, 0, free)
-  unfold chosen(limit, rows, 1)
   prove best_on(limit, rows[0], free, 0) == limit.best(rows[0].forced, rows[0].allowed)
 }
 

@@ -126,9 +126,7 @@ proof fn cost_of_nearest(design: Design, end: Size) {
     nearest_suits(design, row)
     chosen_suits(limit_of(design), all_choices(design), row)
     least_suits(limit_of(design), all_choices(design), row, nearest(design, end))
-    changes_are_knits(wanted(design, row), nearest(design, row), 0xffff)
     prove nearest(design, row) & wanted(design, row) == nearest(design, row)
-    prove nearest(design, row) ^ wanted(design, row) == wanted(design, row) & ~nearest(design, row)
   }
 }
 
@@ -181,7 +179,6 @@ proof fn rival_suits(design: Design, rival: [Stitches], row: Size) {
 
   slips = trimmed(design, rival, row)
   rival_keeps_locks(design, rival, row)
-  if row > 0 { rival_keeps_locks(design, rival, row - 1) }
   if row + 1 < rival.size { rival_keeps_locks(design, rival, row + 1) }
   prove slips & forced_slips(design, row - 1) == 0
   prove slips & forced_slips(design, row + 1) == 0 and slips & trimmed(design, rival, row + 1) == 0
@@ -233,7 +230,6 @@ proof fn rival_is_no_nearer(design: Design, rival: [Stitches]) {
   conflicts_are_real(design, rival)
   cost_of_nearest(design, height)
   cost_of_rival(design, rival, height)
-  unfold chosen(limit_of(design), all_choices(design), height)
 }
 
 // Charts that agree from `start` up have their difference in changes below it.
@@ -248,8 +244,6 @@ proof fn same_above(design: Design, a: [Stitches], b: [Stitches], start: Size) {
     same_above(design, a, b, start + 1)
     distance_by_masks(design, a, start)
     distance_by_masks(design, b, start)
-    whole = whole_row(design.picture.width)
-    prove (a[start] ^ wanted(design, start)) & whole == (b[start] ^ wanted(design, start)) & whole
   }
 }
 
@@ -260,13 +254,6 @@ proof fn same_colors(design: Design, a: [Stitches], b: [Stitches], row: Size, st
   }
 
   claim u32((a[row] ^ b[row]) & whole_row(design.picture.width)) >> start == 0
-
-  differing = u32((a[row] ^ b[row]) & whole_row(design.picture.width)) >> start
-  if differing != 0 {
-    stitch = start + differing.trailing_zeros()
-    prove stitch < design.picture.width and has(a[row], stitch) != has(b[row], stitch) by bits
-    prove shown(design, a, row, stitch) != shown(design, b, row, stitch)
-  }
 }
 
 // A tie goes to the lower mask, which knits the leftmost stitch where the two differ.
@@ -289,7 +276,6 @@ proof fn tie_has_the_change(
 
   tie_has_the_lower_mask(design, slips, rival, row)
   same_colors(design, slips, rival, row, stitch + 1)
-  prove has(slips[row], stitch) != has(rival[row], stitch)
   lower_mask_knits(design.picture.width, wanted(design, row), slips[row], rival[row], stitch)
   changes_by_masks(design, slips, row)
 }
@@ -318,8 +304,6 @@ proof fn same_mask_above(design: Design, slips: [Stitches], rival: [Stitches], r
     nearest_suits(design, row)
     forced_is_wanted(design, row)
     prove rival[row] & wanted(design, row) == slips[row] & wanted(design, row) by bits
-  } else {
-    unfold chosen(limit_of(design), all_choices(design), row)
   }
 }
 
@@ -339,7 +323,6 @@ proof fn tie_has_the_lower_mask(design: Design, slips: [Stitches], rival: [Stitc
   cost_of_nearest(design, row + 1)
   clear_is_workable(design)
   chosen_suits(limit, all, row)
-  least_suits(limit, all, row, nearest(design, row + 1))
   cost_of_rival(design, rival, row)
   score_of_rival(design, rival, row)
   prove least_score(limit, all, row, nearest(design, row + 1))
@@ -368,6 +351,7 @@ proof fn beats_every_rival(chart: Chart) {
       distance(design, chart.slips) + Int(design.first_yarn is :light) <= distance(other, rival)
     }
   } by {
+    // The other yarn had its own search.
     rival_is_no_nearer(other, rival)
   }
 

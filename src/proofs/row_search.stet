@@ -1,10 +1,10 @@
 // Why the few masks that a row tries are enough.
 part of row_search
 
-import ../breaks { can_move, can_spare, is_break, is_settled, is_tight, moved_left }
+import ../breaks { can_move, can_spare, is_break, is_settled, moved_left }
 import ../one_row {
-  allows_fewer, allows_mixed, best_fits, best_is_least, is_apart, knit_count, knitting_costs,
-  more_room_is_no_worse, offer_has_both, only,
+  allows_fewer, allows_mixed, best_fits, best_is_least, is_apart, knit_count, more_room_is_no_worse,
+  only,
 }
 import ../stitches { has }
 import ../subset_table { entry_after_push, is_bounded }
@@ -68,7 +68,6 @@ proof fn whole_is_offered(
   slips = mask_of(offer)
   prove added / unit_cost == offer / unit_cost and mask_of(added) == slips & contested by bits
   prove is_bounded(added, cost_beneath(offer) + 16, slips)
-  prove only_adds(before, before + [added], offer)
   prove every above: Stitches {
     if is_within(above, contested) {
       entry(before + [added], above)
@@ -78,8 +77,6 @@ proof fn whole_is_offered(
     entry_after_push(before, added, above)
     allows_fewer(limit, slips & ~above, slips)
     legal_is_fewest(limit, forced, slips & ~above)
-    knitting_costs(slips, above)
-    prove mask_of(added) & above == slips & above
   }
 }
 
@@ -87,13 +84,8 @@ proof fn legal_is_fewest(limit: Limit, forced: Stitches, slips: Stitches) {
   require limit.fits(forced, slips, slips)
   claim limit.fewest(forced, slips) == knit_count(slips)
 
-  allows_fewer(limit, forced, slips)
   best_fits(limit, forced, slips)
   best_is_least(limit, forced, slips, slips)
-  best = mask_of(limit.best(forced, slips))
-  offer_has_both(best)
-  offer_has_both(slips)
-  prove knit_count(best) >= knit_count(slips) by bits
 }
 
 proof fn break_leaves_the_rest(
@@ -118,10 +110,7 @@ proof fn break_leaves_the_rest(
 
   prove is_within(knits, slips) and slips & knits == knits
   prove (offer ^ knits) / unit_cost == offer / unit_cost by bits
-  prove (offer ^ knits) % unit_cost == slips & ~knits by bits
-  knitting_costs(slips, knits)
   allows_mixed(limit, slips, run, run & ~knits, slips & ~marks)
-  prove slips & ~knits & ~(marks & ~run) == (run & ~knits & run) | (slips & ~marks & ~run)
 }
 
 // A break that the search will try, and that costs nothing more beneath the row above.
@@ -208,10 +197,8 @@ proof fn settling_is_harmless(
   claim is_as_good(limit, run, forced, above, knits, settled)
 
   next = improved(limit, run, restless, knits)
-  unfold improved(limit, run, restless, knits)
   stitches = range_list(0, 16)
   if stitches.find_where(at => can_spare(limit, run, knits, at)) is some(stitch) {
-    prove next == knits & ~only(stitch)
     sparing_improves(limit, run, forced, contested, above, knits, stitch)
     settling_is_harmless(limit, run, forced, contested, above, next)
   } else if stitches.find_where(at => has(restless, at) and can_move(limit, run, knits, at))
@@ -223,13 +210,6 @@ proof fn settling_is_harmless(
     prove every stitch in 0..16 {
       stitches[stitch] == stitch and not can_spare(limit, run, knits, stitch)
     }
-
-    prove every stitch in 0..16 {
-      stitches[stitch] == stitch
-        and not (has(restless, stitch) and can_move(limit, run, knits, stitch))
-    }
-
-    prove next == knits and is_tight(limit, run, knits)
   }
 }
 
@@ -247,9 +227,6 @@ proof fn sparing_improves(
   spec next = knits & ~only(stitch)
   claim is_as_good(limit, run, forced, above, knits, next)
   claim rank(run, contested, next) < rank(run, contested, knits)
-
-  prove next.count_ones() < knits.count_ones() by bits
-  prove knit_count(run & ~next & ~above) <= knit_count(run & ~knits & ~above) by bits
 }
 
 proof fn moving_improves(
@@ -272,10 +249,7 @@ proof fn moving_improves(
 
   prove stitch < limit.width by bits
   target = if stitch + 1 < limit.width { stitch + 1 } else { 0 }
-  prove turn(only(stitch), 1, limit.width) == only(target) by bits
   prove run & ~next == run & ~moved_left(limit.width, knits, stitch)
-  prove not has(forced, target) and not has(contested, stitch) and target != stitch by bits
-  prove target > 0 or contested.trailing_zeros() < stitch by bits
   prove next == run & ((knits & ~only(stitch)) | only(target))
   prove next & forced == 0 by bits
   trading_improves(run, contested, above, knits, stitch, target)
@@ -319,7 +293,6 @@ proof fn good_break_is_good(
   best_fits(limit, forced, slips & ~above)
   allows_fewer(limit, run & ~(run & ~best), best)
   settling_is_harmless(limit, run, forced, contested, above, run & ~best)
-  unfold good_break(limit, slips, run, forced, contested, above)
 
   // The best mask can take the settled break for this run, and be no worse.
   inside = run & ~good & ~above
@@ -332,8 +305,6 @@ proof fn good_break_is_good(
   prove best & run == run & ~(run & ~best) & ~above
   knits_add_up(mixed, run)
   knits_add_up(best, run)
-  offer_has_both(mixed)
-  offer_has_both(best)
 }
 
 proof fn break_is_no_better(
@@ -360,29 +331,12 @@ proof fn break_is_no_better(
     }
   } by {
     good_break_is_good(limit, slips, run, forced, contested, above)
-    prove is_within(forced, slips & ~knits & ~above) by bits
     more_room_is_no_worse(limit, forced, slips & ~knits & ~above, slips & ~above)
-    prove limit.fewest(forced, slips & ~above) <= limit.fewest(forced, slips & ~knits & ~above)
   }
 }
 
 proof fn knits_add_up(slips: Stitches, set: Stitches) {
   claim knit_count(slips) + 16 == knit_count(slips & set) + knit_count(slips & ~set) by bits
-}
-
-proof fn best_on_one_more(
-  limit: Limit,
-  choices: Choices,
-  below: [Offer],
-  at: Int,
-  above: Stitches,
-) {
-  require 0 <= at < below.size
-  claim best_on(limit, choices, below[..at + 1], above)
-    == min(best_on(limit, choices, below[..at], above), best_over(limit, choices, below[at], above))
-
-  unfold best_on(limit, choices, below[..at + 1], above)
-  prove below[..at + 1][..at] == below[..at]
 }
 
 // Says what `build_table` starts from, on top of one offer.
@@ -396,7 +350,6 @@ proof fn free_is_offered(limit: Limit, choices: Choices, beneath: Offer) {
   claim offer <= u32.max_value(), mask_of(offer) == free, cost_beneath(offer) == beneath / unit_cost
   claim limit.has_room(choices.forced, free), limit.allows(free & ~marks)
 
-  offer_has_both(free)
   allows_fewer(limit, 0, choices.forced)
   best_fits(limit, 0, free)
   prove free & ~marks == mask_of(limit.best(0, free))
@@ -420,16 +373,12 @@ proof fn builds_on_one_more(
   claim is_built_on(limit, choices, allowed_above, below[..at + 1], after)
   claim stays_within(after, highest_cost(below) + 16, choices.allowed)
 
-  unfold only_adds(before, after, offer)
   prove every above: Stitches {
     if is_within(above, allowed_above) {
       entry(after, above) == best_on(limit, choices, below[..at + 1], above) / unit_cost
     }
   } by {
-    best_on_one_more(limit, choices, below, at, above)
     prove mask_of(offer) & ~above == choices.allowed & ~above & ~mask_of(below[at])
-    prove least_price(limit, offer, choices.forced, above)
-      == best_over(limit, choices, below[at], above) / unit_cost
   }
 }
 
@@ -443,7 +392,6 @@ proof fn locks_only_cost(limit: Limit, choices: Choices, beneath: Offer, above: 
   claim limit.has_room(choices.forced, free), loose <= locked < 17 * unit_cost
   claim if is_within(choices.forced, mask_of(loose)) { loose == locked }
 
-  allows_fewer(limit, 0, choices.forced)
   best_fits(limit, 0, free)
   best_fits(limit, choices.forced, free)
   best_is_least(limit, 0, free, mask_of(locked))

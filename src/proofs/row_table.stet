@@ -1,7 +1,7 @@
 // How the row table's lists hold the breaks.
 part of row_table
 
-import ../breaks { can_move, can_spare, lists_breaks, lists_runs }
+import ../breaks { can_spare, lists_breaks, lists_runs }
 import ../one_row { allows_fewer, allows_mixed, best_fits, offers_add_up, only }
 
 spec fn is_stored(way: Break, knits: [Stitches], movable: [Stitches], at: Int) -> Bool {
@@ -68,18 +68,6 @@ proof fn stored_breaks(
   require end <= knits.size, knits.size == movable.size
   require every at, way in ways { is_stored(way, knits, movable, start + at) }
   claim has_breaks(limit, run, knits, movable, start, end)
-
-  prove every at in start..end {
-    ways[at - start] == Break { knits: knits[at], movable: movable[at] }
-  }
-
-  prove every tight: Stitches {
-    if is_tight(limit, run, tight) {
-      any at in start..end { knits[at] == tight }
-    }
-  } by {
-    if ways.find_where(way => way.knits == tight) is some(at) { prove knits[start + at] == tight }
-  }
 }
 
 proof fn listed_is_break(rows: RowTable, run: Run, at: Int) {
@@ -104,22 +92,7 @@ proof fn settled_is_coming(rows: RowTable, cursor: Cursor, knits: Stitches) {
   prove is_tight(limit, run, knits)
   prove every at in cursor.next..cursor.end {
     if rows.knits[at] == knits { rows.awaits(cursor, at) }
-  } by {
-    prove is_right(limit, run, Break { knits, movable: rows.movable[at] })
-    both = rows.movable[at] & cursor.restless
-    if both != 0 {
-      stitch = both.trailing_zeros()
-      prove has(rows.movable[at], stitch) and has(cursor.restless, stitch) by bits
-      prove can_move(limit, run, knits, stitch)
-    }
   }
-}
-
-proof fn keeps_low_bits(word: u64, spare: Int) {
-  require 0 <= spare < 64
-  claim every lane in 0..64 {
-    has_bit(word & (u64.max_value() >> spare), lane) == (has_bit(word, lane) and lane + spare < 64)
-  } by bits
 }
 
 // No mask is better, among those that slip as many of the forced stitches.
@@ -134,11 +107,9 @@ proof fn best_keeps_what_it_slips(limit: Limit, forced: Stitches, allowed: Stitc
   spec slips = mask_of(limit.best(0, allowed))
   claim is_best_so_far(limit, forced, allowed, slips), offer_of(slips) == limit.best(0, allowed)
 
-  allows_fewer(limit, 0, forced)
   allows_fewer(limit, forced & slips, forced)
   best_fits(limit, 0, allowed)
   best_fits(limit, forced & slips, allowed)
-  best_is_least(limit, forced & slips, allowed, slips)
   best_is_least(limit, 0, allowed, mask_of(limit.best(forced & slips, allowed)))
 }
 
@@ -163,11 +134,8 @@ proof fn best_is_tight(limit: Limit, forced: Stitches, run: Stitches) {
     if can_spare(limit, run, knits, stitch) {
       more = run & ~(knits & ~only(stitch))
       best_is_least(limit, forced & run, run, more)
-      prove offer_of(more) < offer_of(run & ~knits) by bits
     }
   }
-
-  prove is_tight(limit, run, knits)
 }
 
 // The runs are apart, so each can be chosen by itself.

@@ -3,11 +3,10 @@ part of search
 
 import ../full_search { chosen_suits, is_table_below, is_workable, next_table, table_gives_least }
 import ../one_row { Limit, is_within }
-import ../row_search { best_is_finite, best_on, can_contest, can_sit_on, is_built_on }
+import ../row_search { best_on, can_contest, can_sit_on, is_built_on }
 import ../row_table { Offer, unit_cost }
 import ../subset_table {
-  entry, highest_cost, is_lowered, is_near, is_thinned, is_unmarked, lowers_each_entry,
-  stays_within,
+  entry, highest_cost, is_lowered, is_thinned, is_unmarked, lowers_each_entry, stays_within,
 }
 
 // Each row has a stitch in contest with the next.
@@ -76,26 +75,12 @@ spec fn are_bases(
 proof fn free_is_first_base(limit: Limit, stretch: [Choices], offers: [Offer]) {
   require stretch.size > 0, offers == [0]
   claim is_base(limit, stretch, 0, offers)
-
-  prove every slips: Stitches { entry(offers, slips) == 0 }
-}
-
-proof fn band_is_stretch(limit: Limit, stretch: [Choices], start: Int, end: Int) {
-  require is_stretch(limit, stretch), 0 <= start < end <= stretch.size
-  claim is_stretch(limit, stretch[start..end])
-  claim every offers: List<Offer> {
-    if is_base(limit, stretch, start, offers) { is_sound(stretch[start..end], 0, offers) }
-  }
 }
 
 proof fn can_build_on(limit: Limit, band: [Choices], row: Int, offers: [Offer]) {
   require is_stretch(limit, band), is_sound(band, row, offers), row + 1 < band.size <= 2049
   claim can_sit_on(limit, band[row], offers),
     can_contest(limit, band[row].forced, band[row + 1].allowed)
-
-  prove band[row].allowed & band[row + 1].allowed != 0
-    and band[row].forced & band[row + 1].allowed == 0
-  prove limit.has_room(band[row + 1].forced, band[row + 1].allowed)
 }
 
 proof fn built_is_step(limit: Limit, band: [Choices], row: Int, below: [Offer], built: [Offer]) {
@@ -104,13 +89,6 @@ proof fn built_is_step(limit: Limit, band: [Choices], row: Int, below: [Offer], 
   require stays_within(built, highest_cost(below) + 16, band[row - 1].allowed)
   claim is_step(limit, band, row, below, built), is_sound(band, row, built)
   claim every offer in built { is_unmarked(offer) }
-
-  prove band[row - 1].allowed & band[row].forced == 0 and highest_cost(below) <= 16 * row
-  prove is_within(0, band[row].allowed)
-
-  can_build_on(limit, band, row - 1, below)
-  best_is_finite(limit, band[row - 1], below, 0)
-  prove entry(built, 0) < 65_535
 }
 
 proof fn thinned_is_step(
@@ -145,12 +123,8 @@ proof fn band_has_table(
   claim can_sit_on(limit, stretch[start + at], tables[at].offers)
   claim every offer in tables[at].offers { is_unmarked(offer) }
 
-  band = stretch[start..end]
-  prove band[at] == stretch[start + at] and is_sound(band, at, tables[at].offers)
   if at > 0 {
     band_has_table(limit, stretch, start, end, tables, at - 1)
-    prove band[at - 1] == stretch[start + at - 1]
-    prove is_step(limit, band, at, tables[at - 1].offers, tables[at].offers)
     next_table(limit, stretch, start + at - 1, tables[at - 1].offers, tables[at].offers)
   }
 }
@@ -168,18 +142,8 @@ proof fn next_base(
   claim is_base(limit, stretch, row, lowered)
 
   least = entry(thinned, 0)
-  prove not thinned.is_empty() and least == entry(full, 0)
   prove every slips: Stitches { entry(lowered, slips) == entry(full, slips) - least } by {
     lowers_each_entry(thinned, least, lowered, slips)
-  }
-
-  prove any offer in full { offer / unit_cost == least }
-  prove every at, offer in lowered {
-    offer / unit_cost <= 16 and mask_of(offer) & stretch[row].forced == 0
-  } by {
-    prove full.has(thinned[at]) and is_near(full, thinned[at])
-    prove mask_of(offer) == mask_of(thinned[at])
-      and offer / unit_cost == thinned[at] / unit_cost - least
   }
 }
 

@@ -43,26 +43,7 @@ proof fn one_more_leader(
   claim has_led(offers, leaders + [leader], after)
 
   place = before.find(leader) else 0
-  prove offers[place] == leader and stands_for(leader, leader)
-  prove is_near(offers, leader)
   fewer_are_left(before, after, place)
-  prove every index, offer in offers {
-    if after[index] == dropped {
-      is_led(leaders + [leader], offer)
-    } else {
-      after[index] == offer and is_near(offers, offer)
-    }
-  } by {
-    prove (leaders + [leader])[leaders.size] == leader
-    if before[index] == dropped {
-      prove is_led(leaders, offer)
-      if leaders.find_where(other => stands_for(other, offer)) is some(at) {
-        prove (leaders + [leader])[at] == leaders[at]
-      }
-    } else if not stands_for(leader, offer) {
-      prove offer / unit_cost <= leader / unit_cost + 16 by bits
-    }
-  }
 }
 
 proof fn fewer_are_left(before: [Offer], after: [Offer], place: Int) {
@@ -102,28 +83,6 @@ proof fn round_keeps_thinning(
   prove every offer in rest {
     all.has(offer) and (is_near(all, offer) or not is_near(rest, offer))
   }
-
-  prove every leader in earlier + leaders { all.has(leader) and is_near(all, leader) }
-  prove every offer in survivors { all.has(offer) and is_near(all, offer) }
-  prove every offer in all { survivors.has(offer) or is_led(earlier + leaders, offer) } by {
-    is_led_by_either(earlier, leaders, offer)
-    if rest.find(offer) is some(at) {
-      prove if left[at] != dropped { survivors.has(left[at]) }
-    }
-  }
-}
-
-proof fn is_led_by_either(some_leaders: [Offer], others: [Offer], offer: Offer) {
-  claim if is_led(some_leaders, offer) or is_led(others, offer) {
-    is_led(some_leaders + others, offer)
-  }
-
-  both = some_leaders + others
-  if some_leaders.find_where(leader => stands_for(leader, offer)) is some(at) {
-    prove stands_for(both[at], offer)
-  } else if others.find_where(leader => stands_for(leader, offer)) is some(at) {
-    prove stands_for(both[some_leaders.size + at], offer)
-  }
 }
 
 proof fn thinning_keeps_entries(all: [Offer], leaders: [Offer], left: [Offer]) {
@@ -134,11 +93,8 @@ proof fn thinning_keeps_entries(all: [Offer], leaders: [Offer], left: [Offer]) {
   claim every offer in kept { all.has(offer) and is_near(all, offer) }
   claim every above: Stitches { entry(kept, above) == entry(all, above) } by {
     if not leaders.is_empty() {
-      prove every offer in kept { all.has(offer) }
-      prove entry(all, above) <= entry(kept, above)
       prove every offer in all { entry(kept, above) <= price(offer, above) } by {
         if leaders.find_where(leader => stands_for(leader, offer)) is some(at) {
-          prove kept[at] == leaders[at]
           leader_is_no_dearer(leaders[at], offer, above)
         } else {
           prove kept.has(offer)
