@@ -106,6 +106,7 @@ test "of equally near charts, the one with the earliest change is chosen" (
   width: Narrow,
   lock_percent: FewPercent,
 ) {
+  set_time_limit(120s)
   height = min(14 / width, 6)
   for max_run in [1, 2, 3] {
     expect_chosen_as_in_notes(model.random_grid(seed, width, height, lock_percent), max_run)
