@@ -41,8 +41,10 @@ fn read_picture(path: Path?) -> Picture {
   parser.finish()
 }
 
-fn main() -> u8 {
-  options = cli.read<Options>("slipfit") catch e { return cli.report(e) }
+// Returns the exit code, unless it fails to print.
+fn run_tool() -> u8 {
+  // The help goes through `cli.report` too, so that main can tell if it was lost.
+  options = cli.read<Options>("slipfit", prints_help: false) catch e { return cli.report(e) }
   wanted = read_picture(options.picture?.path()) catch e {
     return match e {
       ParseError(mistake) => report(bad_input, mistake.message())
@@ -54,10 +56,17 @@ fn main() -> u8 {
     return report(unworkable_locks, e.message())
   }
 
+  printout.print(chart)
+  0
+}
+
+fn main() -> u8 {
+  var exit_code: u8 = 0
+
   // This fails if any output is lost, however it was written.
-  io.with_stdout(_ => printout.print(chart)) catch e {
+  io.with_stdout(_ => { exit_code = run_tool() }) catch e {
     return report(lost_output, "the output is incomplete: {e}")
   }
 
-  0
+  exit_code
 }

@@ -1,4 +1,5 @@
 // Everything that's printed about a chart, a page at a time.
+import io
 import ./chart { Chart }
 import ./drawing
 import ./instructions
@@ -10,15 +11,15 @@ const page_size = 256 * 1024
 // A chart of this many rows takes about one page.
 const short_chart = 1000
 
-// Writes to standard output. Another core fills the next page while one is being written, unless
-// the chart is too short to be worth starting a thread.
+// Writes to standard output, and fails at the first page that's lost. Another core fills the next
+// page while one is being written, unless the chart is too short to be worth starting a thread.
 pub fn print(chart: Chart) {
   page_count = if chart.slips.size <= short_chart { 1 } else { 2 }
   var pages = List.filled_by(page_count, _ => Page.new(page_size)), progress = Progress {}
   _ = pages.pipeline(
     Int.max_value(),
     (_, edit page) => fill_page(chart, edit progress, edit page),
-    (_, edit page) => Stdout.write(page.text()),
+    (_, edit page) => io.with_stdout(add => add(page.text())),
   )
 }
 
