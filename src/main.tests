@@ -1,5 +1,5 @@
 // These tests run the real main on a simulated machine.
-import server/scenarios { CommandResult, run_command }
+import server/scenarios { CommandResult, run_command, start_command }
 import ./knitter
 import ./model
 import ./plain_drawing
@@ -35,6 +35,14 @@ test "a picture that can't be read is refused" with scenarios {
       2,
       "line 1, column 2: a stitch is # (dark), . (light), X (locked dark) or O (locked light)",
     )
+  })
+}
+
+test "a mistake that's typed at a terminal is reported at once" with scenarios {
+  with_tool(() => {
+    tool = start_command("", has_terminal: true)
+    tool.type_text("##\r#\r")
+    expect tool.wait_for_exit(10s) == 2
   })
 }
 
