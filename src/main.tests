@@ -72,6 +72,26 @@ test "locks that can't be knitted are explained for both yarns" with scenarios {
 
 type Height = Int where 1 <= it <= 12
 
+const mistakes: List<Text> = ["?", "é", "\r ", "#", "#".repeat(16)]
+
+test "a bad picture is refused without waiting for the rest of it" (
+  seed: u64,
+  width: Width,
+  height: Height,
+  place: u8,
+  which: u8,
+) with scenarios {
+  tidy = model.drawing(model.random_grid(seed, width, height + 1, 20))
+  at = place % (tidy.size + 1)
+  text = "{tidy[..at]}{mistakes[which % mistakes.size]}{tidy[at..]}\n"
+  with_tool(() => {
+    tool = start_command("")
+    tool.type_text(text)
+    expect tool.wait_for_exit(10s) == 2
+    expect tool.stdout() == "" and tool.stderr() == run_command("", input: text).stderr
+  })
+}
+
 // Reads one of the two printed grids back, from the bottom up.
 fn printed_grid(lines: [Str], panel: Int, height: Int) -> model.Grid {
   lines[3..3 + height].reversed().map(line => {
