@@ -29,12 +29,7 @@ fn report(exit_code: u8, message: Str) -> u8 {
 fn read_picture(path: Path?) -> Picture {
   var input = io.reader_or_stdin(path), parser = Parser.new()
   while input.fill(1) > 0 {
-    parser.add(input.buffered()) catch mistake {
-      // Read to the end even so, or a program that's writing the picture would be cut off.
-      while input.next() is not none {}
-      fail mistake
-    }
-
+    parser.add(input.buffered())
     input.skip(input.buffered().size)
   }
 
