@@ -46,6 +46,15 @@ test "a mistake that's typed at a terminal is reported at once" with scenarios {
   })
 }
 
+test "a line with no end is refused, and not kept" with scenarios {
+  symbol = each("\u{0}", "#")
+  with_tool(() => {
+    tool = start_command("")
+    tool.type_text(symbol.repeat(1000))
+    expect tool.wait_for_exit(10s) == 2
+  })
+}
+
 test "the limit on runs is 3, unless another is given" with scenarios {
   with_tool(() => {
     plain = "............\n............\n"
