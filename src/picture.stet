@@ -68,6 +68,9 @@ pub fn Parser.new() -> Parser {
 pub fn Parser.add(edit self, piece: [u8]) {
   claim if succeeds { @typed() == (old self).typed().after(piece) }
 
+  // A line that's too wide is refused before it ends.
+  claim if succeeds { @typed().open.size <= max_width }
+
   var rest = piece
   while rest.cut('\n') is (line, some(after)) {
     invariant @typed().after(rest) == (old self).typed().after(piece)

@@ -77,3 +77,37 @@ test "the plain parser agrees about the start and the end of the text" {
     + each("", "\r", "\r\n", "\r\r\n", "\n\r")
   expect_plain_outcome(text, each(1, 2, 99))
 }
+
+// Tests whether a text has gone wrong already. A byte-order mark may have been cut short, and a
+// line isn't uneven until it ends, since that message gives its width.
+fn has_mistake(start: [u8]) -> Bool {
+  mark = "\u{feff}".bytes
+  last_line = start.count(byte => byte == '\n') + 1
+  [0, 1, 2].all(missing => {
+    text = concat([start, mark.last_items(missing), "\n"]).utf8_lossy()
+    match outcome(() => plain_picture.parse(text)) {
+      :parsed(_) | :refused(:empty) => false
+      :refused(:uneven(line, _, _)) => line < last_line
+      :refused(_) => true
+    }
+  })
+}
+
+test "a text is refused at the very byte where it goes wrong" (
+  seed: u64,
+  width: Width,
+  insertions: List<(u8, u8)>,
+) {
+  var text = copy model.drawing(model.random_grid(seed, width, 3, 20)).bytes
+  for (place, which) in insertions {
+    at = place % (text.size + 1)
+    text.replace_range(at, at, copy intruders[which % intruders.size].bytes)
+
+    var parser = Parser.new(), is_refused = false
+    for index, byte in text {
+      parser.add([byte]) catch _ { is_refused = true }
+      expect is_refused == has_mistake(text[..=index])
+      if is_refused { break }
+    }
+  }
+}
