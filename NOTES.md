@@ -25,6 +25,8 @@
 - A row can never be all slipped, whatever the limit, since its run would have no end.
 - The two edge stitches in the instructions aren't part of the chart, and don't shorten a run across
   the repeat.
-- In a picture, blank lines, spaces, tabs and a byte-order mark are skipped, and `x` and `o` lock too.
+- In a picture, blank lines, spaces, tabs and a byte-order mark at the start are skipped, and `x` and
+  `o` lock too. A line ends with LF or CR LF, and a CR by itself is refused.
+- Reading stops at the picture's first mistake, which is reported without waiting for the rest.
 - Messages count rows and stitches from the picture's top left. The chart and the instructions count
   knitted rows from the bottom, two to each chart row.

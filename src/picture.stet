@@ -51,12 +51,12 @@ pub type Parser {
   rows: List<Row> = [],
   width: Width? = none,
   blank_lines: Size = 0,
-  unfinished_line: List<u8> = [],
+  line: Line = Line {},
 }
   claim @width is not none or @rows.is_empty()
 
 pub spec fn Parser.typed(self) -> Typed {
-  Typed { lines: spelled_rows(@rows, @width else 1), open: stitches_in(@unfinished_line) }
+  Typed { lines: spelled_rows(@rows, @width else 1), open: @line.stitches() }
 }
 
 pub fn Parser.new() -> Parser {
@@ -76,23 +76,19 @@ pub fn Parser.add(edit self, piece: [u8]) {
     invariant @typed().after(rest) == (old self).typed().after(piece)
 
     proof past_a_line(@typed(), rest, line.size)
-    proof stitches_join(@unfinished_line, line)
-    @unfinished_line.extend(line)
-    spec stitches = stitches_in(@unfinished_line)
-    if @unfinished_line.last() == '\r' { @unfinished_line.pop() }
-    prove stitches_in(@unfinished_line) == stitches
+    @line.add(line, @line_number())
     @end_line()
     rest = if @width is some(width) { add_tidy_lines(edit @rows, after, width) } else { after }
   }
 
   proof within_a_line(@typed(), rest)
-  proof stitches_join(@unfinished_line, rest)
-  @unfinished_line.extend(rest)
+  @line.add(rest, @line_number())
 }
 
 pub fn Parser.finish(take self) -> Picture {
   claim if succeeds { (old self).typed().draws(result) }
 
+  if @line.has_return { fail @line.unknown_symbol(@line_number()) }
   @end_line()
   if @rows.is_empty() { fail ParseError.empty }
   @rows.reverse()
@@ -100,39 +96,90 @@ pub fn Parser.finish(take self) -> Picture {
 }
 
 fn Parser.end_line(edit self) {
-  claim if succeeds {
-    @typed() == (old self).typed().ended() and @unfinished_line.is_empty()
-  }
+  claim if succeeds { @typed() == (old self).typed().ended() }
 
-  line_number = @rows.size + @blank_lines + 1
-  var line = @unfinished_line[..]
-  if line_number == 1 {
-    // An editor may have put a second byte-order mark in front of the first.
-    for _ in 0..2 { line = without_mark(line) }
-  }
+  if @line.is_inside_mark() { fail @line.unknown_symbol(@line_number()) }
+  if Width.of(@line.count) is some(width) {
+    if @width is some(expected) and width != expected {
+      fail ParseError.uneven(@line_number(), width, expected)
+    }
 
-  (row, count) = parse_row(line, line_number)
-  @unfinished_line.clear()
-  if count == 0 {
+    @width = width
+    @rows.push(@line.row)
+  } else {
     @blank_lines += 1
+  }
+
+  @line = Line {}
+}
+
+fn Parser.line_number(self) -> Int { @rows.size + @blank_lines + 1 }
+
+// What's been read of a line. It keeps no text, so a long line takes no more memory.
+type Line {
+  row: Row = Row { dark: 0, locked: 0 },
+  count: StitchCount = 0,
+  columns: Size = 0,         // its stitches, spaces and tabs
+  mark_bytes: Size = 0,      // how much of `marks` came before those
+  has_return: Bool = false,  // Only a line feed may come next.
+}
+
+type StitchCount = Int where 0 <= it <= max_width
+
+const mark = "\u{feff}"
+
+// An editor may have put a second byte-order mark in front of the first.
+const marks = mark.repeat(2)
+
+fn Line.add(edit self, text: [u8], number: Int) {
+  claim never allocates
+  claim if succeeds { @stitches() == (old self).stitches() + stitches_in(text) }
+
+  for index, symbol in text {
+    invariant @stitches() == (old self).stitches() + stitches_in(text[..index])
+
+    proof stitches_join(text[..index], [symbol])
+    @add_symbol(symbol, number)
+  }
+}
+
+inline fn Line.add_symbol(edit self, symbol: u8, number: Int) {
+  claim if succeeds { @stitches() == (old self).stitches() + stitches_in([symbol]) }
+
+  if @has_return { fail @unknown_symbol(number) }
+  if number == 1 and @columns == 0 and marks.get(@mark_bytes) == symbol {
+    @mark_bytes += 1
     return
   }
 
-  width = Width.of(count) else fail ParseError.too_wide(line_number)
-  if @width is some(expected) and width != expected {
-    fail ParseError.uneven(line_number, width, expected)
+  if @is_inside_mark() { fail @unknown_symbol(number) }
+  if symbol == '\r' {
+    @has_return = true
+    return
   }
 
-  @width = width
-  @rows.push(row)
+  if symbol is not ' ' | '\t' {
+    (is_dark, is_locked) = match symbol {
+      '#' => (true, false)
+      '.' => (false, false)
+      'X' | 'x' => (true, true)
+      'O' | 'o' => (false, true)
+      else => fail @unknown_symbol(number)
+    }
+
+    @count = StitchCount.of(@count + 1) else fail ParseError.too_wide(number)
+    spec before = @row
+    @row.dark = (@row.dark <<% 1) | u16(is_dark)
+    @row.locked = (@row.locked <<% 1) | u16(is_locked)
+    prove every stitch in 1..16 { symbol_of(@row, stitch) == symbol_of(before, stitch - 1) } by bits
+  }
+
+  @columns += 1
 }
 
-fn without_mark(line: [u8]) -> [u8] {
-  from line
-  claim stitches_in(result) == stitches_in(line)
+fn Line.is_inside_mark(self) -> Bool { @mark_bytes % mark.size != 0 }
 
-  line.strip_prefix("\u{feff}") else line
-}
+fn Line.unknown_symbol(self, number: Int) -> ParseError { :unknown_symbol(number, @columns + 1) }
 
 // Reads lines that have the right number of stitches and nothing else, each as one vector. It stops
 // at any other line, or near the end, and returns the text from there on.
@@ -174,31 +221,4 @@ inline fn tidy_row(line: [u8], width: Width) -> Row? {
   letters = masks.bitmask_x16(k => symbols[k] & 0x40 != 0) >> spare
   if dark | light != whole_row(width) { return none }
   Row { dark, locked: letters }
-}
-
-// Returns the line's last 16 stitches, and how many it has in all.
-fn parse_row(line: [u8], line_number: Int) -> (Row, Int) {
-  claim if succeeds { ends_with_row(stitches_in(line), result.0, result.1) }
-
-  var row = Row { dark: 0, locked: 0 }, count = 0
-  for index, symbol in line {
-    invariant ends_with_row(stitches_in(line[..index]), row, count)
-
-    if symbol is ' ' | '\t' { continue }
-    (is_dark, is_locked) = match symbol {
-      '#' => (true, false)
-      '.' => (false, false)
-      'X' | 'x' => (true, true)
-      'O' | 'o' => (false, true)
-      else => fail ParseError.unknown_symbol(line_number, index + 1)
-    }
-
-    spec before = row
-    row.dark = (row.dark <<% 1) | u16(is_dark)
-    row.locked = (row.locked <<% 1) | u16(is_locked)
-    prove every stitch in 1..16 { symbol_of(row, stitch) == symbol_of(before, stitch - 1) } by bits
-    count += 1
-  }
-
-  (row, count)
 }

@@ -23,6 +23,17 @@ test "a mistake is reported by its place in the text" {
   expect Picture.parse("##\n# é") fails :unknown_symbol(2, 3)
 }
 
+test "the first of a line's mistakes is the one that's reported" {
+  expect Picture.parse("#".repeat(17) + "?") fails :too_wide(1)
+  expect Picture.parse("#".repeat(16) + "?#") fails :unknown_symbol(1, 17)
+}
+
+test "a byte-order mark has to be whole, and at the start" {
+  cut = "\u{feff}".bytes[..each(1, 2)]
+  expect Picture.parse(concat([cut, each("", "\n#", "\r\n#", "#")])) fails :unknown_symbol(1, 1)
+  expect Picture.parse(each(" ", "#") + "\u{feff}#") fails :unknown_symbol(1, 2)
+}
+
 type Outcome = parsed(Picture) | refused(ParseError)
 
 fn outcome(parse: fn() -> Picture fails ParseError) -> Outcome {

@@ -8,7 +8,7 @@ pub fn parse(text: Str) -> Picture {
   for index, line in text.trim_prefix("\u{feff}").lines() {
     (row, count) = parse_row(line, index + 1)
     if count == 0 { continue }
-    width = Width.of(count) else fail ParseError.too_wide(index + 1)
+    width = Width(count)
     if expected_width is some(expected) and width != expected {
       fail ParseError.uneven(index + 1, width, expected)
     }
@@ -21,7 +21,7 @@ pub fn parse(text: Str) -> Picture {
   Picture { width: expected_width else panic("each row sets the width"), rows: rows.reversed() }
 }
 
-// Returns the line's last 16 stitches, and how many it has in all.
+// Returns the line's stitches, and how many it has.
 fn parse_row(line: Str, line_number: Int) -> (Row, Int) {
   var row = Row { dark: 0, locked: 0 }, count = 0
   for index, symbol in line.bytes {
@@ -34,6 +34,7 @@ fn parse_row(line: Str, line_number: Int) -> (Row, Int) {
       else => fail ParseError.unknown_symbol(line_number, index + 1)
     }
 
+    if count == 16 { fail ParseError.too_wide(line_number) }
     row.dark = (row.dark <<% 1) | u16(is_dark)
     row.locked = (row.locked <<% 1) | u16(is_locked)
     count += 1

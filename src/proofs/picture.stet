@@ -3,10 +3,8 @@ part of picture
 
 import ../typed { capital, is_stitch }
 
-spec fn ends_with_row(stitches: [u8], row: Row, count: Int) -> Bool {
-  count == stitches.size and every stitch in 0..min(count, max_width) {
-    symbol_of(row, stitch) == stitches[count - 1 - stitch]
-  }
+spec fn Line.stitches(self) -> [u8] {
+  if @count == 0 { [] } else { spelled(@row, @count) }
 }
 
 spec fn starts_with_row(text: [u8], row: Row, width: Width) -> Bool {
