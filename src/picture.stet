@@ -13,6 +13,8 @@ part proofs/picture
 pub type Color = dark | light
 
 pub fn Color.other(self) -> Color {
+  claim result != self
+
   if self is :dark { :light } else { :dark }
 }
 

@@ -15,6 +15,11 @@ pub fn has(set: Stitches, stitch: Int) -> Bool {
   0 <= stitch < max_width and (set >> stitch) & 1 == 1
 }
 
+// The rules are worded with `has`, so a slip in it would change them along with the code.
+claim every set: Stitches {
+  every stitch in 0..16 { has(set, stitch) == (set & (u16(1) << stitch) != 0) }
+} by bits
+
 pub fn whole_row(width: Width) -> Stitches {
   claim every stitch in 0..16 { has(result, stitch) == (stitch < width) } by bits
 
