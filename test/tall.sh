@@ -1,8 +1,8 @@
 #!/bin/sh
 set -e
-# Runs the slowest kind of picture, at the full width and taller than any scarf.
+# Runs pictures that are slow to search, at the full width and taller than any scarf.
 #
-# Its stripes fall out of step halfway up. Whichever yarn starts, one half wants every stitch
+# The stripes fall out of step halfway up. Whichever yarn starts, one half wants every stitch
 # slipped, and has to change every second one.
 awk -v height=500000 'BEGIN {
   for (row = 0; row < height; row++)
@@ -12,3 +12,15 @@ awk -v height=500000 'BEGIN {
 "$PROGRAM" stripes.txt > out
 test "$(head -n 1 out)" = "16 stitches by 500,000 chart rows, with 2,000,000 changes."
 test "$(grep -c '^Row ' out)" = 1000000
+
+# Dots in every third stripe make the slowest kind found. The count is from a search of every mask.
+awk -v height=12000 'BEGIN {
+  for (row = 0; row < height; row++) {
+    is_dark = (row + (row >= height / 2)) % 2
+    if (row % 3) print (is_dark ? "################" : "................")
+    else print (is_dark ? "#####.####.####." : ".....#....#....#")
+  }
+}' > dotted.txt
+
+"$PROGRAM" dotted.txt > out
+test "$(head -n 1 out)" = "16 stitches by 12,000 chart rows, with 45,000 changes."
