@@ -2,11 +2,17 @@
 
 ## Open questions
 - **Must the yarns take turns?** The spec says only that each row uses one yarn. Here they alternate,
-  as in ordinary mosaic knitting, and "no legal chart is nearer" is about such charts.
+  as in ordinary mosaic knitting, and "no legal chart is nearer" is about such charts. If each row
+  could take either yarn, the heart in examples/ would need 8 changes and not 15, but the resting
+  yarn would be carried further up the side.
 - **What is beneath the bottom row?** Here it's a plain foundation in the other yarn, which isn't part
-  of the picture. So the bottom row may slip stitches.
+  of the picture. So the bottom row may slip stitches. If it couldn't, the heart would need 16
+  changes.
 - **Does the picture repeat upward too?** Here it only repeats sideways. Working the bottom row
-  straight after the top one may not be legal.
+  straight after the top one may slip a stitch over the other color, as with the rows `#...`, `####`,
+  `....` and `.###`, and the printout doesn't warn of that.
+- **Should the instructions say how to finish?** Here they stop after the top row, which may slip
+  stitches. They could end with a plain row and a bind-off.
 
 ## Rules that must always hold
 1. Every stitch that I slip sits above a stitch of its own color.
