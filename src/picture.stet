@@ -140,7 +140,6 @@ fn Line.add(edit self, text: [u8], number: Int) {
   for index, symbol in text {
     invariant @stitches() == (old self).stitches() + stitches_in(text[..index])
 
-    proof stitches_join(text[..index], [symbol])
     @add_symbol(symbol, number)
   }
 }

@@ -139,8 +139,6 @@ simd fn offer_breaks(
   }
 
   while rows.next_break(edit cursor) is some(knits) {
-    invariant only_adds(old built.offers, built.offers, offer)
-
     // Each entry has its least price already, or a break that gives it is still to come.
     invariant every above: Stitches {
       if is_within(above, contested) {

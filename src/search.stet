@@ -245,16 +245,11 @@ inline fn fit_stretch(
   claim terminates
   claim starts_free(tables), has_chosen(limit, stretch, 0, old slips, slips)
 
-  while tables.size < min(stretch.size, band_height + 1) {
-    invariant starts_free(tables)
-
-    tables.push(SubsetTable.free())
-  }
+  while tables.size < min(stretch.size, band_height + 1) { tables.push(SubsetTable.free()) }
 
   var bases = List<SubsetTable>(), start = 0
-  proof free_is_first_base(limit, stretch, tables[0].offers)
   while stretch.size - start > band_height {
-    invariant 0 <= start < stretch.size, tables.size >= min(stretch.size, band_height + 1)
+    // The table below each earlier band is saved, and the one below this band comes first.
     invariant are_bases(limit, stretch, band_height, start, bases)
     invariant is_base(limit, stretch, start, tables[0].offers)
 
@@ -310,9 +305,9 @@ inline fn build_tables(rows: RowTable, band: [Choices], edit tables: [SubsetTabl
   claim tables[0] == (old tables)[0], are_built(limit, band, tables, band.size)
 
   for row in 1..band.size {
+    // The tables so far are right, and the first is as it was given.
     invariant tables[0] == (old tables)[0], are_built(limit, band, tables, row)
 
-    proof can_build_on(limit, band, row - 1, tables[row - 1].offers)
     build_table(rows, band[row - 1], band[row].allowed, tables[row - 1], edit tables[row])
     spec full = tables[row].offers
     proof built_is_step(limit, band, row, tables[row - 1].offers, full)

@@ -110,6 +110,8 @@ pub simd fn SubsetTable.thin(edit self, small_enough: Size = 512) {
   while start < size {
     invariant 0 <= kept <= start <= size and @offers.size == size + lane_count
     invariant start == size or is_padded(@offers[start..])
+
+    // The leaders and the offers that are left still give every entry.
     invariant is_thinning(all, @offers[..kept], @offers[start..size])
     decreases size - start
 
@@ -185,8 +187,6 @@ inline fn close_up(edit offers: [Offer]) -> Int {
 
   var start = offers.size
   for index in reverse 0..offers.size {
-    invariant index <= start <= offers.size, offers[..index] == (old offers)[..index]
-
     offer = offers[index]
     offers[start - 1] = offer
     start -= Int(offer != dropped)

@@ -126,7 +126,6 @@ proof fn cost_of_nearest(design: Design, end: Size) {
     nearest_suits(design, row)
     chosen_suits(limit_of(design), all_choices(design), row)
     least_suits(limit_of(design), all_choices(design), row, nearest(design, end))
-    prove nearest(design, row) & wanted(design, row) == nearest(design, row)
   }
 }
 

@@ -89,7 +89,6 @@ proof fn settled_is_coming(rows: RowTable, cursor: Cursor, knits: Stitches) {
   limit = rows.limit()
   run = cursor.run.stitches
   prove has_breaks(limit, run, rows.knits, rows.movable, cursor.next, cursor.end)
-  prove is_tight(limit, run, knits)
   prove every at in cursor.next..cursor.end {
     if rows.knits[at] == knits { rows.awaits(cursor, at) }
   }

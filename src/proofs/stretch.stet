@@ -72,17 +72,6 @@ spec fn are_bases(
     and every band, base in bases { is_base(limit, stretch, band * height, base.offers) }
 }
 
-proof fn free_is_first_base(limit: Limit, stretch: [Choices], offers: [Offer]) {
-  require stretch.size > 0, offers == [0]
-  claim is_base(limit, stretch, 0, offers)
-}
-
-proof fn can_build_on(limit: Limit, band: [Choices], row: Int, offers: [Offer]) {
-  require is_stretch(limit, band), is_sound(band, row, offers), row + 1 < band.size <= 2049
-  claim can_sit_on(limit, band[row], offers),
-    can_contest(limit, band[row].forced, band[row + 1].allowed)
-}
-
 proof fn built_is_step(limit: Limit, band: [Choices], row: Int, below: [Offer], built: [Offer]) {
   require is_stretch(limit, band), 1 <= row < band.size <= 2049, is_sound(band, row - 1, below)
   require is_built_on(limit, band[row - 1], band[row].allowed, below, built)
