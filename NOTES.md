@@ -1,18 +1,7 @@
 # Notes
 
 ## Open questions
-- **Must the yarns take turns?** The spec says only that each row uses one yarn. Here they alternate,
-  as in ordinary mosaic knitting, and "no legal chart is nearer" is about such charts. If each row
-  could take either yarn, the heart in examples/ would need 8 changes and not 15, but the resting
-  yarn would be carried further up the side.
-- **What is beneath the bottom row?** Here it's a plain foundation in the other yarn, which isn't part
-  of the picture. So the bottom row may slip stitches. If it couldn't, the heart would need 16
-  changes.
-- **Does the picture repeat upward too?** Here it only repeats sideways. Working the bottom row
-  straight after the top one may slip a stitch over the other color, as with the rows `#...`, `####`,
-  `....` and `.###`, and the printout doesn't warn of that.
-- **Should the instructions say how to finish?** Here they stop after the top row, which may slip
-  stitches. They could end with a plain row and a bind-off.
+There are none.
 
 ## Rules that must always hold
 1. Every stitch that I slip sits above a stitch of its own color.
@@ -23,7 +12,18 @@
 6. If I follow the written instructions, I get the chart, and the marks show just where it differs
    from my picture.
 
+With `--repeat-up`, these take the place of 4 and 5:
+
+7. However many times I repeat the rows, the yarns take turns, every stitch that I slip sits above
+   its own color, no run is over the limit, and no locked stitch changes.
+8. No chart that repeats upward differs from my picture in fewer stitches.
+9. I'm only told that my locks can't be knitted if no repeating chart keeps them.
+
 ## Other rules
+- The yarns must take turns, a chart row each.
+- The bottom row may slip stitches. It sits on a plain foundation in the other yarn, which isn't part
+  of the picture.
+- The instructions are a stitch pattern, so they give no bind-off.
 - The bottom row takes whichever yarn needs fewer changes, and dark in a tie.
 - Equally near charts with the same yarns are compared from the top row down, and from left to right.
   At the first stitch where they differ, the one that changes it is chosen. So changes keep to the
@@ -36,3 +36,18 @@
 - Reading stops at the picture's first mistake, which is reported without waiting for the rest.
 - Messages count rows and stitches from the picture's top left. The chart and the instructions count
   knitted rows from the bottom, two to each chart row.
+
+## Other rules of `--repeat-up`
+- Only with this option is the bottom row also worked straight after the top row. Any row may change
+  to make that join, and ties go as above.
+- A picture with an odd number of rows, even one, is charted twice, one copy above the other. The
+  copies may be changed differently, and the locks hold in both. The size, the count of changes, the
+  marks, the ties and the row numbers are the doubled chart's, and the second line printed says why.
+- The instructions end with "Repeat rows 1 to N for the pattern.", with no commas in N.
+- A refusal counts rows in the picture as it was typed. A clash across a join names the picture's
+  last row and then its first.
+- For each yarn, a refusal names the chart's lowest clash, and one between its top and bottom rows
+  only if there's no other. "The bottom row" is the chart's, so in a doubled chart the clash may be
+  in the upper copy, whose yarns are swapped.
+- No picture is refused for its height, and the answer is never an approximation. A picture of
+  motifs, 16 stitches by 300 rows, takes under a second.
