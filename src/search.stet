@@ -161,10 +161,9 @@ fn is_contested(design: Design, row: Int) -> Bool {
 }
 
 // A row adds at most 16 to a cost, and each band counts from 0, so its costs fit in 16 bits.
-type BandHeight = Int where 1 <= it <= 2048
+pub type BandHeight = Int where 1 <= it <= 2048
 
-// Chooses the slips of the rows from `first` up, a stretch at a time. A stretch ends at a row that
-// has no stitch in contest with the row above, so each has its own best masks.
+// Chooses the slips of the rows from `first` up, and returns how many changes they have.
 simd fn fit_rows(
   design: Design,
   rows: RowTable,
@@ -185,32 +184,9 @@ simd fn fit_rows(
 
   choices = list_choices(design, first, slips.size)
   proof clear_is_workable(design)
-  var tables: List<SubsetTable> = [SubsetTable.free()], start = 0
-  while start < slips.size {
-    invariant 0 <= start <= slips.size, starts_free(tables), is_cut(all, first + start)
-    invariant has_nearest(design, first, (old slips)[..start], slips[..start])
-    invariant every at in start..slips.size { slips[at] == (old slips)[at] }
-    decreases slips.size - start
-
-    var end = start + 1
-    while end < slips.size and choices[end - 1].allowed & choices[end].allowed != 0 { end += 1 }
-
-    proof stretch_is_nearest(design, first + start, choices[start..end])
-    if end == start + 1 {
-      proof lone_row_takes_its_best(rows.limit(), choices[start..end])
-      slips[start] |= mask_of(rows.best_between(choices[start].forced, choices[start].allowed))
-    } else {
-      fit_stretch(rows, choices[start..end], band_height, edit tables, edit slips[start..end])
-    }
-
-    prove every at in start..end { slips[at] == (old slips)[at] | nearest(design, first + at) } by {
-      prove nearest(design, first + start + (at - start))
-        == chosen(rows.limit(), choices[start..end], at - start)
-      prove slips[start..end][at - start] == slips[at]
-    }
-
-    start = end
-  }
+  proof part_keeps_its_masks(rows.limit(), all, first, choices)
+  fit_choices(rows, choices, edit slips, band_height)
+  prove has_nearest(design, first, old slips, slips)
 
   var changes = 0
   for at in 0..slips.size {
@@ -228,6 +204,48 @@ simd fn fit_rows(
   }
 
   changes
+}
+
+// Adds each row's best mask to its slips, a stretch at a time. A stretch ends at a row that has no
+// stitch in contest with the row above, so each has its own best masks.
+pub inline fn fit_choices(
+  rows: RowTable,
+  choices: [Choices],
+  edit slips: [Stitches],
+  band_height: BandHeight = 256,
+) {
+  spec limit = rows.limit()
+  proved require is_workable(limit, choices), slips.size == choices.size
+  claim never panics except ["deep recursion"]
+  claim terminates
+  claim every at in 0..slips.size { slips[at] == (old slips)[at] | chosen(limit, choices, at) }
+
+  var tables: List<SubsetTable> = [SubsetTable.free()], start = 0
+  while start < slips.size {
+    invariant 0 <= start <= slips.size, starts_free(tables), is_cut(choices, start)
+    invariant every at in 0..start { slips[at] == (old slips)[at] | chosen(limit, choices, at) }
+    invariant every at in start..slips.size { slips[at] == (old slips)[at] }
+    decreases slips.size - start
+
+    var end = start + 1
+    while end < slips.size and choices[end - 1].allowed & choices[end].allowed != 0 { end += 1 }
+
+    proof part_keeps_its_masks(limit, choices, start, choices[start..end])
+    if end == start + 1 {
+      proof lone_row_takes_its_best(limit, choices[start..end])
+      slips[start] |= mask_of(rows.best_between(choices[start].forced, choices[start].allowed))
+    } else {
+      fit_stretch(rows, choices[start..end], band_height, edit tables, edit slips[start..end])
+    }
+
+    prove every at in start..end { slips[at] == (old slips)[at] | chosen(limit, choices, at) } by {
+      prove chosen(limit, choices, start + (at - start))
+        == chosen(limit, choices[start..end], at - start)
+      prove slips[start..end][at - start] == slips[at]
+    }
+
+    start = end
+  }
 }
 
 // A tall stretch is cut into bands. The way up keeps only the table below each band, and the way

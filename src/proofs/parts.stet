@@ -114,20 +114,13 @@ proof fn clear_is_workable(design: Design) {
   }
 }
 
-proof fn stretch_is_nearest(design: Design, first: Int, stretch: [Choices]) {
-  spec limit = limit_of(design)
+proof fn part_keeps_its_masks(limit: Limit, all: [Choices], first: Int, part: [Choices]) {
+  require is_workable(limit, all), is_part(all, first, part)
+  claim is_workable(limit, part)
+  claim every at in 0..part.size { chosen(limit, all, first + at) == chosen(limit, part, at) }
 
-  require is_workable(limit, all_choices(design)), is_part(all_choices(design), first, stretch)
-
-  claim is_workable(limit, stretch)
-  claim every at in 0..stretch.size { nearest(design, first + at) == chosen(limit, stretch, at) }
-
-  all = all_choices(design)
-
-  prove every at in 0..stretch.size {
-    nearest(design, first + at) == chosen(limit, stretch, at)
-  } by {
-    part_is_chosen_alone(limit, all, first, stretch, at)
+  prove every at in 0..part.size { chosen(limit, all, first + at) == chosen(limit, part, at) } by {
+    part_is_chosen_alone(limit, all, first, part, at)
   }
 }
 
