@@ -23,18 +23,36 @@ pub inline fn Design.wanted_slips(self, row: Int) -> Stitches {
   whole_row(@picture.width) & (@picture.rows[row].dark ^ (0 -% is_dark_yarn))
 }
 
-// Only `Chart.of` makes one, so every chart is legal.
-pub type Chart { pub readonly design: Design, pub readonly slips: List<Stitches> }
-  claim is_chart(@design, @slips), stays_in_width(@design, @slips)
+// What comes after a chart's top row.
+pub type Repeat =
+  | once     // Nothing does.
+  | upward   // The bottom row does.
+  | doubled  // The same, and the design's picture is two copies of the one that was typed.
 
-pub fn Chart.of(take design: Design, take slips: List<Stitches>) -> Chart? {
+// Only `Chart.of` makes one, so every chart is legal.
+pub type Chart {
+  pub readonly design: Design,
+  pub readonly slips: List<Stitches>,
+  pub readonly repeat: Repeat,
+}
+  claim is_chart(@design, @slips), stays_in_width(@design, @slips)
+  claim @repeat is :once or joins_up(@design, @slips)
+
+pub fn Chart.of(take design: Design, take slips: List<Stitches>, repeat: Repeat = :once) -> Chart? {
   claim never panics
-  claim (result is not none) == (is_chart(design, slips) and stays_in_width(design, slips))
-  claim if result is some(chart) { chart.design == design and chart.slips == slips }
+  claim (result is not none)
+    == (is_chart(design, slips)
+      and stays_in_width(design, slips)
+      and (repeat is :once or joins_up(design, slips)))
+  claim if result is some(chart) {
+    chart.design == design and chart.slips == slips and chart.repeat == repeat
+  }
 
   if slips.size != design.picture.rows.size { return none }
   if not is_legal(design, slips) { return none }
-  Chart { design, slips }
+  can_repeat = slips.size % 2 == 0 and slips[0] & slips[slips.size - 1] == 0
+  if repeat is not :once and not can_repeat { return none }
+  Chart { design, slips, repeat }
 }
 
 pub fn Chart.color(self, row: Int, stitch: Int) -> Color {
@@ -106,6 +124,16 @@ spec fn is_faultless(design: Design, slips: [Stitches], row: Int) -> Bool {
 pub spec fn is_chart(design: Design, slips: [Stitches]) -> Bool {
   slips.size == design.picture.rows.size
     and every row in 0..slips.size { follows_rules(design, slips, row) }
+}
+
+// The bottom row can be worked straight after the top row. It takes the other yarn, and each stitch
+// that it slips has its own color there.
+pub spec fn joins_up(design: Design, slips: [Stitches]) -> Bool {
+  top = slips.size - 1
+  top >= 0 and design.yarn(top) != design.yarn(0) and every stitch in 0..design.picture.width {
+    not has(slips[0], stitch)
+      or shown(design, slips, 0, stitch) == shown(design, slips, top, stitch)
+  }
 }
 
 pub spec fn stays_in_width(design: Design, slips: [Stitches]) -> Bool {

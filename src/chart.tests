@@ -1,5 +1,5 @@
-fn chart_of(drawing: Str, slips: [Stitches]) -> Chart? {
-  Chart.of(Design { picture: Picture.parse(drawing), first_yarn: :dark, max_run: 2 }, slips)
+fn chart_of(drawing: Str, slips: [Stitches], repeat: Repeat = :once) -> Chart? {
+  Chart.of(Design { picture: Picture.parse(drawing), first_yarn: :dark, max_run: 2 }, slips, repeat)
 }
 
 test "a chart knows its colors and its changes" {
@@ -35,4 +35,19 @@ test "a mistake is caught in any row of a tall chart" {
   expect chart_of(drawing, slips) is not none
   (slips[row - 1], slips[row]) = each((0b0001, 0b0001), (0, 0b1011), (0, 0b1_0000))
   expect chart_of(drawing, slips) is none
+}
+
+test "a chart that repeats can't use one yarn twice running" {
+  repeat = each(Repeat.upward, :doubled)
+  height = each(1..=4)
+  chart = chart_of("####\n".repeat(height), List.filled(height, u16(0)), repeat)
+  expect (chart is not none) == (height is 2 | 4)
+}
+
+test "a chart that repeats can't slip a stitch over the wrong color in its top row" {
+  repeat = each(Repeat.upward, :doubled)
+  drawing = "####\n".repeat(4)
+  expect chart_of(drawing, [0b0011, 0, 0, 0b0100], repeat) is not none
+  expect chart_of(drawing, [0b0011, 0, 0, 0b0110], repeat) is none
+  expect chart_of(drawing, [0b0011, 0, 0, 0b0110]) is not none
 }

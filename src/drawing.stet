@@ -8,12 +8,16 @@ pub const key = """
   . light   L changed to light   O locked light
   """
 
+const doubling_note = "The picture has an odd number of rows, so the chart holds it twice. "
+  + "Add or drop a row to avoid that.\n"
+
 pub fn heading(chart: Chart) -> Text {
   width = chart.design.picture.width
   height = chart.slips.size
   size = "{width.with_noun("stitch", "stitches")} by {height.with_noun("chart row", "chart rows")}"
   panel = panel_size(chart)
-  "{size}, with {chart.change_count().with_noun("change", "changes")}.\n\n"
+  note = if chart.repeat is :doubled { doubling_note } else { "" }
+  "{size}, with {chart.change_count().with_noun("change", "changes")}.\n{note}\n"
     + "{"Chart".pad_end(panel)}{"Changes".pad_end(panel)}{"Rows".pad_end(rows_size(chart))}Yarn\n"
 }
 

@@ -15,6 +15,11 @@ pub fn heading(chart: Chart) -> Text {
     + "plus 2 for the edges. Knit one row (WS).\n{advice}\n\n"
 }
 
+pub fn ending(chart: Chart) -> Text {
+  if chart.repeat is :once { return "" }
+  "Repeat rows 1 to {2 * chart.slips.size} for the pattern.\n"
+}
+
 const row_label: Piece<4> = Piece.of("Row ")
 const right_sides: [Piece<16>; 2] = [Piece.of(" (RS, dark): "), Piece.of(" (RS, light): ")]
 const wrong_sides: [Piece<16>; 2] = [Piece.of(" (WS, dark): "), Piece.of(" (WS, light): ")]

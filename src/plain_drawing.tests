@@ -23,7 +23,13 @@ pub fn draw(chart: Chart) -> Text {
   width = chart.design.picture.width
   height = chart.slips.size
   size = "{width.with_noun("stitch", "stitches")} by {height.with_noun("chart row", "chart rows")}"
-  var out = "{size}, with {chart.change_count().with_noun("change", "changes")}.\n\n"
+  var out = "{size}, with {chart.change_count().with_noun("change", "changes")}.\n"
+  if chart.repeat is :doubled {
+    out.add("The picture has an odd number of rows, so the chart holds it twice. ")
+    out.add("Add or drop a row to avoid that.\n")
+  }
+
+  out.add("\n")
 
   panel = max(2 * width - 1, "Changes".size) + 3
   columns = [panel, panel, max(knitted_rows(height - 1).size, "Rows".size) + 2]

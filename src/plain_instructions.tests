@@ -26,6 +26,10 @@ pub fn write(chart: Chart) -> Text {
     out.add("Row {2 * row + 2} (WS, {yarn}): {describe(across.reversed())}.\n")
   }
 
+  if chart.repeat is :upward | :doubled {
+    out.add("Repeat rows 1 to {2 * chart.slips.size} for the pattern.\n")
+  }
+
   out
 }
 

@@ -54,6 +54,10 @@ fn add_section(chart: Chart, section: Section, edit page: Page) -> Section {
     }
     :steps(done) if done < chart.slips.size =>
       :steps(instructions.write_rows(chart, done, edit page))
-    :steps(_) | :end => :end
+    :steps(_) => {
+      page.add(instructions.ending(chart))
+      :end
+    }
+    :end => :end
   }
 }

@@ -1,4 +1,4 @@
-import ./chart { Chart, Design }
+import ./chart { Chart, Design, Repeat }
 import ./model
 import ./picture { Picture, Row }
 import ./plain_drawing
@@ -51,4 +51,12 @@ test "the plain versions print the same for every mask" {
   picture = Picture { width, rows: List.filled(slips.size, Row { dark: 0, locked: 0 }) }
   chart = Chart.of(Design { picture, first_yarn: :dark, max_run: 15 }, slips)
   expect_plain_chart(chart else panic("it's legal"), 1024)
+}
+
+test "the plain versions print the same for a chart that repeats, wherever a page ends" {
+  (height, capacity) = (each(2, 500), each(1, 7, 1024))
+  picture = Picture.parse(model.drawing(model.random_grid(1, 16, height, 0)))
+  design = Design { picture, first_yarn: :dark, max_run: 3 }
+  chart = Chart.of(design, List.filled(height, u16(0)), each(Repeat.upward, :doubled))
+  expect_plain_chart(chart else panic("it's legal"), capacity)
 }
