@@ -10,15 +10,17 @@ pub type Conflict =
   | stacked(row: Int, stitch: Int)  // The stitch would be slipped in this row and the one below.
   | long_run(row: Int)
 
-// There's no chart to point to, so this counts from the top left, as the picture was typed.
+// There's no chart to point to, so this counts from the top left, as the picture was typed. Where
+// the picture is repeated, its first line comes again after its last.
 pub fn Conflict.message(self, picture: Picture) -> Text {
   height = picture.rows.size
   match self {
     :stacked(row, stitch) => {
-      upper = height - row
-      "stitch {picture.width - stitch} would be slipped in both rows {upper} and {upper + 1}"
+      upper = height - row % height
+      lower = upper % height + 1
+      "stitch {picture.width - stitch} would be slipped in both rows {upper} and {lower}"
     }
-    :long_run(row) => "row {height - row} would slip too many stitches together"
+    :long_run(row) => "row {height - row % height} would slip too many stitches together"
   }
 }
 
@@ -80,6 +82,13 @@ pub fn find_conflict(design: Design) -> Conflict? {
   }
 
   none
+}
+
+// The same for a design that repeats upward, where the row below row 0 is the top one.
+pub fn find_repeating_conflict(design: Design) -> Conflict? {
+  if find_conflict(design) is some(conflict) { return conflict }
+  stacked = forced_slips(design, 0) & forced_slips(design, design.picture.rows.size - 1)
+  if stacked == 0 { none } else { :stacked(0, stacked.trailing_zeros()) }
 }
 
 const block_height = 512
