@@ -1,0 +1,70 @@
+import random
+import ./stitches { has_long_run }
+
+const width = 4
+
+// A few rows have to slip a stitch, which their neighbors then may not.
+fn random_ring(seed: u64, height: Int) -> List<Choices> {
+  var rng = random.new(seed)
+  var ring =
+    List.filled_by(height, _ => Choices { forced: 0, allowed: u16(rng.below(16) | rng.below(16)) })
+  for row in 0..height {
+    if rng.below(4) > 0 { continue }
+    ring[row].forced = ring[row].allowed & (u16(1) << rng.below(width))
+    for other in [row + 1, row + height - 1] { ring[other % height].allowed &= ~ring[row].forced }
+  }
+
+  ring
+}
+
+// Tries every mask of every row. The row `open`, if there is one, needn't fit on the row below.
+fn plain_score(ring: [Choices], max_run: Count, open: Int?) -> Score {
+  var charts: List<List<Stitches>> = [[]]
+  for choices in ring {
+    masks = List.filled_by(1 << width, mask => u16(mask)).filter(mask => {
+      mask & ~choices.allowed == 0
+        and choices.forced & ~mask == 0
+        and not has_long_run(mask, width, max_run)
+    })
+
+    charts = charts.flat_map(chart => masks.map(mask => chart + [mask]))
+  }
+
+  var least = (Int.max_value(), u16(0))
+  for chart in charts {
+    var fits = true
+    for row, mask in chart {
+      if row != open and mask & chart[(row + ring.size - 1) % ring.size] != 0 { fits = false }
+    }
+
+    score = (chart.sum(mask => (~mask).count_ones()), chart[ring.size - 1])
+    if fits { least = min(least, score) }
+  }
+
+  Score { knits: least.0, top: least.1 }
+}
+
+type Count = Int where 1 <= it <= 3
+
+test "a ring can be opened below any row" (seed: u64, extra_rows: Count, max_run: Count) {
+  ring = random_ring(seed, 1 + extra_rows)
+  rows = RowTable.new(width, max_run)
+  for row in 0..ring.size {
+    expect opened_score(rows, ring, row) == plain_score(ring, max_run, row)
+  }
+}
+
+test "opening a ring costs nothing where no stitch is in contest" (seed: u64, max_run: Count) {
+  ring = random_ring(seed, 4)
+  link = weakest_link(ring)
+  settled = narrowed(ring, Link { ..link, upper: ~link.contested() })
+  expect opened_score(RowTable.new(width, max_run), settled, link.row)
+    == plain_score(settled, max_run, none)
+}
+
+test "the weakest link may be the join, or between any two rows" {
+  row = each(0..4)
+  var ring = List.filled(4, Choices { forced: 0, allowed: 0b1111 })
+  (ring[row].allowed, ring[(row + 3) % 4].allowed) = (0b0111, 0b1110)
+  expect weakest_link(ring) == Link { row, upper: 0b0111, lower: 0b1110 }
+}
