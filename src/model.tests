@@ -134,9 +134,11 @@ pub fn legal_charts(picture: Grid, starts_dark: Bool, max_run: Int) -> List<Grid
 
 // Returns the chart that NOTES.md says is chosen, and whether it starts with dark. That has the
 // fewest changes, then dark yarn first, and then the earliest change, reading from the top left.
-pub fn chosen_chart(picture: Grid, max_run: Int) -> (Grid, Bool)? {
+pub fn chosen_chart(picture: Grid, max_run: Int, repeats: Bool = false) -> (Grid, Bool)? {
   charts = [true, false].flat_map(starts_dark => {
-    legal_charts(picture, starts_dark, max_run).map(chart => (chart, starts_dark))
+    legal_charts(picture, starts_dark, max_run)
+      .filter(chart => not repeats or can_repeat(chart, starts_dark))
+      .map(chart => (chart, starts_dark))
   })
 
   wanted = picture.reversed().join("")
@@ -145,6 +147,55 @@ pub fn chosen_chart(picture: Grid, max_run: Int) -> (Grid, Bool)? {
     is_kept = List.filled_by(wanted.size, at => is_dark(charted[at]) == is_dark(wanted[at]))
     (differences(wanted, charted), not starts_dark, is_kept)
   })
+}
+
+// What's charted for a picture that's to repeat upward.
+pub fn tile(picture: Grid) -> Grid {
+  if picture.size % 2 == 1 { picture + picture } else { picture }
+}
+
+pub fn can_repeat(chart: Grid, starts_dark: Bool) -> Bool {
+  chart.size % 2 == 0 and sits_on(chart[0], chart[chart.size - 1], starts_dark)
+}
+
+// The same as `chosen_chart` with `repeats`, for taller pictures. For each top row, it keeps the
+// best chart so far that ends in each row.
+pub fn chosen_repeating_chart(picture: Grid, max_run: Int) -> (Grid, Bool)? {
+  var finished = List<(Int, Bool, List<Bool>, Grid)>()
+  for starts_dark in [true, false] {
+    options = List.filled_by(picture.size, index => {
+      yarn_is_dark = starts_dark == (index % 2 == 0)
+      List
+        .filled_by(1 << picture[0].size, number => nth_row(number, picture[0].size, yarn_is_dark))
+        .filter(row => is_workable(picture[index], row, yarn_is_dark, max_run))
+    })
+
+    for top in options[picture.size - 1] {
+      // Each has its changes, whether each stitch is kept from the top left, and its rows.
+      var charts: List<(Int, List<Bool>, Grid)> = [(0, [], [top])]
+      for index, wanted in picture {
+        var next = List<(Int, List<Bool>, Grid)>()
+        for row in options[index] {
+          (changes, is_kept, rows) = charts
+              .filter(chart => sits_on(row, chart.2[index], starts_dark == (index % 2 == 0)))
+              .min()
+            else continue
+          kept = List.filled_by(row.size, at => is_dark(row[at]) == is_dark(wanted[at]))
+          next.push((changes + differences(row, wanted), kept + is_kept, rows + [row]))
+        }
+
+        charts = next
+      }
+
+      for (changes, is_kept, rows) in charts {
+        if rows.last() == top {
+          finished.push((changes, not starts_dark, is_kept, rows[1..]))
+        }
+      }
+    }
+  }
+
+  finished.min().map(best => (best.3, not best.1))
 }
 
 // Says where the locks first clash on the way up, as the knitter who typed them would count.
@@ -167,6 +218,20 @@ pub fn clash(picture: Grid, starts_dark: Bool, max_run: Int) -> Text? {
   }
 
   none
+}
+
+// The same for a picture that's knitted three times over, in the lines of its one copy.
+pub fn repeating_clash(picture: Grid, starts_dark: Bool, max_run: Int) -> Text? {
+  said = try clash(picture + picture + picture, starts_dark, max_run)
+  var words = List<Text>()
+  for word in said.words() {
+    is_line = words.last() is some(last) and last is "row" | "rows" | "and"
+    words.push(
+      if is_line and word.to_int() is some(line) { "{(line - 1) % picture.size + 1}" } else { word }
+    )
+  }
+
+  words.join(" ")
 }
 
 fn foundation(picture: Grid, starts_dark: Bool) -> Text {

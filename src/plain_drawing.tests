@@ -1,5 +1,6 @@
 // The plain version of drawing.stet, which draws a stitch at a time.
 import ./chart { Chart }
+import ./model { Grid }
 import ./picture { Color }
 import ./stitches { has }
 
@@ -65,4 +66,16 @@ fn draw_row(chart: Chart, row: Int, mark: fn(Int) -> Mark) -> Text {
 fn mark_of(chart: Chart, row: Int, stitch: Int) -> Mark {
   if has(chart.changes(row), stitch) { return :changed }
   if has(chart.design.picture.rows[row].locked, stitch) { :locked } else { :plain }
+}
+
+// Returns a chart's colors as the models hold them.
+pub fn grid_of(chart: Chart) -> Grid {
+  List.filled_by(chart.slips.size, row => {
+    var symbols = ""
+    for stitch in reverse 0..chart.design.picture.width {
+      symbols.push(if chart.color(row, stitch) is :dark { '#' } else { '.' })
+    }
+
+    symbols
+  })
 }

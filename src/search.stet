@@ -343,7 +343,7 @@ inline fn build_tables(rows: RowTable, band: [Choices], edit tables: [SubsetTabl
 
 // A nearest chart never slips a stitch that the picture has in the row's own yarn, since knitting
 // it would be just as legal, and one change nearer.
-simd fn list_choices(design: Design, first: Size, count: Size) -> List<Choices> {
+pub simd fn list_choices(design: Design, first: Size, count: Size) -> List<Choices> {
   require first + count <= design.picture.rows.size
   claim never panics
   claim result.size == count, every at in 0..count { result[at] == all_choices(design)[first + at] }

@@ -1,5 +1,6 @@
 import ./dense_search
 import ./model { Grid }
+import ./plain_drawing { grid_of }
 import ./stitches { Width }
 
 type Narrow = Int where 1 <= it <= 7
@@ -14,17 +15,6 @@ fn fit(design: Design, band_height: BandHeight = 256, part_height: Size = 4096) 
   chart = Chart.of(design, slips) else panic("the search only tries legal masks")
   expect changes == chart.change_count()
   chart
-}
-
-fn grid_of(chart: Chart) -> Grid {
-  List.filled_by(chart.slips.size, row => {
-    var symbols = ""
-    for stitch in reverse 0..chart.design.picture.width {
-      symbols.push(if chart.color(row, stitch) is :dark { '#' } else { '.' })
-    }
-
-    symbols
-  })
 }
 
 // Has the model check that the chart is legal, and count its changes. Returns none for a refusal.
