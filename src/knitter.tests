@@ -1,10 +1,18 @@
 // A knitter who follows the written instructions, and never sees the chart. Knitting puts a loop of
 // the row's yarn on the needle, and slipping keeps the loop that's there.
 
-// Returns the loops between the edges after each pair of rows, as the right side shows them.
-pub fn knit(lines: [Str], stitch_count: Int, max_run: Int) -> List<Text> {
+// Returns the loops between the edges after each pair of rows, as the right side shows them. If
+// it's told to repeat the rows, it works them `passes` times in all.
+pub fn knit(lines: [Str], stitch_count: Int, max_run: Int, passes: Int = 1) -> List<Text> {
   var needle = List<u8>(), fabric = List<Text>(), last_yarn: u8 = 0, number = 0
-  for line in lines {
+  var next = 0, passes_left = passes - 1
+  while lines.get(next) is some(line) {
+    next += 1
+    if line == "Repeat rows 1 to {number} for the pattern." and passes_left > 0 {
+      next = lines.find_where(first => first.starts_with("Row 1 ")) else panic("there's no row 1")
+      (number, passes_left) = (0, passes_left - 1)
+    }
+
     yarn: u8 = if line.contains("dark") { '#' } else { '.' }
     if line.contains("cast on") {
       (needle, last_yarn) = (List.filled(stitch_count + 2, yarn), yarn)

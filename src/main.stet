@@ -1,9 +1,10 @@
-// slipfit [--max-run N] [PICTURE]
+// slipfit [--max-run N] [--repeat-up] [PICTURE]
 import cli
 import io
 import system
 import ./picture { ParseError, Parser, Picture }
 import ./printout
+import ./repeat
 import ./search
 import ./stitches { MaxRun }
 
@@ -14,6 +15,7 @@ import ./stitches { MaxRun }
 data Options {
   picture: cli.FileOrDash?,  // the picture's file, or standard input if it's left out
   max_run: MaxRun = 3,       // the most stitches to slip together
+  repeat_up: Bool,           // make a chart whose bottom row can follow its top row
 }
 
 Options is cli.Cli { picture as "PICTURE", max_run as "-r --max-run" }
@@ -47,7 +49,13 @@ fn run_tool() -> u8 {
     }
   }
 
-  chart = search.nearest_chart(wanted, options.max_run) catch e {
+  chart = {
+    if options.repeat_up {
+      repeat.nearest_chart(wanted, options.max_run)
+    } else {
+      search.nearest_chart(wanted, options.max_run)
+    }
+  } catch e {
     return report(unworkable_locks, e.message())
   }
 

@@ -103,15 +103,19 @@ test "a bad picture is refused without waiting for the rest of it" (
 
 // Reads one of the two printed grids back, from the bottom up.
 fn printed_grid(lines: [Str], panel: Int, height: Int) -> model.Grid {
-  lines[3..3 + height].reversed().map(line => {
+  first = 1 + (lines.find_where(line => line.starts_with("Chart")) else panic("no heading"))
+  lines[first..first + height].reversed().map(line => {
     line.split_text("   ").filter(cell => not cell.is_blank())[panel].replace(" ", "")
   })
 }
 
 // Checks all that's printed against the picture alone. Returns false if the locks were refused.
-fn knit_as_printed(grid: model.Grid, max_run: MaxRun) -> Bool {
-  run = run_command("-r {max_run}", input: model.drawing(grid))
-  if [true, false].all(starts_dark => model.clash(grid, starts_dark, max_run) is not none) {
+fn knit_as_printed(typed: model.Grid, max_run: MaxRun, repeats: Bool = false) -> Bool {
+  option = if repeats { "--repeat-up" } else { "" }
+  run = run_command("-r {max_run} {option}", input: model.drawing(typed))
+  (grid, passes) = if repeats { (model.tile(typed), 3) } else { (typed, 1) }
+  knitted = List.filled(passes, grid).join([])
+  if [true, false].all(starts_dark => model.clash(knitted, starts_dark, max_run) is not none) {
     expect run.exit_code == 1 and run.stdout == ""
     return false
   }
@@ -119,7 +123,8 @@ fn knit_as_printed(grid: model.Grid, max_run: MaxRun) -> Bool {
   expect run.exit_code == 0
   lines = run.stdout.lines()
   chart = printed_grid(lines, 0, grid.size)
-  expect knitter.knit(lines, 3 * grid[0].size, max_run) == chart.map(row => row.repeat(3))
+  expect knitter.knit(lines, 3 * grid[0].size, max_run, passes)
+    == List.filled(passes, chart.map(row => row.repeat(3))).join([])
 
   (wanted, charted) = (grid.join(""), chart.join(""))
   marks = printed_grid(lines, 1, grid.size).join("")
@@ -168,6 +173,20 @@ test "the instructions knit the printed chart, whose marks show just what change
   })
 }
 
+test "the instructions of a chart that repeats can be knitted again and again" (
+  seed: u64,
+  width: Width,
+  height: Height,
+  max_run: MaxRun,
+  lock_percent: LockPercent,
+) with scenarios {
+  with_tool(() => {
+    expect knit_as_printed(model.random_grid(seed, width, height, 0), max_run, repeats: true)
+    locked = model.random_grid(seed, width, height, lock_percent)
+    _ = knit_as_printed(locked, max_run, repeats: true)
+  })
+}
+
 test "the instructions knit a scarf of several pages, with its locks" with scenarios {
   set_time_limit(120s)
   grid = if each(true, false) {
@@ -186,5 +205,52 @@ test "a picture of several pages prints as the plain versions would" with scenar
   expected = "{plain_drawing.draw(chart)}\n{plain_instructions.write(chart)}"
   with_tool(() => {
     expect run_command("", input: text) == CommandResult { exit_code: 0, stdout: expected }
+  })
+}
+
+test "the help shows --repeat-up, which takes no value" with scenarios {
+  with_tool(() => {
+    expect run_command("--help").stdout.contains("--repeat-up")
+    expect run_command("--repeat-up=2 step.txt").exit_code == 2
+    expect run_command("--repeat-up step.txt").exit_code == 0
+  })
+}
+
+test "even one row is charted twice, and its copies may differ" with scenarios {
+  with_tool(() => {
+    lines = run_command("--repeat-up", input: "#.").stdout.lines()
+    expect lines[0] == "2 stitches by 2 chart rows, with 0 changes."
+    expect lines[1].starts_with("The picture has an odd number of rows")
+    plain = run_command("--repeat-up", input: "##").stdout
+    expect printed_grid(plain.lines(), 1, 2) == ["##", "L#"]
+  })
+}
+
+test "locks that can't be repeated are explained in the rows that were typed" with scenarios {
+  (input, dark, light) = each(
+    (
+      "X...\n..X.\n..O.\nO...\n",
+      "1 would be slipped in both rows 4 and 1",
+      "3 would be slipped in both rows 2 and 3",
+    ),
+    (
+      "....\n.X..\n.O..\n",
+      "2 would be slipped in both rows 2 and 3",
+      "2 would be slipped in both rows 2 and 3",
+    ),
+    (
+      "X..\n...\nO..\n",
+      "1 would be slipped in both rows 3 and 1",
+      "1 would be slipped in both rows 3 and 1",
+    ),
+  )
+
+  with_tool(() => {
+    expect run_command("", input: input).exit_code == 0
+    expect run_command("--repeat-up", input: input) == refusal(
+      1,
+      "no chart can keep these locks. With dark yarn in the bottom row, stitch {dark}. "
+        + "With light, stitch {light}. Count from the picture's top left.",
+    )
   })
 }
