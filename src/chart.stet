@@ -35,21 +35,18 @@ pub type Chart {
   pub readonly slips: List<Stitches>,
   pub readonly repeat: Repeat,
 }
-  claim is_chart(@design, @slips), stays_in_width(@design, @slips)
-  claim @repeat is :once or joins_up(@design, @slips)
+  claim can_knit(@design, @slips, @repeat), stays_in_width(@design, @slips)
 
 pub fn Chart.of(take design: Design, take slips: List<Stitches>, repeat: Repeat = :once) -> Chart? {
   claim never panics
-  claim (result is not none)
-    == (is_chart(design, slips)
-      and stays_in_width(design, slips)
-      and (repeat is :once or joins_up(design, slips)))
+  claim (result is not none) == (can_knit(design, slips, repeat) and stays_in_width(design, slips))
   claim if result is some(chart) {
     chart.design == design and chart.slips == slips and chart.repeat == repeat
   }
 
   if slips.size != design.picture.rows.size { return none }
   if not is_legal(design, slips) { return none }
+  proof join_by_masks(design, slips)
   can_repeat = slips.size % 2 == 0 and slips[0] & slips[slips.size - 1] == 0
   if repeat is not :once and not can_repeat { return none }
   Chart { design, slips, repeat }
@@ -126,6 +123,10 @@ pub spec fn is_chart(design: Design, slips: [Stitches]) -> Bool {
     and every row in 0..slips.size { follows_rules(design, slips, row) }
 }
 
+pub spec fn can_knit(design: Design, slips: [Stitches], repeat: Repeat) -> Bool {
+  is_chart(design, slips) and (repeat is :once or joins_up(design, slips))
+}
+
 // The bottom row can be worked straight after the top row. It takes the other yarn, and each stitch
 // that it slips has its own color there.
 pub spec fn joins_up(design: Design, slips: [Stitches]) -> Bool {
@@ -181,4 +182,38 @@ pub spec fn distance_below(design: Design, slips: [Stitches], end: Int) -> Int {
   if end <= 0 { return 0 }
   distance_below(design, slips, end - 1) + range_list(0, design.picture.width)
     .count(stitch => is_changed(design, slips, end - 1, stitch))
+}
+
+// However many times the rows of a chart that joins up are worked, all of them together are legal.
+// That is, so long as the yarns take turns all the way up, each row gets the yarn and the colors
+// that the chart gave it.
+pub proof fn repeats_for_ever(
+  design: Design,
+  slips: [Stitches],
+  scarf: Design,
+  worked: [Stitches],
+) {
+  spec height = slips.size
+
+  require is_chart(design, slips), joins_up(design, slips)
+  require scarf == Design { ..design, picture: scarf.picture }
+  require scarf.picture.width == design.picture.width, worked.size == scarf.picture.rows.size
+  require every row in 0..worked.size {
+    worked[row] == slips[row % height]
+      and scarf.picture.rows[row] == design.picture.rows[row % height]
+  }
+
+  claim is_chart(scarf, worked)
+  claim every row in 0..worked.size { scarf.yarn(row) == design.yarn(row % height) }
+
+  join_by_masks(design, slips)
+  prove every row in 0..worked.size {
+    follows_rules(scarf, worked, row) and scarf.yarn(row) == design.yarn(row % height)
+  } by {
+    place_in_repeat(row, height)
+    prove scarf.wanted_slips(row) == design.wanted_slips(row % height)
+    prove follows_rules(design, slips, row % height)
+    rules_by_masks(design, slips, row % height)
+    rules_by_masks(scarf, worked, row)
+  }
 }

@@ -48,6 +48,20 @@ pub spec fn is_real(design: Design, conflict: Conflict) -> Bool {
   }
 }
 
+pub spec fn is_real_in_repeat(design: Design, conflict: Conflict) -> Bool {
+  top = design.picture.rows.size - 1
+  if conflict is :stacked(0, stitch) {
+    must_slip(design, 0, stitch) and must_slip(design, top, stitch)
+  } else {
+    is_real(design, conflict)
+  }
+}
+
+pub spec fn is_clear_all_around(design: Design) -> Bool {
+  height = design.picture.rows.size
+  is_clear(design, height) and forced_slips(design, 0) & forced_slips(design, height - 1) == 0
+}
+
 // The locks clash in none of the rows below `end`.
 pub spec fn is_clear(design: Design, end: Int) -> Bool {
   every row in 0..min(end, design.picture.rows.size) { is_row_clear(design, row) }
@@ -86,6 +100,10 @@ pub fn find_conflict(design: Design) -> Conflict? {
 
 // The same for a design that repeats upward, where the row below row 0 is the top one.
 pub fn find_repeating_conflict(design: Design) -> Conflict? {
+  claim never panics
+  claim (result is none) == is_clear_all_around(design)
+  claim if result is some(found) { is_real_in_repeat(design, found) }
+
   if find_conflict(design) is some(conflict) { return conflict }
   stacked = forced_slips(design, 0) & forced_slips(design, design.picture.rows.size - 1)
   if stacked == 0 { none } else { :stacked(0, stacked.trailing_zeros()) }

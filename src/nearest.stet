@@ -1,11 +1,15 @@
 // What it means for a chart to be the nearest, in a knitter's terms. This is only for proofs.
-import ./chart { Chart, Design, distance, is_changed, is_chart, shown }
+//
+// A chart that repeats upward is only compared with others that do.
+import ./chart { Chart, Design, Repeat, can_knit, distance, is_changed, shown }
 import ./picture { Color, Picture }
 import ./stitches { MaxRun, Stitches }
 
-pub spec fn has_no_chart(picture: Picture, max_run: MaxRun) -> Bool {
+pub spec fn has_no_chart(picture: Picture, max_run: MaxRun, repeat: Repeat) -> Bool {
   every first_yarn: Color {
-    every slips: List<Stitches> { not is_chart(Design { picture, first_yarn, max_run }, slips) }
+    every slips: List<Stitches> {
+      not can_knit(Design { picture, first_yarn, max_run }, slips, repeat)
+    }
   }
 }
 
@@ -14,7 +18,7 @@ pub spec fn is_nearest(chart: Chart) -> Bool {
   every first_yarn: Color {
     every rival: List<Stitches> {
       design = Design { ..chart.design, first_yarn }
-      if is_chart(design, rival) {
+      if can_knit(design, rival, chart.repeat) {
         distance(chart.design, chart.slips) <= distance(design, rival)
       }
     }
@@ -25,16 +29,18 @@ pub spec fn is_nearest(chart: Chart) -> Bool {
 pub spec fn prefers_dark(chart: Chart) -> Bool {
   every rival: List<Stitches> {
     design = Design { ..chart.design, first_yarn: :dark }
-    if chart.design.first_yarn is :light and is_chart(design, rival) {
+    if chart.design.first_yarn is :light and can_knit(design, rival, chart.repeat) {
       distance(chart.design, chart.slips) < distance(design, rival)
     }
   }
 }
 
 // Where it first differs from an equally near chart with the same yarns, it has the change.
-pub spec fn changes_early(design: Design, slips: [Stitches]) -> Bool {
+pub spec fn changes_early(chart: Chart) -> Bool {
+  (design, slips) = (chart.design, chart.slips)
   every rival: List<Stitches> {
-    if is_chart(design, rival) and distance(design, rival) == distance(design, slips) {
+    if can_knit(design, rival, chart.repeat)
+        and distance(design, rival) == distance(design, slips) {
       every row in 0..slips.size {
         every stitch in 0..design.picture.width {
           if first_differ_at(design, slips, rival, row, stitch) {

@@ -30,13 +30,13 @@ pub fn nearest_chart(take picture: Picture, max_run: MaxRun) -> Chart {
   claim never panics except ["deep recursion"]
   claim terminates
   claim if succeeds {
-    result.design.picture == old picture and result.design.max_run == max_run
+    result.design.picture == old picture
+      and result.design.max_run == max_run
+      and result.repeat is :once
   }
 
   claim if succeeds { is_nearest(result) }
-  claim if succeeds {
-    prefers_dark(result) and changes_early(result.design, result.slips)
-  }
+  claim if succeeds { prefers_dark(result) and changes_early(result) }
 
   claim if fails {
     every first_yarn: Color {
@@ -44,7 +44,7 @@ pub fn nearest_chart(take picture: Picture, max_run: MaxRun) -> Chart {
     }
   }
 
-  claim if fails { has_no_chart(old picture, max_run) }
+  claim if fails { has_no_chart(old picture, max_run, :once) }
 
   // A refusal names a place where the locks really clash, for each yarn.
   claim if fails Unworkable(refusal) {

@@ -16,6 +16,22 @@ pub proof fn rules_by_masks(design: Design, slips: [Stitches], row: Int) {
   changes_by_masks(design, slips, row)
 }
 
+pub proof fn join_by_masks(design: Design, slips: [Stitches]) {
+  require slips.size == design.picture.rows.size
+
+  spec stacked = slips[0] & slips[slips.size - 1] & whole_row(design.picture.width)
+  claim joins_up(design, slips) == (slips.size % 2 == 0 and stacked == 0)
+}
+
+proof fn place_in_repeat(row: Int, height: Int) {
+  require row >= 0, height > 0, height % 2 == 0
+  claim row % height % 2 == row % 2
+  claim row == 0
+    or (row - 1) % height == if row % height == 0 { height - 1 } else { row % height - 1 }
+
+  prove row == row % height + 2 * (height / 2 * (row / height))
+}
+
 pub proof fn changes_by_masks(design: Design, slips: [Stitches], row: Int) {
   require 0 <= row < slips.size, slips.size == design.picture.rows.size
   claim every stitch in 0..design.picture.width {

@@ -335,7 +335,7 @@ proof fn beats_every_rival(chart: Chart) {
 
   require is_searched(design, chart.slips), is_best_yarn(design)
 
-  claim is_nearest(chart), prefers_dark(chart), changes_early(design, chart.slips)
+  claim is_nearest(chart), prefers_dark(chart), changes_early(chart)
 
   nearest_has_fewest(design, chart.slips, chart.slips.size)
   other = Design { ..design, first_yarn: design.first_yarn.other() }
@@ -389,7 +389,7 @@ proof fn conflicts_leave_no_chart(picture: Picture, max_run: MaxRun) {
     not is_clear(Design { picture, first_yarn, max_run }, picture.rows.size)
   }
 
-  claim has_no_chart(picture, max_run)
+  claim has_no_chart(picture, max_run, :once)
 
   prove every first_yarn: Color {
     every slips: List<Stitches> { not is_chart(Design { picture, first_yarn, max_run }, slips) }
