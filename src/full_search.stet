@@ -260,7 +260,7 @@ pub proof fn part_is_chosen_alone(
   part_scores_alone(limit, rows, first, part, at, chosen(limit, part, at + 1))
 }
 
-proof fn ignores_whats_not_allowed(limit: Limit, rows: [Choices], row: Int, above: Stitches) {
+pub proof fn ignores_whats_not_allowed(limit: Limit, rows: [Choices], row: Int, above: Stitches) {
   require is_workable(limit, rows), 0 <= row < rows.size, rows[row].allowed & above == 0
   claim least_score(limit, rows, row, above) == least_score(limit, rows, row, 0)
 

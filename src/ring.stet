@@ -3,15 +3,42 @@
 // Tables have to start somewhere, so the ring is opened at the link between two rows, which may
 // then slip the same stitches. Tables are built from there both ways around, and meet at the top
 // row.
+import ./full_search { is_workable }
+import ./one_row { Limit, is_within }
 import ./row_search { Choices, build_table }
 import ./row_table { Offer, RowTable, mask_of, unit_cost }
+import ./stacks { is_stack, knits_in }
 import ./stitches { Stitches }
 import ./subset_table { SubsetTable }
+
+part proofs/ring
+
+// Each row can slip what it has to, and its neighbors leave those stitches alone, all around.
+pub spec fn is_ring(limit: Limit, ring: [Choices]) -> Bool {
+  ring.size >= 2 and is_workable(limit, ring) and is_link(ring, link_below(ring, 0))
+}
+
+pub spec fn closes(limit: Limit, ring: [Choices], slips: [Stitches]) -> Bool {
+  slips.size >= 2 and is_stack(limit, ring, slips) and slips[0] & slips[slips.size - 1] == 0
+}
 
 // What a row may slip, and what the row below it may.
 pub data Link { row: Size, upper: Stitches, lower: Stitches }
 
 pub fn Link.contested(self) -> Stitches { @upper & @lower }
+
+// Each of its rows may slip what it has to, and the other may not.
+pub spec fn is_link(ring: [Choices], link: Link) -> Bool {
+  link.row < ring.size
+    and is_within(ring[link.row].forced, link.upper & ~link.lower)
+    and is_within(ring[row_below(ring, link.row)].forced, link.lower & ~link.upper)
+}
+
+pub spec fn keeps_to(link: Link, slips: [Stitches]) -> Bool {
+  link.row < slips.size
+    and is_within(slips[link.row], link.upper)
+    and is_within(slips[if link.row == 0 { slips.size - 1 } else { link.row - 1 }], link.lower)
+}
 
 fn row_below(ring: [Choices], row: Size) -> Int {
   if row == 0 { ring.size - 1 } else { row - 1 }
@@ -19,8 +46,14 @@ fn row_below(ring: [Choices], row: Size) -> Int {
 
 // Returns the link with the fewest stitches in contest.
 pub fn weakest_link(ring: [Choices]) -> Link {
+  proved require ring.size > 0
+  claim never panics
+  claim result.row < ring.size and result == link_below(ring, result.row)
+
   var weakest = link_below(ring, 0)
   for row in 1..ring.size {
+    invariant weakest.row < ring.size and weakest == link_below(ring, weakest.row)
+
     link = link_below(ring, row)
     if link.contested().count_ones() < weakest.contested().count_ones() { weakest = link }
   }
@@ -28,45 +61,109 @@ pub fn weakest_link(ring: [Choices]) -> Link {
   weakest
 }
 
-fn link_below(ring: [Choices], row: Size) -> Link {
+pub fn link_below(ring: [Choices], row: Size) -> Link {
+  require row < ring.size
+
   Link { row, upper: ring[row].allowed, lower: ring[row_below(ring, row)].allowed }
 }
 
 // Returns the ring in which a link's two rows slip no more than it lets them.
 pub fn narrowed(ring: [Choices], link: Link) -> List<Choices> {
+  proved require ring.size >= 2, link.row < ring.size
+  claim never panics
+  claim result == narrowing(ring, link)
+
   var rows = copy ring
   rows[link.row].allowed &= link.upper
   rows[row_below(ring, link.row)].allowed &= link.lower
   rows
 }
 
+pub spec fn narrowing(ring: [Choices], link: Link) -> [Choices] {
+  opaque
+
+  require ring.size >= 2, link.row < ring.size
+  claim result.size == ring.size
+  claim every row in 0..ring.size {
+    result[row].forced == ring[row].forced
+      and result[row].allowed == ring[row].allowed & limit_at(ring, link, row)
+  }
+
+  range_list(0, ring.size)
+    .map(row => Choices { ..ring[row], allowed: ring[row].allowed & limit_at(ring, link, row) })
+}
+
 // How many stitches all the rows knit, and what the top one slips, which breaks a tie.
 pub data Score { knits: Int, top: Stitches }
+
+pub spec fn is_no_worse(score: Score, slips: [Stitches]) -> Bool {
+  score.knits < knits_in(slips)
+    or score.knits == knits_in(slips) and score.top <= (slips.last() else 0)
+}
+
+pub spec fn has_score(score: Score, slips: [Stitches]) -> Bool {
+  score.knits == knits_in(slips) and slips.last() == score.top
+}
 
 // Returns the least score, if the ring is opened below a row. The closed ring can do no better, and
 // does as well if no stitch is in contest there.
 pub fn opened_score(rows: RowTable, ring: [Choices], row: Size) -> Score {
+  spec limit = rows.limit()
+  proved require is_ring(limit, ring), row < ring.size
+  claim never panics except ["deep recursion"]
+  claim terminates
+  claim result.knits >= 0
+  claim every slips: [Stitches] {
+    if closes(limit, ring, slips) { is_no_worse(result, slips) }
+  }
+
+  claim if link_below(ring, row).contested() == 0 {
+    any slips: [Stitches] { closes(limit, ring, slips) and has_score(result, slips) }
+  }
+
+  proof both_ways_are_workable(limit, ring, row)
   top = ring[ring.size - 1]
   (below, knits_below) = last_table(rows, ring[row..])
 
   // Two rows fit together either way up, so the same tables do for the way down.
   (above, knits_above) = last_table(rows, ring[..row].reversed() + [top])
   best = best_offer_between(rows, top, below, above)
-  Score { knits: knits_below + knits_above + best / unit_cost, top: mask_of(best) }
+  score = Score { knits: knits_below + knits_above + best / unit_cost, top: mask_of(best) }
+  proof tables_meet(
+    limit, ring, row, below.offers, knits_below, above.offers, knits_above, best, score,
+  )
+  proof least_score_is_right(limit, ring, row, score)
+  score
 }
 
 // Returns the table below the last of some rows, and the cost that it's counted up from.
 fn last_table(rows: RowTable, line: [Choices]) -> (SubsetTable, Int) {
+  spec limit = rows.limit()
+  proved require is_workable(limit, line), line.size > 0
+  claim never panics except ["deep recursion"]
+  claim terminates
+  claim is_counted_from(limit, line, line.size - 1, result.0.offers, result.1)
+  claim 0 <= result.1 <= 32 * line.size
+
   var below = SubsetTable.free(), built = SubsetTable.free(), base = 0
   for row in 1..line.size {
+    invariant is_counted_from(limit, line, row - 1, below.offers, base), 0 <= base <= 32 * row
+
+    proof counted_is_small(limit, line, row - 1, below.offers, base)
     if line[row - 1].allowed & line[row].allowed == 0 {
-      base += best_offer_between(rows, line[row - 1], below, SubsetTable.free()) / unit_cost
+      best = best_offer_between(rows, line[row - 1], below, SubsetTable.free())
+      proof count_past_cut(limit, line, row, below.offers, base, best)
+      base += best / unit_cost
       below = SubsetTable.free()
     } else {
       build_table(rows, line[row - 1], line[row].allowed, below, edit built)
+      spec (before, full) = (below.offers, built.offers)
+      proof built_has_offers(limit, line, row, before, base, full)
       built.thin()
-      base += (built.offers.min() else panic("slipping only what's forced is legal")) / unit_cost
+      least = built.offers.min() else panic("slipping only what's forced is legal")
       below = built.rebased()
+      proof count_past_contest(limit, line, row, full, base, built.offers, least, below.offers)
+      base += least / unit_cost
     }
   }
 
@@ -81,14 +178,41 @@ fn best_offer_between(
   below: SubsetTable,
   above: SubsetTable,
 ) -> Offer {
+  spec limit = rows.limit()
+  proved require limit.has_room(choices.forced, choices.allowed)
+  proved require is_small(choices, below.offers), is_small(choices, above.offers)
+  claim never panics
+  claim terminates
+  claim is_best_between(limit, choices, below.offers, above.offers, result)
+
   var best = u32.max_value()
-  for lower in below.offers {
-    for upper in above.offers {
+  for at, lower in below.offers {
+    invariant beats_pairs(limit, choices, below.offers[..at], above.offers, best)
+    invariant if at == 0 {
+      best == u32.max_value()
+    } else {
+      is_reached(limit, choices, below.offers, above.offers, best)
+    }
+
+    for index, upper in above.offers {
+      invariant beats_pairs(limit, choices, below.offers[..at], above.offers, best)
+      invariant every done in 0..index {
+        best <= pair_offer(limit, choices, lower, above.offers[done])
+      }
+
+      invariant if at == 0 and index == 0 {
+        best == u32.max_value()
+      } else {
+        is_reached(limit, choices, below.offers, above.offers, best)
+      }
+
+      proof pair_is_reached(limit, choices, below.offers, above.offers, lower, upper)
       free = choices.allowed & ~mask_of(lower) & ~mask_of(upper)
       cost = (lower / unit_cost + upper / unit_cost) * unit_cost
       best = min(best, cost + rows.best_between(choices.forced, free))
     }
   }
 
+  proof pairs_are_enough(limit, choices, below.offers, above.offers, best)
   best
 }

@@ -1,0 +1,497 @@
+// Why the tables that meet at the top row give the least score of an opened ring.
+part of ring
+
+import ../full_search {
+  base_cost, ignores_whats_not_allowed, is_table_below, least_cost, least_is_least, least_mask,
+  least_suits, next_table, table_gives_least,
+}
+import ../one_row {
+  allows_fewer, best_fits, best_is_least, knit_count, knitting_costs, offer_has_both,
+}
+import ../row_search { best_on, can_sit_on, is_built_on }
+import ../row_table { offer_of }
+import ../stacks {
+  knits_join, knits_reversed, one_more_row, stack_costs_no_less, traced, traced_is_stack,
+}
+import ../subset_table {
+  entry, highest_cost, is_lowered, is_thinned, is_unmarked, lowers_each_entry, price, stays_within,
+}
+
+spec fn limit_at(ring: [Choices], link: Link, row: Int) -> Stitches {
+  if row == link.row {
+    link.upper
+  } else if row == link.row - 1 or row == link.row - 1 + ring.size {
+    link.lower
+  } else {
+    0xffff
+  }
+}
+
+pub proof fn narrowing_is_ring(limit: Limit, line: [Choices], link: Link) {
+  require line.size >= 2, is_workable(limit, line), is_link(line, link)
+  require link.row == 0 or is_ring(limit, line)
+  claim is_ring(limit, narrowing(line, link))
+  claim is_within(link_below(narrowing(line, link), link.row).contested(), link.contested())
+
+  ring = narrowing(line, link)
+  prove every row in 0..ring.size { limit.has_room(ring[row].forced, ring[row].allowed) } by {
+    prove limit.has_room(line[row].forced, line[row].allowed)
+    prove is_within(line[row].forced, limit_at(line, link, row))
+  }
+}
+
+pub proof fn narrowing_keeps_to_link(limit: Limit, ring: [Choices], link: Link, slips: [Stitches]) {
+  require ring.size >= 2, link.row < ring.size
+  claim closes(limit, narrowing(ring, link), slips)
+    == (closes(limit, ring, slips) and keeps_to(link, slips))
+
+  narrow = narrowing(ring, link)
+  if slips.size == ring.size {
+    prove every row in 0..ring.size {
+      limit.fits(narrow[row].forced, narrow[row].allowed, slips[row])
+        == (limit.fits(ring[row].forced, ring[row].allowed, slips[row])
+          and is_within(slips[row], limit_at(ring, link, row)))
+    }
+
+    prove limit_at(ring, link, link.row) == link.upper
+    prove limit_at(ring, link, row_below(ring, link.row)) == link.lower
+  }
+}
+
+pub proof fn own_link_rules_nothing_out(limit: Limit, ring: [Choices], row: Size) {
+  require is_ring(limit, ring), row < ring.size
+  claim is_link(ring, link_below(ring, row))
+  claim every slips: [Stitches] {
+    if closes(limit, ring, slips) { keeps_to(link_below(ring, row), slips) }
+  }
+
+  prove limit.has_room(ring[row].forced, ring[row].allowed)
+  prove limit.has_room(ring[row_below(ring, row)].forced, ring[row_below(ring, row)].allowed)
+}
+
+// A row can sit next to this table, whose costs are counted up from the least.
+spec fn is_small(choices: Choices, offers: [Offer]) -> Bool {
+  not offers.is_empty() and stays_within(offers, 16, ~choices.forced)
+}
+
+// What a mask comes to between two tables.
+spec fn total(below: [Offer], above: [Offer], slips: Stitches) -> Int {
+  (entry(below, slips) + entry(above, slips)) * unit_cost + offer_of(slips)
+}
+
+spec fn pair_offer(limit: Limit, choices: Choices, lower: Offer, upper: Offer) -> Int {
+  (lower / unit_cost + upper / unit_cost) * unit_cost
+    + limit.best(choices.forced, choices.allowed & ~mask_of(lower) & ~mask_of(upper))
+}
+
+spec fn beats_pairs(
+  limit: Limit,
+  choices: Choices,
+  below: [Offer],
+  above: [Offer],
+  best: Int,
+) -> Bool {
+  every lower in below {
+    every upper in above { best <= pair_offer(limit, choices, lower, upper) }
+  }
+}
+
+spec fn is_reached(
+  limit: Limit,
+  choices: Choices,
+  below: [Offer],
+  above: [Offer],
+  best: Int,
+) -> Bool {
+  opaque
+  0 <= best < (highest_cost(below) + highest_cost(above) + 17) * unit_cost
+    and limit.fits(choices.forced, choices.allowed, u16(best % unit_cost))
+    and total(below, above, u16(best % unit_cost)) <= best
+}
+
+spec fn is_best_between(
+  limit: Limit,
+  choices: Choices,
+  below: [Offer],
+  above: [Offer],
+  best: Offer,
+) -> Bool {
+  opaque
+  is_reached(limit, choices, below, above, best) and every slips: Stitches {
+    if limit.fits(choices.forced, choices.allowed, slips) { best <= total(below, above, slips) }
+  }
+}
+
+proof fn pair_is_reached(
+  limit: Limit,
+  choices: Choices,
+  below: [Offer],
+  above: [Offer],
+  lower: Offer,
+  upper: Offer,
+) {
+  require limit.has_room(choices.forced, choices.allowed)
+  require is_small(choices, below), is_small(choices, above), below.has(lower), above.has(upper)
+
+  spec free = choices.allowed & ~mask_of(lower) & ~mask_of(upper)
+  claim limit.has_room(choices.forced, free), lower / unit_cost <= 16, upper / unit_cost <= 16
+  claim limit.best(choices.forced, free) < 17 * unit_cost
+  claim is_reached(limit, choices, below, above, pair_offer(limit, choices, lower, upper))
+
+  prove mask_of(lower) & choices.forced == 0 and mask_of(upper) & choices.forced == 0
+  best_fits(limit, choices.forced, free)
+  slips = mask_of(limit.best(choices.forced, free))
+  offer_has_both(slips)
+  prove mask_of(lower) & slips == 0
+    and mask_of(upper) & slips == 0
+    and is_within(slips, choices.allowed)
+  prove entry(below, slips) <= price(lower, slips) == lower / unit_cost
+  prove entry(above, slips) <= price(upper, slips) == upper / unit_cost
+  prove pair_offer(limit, choices, lower, upper) % unit_cost == slips
+}
+
+// A mask that slips what an offer does can knit those stitches instead, for no more.
+proof fn pair_is_no_worse(
+  limit: Limit,
+  choices: Choices,
+  lower: Offer,
+  upper: Offer,
+  slips: Stitches,
+) {
+  require limit.has_room(choices.forced, choices.allowed),
+    limit.fits(choices.forced, choices.allowed, slips)
+  require mask_of(lower) & choices.forced == 0, mask_of(upper) & choices.forced == 0
+  claim pair_offer(limit, choices, lower, upper)
+    <= (price(lower, slips) + price(upper, slips)) * unit_cost + offer_of(slips)
+
+  (a, b) = (mask_of(lower), mask_of(upper))
+  clear = slips & ~a & ~b
+  allows_fewer(limit, clear, slips)
+  best_is_least(limit, choices.forced, choices.allowed & ~a & ~b, clear)
+  knitting_both_costs(slips, a, b)
+  offer_has_both(clear)
+  offer_has_both(slips)
+  prove clear <= slips
+}
+
+proof fn knitting_both_costs(slips: Stitches, a: Stitches, b: Stitches) {
+  claim knit_count(slips & ~a & ~b)
+    <= knit_count(slips) + (a & slips).count_ones() + (b & slips).count_ones()
+
+  knitting_costs(slips, a)
+  knitting_costs(slips & ~a, b)
+  prove (slips & ~a & b).count_ones() <= (b & slips).count_ones() by bits
+  prove slips & a == a & slips
+}
+
+proof fn pairs_are_enough(
+  limit: Limit,
+  choices: Choices,
+  below: [Offer],
+  above: [Offer],
+  best: Offer,
+) {
+  require limit.has_room(choices.forced, choices.allowed),
+    is_small(choices, below),
+    is_small(choices, above)
+  require beats_pairs(limit, choices, below, above, best),
+    is_reached(limit, choices, below, above, best)
+  claim is_best_between(limit, choices, below, above, best)
+
+  prove every slips: Stitches {
+    if limit.fits(choices.forced, choices.allowed, slips) { best <= total(below, above, slips) }
+  } by {
+    if below.first_where(offer => price(offer, slips) == entry(below, slips)) is some(lower)
+        and above.first_where(offer => price(offer, slips) == entry(above, slips)) is some(upper) {
+      prove mask_of(lower) & choices.forced == 0 and mask_of(upper) & choices.forced == 0
+      pair_is_no_worse(limit, choices, lower, upper, slips)
+      prove best <= pair_offer(limit, choices, lower, upper)
+    }
+  }
+}
+
+// The table has what the rows below this one cost beneath each of its masks, less the base.
+spec fn is_counted_from(
+  limit: Limit,
+  line: [Choices],
+  row: Int,
+  offers: [Offer],
+  base: Int,
+) -> Bool {
+  is_table_below(limit, line, row, offers)
+    and base == base_cost(limit, line, row, offers)
+    and every offer in offers { offer / unit_cost <= 16 }
+}
+
+proof fn counted_is_small(limit: Limit, line: [Choices], row: Int, offers: [Offer], base: Int) {
+  require is_workable(limit, line), is_counted_from(limit, line, row, offers, base)
+  claim 0 <= row < line.size, is_small(line[row], offers), can_sit_on(limit, line[row], offers)
+  claim highest_cost(offers) <= 16
+}
+
+proof fn count_past_cut(
+  limit: Limit,
+  line: [Choices],
+  row: Int,
+  offers: [Offer],
+  base: Int,
+  best: Offer,
+) {
+  require is_workable(limit, line),
+    1 <= row < line.size,
+    line[row - 1].allowed & line[row].allowed == 0
+  require is_counted_from(limit, line, row - 1, offers, base)
+  require is_best_between(limit, line[row - 1], offers, [0], best)
+  claim is_counted_from(limit, line, row, [0], base + best / unit_cost), best / unit_cost <= 32
+
+  free: [Offer] = [0]
+  counted_is_small(limit, line, row - 1, offers, base)
+  prove highest_cost(free) == 0 and every slips: Stitches { entry(free, slips) == 0 }
+  prove is_reached(limit, line[row - 1], offers, free, best)
+  (found, least) = (mask_of(best), least_mask(limit, line, row - 1, 0))
+  least_suits(limit, line, row - 1, 0)
+  prove limit.fits(line[row - 1].forced, line[row - 1].allowed, found)
+  least_is_least(limit, line, row - 1, 0, found)
+  prove entry(offers, found) + base == least_cost(limit, line, row - 2, found)
+  prove entry(offers, least) + base == least_cost(limit, line, row - 2, least)
+  prove total(offers, free, found) <= best <= total(offers, free, least)
+  prove least_cost(limit, line, row - 1, 0) == base + best / unit_cost
+  prove every slips: Stitches {
+    if is_within(slips, line[row].allowed) {
+      least_cost(limit, line, row - 1, slips) == base + best / unit_cost
+    }
+  } by {
+    ignores_whats_not_allowed(limit, line, row - 1, slips)
+  }
+}
+
+proof fn built_has_offers(
+  limit: Limit,
+  line: [Choices],
+  row: Int,
+  below: [Offer],
+  base: Int,
+  full: [Offer],
+) {
+  require is_workable(limit, line),
+    1 <= row < line.size,
+    is_counted_from(limit, line, row - 1, below, base)
+  require is_built_on(limit, line[row - 1], line[row].allowed, below, full)
+  require stays_within(full, highest_cost(below) + 16, line[row - 1].allowed)
+  claim not full.is_empty(), every offer in full { is_unmarked(offer) and offer / unit_cost <= 32 }
+  claim is_table_below(limit, line, row, full), base_cost(limit, line, row, full) == base
+
+  counted_is_small(limit, line, row - 1, below, base)
+  table_gives_least(limit, line, row - 1, below, 0)
+  prove entry(full, 0) == best_on(limit, line[row - 1], below, 0) / unit_cost
+  prove not full.is_empty()
+  next_table(limit, line, row - 1, below, full)
+}
+
+proof fn count_past_contest(
+  limit: Limit,
+  line: [Choices],
+  row: Int,
+  full: [Offer],
+  base: Int,
+  thinned: [Offer],
+  least: Offer,
+  lowered: [Offer],
+) {
+  require is_table_below(limit, line, row, full), base_cost(limit, line, row, full) == base
+  require is_thinned(full, thinned), thinned.has(least), every offer in thinned { least <= offer }
+  require is_lowered(thinned, entry(thinned, 0), lowered)
+  claim is_counted_from(limit, line, row, lowered, base + least / unit_cost), full.has(least)
+
+  prove entry(thinned, 0) == least / unit_cost
+  prove every slips: Stitches {
+    entry(lowered, slips) == entry(full, slips) - least / unit_cost
+  } by {
+    lowers_each_entry(thinned, entry(thinned, 0), lowered, slips)
+  }
+}
+
+// The rows from below the opening down to the bottom one, and then the top one.
+spec fn way_down(ring: [Choices], row: Size) -> [Choices] {
+  opaque
+
+  require row < ring.size
+  claim result == ring[..row].reversed() + [ring[ring.size - 1]]
+  claim result.size == row + 1, result[row] == ring[ring.size - 1]
+  claim every at in 0..row { result[at] == ring[row - 1 - at] }
+
+  ring[..row].reversed() + [ring[ring.size - 1]]
+}
+
+proof fn both_ways_are_workable(limit: Limit, ring: [Choices], row: Size) {
+  require is_ring(limit, ring), row < ring.size
+  claim is_workable(limit, ring[row..]), is_workable(limit, way_down(ring, row))
+
+  down = way_down(ring, row)
+  prove every at in 1..down.size {
+    down[at - 1].forced & down[at].allowed == 0 and down[at - 1].allowed & down[at].forced == 0
+  } by {
+    prove down[at - 1] == ring[row - at]
+    prove down[at] == if at == row { ring[ring.size - 1] } else { ring[row - at - 1] }
+  }
+}
+
+// The fewest knits of the opened ring, if the top row has this mask.
+spec fn knits_around(limit: Limit, ring: [Choices], row: Size, top: Stitches) -> Int {
+  require row < ring.size
+
+  least_cost(limit, ring[row..], ring.size - row - 2, top)
+    + knit_count(top)
+    + least_cost(limit, way_down(ring, row), row - 1, top)
+}
+
+spec fn is_least_score(limit: Limit, ring: [Choices], row: Size, score: Score) -> Bool {
+  row < ring.size
+    and limit.fits(ring[ring.size - 1].forced, ring[ring.size - 1].allowed, score.top)
+    and score.knits == knits_around(limit, ring, row, score.top)
+    and every top: Stitches {
+      if limit.fits(ring[ring.size - 1].forced, ring[ring.size - 1].allowed, top) {
+        score.knits * unit_cost + score.top <= knits_around(limit, ring, row, top) * unit_cost + top
+      }
+    }
+}
+
+proof fn tables_meet(
+  limit: Limit,
+  ring: [Choices],
+  row: Size,
+  below: [Offer],
+  knits_below: Int,
+  above: [Offer],
+  knits_above: Int,
+  best: Offer,
+  score: Score,
+) {
+  require row < ring.size,
+    is_counted_from(limit, ring[row..], ring.size - row - 1, below, knits_below)
+  require is_counted_from(limit, way_down(ring, row), row, above, knits_above)
+  require is_best_between(limit, ring[ring.size - 1], below, above, best)
+  require score.knits == knits_below + knits_above + best / unit_cost, score.top == mask_of(best)
+  claim is_least_score(limit, ring, row, score)
+
+  choices = ring[ring.size - 1]
+  prove ring[row..][ring.size - row - 1] == choices
+  prove every top: Stitches {
+    if limit.fits(choices.forced, choices.allowed, top) {
+      total(below, above, top)
+        == (knits_around(limit, ring, row, top) - knits_below - knits_above) * unit_cost + top
+    }
+  } by {
+    offer_has_both(top)
+    prove entry(below, top) + knits_below
+      == least_cost(limit, ring[row..], ring.size - row - 2, top)
+    prove entry(above, top) + knits_above == least_cost(limit, way_down(ring, row), row - 1, top)
+  }
+
+  prove is_reached(limit, choices, below, above, best)
+  prove limit.fits(choices.forced, choices.allowed, score.top)
+    and total(below, above, score.top) == best
+}
+
+// Masks that close the ring fit both ways around.
+proof fn closed_costs_no_less(limit: Limit, ring: [Choices], row: Size, slips: [Stitches]) {
+  require closes(limit, ring, slips), row < ring.size
+  claim knits_around(limit, ring, row, slips[slips.size - 1]) <= knits_in(slips)
+
+  last = ring.size - 1
+  prove is_stack(limit, ring[row..], slips[row..])
+  stack_costs_no_less(limit, ring[row..], slips[row..], last - row)
+  one_more_row(slips[row..], last - row)
+
+  (line, down) = (way_down(ring, row), slips[..row].reversed() + [slips[last]])
+  prove every at in 0..row { down[at] == slips[row - 1 - at] }
+  prove every at in 0..down.size { limit.fits(line[at].forced, line[at].allowed, down[at]) }
+  prove every at in 1..down.size { down[at - 1] & down[at] == 0 } by {
+    prove down[at - 1] == slips[row - at]
+    prove down[at] == if at == row { slips[last] } else { slips[row - at - 1] }
+  }
+
+  stack_costs_no_less(limit, line, down, row)
+  prove down[..row] == slips[..row].reversed()
+  knits_reversed(slips[..row])
+  knits_join(slips[..row], slips[row..])
+}
+
+// Masks that fit both ways around close the ring, if they can't clash where it was opened.
+proof fn both_ways_close(
+  limit: Limit,
+  ring: [Choices],
+  row: Size,
+  up: [Stitches],
+  down: [Stitches],
+  top: Stitches,
+) {
+  require ring.size >= 2, row < ring.size, link_below(ring, row).contested() == 0
+  require is_stack(limit, ring[row..], up + [top]),
+    is_stack(limit, way_down(ring, row), down + [top])
+
+  spec slips = down.reversed() + (up + [top])
+  claim closes(limit, ring, slips), slips.last() == top
+  claim knits_in(slips) == knits_in(down) + knits_in(up) + knit_count(top)
+
+  (upper, lower, line) = (up + [top], down + [top], way_down(ring, row))
+  prove every at in 0..ring.size {
+    slips[at] == if at < row { lower[row - 1 - at] } else { upper[at - row] }
+  }
+
+  prove every at in 0..ring.size { limit.fits(ring[at].forced, ring[at].allowed, slips[at]) } by {
+    if at < row {
+      prove line[row - 1 - at] == ring[at]
+    } else {
+      prove ring[row..][at - row] == ring[at]
+    }
+  }
+
+  prove every at in 1..ring.size { slips[at - 1] & slips[at] == 0 } by {
+    if at < row {
+      prove lower[row - at - 1] & lower[row - at] == 0
+    } else if at > row {
+      prove upper[at - row - 1] & upper[at - row] == 0
+    } else {
+      prove is_within(slips[at], ring[at].allowed)
+        and is_within(slips[at - 1], ring[at - 1].allowed)
+    }
+  }
+
+  if row > 0 {
+    prove lower[row - 1] & lower[row] == 0
+  } else {
+    prove is_within(slips[0], ring[0].allowed)
+      and is_within(slips[ring.size - 1], ring[ring.size - 1].allowed)
+  }
+
+  knits_join(down.reversed(), upper)
+  knits_join(up, [top])
+  knits_reversed(down)
+}
+
+proof fn least_score_is_right(limit: Limit, ring: [Choices], row: Size, score: Score) {
+  require is_ring(limit, ring), is_least_score(limit, ring, row, score)
+  claim every slips: [Stitches] {
+    if closes(limit, ring, slips) { is_no_worse(score, slips) }
+  } by {
+    closed_costs_no_less(limit, ring, row, slips)
+    prove limit.fits(ring[ring.size - 1].forced, ring[ring.size - 1].allowed, slips[slips.size - 1])
+  }
+
+  claim if link_below(ring, row).contested() == 0 {
+    any slips: [Stitches] { closes(limit, ring, slips) and has_score(score, slips) }
+  }
+
+  if link_below(ring, row).contested() == 0 {
+    both_ways_are_workable(limit, ring, row)
+    (rising, falling) = (ring[row..], way_down(ring, row))
+    traced_is_stack(limit, rising, rising.size - 1, score.top)
+    traced_is_stack(limit, falling, row, score.top)
+    (up, down) =
+      (traced(limit, rising, rising.size - 1, score.top), traced(limit, falling, row, score.top))
+    prove rising[..rising.size] == rising and falling[..row + 1] == falling
+    both_ways_close(limit, ring, row, up, down, score.top)
+    prove has_score(score, down.reversed() + (up + [score.top]))
+  }
+}
