@@ -3,24 +3,59 @@
 // A ring that's opened at its weakest link gives a bound on its score. If a stitch is in contest
 // there, one of the two rows has to knit it, which makes two branches. The branch with the least
 // bound is split next, and wins once it has nothing left in contest, since its bound is then exact.
-import ./ring { Link, narrowed, opened_score, weakest_link }
+import ./one_row { Limit }
+import ./ring { Link, closes, is_ring, narrowed, opened_score, weakest_link }
 import ./row_search { Choices }
 import ./row_table { RowTable }
 import ./search { fit_choices }
+import ./stacks { agree_above, knits_in }
 import ./stitches { Stitches }
+
+part proofs/ring_search
 
 // The choices that one of the yarns gives each row, and how many knits are no change.
 pub data Ring { choices: List<Choices>, drawn_knits: Int }
 
+pub spec fn are_rings(limit: Limit, rings: [Ring]) -> Bool {
+  rings.size > 0 and every ring in rings { is_ring(limit, ring.choices) and ring.drawn_knits >= 0 }
+}
+
+// No masks of any ring come before these, in the order that `nearest_ring` gives.
+pub spec fn is_first(limit: Limit, rings: [Ring], ring: Size, slips: [Stitches]) -> Bool {
+  ring < rings.size and closes(limit, rings[ring].choices, slips) and every other in 0..rings.size {
+    every rival: [Stitches] {
+      if closes(limit, rings[other].choices, rival) {
+        knits_in(slips) - rings[ring].drawn_knits + Int(other < ring)
+            <= knits_in(rival) - rings[other].drawn_knits
+          and (other != ring or is_lower_in_a_tie(slips, rival))
+      }
+    }
+  }
+}
+
+pub spec fn is_lower_in_a_tie(slips: [Stitches], rival: [Stitches]) -> Bool {
+  knits_in(slips) != knits_in(rival) or every row in 0..slips.size {
+    if agree_above(slips, rival, row) { slips[row] <= rival[row] }
+  }
+}
+
 // Returns which ring needs the fewest changes, and its masks. A tie goes to the earlier ring, and
 // then to the lower mask, from the top row down.
 pub fn nearest_ring(rows: RowTable, rings: [Ring]) -> (Size, List<Stitches>) {
+  spec limit = rows.limit()
+  proved require are_rings(limit, rings)
+  claim never panics except ["deep recursion"]
+  claim terminates
+  claim is_first(limit, rings, result.0, result.1)
+
   best = best_branch(rows, rings)
 
   // With the top row settled, the rest is an ordinary search.
   line = narrowed(rings[best.ring].choices, Link { row: 0, upper: ~best.top, lower: best.top })
+  proof settled_is_workable(limit, rings, best)
   var slips = List.filled(line.size, u16(0))
   fit_choices(rows, line, edit slips)
+  proof settled_is_first(limit, rings, best, slips)
   (best.ring, slips)
 }
 
@@ -28,7 +63,15 @@ pub fn nearest_ring(rows: RowTable, rings: [Ring]) -> (Size, List<Stitches>) {
 data Branch { ring: Size, link: Link, changes: Int, top: Stitches }
 
 fn branch_of(rows: RowTable, rings: [Ring], ring: Size, link: Link) -> Branch {
+  spec limit = rows.limit()
+  proved require are_rings(limit, rings), ring < rings.size, is_link(rings[ring].choices, link)
+  claim never panics except ["deep recursion"]
+  claim terminates
+  claim result.ring == ring, result.link == link, is_sound(limit, rings, result)
+
+  proof narrowing_is_ring(limit, rings[ring].choices, link)
   score = opened_score(rows, narrowed(rings[ring].choices, link), link.row)
+  proof score_is_sound(limit, rings, ring, link, score)
   Branch { ring, link, changes: score.knits - rings[ring].drawn_knits, top: score.top }
 }
 
@@ -39,20 +82,58 @@ fn comes_first(a: Branch, b: Branch) -> Bool {
 
 // The rings share one queue, so little time goes on a yarn that's plainly worse.
 fn best_branch(rows: RowTable, rings: [Ring]) -> Branch {
+  spec limit = rows.limit()
+  proved require are_rings(limit, rings)
+  claim never panics except ["deep recursion"]
+  claim terminates
+  claim is_best(limit, rings, result)
+
   var queue = Heap<Branch>()
   for ring in 0..rings.size {
-    queue.push(branch_of(rows, rings, ring, weakest_link(rings[ring].choices)), comes_first)
+    invariant is_heap(queue.items(), comes_first), are_sound(limit, rings, queue.items())
+    invariant covers(limit, rings, ring, queue.items()), queue.size == ring
+
+    link = weakest_link(rings[ring].choices)
+    proof own_link_rules_nothing_out(limit, rings[ring].choices, link.row)
+    root = branch_of(rows, rings, ring, link)
+    spec before = queue.items()
+    queue.push(root, comes_first)
+    proof root_covers_its_ring(limit, rings, before, root, queue.items())
   }
 
   loop {
+    invariant is_heap(queue.items(), comes_first), are_sound(limit, rings, queue.items())
+    invariant covers(limit, rings, rings.size, queue.items()), queue.size > 0
+    decreases work_left(queue.items())
+
+    spec before = queue.items()
     branch = queue.pop(comes_first) else panic("a branch is only taken out to be split")
     link = branch.link
-    if link.contested() == 0 { return branch }
+    if link.contested() == 0 {
+      proof first_is_best(limit, rings, before, branch)
+      return branch
+    }
 
     stitch = u16(1) << (link.contested().bit_width() - 1)
-    upper_knits = Link { ..link, upper: link.upper & ~stitch }
-    lower_knits = Link { ..link, lower: link.lower & ~stitch }
-    queue.push(branch_of(rows, rings, branch.ring, upper_knits), comes_first)
-    queue.push(branch_of(rows, rings, branch.ring, lower_knits), comes_first)
+    proof split_is_smaller(rings[branch.ring].choices, link, stitch)
+    upper_knits = branch_of(rows, rings, branch.ring, Link { ..link, upper: link.upper & ~stitch })
+    lower_knits = branch_of(rows, rings, branch.ring, Link { ..link, lower: link.lower & ~stitch })
+    spec rest = queue.items()
+    queue.push(upper_knits, comes_first)
+    spec between = queue.items()
+    queue.push(lower_knits, comes_first)
+    proof one_more_branch(rest, branch, before)
+    proof one_more_branch(rest, upper_knits, between)
+    proof one_more_branch(between, lower_knits, queue.items())
+    proof split_still_covers(
+      limit,
+      rings,
+      before,
+      branch,
+      stitch,
+      upper_knits,
+      lower_knits,
+      queue.items(),
+    )
   }
 }
