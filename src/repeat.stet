@@ -1,6 +1,7 @@
 // Finds the nearest chart that repeats upward.
 import ./chart { Chart, Design, Repeat }
-import ./locks { find_repeating_conflict }
+import ./locks { find_repeating_conflict, is_clear_all_around, is_real_in_repeat }
+import ./nearest { changes_early, has_no_chart, is_nearest, prefers_dark }
 import ./picture { Color, Picture }
 import ./ring { Link, narrowed }
 import ./ring_search { Ring, nearest_ring }
@@ -8,8 +9,49 @@ import ./row_table { RowTable }
 import ./search { Unworkable, list_choices }
 import ./stitches { MaxRun }
 
+part proofs/repeat
+
+// What's charted is the picture, or two copies of it if it has an odd number of rows.
+pub spec fn is_tile_of(picture: Picture, tile: Picture) -> Bool {
+  tile.width == picture.width
+    and if picture.rows.size % 2 == 0 {
+      tile.rows == picture.rows
+    } else {
+      tile.rows == picture.rows + picture.rows
+    }
+}
+
 // Tries both yarns in the bottom row. If they tie, it starts with dark.
 pub fn nearest_chart(picture: Picture, max_run: MaxRun) -> Chart {
+  claim never panics except ["deep recursion"]
+  claim terminates
+  claim if succeeds {
+    is_tile_of(picture, result.design.picture)
+      and result.design.max_run == max_run
+      and result.repeat == if picture.rows.size % 2 == 0 { :upward } else { :doubled }
+  }
+
+  claim if succeeds {
+    is_nearest(result) and prefers_dark(result) and changes_early(result)
+  }
+
+  // A refusal is right, and names a place where the locks really clash, for each yarn.
+  claim if fails Unworkable(refusal) {
+    refusal.picture == picture and every charted: Picture {
+      if is_tile_of(picture, charted) {
+        has_no_chart(charted, max_run, :upward)
+          and is_real_in_repeat(
+            Design { picture: charted, first_yarn: :dark, max_run },
+            refusal.dark_first,
+          )
+          and is_real_in_repeat(
+            Design { picture: charted, first_yarn: :light, max_run },
+            refusal.light_first,
+          )
+      }
+    }
+  }
+
   // After an odd number of rows, the yarns would be the other way around.
   repeat: Repeat = if picture.rows.size % 2 == 0 { :upward } else { :doubled }
   tile = if repeat is :upward {
@@ -24,20 +66,40 @@ pub fn nearest_chart(picture: Picture, max_run: MaxRun) -> Chart {
     (none, none) => [dark, light]
     (none, some(_)) => [dark]
     (some(_), none) => [light]
-    (some(dark_first), some(light_first)) => fail Unworkable { picture, dark_first, light_first }
+    (some(dark_first), some(light_first)) => {
+      proof conflicts_leave_no_repeat(tile, max_run)
+      prove every charted: Picture { not is_tile_of(picture, charted) or charted == tile }
+      fail Unworkable { picture, dark_first, light_first }
+    }
   }
 
-  (nearest, slips) = nearest_ring(RowTable.new(picture.width, max_run), designs.map(ring_of))
-  Chart.of(designs[nearest], slips, repeat) else panic("the search only tries legal masks")
+  prove lists_clear_yarns(tile, max_run, designs)
+  rings = designs.map(ring_of)
+  prove are_rings_of(designs, rings)
+  (nearest, slips) = nearest_ring(RowTable.new(picture.width, max_run), rings)
+  proof closed_is_chart(designs[nearest], rings[nearest], slips)
+  chart = Chart.of(designs[nearest], slips, repeat) else panic("the search only tries legal masks")
+  proof beats_every_repeat(designs, rings, nearest, chart)
+  chart
 }
 
 fn ring_of(design: Design) -> Ring {
+  proved require design.picture.rows.size % 2 == 0, is_clear_all_around(design)
+  claim never panics
+  claim is_ring_of(design, result)
+
   height = design.picture.rows.size
   var drawn_knits = 0
-  for row in 0..height { drawn_knits += (~design.wanted_slips(row)).count_ones() }
+  for row in 0..height {
+    invariant drawn_knits == search.drawn_knits(design, row), 0 <= drawn_knits <= 16 * row
+
+    drawn_knits += (~design.wanted_slips(row)).count_ones()
+  }
 
   // The bottom and top rows leave each other's forced stitches alone, as any neighbors do.
   line = list_choices(design, 0, height)
   join = Link { row: 0, upper: ~line[height - 1].forced, lower: ~line[0].forced }
+  prove line == all_choices(design) and join == join_of(design)
+  proof joined_is_ring(design)
   Ring { choices: narrowed(line, join), drawn_knits }
 }

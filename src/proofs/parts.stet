@@ -5,22 +5,22 @@ import ../full_search { is_part, part_is_chosen_alone }
 import ../locks { is_row_clear }
 import ../stitches { whole_row }
 
-spec fn limit_of(design: Design) -> Limit {
+pub spec fn limit_of(design: Design) -> Limit {
   Limit { width: design.picture.width, max_run: design.max_run }
 }
 
-spec fn wanted(design: Design, row: Int) -> Stitches {
+pub spec fn wanted(design: Design, row: Int) -> Stitches {
   if 0 <= row < design.picture.rows.size { design.wanted_slips(row) } else { 0 }
 }
 
-spec fn choices_of(design: Design, row: Size) -> Choices {
+pub spec fn choices_of(design: Design, row: Size) -> Choices {
   Choices {
     forced: forced_slips(design, row),
     allowed: wanted(design, row) & ~(forced_slips(design, row - 1) | forced_slips(design, row + 1)),
   }
 }
 
-spec fn all_choices(design: Design) -> [Choices] {
+pub spec fn all_choices(design: Design) -> [Choices] {
   opaque
 
   claim result.size == design.picture.rows.size
@@ -66,7 +66,7 @@ spec fn are_cuts(design: Design, bounds: [Int]) -> Bool {
     and every part in 1..bounds.size { bounds[part - 1] <= bounds[part] }
 }
 
-proof fn forced_is_wanted(design: Design, row: Size) {
+pub proof fn forced_is_wanted(design: Design, row: Size) {
   require row < design.picture.rows.size
   claim forced_slips(design, row) == wanted(design, row) & design.picture.rows[row].locked
   claim is_within(wanted(design, row), whole_row(design.picture.width))
@@ -102,7 +102,7 @@ proof fn yarns_keep_apart(design: Design, other: Design) {
   }
 }
 
-proof fn clear_is_workable(design: Design) {
+pub proof fn clear_is_workable(design: Design) {
   require is_clear(design, design.picture.rows.size)
   claim is_workable(limit_of(design), all_choices(design))
 

@@ -27,7 +27,7 @@ spec fn is_best_yarn(design: Design) -> Bool {
 }
 
 // The search counts every knit, so its costs are the changes plus the knits that the picture has.
-spec fn drawn_knits(design: Design, end: Int) -> Int {
+pub spec fn drawn_knits(design: Design, end: Int) -> Int {
   decreases end
 
   if end <= 0 {
@@ -130,7 +130,7 @@ proof fn cost_of_nearest(design: Design, end: Size) {
 }
 
 // A change either knits a stitch that the picture slips, or slips one that it knits.
-proof fn changes_are_knits(drawn: Stitches, slips: Stitches, whole: Stitches) {
+pub proof fn changes_are_knits(drawn: Stitches, slips: Stitches, whole: Stitches) {
   require is_within(drawn, whole)
 
   spec changes = ((slips ^ drawn) & whole).count_ones()
@@ -140,11 +140,11 @@ proof fn changes_are_knits(drawn: Stitches, slips: Stitches, whole: Stitches) {
 }
 
 // A rival's slips, without those that only add a change.
-spec fn trimmed(design: Design, rival: [Stitches], row: Int) -> Stitches {
+pub spec fn trimmed(design: Design, rival: [Stitches], row: Int) -> Stitches {
   (rival.get(row) else 0) & wanted(design, row)
 }
 
-proof fn rival_keeps_locks(design: Design, rival: [Stitches], row: Size) {
+pub proof fn rival_keeps_locks(design: Design, rival: [Stitches], row: Size) {
   require is_chart(design, rival), row < rival.size
 
   spec slips = trimmed(design, rival, row)
@@ -167,7 +167,7 @@ proof fn only_the_row_counts(limit: Limit, slips: Stitches) {
     == not has_long_run(slips, limit.width, limit.max_run) by bits
 }
 
-proof fn rival_suits(design: Design, rival: [Stitches], row: Size) {
+pub proof fn rival_suits(design: Design, rival: [Stitches], row: Size) {
   require is_chart(design, rival), row < rival.size
   claim suits(
     limit_of(design),
@@ -246,7 +246,7 @@ proof fn same_above(design: Design, a: [Stitches], b: [Stitches], start: Size) {
   }
 }
 
-proof fn same_colors(design: Design, a: [Stitches], b: [Stitches], row: Size, start: Int) {
+pub proof fn same_colors(design: Design, a: [Stitches], b: [Stitches], row: Size, start: Int) {
   require row < a.size, b.size == a.size, 0 <= start <= 16
   require every stitch in start..design.picture.width {
     shown(design, a, row, stitch) == shown(design, b, row, stitch)
@@ -279,7 +279,7 @@ proof fn tie_has_the_change(
   changes_by_masks(design, slips, row)
 }
 
-proof fn lower_mask_knits(
+pub proof fn lower_mask_knits(
   width: Width,
   drawn: Stitches,
   lower: Stitches,
