@@ -24,3 +24,38 @@ awk -v height=12000 'BEGIN {
 
 "$PROGRAM" dotted.txt > out
 test "$(head -n 1 out)" = "16 stitches by 12,000 chart rows, with 45,000 changes."
+
+# Both of those repeat upward as they are, so it takes no more changes.
+"$PROGRAM" --repeat-up stripes.txt > out
+test "$(head -n 1 out)" = "16 stitches by 500,000 chart rows, with 2,000,000 changes."
+test "$(tail -n 1 out)" = "Repeat rows 1 to 1000000 for the pattern."
+"$PROGRAM" --repeat-up dotted.txt > out
+test "$(head -n 1 out)" = "16 stitches by 12,000 chart rows, with 45,000 changes."
+
+# This checkerboard is doubled. In each copy, eight columns want every stitch slipped, and have to
+# change every second one.
+awk -v height=250001 'BEGIN {
+  for (row = 0; row < height; row++) print (row % 2 ? "#.#.#.#.#.#.#.#." : ".#.#.#.#.#.#.#.#")
+}' > checks.txt
+
+"$PROGRAM" --repeat-up checks.txt > out
+test "$(head -n 1 out)" = "16 stitches by 500,002 chart rows, with 2,000,000 changes."
+
+# The slowest kind found for --repeat-up. Two locks force the stripes into the wrong yarns, so every
+# row is in contest with the next, and two dots in each column put them out of step around the ring.
+# The count is the search's own. It's slowest with --max-run 2, and takes a tenth as long like this.
+awk -v height=300 'BEGIN {
+  for (row = 0; row < height; row++) {
+    line = row % 2 ? "................" : "################"
+    from_end = row < height / 2 ? row : height - 3 - row
+    if (from_end >= 0 && from_end % 9 == 0 && from_end < 16 * 9) {
+      at = 15 - from_end / 3 % 16
+      line = substr(line, 1, at) (row % 2 ? "#" : ".") substr(line, at + 2)
+    }
+    if (row >= height - 2) line = (row % 2 ? "X" : "O") substr(line, 2)
+    print line
+  }
+}' > locked.txt
+
+"$PROGRAM" --repeat-up locked.txt > out
+test "$(head -n 1 out)" = "16 stitches by 300 chart rows, with 2,382 changes."
