@@ -46,7 +46,6 @@ pub fn Chart.of(take design: Design, take slips: List<Stitches>, repeat: Repeat 
 
   if slips.size != design.picture.rows.size { return none }
   if not is_legal(design, slips) { return none }
-  proof join_by_masks(design, slips)
   can_repeat = slips.size % 2 == 0 and slips[0] & slips[slips.size - 1] == 0
   if repeat is not :once and not can_repeat { return none }
   Chart { design, slips, repeat }
@@ -184,9 +183,8 @@ pub spec fn distance_below(design: Design, slips: [Stitches], end: Int) -> Int {
     .count(stitch => is_changed(design, slips, end - 1, stitch))
 }
 
-// However many times the rows of a chart that joins up are worked, all of them together are legal.
-// That is, so long as the yarns take turns all the way up, each row gets the yarn and the colors
-// that the chart gave it.
+// A scarf works a chart's rows again and again, up to any height. If the chart joins up, the whole
+// scarf is legal, and as its yarns take turns, each row gets the one that the chart gave it.
 pub proof fn repeats_for_ever(
   design: Design,
   slips: [Stitches],
@@ -212,8 +210,6 @@ pub proof fn repeats_for_ever(
   } by {
     place_in_repeat(row, height)
     prove scarf.wanted_slips(row) == design.wanted_slips(row % height)
-    prove follows_rules(design, slips, row % height)
     rules_by_masks(design, slips, row % height)
-    rules_by_masks(scarf, worked, row)
   }
 }

@@ -68,7 +68,6 @@ pub fn nearest_chart(picture: Picture, max_run: MaxRun) -> Chart {
     (some(_), none) => [light]
     (some(dark_first), some(light_first)) => {
       proof conflicts_leave_no_repeat(tile, max_run)
-      prove every charted: Picture { not is_tile_of(picture, charted) or charted == tile }
       fail Unworkable { picture, dark_first, light_first }
     }
   }

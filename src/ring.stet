@@ -52,8 +52,6 @@ pub fn weakest_link(ring: [Choices]) -> Link {
 
   var weakest = link_below(ring, 0)
   for row in 1..ring.size {
-    invariant weakest.row < ring.size and weakest == link_below(ring, weakest.row)
-
     link = link_below(ring, row)
     if link.contested().count_ones() < weakest.contested().count_ones() { weakest = link }
   }
@@ -149,7 +147,6 @@ fn last_table(rows: RowTable, line: [Choices]) -> (SubsetTable, Int) {
   for row in 1..line.size {
     invariant is_counted_from(limit, line, row - 1, below.offers, base), 0 <= base <= 32 * row
 
-    proof counted_is_small(limit, line, row - 1, below.offers, base)
     if line[row - 1].allowed & line[row].allowed == 0 {
       best = best_offer_between(rows, line[row - 1], below, SubsetTable.free())
       proof count_past_cut(limit, line, row, below.offers, base, best)
@@ -195,7 +192,6 @@ fn best_offer_between(
     }
 
     for index, upper in above.offers {
-      invariant beats_pairs(limit, choices, below.offers[..at], above.offers, best)
       invariant every done in 0..index {
         best <= pair_offer(limit, choices, lower, above.offers[done])
       }

@@ -222,6 +222,7 @@ pub inline fn fit_choices(
 
   var tables: List<SubsetTable> = [SubsetTable.free()], start = 0
   while start < slips.size {
+    // Each stretch starts at a cut, on the free table.
     invariant 0 <= start <= slips.size, starts_free(tables), is_cut(choices, start)
     invariant every at in 0..start { slips[at] == (old slips)[at] | chosen(limit, choices, at) }
     invariant every at in start..slips.size { slips[at] == (old slips)[at] }
@@ -236,12 +237,6 @@ pub inline fn fit_choices(
       slips[start] |= mask_of(rows.best_between(choices[start].forced, choices[start].allowed))
     } else {
       fit_stretch(rows, choices[start..end], band_height, edit tables, edit slips[start..end])
-    }
-
-    prove every at in start..end { slips[at] == (old slips)[at] | chosen(limit, choices, at) } by {
-      prove chosen(limit, choices, start + (at - start))
-        == chosen(limit, choices[start..end], at - start)
-      prove slips[start..end][at - start] == slips[at]
     }
 
     start = end

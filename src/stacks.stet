@@ -3,7 +3,7 @@ import ./full_search {
   chosen, chosen_suits, is_workable, least_cost, least_is_least, least_mask, least_score,
   least_suits,
 }
-import ./one_row { Limit, knit_count, offer_has_both }
+import ./one_row { Limit, knit_count }
 import ./row_search { Choices }
 import ./row_table { unit_cost }
 import ./stitches { Stitches }
@@ -38,10 +38,7 @@ pub proof fn stack_costs_no_less(limit: Limit, rows: [Choices], slips: [Stitches
 
   if row > 0 {
     stack_costs_no_less(limit, rows, slips, row - 1)
-    prove slips[row - 1] & slips[row] == 0
     least_is_least(limit, rows, row - 1, slips[row], slips[row - 1])
-    offer_has_both(slips[row - 1])
-    one_more_row(slips, row - 1)
   }
 }
 
@@ -68,11 +65,8 @@ pub proof fn traced_is_stack(limit: Limit, rows: [Choices], row: Int, mask: Stit
 
   if row > 0 {
     next = least_mask(limit, rows, row - 1, mask)
-    prove rows[row - 1].forced & rows[row].allowed == 0
     least_suits(limit, rows, row - 1, mask)
     traced_is_stack(limit, rows, row - 1, next)
-    prove below == traced(limit, rows, row - 1, next) + [next]
-    knits_join(traced(limit, rows, row - 1, next), [next])
     prove next & mask == 0 and limit.fits(rows[row - 1].forced, rows[row - 1].allowed, next)
   }
 }
@@ -104,7 +98,6 @@ proof fn cost_of_chosen(limit: Limit, rows: [Choices], slips: [Stitches], end: I
     cost_of_chosen(limit, rows, slips, end - 1)
     chosen_suits(limit, rows, end - 1)
     least_suits(limit, rows, end - 1, chosen(limit, rows, end))
-    one_more_row(slips, end - 1)
   }
 }
 
@@ -127,20 +120,12 @@ pub proof fn chosen_comes_first(
   claim if knits_in(slips) == knits_in(rival) { slips[row] <= rival[row] }
 
   above = chosen(limit, rows, row + 1)
-  prove above == if row + 1 < rows.size { rival[row + 1] } else { 0 }
-  prove rival[row] & above == 0
   cost_of_chosen(limit, rows, slips, row + 1)
-  chosen_suits(limit, rows, row)
-  least_suits(limit, rows, row, above)
   prove least_score(limit, rows, row, above) == knits_in(slips[..row + 1]) * unit_cost + slips[row]
 
   stack_costs_no_less(limit, rows, rival, row)
   least_is_least(limit, rows, row, above, rival[row])
-  offer_has_both(rival[row])
-  one_more_row(rival, row)
-  prove least_score(limit, rows, row, above) <= knits_in(rival[..row + 1]) * unit_cost + rival[row]
 
-  prove slips[row + 1..] == rival[row + 1..]
   knits_join(slips[..row + 1], slips[row + 1..])
   knits_join(rival[..row + 1], rival[row + 1..])
 }

@@ -28,8 +28,6 @@ proof fn place_in_repeat(row: Int, height: Int) {
   claim row % height % 2 == row % 2
   claim row == 0
     or (row - 1) % height == if row % height == 0 { height - 1 } else { row % height - 1 }
-
-  prove row == row % height + 2 * (height / 2 * (row / height))
 }
 
 pub proof fn changes_by_masks(design: Design, slips: [Stitches], row: Int) {

@@ -14,7 +14,7 @@ import ../search {
   all_choices, changes_are_knits, choices_of, clear_is_workable, forced_is_wanted, limit_of,
   lower_mask_knits, rival_keeps_locks, rival_suits, same_colors, trimmed, wanted,
 }
-import ../stacks { agree_above, is_stack, knits_in, one_more_row }
+import ../stacks { agree_above, knits_in }
 import ../stitches { Stitches, whole_row }
 
 spec fn join_of(design: Design) -> Link {
@@ -74,7 +74,6 @@ proof fn changes_by_knits(design: Design, slips: [Stitches], kept: [Stitches], e
   if end > 0 {
     row = end - 1
     changes_by_knits(design, slips, kept, row)
-    one_more_row(kept, row)
     forced_is_wanted(design, row)
     distance_by_masks(design, slips, row)
     changes_are_knits(wanted(design, row), slips[row], whole)
@@ -203,7 +202,6 @@ proof fn rival_is_no_nearer(
 
   repeat_has_no_conflict(design, rival)
   other = if first_yarn is :dark { 0 } else { designs.size - 1 }
-  prove designs[other] == design and limit_of(design) == limit_of(chart.design)
   closed_is_chart(chart.design, rings[at], chart.slips)
   rival_closes(design, rings[other], rival)
 }

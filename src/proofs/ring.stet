@@ -5,10 +5,8 @@ import ../full_search {
   base_cost, ignores_whats_not_allowed, is_table_below, least_cost, least_is_least, least_mask,
   least_suits, next_table, table_gives_least,
 }
-import ../one_row {
-  allows_fewer, best_fits, best_is_least, knit_count, knitting_costs, offer_has_both,
-}
-import ../row_search { best_on, can_sit_on, is_built_on }
+import ../one_row { best_fits, best_is_least, knit_count }
+import ../row_search { can_sit_on, is_built_on }
 import ../row_table { offer_of }
 import ../stacks {
   knits_join, knits_reversed, one_more_row, stack_costs_no_less, traced, traced_is_stack,
@@ -138,16 +136,12 @@ proof fn pair_is_reached(
   claim limit.best(choices.forced, free) < 17 * unit_cost
   claim is_reached(limit, choices, below, above, pair_offer(limit, choices, lower, upper))
 
-  prove mask_of(lower) & choices.forced == 0 and mask_of(upper) & choices.forced == 0
   best_fits(limit, choices.forced, free)
   slips = mask_of(limit.best(choices.forced, free))
-  offer_has_both(slips)
   prove mask_of(lower) & slips == 0
     and mask_of(upper) & slips == 0
     and is_within(slips, choices.allowed)
   prove entry(below, slips) <= price(lower, slips) == lower / unit_cost
-  prove entry(above, slips) <= price(upper, slips) == upper / unit_cost
-  prove pair_offer(limit, choices, lower, upper) % unit_cost == slips
 }
 
 // A mask that slips what an offer does can knit those stitches instead, for no more.
@@ -166,22 +160,13 @@ proof fn pair_is_no_worse(
 
   (a, b) = (mask_of(lower), mask_of(upper))
   clear = slips & ~a & ~b
-  allows_fewer(limit, clear, slips)
   best_is_least(limit, choices.forced, choices.allowed & ~a & ~b, clear)
   knitting_both_costs(slips, a, b)
-  offer_has_both(clear)
-  offer_has_both(slips)
-  prove clear <= slips
 }
 
 proof fn knitting_both_costs(slips: Stitches, a: Stitches, b: Stitches) {
   claim knit_count(slips & ~a & ~b)
     <= knit_count(slips) + (a & slips).count_ones() + (b & slips).count_ones()
-
-  knitting_costs(slips, a)
-  knitting_costs(slips & ~a, b)
-  prove (slips & ~a & b).count_ones() <= (b & slips).count_ones() by bits
-  prove slips & a == a & slips
 }
 
 proof fn pairs_are_enough(
@@ -203,9 +188,7 @@ proof fn pairs_are_enough(
   } by {
     if below.first_where(offer => price(offer, slips) == entry(below, slips)) is some(lower)
         and above.first_where(offer => price(offer, slips) == entry(above, slips)) is some(upper) {
-      prove mask_of(lower) & choices.forced == 0 and mask_of(upper) & choices.forced == 0
       pair_is_no_worse(limit, choices, lower, upper, slips)
-      prove best <= pair_offer(limit, choices, lower, upper)
     }
   }
 }
@@ -252,10 +235,7 @@ proof fn count_past_cut(
   least_suits(limit, line, row - 1, 0)
   prove limit.fits(line[row - 1].forced, line[row - 1].allowed, found)
   least_is_least(limit, line, row - 1, 0, found)
-  prove entry(offers, found) + base == least_cost(limit, line, row - 2, found)
   prove entry(offers, least) + base == least_cost(limit, line, row - 2, least)
-  prove total(offers, free, found) <= best <= total(offers, free, least)
-  prove least_cost(limit, line, row - 1, 0) == base + best / unit_cost
   prove every slips: Stitches {
     if is_within(slips, line[row].allowed) {
       least_cost(limit, line, row - 1, slips) == base + best / unit_cost
@@ -281,10 +261,7 @@ proof fn built_has_offers(
   claim not full.is_empty(), every offer in full { is_unmarked(offer) and offer / unit_cost <= 32 }
   claim is_table_below(limit, line, row, full), base_cost(limit, line, row, full) == base
 
-  counted_is_small(limit, line, row - 1, below, base)
   table_gives_least(limit, line, row - 1, below, 0)
-  prove entry(full, 0) == best_on(limit, line[row - 1], below, 0) / unit_cost
-  prove not full.is_empty()
   next_table(limit, line, row - 1, below, full)
 }
 
@@ -326,14 +303,6 @@ spec fn way_down(ring: [Choices], row: Size) -> [Choices] {
 proof fn both_ways_are_workable(limit: Limit, ring: [Choices], row: Size) {
   require is_ring(limit, ring), row < ring.size
   claim is_workable(limit, ring[row..]), is_workable(limit, way_down(ring, row))
-
-  down = way_down(ring, row)
-  prove every at in 1..down.size {
-    down[at - 1].forced & down[at].allowed == 0 and down[at - 1].allowed & down[at].forced == 0
-  } by {
-    prove down[at - 1] == ring[row - at]
-    prove down[at] == if at == row { ring[ring.size - 1] } else { ring[row - at - 1] }
-  }
 }
 
 // The fewest knits of the opened ring, if the top row has this mask.
@@ -374,23 +343,13 @@ proof fn tables_meet(
   require score.knits == knits_below + knits_above + best / unit_cost, score.top == mask_of(best)
   claim is_least_score(limit, ring, row, score)
 
-  choices = ring[ring.size - 1]
-  prove ring[row..][ring.size - row - 1] == choices
+  // The two tables give each top row the knits of the whole ring, less their bases.
   prove every top: Stitches {
-    if limit.fits(choices.forced, choices.allowed, top) {
+    if limit.fits(ring[ring.size - 1].forced, ring[ring.size - 1].allowed, top) {
       total(below, above, top)
         == (knits_around(limit, ring, row, top) - knits_below - knits_above) * unit_cost + top
     }
-  } by {
-    offer_has_both(top)
-    prove entry(below, top) + knits_below
-      == least_cost(limit, ring[row..], ring.size - row - 2, top)
-    prove entry(above, top) + knits_above == least_cost(limit, way_down(ring, row), row - 1, top)
   }
-
-  prove is_reached(limit, choices, below, above, best)
-  prove limit.fits(choices.forced, choices.allowed, score.top)
-    and total(below, above, score.top) == best
 }
 
 // Masks that close the ring fit both ways around.
@@ -399,22 +358,13 @@ proof fn closed_costs_no_less(limit: Limit, ring: [Choices], row: Size, slips: [
   claim knits_around(limit, ring, row, slips[slips.size - 1]) <= knits_in(slips)
 
   last = ring.size - 1
-  prove is_stack(limit, ring[row..], slips[row..])
   stack_costs_no_less(limit, ring[row..], slips[row..], last - row)
   one_more_row(slips[row..], last - row)
 
   (line, down) = (way_down(ring, row), slips[..row].reversed() + [slips[last]])
-  prove every at in 0..row { down[at] == slips[row - 1 - at] }
-  prove every at in 0..down.size { limit.fits(line[at].forced, line[at].allowed, down[at]) }
-  prove every at in 1..down.size { down[at - 1] & down[at] == 0 } by {
-    prove down[at - 1] == slips[row - at]
-    prove down[at] == if at == row { slips[last] } else { slips[row - at - 1] }
-  }
 
   stack_costs_no_less(limit, line, down, row)
-  prove down[..row] == slips[..row].reversed()
   knits_reversed(slips[..row])
-  knits_join(slips[..row], slips[row..])
 }
 
 // Masks that fit both ways around close the ring, if they can't clash where it was opened.
@@ -434,40 +384,17 @@ proof fn both_ways_close(
   claim closes(limit, ring, slips), slips.last() == top
   claim knits_in(slips) == knits_in(down) + knits_in(up) + knit_count(top)
 
-  (upper, lower, line) = (up + [top], down + [top], way_down(ring, row))
+  (upper, lower) = (up + [top], down + [top])
   prove every at in 0..ring.size {
     slips[at] == if at < row { lower[row - 1 - at] } else { upper[at - row] }
   }
 
-  prove every at in 0..ring.size { limit.fits(ring[at].forced, ring[at].allowed, slips[at]) } by {
-    if at < row {
-      prove line[row - 1 - at] == ring[at]
-    } else {
-      prove ring[row..][at - row] == ring[at]
-    }
-  }
+  prove every at in 1..ring.size { slips[at - 1] & slips[at] == 0 }
 
-  prove every at in 1..ring.size { slips[at - 1] & slips[at] == 0 } by {
-    if at < row {
-      prove lower[row - at - 1] & lower[row - at] == 0
-    } else if at > row {
-      prove upper[at - row - 1] & upper[at - row] == 0
-    } else {
-      prove is_within(slips[at], ring[at].allowed)
-        and is_within(slips[at - 1], ring[at - 1].allowed)
-    }
-  }
-
-  if row > 0 {
-    prove lower[row - 1] & lower[row] == 0
-  } else {
-    prove is_within(slips[0], ring[0].allowed)
-      and is_within(slips[ring.size - 1], ring[ring.size - 1].allowed)
-  }
+  if row > 0 { prove lower[row - 1] & lower[row] == 0 }
 
   knits_join(down.reversed(), upper)
   knits_join(up, [top])
-  knits_reversed(down)
 }
 
 proof fn least_score_is_right(limit: Limit, ring: [Choices], row: Size, score: Score) {
@@ -490,8 +417,6 @@ proof fn least_score_is_right(limit: Limit, ring: [Choices], row: Size, score: S
     traced_is_stack(limit, falling, row, score.top)
     (up, down) =
       (traced(limit, rising, rising.size - 1, score.top), traced(limit, falling, row, score.top))
-    prove rising[..rising.size] == rising and falling[..row + 1] == falling
     both_ways_close(limit, ring, row, up, down, score.top)
-    prove has_score(score, down.reversed() + (up + [score.top]))
   }
 }

@@ -4,7 +4,7 @@ part of ring_search
 import ../full_search { is_workable }
 import ../one_row { is_within }
 import ../ring {
-  Score, has_score, is_link, is_no_worse, keeps_to, link_below, narrowing, narrowing_is_ring,
+  Score, has_score, is_link, is_no_worse, keeps_to, narrowing, narrowing_is_ring,
   narrowing_keeps_to_link, own_link_rules_nothing_out,
 }
 import ../stacks { chosen_comes_first, chosen_is_stack, is_chosen }
@@ -152,7 +152,6 @@ proof fn split_is_smaller(ring: [Choices], link: Link, stitch: Stitches) {
     lower_knits.contested() == upper_knits.contested()
 
   prove is_within(stitch, link.upper & link.lower) and stitch.count_ones() == 1 by bits
-  prove 2 * Int(link.upper & ~stitch & link.lower) < link.upper & link.lower by bits
 }
 
 proof fn one_row_knits(upper: Stitches, lower: Stitches, stitch: Stitches) {
@@ -187,7 +186,6 @@ proof fn split_still_covers(
       if closes(limit, rings[ring].choices, slips) { is_covered(after, ring, slips) }
     }
   } by {
-    prove is_covered(before, ring, slips)
     if keeps_to(link, slips) {
       below = if link.row == 0 { slips.size - 1 } else { link.row - 1 }
       one_row_knits(slips[link.row], slips[below], stitch)
@@ -201,18 +199,14 @@ proof fn first_is_best(limit: Limit, rings: [Ring], queue: [Branch], first: Bran
   require first.link.contested() == 0, every other in queue { not comes_first(other, first) }
   claim is_best(limit, rings, first)
 
-  prove is_sound(limit, rings, first)
   prove every ring in 0..rings.size {
     every slips: [Stitches] {
       if closes(limit, rings[ring].choices, slips) { bounds(rings, first, ring, slips) }
     }
   } by {
+    // Some branch has these masks, which can't beat its bound, and it doesn't come before the
+    // first.
     prove is_covered(queue, ring, slips)
-    if queue.first_where(branch => branch.ring == ring and keeps_to(branch.link, slips))
-        is some(branch) {
-      prove is_sound(limit, rings, branch) and is_in(limit, rings, branch, slips)
-      prove bounds(rings, branch, ring, slips) and not comes_first(branch, first)
-    }
   }
 }
 
@@ -224,7 +218,6 @@ proof fn settled_is_workable(limit: Limit, rings: [Ring], best: Branch) {
   spec ring = rings[best.ring].choices
   claim is_workable(limit, narrowing(ring, join_of(best)))
 
-  prove is_ring(limit, ring)
   prove every slips: [Stitches] {
     if closes(limit, ring, slips) and reaches(rings, best, slips) { is_link(ring, join_of(best)) }
   } by {
@@ -280,8 +273,6 @@ proof fn settled_reaches_best(limit: Limit, rings: [Ring], best: Branch, slips: 
   } by {
     settled_beats(limit, ring, best, slips, rival)
   }
-
-  prove bounds(rings, best, best.ring, slips) and slips[ring.size - 1] <= best.top
 }
 
 proof fn settled_is_first(limit: Limit, rings: [Ring], best: Branch, slips: [Stitches]) {
@@ -297,7 +288,6 @@ proof fn settled_is_first(limit: Limit, rings: [Ring], best: Branch, slips: [Sti
   prove every rival: [Stitches] {
     if closes(limit, ring, rival) { is_lower_in_a_tie(slips, rival) }
   } by {
-    prove bounds(rings, best, best.ring, rival)
     if rival.last() == best.top { settled_beats(limit, ring, best, slips, rival) }
   }
 }
