@@ -66,7 +66,9 @@ pub proof fn own_link_rules_nothing_out(limit: Limit, ring: [Choices], row: Size
   // Each of the two rows allows what it has to slip, and leaves the other's alone.
   (upper, lower) = (ring[row], ring[row_below(ring, row)])
   prove is_within(upper.forced, upper.allowed) and is_within(lower.forced, lower.allowed)
-  prove upper.forced & lower.allowed == 0 and lower.forced & upper.allowed == 0 by { cases row == 0 }
+  prove upper.forced & lower.allowed == 0 and lower.forced & upper.allowed == 0 by {
+    cases row == 0
+  }
 }
 
 // A row can sit next to this table, whose costs are counted up from the least.
