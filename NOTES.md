@@ -1,7 +1,11 @@
 # Notes
 
 ## Open questions
-There are none.
+- What should `--cast-on` do if it names the bottom row's own yarn, and that row slips stitches? The
+  ticket shows no such case. Those stitches need the other color beneath them (rule 1), and the chart
+  may not change (rule 11). So for now I cast on as I asked, and then knit two plain rows in the other
+  yarn before row 1. That shows as one ridge between the edge and the chart. The other choice would be
+  to refuse the option for such a picture.
 
 ## Rules that must always hold
 1. Every stitch that I slip sits above a stitch of its own color.
@@ -19,10 +23,15 @@ With `--repeat-up`, these take the place of 4 and 5:
 8. No chart that repeats upward differs from my picture in fewer stitches.
 9. I'm only told that my locks can't be knitted if no repeating chart keeps them.
 
+With `--cast-on`, these hold as well:
+
+10. I cast on with the yarn that I named.
+11. The chart, its marks and its count of changes are the same whichever yarn I cast on with.
+
 ## Other rules
 - The yarns must take turns, a chart row each.
-- The bottom row may slip stitches. It sits on a plain foundation in the other yarn, which isn't part
-  of the picture.
+- The bottom row may slip stitches. It sits on a plain foundation, which isn't part of the picture,
+  and is in the other yarn unless `--cast-on` names the bottom row's own.
 - The instructions are a stitch pattern, so they give no bind-off.
 - The bottom row takes whichever yarn needs fewer changes, and dark in a tie.
 - Equally near charts with the same yarns are compared from the top row down, and from left to right.
@@ -51,3 +60,12 @@ With `--repeat-up`, these take the place of 4 and 5:
   in the upper copy, whose yarns are swapped.
 - No picture is refused for its height, and the answer is never an approximation. A picture of
   motifs, 16 stitches by 300 rows, takes under a second.
+
+## Other rules of `--cast-on`
+- COLOR is just `dark` or `light`. Anything else, or nothing, is a bad option, whose message names
+  `--cast-on`.
+- Naming the yarn that would have been chosen anyway changes nothing that's printed.
+- Naming the bottom row's own yarn changes the color in the cast-on line. Only if that row slips a
+  stitch does one more line follow it, for the two plain rows in the other yarn.
+- Those two rows have no numbers and aren't in the chart. With `--repeat-up` they're knitted once.
+- A refusal of the locks is the same with the option as without it.
