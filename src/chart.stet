@@ -2,6 +2,7 @@
 //
 // The two yarns take turns, a chart row each. A row knits the stitches that show its own yarn, and
 // slips the rest. Beneath row 0 is a plain foundation in the other yarn, which counts as row -1.
+// Its color only matters where row 0 slips a stitch.
 import ./picture { Color, Picture }
 import ./stitches { MaxRun, Stitches, exceeds_run, has, has_long_run, whole_row }
 

@@ -1,7 +1,9 @@
 // Writes a chart out row by row, for knitting flat in garter stitch.
 import masks
 import ./chart { Chart }
+import ./foundation { Foundation }
 import ./page { Numerals, Page, Piece, put }
+import ./picture { Color }
 import ./stitches { Stitches, Width, max_width, whole_row }
 
 const advice = """
@@ -9,10 +11,17 @@ const advice = """
   front on wrong-side (WS) rows. Carry the resting yarn up the side.
   """
 
-pub fn heading(chart: Chart) -> Text {
+pub fn heading(chart: Chart, cast_on: Color?) -> Text {
+  foundation = Foundation.under(chart, cast_on)
   stitches = chart.design.picture.width.with_noun("stitch", "stitches")
-  "With {chart.design.first_yarn.other().name}, cast on a multiple of {stitches}, "
-    + "plus 2 for the edges. Knit one row (WS).\n{advice}\n\n"
+  var text = "With {foundation.cast_on.name}, cast on a multiple of {stitches}, "
+    + "plus 2 for the edges. Knit one row (WS).\n"
+  if foundation.ridge is some(yarn) {
+    text.add("With {yarn.name}, knit two rows (RS, then WS), ")
+    text.add("so that row 1 has {yarn.name} stitches to slip.\n")
+  }
+
+  "{text}{advice}\n\n"
 }
 
 pub fn ending(chart: Chart) -> Text {

@@ -1,11 +1,19 @@
 // A knitter who follows the written instructions, and never sees the chart. Knitting puts a loop of
 // the row's yarn on the needle, and slipping keeps the loop that's there.
+import ./picture { Color }
 
 // Returns the loops between the edges after each pair of rows, as the right side shows them. If
-// it's told to repeat the rows, it works them `passes` times in all.
-pub fn knit(lines: [Str], stitch_count: Int, max_run: Int, passes: Int = 1) -> List<Text> {
+// it's told to repeat the rows, it works them `passes` times in all. If it has named a yarn to cast
+// on with, it accepts no other.
+pub fn knit(
+  lines: [Str],
+  stitch_count: Int,
+  max_run: Int,
+  passes: Int = 1,
+  cast_on: Color? = none,
+) -> List<Text> {
   var needle = List<u8>(), fabric = List<Text>(), last_yarn: u8 = 0, number = 0
-  var next = 0, passes_left = passes - 1
+  var next = 0, passes_left = passes - 1, is_on_named_edge = false
   while lines.get(next) is some(line) {
     next += 1
     if line == "Repeat rows 1 to {number} for the pattern." and passes_left > 0 {
@@ -15,7 +23,14 @@ pub fn knit(lines: [Str], stitch_count: Int, max_run: Int, passes: Int = 1) -> L
 
     yarn: u8 = if line.contains("dark") { '#' } else { '.' }
     if line.contains("cast on") {
+      if cast_on is some(named) { expect line.starts_with("With {named.name}, cast on ") }
       (needle, last_yarn) = (List.filled(stitch_count + 2, yarn), yarn)
+      is_on_named_edge = cast_on is not none
+    }
+
+    if line.contains("knit two rows (RS, then WS)") {
+      expect fabric.is_empty() and yarn != last_yarn
+      (needle, last_yarn, is_on_named_edge) = (List.filled(needle.size, yarn), yarn, false)
     }
 
     if not line.starts_with("Row ") { continue }
@@ -24,8 +39,10 @@ pub fn knit(lines: [Str], stitch_count: Int, max_run: Int, passes: Int = 1) -> L
     number += 1
     is_right_side = number % 2 == 1
     expect line.starts_with("Row {number} ({if is_right_side { "RS" } else { "WS" }}, ")
-    expect (yarn != last_yarn) == is_right_side
-    last_yarn = yarn
+
+    // The yarns take turns, but row 1 may go on with a yarn that was named for the edge.
+    expect is_on_named_edge or (yarn != last_yarn) == is_right_side
+    (last_yarn, is_on_named_edge) = (yarn, false)
 
     slips = read_row(line, needle.size)
     expect slips.size == needle.size

@@ -59,7 +59,7 @@ fn run_tool() -> u8 {
     return report(unworkable_locks, e.message())
   }
 
-  printout.print(chart)
+  printout.print(chart, cast_on: none)
   0
 }
 

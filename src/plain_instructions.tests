@@ -1,5 +1,6 @@
 // The plain version of instructions.stet, which reads a row a stitch at a time.
 import ./chart { Chart }
+import ./picture { Color }
 import ./stitches { Stitches, Width, has, whole_row }
 
 // Stitches in a row that are all worked the same way.
@@ -14,10 +15,20 @@ const advice = """
   front on wrong-side (WS) rows. Carry the resting yarn up the side.
   """
 
-pub fn write(chart: Chart) -> Text {
+pub fn write(chart: Chart, cast_on: Color? = none) -> Text {
   width = chart.design.picture.width
-  var out = "With {chart.design.first_yarn.other().name}, cast on a multiple of "
+  edge = cast_on else chart.design.first_yarn.other()
+  var out = "With {edge.name}, cast on a multiple of "
   out.add("{width.with_noun("stitch", "stitches")}, plus 2 for the edges. Knit one row (WS).\n")
+  for stitch in 0..width {
+    color = chart.color(0, stitch)
+    if has(chart.slips[0], stitch) and color != edge {
+      out.add("With {color.name}, knit two rows (RS, then WS), ")
+      out.add("so that row 1 has {color.name} stitches to slip.\n")
+      break
+    }
+  }
+
   out.add("{advice}\n\n")
   for row, slips in chart.slips {
     yarn = chart.design.yarn(row).name

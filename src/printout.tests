@@ -6,19 +6,19 @@ import ./plain_instructions
 import ./search
 import ./stitches { MaxRun, Width, whole_row }
 
-fn expect_plain_text(grid: model.Grid, max_run: MaxRun, page_size: Size) {
+fn expect_plain_text(grid: model.Grid, max_run: MaxRun, page_size: Size, cast_on: Color? = none) {
   chart = search.nearest_chart(Picture.parse(model.drawing(grid)), max_run) catch _ { return }
-  expect_plain_chart(chart, page_size)
+  expect_plain_chart(chart, page_size, cast_on)
 }
 
-fn expect_plain_chart(chart: Chart, page_size: Size) {
+fn expect_plain_chart(chart: Chart, page_size: Size, cast_on: Color? = none) {
   var printed = "", progress = Progress {}, page = Page.new(page_size)
-  while fill_page(chart, edit progress, edit page) {
+  while fill_page(chart, cast_on, edit progress, edit page) {
     expect printed.size % page_size == 0
     printed.add(page.text().utf8_lossy())
   }
 
-  expect printed == "{plain_drawing.draw(chart)}\n{plain_instructions.write(chart)}"
+  expect printed == "{plain_drawing.draw(chart)}\n{plain_instructions.write(chart, cast_on)}"
 }
 
 type Count = Int where 1 <= it <= 12
@@ -35,6 +35,12 @@ test "the plain versions print the same" (
     max_run,
     Int(page_size) + 1,
   )
+}
+
+test "the plain versions print the same for either cast-on, wherever a page ends" {
+  (cast_on, capacity) = (each(Color.all), each(1, 7, 1024))
+  bottom_row = each(".......#.......#", "................", "###.###.###.###.", "...#...#...#...#")
+  expect_plain_text([bottom_row], 3, capacity, cast_on)
 }
 
 test "the plain versions print the same as the row numbers grow" {
