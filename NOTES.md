@@ -63,7 +63,7 @@ With `--cast-on`, these hold as well:
 
 ## Other rules of `--cast-on`
 - COLOR is just `dark` or `light`. Anything else, or nothing, is a bad option, whose message names
-  `--cast-on`.
+  `--cast-on`. If it's given twice, only the last is read, as with `--max-run`.
 - Naming the yarn that would have been chosen anyway changes nothing that's printed.
 - Naming the bottom row's own yarn changes the color in the cast-on line. Only if that row slips a
   stitch does one more line follow it, for the two plain rows in the other yarn.

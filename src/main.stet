@@ -1,8 +1,8 @@
-// slipfit [--max-run N] [--repeat-up] [PICTURE]
+// slipfit [--max-run N] [--repeat-up] [--cast-on COLOR] [PICTURE]
 import cli
 import io
 import system
-import ./picture { ParseError, Parser, Picture }
+import ./picture { Color, ParseError, Parser, Picture }
 import ./printout
 import ./repeat
 import ./search
@@ -16,9 +16,12 @@ data Options {
   picture: cli.FileOrDash?,  // the picture's file, or standard input if it's left out
   max_run: MaxRun = 3,       // the most stitches to slip together
   repeat_up: Bool,           // make a chart whose bottom row can follow its top row
+  cast_on: Color?,           // the yarn to cast on with
 }
 
-Options is cli.Cli { picture as "PICTURE", max_run as "-r --max-run" }
+Options is cli.Cli {
+  picture as "PICTURE", max_run as "-r --max-run", cast_on as "--cast-on COLOR"
+}
 
 const unworkable_locks: u8 = 1
 const bad_input: u8 = 2
@@ -59,7 +62,7 @@ fn run_tool() -> u8 {
     return report(unworkable_locks, e.message())
   }
 
-  printout.print(chart, cast_on: none)
+  printout.print(chart, options.cast_on)
   0
 }
 

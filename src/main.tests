@@ -110,9 +110,15 @@ fn printed_grid(lines: [Str], panel: Int, height: Int) -> model.Grid {
 }
 
 // Checks all that's printed against the picture alone. Returns false if the locks were refused.
-fn knit_as_printed(typed: model.Grid, max_run: MaxRun, repeats: Bool = false) -> Bool {
-  option = if repeats { "--repeat-up" } else { "" }
-  run = run_command("-r {max_run} {option}", input: model.drawing(typed))
+fn knit_as_printed(
+  typed: model.Grid,
+  max_run: MaxRun,
+  repeats: Bool = false,
+  cast_on: Color? = none,
+) -> Bool {
+  var options = if repeats { "--repeat-up" } else { "" }
+  if cast_on is some(yarn) { options.add(" --cast-on {yarn.name}") }
+  run = run_command("-r {max_run} {options}", input: model.drawing(typed))
   (grid, passes) = if repeats { (model.tile(typed), 3) } else { (typed, 1) }
   knitted = List.filled(passes, grid).join([])
   if [true, false].all(starts_dark => model.clash(knitted, starts_dark, max_run) is not none) {
@@ -123,7 +129,7 @@ fn knit_as_printed(typed: model.Grid, max_run: MaxRun, repeats: Bool = false) ->
   expect run.exit_code == 0
   lines = run.stdout.lines()
   chart = printed_grid(lines, 0, grid.size)
-  expect knitter.knit(lines, 3 * grid[0].size, max_run, passes)
+  expect knitter.knit(lines, 3 * grid[0].size, max_run, passes, cast_on)
     == List.filled(passes, chart.map(row => row.repeat(3))).join([])
 
   (wanted, charted) = (grid.join(""), chart.join(""))
@@ -187,6 +193,51 @@ test "the instructions of a chart that repeats can be knitted again and again" (
   })
 }
 
+test "the instructions knit the chart from a cast-on in either yarn" (
+  seed: u64,
+  width: Width,
+  height: Height,
+  max_run: MaxRun,
+  repeats: Bool,
+) with scenarios {
+  grid = model.random_grid(seed, width, height, 0)
+  with_tool(() => {
+    for yarn in Color.all { expect knit_as_printed(grid, max_run, repeats, yarn) }
+  })
+}
+
+test "--cast-on changes nothing but the rows before row 1" (
+  seed: u64,
+  width: Width,
+  height: Height,
+  max_run: MaxRun,
+  lock_percent: LockPercent,
+  repeats: Bool,
+) with scenarios {
+  input = model.drawing(model.random_grid(seed, width, height, lock_percent))
+  options = "-r {max_run} {if repeats { "--repeat-up" } else { "" }}"
+  with_tool(() => {
+    usual = run_command(options, input: input)
+    for yarn in Color.all {
+      named = run_command("--cast-on {yarn.name} {options}", input: input)
+      if usual.exit_code != 0 or usual.stdout.contains("With {yarn.name}, cast on") {
+        expect named == usual
+        continue
+      }
+
+      other = yarn.other().name
+      var expected = usual.stdout.replace("With {other}, cast on", "With {yarn.name}, cast on")
+      if not usual.stdout.contains("Row 1 (RS, {yarn.name}): knit.") {
+        ridge =
+          "With {other}, knit two rows (RS, then WS), so that row 1 has {other} stitches to slip."
+        expected = expected.replace("Knit one row (WS).", "Knit one row (WS).\n{ridge}")
+      }
+
+      expect named == CommandResult { exit_code: 0, stdout: expected }
+    }
+  })
+}
+
 test "the instructions knit a scarf of several pages, with its locks" with scenarios {
   set_time_limit(120s)
   grid = if each(true, false) {
@@ -213,6 +264,25 @@ test "the help shows --repeat-up, which takes no value" with scenarios {
     expect run_command("--help").stdout.contains("--repeat-up")
     expect run_command("--repeat-up=2 step.txt").exit_code == 2
     expect run_command("--repeat-up step.txt").exit_code == 0
+  })
+}
+
+test "the help shows --cast-on, which takes dark or light" with scenarios {
+  with_tool(() => {
+    expect run_command("--help").stdout.contains("--cast-on COLOR")
+    for rest in ["", " red", " Dark", "=", " --repeat-up", " step.txt"] {
+      run = run_command("--cast-on{rest}", input: "#.\n")
+      expect run.exit_code == 2 and run.stdout == "" and run.stderr.contains("--cast-on")
+    }
+  })
+}
+
+test "the options come in any order" with scenarios {
+  with_tool(() => {
+    first = run_command("--cast-on light --max-run 1 --repeat-up step.txt")
+    expect first.stdout.contains("With light, cast on")
+    expect run_command("--repeat-up --cast-on light step.txt --max-run 1") == first
+    expect run_command("step.txt --max-run 1 --repeat-up --cast-on light") == first
   })
 }
 
