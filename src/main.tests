@@ -539,3 +539,147 @@ test "a tile of the full width, from a file" with scenarios {
 
   expect_printout("--repeat-up --max-run 2 tile.txt", "", printed)
 }
+
+test "a square with a dark line along the bottom is cast on with either yarn" with scenarios {
+  yarn = each("dark", "light")
+  printed = """
+    6 stitches by 5 chart rows, with 0 changes.
+
+    Chart         Changes       Rows  Yarn
+    # # # # # #   # # # # # #   9-10  dark
+    # . . # . .   # . . # . .   7-8   light
+    # # . # # #   # # . # # #   5-6   dark
+    # . . . . .   # . . . . .   3-4   light
+    # # # # # #   # # # # # #   1-2   dark
+
+    # dark    D changed to dark    X locked dark
+    . light   L changed to light   O locked light
+
+    With {yarn}, cast on a multiple of 6 stitches, plus 2 for the edges. Knit one row (WS).
+    k is knit and sl is slip. Slip purlwise, with the yarn in back on right-side (RS) rows and in
+    front on wrong-side (WS) rows. Carry the resting yarn up the side.
+
+    Row 1 (RS, dark): knit.
+    Row 2 (WS, dark): knit.
+    Row 3 (RS, light): k1, *k5, sl1; repeat from * to the last stitch, k1.
+    Row 4 (WS, light): k1, *sl1, k5; repeat from * to the last stitch, k1.
+    Row 5 (RS, dark): k1, *k3, sl1, k2; repeat from * to the last stitch, k1.
+    Row 6 (WS, dark): k1, *k2, sl1, k3; repeat from * to the last stitch, k1.
+    Row 7 (RS, light): k1, *k2, sl1; repeat from * to the last stitch, k1.
+    Row 8 (WS, light): k1, *sl1, k2; repeat from * to the last stitch, k1.
+    Row 9 (RS, dark): knit.
+    Row 10 (WS, dark): knit.
+    """
+
+  expect_printout("--cast-on {yarn}", "######\n#..#..\n##.###\n#.....\n######\n", printed)
+}
+
+test "a locked light line is cast on with light, from a file" with scenarios {
+  printed = """
+    6 stitches by 5 chart rows, with 1 change.
+
+    Chart         Changes       Rows  Yarn
+    # . . . . .   # . . L . .   9-10  light
+    # # # . # #   # # # . # #   7-8   dark
+    . . . . . .   . . . . . .   5-6   light
+    . # # # # #   . # # # # #   3-4   dark
+    . . . . . .   O O O O O O   1-2   light
+
+    # dark    D changed to dark    X locked dark
+    . light   L changed to light   O locked light
+
+    With light, cast on a multiple of 6 stitches, plus 2 for the edges. Knit one row (WS).
+    k is knit and sl is slip. Slip purlwise, with the yarn in back on right-side (RS) rows and in
+    front on wrong-side (WS) rows. Carry the resting yarn up the side.
+
+    Row 1 (RS, light): knit.
+    Row 2 (WS, light): knit.
+    Row 3 (RS, dark): k1, *k5, sl1; repeat from * to the last stitch, k1.
+    Row 4 (WS, dark): k1, *sl1, k5; repeat from * to the last stitch, k1.
+    Row 5 (RS, light): knit.
+    Row 6 (WS, light): knit.
+    Row 7 (RS, dark): k1, *k2, sl1, k3; repeat from * to the last stitch, k1.
+    Row 8 (WS, dark): k1, *k3, sl1, k2; repeat from * to the last stitch, k1.
+    Row 9 (RS, light): k1, *k5, sl1; repeat from * to the last stitch, k1.
+    Row 10 (WS, light): k1, *sl1, k5; repeat from * to the last stitch, k1.
+    """
+
+  square = "#..#..\n###.##\n......\n.#####\nOOOOOO\n"
+  scenarios.run(main, autostart: false, files: [("square.txt", square)], () => {
+    expect run_command("-r 2 --cast-on light square.txt")
+      == CommandResult { exit_code: 0, stdout: "{printed}\n" }
+  })
+}
+
+test "a chart that repeats is cast on with its bottom row's yarn" with scenarios {
+  printed = """
+    4 stitches by 4 chart rows, with 0 changes.
+
+    Chart     Changes   Rows  Yarn
+    . . # .   . . # .   7-8   light
+    # # # #   # # # #   5-6   dark
+    # . . .   # . . .   3-4   light
+    # # # #   # # # #   1-2   dark
+
+    # dark    D changed to dark    X locked dark
+    . light   L changed to light   O locked light
+
+    With dark, cast on a multiple of 4 stitches, plus 2 for the edges. Knit one row (WS).
+    k is knit and sl is slip. Slip purlwise, with the yarn in back on right-side (RS) rows and in
+    front on wrong-side (WS) rows. Carry the resting yarn up the side.
+
+    Row 1 (RS, dark): knit.
+    Row 2 (WS, dark): knit.
+    Row 3 (RS, light): k1, *k3, sl1; repeat from * to the last stitch, k1.
+    Row 4 (WS, light): k1, *sl1, k3; repeat from * to the last stitch, k1.
+    Row 5 (RS, dark): knit.
+    Row 6 (WS, dark): knit.
+    Row 7 (RS, light): k1, *k1, sl1, k2; repeat from * to the last stitch, k1.
+    Row 8 (WS, light): k1, *k2, sl1, k1; repeat from * to the last stitch, k1.
+    Repeat rows 1 to 8 for the pattern.
+    """
+
+  expect_printout("--cast-on dark --repeat-up", "..#.\n####\n#...\n####\n", printed)
+}
+
+test "a bottom row that slips needs no ridge if the other yarn is named" with scenarios {
+  printed = """
+    4 stitches by 4 chart rows, with 1 change.
+
+    Chart     Changes   Rows  Yarn
+    # . . .   # . L .   7-8   light
+    # # # .   # # # .   5-6   dark
+    . . . .   . . . .   3-4   light
+    # # . #   # # . #   1-2   dark
+
+    # dark    D changed to dark    X locked dark
+    . light   L changed to light   O locked light
+
+    With light, cast on a multiple of 4 stitches, plus 2 for the edges. Knit one row (WS).
+    k is knit and sl is slip. Slip purlwise, with the yarn in back on right-side (RS) rows and in
+    front on wrong-side (WS) rows. Carry the resting yarn up the side.
+
+    Row 1 (RS, dark): k1, *k1, sl1, k2; repeat from * to the last stitch, k1.
+    Row 2 (WS, dark): k1, *k2, sl1, k1; repeat from * to the last stitch, k1.
+    Row 3 (RS, light): knit.
+    Row 4 (WS, light): knit.
+    Row 5 (RS, dark): k1, *sl1, k3; repeat from * to the last stitch, k1.
+    Row 6 (WS, dark): k1, *k3, sl1; repeat from * to the last stitch, k1.
+    Row 7 (RS, light): k1, *k3, sl1; repeat from * to the last stitch, k1.
+    Row 8 (WS, light): k1, *sl1, k3; repeat from * to the last stitch, k1.
+    Repeat rows 1 to 8 for the pattern.
+    """
+
+  expect_printout("--repeat-up --cast-on light", "#.#.\n###.\n....\n##.#\n", printed)
+}
+
+test "locks are refused as usual, whichever yarn is named" with scenarios {
+  with_tool(() => {
+    usual = run_command("-r 0", input: "XO\n")
+    expect usual.exit_code == 1 and usual.stdout == ""
+    expect usual.stderr.contains("no chart can keep these locks")
+    for yarn in Color.all {
+      expect run_command("--cast-on {yarn.name} -r 0", input: "XO\n") == usual
+    }
+  })
+}
