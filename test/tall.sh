@@ -13,6 +13,12 @@ awk -v height=500000 'BEGIN {
 test "$(head -n 1 out)" = "16 stitches by 500,000 chart rows, with 2,000,000 changes."
 test "$(grep -c '^Row ' out)" = 1000000
 
+# The bottom row is dark and slips, so a dark edge takes a light ridge. Nothing else changes.
+"$PROGRAM" --cast-on dark stripes.txt > named
+test "$(grep '^With ' named | cut -d ' ' -f 2-4)" = "dark, cast on
+light, knit two"
+test "$(grep -v '^With ' named | cksum)" = "$(grep -v '^With ' out | cksum)"
+
 # Dots in every third stripe make the slowest kind found. The count is from a search of every mask.
 awk -v height=12000 'BEGIN {
   for (row = 0; row < height; row++) {
