@@ -2,10 +2,10 @@
 
 ## Open questions
 - What should `--cast-on` do if it names the bottom row's own yarn, and that row slips stitches? The
-  ticket shows no such case. Those stitches need the other color beneath them (rule 1), and the chart
-  may not change (rule 11). So for now I cast on as I asked, and then knit two plain rows in the other
-  yarn before row 1. That shows as one ridge between the edge and the chart. The other choice would be
-  to refuse the option for such a picture.
+  ticket shows no such case. Those stitches need the other color beneath them (rule 1), and the
+  chart may not change (rule 11). So for now I cast on as I asked, and then knit two plain rows in
+  the other yarn before row 1. That shows as one ridge between the edge and the chart. The other
+  choice would be to refuse the option for such a picture.
 
 ## Rules that must always hold
 1. Every stitch that I slip sits above a stitch of its own color.
