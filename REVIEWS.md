@@ -51,12 +51,12 @@ Each of these follows NOTES.md or the ticket, so I don't count it as a bug.
   `....`/`.##.`/`####`/`....`/`####`/`####` gets a light stitch in its bottom row. It's marked, and
   locking the line with `X` prevents it.
 - **Spaces that are drawn for light stitches are skipped without a warning,** if every row has as many
-  dark ones. `#  #`/` ## `/` ## `/`#  #` is charted as a dark block two stitches wide.
+  dark ones. `#  #`/` ## `/` ## `/`#  #` is read as a dark block two stitches wide.
 - **A bad color passes if a good one follows.** `--cast-on red --cast-on light` exits with 0, though
   the ticket calls any other color a bad option.
 
 ### What I tried
-- About 67,000 pictures, of every width and limit and up to 5,001 rows, with and without locks,
+- About 66,000 pictures, of every width and limit and up to 5,001 rows, with and without locks,
   `--repeat-up` and each cast-on. My own knitter followed the instructions, and I checked the marks,
   the count, the place that each refusal names, and that `--cast-on` changes only the lines before
   row 1. For about 55,000 of them, a search of every mask gave the same count and yarn, or refusal.
