@@ -325,6 +325,24 @@ test "locks that can't be repeated are explained in the rows that were typed" wi
   })
 }
 
+const doubling_note = " The picture has an odd number of rows, so the chart would hold it twice, "
+  + "with the yarns swapped in the upper copy. Add or drop a row to avoid that."
+
+test "a refusal says so if the picture was doubled" with scenarios {
+  with_tool(() => {
+    expect run_command("--repeat-up", input: ".##.\n....\nXXXX\n") == refusal(
+      1,
+      "no chart can keep these locks. "
+        + "With dark yarn in the bottom row, row 3 would slip too many stitches together. "
+        + "With light, row 3 would slip too many stitches together. "
+        + "Count from the picture's top left.{doubling_note}",
+    )
+
+    one_more = run_command("--repeat-up", input: "....\n.##.\n....\nXXXX\n")
+    expect one_more.stdout.starts_with("4 stitches by 4 chart rows, with 0 changes.")
+  })
+}
+
 fn expect_printout(arguments: Str, input: Str, printed: Str) {
   scenarios.run(main, autostart: false, files: [("tile.txt", full_tile)], () => {
     expect run_command(arguments, input: input)
