@@ -343,6 +343,33 @@ test "a refusal says so if the picture was doubled" with scenarios {
   })
 }
 
+test "a refusal speaks of doubling just when the chart would have had twice the rows" (
+  seed: u64,
+  width: Width,
+  height: Height,
+  max_run: MaxRun,
+) with scenarios {
+  with_tool(() => {
+    for options in ["", "--cast-on dark", "--repeat-up", "--repeat-up --cast-on light"] {
+      input = model.drawing(model.random_grid(seed, width, height, 60))
+      locked = run_command("-r {max_run} {options}", input: input)
+      if locked.exit_code == 0 { continue }
+
+      unlocked =
+        run_command("-r {max_run} {options}", input: input.replace("X", "#").replace("O", "."))
+      note = if unlocked.stdout.contains(" by {2 * height} chart rows") {
+        doubling_note
+      } else {
+        ""
+      }
+
+      expect locked.exit_code == 1 and locked.stdout == ""
+      expect locked.stderr.ends_with("Count from the picture's top left.{note}\n")
+      expect locked.stderr.count("odd number") == note.count("odd number")
+    }
+  })
+}
+
 fn expect_printout(arguments: Str, input: Str, printed: Str) {
   scenarios.run(main, autostart: false, files: [("tile.txt", full_tile)], () => {
     expect run_command(arguments, input: input)
