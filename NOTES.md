@@ -28,6 +28,10 @@ With `--cast-on`, these hold as well:
 10. I cast on with the yarn that I named.
 11. The chart, its marks and its count of changes are the same whichever yarn I cast on with.
 
+With any options:
+
+12. A refusal of my locks says that the picture was doubled exactly when it was.
+
 ## Other rules
 - The yarns must take turns, a chart row each.
 - The bottom row may slip stitches. It sits on a plain foundation, which isn't part of the picture,

@@ -315,18 +315,16 @@ test "locks that can't be repeated are explained in the rows that were typed" wi
     ),
   )
 
+  note = if input.lines().size == 3 { model.doubling_note } else { "" }
   with_tool(() => {
     expect run_command("", input: input).exit_code == 0
     expect run_command("--repeat-up", input: input) == refusal(
       1,
       "no chart can keep these locks. With dark yarn in the bottom row, stitch {dark}. "
-        + "With light, stitch {light}. Count from the picture's top left.",
+        + "With light, stitch {light}. Count from the picture's top left.{note}",
     )
   })
 }
-
-const doubling_note = " The picture has an odd number of rows, so the chart would hold it twice, "
-  + "with the yarns swapped in the upper copy. Add or drop a row to avoid that."
 
 test "a refusal says so if the picture was doubled" with scenarios {
   with_tool(() => {
@@ -335,7 +333,7 @@ test "a refusal says so if the picture was doubled" with scenarios {
       "no chart can keep these locks. "
         + "With dark yarn in the bottom row, row 3 would slip too many stitches together. "
         + "With light, row 3 would slip too many stitches together. "
-        + "Count from the picture's top left.{doubling_note}",
+        + "Count from the picture's top left.{model.doubling_note}",
     )
 
     one_more = run_command("--repeat-up", input: "....\n.##.\n....\nXXXX\n")
@@ -358,7 +356,7 @@ test "a refusal speaks of doubling just when the chart would have had twice the 
       unlocked =
         run_command("-r {max_run} {options}", input: input.replace("X", "#").replace("O", "."))
       note = if unlocked.stdout.contains(" by {2 * height} chart rows") {
-        doubling_note
+        model.doubling_note
       } else {
         ""
       }

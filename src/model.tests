@@ -234,6 +234,11 @@ pub fn repeating_clash(picture: Grid, starts_dark: Bool, max_run: Int) -> Text? 
   words.join(" ")
 }
 
+// What a refusal ends with, if the picture was doubled.
+pub const doubling_note =
+  " The picture has an odd number of rows, so the chart would hold it twice, "
+    + "with the yarns swapped in the upper copy. Add or drop a row to avoid that."
+
 fn foundation(picture: Grid, starts_dark: Bool) -> Text {
   (if starts_dark { "." } else { "#" }).repeat(picture[0].size)
 }

@@ -52,6 +52,10 @@ pub fn nearest_chart(picture: Picture, max_run: MaxRun) -> Chart {
     }
   }
 
+  claim if fails Unworkable(refusal) {
+    refusal.repeat == if picture.rows.size % 2 == 0 { :upward } else { :doubled }
+  }
+
   // After an odd number of rows, the yarns would be the other way around.
   repeat: Repeat = if picture.rows.size % 2 == 0 { :upward } else { :doubled }
   tile = if repeat is :upward {
@@ -68,7 +72,7 @@ pub fn nearest_chart(picture: Picture, max_run: MaxRun) -> Chart {
     (some(_), none) => [light]
     (some(dark_first), some(light_first)) => {
       proof conflicts_leave_no_repeat(tile, max_run)
-      fail Unworkable { picture, dark_first, light_first }
+      fail Unworkable { picture, repeat, dark_first, light_first }
     }
   }
 

@@ -110,6 +110,7 @@ test "a refusal names a clash for each yarn, in the rows that were typed" (
       expect refusal.message()
         == "no chart can keep these locks. With dark yarn in the bottom row, {dark else "none"}. "
           + "With light, {light else "none"}. Count from the picture's top left."
+          + if height % 2 == 1 { model.doubling_note } else { "" }
       continue
     }
 

@@ -3,7 +3,7 @@
 // One pass goes up the rows and builds a subset minimum table for each. A second comes back down,
 // and takes each row's cheapest mask among those that suit the row above.
 import parallel
-import ./chart { Chart, Design }
+import ./chart { Chart, Design, Repeat }
 import ./full_search { chosen, is_cut }
 import ./locks { Conflict, find_conflict, forced_slips, is_clear, is_real }
 import ./nearest { changes_early, has_no_chart, is_nearest, prefers_dark }
@@ -16,13 +16,25 @@ import ./subset_table { SubsetTable }
 part proofs/stretch, proofs/parts, proofs/rivals
 
 // Why the locks can't be kept, for each yarn that the bottom row could use.
-pub data Unworkable { picture: Picture, dark_first: Conflict, light_first: Conflict }
+pub data Unworkable {
+  picture: Picture,
+  repeat: Repeat,
+  dark_first: Conflict,
+  light_first: Conflict,
+}
 
 pub fn Unworkable.message(self) -> Text {
+  doubling = if @repeat is :doubled {
+    " The picture has an odd number of rows, so the chart would hold it twice, "
+      + "with the yarns swapped in the upper copy. Add or drop a row to avoid that."
+  } else {
+    ""
+  }
+
   "no chart can keep these locks. "
     + "With dark yarn in the bottom row, {@dark_first.message(@picture)}. "
     + "With light, {@light_first.message(@picture)}. "
-    + "Count from the picture's top left."
+    + "Count from the picture's top left.{doubling}"
 }
 
 // Tries both yarns in the bottom row. If they tie, it starts with dark.
@@ -49,6 +61,7 @@ pub fn nearest_chart(take picture: Picture, max_run: MaxRun) -> Chart {
   // A refusal names a place where the locks really clash, for each yarn.
   claim if fails Unworkable(refusal) {
     refusal.picture == picture
+      and refusal.repeat is :once
       and is_real(Design { picture, first_yarn: :dark, max_run }, refusal.dark_first)
       and is_real(Design { picture, first_yarn: :light, max_run }, refusal.light_first)
   }
@@ -59,7 +72,7 @@ pub fn nearest_chart(take picture: Picture, max_run: MaxRun) -> Chart {
   light_conflict = find_conflict(design)
   if dark_conflict is some(dark_first) and light_conflict is some(light_first) {
     proof conflicts_leave_no_chart(design.picture, max_run)
-    fail Unworkable { picture: take design.picture, dark_first, light_first }
+    fail Unworkable { picture: take design.picture, repeat: :once, dark_first, light_first }
   }
 
   // What one yarn may slip, the other never does. So one list has room for both of their masks.
