@@ -38,6 +38,20 @@ test "a picture that can't be read is refused" with scenarios {
   })
 }
 
+test "a picture of dark stitches and spaces or tabs is refused" with scenarios {
+  refused = refusal(
+    2,
+    "the picture has spaces or tabs but no light stitches: draw each light stitch as a dot",
+  )
+
+  scenarios.run(main, autostart: false, files: [("bands.txt", "XXXX\n\t\t\t\n####\n")], () => {
+    expect run_command("", input: "#  #\n ## \n ## \n#  #\n") == refused
+    expect run_command("--repeat-up bands.txt") == refused
+    expect run_command("", input: "#  #\n ###\n")
+      == refusal(2, "line 2 has 3 stitches, but the lines above have 2")
+  })
+}
+
 test "a mistake that's typed at a terminal is reported at once" with scenarios {
   with_tool(() => {
     tool = start_command("", has_terminal: true)
@@ -725,4 +739,52 @@ test "locks are refused as usual, whichever yarn is named" with scenarios {
       expect run_command("--cast-on {yarn.name} -r 0", input: "XO\n") == usual
     }
   })
+}
+
+test "spaces and tabs are skipped if there's even one light stitch" with scenarios {
+  printed = """
+    4 stitches by 2 chart rows, with 0 changes.
+
+    Chart     Changes   Rows  Yarn
+    # # # #   # # # #   3-4   dark
+    # # # .   # # # O   1-2   light
+
+    # dark    D changed to dark    X locked dark
+    . light   L changed to light   O locked light
+
+    With dark, cast on a multiple of 4 stitches, plus 2 for the edges. Knit one row (WS).
+    k is knit and sl is slip. Slip purlwise, with the yarn in back on right-side (RS) rows and in
+    front on wrong-side (WS) rows. Carry the resting yarn up the side.
+
+    Row 1 (RS, light): k1, *k1, sl3; repeat from * to the last stitch, k1.
+    Row 2 (WS, light): k1, *sl3, k1; repeat from * to the last stitch, k1.
+    Row 3 (RS, dark): knit.
+    Row 4 (WS, dark): knit.
+    """
+
+  expect_printout("", "# # # #\n# #\t# o\n", printed)
+}
+
+test "a dark picture with no spaces or tabs is charted" with scenarios {
+  printed = """
+    4 stitches by 2 chart rows, with 1 change.
+
+    Chart     Changes   Rows  Yarn
+    . # # #   L # # #   3-4   light
+    # # # #   # # # #   1-2   dark
+
+    # dark    D changed to dark    X locked dark
+    . light   L changed to light   O locked light
+
+    With light, cast on a multiple of 4 stitches, plus 2 for the edges. Knit one row (WS).
+    k is knit and sl is slip. Slip purlwise, with the yarn in back on right-side (RS) rows and in
+    front on wrong-side (WS) rows. Carry the resting yarn up the side.
+
+    Row 1 (RS, dark): knit.
+    Row 2 (WS, dark): knit.
+    Row 3 (RS, light): k1, *sl3, k1; repeat from * to the last stitch, k1.
+    Row 4 (WS, light): k1, *k1, sl3; repeat from * to the last stitch, k1.
+    """
+
+  expect_printout("", "####\r\n\r\n####\r\n", printed)
 }
