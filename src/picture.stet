@@ -4,8 +4,8 @@ must only panic explicitly
 import masks
 import ./stitches { Stitches, Width, has, max_width, whole_row }
 import ./typed {
-  Typed, nothing_typed, past_a_line, spelled, spelled_rows, stitches_in, stitches_join, symbol_of,
-  within_a_line,
+  Typed, has_light_stitch, has_spacing, nothing_typed, past_a_line, spelled, spelled_rows,
+  stitches_in, stitches_join, symbol_of, within_a_line,
 }
 
 part proofs/picture
@@ -41,6 +41,9 @@ pub fn ParseError.message(self) -> Text {
 
 pub fn Picture.parse(text: [u8]) -> Picture {
   claim if succeeds { nothing_typed().after(text).draws(result) }
+
+  // If there's no light stitch, any spaces may have been meant for them.
+  claim if succeeds and has_spacing(text) { has_light_stitch(result) }
 
   var parser = Parser.new()
   parser.add(text)

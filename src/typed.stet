@@ -27,6 +27,14 @@ pub spec fn stitches_in(text: [u8]) -> [u8] { text.filter(is_stitch).map(capital
 
 pub spec fn is_stitch(symbol: u8) -> Bool { symbol is '#' | '.' | 'X' | 'O' | 'x' | 'o' }
 
+pub spec fn has_spacing(text: [u8]) -> Bool { text.has(' ') or text.has('\t') }
+
+pub spec fn has_light_stitch(picture: Picture) -> Bool {
+  any row in picture.rows {
+    any stitch in 0..16 { stitch < picture.width and not has(row.dark, stitch) }
+  }
+}
+
 pub spec fn capital(symbol: u8) -> u8 {
   if symbol == 'x' { 'X' } else if symbol == 'o' { 'O' } else { symbol }
 }
