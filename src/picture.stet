@@ -28,6 +28,7 @@ pub type ParseError =
   | unknown_symbol(line: Int, column: Int)
   | too_wide(line: Int)
   | uneven(line: Int, width: Width, expected: Width)
+  | spaces_for_light
 
 pub fn ParseError.message(self) -> Text {
   match self {
@@ -36,6 +37,8 @@ pub fn ParseError.message(self) -> Text {
     :too_wide(line) => "line {line} has more than {max_width} stitches"
     :uneven(line, width, expected) =>
       "line {line} has {width.with_noun("stitch", "stitches")}, but the lines above have {expected}"
+    :spaces_for_light =>
+      "the picture has spaces or tabs but no light stitches: draw each light stitch as a dot"
   }
 }
 
@@ -56,6 +59,7 @@ pub type Parser {
   rows: List<Row> = [],
   width: Width? = none,
   blank_lines: Size = 0,
+  has_spaced_line: Bool = false,
   line: Line = Line {},
 }
   claim @width is not none or @rows.is_empty()
@@ -64,14 +68,19 @@ pub spec fn Parser.typed(self) -> Typed {
   Typed { lines: spelled_rows(@rows, @width else 1), open: @line.stitches() }
 }
 
+pub spec fn Parser.has_read_spacing(self) -> Bool { @has_spaced_line or @line.is_spaced }
+
 pub fn Parser.new() -> Parser {
-  claim result.typed() == nothing_typed()
+  claim result.typed() == nothing_typed(), not result.has_read_spacing()
 
   Parser {}
 }
 
 pub fn Parser.add(edit self, piece: [u8]) {
   claim if succeeds { @typed() == (old self).typed().after(piece) }
+  claim if succeeds {
+    @has_read_spacing() == ((old self).has_read_spacing() or has_spacing(piece))
+  }
 
   // A line that's too wide is refused before it ends.
   claim if succeeds { @typed().open.size <= max_width }
@@ -79,6 +88,8 @@ pub fn Parser.add(edit self, piece: [u8]) {
   var rest = piece
   while rest.cut('\n') is (line, some(after)) {
     invariant @typed().after(rest) == (old self).typed().after(piece)
+    invariant (@has_read_spacing() or has_spacing(rest))
+      == ((old self).has_read_spacing() or has_spacing(piece))
 
     proof past_a_line(@typed(), rest, line.size)
     @line.add(line, @line_number())
@@ -92,16 +103,29 @@ pub fn Parser.add(edit self, piece: [u8]) {
 
 pub fn Parser.finish(take self) -> Picture {
   claim if succeeds { (old self).typed().draws(result) }
+  claim if succeeds and (old self).has_read_spacing() { has_light_stitch(result) }
+  claim if fails ParseError(:spaces_for_light) { (old self).has_read_spacing() }
 
   if @line.has_return { fail @line.unknown_symbol(@line_number()) }
   @end_line()
   if @rows.is_empty() { fail ParseError.empty }
   @rows.reverse()
-  Picture { width: @width else panic("each row sets the width"), rows: take @rows }
+  picture = Picture { width: @width else panic("each row sets the width"), rows: take @rows }
+  if @has_spaced_line and is_all_dark(picture) { fail ParseError.spaces_for_light }
+  picture
+}
+
+fn is_all_dark(picture: Picture) -> Bool {
+  claim result == not has_light_stitch(picture)
+
+  picture.rows.all(row => whole_row(picture.width) & ~row.dark == 0)
 }
 
 fn Parser.end_line(edit self) {
   claim if succeeds { @typed() == (old self).typed().ended() }
+  claim if succeeds {
+    @has_spaced_line == (old self).has_read_spacing() and not @line.is_spaced
+  }
 
   if @line.is_inside_mark() { fail @line.unknown_symbol(@line_number()) }
   if Width.of(@line.count) is some(width) {
@@ -115,6 +139,7 @@ fn Parser.end_line(edit self) {
     @blank_lines += 1
   }
 
+  if @line.is_spaced { @has_spaced_line = true }
   @line = Line {}
 }
 
@@ -126,6 +151,7 @@ type Line {
   count: StitchCount = 0,
   columns: Size = 0,         // its stitches, spaces and tabs
   mark_bytes: Size = 0,      // how much of `marks` came before those
+  is_spaced: Bool = false,   // It has a space or a tab.
   has_return: Bool = false,  // Only a line feed may come next.
 }
 
@@ -139,9 +165,11 @@ const marks = mark.repeat(2)
 fn Line.add(edit self, text: [u8], number: Int) {
   claim never allocates
   claim if succeeds { @stitches() == (old self).stitches() + stitches_in(text) }
+  claim if succeeds { @is_spaced == (old @is_spaced or has_spacing(text)) }
 
   for index, symbol in text {
     invariant @stitches() == (old self).stitches() + stitches_in(text[..index])
+    invariant @is_spaced == (old @is_spaced or has_spacing(text[..index]))
 
     @add_symbol(symbol, number)
   }
@@ -149,6 +177,7 @@ fn Line.add(edit self, text: [u8], number: Int) {
 
 inline fn Line.add_symbol(edit self, symbol: u8, number: Int) {
   claim if succeeds { @stitches() == (old self).stitches() + stitches_in([symbol]) }
+  claim if succeeds { @is_spaced == (old @is_spaced or has_spacing([symbol])) }
 
   if @has_return { fail @unknown_symbol(number) }
   if number == 1 and @columns == 0 and marks.get(@mark_bytes) == symbol {
@@ -162,7 +191,9 @@ inline fn Line.add_symbol(edit self, symbol: u8, number: Int) {
     return
   }
 
-  if symbol is not ' ' | '\t' {
+  if symbol is ' ' | '\t' {
+    @is_spaced = true
+  } else {
     (is_dark, is_locked) = match symbol {
       '#' => (true, false)
       '.' => (false, false)
@@ -190,9 +221,12 @@ fn Line.unknown_symbol(self, number: Int) -> ParseError { :unknown_symbol(number
 simd fn add_tidy_lines(edit rows: List<Row>, text: [u8], width: Width) -> [u8] {
   from text
   claim between_lines(rows, width).after(result) == between_lines(old rows, width).after(text)
+  claim has_spacing(result) == has_spacing(text)
 
   var at: Size = 0
   while at + max_width + 2 <= text.size {
+    invariant at <= text.size, not has_spacing(text[..at])
+
     line = text[at..at + max_width + 2]
     row = tidy_row(line, width) else break
     spec start = at

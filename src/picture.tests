@@ -18,6 +18,22 @@ test "a picture is 1 to 16 stitches wide" {
   expect Picture.parse(each("", " \n\n")) fails :empty
 }
 
+test "a space or a tab is refused anywhere, unless there's a light stitch" {
+  (dark, spacing) = ("#X\nx#\r\n\n".repeat(4), each(" ", "\t"))
+  for at in 0..=dark.size {
+    if dark[..at].ends_with("\r") { continue }
+    text = dark[..at] + spacing + dark[at..]
+    expect Picture.parse(text) fails :spaces_for_light
+    for light in [".", "O", "o"] { expect Picture.parse("#{light}\n{text}").rows.size == 9 }
+  }
+}
+
+test "any other mistake is reported before spaces with no light stitch" {
+  expect Picture.parse("# #\n#") fails :uneven(2, 1, 2)
+  expect Picture.parse("# #\n#" + each("?", "\r")) fails :unknown_symbol(2, 2)
+  expect Picture.parse("# ".repeat(17)) fails :too_wide(1)
+}
+
 test "a mistake is reported by its place in the text" {
   expect Picture.parse("##\n\n#") fails :uneven(3, 1, 2)
   expect Picture.parse("##\n# é") fails :unknown_symbol(2, 3)
@@ -59,7 +75,8 @@ test "the plain parser agrees, wherever the text is cut" (
   insertions: List<(u8, u8)>,
   piece_size: u8,
 ) {
-  tidy = model.drawing(model.random_grid(seed, width, 30, 20))
+  drawn = model.drawing(model.random_grid(seed, width, 30, 20))
+  tidy = each(drawn, drawn.replace(".", "#").replace("O", "X"))
   var text = copy tidy.replace("\n", if has_returns { "\r\n" } else { "\n" }).bytes
   expect_plain_outcome(text, Int(piece_size) + 1)
   for (place, which) in insertions {
@@ -89,15 +106,16 @@ test "the plain parser agrees about the start and the end of the text" {
   expect_plain_outcome(text, each(1, 2, 99))
 }
 
-// Tests whether a text has gone wrong already. A byte-order mark may have been cut short, and a
-// line isn't uneven until it ends, since that message gives its width.
+// Tests whether a text has gone wrong already. A byte-order mark may have been cut short, a light
+// stitch may be still to come, and a line isn't uneven until it ends, since that message gives its
+// width.
 fn has_mistake(start: [u8]) -> Bool {
   mark = "\u{feff}".bytes
   last_line = start.count(byte => byte == '\n') + 1
   [0, 1, 2].all(missing => {
     text = concat([start, mark.last_items(missing), "\n"]).utf8_lossy()
     match outcome(() => plain_picture.parse(text)) {
-      :parsed(_) | :refused(:empty) => false
+      :parsed(_) | :refused(:empty) | :refused(:spaces_for_light) => false
       :refused(:uneven(line, _, _)) => line < last_line
       :refused(_) => true
     }

@@ -18,6 +18,10 @@ pub fn parse(text: Str) -> Picture {
   }
 
   if rows.is_empty() { fail ParseError.empty }
+  if (text.has(' ') or text.has('\t')) and not text.bytes.any(symbol => symbol is '.' | 'O' | 'o') {
+    fail ParseError.spaces_for_light
+  }
+
   Picture { width: expected_width else panic("each row sets the width"), rows: rows.reversed() }
 }
 
