@@ -1,0 +1,56 @@
+#!/bin/sh
+set -e
+# Runs locked stripes with --repeat-up. The locks force the stripes into the wrong yarns, so every
+# row is in contest with the next, all around the ring.
+#
+# Each checksum is of what branch and bound printed by itself, in up to three minutes a picture.
+
+# Usage: dashes HEIGHT SPACING SLANT. The dashes are two rows tall, and locked.
+dashes() {
+  awk -v height=$1 -v spacing=$2 -v slant=$3 'BEGIN {
+    for (row = 0; row < height; row++) {
+      line = row % 2 ? "################" : "................"
+      at = int(row / spacing) * slant % 16
+      if (row % spacing == 1 || row % spacing == 2)
+        line = substr(line, 1, at) (row % 2 ? "O" : "X") substr(line, at + 2)
+      print line
+    }
+  }'
+}
+
+# Usage: dots HEIGHT SPACING SLANT. The dots come in pairs, and the top left has two locks.
+dots() {
+  awk -v height=$1 -v spacing=$2 -v slant=$3 'BEGIN {
+    for (row = 0; row < height; row++) {
+      line = row % 2 ? "################" : "................"
+      at = int(row / spacing) * slant % 16
+      if (row % spacing == spacing - 7 || row % spacing == spacing - 2)
+        line = substr(line, 1, at) (row % 2 ? "." : "#") substr(line, at + 2)
+      if (row < 2) line = (row % 2 ? "O" : "X") substr(line, 2)
+      print line
+    }
+  }'
+}
+
+# Usage: chart SECONDS LIMIT. The seconds are of processor time, so a busy machine doesn't matter,
+# and they leave room for a slow one.
+chart() {
+  (ulimit -t $1; "$PROGRAM" --repeat-up --max-run $2) || {
+    echo "no chart within $1 s, at a limit of $2" >&2
+    exit 1
+  }
+}
+
+# Usage: expect_sum CHECKSUM FILE
+expect_sum() {
+  test "$(cksum < $2 | cut -d ' ' -f 1)" = $1 || { echo "$2 has other charts" >&2; exit 1; }
+}
+
+dashes 128 6 1 | chart 3 3 > short-dashes
+expect_sum 2703438579 short-dashes
+dashes 290 6 1 | chart 3 3 > tall-dashes
+expect_sum 2339582610 tall-dashes
+dots 300 14 13 | chart 3 3 > short-dots
+expect_sum 2700823831 short-dots
+dots 1000 14 13 | chart 10 4 > tall-dots
+expect_sum 1392289015 tall-dots
