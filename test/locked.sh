@@ -54,3 +54,23 @@ dots 300 14 13 | chart 3 3 > short-dots
 expect_sum 2700823831 short-dots
 dots 1000 14 13 | chart 10 4 > tall-dots
 expect_sum 1392289015 tall-dots
+
+# Usage: chart_each KIND HEIGHTS SPACINGS SLANTS
+chart_each() {
+  for height in $2; do
+    for spacing in $3; do
+      for slant in $4; do
+        for limit in 2 3 5; do
+          echo "$1 $height $spacing $slant" >&2
+          $1 $height $spacing $slant | chart 3 $limit
+        done
+      done
+    done
+  done
+}
+
+# These heights end halfway through a dash, which is slowest.
+chart_each dashes '122 242' '4 6 10' '1 5' > all-dashes
+expect_sum 987289650 all-dashes
+chart_each dots '150 300' '10 14 18' '1 13' > all-dots
+expect_sum 2451686709 all-dots
