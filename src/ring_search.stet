@@ -60,7 +60,7 @@ pub fn nearest_ring(rows: RowTable, rings: [Ring]) -> (Size, List<Stitches>) {
 }
 
 // The masks of one ring that keep to a link. None of them beats these changes and this top row.
-data Branch { ring: Size, link: Link, changes: Int, top: Stitches }
+pub data Branch { ring: Size, link: Link, changes: Int, top: Stitches }
 
 fn branch_of(rows: RowTable, rings: [Ring], ring: Size, link: Link) -> Branch {
   spec limit = rows.limit()

@@ -16,14 +16,14 @@ spec fn is_in(limit: Limit, rings: [Ring], branch: Branch, slips: [Stitches]) ->
 }
 
 // These masks of a ring have the branch's changes and top row.
-spec fn reaches(rings: [Ring], branch: Branch, slips: [Stitches]) -> Bool {
+pub spec fn reaches(rings: [Ring], branch: Branch, slips: [Stitches]) -> Bool {
   branch.ring < rings.size
     and branch.changes == knits_in(slips) - rings[branch.ring].drawn_knits
     and slips.last() == branch.top
 }
 
 // These masks of a ring don't come before the branch.
-spec fn bounds(rings: [Ring], branch: Branch, ring: Size, slips: [Stitches]) -> Bool {
+pub spec fn bounds(rings: [Ring], branch: Branch, ring: Size, slips: [Stitches]) -> Bool {
   require ring < rings.size
 
   changes = knits_in(slips) - rings[ring].drawn_knits
@@ -42,7 +42,7 @@ spec fn is_sound(limit: Limit, rings: [Ring], branch: Branch) -> Bool {
     and (branch.link.contested() != 0 or is_reached(limit, rings, branch))
 }
 
-spec fn is_reached(limit: Limit, rings: [Ring], branch: Branch) -> Bool {
+pub spec fn is_reached(limit: Limit, rings: [Ring], branch: Branch) -> Bool {
   branch.ring < rings.size and any slips: [Stitches] {
     closes(limit, rings[branch.ring].choices, slips) and reaches(rings, branch, slips)
   }
@@ -66,7 +66,7 @@ spec fn is_covered(queue: [Branch], ring: Size, slips: [Stitches]) -> Bool {
   any branch in queue { branch.ring == ring and keeps_to(branch.link, slips) }
 }
 
-spec fn is_best(limit: Limit, rings: [Ring], branch: Branch) -> Bool {
+pub spec fn is_best(limit: Limit, rings: [Ring], branch: Branch) -> Bool {
   is_reached(limit, rings, branch) and every ring in 0..rings.size {
     every slips: [Stitches] {
       if closes(limit, rings[ring].choices, slips) { bounds(rings, branch, ring, slips) }

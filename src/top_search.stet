@@ -1,0 +1,187 @@
+// Finds the best top row for a ring, with a bound for each mask that it could have.
+//
+// The mask with the least bound leads a group on a trip around the ring, which raises their bounds.
+// A group's masks flatter each other, since the trip may leave with one and come back with another,
+// so those that stay in the lead go on in smaller groups. A mask that goes alone gets an exact
+// bound, and wins if that's still the least.
+import ./byte_table { out_of_reach }
+import ./one_row { Limit }
+import ./ring { Link, narrowed, opened_score }
+import ./ring_search { Branch, Ring, are_rings, is_best }
+import ./row_table { RowTable }
+import ./stitches { Stitches, has_long_run, max_width, whole_row }
+import ./trip { are_costs, go_around, list_costs }
+
+part proofs/top_search
+
+// No masks that close this ring with this top row have fewer changes.
+data Top {
+  ring: Size,
+  mask: Stitches,
+  changes: Int,
+  is_exact: Bool = false,
+
+  // The rest is for its next trip, and only affects the speed.
+  span: Span = max_width,
+  handicap: u8 = 0,
+  goes_up: Bool = true,
+}
+
+// How many stitches, counting from the right, a group's masks may differ in.
+type Span = Int where 0 <= it <= max_width
+
+// Returns a branch whose top row is settled. Ties go as in `nearest_ring`.
+pub fn best_top(rows: RowTable, rings: [Ring]) -> Branch {
+  proved require are_rings(rows.limit(), rings)
+  claim never panics except ["deep recursion"]
+  claim terminates
+  claim is_best(rows.limit(), rings, result)
+
+  limit = Limit { width: rows.width, max_run: rows.max_run }
+  costs = list_costs(limit)
+  var tops = list_tops(limit, costs, rings)
+  loop {
+    invariant are_sound(limit, rings, tops), covers(limit, rings, rings.size, tops), tops.size > 0
+    decreases work_left(tops)
+
+    at = tops.find_min_by(top => (top.changes, top.ring, top.mask))
+      else panic("slipping only what's forced is legal")
+    leader = copy tops[at]
+    if leader.is_exact {
+      proof leader_is_best(limit, rings, tops, leader)
+      return Branch {
+        ring: leader.ring,
+        link: leader.join(),
+        changes: leader.changes,
+        top: leader.mask,
+      }
+    }
+
+    spec before = tops[..]
+    span = group_span(tops, leader)
+    if span == 0 {
+      tops[at] = go_alone(rows, rings, leader)
+    } else {
+      go_together(limit, costs, rings, Top { ..leader, span }, edit tops)
+    }
+
+    proof moves_on(limit, rings, before, tops, at)
+  }
+}
+
+fn list_tops(limit: Limit, costs: [u8], rings: [Ring]) -> List<Top> {
+  proved require are_rings(limit, rings), are_costs(limit, costs)
+  claim never panics
+  claim terminates
+  claim are_sound(limit, rings, result), covers(limit, rings, rings.size, result), result.size > 0
+
+  var tops = List<Top>()
+  for at, ring in rings {
+    invariant are_sound(limit, rings, tops),
+      covers(limit, rings, at, tops),
+      at == 0 or tops.size > 0
+
+    more = tops_of(limit, costs, at, ring)
+    proof one_more_ring(limit, rings, at, tops, more)
+    tops.append(more)
+  }
+
+  tops
+}
+
+fn tops_of(limit: Limit, costs: [u8], at: Size, ring: Ring) -> List<Top> {
+  proved require are_costs(limit, costs), ring.choices.size > 0, ring.drawn_knits >= 0
+  claim never panics
+  claim terminates
+  claim lists_tops(limit, at, ring, result, Int(whole_row(limit.width)) + 1)
+
+  // This trip is only for its handicaps, which save several later ones.
+  trip = go_around(limit, costs, ring.choices, false, List.filled(costs.size, u8(0)))
+  choices = ring.choices[ring.choices.size - 1]
+  var tops = List<Top>()
+  for number in 0..Int(whole_row(limit.width)) + 1 {
+    invariant lists_tops(limit, at, ring, tops, number)
+
+    mask = u16(number)
+    if choices.forced & ~mask == 0
+        and mask & ~choices.allowed == 0
+        and not has_long_run(mask, limit.width, limit.max_run) {
+      tops.push(Top {
+        ring: at,
+        mask,
+        changes: -ring.drawn_knits,
+        handicap: trip.handicap_back(mask),
+      })
+    }
+  }
+
+  tops
+}
+
+fn Top.leads(self, other: Top) -> Bool {
+  other.ring == @ring and other.changes == @changes and (other.mask ^ @mask).bit_width() <= @span
+}
+
+// Returns the span that a group really needs.
+fn group_span(tops: [Top], leader: Top) -> Span {
+  claim never panics
+  claim result <= leader.span
+
+  var span: Span = 0
+  for top in tops {
+    if leader.leads(top) { span = max(span, (top.mask ^ leader.mask).bit_width()) }
+  }
+
+  span
+}
+
+// Raises the bounds of a leader's group, and splits it in two for next time.
+fn go_together(limit: Limit, costs: [u8], rings: [Ring], leader: Top, edit tops: [Top]) {
+  proved require are_rings(limit, rings), are_costs(limit, costs), are_sound(limit, rings, tops)
+  proved require leader.ring < rings.size, leader.span > 0
+  claim never panics
+  claim terminates
+  claim every at in 0..tops.size { has_moved(limit, rings, leader, (old tops)[at], tops[at]) }
+
+  proof tops_have_costs(limit, rings, costs, tops)
+  var handicaps = List.filled(costs.size, out_of_reach)
+  for top in tops {
+    if leader.leads(top) { handicaps[top.mask] = top.handicap }
+  }
+
+  ring = rings[leader.ring]
+  trip = go_around(limit, costs, ring.choices, leader.goes_up, handicaps)
+  for at, edit top in tops {
+    invariant every done in 0..at {
+      has_moved(limit, rings, leader, (old tops)[done], tops[done])
+    }
+
+    invariant every next in at..tops.size { tops[next] == (old tops)[next] }
+
+    if top.is_exact or not leader.leads(top) { continue }
+    spec before = top
+    top.changes = max(top.changes, trip.least_knits(top.mask) - ring.drawn_knits)
+    top.span = min(top.span, leader.span - 1)
+    top.handicap = trip.handicap_back(top.mask)
+    top.goes_up = not leader.goes_up
+    proof trip_keeps_it_sound(limit, rings, trip, before, top)
+  }
+}
+
+fn go_alone(rows: RowTable, rings: [Ring], top: Top) -> Top {
+  spec limit = rows.limit()
+  proved require are_rings(limit, rings), is_sound(limit, rings, top)
+  claim never panics except ["deep recursion"]
+  claim terminates
+  claim result == Top { ..top, changes: result.changes, is_exact: true }
+  claim is_sound(limit, rings, result)
+
+  proof join_settles_the_ring(limit, rings, top)
+  ring = rings[top.ring]
+  score = opened_score(rows, narrowed(ring.choices, top.join()), 0)
+  proof score_is_exact(limit, rings, top, score)
+  Top { ..top, changes: score.knits - ring.drawn_knits, is_exact: true }
+}
+
+// The top row may slip these stitches, and the bottom row any others.
+fn Top.join(self) -> Link { Link { row: 0, upper: ~@mask, lower: @mask } }
