@@ -104,8 +104,8 @@ pub spec fn has_score(score: Score, slips: [Stitches]) -> Bool {
 }
 
 // Returns the least score, if the ring is opened below a row. The closed ring can do no better, and
-// does as well if no stitch is in contest there.
-pub fn opened_score(rows: RowTable, ring: [Choices], row: Size) -> Score {
+// does as well if no stitch is in contest there. It adds to `effort` in step with its time.
+pub fn opened_score(rows: RowTable, ring: [Choices], row: Size, edit effort: Int) -> Score {
   spec limit = rows.limit()
   proved require is_ring(limit, ring), row < ring.size
   claim never panics except ["deep recursion"]
@@ -121,10 +121,10 @@ pub fn opened_score(rows: RowTable, ring: [Choices], row: Size) -> Score {
 
   proof both_ways_are_workable(limit, ring, row)
   top = ring[ring.size - 1]
-  (below, knits_below) = last_table(rows, ring[row..])
+  (below, knits_below) = last_table(rows, ring[row..], edit effort)
 
   // Two rows fit together either way up, so the same tables do for the way down.
-  (above, knits_above) = last_table(rows, ring[..row].reversed() + [top])
+  (above, knits_above) = last_table(rows, ring[..row].reversed() + [top], edit effort)
   best = best_offer_between(rows, top, below, above)
   score = Score { knits: knits_below + knits_above + best / unit_cost, top: mask_of(best) }
   proof tables_meet(
@@ -134,8 +134,11 @@ pub fn opened_score(rows: RowTable, ring: [Choices], row: Size) -> Score {
   score
 }
 
+// Effort is counted in offers built, and a row takes about this much besides.
+const effort_of_a_row = 4
+
 // Returns the table below the last of some rows, and the cost that it's counted up from.
-fn last_table(rows: RowTable, line: [Choices]) -> (SubsetTable, Int) {
+fn last_table(rows: RowTable, line: [Choices], edit effort: Int) -> (SubsetTable, Int) {
   spec limit = rows.limit()
   proved require is_workable(limit, line), line.size > 0
   claim never panics except ["deep recursion"]
@@ -156,6 +159,7 @@ fn last_table(rows: RowTable, line: [Choices]) -> (SubsetTable, Int) {
       build_table(rows, line[row - 1], line[row].allowed, below, edit built)
       spec (before, full) = (below.offers, built.offers)
       proof built_has_offers(limit, line, row, before, base, full)
+      effort = effort.saturating_add(effort_of_a_row + built.offers.size)
       built.thin()
       least = built.offers.min() else panic("slipping only what's forced is legal")
       below = built.rebased()

@@ -44,13 +44,18 @@ fn plain_score(ring: [Choices], max_run: Count, open: Int?) -> Score {
   Score { knits: least.0, top: least.1 }
 }
 
+fn score_of(rows: RowTable, ring: [Choices], row: Size) -> Score {
+  var effort = 0
+  opened_score(rows, ring, row, edit effort)
+}
+
 type Count = Int where 1 <= it <= 3
 
 test "a ring can be opened below any row" (seed: u64, extra_rows: Count, max_run: Count) {
   ring = random_ring(seed, 1 + extra_rows)
   rows = RowTable.new(width, max_run)
   for row in 0..ring.size {
-    expect opened_score(rows, ring, row) == plain_score(ring, max_run, row)
+    expect score_of(rows, ring, row) == plain_score(ring, max_run, row)
   }
 }
 
@@ -58,7 +63,7 @@ test "opening a ring costs nothing where no stitch is in contest" (seed: u64, ma
   ring = random_ring(seed, 4)
   link = weakest_link(ring)
   settled = narrowed(ring, Link { ..link, upper: ~link.contested() })
-  expect opened_score(RowTable.new(width, max_run), settled, link.row)
+  expect score_of(RowTable.new(width, max_run), settled, link.row)
     == plain_score(settled, max_run, none)
 }
 

@@ -4,7 +4,8 @@ import ./top_search { best_top }
 
 fn expect_same_top(width: Width, max_run: MaxRun, rings: [Ring]) {
   rows = RowTable.new(width, max_run)
-  (by_branches, by_tops) = (best_branch(rows, rings), best_top(rows, rings))
+  by_branches = best_branch(rows, rings, Int.max_value()) else panic("its effort has no limit")
+  by_tops = best_top(rows, rings)
   expect (by_tops.ring, by_tops.changes, by_tops.top)
     == (by_branches.ring, by_branches.changes, by_branches.top)
 }
@@ -34,6 +35,18 @@ test "both searches agree at the full width, and at any limit" {
   max_run: MaxRun = each(1, 2, 3, 7, 15)
   ring = Ring { choices: contested_ring(u64(max_run), 16, 10, 12), drawn_knits: 0 }
   expect_same_top(16, max_run, [ring, ring])
+}
+
+test "branch and bound only gives up while a stitch is in contest" {
+  rows = RowTable.new(4, 2)
+  var ring = Ring {
+    choices: List.filled(4, Choices { forced: 0, allowed: 0b1111 }),
+    drawn_knits: 0,
+  }
+
+  expect best_branch(rows, [ring], 0) is none
+  ring.choices[1].allowed = 0
+  expect best_branch(rows, [ring], 0) is not none
 }
 
 test "both searches agree if no stitch may be slipped" {

@@ -178,7 +178,8 @@ fn go_alone(rows: RowTable, rings: [Ring], top: Top) -> Top {
 
   proof join_settles_the_ring(limit, rings, top)
   ring = rings[top.ring]
-  score = opened_score(rows, narrowed(ring.choices, top.join()), 0)
+  var effort = 0
+  score = opened_score(rows, narrowed(ring.choices, top.join()), 0, edit effort)
   proof score_is_exact(limit, rings, top, score)
   Top { ..top, changes: score.knits - ring.drawn_knits, is_exact: true }
 }

@@ -5,6 +5,12 @@ set -e
 #
 # Each checksum is of what branch and bound printed by itself, in up to three minutes a picture.
 
+# A development build, which comes with no list of needs, has no vector code and is 30 times slower.
+if [ ! -e "$PROGRAM.needs" ]; then
+  echo "its time limits are for an optimized build, as with --thorough" > "$SKIP_FILE"
+  exit 0
+fi
+
 # Usage: dashes HEIGHT SPACING SLANT. The dashes are two rows tall, and locked.
 dashes() {
   awk -v height=$1 -v spacing=$2 -v slant=$3 'BEGIN {

@@ -47,9 +47,9 @@ awk -v height=250001 'BEGIN {
 "$PROGRAM" --repeat-up checks.txt > out
 test "$(head -n 1 out)" = "16 stitches by 500,002 chart rows, with 2,000,000 changes."
 
-# The slowest kind found for --repeat-up. Two locks force the stripes into the wrong yarns, so every
-# row is in contest with the next, and two dots in each column put them out of step around the ring.
-# The count is the search's own. It's slowest with --max-run 2, and takes a tenth as long like this.
+# Two locks force the stripes into the wrong yarns, so every row is in contest with the next, and two
+# dots in each column put them out of step around the ring. The count is the search's own.
+# test/locked.sh times more pictures like this.
 awk -v height=300 'BEGIN {
   for (row = 0; row < height; row++) {
     line = row % 2 ? "................" : "################"
