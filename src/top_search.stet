@@ -4,13 +4,14 @@
 // A group's masks flatter each other, since the trip may leave with one and come back with another,
 // so those that stay in the lead go on in smaller groups. A mask that goes alone gets an exact
 // bound, and wins if that's still the least.
+import parallel
 import ./byte_table { out_of_reach }
 import ./one_row { Limit }
 import ./ring { Link, narrowed, opened_score }
 import ./ring_search { Branch, Ring, are_rings, is_best }
 import ./row_table { RowTable }
 import ./stitches { Stitches, has_long_run, max_width, whole_row }
-import ./trip { are_costs, go_around, list_costs }
+import ./trip { Trip, are_costs, go_around, list_costs }
 
 part proofs/top_search
 
@@ -62,7 +63,7 @@ pub fn best_top(rows: RowTable, rings: [Ring]) -> Branch {
     if span == 0 {
       tops[at] = go_alone(rows, rings, leader)
     } else {
-      go_together(limit, costs, rings, Top { ..leader, span }, edit tops)
+      go_together(limit, costs, rings, list_leaders(tops, Top { ..leader, span }), edit tops)
     }
 
     proof moves_on(limit, rings, before, tops, at)
@@ -135,37 +136,71 @@ fn group_span(tops: [Top], leader: Top) -> Span {
   span
 }
 
-// Raises the bounds of a leader's group, and splits it in two for next time.
-fn go_together(limit: Limit, costs: [u8], rings: [Ring], leader: Top, edit tops: [Top]) {
+// How many groups go at once, on separate cores.
+const max_leaders = 4
+
+// Adds the leaders that would come next, if the first one's whole group fell behind.
+fn list_leaders(tops: [Top], first: Top) -> List<Top> {
+  claim never panics
+  claim result.first() == first
+  claim every leader in result {
+    leader == first or leader.span > 0 and any top in tops { top.ring == leader.ring }
+  }
+
+  var leaders: List<Top> = [first]
+  for top in tops {
+    if top.changes != first.changes or leaders.any(leader => leader.leads(top)) { continue }
+    if top.is_exact or leaders.size == max_leaders { break }
+    leaders.push(Top { ..top, span: max(group_span(tops, top), 1) })
+  }
+
+  leaders
+}
+
+// Raises the bounds of each leader's group, and splits it in two for next time.
+fn go_together(limit: Limit, costs: [u8], rings: [Ring], leaders: [Top], edit tops: [Top]) {
   proved require are_rings(limit, rings), are_costs(limit, costs), are_sound(limit, rings, tops)
-  proved require leader.ring < rings.size, leader.span > 0
+  proved require leaders.size > 0
+  proved require every leader in leaders { leader.ring < rings.size and leader.span > 0 }
   claim never panics
   claim terminates
-  claim every at in 0..tops.size { has_moved(limit, rings, leader, (old tops)[at], tops[at]) }
+  claim every at in 0..tops.size {
+    has_moved(limit, rings, leaders[0], (old tops)[at], tops[at])
+  }
 
   proof tops_have_costs(limit, rings, costs, tops)
+  trips = parallel.map(leaders, leader => trip_of(limit, costs, rings[leader.ring], leader, tops))
+  for at, edit top in tops {
+    invariant every done in 0..at {
+      has_moved(limit, rings, leaders[0], (old tops)[done], tops[done])
+    }
+
+    invariant every next in at..tops.size { tops[next] == (old tops)[next] }
+
+    if top.is_exact { continue }
+    group = leaders.find_where(leader => leader.leads(top)) else continue
+    spec before = top
+    top.changes = max(top.changes, trips[group].least_knits(top.mask) - rings[top.ring].drawn_knits)
+    top.span = min(top.span, leaders[group].span - 1)
+    top.handicap = trips[group].handicap_back(top.mask)
+    top.goes_up = not leaders[group].goes_up
+    proof trip_keeps_it_sound(limit, rings, trips[group], before, top)
+  }
+}
+
+fn trip_of(limit: Limit, costs: [u8], ring: Ring, leader: Top, tops: [Top]) -> Trip {
+  proved require are_costs(limit, costs), ring.choices.size > 0
+  proved require every top in tops { top.mask < costs.size }
+  claim never panics
+  claim terminates
+  claim result.size() == costs.size, bounds_ring(limit, ring, result)
+
   var handicaps = List.filled(costs.size, out_of_reach)
   for top in tops {
     if leader.leads(top) { handicaps[top.mask] = top.handicap }
   }
 
-  ring = rings[leader.ring]
-  trip = go_around(limit, costs, ring.choices, leader.goes_up, handicaps)
-  for at, edit top in tops {
-    invariant every done in 0..at {
-      has_moved(limit, rings, leader, (old tops)[done], tops[done])
-    }
-
-    invariant every next in at..tops.size { tops[next] == (old tops)[next] }
-
-    if top.is_exact or not leader.leads(top) { continue }
-    spec before = top
-    top.changes = max(top.changes, trip.least_knits(top.mask) - ring.drawn_knits)
-    top.span = min(top.span, leader.span - 1)
-    top.handicap = trip.handicap_back(top.mask)
-    top.goes_up = not leader.goes_up
-    proof trip_keeps_it_sound(limit, rings, trip, before, top)
-  }
+  go_around(limit, costs, ring.choices, leader.goes_up, handicaps)
 }
 
 fn go_alone(rows: RowTable, rings: [Ring], top: Top) -> Top {

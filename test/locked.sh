@@ -24,13 +24,15 @@ dashes() {
   }'
 }
 
-# Usage: dots HEIGHT SPACING SLANT. The dots come in pairs, and the top left has two locks.
+# Usage: dots HEIGHT SPACING SLANT [ROW ROW]. The dots come in pairs, in those two rows of each
+# spacing, and the top left has two locks.
 dots() {
-  awk -v height=$1 -v spacing=$2 -v slant=$3 'BEGIN {
+  awk -v height=$1 -v spacing=$2 -v slant=$3 \
+      -v first=${4:-$(($2 - 7))} -v second=${5:-$(($2 - 2))} 'BEGIN {
     for (row = 0; row < height; row++) {
       line = row % 2 ? "################" : "................"
       at = int(row / spacing) * slant % 16
-      if (row % spacing == spacing - 7 || row % spacing == spacing - 2)
+      if (row % spacing == first || row % spacing == second)
         line = substr(line, 1, at) (row % 2 ? "." : "#") substr(line, at + 2)
       if (row < 2) line = (row % 2 ? "O" : "X") substr(line, 2)
       print line
@@ -60,6 +62,10 @@ dots 300 14 13 | chart 3 3 > short-dots
 expect_sum 2700823831 short-dots
 dots 1000 14 13 | chart 10 4 > tall-dots
 expect_sum 1392289015 tall-dots
+
+# The slowest kind found, whose dots cross the width about once. It keeps four cores busy.
+dots 298 18 1 0 12 | chart 20 2 > slowest
+expect_sum 197706988 slowest
 
 # Usage: chart_each KIND HEIGHTS SPACINGS SLANTS
 chart_each() {

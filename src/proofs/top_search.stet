@@ -7,7 +7,6 @@ import ../ring {
 }
 import ../ring_search { bounds, is_reached, reaches }
 import ../stacks { knits_in }
-import ../trip { Trip }
 
 spec fn can_be_top(limit: Limit, ring: Ring, mask: Stitches) -> Bool {
   ring.choices.last() is some(choices) and limit.fits(choices.forced, choices.allowed, mask)
@@ -151,16 +150,20 @@ proof fn moves_on(limit: Limit, rings: [Ring], before: [Top], after: [Top], lead
   }
 }
 
+spec fn bounds_ring(limit: Limit, ring: Ring, trip: Trip) -> Bool {
+  opaque
+  every slips: [Stitches] {
+    if closes(limit, ring.choices, slips) { trip.bounds(slips) }
+  }
+}
+
 proof fn trip_keeps_it_sound(limit: Limit, rings: [Ring], trip: Trip, before: Top, after: Top) {
   require is_sound(limit, rings, before), before.ring < rings.size, before.mask < trip.size()
   require after.ring == before.ring, after.mask == before.mask, not after.is_exact
 
   spec ring = rings[before.ring]
 
-  require every slips: [Stitches] {
-    if closes(limit, ring.choices, slips) { trip.bounds(slips) }
-  }
-
+  require bounds_ring(limit, ring, trip)
   require after.changes == max(before.changes, trip.least_knits(before.mask) - ring.drawn_knits)
 
   claim is_sound(limit, rings, after)
