@@ -1,11 +1,7 @@
 # Notes
 
 ## Open questions
-- What should `--cast-on` do if it names the bottom row's own yarn, and that row slips stitches? The
-  ticket shows no such case. Those stitches need the other color beneath them (rule 1), and the
-  chart may not change (rule 11). So for now I cast on as I asked, and then knit two plain rows in
-  the other yarn before row 1. That shows as one ridge between the edge and the chart. The other
-  choice would be to refuse the option for such a picture.
+None.
 
 ## Rules that must always hold
 1. Every stitch that I slip sits above a stitch of its own color.
@@ -64,14 +60,15 @@ With any options:
 - For each yarn, a refusal names the chart's lowest clash, and one between its top and bottom rows
   only if there's no other. "The bottom row" is the chart's, so in a doubled chart the clash may be
   in the upper copy, whose yarns are swapped.
-- No picture is refused for its height, and the answer is never an approximation. A picture of
-  motifs, 16 stitches by 300 rows, takes under a second.
+- No picture is refused for its height or for being slow, and the answer is never an approximation.
+  A picture 16 stitches wide, with or without locks, takes under a second at 300 rows and a few
+  seconds at 1,000. README.md has to name any kind that's slower.
 
 ## Other rules of `--cast-on`
 - COLOR is just `dark` or `light`. Anything else, or nothing, is a bad option, whose message names
   `--cast-on`. If it's given twice, only the last is read, as with `--max-run`.
 - Naming the yarn that would have been chosen anyway changes nothing that's printed.
 - Naming the bottom row's own yarn changes the color in the cast-on line. Only if that row slips a
-  stitch does one more line follow it, for the two plain rows in the other yarn.
+  stitch does one more line follow it, for the two plain rows in the other yarn. It's never refused.
 - Those two rows have no numbers and aren't in the chart. With `--repeat-up` they're knitted once.
 - A refusal of the locks is the same with the option as without it.
