@@ -57,11 +57,10 @@ pub simd fn add_row(costs: [u8], choices: Choices, below: [u8], edit built: [u8]
     barred[lane] = if misfits(choices, u16(lane)) % block_size == 0 { 0 } else { out_of_reach }
   }
 
-  prove costs.size % block_size == 0
   least = below[below.size - 1]
   for start in 0..built.size by block_size {
-    invariant start % block_size == 0,
-      is_built(costs, choices, below, built, min(start, built.size))
+    // The blocks so far are done.
+    invariant is_built(costs, choices, below, built, min(start, built.size))
 
     var block = [out_of_reach; block_size]
     if misfits(choices, u16(start)) < block_size {
@@ -76,8 +75,6 @@ pub simd fn add_row(costs: [u8], choices: Choices, below: [u8], edit built: [u8]
       spec alone = block
       block = least_of_subsets(block)
       proof block_has_its_masks(costs, choices, below, start, alone, block)
-    } else {
-      proof block_has_no_masks(costs, choices, below, start, block)
     }
 
     spec (before, inner) = (built[..], block)
@@ -134,8 +131,6 @@ inline fn least_of_subsets(block: Block) -> Block {
 
   var least = block
   for stitch in 0..block_bits {
-    invariant has_passed_on(block, least, 1 << stitch)
-
     before = least
     for lane in 0..block_size {
       least[lane] = min(before[lane], before[lane & ~(1 << stitch)])

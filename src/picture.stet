@@ -169,7 +169,6 @@ fn Line.add(edit self, text: [u8], number: Int) {
 
   for index, symbol in text {
     invariant @stitches() == (old self).stitches() + stitches_in(text[..index])
-    invariant @is_spaced == (old @is_spaced or has_spacing(text[..index]))
 
     @add_symbol(symbol, number)
   }
@@ -225,8 +224,6 @@ simd fn add_tidy_lines(edit rows: List<Row>, text: [u8], width: Width) -> [u8] {
 
   var at: Size = 0
   while at + max_width + 2 <= text.size {
-    invariant at <= text.size, not has_spacing(text[..at])
-
     line = text[at..at + max_width + 2]
     row = tidy_row(line, width) else break
     spec start = at

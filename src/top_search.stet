@@ -78,10 +78,6 @@ fn list_tops(limit: Limit, costs: [u8], rings: [Ring]) -> List<Top> {
 
   var tops = List<Top>()
   for at, ring in rings {
-    invariant are_sound(limit, rings, tops),
-      covers(limit, rings, at, tops),
-      at == 0 or tops.size > 0
-
     more = tops_of(limit, costs, at, ring)
     proof one_more_ring(limit, rings, at, tops, more)
     tops.append(more)

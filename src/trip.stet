@@ -34,6 +34,7 @@ pub spec fn are_costs(limit: Limit, costs: [u8]) -> Bool {
 pub type Trip { handicaps: List<u8>, table: List<u8>, base: Int }
   claim @table.size == @handicaps.size, 0 <= @base <= 1 << 60
 
+// Goes up or down from the top row. The handicaps are by mask.
 pub fn go_around(
   limit: Limit,
   costs: [u8],
@@ -53,7 +54,7 @@ pub fn go_around(
   line = if goes_up { [ring[top]] + ring[..top] } else { ring.reversed() }
   var below = List.filled(costs.size, u8(0)), built = copy below, base = 0
   for row, choices in line {
-    invariant below.size == costs.size, built.size == costs.size, 0 <= base <= 255 * row
+    // The table is no higher than what any masks of the rows so far come to, less the base.
     invariant has_come(limit, line, row, handicaps, below, base)
 
     add_row(if row == 0 { handicaps[..] } else { costs }, choices, below, edit built)
@@ -73,6 +74,7 @@ pub spec fn Trip.bounds(self, slips: [Stitches]) -> Bool {
   slips.last() is some(top) and top < @size() and @least_knits(top) <= knits_in(slips)
 }
 
+// No masks that close the ring with this top row knit fewer stitches.
 pub fn Trip.least_knits(self, top: Stitches) -> Int {
   proved require top < @size()
   claim never panics
@@ -89,7 +91,7 @@ pub fn Trip.handicap_back(self, top: Stitches) -> u8 {
   claim never panics
 
   // Each stitch that the top row slips adds at most one to the cost of coming back.
-  (@arrival(0).saturating_add(16)).saturating_sub(@arrival(top))
+  @arrival(0).saturating_add(16).saturating_sub(@arrival(top))
 }
 
 fn Trip.arrival(self, top: Stitches) -> u8 {

@@ -73,13 +73,6 @@ spec fn has_own_masks(costs: [u8], choices: Choices, below: [u8], start: Int, bl
     }
 }
 
-proof fn misfits_by_halves(choices: Choices, start: Int, lane: Int) {
-  require is_block(1 << max_width, start), 0 <= lane < block_size
-  claim if misfits(choices, u16(start + lane)) == 0 {
-    misfits(choices, u16(start)) < block_size and misfits(choices, u16(lane)) % block_size == 0
-  } by bits
-}
-
 proof fn block_has_its_masks(
   costs: [u8],
   choices: Choices,
@@ -97,27 +90,6 @@ proof fn block_has_its_masks(
     }
 
   claim has_own_masks(costs, choices, below, start, block)
-
-  prove every lane in 0..block_size {
-    every fewer in 0..block_size {
-      if is_within(u16(fewer), u16(lane)) and misfits(choices, u16(start + fewer)) == 0 {
-        block[lane] <= cost_on(costs, below, u16(start + fewer))
-      }
-    }
-  } by {
-    misfits_by_halves(choices, start, fewer)
-    prove is_near(u16(fewer), u16(lane), block_size)
-  }
-}
-
-proof fn block_has_no_masks(costs: [u8], choices: Choices, below: [u8], start: Int, block: [u8]) {
-  require is_block(costs.size, start), below.size == costs.size, block.size == block_size
-  require misfits(choices, u16(start)) >= block_size
-  claim has_own_masks(costs, choices, below, start, block)
-
-  prove every lane in 0..block_size { misfits(choices, u16(start + lane)) != 0 } by {
-    misfits_by_halves(choices, start, lane)
-  }
 }
 
 // The block is no higher than it was, nor than the blocks that lack one of its stitches below
@@ -179,14 +151,6 @@ proof fn one_more_block(
     if room >= start {
       lane = room - start
       subset_is_here_or_earlier(start, lane, slips)
-      prove built[room] == block[lane]
-      if slips >= start {
-        prove inner[lane] <= cost_on(costs, below, u16(start + (slips - start)))
-      } else {
-        earlier = without(start, (u16(start) & ~slips).trailing_zeros()) + lane
-        prove block[lane] <= before[earlier]
-        prove before[u16(earlier)] <= cost_on(costs, below, slips)
-      }
     }
   }
 }
@@ -210,11 +174,6 @@ pub proof fn row_adds_its_cost(
 
   all = u16(costs.size - 1)
   leaves_room(all, under, slips)
-  prove below[all] <= cost and below[all - slips] <= cost
-  prove misfits(choices, slips) == 0
-  prove every room: Stitches {
-    if is_within(slips, room) { slips <= room }
-  }
 }
 
 pub proof fn leaves_room(all: Stitches, under: Stitches, slips: Stitches) {

@@ -42,7 +42,7 @@ spec fn is_sound(limit: Limit, rings: [Ring], branch: Branch) -> Bool {
     and (branch.link.contested() != 0 or is_reached(limit, rings, branch))
 }
 
-pub spec fn is_reached(limit: Limit, rings: [Ring], branch: Branch) -> Bool {
+spec fn is_reached(limit: Limit, rings: [Ring], branch: Branch) -> Bool {
   branch.ring < rings.size and any slips: [Stitches] {
     closes(limit, rings[branch.ring].choices, slips) and reaches(rings, branch, slips)
   }

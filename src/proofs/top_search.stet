@@ -2,10 +2,10 @@
 part of top_search
 
 import ../ring {
-  Score, closes, has_score, is_link, is_no_worse, is_ring, keeps_to, link_below, narrowing,
-  narrowing_is_ring, narrowing_keeps_to_link,
+  Score, closes, has_score, is_no_worse, is_ring, link_below, narrowing, narrowing_is_ring,
+  narrowing_keeps_to_link,
 }
-import ../ring_search { bounds, is_reached, reaches }
+import ../ring_search { bounds, reaches }
 import ../stacks { knits_in }
 
 spec fn can_be_top(limit: Limit, ring: Ring, mask: Stitches) -> Bool {
@@ -72,25 +72,11 @@ proof fn one_more_ring(limit: Limit, rings: [Ring], at: Size, tops: [Top], more:
   claim more.size > 0
 
   prove every slips: [Stitches] { knits_in(slips) >= 0 }
-  prove are_sound(limit, rings, more)
-  prove every mask: Stitches {
-    if can_be_top(limit, rings[at], mask) { is_listed(more, at, mask) }
-  }
-
-  forced = rings[at].choices[rings[at].choices.size - 1].forced
-  prove can_be_top(limit, rings[at], forced)
-  prove every ring in 0..at + 1 {
-    every mask: Stitches {
-      if can_be_top(limit, rings[ring], mask) { is_listed(tops + more, ring, mask) }
-    }
-  } by {
-    prove is_listed(tops, ring, mask) or is_listed(more, ring, mask)
-  }
 }
 
 proof fn tops_have_costs(limit: Limit, rings: [Ring], costs: [u8], tops: [Top]) {
   require are_costs(limit, costs), are_sound(limit, rings, tops)
-  claim every top in tops { top.mask < costs.size } by { prove limit.allows(top.mask) }
+  claim every top in tops { top.mask < costs.size }
 }
 
 // It's the same top row, with a bound that's still right and no more trips ahead of it.
@@ -116,20 +102,6 @@ spec fn work_left(tops: [Top]) -> Int {
   tops.sum(top => trips_left(top))
 }
 
-proof fn has_less_work(before: [Top], after: [Top], leader: Int) {
-  require after.size == before.size
-  require every at in 0..after.size {
-    trips_left(after[at]) + Int(at == leader) <= trips_left(before[at])
-  }
-
-  decreases after.size
-  claim work_left(after) + Int(0 <= leader < after.size) <= work_left(before)
-
-  if after.size > 0 {
-    has_less_work(before[..after.size - 1], after[..after.size - 1], leader)
-  }
-}
-
 proof fn moves_on(limit: Limit, rings: [Ring], before: [Top], after: [Top], leader: Int) {
   require covers(limit, rings, rings.size, before), after.size == before.size
   require every at in 0..after.size { is_later(limit, rings, before[at], after[at]) }
@@ -137,15 +109,9 @@ proof fn moves_on(limit: Limit, rings: [Ring], before: [Top], after: [Top], lead
   claim are_sound(limit, rings, after), covers(limit, rings, rings.size, after)
   claim work_left(after) < work_left(before)
 
-  has_less_work(before, after, leader)
   prove every ring in 0..rings.size {
     every mask: Stitches {
       if can_be_top(limit, rings[ring], mask) { is_listed(after, ring, mask) }
-    }
-  } by {
-    prove is_listed(before, ring, mask)
-    if before.find_where(top => top.ring == ring and top.mask == mask) is some(at) {
-      prove after[at].ring == ring and after[at].mask == mask
     }
   }
 }
@@ -177,8 +143,6 @@ proof fn join_settles_the_ring(limit: Limit, rings: [Ring], top: Top) {
   claim is_ring(limit, narrowing(ring, top.join()))
   claim link_below(narrowing(ring, top.join()), 0).contested() == 0
 
-  prove is_ring(limit, ring) and ring[0].forced & ring[ring.size - 1].allowed == 0
-  prove is_link(ring, top.join())
   narrowing_is_ring(limit, ring, top.join())
 }
 
@@ -203,15 +167,7 @@ proof fn score_is_exact(limit: Limit, rings: [Ring], top: Top, score: Score) {
       exact.changes <= changes_in(ring, slips)
     }
   } by {
-    prove keeps_to(top.join(), slips)
     narrowing_keeps_to_link(limit, ring.choices, top.join(), slips)
-  }
-
-  prove every slips: [Stitches] {
-    if closes(limit, narrow, slips) and has_score(score, slips) { meets(limit, ring, exact, slips) }
-  } by {
-    narrowing_keeps_to_link(limit, ring.choices, top.join(), slips)
-    prove slips[slips.size - 1] & ~top.mask == 0
   }
 }
 
@@ -236,22 +192,10 @@ proof fn leader_is_best(limit: Limit, rings: [Ring], tops: [Top], leader: Top) {
     every slips: [Stitches] {
       if closes(limit, rings[ring].choices, slips) { bounds(rings, best, ring, slips) }
     }
-  } by {
-    mask = slips[slips.size - 1]
-    prove can_be_top(limit, rings[ring], mask)
-    prove is_listed(tops, ring, mask)
-    if tops.first_where(top => top.ring == ring and top.mask == mask) is some(top) {
-      prove is_sound(limit, rings, top)
-      prove top.changes <= changes_in(rings[ring], slips)
-    }
   }
 
   // A lower top row with as few changes would have been the leader.
   prove every slips: [Stitches] {
     if meets(limit, rings[leader.ring], leader, slips) { reaches(rings, best, slips) }
-  } by {
-    prove bounds(rings, best, leader.ring, slips)
   }
-
-  prove is_reached(limit, rings, best)
 }

@@ -2,7 +2,6 @@
 part of trip
 
 import ../byte_table { is_built, is_whole_row, leaves_room, row_adds_its_cost }
-import ../stacks { knits_join, knits_reversed, one_more_row }
 
 // What a stack's rows below `end` come to, with a handicap in place of the first one's knits.
 spec fn cost_so_far(handicaps: [u8], slips: [Stitches], end: Int) -> Int {
@@ -52,12 +51,10 @@ proof fn comes_one_further(
       costs_at_most(built, slips[row], cost_so_far(handicaps, slips, row + 1) - next)
     }
   } by {
-    one_more_row(slips, row)
     prove limit.fits(line[row].forced, line[row].allowed, slips[row])
     if row == 0 {
       row_adds_its_cost(handicaps, line[row], below, built, 0, -base, slips[row])
     } else {
-      prove limit.allows(slips[row - 1])
       cost = cost_so_far(handicaps, slips, row) - base
       row_adds_its_cost(costs, line[row], below, built, slips[row - 1], cost, slips[row])
     }
@@ -89,12 +86,7 @@ proof fn order_makes_no_difference(
   claim closes(limit, line, met), knits_in(met) == knits_in(slips), met[0] == slips[slips.size - 1]
 
   top = slips.size - 1
-  if goes_up {
-    knits_join([slips[top]], slips[..top])
-    one_more_row(slips, top)
-    prove every row in 1..slips.size { met[row] == slips[row - 1] and line[row] == ring[row - 1] }
-  } else {
-    knits_reversed(slips)
+  if not goes_up {
     prove every row in 0..slips.size {
       met[row] == slips[top - row] and line[row] == ring[top - row]
     }
@@ -117,7 +109,6 @@ proof fn closing_comes_back(
     (met, all) = (in_order(slips, goes_up), all_stitches(limit.width))
     (top, last) = (met[0], met[met.size - 1])
     prove limit.allows(top) and limit.allows(last)
-    prove top <= all and last <= all
     leaves_room(all, last, top)
     prove costs_at_most(trip.table, last, cost_so_far(trip.handicaps, met, met.size) - trip.base)
     prove trip.table[all - top] <= cost_so_far(trip.handicaps, met, met.size) - trip.base
