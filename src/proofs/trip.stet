@@ -1,7 +1,7 @@
 // Why masks that close a ring knit no less than a trip's bound.
 part of trip
 
-import ../byte_table { is_built, is_whole_row, leaves_room, row_adds_its_cost }
+import ../byte_table { is_built, leaves_room, row_adds_its_cost }
 
 // What a stack's rows below `end` come to, with a handicap in place of the first one's knits.
 spec fn cost_so_far(handicaps: [u8], slips: [Stitches], end: Int) -> Int {
