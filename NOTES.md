@@ -41,8 +41,8 @@ With any options:
 - A row can never be all slipped, whatever the limit, since its run would have no end.
 - The two edge stitches in the instructions aren't part of the chart, and don't shorten a run across
   the repeat.
-- In a picture, blank lines and a byte-order mark at the start are skipped, and `x` and `o` lock too.
-  A line ends with LF or CR LF, and a CR by itself is refused.
+- In a picture, blank lines and a byte-order mark at the start are skipped, and `x` and `o` lock
+  too. A line ends with LF or CR LF, and a CR by itself is refused.
 - Spaces and tabs with no light stitch are only reported if the picture has no other mistake.
 - Reading stops at the picture's first mistake, which is reported without waiting for the rest.
 - Messages count rows and stitches from the picture's top left. The chart and the instructions count

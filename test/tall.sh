@@ -47,8 +47,8 @@ awk -v height=250001 'BEGIN {
 "$PROGRAM" --repeat-up checks.txt > out
 test "$(head -n 1 out)" = "16 stitches by 500,002 chart rows, with 2,000,000 changes."
 
-# Two locks force the stripes into the wrong yarns, so every row is in contest with the next, and two
-# dots in each column put them out of step around the ring. The count is the search's own.
+# Two locks force the stripes into the wrong yarns, so every row is in contest with the next, and
+# two dots in each column put them out of step around the ring. The count is the search's own.
 # test/locked.sh times more pictures like this.
 awk -v height=300 'BEGIN {
   for (row = 0; row < height; row++) {
