@@ -4,7 +4,7 @@ import ./locks { find_repeating_conflict, is_clear_all_around, is_real_in_repeat
 import ./nearest { changes_early, has_no_chart, is_nearest, prefers_dark }
 import ./picture { Color, Picture }
 import ./ring { Link, narrowed }
-import ./ring_search { Ring, nearest_ring }
+import ./ring_search { Candidate, nearest_ring }
 import ./row_table { RowTable }
 import ./search { Unworkable, list_choices }
 import ./stitches { MaxRun }
@@ -77,19 +77,19 @@ pub fn nearest_chart(picture: Picture, max_run: MaxRun) -> Chart {
   }
 
   prove lists_clear_yarns(tile, max_run, designs)
-  rings = designs.map(ring_of)
-  prove are_rings_of(designs, rings)
-  (nearest, slips) = nearest_ring(RowTable.new(picture.width, max_run), rings)
-  proof closed_is_chart(designs[nearest], rings[nearest], slips)
+  candidates = designs.map(candidate_of)
+  prove are_candidates_of(designs, candidates)
+  (nearest, slips) = nearest_ring(RowTable.new(picture.width, max_run), candidates)
+  proof closed_is_chart(designs[nearest], candidates[nearest], slips)
   chart = Chart.of(designs[nearest], slips, repeat) else panic("the search only tries legal masks")
-  proof beats_every_repeat(designs, rings, nearest, chart)
+  proof beats_every_repeat(designs, candidates, nearest, chart)
   chart
 }
 
-fn ring_of(design: Design) -> Ring {
+fn candidate_of(design: Design) -> Candidate {
   proved require design.picture.rows.size % 2 == 0, is_clear_all_around(design)
   claim never panics
-  claim is_ring_of(design, result)
+  claim is_candidate_of(design, result)
 
   height = design.picture.rows.size
   var drawn_knits = 0
@@ -104,5 +104,5 @@ fn ring_of(design: Design) -> Ring {
   join = Link { row: 0, upper: ~line[height - 1].forced, lower: ~line[0].forced }
   prove line == all_choices(design) and join == join_of(design)
   proof joined_is_ring(design)
-  Ring { choices: narrowed(line, join), drawn_knits }
+  Candidate { ring: narrowed(line, join), drawn_knits }
 }

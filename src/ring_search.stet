@@ -18,24 +18,29 @@ import ./top_search { best_top }
 
 part proofs/ring_search
 
-// The choices that one of the yarns gives each row, and how many knits are no change.
-pub data Ring { choices: List<Choices>, drawn_knits: Int }
+// One of the yarns that the bottom row could take. It has the ring of choices that this gives the
+// rows, and how many knits are no change. A candidate's rank is its place in the list of them.
+pub data Candidate { ring: List<Choices>, drawn_knits: Int }
 
-pub spec fn are_rings(limit: Limit, rings: [Ring]) -> Bool {
-  rings.size > 0 and every ring in rings { is_ring(limit, ring.choices) and ring.drawn_knits >= 0 }
+pub spec fn are_candidates(limit: Limit, candidates: [Candidate]) -> Bool {
+  candidates.size > 0 and every candidate in candidates {
+    is_ring(limit, candidate.ring) and candidate.drawn_knits >= 0
+  }
 }
 
-// No masks of any ring come before these, in the order that `nearest_ring` gives.
-pub spec fn is_first(limit: Limit, rings: [Ring], ring: Size, slips: [Stitches]) -> Bool {
-  ring < rings.size and closes(limit, rings[ring].choices, slips) and every other in 0..rings.size {
-    every rival: [Stitches] {
-      if closes(limit, rings[other].choices, rival) {
-        knits_in(slips) - rings[ring].drawn_knits + Int(other < ring)
-            <= knits_in(rival) - rings[other].drawn_knits
-          and (other != ring or is_lower_in_a_tie(slips, rival))
+// No masks of any candidate come before these, in the order that `nearest_ring` gives.
+pub spec fn is_first(limit: Limit, candidates: [Candidate], rank: Size, slips: [Stitches]) -> Bool {
+  rank < candidates.size
+    and closes(limit, candidates[rank].ring, slips)
+    and every other in 0..candidates.size {
+      every rival: [Stitches] {
+        if closes(limit, candidates[other].ring, rival) {
+          knits_in(slips) - candidates[rank].drawn_knits + Int(other < rank)
+              <= knits_in(rival) - candidates[other].drawn_knits
+            and (other != rank or is_lower_in_a_tie(slips, rival))
+        }
       }
     }
-  }
 }
 
 pub spec fn is_lower_in_a_tie(slips: [Stitches], rival: [Stitches]) -> Bool {
@@ -48,89 +53,108 @@ pub spec fn is_lower_in_a_tie(slips: [Stitches], rival: [Stitches]) -> Bool {
 // there. It makes no difference to the chart.
 const effort_per_row = 30_000
 
-// Returns which ring needs the fewest changes, and its masks. A tie goes to the earlier ring, and
-// then to the lower mask, from the top row down.
-pub fn nearest_ring(rows: RowTable, rings: [Ring]) -> (Size, List<Stitches>) {
+// Returns the rank of the candidate that needs the fewest changes, and its masks. A tie goes to the
+// lower rank, and then to the lower mask, from the top row down.
+pub fn nearest_ring(rows: RowTable, candidates: [Candidate]) -> (Size, List<Stitches>) {
   spec limit = rows.limit()
-  proved require are_rings(limit, rings)
+  proved require are_candidates(limit, candidates)
   claim never panics except ["deep recursion"]
   claim terminates
-  claim is_first(limit, rings, result.0, result.1)
+  claim is_first(limit, candidates, result.0, result.1)
 
-  best = best_branch(rows, rings, effort_per_row * rings[0].choices.size) else best_top(rows, rings)
+  best = best_branch(rows, candidates, effort_per_row * candidates[0].ring.size)
+    else best_top(rows, candidates)
 
   // With the top row settled, the rest is an ordinary search.
-  line = narrowed(rings[best.ring].choices, Link { row: 0, upper: ~best.top, lower: best.top })
-  proof settled_is_workable(limit, rings, best)
+  line = narrowed(candidates[best.rank].ring, Link { row: 0, upper: ~best.top, lower: best.top })
+  proof settled_is_workable(limit, candidates, best)
   var slips = List.filled(line.size, u16(0))
   fit_choices(rows, line, edit slips)
-  proof settled_is_first(limit, rings, best, slips)
-  (best.ring, slips)
+  proof settled_is_first(limit, candidates, best, slips)
+  (best.rank, slips)
 }
 
-// The masks of one ring that keep to a link. None of them beats these changes and this top row.
-pub data Branch { ring: Size, link: Link, changes: Int, top: Stitches }
+// The masks of a candidate that keep to a link. None beats these changes and this top row.
+pub data Branch { rank: Size, link: Link, changes: Int, top: Stitches }
 
-fn branch_of(rows: RowTable, rings: [Ring], ring: Size, link: Link, edit effort: Int) -> Branch {
+fn branch_of(
+  rows: RowTable,
+  candidates: [Candidate],
+  rank: Size,
+  link: Link,
+  edit effort: Int,
+) -> Branch {
   spec limit = rows.limit()
-  proved require are_rings(limit, rings), ring < rings.size, is_link(rings[ring].choices, link)
+  proved require are_candidates(limit, candidates),
+    rank < candidates.size,
+    is_link(candidates[rank].ring, link)
   claim never panics except ["deep recursion"]
   claim terminates
-  claim result.ring == ring, result.link == link, is_sound(limit, rings, result)
+  claim result.rank == rank, result.link == link, is_sound(limit, candidates, result)
 
-  proof narrowing_is_ring(limit, rings[ring].choices, link)
-  score = opened_score(rows, narrowed(rings[ring].choices, link), link.row, edit effort)
-  proof score_is_sound(limit, rings, ring, link, score)
-  Branch { ring, link, changes: score.knits - rings[ring].drawn_knits, top: score.top }
+  proof narrowing_is_ring(limit, candidates[rank].ring, link)
+  score = opened_score(rows, narrowed(candidates[rank].ring, link), link.row, edit effort)
+  proof score_is_sound(limit, candidates, rank, link, score)
+  Branch { rank, link, changes: score.knits - candidates[rank].drawn_knits, top: score.top }
 }
 
 // Of equally good branches, the one that's nearest to being settled comes first.
 fn comes_first(a: Branch, b: Branch) -> Bool {
-  (a.changes, a.ring, a.top, a.link.contested()) < (b.changes, b.ring, b.top, b.link.contested())
+  (a.changes, a.rank, a.top, a.link.contested()) < (b.changes, b.rank, b.top, b.link.contested())
 }
 
-// The rings share one queue, so little time goes on a yarn that's plainly worse. Returns none if
-// it takes too much effort.
-fn best_branch(rows: RowTable, rings: [Ring], max_effort: Int) -> Branch? {
+// The candidates share one queue, so little time goes on a yarn that's plainly worse. Returns none
+// if it takes too much effort.
+fn best_branch(rows: RowTable, candidates: [Candidate], max_effort: Int) -> Branch? {
   spec limit = rows.limit()
-  proved require are_rings(limit, rings)
+  proved require are_candidates(limit, candidates)
   claim never panics except ["deep recursion"]
   claim terminates
-  claim if result is some(best) { is_best(limit, rings, best) }
+  claim if result is some(best) { is_best(limit, candidates, best) }
 
   var queue = Heap<Branch>(), effort = 0
-  for ring in 0..rings.size {
-    invariant is_heap(queue.items(), comes_first), are_sound(limit, rings, queue.items())
-    invariant covers(limit, rings, ring, queue.items()), queue.size == ring
+  for rank in 0..candidates.size {
+    invariant is_heap(queue.items(), comes_first), are_sound(limit, candidates, queue.items())
+    invariant covers(limit, candidates, rank, queue.items()), queue.size == rank
 
-    link = weakest_link(rings[ring].choices)
-    proof own_link_rules_nothing_out(limit, rings[ring].choices, link.row)
-    root = branch_of(rows, rings, ring, link, edit effort)
+    link = weakest_link(candidates[rank].ring)
+    proof own_link_rules_nothing_out(limit, candidates[rank].ring, link.row)
+    root = branch_of(rows, candidates, rank, link, edit effort)
     spec before = queue.items()
     queue.push(root, comes_first)
-    proof root_covers_its_ring(limit, rings, before, root, queue.items())
+    proof root_covers_its_candidate(limit, candidates, before, root, queue.items())
   }
 
   loop {
-    invariant is_heap(queue.items(), comes_first), are_sound(limit, rings, queue.items())
-    invariant covers(limit, rings, rings.size, queue.items()), queue.size > 0
+    invariant is_heap(queue.items(), comes_first), are_sound(limit, candidates, queue.items())
+    invariant covers(limit, candidates, candidates.size, queue.items()), queue.size > 0
     decreases work_left(queue.items())
 
     spec before = queue.items()
     branch = queue.pop(comes_first) else panic("a branch is only taken out to be split")
     link = branch.link
     if link.contested() == 0 {
-      proof first_is_best(limit, rings, before, branch)
+      proof first_is_best(limit, candidates, before, branch)
       return branch
     }
 
     if effort > max_effort { return none }
     stitch = u16(1) << (link.contested().bit_width() - 1)
-    proof split_is_smaller(rings[branch.ring].choices, link, stitch)
-    upper_knits =
-      branch_of(rows, rings, branch.ring, Link { ..link, upper: link.upper & ~stitch }, edit effort)
-    lower_knits =
-      branch_of(rows, rings, branch.ring, Link { ..link, lower: link.lower & ~stitch }, edit effort)
+    proof split_is_smaller(candidates[branch.rank].ring, link, stitch)
+    upper_knits = branch_of(
+      rows,
+      candidates,
+      branch.rank,
+      Link { ..link, upper: link.upper & ~stitch },
+      edit effort,
+    )
+    lower_knits = branch_of(
+      rows,
+      candidates,
+      branch.rank,
+      Link { ..link, lower: link.lower & ~stitch },
+      edit effort,
+    )
     spec rest = queue.items()
     queue.push(upper_knits, comes_first)
     spec between = queue.items()
@@ -140,7 +164,7 @@ fn best_branch(rows: RowTable, rings: [Ring], max_effort: Int) -> Branch? {
     proof one_more_branch(between, lower_knits, queue.items())
     proof split_still_covers(
       limit,
-      rings,
+      candidates,
       before,
       branch,
       stitch,

@@ -8,16 +8,17 @@ import parallel
 import ./byte_table { out_of_reach }
 import ./one_row { Limit }
 import ./ring { Link, narrowed, opened_score }
-import ./ring_search { Branch, Ring, are_rings, is_best }
+import ./ring_search { Branch, Candidate, are_candidates, is_best }
+import ./row_search { Choices }
 import ./row_table { RowTable }
 import ./stitches { Stitches, has_long_run, max_width, whole_row }
 import ./trip { Trip, are_costs, go_around, list_costs }
 
 part proofs/top_search
 
-// No masks that close this ring with this top row have fewer changes.
+// No masks that close the candidate's ring with this top row have fewer changes.
 data Top {
-  ring: Size,
+  rank: Size,
   mask: Stitches,
   changes: Int,
   is_exact: Bool = false,
@@ -32,26 +33,28 @@ data Top {
 type Span = Int where 0 <= it <= max_width
 
 // Returns a branch whose top row is settled. Ties go as in `nearest_ring`.
-pub fn best_top(rows: RowTable, rings: [Ring]) -> Branch {
-  proved require are_rings(rows.limit(), rings)
+pub fn best_top(rows: RowTable, candidates: [Candidate]) -> Branch {
+  proved require are_candidates(rows.limit(), candidates)
   claim never panics except ["deep recursion"]
   claim terminates
-  claim is_best(rows.limit(), rings, result)
+  claim is_best(rows.limit(), candidates, result)
 
   limit = Limit { width: rows.width, max_run: rows.max_run }
   costs = list_costs(limit)
-  var tops = list_tops(limit, costs, rings)
+  var tops = list_tops(limit, costs, candidates)
   loop {
-    invariant are_sound(limit, rings, tops), covers(limit, rings, rings.size, tops), tops.size > 0
+    invariant are_sound(limit, candidates, tops),
+      covers(limit, candidates, candidates.size, tops),
+      tops.size > 0
     decreases work_left(tops)
 
-    at = tops.find_min_by(top => (top.changes, top.ring, top.mask))
+    at = tops.find_min_by(top => (top.changes, top.rank, top.mask))
       else panic("slipping only what's forced is legal")
     leader = copy tops[at]
     if leader.is_exact {
-      proof leader_is_best(limit, rings, tops, leader)
+      proof leader_is_best(limit, candidates, tops, leader)
       return Branch {
-        ring: leader.ring,
+        rank: leader.rank,
         link: leader.join(),
         changes: leader.changes,
         top: leader.mask,
@@ -61,52 +64,54 @@ pub fn best_top(rows: RowTable, rings: [Ring]) -> Branch {
     spec before = tops[..]
     span = group_span(tops, leader)
     if span == 0 {
-      tops[at] = go_alone(rows, rings, leader)
+      tops[at] = go_alone(rows, candidates, leader)
     } else {
-      go_together(limit, costs, rings, list_leaders(tops, Top { ..leader, span }), edit tops)
+      go_together(limit, costs, candidates, list_leaders(tops, Top { ..leader, span }), edit tops)
     }
 
-    proof moves_on(limit, rings, before, tops, at)
+    proof moves_on(limit, candidates, before, tops, at)
   }
 }
 
-fn list_tops(limit: Limit, costs: [u8], rings: [Ring]) -> List<Top> {
-  proved require are_rings(limit, rings), are_costs(limit, costs)
+fn list_tops(limit: Limit, costs: [u8], candidates: [Candidate]) -> List<Top> {
+  proved require are_candidates(limit, candidates), are_costs(limit, costs)
   claim never panics
   claim terminates
-  claim are_sound(limit, rings, result), covers(limit, rings, rings.size, result), result.size > 0
+  claim are_sound(limit, candidates, result),
+    covers(limit, candidates, candidates.size, result),
+    result.size > 0
 
   var tops = List<Top>()
-  for at, ring in rings {
-    more = tops_of(limit, costs, at, ring)
-    proof one_more_ring(limit, rings, at, tops, more)
+  for rank, candidate in candidates {
+    more = tops_of(limit, costs, rank, candidate)
+    proof one_more_candidate(limit, candidates, rank, tops, more)
     tops.append(more)
   }
 
   tops
 }
 
-fn tops_of(limit: Limit, costs: [u8], at: Size, ring: Ring) -> List<Top> {
-  proved require are_costs(limit, costs), ring.choices.size > 0, ring.drawn_knits >= 0
+fn tops_of(limit: Limit, costs: [u8], rank: Size, candidate: Candidate) -> List<Top> {
+  proved require are_costs(limit, costs), candidate.ring.size > 0, candidate.drawn_knits >= 0
   claim never panics
   claim terminates
-  claim lists_tops(limit, at, ring, result, Int(whole_row(limit.width)) + 1)
+  claim lists_tops(limit, rank, candidate, result, Int(whole_row(limit.width)) + 1)
 
   // This trip is only for its handicaps, which save several later ones.
-  trip = go_around(limit, costs, ring.choices, false, List.filled(costs.size, u8(0)))
-  choices = ring.choices[ring.choices.size - 1]
+  trip = go_around(limit, costs, candidate.ring, false, List.filled(costs.size, u8(0)))
+  choices = candidate.ring[candidate.ring.size - 1]
   var tops = List<Top>()
   for number in 0..Int(whole_row(limit.width)) + 1 {
-    invariant lists_tops(limit, at, ring, tops, number)
+    invariant lists_tops(limit, rank, candidate, tops, number)
 
     mask = u16(number)
     if choices.forced & ~mask == 0
         and mask & ~choices.allowed == 0
         and not has_long_run(mask, limit.width, limit.max_run) {
       tops.push(Top {
-        ring: at,
+        rank,
         mask,
-        changes: -ring.drawn_knits,
+        changes: -candidate.drawn_knits,
         handicap: trip.handicap_back(mask),
       })
     }
@@ -116,7 +121,7 @@ fn tops_of(limit: Limit, costs: [u8], at: Size, ring: Ring) -> List<Top> {
 }
 
 fn Top.leads(self, other: Top) -> Bool {
-  other.ring == @ring and other.changes == @changes and (other.mask ^ @mask).bit_width() <= @span
+  other.rank == @rank and other.changes == @changes and (other.mask ^ @mask).bit_width() <= @span
 }
 
 // Returns the span that a group really needs.
@@ -140,7 +145,7 @@ fn list_leaders(tops: [Top], first: Top) -> List<Top> {
   claim never panics
   claim result.first() == first
   claim every leader in result {
-    leader == first or leader.span > 0 and any top in tops { top.ring == leader.ring }
+    leader == first or leader.span > 0 and any top in tops { top.rank == leader.rank }
   }
 
   var leaders: List<Top> = [first]
@@ -154,21 +159,32 @@ fn list_leaders(tops: [Top], first: Top) -> List<Top> {
 }
 
 // Raises the bounds of each leader's group, and splits it in two for next time.
-fn go_together(limit: Limit, costs: [u8], rings: [Ring], leaders: [Top], edit tops: [Top]) {
-  proved require are_rings(limit, rings), are_costs(limit, costs), are_sound(limit, rings, tops)
+fn go_together(
+  limit: Limit,
+  costs: [u8],
+  candidates: [Candidate],
+  leaders: [Top],
+  edit tops: [Top],
+) {
+  proved require are_candidates(limit, candidates),
+    are_costs(limit, costs),
+    are_sound(limit, candidates, tops)
   proved require leaders.size > 0
-  proved require every leader in leaders { leader.ring < rings.size and leader.span > 0 }
+  proved require every leader in leaders { leader.rank < candidates.size and leader.span > 0 }
   claim never panics
   claim terminates
   claim every at in 0..tops.size {
-    has_moved(limit, rings, leaders[0], (old tops)[at], tops[at])
+    has_moved(limit, candidates, leaders[0], (old tops)[at], tops[at])
   }
 
-  proof tops_have_costs(limit, rings, costs, tops)
-  trips = parallel.map(leaders, leader => trip_of(limit, costs, rings[leader.ring], leader, tops))
+  proof tops_have_costs(limit, candidates, costs, tops)
+  trips = parallel.map(
+    leaders,
+    leader => trip_of(limit, costs, candidates[leader.rank].ring, leader, tops),
+  )
   for at, edit top in tops {
     invariant every done in 0..at {
-      has_moved(limit, rings, leaders[0], (old tops)[done], tops[done])
+      has_moved(limit, candidates, leaders[0], (old tops)[done], tops[done])
     }
 
     invariant every next in at..tops.size { tops[next] == (old tops)[next] }
@@ -176,16 +192,17 @@ fn go_together(limit: Limit, costs: [u8], rings: [Ring], leaders: [Top], edit to
     if top.is_exact { continue }
     group = leaders.find_where(leader => leader.leads(top)) else continue
     spec before = top
-    top.changes = max(top.changes, trips[group].least_knits(top.mask) - rings[top.ring].drawn_knits)
+    top.changes =
+      max(top.changes, trips[group].least_knits(top.mask) - candidates[top.rank].drawn_knits)
     top.span = min(top.span, leaders[group].span - 1)
     top.handicap = trips[group].handicap_back(top.mask)
     top.goes_up = not leaders[group].goes_up
-    proof trip_keeps_it_sound(limit, rings, trips[group], before, top)
+    proof trip_keeps_it_sound(limit, candidates, trips[group], before, top)
   }
 }
 
-fn trip_of(limit: Limit, costs: [u8], ring: Ring, leader: Top, tops: [Top]) -> Trip {
-  proved require are_costs(limit, costs), ring.choices.size > 0
+fn trip_of(limit: Limit, costs: [u8], ring: [Choices], leader: Top, tops: [Top]) -> Trip {
+  proved require are_costs(limit, costs), ring.size > 0
   proved require every top in tops { top.mask < costs.size }
   claim never panics
   claim terminates
@@ -196,23 +213,23 @@ fn trip_of(limit: Limit, costs: [u8], ring: Ring, leader: Top, tops: [Top]) -> T
     if leader.leads(top) { handicaps[top.mask] = top.handicap }
   }
 
-  go_around(limit, costs, ring.choices, leader.goes_up, handicaps)
+  go_around(limit, costs, ring, leader.goes_up, handicaps)
 }
 
-fn go_alone(rows: RowTable, rings: [Ring], top: Top) -> Top {
+fn go_alone(rows: RowTable, candidates: [Candidate], top: Top) -> Top {
   spec limit = rows.limit()
-  proved require are_rings(limit, rings), is_sound(limit, rings, top)
+  proved require are_candidates(limit, candidates), is_sound(limit, candidates, top)
   claim never panics except ["deep recursion"]
   claim terminates
   claim result == Top { ..top, changes: result.changes, is_exact: true }
-  claim is_sound(limit, rings, result)
+  claim is_sound(limit, candidates, result)
 
-  proof join_settles_the_ring(limit, rings, top)
-  ring = rings[top.ring]
+  proof join_settles_the_ring(limit, candidates, top)
+  candidate = candidates[top.rank]
   var effort = 0
-  score = opened_score(rows, narrowed(ring.choices, top.join()), 0, edit effort)
-  proof score_is_exact(limit, rings, top, score)
-  Top { ..top, changes: score.knits - ring.drawn_knits, is_exact: true }
+  score = opened_score(rows, narrowed(candidate.ring, top.join()), 0, edit effort)
+  proof score_is_exact(limit, candidates, top, score)
+  Top { ..top, changes: score.knits - candidate.drawn_knits, is_exact: true }
 }
 
 // The top row may slip these stitches, and the bottom row any others.

@@ -25,17 +25,18 @@ spec fn join_of(design: Design) -> Link {
   }
 }
 
-spec fn is_ring_of(design: Design, ring: Ring) -> Bool {
+spec fn is_candidate_of(design: Design, candidate: Candidate) -> Bool {
   height = design.picture.rows.size
   height % 2 == 0
-    and ring.choices == narrowing(all_choices(design), join_of(design))
-    and is_ring(limit_of(design), ring.choices)
-    and ring.drawn_knits == search.drawn_knits(design, height)
-    and ring.drawn_knits >= 0
+    and candidate.ring == narrowing(all_choices(design), join_of(design))
+    and is_ring(limit_of(design), candidate.ring)
+    and candidate.drawn_knits == search.drawn_knits(design, height)
+    and candidate.drawn_knits >= 0
 }
 
-spec fn are_rings_of(designs: [Design], rings: [Ring]) -> Bool {
-  rings.size == designs.size and every at in 0..rings.size { is_ring_of(designs[at], rings[at]) }
+spec fn are_candidates_of(designs: [Design], candidates: [Candidate]) -> Bool {
+  candidates.size == designs.size
+    and every at in 0..candidates.size { is_candidate_of(designs[at], candidates[at]) }
 }
 
 // There's a design for each yarn whose locks don't clash, and dark is first.
@@ -80,11 +81,11 @@ proof fn changes_by_knits(design: Design, slips: [Stitches], kept: [Stitches], e
   }
 }
 
-proof fn closed_is_chart(design: Design, ring: Ring, slips: [Stitches]) {
-  require is_ring_of(design, ring), closes(limit_of(design), ring.choices, slips)
+proof fn closed_is_chart(design: Design, candidate: Candidate, slips: [Stitches]) {
+  require is_candidate_of(design, candidate), closes(limit_of(design), candidate.ring, slips)
   claim is_chart(design, slips), joins_up(design, slips), stays_in_width(design, slips)
   claim every row in 0..slips.size { is_within(slips[row], wanted(design, row)) }
-  claim distance(design, slips) == knits_in(slips) - ring.drawn_knits
+  claim distance(design, slips) == knits_in(slips) - candidate.drawn_knits
 
   narrowing_keeps_to_link(limit_of(design), all_choices(design), join_of(design), slips)
   prove every row in 0..slips.size {
@@ -125,13 +126,13 @@ proof fn repeat_has_no_conflict(design: Design, rival: [Stitches]) {
   rival_keeps_locks(design, rival, rival.size - 1)
 }
 
-proof fn rival_closes(design: Design, ring: Ring, rival: [Stitches]) {
-  require is_ring_of(design, ring), is_chart(design, rival), joins_up(design, rival)
+proof fn rival_closes(design: Design, candidate: Candidate, rival: [Stitches]) {
+  require is_candidate_of(design, candidate), is_chart(design, rival), joins_up(design, rival)
 
   spec kept = all_trimmed(design, rival)
-  claim closes(limit_of(design), ring.choices, kept)
-  claim knits_in(kept) - ring.drawn_knits <= distance(design, rival)
-  claim if knits_in(kept) - ring.drawn_knits == distance(design, rival) {
+  claim closes(limit_of(design), candidate.ring, kept)
+  claim knits_in(kept) - candidate.drawn_knits <= distance(design, rival)
+  claim if knits_in(kept) - candidate.drawn_knits == distance(design, rival) {
     every row in 0..rival.size {
       is_within(rival[row] & whole_row(design.picture.width), wanted(design, row))
     }
@@ -176,17 +177,17 @@ proof fn conflicts_leave_no_repeat(picture: Picture, max_run: MaxRun) {
   }
 }
 
-spec fn has_won(designs: [Design], rings: [Ring], at: Size, chart: Chart) -> Bool {
+spec fn has_won(designs: [Design], candidates: [Candidate], at: Size, chart: Chart) -> Bool {
   chart.repeat is not :once
     and lists_clear_yarns(chart.design.picture, chart.design.max_run, designs)
-    and are_rings_of(designs, rings)
-    and is_first(limit_of(chart.design), rings, at, chart.slips)
+    and are_candidates_of(designs, candidates)
+    and is_first(limit_of(chart.design), candidates, at, chart.slips)
     and chart.design == designs[at]
 }
 
 proof fn rival_is_no_nearer(
   designs: [Design],
-  rings: [Ring],
+  candidates: [Candidate],
   at: Size,
   chart: Chart,
   first_yarn: Color,
@@ -194,7 +195,7 @@ proof fn rival_is_no_nearer(
 ) {
   spec design = Design { ..chart.design, first_yarn }
 
-  require has_won(designs, rings, at, chart), can_knit(design, rival, chart.repeat)
+  require has_won(designs, candidates, at, chart), can_knit(design, rival, chart.repeat)
 
   claim distance(chart.design, chart.slips)
       + Int(chart.design.first_yarn is :light and first_yarn is :dark)
@@ -202,8 +203,8 @@ proof fn rival_is_no_nearer(
 
   repeat_has_no_conflict(design, rival)
   other = if first_yarn is :dark { 0 } else { designs.size - 1 }
-  closed_is_chart(chart.design, rings[at], chart.slips)
-  rival_closes(design, rings[other], rival)
+  closed_is_chart(chart.design, candidates[at], chart.slips)
+  rival_closes(design, candidates[other], rival)
 }
 
 proof fn same_when_trimmed(slips: Stitches, rival: Stitches, drawn: Stitches, whole: Stitches) {
@@ -213,7 +214,7 @@ proof fn same_when_trimmed(slips: Stitches, rival: Stitches, drawn: Stitches, wh
 
 proof fn tie_has_the_change(
   designs: [Design],
-  rings: [Ring],
+  candidates: [Candidate],
   at: Size,
   chart: Chart,
   rival: [Stitches],
@@ -223,7 +224,7 @@ proof fn tie_has_the_change(
   spec design = chart.design
   spec slips = chart.slips
 
-  require has_won(designs, rings, at, chart), can_knit(design, rival, chart.repeat)
+  require has_won(designs, candidates, at, chart), can_knit(design, rival, chart.repeat)
   require distance(design, rival) == distance(design, slips)
   require row < slips.size,
     0 <= stitch < design.picture.width,
@@ -232,8 +233,8 @@ proof fn tie_has_the_change(
   claim is_changed(design, slips, row, stitch)
 
   (whole, kept) = (whole_row(design.picture.width), all_trimmed(design, rival))
-  closed_is_chart(design, rings[at], slips)
-  rival_closes(design, rings[at], rival)
+  closed_is_chart(design, candidates[at], slips)
+  rival_closes(design, candidates[at], rival)
   prove knits_in(slips) == knits_in(kept) and is_lower_in_a_tie(slips, kept)
   prove every upper in row + 1..slips.size { slips[upper] == kept[upper] } by {
     same_colors(design, slips, rival, upper, 0)
@@ -250,8 +251,8 @@ proof fn tie_has_the_change(
   changes_by_masks(design, slips, row)
 }
 
-proof fn beats_every_repeat(designs: [Design], rings: [Ring], at: Size, chart: Chart) {
-  require has_won(designs, rings, at, chart)
+proof fn beats_every_repeat(designs: [Design], candidates: [Candidate], at: Size, chart: Chart) {
+  require has_won(designs, candidates, at, chart)
   claim is_nearest(chart), prefers_dark(chart), changes_early(chart)
 
   (design, slips) = (chart.design, chart.slips)
@@ -263,7 +264,7 @@ proof fn beats_every_repeat(designs: [Design], rings: [Ring], at: Size, chart: C
       }
     }
   } by {
-    rival_is_no_nearer(designs, rings, at, chart, first_yarn, rival)
+    rival_is_no_nearer(designs, candidates, at, chart, first_yarn, rival)
   }
 
   prove every rival: List<Stitches> {
@@ -277,6 +278,6 @@ proof fn beats_every_repeat(designs: [Design], rings: [Ring], at: Size, chart: C
       }
     }
   } by {
-    tie_has_the_change(designs, rings, at, chart, rival, row, stitch)
+    tie_has_the_change(designs, candidates, at, chart, rival, row, stitch)
   }
 }

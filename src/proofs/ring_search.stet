@@ -1,4 +1,4 @@
-// Why the first branch to be settled has the best masks of any ring.
+// Why the first branch to be settled has the best masks of any candidate.
 part of ring_search
 
 import ../full_search { is_workable }
@@ -9,75 +9,83 @@ import ../ring {
 }
 import ../stacks { chosen_comes_first, chosen_is_stack, is_chosen }
 
-spec fn is_in(limit: Limit, rings: [Ring], branch: Branch, slips: [Stitches]) -> Bool {
-  branch.ring < rings.size
-    and closes(limit, rings[branch.ring].choices, slips)
+spec fn is_in(limit: Limit, candidates: [Candidate], branch: Branch, slips: [Stitches]) -> Bool {
+  branch.rank < candidates.size
+    and closes(limit, candidates[branch.rank].ring, slips)
     and keeps_to(branch.link, slips)
 }
 
-// These masks of a ring have the branch's changes and top row.
-pub spec fn reaches(rings: [Ring], branch: Branch, slips: [Stitches]) -> Bool {
-  branch.ring < rings.size
-    and branch.changes == knits_in(slips) - rings[branch.ring].drawn_knits
+// These masks of a candidate have the branch's changes and top row.
+pub spec fn reaches(candidates: [Candidate], branch: Branch, slips: [Stitches]) -> Bool {
+  branch.rank < candidates.size
+    and branch.changes == knits_in(slips) - candidates[branch.rank].drawn_knits
     and slips.last() == branch.top
 }
 
-// These masks of a ring don't come before the branch.
-pub spec fn bounds(rings: [Ring], branch: Branch, ring: Size, slips: [Stitches]) -> Bool {
-  require ring < rings.size
+// These masks of a candidate don't come before the branch.
+pub spec fn bounds(candidates: [Candidate], branch: Branch, rank: Size, slips: [Stitches]) -> Bool {
+  require rank < candidates.size
 
-  changes = knits_in(slips) - rings[ring].drawn_knits
+  changes = knits_in(slips) - candidates[rank].drawn_knits
   branch.changes < changes
     or branch.changes == changes
-      and (branch.ring < ring or branch.ring == ring and branch.top <= (slips.last() else 0))
+      and (branch.rank < rank or branch.rank == rank and branch.top <= (slips.last() else 0))
 }
 
-spec fn is_sound(limit: Limit, rings: [Ring], branch: Branch) -> Bool {
+spec fn is_sound(limit: Limit, candidates: [Candidate], branch: Branch) -> Bool {
   opaque
-  branch.ring < rings.size
-    and is_link(rings[branch.ring].choices, branch.link)
+  branch.rank < candidates.size
+    and is_link(candidates[branch.rank].ring, branch.link)
     and (every slips: [Stitches] {
-      if is_in(limit, rings, branch, slips) { bounds(rings, branch, branch.ring, slips) }
+      if is_in(limit, candidates, branch, slips) { bounds(candidates, branch, branch.rank, slips) }
     })
-    and (branch.link.contested() != 0 or is_reached(limit, rings, branch))
+    and (branch.link.contested() != 0 or is_reached(limit, candidates, branch))
 }
 
-spec fn is_reached(limit: Limit, rings: [Ring], branch: Branch) -> Bool {
-  branch.ring < rings.size and any slips: [Stitches] {
-    closes(limit, rings[branch.ring].choices, slips) and reaches(rings, branch, slips)
+spec fn is_reached(limit: Limit, candidates: [Candidate], branch: Branch) -> Bool {
+  branch.rank < candidates.size and any slips: [Stitches] {
+    closes(limit, candidates[branch.rank].ring, slips) and reaches(candidates, branch, slips)
   }
 }
 
-spec fn are_sound(limit: Limit, rings: [Ring], queue: [Branch]) -> Bool {
-  every branch in queue { is_sound(limit, rings, branch) }
+spec fn are_sound(limit: Limit, candidates: [Candidate], queue: [Branch]) -> Bool {
+  every branch in queue { is_sound(limit, candidates, branch) }
 }
 
-// All the masks that close each of the first `count` rings are in some branch.
-spec fn covers(limit: Limit, rings: [Ring], count: Size, queue: [Branch]) -> Bool {
+// All the masks that close each of the first `count` candidates are in some branch.
+spec fn covers(limit: Limit, candidates: [Candidate], count: Size, queue: [Branch]) -> Bool {
   opaque
-  count <= rings.size and every ring in 0..count {
+  count <= candidates.size and every rank in 0..count {
     every slips: [Stitches] {
-      if closes(limit, rings[ring].choices, slips) { is_covered(queue, ring, slips) }
+      if closes(limit, candidates[rank].ring, slips) { is_covered(queue, rank, slips) }
     }
   }
 }
 
-spec fn is_covered(queue: [Branch], ring: Size, slips: [Stitches]) -> Bool {
-  any branch in queue { branch.ring == ring and keeps_to(branch.link, slips) }
+spec fn is_covered(queue: [Branch], rank: Size, slips: [Stitches]) -> Bool {
+  any branch in queue { branch.rank == rank and keeps_to(branch.link, slips) }
 }
 
-pub spec fn is_best(limit: Limit, rings: [Ring], branch: Branch) -> Bool {
-  is_reached(limit, rings, branch) and every ring in 0..rings.size {
+pub spec fn is_best(limit: Limit, candidates: [Candidate], branch: Branch) -> Bool {
+  is_reached(limit, candidates, branch) and every rank in 0..candidates.size {
     every slips: [Stitches] {
-      if closes(limit, rings[ring].choices, slips) { bounds(rings, branch, ring, slips) }
+      if closes(limit, candidates[rank].ring, slips) { bounds(candidates, branch, rank, slips) }
     }
   }
 }
 
-proof fn score_is_sound(limit: Limit, rings: [Ring], ring: Size, link: Link, score: Score) {
-  require are_rings(limit, rings), ring < rings.size, is_link(rings[ring].choices, link)
+proof fn score_is_sound(
+  limit: Limit,
+  candidates: [Candidate],
+  rank: Size,
+  link: Link,
+  score: Score,
+) {
+  require are_candidates(limit, candidates),
+    rank < candidates.size,
+    is_link(candidates[rank].ring, link)
 
-  spec narrow = narrowing(rings[ring].choices, link)
+  spec narrow = narrowing(candidates[rank].ring, link)
 
   require score.knits >= 0
   require every slips: [Stitches] {
@@ -88,18 +96,18 @@ proof fn score_is_sound(limit: Limit, rings: [Ring], ring: Size, link: Link, sco
     or any slips: [Stitches] { closes(limit, narrow, slips) and has_score(score, slips) }
 
   spec branch = Branch {
-    ring,
+    rank,
     link,
-    changes: score.knits - rings[ring].drawn_knits,
+    changes: score.knits - candidates[rank].drawn_knits,
     top: score.top,
   }
 
-  claim is_sound(limit, rings, branch)
+  claim is_sound(limit, candidates, branch)
 
   prove every slips: [Stitches] {
-    closes(limit, narrow, slips) == is_in(limit, rings, branch, slips)
+    closes(limit, narrow, slips) == is_in(limit, candidates, branch, slips)
   } by {
-    narrowing_keeps_to_link(limit, rings[ring].choices, link, slips)
+    narrowing_keeps_to_link(limit, candidates[rank].ring, link, slips)
   }
 }
 
@@ -117,26 +125,26 @@ proof fn one_more_branch(fewer: [Branch], branch: Branch, more: [Branch]) {
   claim every other in more { other == branch or fewer.has(other) }
 }
 
-proof fn root_covers_its_ring(
+proof fn root_covers_its_candidate(
   limit: Limit,
-  rings: [Ring],
+  candidates: [Candidate],
   before: [Branch],
   root: Branch,
   after: [Branch],
 ) {
-  require root.ring < rings.size,
-    covers(limit, rings, root.ring, before),
+  require root.rank < candidates.size,
+    covers(limit, candidates, root.rank, before),
     is_permutation(before + [root], after)
   require every slips: [Stitches] {
-    if closes(limit, rings[root.ring].choices, slips) { keeps_to(root.link, slips) }
+    if closes(limit, candidates[root.rank].ring, slips) { keeps_to(root.link, slips) }
   }
 
-  claim covers(limit, rings, root.ring + 1, after)
+  claim covers(limit, candidates, root.rank + 1, after)
 
   one_more_branch(before, root, after)
-  prove every ring in 0..root.ring + 1 {
+  prove every rank in 0..root.rank + 1 {
     every slips: [Stitches] {
-      if closes(limit, rings[ring].choices, slips) { is_covered(after, ring, slips) }
+      if closes(limit, candidates[rank].ring, slips) { is_covered(after, rank, slips) }
     }
   }
 }
@@ -161,7 +169,7 @@ proof fn one_row_knits(upper: Stitches, lower: Stitches, stitch: Stitches) {
 
 proof fn split_still_covers(
   limit: Limit,
-  rings: [Ring],
+  candidates: [Candidate],
   before: [Branch],
   branch: Branch,
   stitch: Stitches,
@@ -171,19 +179,19 @@ proof fn split_still_covers(
 ) {
   spec link = branch.link
 
-  require covers(limit, rings, rings.size, before), stitch.count_ones() == 1
-  require upper_knits.ring == branch.ring,
+  require covers(limit, candidates, candidates.size, before), stitch.count_ones() == 1
+  require upper_knits.rank == branch.rank,
     upper_knits.link == Link { ..link, upper: link.upper & ~stitch }
-  require lower_knits.ring == branch.ring,
+  require lower_knits.rank == branch.rank,
     lower_knits.link == Link { ..link, lower: link.lower & ~stitch }
   require after.has(upper_knits), after.has(lower_knits)
   require every other in before { other == branch or after.has(other) }
 
-  claim covers(limit, rings, rings.size, after)
+  claim covers(limit, candidates, candidates.size, after)
 
-  prove every ring in 0..rings.size {
+  prove every rank in 0..candidates.size {
     every slips: [Stitches] {
-      if closes(limit, rings[ring].choices, slips) { is_covered(after, ring, slips) }
+      if closes(limit, candidates[rank].ring, slips) { is_covered(after, rank, slips) }
     }
   } by {
     if keeps_to(link, slips) {
@@ -194,32 +202,36 @@ proof fn split_still_covers(
   }
 }
 
-proof fn first_is_best(limit: Limit, rings: [Ring], queue: [Branch], first: Branch) {
-  require covers(limit, rings, rings.size, queue), are_sound(limit, rings, queue), queue.has(first)
+proof fn first_is_best(limit: Limit, candidates: [Candidate], queue: [Branch], first: Branch) {
+  require covers(limit, candidates, candidates.size, queue),
+    are_sound(limit, candidates, queue),
+    queue.has(first)
   require first.link.contested() == 0, every other in queue { not comes_first(other, first) }
-  claim is_best(limit, rings, first)
+  claim is_best(limit, candidates, first)
 
-  prove every ring in 0..rings.size {
+  prove every rank in 0..candidates.size {
     every slips: [Stitches] {
-      if closes(limit, rings[ring].choices, slips) { bounds(rings, first, ring, slips) }
+      if closes(limit, candidates[rank].ring, slips) { bounds(candidates, first, rank, slips) }
     }
   } by {
     // Some branch has these masks, which can't beat its bound, and it doesn't come before the
     // first.
-    prove is_covered(queue, ring, slips)
+    prove is_covered(queue, rank, slips)
   }
 }
 
 spec fn join_of(best: Branch) -> Link { Link { row: 0, upper: ~best.top, lower: best.top } }
 
-proof fn settled_is_workable(limit: Limit, rings: [Ring], best: Branch) {
-  require are_rings(limit, rings), is_best(limit, rings, best)
+proof fn settled_is_workable(limit: Limit, candidates: [Candidate], best: Branch) {
+  require are_candidates(limit, candidates), is_best(limit, candidates, best)
 
-  spec ring = rings[best.ring].choices
+  spec ring = candidates[best.rank].ring
   claim is_workable(limit, narrowing(ring, join_of(best)))
 
   prove every slips: [Stitches] {
-    if closes(limit, ring, slips) and reaches(rings, best, slips) { is_link(ring, join_of(best)) }
+    if closes(limit, ring, slips) and reaches(candidates, best, slips) {
+      is_link(ring, join_of(best))
+    }
   } by {
     prove is_within(ring[0].forced, slips[0]) and is_within(ring[ring.size - 1].forced, best.top)
   }
@@ -250,14 +262,19 @@ proof fn settled_beats(
   }
 }
 
-proof fn settled_reaches_best(limit: Limit, rings: [Ring], best: Branch, slips: [Stitches]) {
-  require are_rings(limit, rings), is_best(limit, rings, best)
+proof fn settled_reaches_best(
+  limit: Limit,
+  candidates: [Candidate],
+  best: Branch,
+  slips: [Stitches],
+) {
+  require are_candidates(limit, candidates), is_best(limit, candidates, best)
 
-  spec ring = rings[best.ring].choices
+  spec ring = candidates[best.rank].ring
 
   require is_chosen(limit, narrowing(ring, join_of(best)), slips)
 
-  claim closes(limit, ring, slips), reaches(rings, best, slips)
+  claim closes(limit, ring, slips), reaches(candidates, best, slips)
 
   line = narrowing(ring, join_of(best))
   chosen_is_stack(limit, line, slips)
@@ -267,7 +284,7 @@ proof fn settled_reaches_best(limit: Limit, rings: [Ring], best: Branch, slips: 
   narrowing_keeps_to_link(limit, ring, join_of(best), slips)
   prove closes(limit, ring, slips)
   prove every rival: [Stitches] {
-    if closes(limit, ring, rival) and reaches(rings, best, rival) {
+    if closes(limit, ring, rival) and reaches(candidates, best, rival) {
       knits_in(slips) <= knits_in(rival)
     }
   } by {
@@ -275,16 +292,16 @@ proof fn settled_reaches_best(limit: Limit, rings: [Ring], best: Branch, slips: 
   }
 }
 
-proof fn settled_is_first(limit: Limit, rings: [Ring], best: Branch, slips: [Stitches]) {
-  require are_rings(limit, rings), is_best(limit, rings, best)
+proof fn settled_is_first(limit: Limit, candidates: [Candidate], best: Branch, slips: [Stitches]) {
+  require are_candidates(limit, candidates), is_best(limit, candidates, best)
 
-  spec ring = rings[best.ring].choices
+  spec ring = candidates[best.rank].ring
 
   require is_chosen(limit, narrowing(ring, join_of(best)), slips)
 
-  claim is_first(limit, rings, best.ring, slips)
+  claim is_first(limit, candidates, best.rank, slips)
 
-  settled_reaches_best(limit, rings, best, slips)
+  settled_reaches_best(limit, candidates, best, slips)
   prove every rival: [Stitches] {
     if closes(limit, ring, rival) { is_lower_in_a_tie(slips, rival) }
   } by {
