@@ -4,7 +4,8 @@ import ./locks { find_repeating_conflict, is_clear_all_around, is_real_in_repeat
 import ./nearest { changes_early, has_no_chart, is_nearest, prefers_dark }
 import ./picture { Color, Picture }
 import ./ring { Link, narrowed }
-import ./ring_search { Candidate, nearest_ring }
+import ./ring_question { Candidate }
+import ./ring_search { nearest_ring }
 import ./row_table { RowTable }
 import ./search { Unworkable, list_choices }
 import ./stitches { MaxRun }

@@ -27,6 +27,9 @@ pub data Link { row: Size, upper: Stitches, lower: Stitches }
 
 pub fn Link.contested(self) -> Stitches { @upper & @lower }
 
+// The top row may slip these stitches, and the bottom row any others.
+pub fn join_for(top: Stitches) -> Link { Link { row: 0, upper: ~top, lower: top } }
+
 // Each of its rows may slip what it has to, and the other may not.
 pub spec fn is_link(ring: [Choices], link: Link) -> Bool {
   link.row < ring.size

@@ -1,32 +1,28 @@
 import ./random_rings { contested_ring }
 import ./stitches { MaxRun, Width }
-import ./top_search { best_top }
 
-fn expect_same_top(width: Width, max_run: MaxRun, candidates: [Candidate]) {
+fn expect_same_outcome(width: Width, max_run: MaxRun, candidates: [Candidate]) {
   rows = RowTable.new(width, max_run)
-  by_branches = best_branch(rows, candidates, Int.max_value()) else panic("its effort has no limit")
-  by_tops = best_top(rows, candidates)
-  expect (by_tops.rank, by_tops.changes, by_tops.top)
-    == (by_branches.rank, by_branches.changes, by_branches.top)
+  expect search_by_branches(rows, candidates, Int.max_value()) == search_by_tops(rows, candidates)
 }
 
 type Narrow = Int where 1 <= it <= 9
 type Small = Int where 1 <= it <= 5
 type Pairs = Int where 1 <= it <= 12
 
-test "both searches choose the same ring and top row, ties included" (
+test "both searches choose the same candidate and top row, ties included" (
   seed: u64,
   width: Narrow,
   max_run: Small,
   pairs: Pairs,
 ) {
   for hole_percent in [0, 4, 15, 50] {
-    candidates: List<Candidate> = List.filled_by(2, at => Candidate {
-      ring: contested_ring(seed ^ u64(at), width, 2 * pairs, hole_percent),
+    candidates: List<Candidate> = List.filled_by(2, rank => Candidate {
+      ring: contested_ring(seed ^ u64(rank), width, 2 * pairs, hole_percent),
       drawn_knits: 16,
     })
 
-    expect_same_top(width, max_run, candidates)
+    expect_same_outcome(width, max_run, candidates)
   }
 }
 
@@ -34,7 +30,7 @@ test "both searches agree at the full width, and at any limit" {
   set_time_limit(120s)
   max_run: MaxRun = each(1, 2, 3, 7, 15)
   candidate = Candidate { ring: contested_ring(u64(max_run), 16, 10, 12), drawn_knits: 0 }
-  expect_same_top(16, max_run, [candidate, candidate])
+  expect_same_outcome(16, max_run, [candidate, candidate])
 }
 
 test "branch and bound only gives up while a stitch is in contest" {
@@ -44,9 +40,9 @@ test "branch and bound only gives up while a stitch is in contest" {
     drawn_knits: 0,
   }
 
-  expect best_branch(rows, [candidate], 0) is none
+  expect search_by_branches(rows, [candidate], 0) is none
   candidate.ring[1].allowed = 0
-  expect best_branch(rows, [candidate], 0) is not none
+  expect search_by_branches(rows, [candidate], 0) is not none
 }
 
 test "both searches agree if no stitch may be slipped" {
@@ -55,5 +51,5 @@ test "both searches agree if no stitch may be slipped" {
     drawn_knits: 0,
   }
 
-  expect_same_top(3, 0, [candidate])
+  expect_same_outcome(3, 0, [candidate])
 }

@@ -1,4 +1,4 @@
-// Finds the best top row for a ring, with a bound for each mask that it could have.
+// Answers the question in src/ring_question.stet with a bound for each mask of the top row.
 //
 // The mask with the least bound leads a group on a trip around the ring, which raises their bounds.
 // A group's masks flatter each other, since the trip may leave with one and come back with another,
@@ -7,8 +7,8 @@
 import parallel
 import ./byte_table { out_of_reach }
 import ./one_row { Limit }
-import ./ring { Link, narrowed, opened_score }
-import ./ring_search { Branch, Candidate, are_candidates, is_best }
+import ./ring { join_for, narrowed, opened_score }
+import ./ring_question { Candidate, Outcome, are_candidates, is_best }
 import ./row_search { Choices }
 import ./row_table { RowTable }
 import ./stitches { Stitches, has_long_run, max_width, whole_row }
@@ -32,8 +32,7 @@ data Top {
 // How many stitches, counting from the right, a group's masks may differ in.
 type Span = Int where 0 <= it <= max_width
 
-// Returns a branch whose top row is settled. Ties go as in `nearest_ring`.
-pub fn best_top(rows: RowTable, candidates: [Candidate]) -> Branch {
+pub fn search_by_tops(rows: RowTable, candidates: [Candidate]) -> Outcome {
   proved require are_candidates(rows.limit(), candidates)
   claim never panics except ["deep recursion"]
   claim terminates
@@ -53,12 +52,7 @@ pub fn best_top(rows: RowTable, candidates: [Candidate]) -> Branch {
     leader = copy tops[at]
     if leader.is_exact {
       proof leader_is_best(limit, candidates, tops, leader)
-      return Branch {
-        rank: leader.rank,
-        link: leader.join(),
-        changes: leader.changes,
-        top: leader.mask,
-      }
+      return Outcome { changes: leader.changes, rank: leader.rank, top: leader.mask }
     }
 
     spec before = tops[..]
@@ -227,10 +221,7 @@ fn go_alone(rows: RowTable, candidates: [Candidate], top: Top) -> Top {
   proof join_settles_the_ring(limit, candidates, top)
   candidate = candidates[top.rank]
   var effort = 0
-  score = opened_score(rows, narrowed(candidate.ring, top.join()), 0, edit effort)
+  score = opened_score(rows, narrowed(candidate.ring, join_for(top.mask)), 0, edit effort)
   proof score_is_exact(limit, candidates, top, score)
   Top { ..top, changes: score.knits - candidate.drawn_knits, is_exact: true }
 }
-
-// The top row may slip these stitches, and the bottom row any others.
-fn Top.join(self) -> Link { Link { row: 0, upper: ~@mask, lower: @mask } }

@@ -5,7 +5,7 @@ import ../ring {
   Score, closes, has_score, is_no_worse, is_ring, link_below, narrowing, narrowing_is_ring,
   narrowing_keeps_to_link,
 }
-import ../ring_search { bounds, reaches }
+import ../ring_question { bounds, reaches }
 import ../stacks { knits_in }
 
 spec fn can_be_top(limit: Limit, candidate: Candidate, mask: Stitches) -> Bool {
@@ -164,10 +164,10 @@ proof fn join_settles_the_ring(limit: Limit, candidates: [Candidate], top: Top) 
   claim top.rank < candidates.size
 
   spec ring = candidates[top.rank].ring
-  claim is_ring(limit, narrowing(ring, top.join()))
-  claim link_below(narrowing(ring, top.join()), 0).contested() == 0
+  claim is_ring(limit, narrowing(ring, join_for(top.mask)))
+  claim link_below(narrowing(ring, join_for(top.mask)), 0).contested() == 0
 
-  narrowing_is_ring(limit, ring, top.join())
+  narrowing_is_ring(limit, ring, join_for(top.mask))
 }
 
 proof fn score_is_exact(limit: Limit, candidates: [Candidate], top: Top, score: Score) {
@@ -176,7 +176,7 @@ proof fn score_is_exact(limit: Limit, candidates: [Candidate], top: Top, score: 
     is_sound(limit, candidates, top)
 
   spec candidate = candidates[top.rank]
-  spec narrow = narrowing(candidate.ring, top.join())
+  spec narrow = narrowing(candidate.ring, join_for(top.mask))
 
   require score.knits >= 0
   require every slips: [Stitches] {
@@ -193,7 +193,7 @@ proof fn score_is_exact(limit: Limit, candidates: [Candidate], top: Top, score: 
       exact.changes <= changes_in(candidate, slips)
     }
   } by {
-    narrowing_keeps_to_link(limit, candidate.ring, top.join(), slips)
+    narrowing_keeps_to_link(limit, candidate.ring, join_for(top.mask), slips)
   }
 }
 
@@ -205,13 +205,7 @@ proof fn leader_is_best(limit: Limit, candidates: [Candidate], tops: [Top], lead
       (leader.changes, leader.rank, leader.mask) <= (top.changes, top.rank, top.mask)
     }
 
-  spec best = Branch {
-    rank: leader.rank,
-    link: leader.join(),
-    changes: leader.changes,
-    top: leader.mask,
-  }
-
+  spec best = Outcome { changes: leader.changes, rank: leader.rank, top: leader.mask }
   claim is_best(limit, candidates, best)
 
   prove every rank in 0..candidates.size {
