@@ -10,8 +10,9 @@ import ./row_table { RowTable }
 
 part proofs/branch_search
 
-// The masks of one candidate that keep to a link. None of them has a better outcome than the bound.
-data Branch { link: Link, bound: Outcome }
+// The masks of one candidate that keep to a link. None of them has a better outcome than the bound,
+// which took this effort to find.
+data Branch { link: Link, bound: Outcome, effort: Int }
 
 // The candidates share one queue, so little time goes on a yarn that's plainly worse. Returns none
 // if it takes too much effort.
@@ -29,7 +30,8 @@ pub fn search_by_branches(rows: RowTable, candidates: [Candidate], max_effort: I
 
     link = weakest_link(candidates[rank].ring)
     proof own_link_rules_nothing_out(limit, candidates[rank].ring, link.row)
-    root = branch_of(rows, candidates, rank, link, edit effort)
+    root = branch_of(rows, candidates, rank, link)
+    effort = effort.saturating_add(root.effort)
     spec before = queue.items()
     queue.push(root, comes_first)
     proof root_covers_its_candidate(limit, candidates, before, root, queue.items())
@@ -42,7 +44,7 @@ pub fn search_by_branches(rows: RowTable, candidates: [Candidate], max_effort: I
 
     spec before = queue.items()
     branch = queue.pop(comes_first) else panic("a branch is only taken out to be split")
-    link = branch.link
+    (rank, link) = (branch.bound.rank, branch.link)
     if link.contested() == 0 {
       proof first_is_best(limit, candidates, before, branch)
       return branch.bound
@@ -50,21 +52,10 @@ pub fn search_by_branches(rows: RowTable, candidates: [Candidate], max_effort: I
 
     if effort > max_effort { return none }
     stitch = u16(1) << (link.contested().bit_width() - 1)
-    proof split_is_smaller(candidates[branch.bound.rank].ring, link, stitch)
-    upper_knits = branch_of(
-      rows,
-      candidates,
-      branch.bound.rank,
-      Link { ..link, upper: link.upper & ~stitch },
-      edit effort,
-    )
-    lower_knits = branch_of(
-      rows,
-      candidates,
-      branch.bound.rank,
-      Link { ..link, lower: link.lower & ~stitch },
-      edit effort,
-    )
+    proof split_is_smaller(candidates[rank].ring, link, stitch)
+    upper_knits = branch_of(rows, candidates, rank, Link { ..link, upper: link.upper & ~stitch })
+    lower_knits = branch_of(rows, candidates, rank, Link { ..link, lower: link.lower & ~stitch })
+    effort = effort.saturating_add(upper_knits.effort).saturating_add(lower_knits.effort)
     spec rest = queue.items()
     queue.push(upper_knits, comes_first)
     spec between = queue.items()
@@ -85,13 +76,7 @@ pub fn search_by_branches(rows: RowTable, candidates: [Candidate], max_effort: I
   }
 }
 
-fn branch_of(
-  rows: RowTable,
-  candidates: [Candidate],
-  rank: Size,
-  link: Link,
-  edit effort: Int,
-) -> Branch {
+fn branch_of(rows: RowTable, candidates: [Candidate], rank: Size, link: Link) -> Branch {
   spec limit = rows.limit()
   proved require are_candidates(limit, candidates),
     rank < candidates.size,
@@ -101,10 +86,10 @@ fn branch_of(
   claim result.bound.rank == rank, result.link == link, is_sound(limit, candidates, result)
 
   proof narrowing_is_ring(limit, candidates[rank].ring, link)
-  score = opened_score(rows, narrowed(candidates[rank].ring, link), link.row, edit effort)
+  score = opened_score(rows, narrowed(candidates[rank].ring, link), link.row)
   proof score_is_sound(limit, candidates, rank, link, score)
   changes = score.knits - candidates[rank].drawn_knits
-  Branch { link, bound: Outcome { changes, rank, top: score.top } }
+  Branch { link, bound: Outcome { changes, rank, top: score.top }, effort: score.effort }
 }
 
 // Of equally good branches, the one that's nearest to being settled comes first.

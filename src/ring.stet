@@ -94,8 +94,9 @@ pub spec fn narrowing(ring: [Choices], link: Link) -> [Choices] {
     .map(row => Choices { ..ring[row], allowed: ring[row].allowed & limit_at(ring, link, row) })
 }
 
-// How many stitches all the rows knit, and what the top one slips, which breaks a tie.
-pub data Score { knits: Int, top: Stitches }
+// How many stitches all the rows knit, and what the top one slips, which breaks a tie. The effort
+// is in step with the time that it took to find those.
+pub data Score { knits: Int, top: Stitches, effort: Int }
 
 pub spec fn is_no_worse(score: Score, slips: [Stitches]) -> Bool {
   score.knits < knits_in(slips)
@@ -107,8 +108,8 @@ pub spec fn has_score(score: Score, slips: [Stitches]) -> Bool {
 }
 
 // Returns the least score, if the ring is opened below a row. The closed ring can do no better, and
-// does as well if no stitch is in contest there. It adds to `effort` in step with its time.
-pub fn opened_score(rows: RowTable, ring: [Choices], row: Size, edit effort: Int) -> Score {
+// does as well if no stitch is in contest there.
+pub fn opened_score(rows: RowTable, ring: [Choices], row: Size) -> Score {
   spec limit = rows.limit()
   proved require is_ring(limit, ring), row < ring.size
   claim never panics except ["deep recursion"]
@@ -124,12 +125,13 @@ pub fn opened_score(rows: RowTable, ring: [Choices], row: Size, edit effort: Int
 
   proof both_ways_are_workable(limit, ring, row)
   top = ring[ring.size - 1]
+  var effort = 0
   (below, knits_below) = last_table(rows, ring[row..], edit effort)
 
   // Two rows fit together either way up, so the same tables do for the way down.
   (above, knits_above) = last_table(rows, ring[..row].reversed() + [top], edit effort)
   best = best_offer_between(rows, top, below, above)
-  score = Score { knits: knits_below + knits_above + best / unit_cost, top: mask_of(best) }
+  score = Score { knits: knits_below + knits_above + best / unit_cost, top: mask_of(best), effort }
   proof tables_meet(
     limit, ring, row, below.offers, knits_below, above.offers, knits_above, best, score,
   )

@@ -18,7 +18,7 @@ fn random_ring(seed: u64, height: Int) -> List<Choices> {
 }
 
 // Tries every mask of every row. The row `open`, if there is one, needn't fit on the row below.
-fn plain_score(ring: [Choices], max_run: Count, open: Int?) -> Score {
+fn plain_score(ring: [Choices], max_run: Count, open: Int?) -> (Int, Stitches) {
   var charts: List<List<Stitches>> = [[]]
   for choices in ring {
     masks = List.filled_by(1 << width, mask => u16(mask)).filter(mask => {
@@ -41,12 +41,12 @@ fn plain_score(ring: [Choices], max_run: Count, open: Int?) -> Score {
     if fits { least = min(least, score) }
   }
 
-  Score { knits: least.0, top: least.1 }
+  least
 }
 
-fn score_of(rows: RowTable, ring: [Choices], row: Size) -> Score {
-  var effort = 0
-  opened_score(rows, ring, row, edit effort)
+fn score_of(rows: RowTable, ring: [Choices], row: Size) -> (Int, Stitches) {
+  score = opened_score(rows, ring, row)
+  (score.knits, score.top)
 }
 
 type Count = Int where 1 <= it <= 3

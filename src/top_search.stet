@@ -220,8 +220,7 @@ fn go_alone(rows: RowTable, candidates: [Candidate], top: Top) -> Top {
 
   proof join_settles_the_ring(limit, candidates, top)
   candidate = candidates[top.rank]
-  var effort = 0
-  score = opened_score(rows, narrowed(candidate.ring, join_for(top.mask)), 0, edit effort)
+  score = opened_score(rows, narrowed(candidate.ring, join_for(top.mask)), 0)
   proof score_is_exact(limit, candidates, top, score)
   Top { ..top, changes: score.knits - candidate.drawn_knits, is_exact: true }
 }

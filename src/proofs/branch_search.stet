@@ -68,7 +68,12 @@ proof fn score_is_sound(
     or any slips: [Stitches] { closes(limit, narrow, slips) and has_score(score, slips) }
 
   spec changes = score.knits - candidates[rank].drawn_knits
-  spec branch = Branch { link, bound: Outcome { changes, rank, top: score.top } }
+  spec branch = Branch {
+    link,
+    bound: Outcome { changes, rank, top: score.top },
+    effort: score.effort,
+  }
+
   claim is_sound(limit, candidates, branch)
 
   prove every slips: [Stitches] {
