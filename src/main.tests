@@ -1,19 +1,13 @@
 // These tests run the real main on a simulated machine.
 import server/scenarios { CommandResult, run_command, start_command }
+import ./command/printouts
+import ./command/tool { printed_chart, printed_marks, refusal, success, with_tool }
 import ./knitter
 import ./model
 import ./plain_drawing
 import ./plain_instructions
 import ./plain_picture
 import ./stitches { Width }
-
-fn with_tool(scene: fn()) {
-  scenarios.run(main, autostart: false, files: [("step.txt", "##..\n#...\n")], scene)
-}
-
-fn refusal(exit_code: u8, message: Str) -> CommandResult {
-  CommandResult { exit_code, stderr: "slipfit: {message}\n" }
-}
 
 test "the picture comes from a file or from standard input" with scenarios {
   with_tool(() => {
@@ -44,7 +38,7 @@ test "a picture of dark stitches and spaces or tabs is refused" with scenarios {
     "the picture has spaces or tabs but no light stitches: draw each light stitch as a dot",
   )
 
-  scenarios.run(main, autostart: false, files: [("bands.txt", "XXXX\n\t\t\t\n####\n")], () => {
+  with_tool(files: [("bands.txt", "XXXX\n\t\t\t\n####\n")], () => {
     expect run_command("", input: "#  #\n ## \n ## \n#  #\n") == refused
     expect run_command("--repeat-up bands.txt") == refused
     expect run_command("", input: "#  #\n ###\n")
@@ -115,14 +109,6 @@ test "a bad picture is refused without waiting for the rest of it" (
   })
 }
 
-// Reads one of the two printed grids back, from the bottom up.
-fn printed_grid(lines: [Str], panel: Int, height: Int) -> model.Grid {
-  first = 1 + (lines.find_where(line => line.starts_with("Chart")) else panic("no heading"))
-  lines[first..first + height].reversed().map(line => {
-    line.split_text("   ").filter(cell => not cell.is_blank())[panel].replace(" ", "")
-  })
-}
-
 // Checks all that's printed against the picture alone. Returns false if the locks were refused.
 fn knit_as_printed(
   typed: model.Grid,
@@ -142,12 +128,13 @@ fn knit_as_printed(
 
   expect run.exit_code == 0
   lines = run.stdout.lines()
-  chart = printed_grid(lines, 0, grid.size)
+  chart = printed_chart(run)
+  expect chart.size == grid.size
   expect knitter.knit(lines, 3 * grid[0].size, max_run, passes, cast_on)
     == List.filled(passes, chart.map(row => row.repeat(3))).join([])
 
   (wanted, charted) = (grid.join(""), chart.join(""))
-  marks = printed_grid(lines, 1, grid.size).join("")
+  marks = printed_marks(run).join("")
   expect marks.size == wanted.size
   for at, mark in marks.bytes {
     if model.is_dark(charted[at]) == model.is_dark(wanted[at]) {
@@ -305,8 +292,7 @@ test "even one row is charted twice, and its copies may differ" with scenarios {
     lines = run_command("--repeat-up", input: "#.").stdout.lines()
     expect lines[0] == "2 stitches by 2 chart rows, with 0 changes."
     expect lines[1].starts_with("The picture has an odd number of rows")
-    plain = run_command("--repeat-up", input: "##").stdout
-    expect printed_grid(plain.lines(), 1, 2) == ["##", "L#"]
+    expect printed_marks(run_command("--repeat-up", input: "##")) == ["##", "L#"]
   })
 }
 
@@ -382,352 +368,95 @@ test "a refusal speaks of doubling just when the chart would have had twice the 
   })
 }
 
-fn expect_printout(arguments: Str, input: Str, printed: Str) {
-  scenarios.run(main, autostart: false, files: [("tile.txt", full_tile)], () => {
-    expect run_command(arguments, input: input)
-      == CommandResult { exit_code: 0, stdout: "{printed}\n" }
+test "a top row gives way to the bottom one" with scenarios {
+  with_tool(() => {
+    run = run_command("--repeat-up", input: "#...\n####\n....\n.###\n")
+    expect printed_marks(run).last() == "L..."
+    expect run == success(printouts.top_gives_way)
   })
 }
 
-const full_tile = """
-  ##..##..##..##..
-  .##..##..##..###
-  ..##..X#..##..##
-  #..##..##..##..#
-  ####....####.O..
-  ..####....####..
-  """
-
-test "a top row gives way to the bottom one" with scenarios {
-  printed = """
-    4 stitches by 4 chart rows, with 1 change.
-
-    Chart     Changes   Rows  Yarn
-    . . . .   L . . .   7-8   light
-    # # # #   # # # #   5-6   dark
-    . . . .   . . . .   3-4   light
-    . # # #   . # # #   1-2   dark
-
-    # dark    D changed to dark    X locked dark
-    . light   L changed to light   O locked light
-
-    With light, cast on a multiple of 4 stitches, plus 2 for the edges. Knit one row (WS).
-    k is knit and sl is slip. Slip purlwise, with the yarn in back on right-side (RS) rows and in
-    front on wrong-side (WS) rows. Carry the resting yarn up the side.
-
-    Row 1 (RS, dark): k1, *k3, sl1; repeat from * to the last stitch, k1.
-    Row 2 (WS, dark): k1, *sl1, k3; repeat from * to the last stitch, k1.
-    Row 3 (RS, light): knit.
-    Row 4 (WS, light): knit.
-    Row 5 (RS, dark): knit.
-    Row 6 (WS, dark): knit.
-    Row 7 (RS, light): knit.
-    Row 8 (WS, light): knit.
-    Repeat rows 1 to 8 for the pattern.
-    """
-
-  expect_printout("--repeat-up", "#...\n####\n....\n.###\n", printed)
-}
-
 test "a lock in the top row makes the bottom one give way" with scenarios {
-  printed = """
-    4 stitches by 4 chart rows, with 1 change.
-
-    Chart     Changes   Rows  Yarn
-    # . . .   X . . .   7-8   light
-    # # # #   # # # #   5-6   dark
-    . . . .   . . . .   3-4   light
-    # # # #   D # # #   1-2   dark
-
-    # dark    D changed to dark    X locked dark
-    . light   L changed to light   O locked light
-
-    With light, cast on a multiple of 4 stitches, plus 2 for the edges. Knit one row (WS).
-    k is knit and sl is slip. Slip purlwise, with the yarn in back on right-side (RS) rows and in
-    front on wrong-side (WS) rows. Carry the resting yarn up the side.
-
-    Row 1 (RS, dark): knit.
-    Row 2 (WS, dark): knit.
-    Row 3 (RS, light): knit.
-    Row 4 (WS, light): knit.
-    Row 5 (RS, dark): knit.
-    Row 6 (WS, dark): knit.
-    Row 7 (RS, light): k1, *k3, sl1; repeat from * to the last stitch, k1.
-    Row 8 (WS, light): k1, *sl1, k3; repeat from * to the last stitch, k1.
-    Repeat rows 1 to 8 for the pattern.
-    """
-
-  expect_printout("--repeat-up", "X...\n####\n....\n.###\n", printed)
+  with_tool(() => {
+    run = run_command("--repeat-up", input: "X...\n####\n....\n.###\n")
+    expect printed_marks(run).first() == "D###"
+    expect run == success(printouts.bottom_gives_way)
+  })
 }
 
 test "the join can change which yarn starts" with scenarios {
-  printed = """
-    4 stitches by 4 chart rows, with 2 changes.
-
-    Chart     Changes   Rows  Yarn
-    # # # .   # # # .   7-8   dark
-    . . . .   L . L .   5-6   light
-    . # . .   . # . .   3-4   dark
-    . # . .   . # . .   1-2   light
-
-    # dark    D changed to dark    X locked dark
-    . light   L changed to light   O locked light
-
-    With dark, cast on a multiple of 4 stitches, plus 2 for the edges. Knit one row (WS).
-    k is knit and sl is slip. Slip purlwise, with the yarn in back on right-side (RS) rows and in
-    front on wrong-side (WS) rows. Carry the resting yarn up the side.
-
-    Row 1 (RS, light): k1, *k2, sl1, k1; repeat from * to the last stitch, k1.
-    Row 2 (WS, light): k1, *k1, sl1, k2; repeat from * to the last stitch, k1.
-    Row 3 (RS, dark): k1, *sl2, k1, sl1; repeat from * to the last stitch, k1.
-    Row 4 (WS, dark): k1, *sl1, k1, sl2; repeat from * to the last stitch, k1.
-    Row 5 (RS, light): knit.
-    Row 6 (WS, light): knit.
-    Row 7 (RS, dark): k1, *sl1, k3; repeat from * to the last stitch, k1.
-    Row 8 (WS, dark): k1, *k3, sl1; repeat from * to the last stitch, k1.
-    Repeat rows 1 to 8 for the pattern.
-    """
-
-  expect_printout("--repeat-up", "###.\n#.#.\n.#..\n.#..\n", printed)
+  with_tool(() => {
+    run = run_command("--repeat-up", input: "###.\n#.#.\n.#..\n.#..\n")
+    expect run.stdout.contains("Row 1 (RS, light)")
+    expect run == success(printouts.light_starts)
+  })
 }
 
 test "the limit on runs holds in a chart that repeats" with scenarios {
-  printed = """
-    6 stitches by 4 chart rows, with 4 changes.
-
-    Chart         Changes       Rows  Yarn
-    . # . . . #   . # L L L #   7-8   light
-    . # # . . #   . # # . . #   5-6   dark
-    . . . . . #   . . . . . #   3-4   light
-    . # . # # #   . # . # # D   1-2   dark
-
-    # dark    D changed to dark    X locked dark
-    . light   L changed to light   O locked light
-
-    With light, cast on a multiple of 6 stitches, plus 2 for the edges. Knit one row (WS).
-    k is knit and sl is slip. Slip purlwise, with the yarn in back on right-side (RS) rows and in
-    front on wrong-side (WS) rows. Carry the resting yarn up the side.
-
-    Row 1 (RS, dark): k1, *k3, sl1, k1, sl1; repeat from * to the last stitch, k1.
-    Row 2 (WS, dark): k1, *sl1, k1, sl1, k3; repeat from * to the last stitch, k1.
-    Row 3 (RS, light): k1, *sl1, k5; repeat from * to the last stitch, k1.
-    Row 4 (WS, light): k1, *k5, sl1; repeat from * to the last stitch, k1.
-    Row 5 (RS, dark): k1, *k1, sl2, k2, sl1; repeat from * to the last stitch, k1.
-    Row 6 (WS, dark): k1, *sl1, k2, sl2, k1; repeat from * to the last stitch, k1.
-    Row 7 (RS, light): k1, *sl1, k3, sl1, k1; repeat from * to the last stitch, k1.
-    Row 8 (WS, light): k1, *k1, sl1, k3, sl1; repeat from * to the last stitch, k1.
-    Repeat rows 1 to 8 for the pattern.
-    """
-
-  expect_printout("--repeat-up --max-run 2", ".#####\n.##..#\n.....#\n.#.##.\n", printed)
+  with_tool(() => {
+    run = run_command("--repeat-up --max-run 2", input: ".#####\n.##..#\n.....#\n.#.##.\n")
+    expect not run.stdout.contains("sl3")
+    expect run == success(printouts.repeat_of_short_runs)
+  })
 }
 
 test "an odd number of rows is charted twice" with scenarios {
-  printed = """
-    8 stitches by 6 chart rows, with 8 changes.
-    The picture has an odd number of rows, so the chart holds it twice. Add or drop a row to avoid that.
-
-    Chart             Changes           Rows   Yarn
-    . . . . . . . .   L . . . L . . .   11-12  light
-    . # . # . # . #   . # . # . # . #   9-10   dark
-    . . . . . . . .   . . L . . . L .   7-8    light
-    # . . . # . . .   # . . . # . . .   5-6    dark
-    . . . . . . . .   . L . L . L . L   3-4    light
-    . . # . . . # .   . . # . . . # .   1-2    dark
-
-    # dark    D changed to dark    X locked dark
-    . light   L changed to light   O locked light
-
-    With light, cast on a multiple of 8 stitches, plus 2 for the edges. Knit one row (WS).
-    k is knit and sl is slip. Slip purlwise, with the yarn in back on right-side (RS) rows and in
-    front on wrong-side (WS) rows. Carry the resting yarn up the side.
-
-    Row 1 (RS, dark): k1, *sl1, k1, sl2; repeat from * to the last stitch, k1.
-    Row 2 (WS, dark): k1, *sl2, k1, sl1; repeat from * to the last stitch, k1.
-    Row 3 (RS, light): knit.
-    Row 4 (WS, light): knit.
-    Row 5 (RS, dark): k1, *sl3, k1; repeat from * to the last stitch, k1.
-    Row 6 (WS, dark): k1, *k1, sl3; repeat from * to the last stitch, k1.
-    Row 7 (RS, light): knit.
-    Row 8 (WS, light): knit.
-    Row 9 (RS, dark): k1, *k1, sl1; repeat from * to the last stitch, k1.
-    Row 10 (WS, dark): k1, *sl1, k1; repeat from * to the last stitch, k1.
-    Row 11 (RS, light): knit.
-    Row 12 (WS, light): knit.
-    Repeat rows 1 to 12 for the pattern.
-    """
-
-  expect_printout("--repeat-up", "#...#...\n.#.#.#.#\n..#...#.\n", printed)
+  with_tool(() => {
+    run = run_command("--repeat-up", input: "#...#...\n.#.#.#.#\n..#...#.\n")
+    expect run.stdout.starts_with("8 stitches by 6 chart rows")
+    expect run == success(printouts.doubled)
+  })
 }
 
 test "a tile of the full width, from a file" with scenarios {
-  printed = """
-    16 stitches by 6 chart rows, with 17 changes.
-
-    Chart                             Changes                           Rows   Yarn
-    . . . . . # . . . . . . . # . .   L L . . L # . . L L . . L # . .   11-12  light
-    . # # # . # # # . # # # . # # #   . # # D . # # D . # # D . # # #   9-10   dark
-    . . # # . . # # . . # # . . . #   . . # # . . X # . . # # . . L #   7-8    light
-    # . # # # . # # # . # # # . . #   # . D # # . D # # . D # # . . #   5-6    dark
-    # . # # . . . . # . # # . . . .   # L # # . . . . # L # # . O . .   3-4    light
-    # . # # # # . . # . # # # # . .   D . # # # # . . D . # # # # . .   1-2    dark
-
-    # dark    D changed to dark    X locked dark
-    . light   L changed to light   O locked light
-
-    With light, cast on a multiple of 16 stitches, plus 2 for the edges. Knit one row (WS).
-    k is knit and sl is slip. Slip purlwise, with the yarn in back on right-side (RS) rows and in
-    front on wrong-side (WS) rows. Carry the resting yarn up the side.
-
-    Row 1 (RS, dark): k1, *sl2, k4, sl1, k1; repeat from * to the last stitch, k1.
-    Row 2 (WS, dark): k1, *k1, sl1, k4, sl2; repeat from * to the last stitch, k1.
-    Row 3 (RS, light): k1, *k4, sl2, k1, sl1; repeat from * to the last stitch, k1.
-    Row 4 (WS, light): k1, *sl1, k1, sl2, k4; repeat from * to the last stitch, k1.
-    Row 5 (RS, dark): k1, *k1, sl2, k3, sl1, k3, sl1, k3, sl1, k1; repeat from * to the last stitch, k1.
-    Row 6 (WS, dark): k1, *k1, sl1, k3, sl1, k3, sl1, k3, sl2, k1; repeat from * to the last stitch, k1.
-    Row 7 (RS, light): k1, *sl1, k3, sl2, k2, sl2, k2, sl2, k2; repeat from * to the last stitch, k1.
-    Row 8 (WS, light): k1, *k2, sl2, k2, sl2, k2, sl2, k3, sl1; repeat from * to the last stitch, k1.
-    Row 9 (RS, dark): k1, *k3, sl1; repeat from * to the last stitch, k1.
-    Row 10 (WS, dark): k1, *sl1, k3; repeat from * to the last stitch, k1.
-    Row 11 (RS, light): k1, *k2, sl1, k5; repeat from * to the last stitch, k1.
-    Row 12 (WS, light): k1, *k5, sl1, k2; repeat from * to the last stitch, k1.
-    Repeat rows 1 to 12 for the pattern.
+  tile = """
+    ##..##..##..##..
+    .##..##..##..###
+    ..##..X#..##..##
+    #..##..##..##..#
+    ####....####.O..
+    ..####....####..
     """
 
-  expect_printout("--repeat-up --max-run 2 tile.txt", "", printed)
+  with_tool(files: [("tile.txt", tile)], () => {
+    run = run_command("--repeat-up --max-run 2 tile.txt")
+    expect run.stdout.starts_with("16 stitches by 6 chart rows")
+    expect run == success(printouts.full_tile)
+  })
 }
 
 test "a square with a dark line along the bottom is cast on with either yarn" with scenarios {
   yarn = each("dark", "light")
-  printed = """
-    6 stitches by 5 chart rows, with 0 changes.
-
-    Chart         Changes       Rows  Yarn
-    # # # # # #   # # # # # #   9-10  dark
-    # . . # . .   # . . # . .   7-8   light
-    # # . # # #   # # . # # #   5-6   dark
-    # . . . . .   # . . . . .   3-4   light
-    # # # # # #   # # # # # #   1-2   dark
-
-    # dark    D changed to dark    X locked dark
-    . light   L changed to light   O locked light
-
-    With {yarn}, cast on a multiple of 6 stitches, plus 2 for the edges. Knit one row (WS).
-    k is knit and sl is slip. Slip purlwise, with the yarn in back on right-side (RS) rows and in
-    front on wrong-side (WS) rows. Carry the resting yarn up the side.
-
-    Row 1 (RS, dark): knit.
-    Row 2 (WS, dark): knit.
-    Row 3 (RS, light): k1, *k5, sl1; repeat from * to the last stitch, k1.
-    Row 4 (WS, light): k1, *sl1, k5; repeat from * to the last stitch, k1.
-    Row 5 (RS, dark): k1, *k3, sl1, k2; repeat from * to the last stitch, k1.
-    Row 6 (WS, dark): k1, *k2, sl1, k3; repeat from * to the last stitch, k1.
-    Row 7 (RS, light): k1, *k2, sl1; repeat from * to the last stitch, k1.
-    Row 8 (WS, light): k1, *sl1, k2; repeat from * to the last stitch, k1.
-    Row 9 (RS, dark): knit.
-    Row 10 (WS, dark): knit.
-    """
-
-  expect_printout("--cast-on {yarn}", "######\n#..#..\n##.###\n#.....\n######\n", printed)
+  with_tool(() => {
+    run = run_command("--cast-on {yarn}", input: "######\n#..#..\n##.###\n#.....\n######\n")
+    expect run.stdout.contains("With {yarn}, cast on")
+    expect run == success(printouts.square_on_dark_line(yarn))
+  })
 }
 
 test "a locked light line is cast on with light, from a file" with scenarios {
-  printed = """
-    6 stitches by 5 chart rows, with 1 change.
-
-    Chart         Changes       Rows  Yarn
-    # . . . . .   # . . L . .   9-10  light
-    # # # . # #   # # # . # #   7-8   dark
-    . . . . . .   . . . . . .   5-6   light
-    . # # # # #   . # # # # #   3-4   dark
-    . . . . . .   O O O O O O   1-2   light
-
-    # dark    D changed to dark    X locked dark
-    . light   L changed to light   O locked light
-
-    With light, cast on a multiple of 6 stitches, plus 2 for the edges. Knit one row (WS).
-    k is knit and sl is slip. Slip purlwise, with the yarn in back on right-side (RS) rows and in
-    front on wrong-side (WS) rows. Carry the resting yarn up the side.
-
-    Row 1 (RS, light): knit.
-    Row 2 (WS, light): knit.
-    Row 3 (RS, dark): k1, *k5, sl1; repeat from * to the last stitch, k1.
-    Row 4 (WS, dark): k1, *sl1, k5; repeat from * to the last stitch, k1.
-    Row 5 (RS, light): knit.
-    Row 6 (WS, light): knit.
-    Row 7 (RS, dark): k1, *k2, sl1, k3; repeat from * to the last stitch, k1.
-    Row 8 (WS, dark): k1, *k3, sl1, k2; repeat from * to the last stitch, k1.
-    Row 9 (RS, light): k1, *k5, sl1; repeat from * to the last stitch, k1.
-    Row 10 (WS, light): k1, *sl1, k5; repeat from * to the last stitch, k1.
-    """
-
   square = "#..#..\n###.##\n......\n.#####\nOOOOOO\n"
-  scenarios.run(main, autostart: false, files: [("square.txt", square)], () => {
-    expect run_command("-r 2 --cast-on light square.txt")
-      == CommandResult { exit_code: 0, stdout: "{printed}\n" }
+  with_tool(files: [("square.txt", square)], () => {
+    run = run_command("-r 2 --cast-on light square.txt")
+    expect run.stdout.contains("With light, cast on")
+    expect run == success(printouts.square_on_light_line)
   })
 }
 
 test "a chart that repeats is cast on with its bottom row's yarn" with scenarios {
-  printed = """
-    4 stitches by 4 chart rows, with 0 changes.
-
-    Chart     Changes   Rows  Yarn
-    . . # .   . . # .   7-8   light
-    # # # #   # # # #   5-6   dark
-    # . . .   # . . .   3-4   light
-    # # # #   # # # #   1-2   dark
-
-    # dark    D changed to dark    X locked dark
-    . light   L changed to light   O locked light
-
-    With dark, cast on a multiple of 4 stitches, plus 2 for the edges. Knit one row (WS).
-    k is knit and sl is slip. Slip purlwise, with the yarn in back on right-side (RS) rows and in
-    front on wrong-side (WS) rows. Carry the resting yarn up the side.
-
-    Row 1 (RS, dark): knit.
-    Row 2 (WS, dark): knit.
-    Row 3 (RS, light): k1, *k3, sl1; repeat from * to the last stitch, k1.
-    Row 4 (WS, light): k1, *sl1, k3; repeat from * to the last stitch, k1.
-    Row 5 (RS, dark): knit.
-    Row 6 (WS, dark): knit.
-    Row 7 (RS, light): k1, *k1, sl1, k2; repeat from * to the last stitch, k1.
-    Row 8 (WS, light): k1, *k2, sl1, k1; repeat from * to the last stitch, k1.
-    Repeat rows 1 to 8 for the pattern.
-    """
-
-  expect_printout("--cast-on dark --repeat-up", "..#.\n####\n#...\n####\n", printed)
+  with_tool(() => {
+    run = run_command("--cast-on dark --repeat-up", input: "..#.\n####\n#...\n####\n")
+    expect run.stdout.contains("With dark, cast on")
+    expect run == success(printouts.repeat_on_dark_edge)
+  })
 }
 
 test "a bottom row that slips needs no ridge if the other yarn is named" with scenarios {
-  printed = """
-    4 stitches by 4 chart rows, with 1 change.
-
-    Chart     Changes   Rows  Yarn
-    # . . .   # . L .   7-8   light
-    # # # .   # # # .   5-6   dark
-    . . . .   . . . .   3-4   light
-    # # . #   # # . #   1-2   dark
-
-    # dark    D changed to dark    X locked dark
-    . light   L changed to light   O locked light
-
-    With light, cast on a multiple of 4 stitches, plus 2 for the edges. Knit one row (WS).
-    k is knit and sl is slip. Slip purlwise, with the yarn in back on right-side (RS) rows and in
-    front on wrong-side (WS) rows. Carry the resting yarn up the side.
-
-    Row 1 (RS, dark): k1, *k1, sl1, k2; repeat from * to the last stitch, k1.
-    Row 2 (WS, dark): k1, *k2, sl1, k1; repeat from * to the last stitch, k1.
-    Row 3 (RS, light): knit.
-    Row 4 (WS, light): knit.
-    Row 5 (RS, dark): k1, *sl1, k3; repeat from * to the last stitch, k1.
-    Row 6 (WS, dark): k1, *k3, sl1; repeat from * to the last stitch, k1.
-    Row 7 (RS, light): k1, *k3, sl1; repeat from * to the last stitch, k1.
-    Row 8 (WS, light): k1, *sl1, k3; repeat from * to the last stitch, k1.
-    Repeat rows 1 to 8 for the pattern.
-    """
-
-  expect_printout("--repeat-up --cast-on light", "#.#.\n###.\n....\n##.#\n", printed)
+  with_tool(() => {
+    run = run_command("--repeat-up --cast-on light", input: "#.#.\n###.\n....\n##.#\n")
+    expect not run.stdout.contains("knit two rows")
+    expect run == success(printouts.repeat_on_light_edge)
+  })
 }
 
 test "locks are refused as usual, whichever yarn is named" with scenarios {
@@ -742,49 +471,17 @@ test "locks are refused as usual, whichever yarn is named" with scenarios {
 }
 
 test "spaces and tabs are skipped if there's even one light stitch" with scenarios {
-  printed = """
-    4 stitches by 2 chart rows, with 0 changes.
-
-    Chart     Changes   Rows  Yarn
-    # # # #   # # # #   3-4   dark
-    # # # .   # # # O   1-2   light
-
-    # dark    D changed to dark    X locked dark
-    . light   L changed to light   O locked light
-
-    With dark, cast on a multiple of 4 stitches, plus 2 for the edges. Knit one row (WS).
-    k is knit and sl is slip. Slip purlwise, with the yarn in back on right-side (RS) rows and in
-    front on wrong-side (WS) rows. Carry the resting yarn up the side.
-
-    Row 1 (RS, light): k1, *k1, sl3; repeat from * to the last stitch, k1.
-    Row 2 (WS, light): k1, *sl3, k1; repeat from * to the last stitch, k1.
-    Row 3 (RS, dark): knit.
-    Row 4 (WS, dark): knit.
-    """
-
-  expect_printout("", "# # # #\n# #\t# o\n", printed)
+  with_tool(() => {
+    run = run_command("", input: "# # # #\n# #\t# o\n")
+    expect printed_marks(run) == ["###O", "####"]
+    expect run == success(printouts.spaces_skipped)
+  })
 }
 
 test "a dark picture with no spaces or tabs is charted" with scenarios {
-  printed = """
-    4 stitches by 2 chart rows, with 1 change.
-
-    Chart     Changes   Rows  Yarn
-    . # # #   L # # #   3-4   light
-    # # # #   # # # #   1-2   dark
-
-    # dark    D changed to dark    X locked dark
-    . light   L changed to light   O locked light
-
-    With light, cast on a multiple of 4 stitches, plus 2 for the edges. Knit one row (WS).
-    k is knit and sl is slip. Slip purlwise, with the yarn in back on right-side (RS) rows and in
-    front on wrong-side (WS) rows. Carry the resting yarn up the side.
-
-    Row 1 (RS, dark): knit.
-    Row 2 (WS, dark): knit.
-    Row 3 (RS, light): k1, *sl3, k1; repeat from * to the last stitch, k1.
-    Row 4 (WS, light): k1, *k1, sl3; repeat from * to the last stitch, k1.
-    """
-
-  expect_printout("", "####\r\n\r\n####\r\n", printed)
+  with_tool(() => {
+    run = run_command("", input: "####\r\n\r\n####\r\n")
+    expect printed_marks(run) == ["####", "L###"]
+    expect run == success(printouts.all_dark)
+  })
 }
