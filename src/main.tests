@@ -1,8 +1,8 @@
 // These tests run the real main on a simulated machine.
 import server/scenarios { CommandResult, run_command, start_command }
+import ./command/job { Job }
 import ./command/printouts
-import ./command/tool { printed_chart, printed_marks, refusal, success, with_tool }
-import ./knitter
+import ./command/tool { printed_marks, refusal, success, with_tool }
 import ./model
 import ./plain_drawing
 import ./plain_instructions
@@ -109,46 +109,6 @@ test "a bad picture is refused without waiting for the rest of it" (
   })
 }
 
-// Checks all that's printed against the picture alone. Returns false if the locks were refused.
-fn knit_as_printed(
-  typed: model.Grid,
-  max_run: MaxRun,
-  repeats: Bool = false,
-  cast_on: Color? = none,
-) -> Bool {
-  var options = if repeats { "--repeat-up" } else { "" }
-  if cast_on is some(yarn) { options.add(" --cast-on {yarn.name}") }
-  run = run_command("-r {max_run} {options}", input: model.drawing(typed))
-  (grid, passes) = if repeats { (model.tile(typed), 3) } else { (typed, 1) }
-  knitted = List.filled(passes, grid).join([])
-  if [true, false].all(starts_dark => model.clash(knitted, starts_dark, max_run) is not none) {
-    expect run.exit_code == 1 and run.stdout == ""
-    return false
-  }
-
-  expect run.exit_code == 0
-  lines = run.stdout.lines()
-  chart = printed_chart(run)
-  expect chart.size == grid.size
-  expect knitter.knit(lines, 3 * grid[0].size, max_run, passes, cast_on)
-    == List.filled(passes, chart.map(row => row.repeat(3))).join([])
-
-  (wanted, charted) = (grid.join(""), chart.join(""))
-  marks = printed_marks(run).join("")
-  expect marks.size == wanted.size
-  for at, mark in marks.bytes {
-    if model.is_dark(charted[at]) == model.is_dark(wanted[at]) {
-      expect mark == wanted[at]
-    } else {
-      expect wanted[at] is '#' | '.'
-      expect mark == if charted[at] == '#' { u8('D') } else { 'L' }
-    }
-  }
-
-  expect lines[0].contains("with {model.differences(wanted, charted).with_commas()} change")
-  true
-}
-
 // Locks some stitches in every other row, too far apart to clash if they may be slipped at all.
 fn with_scattered_locks(grid: model.Grid) -> model.Grid {
   List.filled_by(grid.size, row => {
@@ -174,9 +134,10 @@ test "the instructions knit the printed chart, whose marks show just what change
 ) with scenarios {
   grid = model.random_grid(seed, width, height, 0)
   with_tool(() => {
-    expect knit_as_printed(grid, max_run)
-    expect knit_as_printed(with_scattered_locks(grid), max(max_run, 1))
-    _ = knit_as_printed(model.random_grid(seed, width, height, lock_percent), max_run)
+    Job { typed: grid, max_run }.expect_knitted()
+    Job { typed: with_scattered_locks(grid), max_run: max(max_run, 1) }.expect_knitted()
+    locked = model.random_grid(seed, width, height, lock_percent)
+    Job { typed: locked, max_run }.expect_knitted_or_refused()
   })
 }
 
@@ -188,9 +149,10 @@ test "the instructions of a chart that repeats can be knitted again and again" (
   lock_percent: LockPercent,
 ) with scenarios {
   with_tool(() => {
-    expect knit_as_printed(model.random_grid(seed, width, height, 0), max_run, repeats: true)
+    unlocked = model.random_grid(seed, width, height, 0)
+    Job { typed: unlocked, max_run, repeats: true }.expect_knitted()
     locked = model.random_grid(seed, width, height, lock_percent)
-    _ = knit_as_printed(locked, max_run, repeats: true)
+    Job { typed: locked, max_run, repeats: true }.expect_knitted_or_refused()
   })
 }
 
@@ -203,7 +165,9 @@ test "the instructions knit the chart from a cast-on in either yarn" (
 ) with scenarios {
   grid = model.random_grid(seed, width, height, 0)
   with_tool(() => {
-    for yarn in Color.all { expect knit_as_printed(grid, max_run, repeats, yarn) }
+    for cast_on in Color.all {
+      Job { typed: grid, max_run, repeats, cast_on }.expect_knitted()
+    }
   })
 }
 
@@ -215,12 +179,11 @@ test "--cast-on changes nothing but the rows before row 1" (
   lock_percent: LockPercent,
   repeats: Bool,
 ) with scenarios {
-  input = model.drawing(model.random_grid(seed, width, height, lock_percent))
-  options = "-r {max_run} {if repeats { "--repeat-up" } else { "" }}"
+  job = Job { typed: model.random_grid(seed, width, height, lock_percent), max_run, repeats }
   with_tool(() => {
-    usual = run_command(options, input: input)
+    usual = job.run()
     for yarn in Color.all {
-      named = run_command("--cast-on {yarn.name} {options}", input: input)
+      named = Job { ..job, cast_on: yarn }.run()
       if usual.exit_code != 0 or usual.stdout.contains("With {yarn.name}, cast on") {
         expect named == usual
         continue
@@ -247,7 +210,7 @@ test "the instructions knit a scarf of several pages, with its locks" with scena
     model.worn_stripes(3, 13, 2500, 0)
   }
 
-  with_tool(() => { expect knit_as_printed(with_scattered_locks(grid), 3) })
+  with_tool(() => Job { typed: with_scattered_locks(grid), max_run: 3 }.expect_knitted())
 }
 
 test "a picture of several pages prints as the plain versions would" with scenarios {
