@@ -6,6 +6,9 @@ import ../picture { Color }
 import ../stitches { MaxRun }
 import ./tool { printed_chart, printed_marks }
 
+pub type Height = Int where 1 <= it <= 12
+pub type LockPercent = Int where 0 <= it <= 30
+
 // A picture, and the options that it's charted with.
 pub data Job { typed: Grid, max_run: MaxRun, repeats: Bool = false, cast_on: Color? = none }
 
