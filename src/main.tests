@@ -2,7 +2,8 @@
 // --cast-on each have their tests in src/command/.
 import server/scenarios { CommandResult, run_command }
 import ./command/job { Height, Job, LockPercent }
-import ./command/tool { refusal, with_tool }
+import ./command/printouts
+import ./command/tool { printed_marks, refusal, success, with_tool }
 import ./model
 import ./plain_drawing
 import ./plain_instructions
@@ -18,6 +19,15 @@ test "the options come in any order" with scenarios {
   })
 }
 
+test "of an option that's given twice, the last is read" with scenarios {
+  with_tool(() => {
+    input = "##...##\n#######\n.......\n"
+    run = run_command("-r 0 --cast-on light -r 2 --cast-on dark", input: input)
+    expect run == run_command("-r 2 --cast-on dark", input: input)
+    expect run == success(printouts.last_options)
+  })
+}
+
 test "the limit on runs is 3, unless another is given" with scenarios {
   with_tool(() => {
     plain = "............\n............\n"
@@ -30,9 +40,18 @@ test "the limit on runs is 3, unless another is given" with scenarios {
   })
 }
 
-test "locks that can't be knitted are explained for both yarns" with scenarios {
+test "a row is never all slipped, even at the highest limit" with scenarios {
   with_tool(() => {
-    expect run_command("", input: ".....\n.X...\n.O...\n.....\nXX.XX") == refusal(
+    run = run_command("--max-run 15", input: "......\n......\n")
+    expect printed_marks(run).first() == "D....."
+    expect run == success(printouts.highest_limit)
+  })
+}
+
+test "locks that can't be knitted are explained for both yarns" with scenarios {
+  input = ".....\n.X...\n.O...\n.....\nXX.XX" + each("", "\n")
+  with_tool(() => {
+    expect run_command("", input: input) == refusal(
       1,
       "no chart can keep these locks. "
         + "With dark yarn in the bottom row, stitch 2 would be slipped in both rows 2 and 3. "

@@ -51,6 +51,24 @@ test "a bottom row that slips needs no ridge if the other yarn is named" with sc
   })
 }
 
+test "a bottom row that slips gets a ridge if its own yarn is named" with scenarios {
+  diamond = "........\n...##...\n..####..\n.######.\n..####..\n...##...\n"
+  with_tool(files: [("diamond.txt", diamond)], () => {
+    run = run_command("--cast-on dark diamond.txt")
+    expect run.stdout.contains("With light, knit two rows")
+    expect run == success(printouts.diamond_on_ridge)
+  })
+}
+
+test "a doubled chart gets a ridge too, which isn't among the rows to repeat" with scenarios {
+  with_tool(() => {
+    run = run_command("--repeat-up --cast-on dark", input: "#..#..\n......\n.##.##\n")
+    expect run.stdout.contains("With light, knit two rows")
+    expect run.stdout.ends_with("Repeat rows 1 to 12 for the pattern.\n")
+    expect run == success(printouts.doubled_on_ridge)
+  })
+}
+
 test "the instructions knit the chart from a cast-on in either yarn" (
   seed: u64,
   width: Width,

@@ -48,6 +48,45 @@ pub const all_dark = """
   Row 4 (WS, light): k1, *k1, sl3; repeat from * to the last stitch, k1.
   """
 
+pub const untidy_text = """
+  5 stitches by 3 chart rows, with 2 changes.
+
+  Chart       Changes     Rows  Yarn
+  # . # # .   X . D # .   5-6   dark
+  . . # . .   . O # L .   3-4   light
+  # . # . #   # . # . X   1-2   dark
+
+  {key}
+
+  With light, cast on a multiple of 5 stitches, plus 2 for the edges. Knit one row (WS).
+  {advice}
+
+  Row 1 (RS, dark): k1, *k1, sl1, k1, sl1, k1; repeat from * to the last stitch, k1.
+  Row 2 (WS, dark): k1, *k1, sl1, k1, sl1, k1; repeat from * to the last stitch, k1.
+  Row 3 (RS, light): k1, *k2, sl1, k2; repeat from * to the last stitch, k1.
+  Row 4 (WS, light): k1, *k2, sl1, k2; repeat from * to the last stitch, k1.
+  Row 5 (RS, dark): k1, *sl1, k2, sl1, k1; repeat from * to the last stitch, k1.
+  Row 6 (WS, dark): k1, *k1, sl1, k2, sl1; repeat from * to the last stitch, k1.
+  """
+
+pub const highest_limit = """
+  6 stitches by 2 chart rows, with 1 change.
+
+  Chart         Changes       Rows  Yarn
+  . . . . . .   . . . . . .   3-4   light
+  # . . . . .   D . . . . .   1-2   dark
+
+  {key}
+
+  With light, cast on a multiple of 6 stitches, plus 2 for the edges. Knit one row (WS).
+  {advice}
+
+  Row 1 (RS, dark): k1, *sl5, k1; repeat from * to the last stitch, k1.
+  Row 2 (WS, dark): k1, *k1, sl5; repeat from * to the last stitch, k1.
+  Row 3 (RS, light): knit.
+  Row 4 (WS, light): knit.
+  """
+
 // With --repeat-up
 
 pub const top_gives_way = """
@@ -319,4 +358,89 @@ pub const repeat_on_light_edge = """
   Row 7 (RS, light): k1, *k3, sl1; repeat from * to the last stitch, k1.
   Row 8 (WS, light): k1, *sl1, k3; repeat from * to the last stitch, k1.
   Repeat rows 1 to 8 for the pattern.
+  """
+
+pub const diamond_on_ridge = """
+  8 stitches by 6 chart rows, with 6 changes.
+
+  Chart             Changes           Rows   Yarn
+  . . . . . . . .   . . . . . . . .   11-12  light
+  # . # # # . . .   D . D # # . . .   9-10   dark
+  . . # # # . . .   . . # # # L . .   7-8    light
+  . # # # # # # .   . # # # # # # .   5-6    dark
+  . . . # # . . .   . . L # # L . .   3-4    light
+  # . . # # . . .   D . . # # . . .   1-2    dark
+
+  {key}
+
+  With dark, cast on a multiple of 8 stitches, plus 2 for the edges. Knit one row (WS).
+  With light, knit two rows (RS, then WS), so that row 1 has light stitches to slip.
+  {advice}
+
+  Row 1 (RS, dark): k1, *sl3, k2, sl2, k1; repeat from * to the last stitch, k1.
+  Row 2 (WS, dark): k1, *k1, sl2, k2, sl3; repeat from * to the last stitch, k1.
+  Row 3 (RS, light): k1, *k3, sl2, k3; repeat from * to the last stitch, k1.
+  Row 4 (WS, light): k1, *k3, sl2, k3; repeat from * to the last stitch, k1.
+  Row 5 (RS, dark): k1, *sl1, k6, sl1; repeat from * to the last stitch, k1.
+  Row 6 (WS, dark): k1, *sl1, k6, sl1; repeat from * to the last stitch, k1.
+  Row 7 (RS, light): k1, *k3, sl3, k2; repeat from * to the last stitch, k1.
+  Row 8 (WS, light): k1, *k2, sl3, k3; repeat from * to the last stitch, k1.
+  Row 9 (RS, dark): k1, *sl3, k3, sl1, k1; repeat from * to the last stitch, k1.
+  Row 10 (WS, dark): k1, *k1, sl1, k3, sl3; repeat from * to the last stitch, k1.
+  Row 11 (RS, light): knit.
+  Row 12 (WS, light): knit.
+  """
+
+pub const doubled_on_ridge = """
+  6 stitches by 6 chart rows, with 8 changes.
+  The picture has an odd number of rows, so the chart holds it twice. Add or drop a row to avoid that.
+
+  Chart         Changes       Rows   Yarn
+  . . . . . .   L . . L . .   11-12  light
+  # . # . . .   D . D . . .   9-10   dark
+  . . . . . .   . L L . L L   7-8    light
+  # . . # . .   # . . # . .   5-6    dark
+  . . . . . .   . . . . . .   3-4    light
+  . # # . # #   . # # . # #   1-2    dark
+
+  {key}
+
+  With dark, cast on a multiple of 6 stitches, plus 2 for the edges. Knit one row (WS).
+  With light, knit two rows (RS, then WS), so that row 1 has light stitches to slip.
+  {advice}
+
+  Row 1 (RS, dark): k1, *k2, sl1; repeat from * to the last stitch, k1.
+  Row 2 (WS, dark): k1, *sl1, k2; repeat from * to the last stitch, k1.
+  Row 3 (RS, light): knit.
+  Row 4 (WS, light): knit.
+  Row 5 (RS, dark): k1, *sl2, k1; repeat from * to the last stitch, k1.
+  Row 6 (WS, dark): k1, *k1, sl2; repeat from * to the last stitch, k1.
+  Row 7 (RS, light): knit.
+  Row 8 (WS, light): knit.
+  Row 9 (RS, dark): k1, *sl3, k1, sl1, k1; repeat from * to the last stitch, k1.
+  Row 10 (WS, dark): k1, *k1, sl1, k1, sl3; repeat from * to the last stitch, k1.
+  Row 11 (RS, light): knit.
+  Row 12 (WS, light): knit.
+  Repeat rows 1 to 12 for the pattern.
+  """
+
+pub const last_options = """
+  7 stitches by 3 chart rows, with 1 change.
+
+  Chart           Changes         Rows  Yarn
+  . # . . . # #   L # . . . # #   5-6   light
+  # # # # # # #   # # # # # # #   3-4   dark
+  . . . . . . .   . . . . . . .   1-2   light
+
+  {key}
+
+  With dark, cast on a multiple of 7 stitches, plus 2 for the edges. Knit one row (WS).
+  {advice}
+
+  Row 1 (RS, light): knit.
+  Row 2 (WS, light): knit.
+  Row 3 (RS, dark): knit.
+  Row 4 (WS, dark): knit.
+  Row 5 (RS, light): k1, *sl2, k3, sl1, k1; repeat from * to the last stitch, k1.
+  Row 6 (WS, light): k1, *k1, sl1, k3, sl2; repeat from * to the last stitch, k1.
   """

@@ -15,6 +15,14 @@ test "the picture comes from a file or from standard input" with scenarios {
   })
 }
 
+test "a picture may have a byte-order mark, CR LF, blank lines and small letters" with scenarios {
+  with_tool(() => {
+    run = run_command("-", input: "\u{feff}x..#.\r\n\r\n.o##.\r\n#.#.X")
+    expect printed_marks(run) == ["#.#.X", ".O#L.", "X.D#."]
+    expect run == success(printouts.untidy_text)
+  })
+}
+
 test "a picture that can't be read is refused" with scenarios {
   with_tool(() => {
     expect run_command("x") == refusal(2, "\"x\": no such file or folder")
@@ -26,6 +34,17 @@ test "a picture that can't be read is refused" with scenarios {
       2,
       "line 1, column 2: a stitch is # (dark), . (light), X (locked dark) or O (locked light)",
     )
+  })
+}
+
+test "the first mistake is reported, by a place that counts blank lines and spaces" with scenarios {
+  with_tool(() => {
+    expect run_command("", input: "##.\n\n# ?#\n#\n") == refusal(
+      2,
+      "line 3, column 3: a stitch is # (dark), . (light), X (locked dark) or O (locked light)",
+    )
+    expect run_command("", input: "#.#.#.#.#.#.#.#.\n#.#.#.#.#.#.#.#.#\n")
+      == refusal(2, "line 2 has more than 16 stitches")
   })
 }
 
