@@ -1,32 +1,16 @@
-import random
-import ./stitches { has_long_run }
+import ./random_rings { masks_of, random_ring }
 
 const width = 4
 
-// A few rows have to slip a stitch, which their neighbors then may not.
-fn random_ring(seed: u64, height: Int) -> List<Choices> {
-  var rng = random.new(seed)
-  var ring =
-    List.filled_by(height, _ => Choices { forced: 0, allowed: u16(rng.below(16) | rng.below(16)) })
-  for row in 0..height {
-    if rng.below(4) > 0 { continue }
-    ring[row].forced = ring[row].allowed & (u16(1) << rng.below(width))
-    for other in [row + 1, row + height - 1] { ring[other % height].allowed &= ~ring[row].forced }
-  }
-
-  ring
+fn small_ring(seed: u64, height: Int) -> List<Choices> {
+  random_ring(seed, width, height, hole_percent: 25, forced_one_in: 4)
 }
 
 // Tries every mask of every row. The row `open`, if there is one, needn't fit on the row below.
 fn plain_score(ring: [Choices], max_run: Count, open: Int?) -> (Int, Stitches) {
   var charts: List<List<Stitches>> = [[]]
   for choices in ring {
-    masks = List.filled_by(1 << width, mask => u16(mask)).filter(mask => {
-      mask & ~choices.allowed == 0
-        and choices.forced & ~mask == 0
-        and not has_long_run(mask, width, max_run)
-    })
-
+    masks = masks_of(choices, width, max_run)
     charts = charts.flat_map(chart => masks.map(mask => chart + [mask]))
   }
 
@@ -52,7 +36,7 @@ fn score_of(rows: RowTable, ring: [Choices], row: Size) -> (Int, Stitches) {
 type Count = Int where 1 <= it <= 3
 
 test "a ring can be opened below any row" (seed: u64, extra_rows: Count, max_run: Count) {
-  ring = random_ring(seed, 1 + extra_rows)
+  ring = small_ring(seed, 1 + extra_rows)
   rows = RowTable.new(width, max_run)
   for row in 0..ring.size {
     expect score_of(rows, ring, row) == plain_score(ring, max_run, row)
@@ -60,7 +44,7 @@ test "a ring can be opened below any row" (seed: u64, extra_rows: Count, max_run
 }
 
 test "opening a ring costs nothing where no stitch is in contest" (seed: u64, max_run: Count) {
-  ring = random_ring(seed, 4)
+  ring = small_ring(seed, 4)
   link = weakest_link(ring)
   settled = narrowed(ring, Link { ..link, upper: ~link.contested() })
   expect score_of(RowTable.new(width, max_run), settled, link.row)

@@ -1,4 +1,4 @@
-import ./random_rings { contested_ring }
+import ./random_rings { random_ring }
 import ./stitches { MaxRun, Width }
 
 fn expect_same_outcome(width: Width, max_run: MaxRun, candidates: [Candidate]) {
@@ -18,7 +18,7 @@ test "both searches choose the same candidate and top row, ties included" (
 ) {
   for hole_percent in [0, 4, 15, 50] {
     candidates: List<Candidate> = List.filled_by(2, rank => Candidate {
-      ring: contested_ring(seed ^ u64(rank), width, 2 * pairs, hole_percent),
+      ring: random_ring(seed ^ u64(rank), width, 2 * pairs, hole_percent),
       drawn_knits: 16,
     })
 
@@ -29,7 +29,7 @@ test "both searches choose the same candidate and top row, ties included" (
 test "both searches agree at the full width, and at any limit" {
   set_time_limit(120s)
   max_run: MaxRun = each(1, 2, 3, 7, 15)
-  candidate = Candidate { ring: contested_ring(u64(max_run), 16, 10, 12), drawn_knits: 0 }
+  candidate = Candidate { ring: random_ring(u64(max_run), 16, 10, 12), drawn_knits: 0 }
   expect_same_outcome(16, max_run, [candidate, candidate])
 }
 

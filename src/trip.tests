@@ -1,22 +1,14 @@
 import random
-import ./random_rings { contested_ring }
+import ./random_rings { masks_of, random_ring }
 
 type Small = Int where 1 <= it <= 5
 type Height = Int where 2 <= it <= 9
-
-fn masks_of(limit: Limit, choices: Choices) -> List<Stitches> {
-  List.filled_by(1 << limit.width, mask => u16(mask)).filter(mask => {
-    mask & ~choices.allowed == 0
-      and choices.forced & ~mask == 0
-      and not has_long_run(mask, limit.width, limit.max_run)
-  })
-}
 
 // Tries every mask of each row on every mask of the row below, from one top row back to the same.
 fn plain_knits(limit: Limit, ring: [Choices], top: Stitches) -> Int {
   var ends: List<(Stitches, Int)> = [(top, 0)]
   for choices in ring {
-    ends = masks_of(limit, choices).filter_map(mask => {
+    ends = masks_of(choices, limit.width, limit.max_run).filter_map(mask => {
       (
         mask,
         (try ends.filter(end => end.0 & mask == 0).map(end => end.1).min()) + (~mask).count_ones(),
@@ -34,11 +26,11 @@ test "a bound is never too high, and is exact for a mask that goes alone" (
   height: Height,
   goes_up: Bool,
 ) {
-  (limit, ring) = (Limit { width, max_run }, contested_ring(seed, width, height, 15))
+  (limit, ring) = (Limit { width, max_run }, random_ring(seed, width, height, 15))
   costs = list_costs(limit)
   var rng = random.new(seed)
   together = go_around(limit, costs, ring, goes_up, costs.map(_ => u8(rng.below(4))))
-  for top in masks_of(limit, ring[height - 1]) {
+  for top in masks_of(ring[height - 1], width, max_run) {
     handicaps = List.filled_by(costs.size, mask => if mask == top { u8(7) } else { out_of_reach })
     exact = plain_knits(limit, ring, top)
     expect together.least_knits(top) <= exact
@@ -54,14 +46,14 @@ test "the trip back is exact for every mask, if the two ends have no bearing on 
   goes_up: Bool,
 ) {
   limit = Limit { width, max_run }
-  var ring = contested_ring(seed, width, height + 1, 15)
+  var ring = random_ring(seed, width, height + 1, 15)
   ring[(height - 1) / 2] = Choices { forced: 0, allowed: 0 }
 
   costs = list_costs(limit)
   out = go_around(limit, costs, ring, goes_up, List.filled(costs.size, u8(0)))
   handicaps = List.filled_by(costs.size, mask => out.handicap_back(u16(mask)))
   back = go_around(limit, costs, ring, not goes_up, handicaps)
-  for top in masks_of(limit, ring[height]) {
+  for top in masks_of(ring[height], width, max_run) {
     expect back.least_knits(top) == plain_knits(limit, ring, top)
   }
 }
