@@ -2,6 +2,7 @@ import ./chart { Design }
 import ./knitter
 import ./page { room }
 import ./picture { Color, Picture, Row }
+import ./samples { chart_of_every_mask }
 
 fn write(chart: Chart, cast_on: Color? = none) -> Text {
   var page = Page.new(room * chart.slips.size)
@@ -60,14 +61,9 @@ test "the knitter makes any bottom row, whichever yarn is cast on" {
 test "the knitter makes every mask of every width, in both yarns" {
   set_time_limit(120s)
   width: Width = each(1..=16)
-  first_yarn = each(Color.all)
-
-  // A row that slips nothing goes on top of each.
-  slips = List.filled_by(2 * Int(whole_row(width)), row => u16(row / 2 * (1 - row % 2)))
-  picture = Picture { width, rows: List.filled(slips.size, Row { dark: 0, locked: 0 }) }
-  chart = Chart.of(Design { picture, first_yarn, max_run: 15 }, slips) else panic("it's legal")
+  chart = chart_of_every_mask(width, each(Color.all))
   fabric = knitter.knit(write(chart).lines(), 2 * width, 15)
-  expect fabric.size == slips.size
+  expect fabric.size == chart.slips.size
   for row, loops in fabric {
     for at, symbol in loops.bytes {
       expect (symbol == '#') == (chart.color(row, width - 1 - at % width) is :dark)

@@ -10,6 +10,18 @@ pub fn is_dark(symbol: u8) -> Bool { symbol is '#' | 'X' }
 
 fn is_locked(symbol: u8) -> Bool { symbol is 'X' | 'O' }
 
+// Lists every grid of this size that can be drawn with these symbols.
+pub fn every_grid(width: Int, height: Int, symbols: Str) -> List<Grid> {
+  var texts: List<Text> = [""]
+  for _ in 0..width * height {
+    texts = texts.flat_map(text => symbols.char_list().map(symbol => "{text}{symbol}"))
+  }
+
+  texts.map(text => List.filled_by(height, row => copy text[row * width..(row + 1) * width]))
+}
+
+expect every_grid(1, 2, "#.") == [["#", "#"], ["#", "."], [".", "#"], [".", "."]]
+
 // Each row leans toward one color by its own amount, so that long runs and stripes are common.
 pub fn random_grid(seed: u64, width: Int, height: Int, lock_percent: Int) -> Grid {
   var rng = random.new(seed), grid = List<Text>()
@@ -221,7 +233,7 @@ pub fn clash(picture: Grid, starts_dark: Bool, max_run: Int) -> Text? {
 }
 
 // The same for a picture that's knitted three times over, in the lines of its one copy.
-pub fn repeating_clash(picture: Grid, starts_dark: Bool, max_run: Int) -> Text? {
+fn repeating_clash(picture: Grid, starts_dark: Bool, max_run: Int) -> Text? {
   said = try clash(picture + picture + picture, starts_dark, max_run)
   var words = List<Text>()
   for word in said.words() {
@@ -232,6 +244,22 @@ pub fn repeating_clash(picture: Grid, starts_dark: Bool, max_run: Int) -> Text? 
   }
 
   words.join(" ")
+}
+
+// Returns what's said of locks that clash in both yarns, or none if either can keep them.
+pub fn refusal(picture: Grid, max_run: Int, repeats: Bool = false) -> Text? {
+  clashes = [true, false].filter_map(starts_dark => {
+    if repeats {
+      repeating_clash(picture, starts_dark, max_run)
+    } else {
+      clash(picture, starts_dark, max_run)
+    }
+  })
+
+  [dark, light] = clashes else return none
+  ending = if repeats and picture.size % 2 == 1 { doubling_note } else { "" }
+  "no chart can keep these locks. With dark yarn in the bottom row, {dark}. "
+    + "With light, {light}. Count from the picture's top left.{ending}"
 }
 
 // What a refusal ends with, if the picture was doubled.

@@ -1,13 +1,13 @@
 import ./chart { Chart, Design, Repeat }
 import ./model
-import ./picture { Picture, Row }
 import ./plain_drawing
 import ./plain_instructions
+import ./samples { chart_of_every_mask, picture_of }
 import ./search
-import ./stitches { MaxRun, Width, whole_row }
+import ./stitches { MaxRun, Width }
 
 fn expect_plain_text(grid: model.Grid, max_run: MaxRun, page_size: Size, cast_on: Color? = none) {
-  chart = search.nearest_chart(Picture.parse(model.drawing(grid)), max_run) catch _ { return }
+  chart = search.nearest_chart(picture_of(grid), max_run) catch _ { return }
   expect_plain_chart(chart, page_size, cast_on)
 }
 
@@ -50,18 +50,12 @@ test "the plain versions print the same as the row numbers grow" {
 
 test "the plain versions print the same for every mask" {
   set_time_limit(120s)
-  width: Width = each(1..=16)
-
-  // A row that slips nothing goes on top of each.
-  slips = List.filled_by(2 * Int(whole_row(width)), row => u16(row / 2 * (1 - row % 2)))
-  picture = Picture { width, rows: List.filled(slips.size, Row { dark: 0, locked: 0 }) }
-  chart = Chart.of(Design { picture, first_yarn: :dark, max_run: 15 }, slips)
-  expect_plain_chart(chart else panic("it's legal"), 1024)
+  expect_plain_chart(chart_of_every_mask(each(1..=16), :dark), 1024)
 }
 
 test "the plain versions print the same for a chart that repeats, wherever a page ends" {
   (height, capacity) = (each(2, 500), each(1, 7, 1024))
-  picture = Picture.parse(model.drawing(model.random_grid(1, 16, height, 0)))
+  picture = picture_of(model.random_grid(1, 16, height, 0))
   design = Design { picture, first_yarn: :dark, max_run: 3 }
   chart = Chart.of(design, List.filled(height, u16(0)), each(Repeat.upward, :doubled))
   expect_plain_chart(chart else panic("it's legal"), capacity)

@@ -1,11 +1,12 @@
 import ./model { Grid }
 import ./plain_drawing { grid_of }
+import ./samples { picture_of }
 import ./search
 import ./stitches { Width }
 
 // Returns the chart and whether it starts with dark, or none for a refusal.
 fn found(grid: Grid, max_run: MaxRun) -> (Grid, Bool)? {
-  picture = Picture.parse(model.drawing(grid))
+  picture = picture_of(grid)
   chart = nearest_chart(picture, max_run) catch _ { return none }
   (grid_of(chart), chart.design.first_yarn is :dark)
 }
@@ -13,12 +14,7 @@ fn found(grid: Grid, max_run: MaxRun) -> (Grid, Bool)? {
 test "every picture of six stitches, with every choice of locks" {
   set_time_limit(120s)
   width = each(1, 3)
-  for number in 0..1 << 12 {
-    var grid = List.filled<Text>(6 / width, "")
-    for at in 0..6 {
-      grid[at / width].push_char(Char("#.XO"[(number >> (2 * at)) & 3]))
-    }
-
+  for grid in model.every_grid(width, 6 / width, "#.XO") {
     expect found(grid, 1) == model.chosen_chart(grid, 1, repeats: true)
   }
 }
@@ -69,7 +65,7 @@ test "the ordinary chart is chosen if it repeats, and is never further off" (
 ) {
   stripes = in_wrong_yarns(model.worn_stripes(seed, width, 2 * height, 0))
   for grid in [model.random_grid(seed, width, 30 * height, 0), stripes] {
-    picture = Picture.parse(model.drawing(grid))
+    picture = picture_of(grid)
     (once, repeating) = (search.nearest_chart(picture, max_run), nearest_chart(picture, max_run))
     expect once.change_count() <= repeating.change_count()
     if model.can_repeat(grid_of(once), once.design.first_yarn is :dark) {
@@ -87,33 +83,9 @@ test "it takes as many changes, whichever row of the pattern is at the bottom" (
   stripes = in_wrong_yarns(model.worn_stripes(seed, width, 2 * height, 0))
   for grid in [model.random_grid(seed, width, height, 0), stripes] {
     counts = List.filled_by(grid.size, start => {
-      turned = model.drawing(grid[start..] + grid[..start])
-      nearest_chart(Picture.parse(turned), max_run).change_count()
+      nearest_chart(picture_of(grid[start..] + grid[..start]), max_run).change_count()
     })
 
     expect counts.min() == counts.max()
-  }
-}
-
-test "a refusal names a clash for each yarn, in the rows that were typed" (
-  seed: u64,
-  width: Width,
-  height: Height,
-  max_run: MaxRun,
-) {
-  for lock_percent in [10, 30, 60] {
-    grid = model.random_grid(seed, width, height, lock_percent)
-    dark = model.repeating_clash(grid, true, max_run)
-    light = model.repeating_clash(grid, false, max_run)
-    picture = Picture.parse(model.drawing(grid))
-    _ = nearest_chart(picture, max_run) catch refusal {
-      expect refusal.message()
-        == "no chart can keep these locks. With dark yarn in the bottom row, {dark else "none"}. "
-          + "With light, {light else "none"}. Count from the picture's top left."
-          + if height % 2 == 1 { model.doubling_note } else { "" }
-      continue
-    }
-
-    expect dark is none or light is none
   }
 }

@@ -1,6 +1,7 @@
 import ./dense_search
 import ./model { Grid }
 import ./plain_drawing { grid_of }
+import ./samples { picture_of }
 import ./stitches { Width }
 
 type Narrow = Int where 1 <= it <= 7
@@ -19,7 +20,7 @@ fn fit(design: Design, band_height: BandHeight = 256, part_height: Size = 4096) 
 
 // Has the model check that the chart is legal, and count its changes. Returns none for a refusal.
 fn changes_found(grid: Grid, max_run: MaxRun) -> Int? {
-  picture = Picture.parse(model.drawing(grid))
+  picture = picture_of(grid)
   chart = nearest_chart(picture, max_run) catch _ { return none }
   expect model.is_legal(grid, grid_of(chart), chart.design.first_yarn is :dark, max_run)
   expect chart.change_count() == model.differences(grid.join(""), grid_of(chart).join(""))
@@ -52,12 +53,7 @@ test "no legal chart is nearer, up to the full width" {
 
 test "every picture of six stitches, with every choice of locks" {
   width = each(1, 2, 3)
-  for number in 0..1 << 12 {
-    var grid = List.filled<Text>(6 / width, "")
-    for at in 0..6 {
-      grid[at / width].push_char(Char("#.XO"[(number >> (2 * at)) & 3]))
-    }
-
+  for grid in model.every_grid(width, 6 / width, "#.XO") {
     expect changes_found(grid, 1) == with_best_yarn(dark => model.fewest_changes(grid, dark, 1))
   }
 }
@@ -68,7 +64,7 @@ test "a chart is its own nearest chart, even with every stitch locked" (
   height: Height,
   max_run: MaxRun,
 ) {
-  picture = Picture.parse(model.drawing(model.random_grid(seed, width, height, 0)))
+  picture = picture_of(model.random_grid(seed, width, height, 0))
   grid = grid_of(nearest_chart(picture, max_run))
   expect changes_found(grid, max_run) == 0
   expect changes_found(grid.map(row => row.replace("#", "X").replace(".", "O")), max_run) == 0
@@ -81,7 +77,7 @@ test "the bottom row takes the yarn that needs fewer changes, or dark in a tie" 
 }
 
 fn expect_chosen_as_in_notes(grid: Grid, max_run: MaxRun) {
-  picture = Picture.parse(model.drawing(grid))
+  picture = picture_of(grid)
   expected = model.chosen_chart(grid, max_run)
   chart = nearest_chart(picture, max_run) catch _ {
     expect expected is none
@@ -106,18 +102,14 @@ test "of equally near charts, the one with the earliest change is chosen" (
 
 test "the choice among equally near charts, for every picture of eight stitches" {
   (width, max_run) = each((2, 1), (4, 1), (4, 2), (8, 1), (8, 2))
-  for number in 0..1 << 8 {
-    var grid = List.filled<Text>(8 / width, "")
-    for at in 0..8 { grid[at / width].push_char(Char("#."[(number >> at) & 1])) }
-    expect_chosen_as_in_notes(grid, max_run)
-  }
+  for grid in model.every_grid(width, 8 / width, "#.") { expect_chosen_as_in_notes(grid, max_run) }
 }
 
 test "stripes in the wrong yarns, where every stitch is contested" {
   set_time_limit(120s)
   max_run: MaxRun = each(1, 3, 15)
   grid = List.filled_by(5, row => (if row % 2 == 0 { "." } else { "#" }).repeat(16))
-  chart = fit(Design { picture: Picture.parse(model.drawing(grid)), first_yarn: :dark, max_run })
+  chart = fit(Design { picture: picture_of(grid), first_yarn: :dark, max_run })
   expect chart.change_count() == model.fewest_changes_by_table(grid, true, max_run)
 }
 
@@ -127,7 +119,7 @@ test "the height of the bands makes no difference" (
   height: Height,
   band_height: Height,
 ) {
-  picture = Picture.parse(model.drawing(model.random_grid(seed, width, height, 0)))
+  picture = picture_of(model.random_grid(seed, width, height, 0))
   design = Design { picture, first_yarn: :dark, max_run: 2 }
   expect fit(design, band_height).slips == fit(design).slips
 }
@@ -140,7 +132,7 @@ test "a picture of several bands, with more changes than a byte can count" {
 
 // Returns how many designs had a chart to compare.
 fn compare_with_plain_search(grid: Grid, max_run: MaxRun) -> Int {
-  picture = Picture.parse(model.drawing(grid))
+  picture = picture_of(grid)
   var charts = List<Chart>()
   for first_yarn in [Color.dark, :light] {
     design = Design { picture, first_yarn, max_run }
@@ -182,14 +174,14 @@ test "the bands make no difference where every row is contested" (
   width: Width,
   band_height: Height,
 ) {
-  picture = Picture.parse(model.drawing(model.worn_stripes(seed, width, 20, 0)))
+  picture = picture_of(model.worn_stripes(seed, width, 20, 0))
   design = Design { picture, first_yarn: :dark, max_run: 2 }
   expect fit(design, band_height).slips == fit(design).slips
 }
 
 test "a contested stretch can cost more than 16 bits can count" {
   design = Design {
-    picture: Picture.parse(model.drawing(model.worn_stripes(1, 6, 6000, 0, wear_percent: 0))),
+    picture: picture_of(model.worn_stripes(1, 6, 6000, 0, wear_percent: 0)),
     first_yarn: :dark,
     max_run: 2,
   }
@@ -198,41 +190,8 @@ test "a contested stretch can cost more than 16 bits can count" {
 }
 
 test "the height of the parts makes no difference" (seed: u64, width: Width, part_height: Height) {
-  picture = Picture.parse(model.drawing(model.random_grid(seed, width, 40, 3)))
+  picture = picture_of(model.random_grid(seed, width, 40, 3))
   design = Design { picture, first_yarn: :dark, max_run: 2 }
   if find_conflict(design) is not none { return }
   expect fit(design, part_height: part_height).slips == fit(design).slips
-}
-
-// Returns whether the picture was refused.
-fn expect_refusal_as_in_model(grid: Grid, max_run: MaxRun) -> Bool {
-  (dark, light) = (model.clash(grid, true, max_run), model.clash(grid, false, max_run))
-  picture = Picture.parse(model.drawing(grid))
-  _ = nearest_chart(picture, max_run) catch refusal {
-    expect refusal.message()
-      == "no chart can keep these locks. With dark yarn in the bottom row, {dark else "none"}. "
-        + "With light, {light else "none"}. Count from the picture's top left."
-    return true
-  }
-
-  expect dark is none or light is none
-  false
-}
-
-test "a refusal names the lowest clash for each yarn" (
-  seed: u64,
-  width: Width,
-  height: Height,
-  max_run: MaxRun,
-) {
-  for lock_percent in [20, 50, 90] {
-    grid = model.random_grid(seed, width, 3 * height, lock_percent)
-    _ = expect_refusal_as_in_model(grid, max_run)
-  }
-}
-
-test "a refusal names clashes that are many blocks of rows up" {
-  seed = each(u64(1), 2, 3)
-  grid = model.random_grid(seed, 9, each(510, 1023, 1500), 0) + model.random_grid(seed, 9, 60, 40)
-  expect expect_refusal_as_in_model(grid, each(1, 4))
 }
