@@ -5,9 +5,27 @@ set -e
 #
 # Each checksum is of what branch and bound printed by itself, in up to three minutes a picture.
 
+# Two dots in each column put these stripes out of step around the ring. The count is the search's
+# own. This picture has no time limit, so it's tried on any build.
+awk -v height=300 'BEGIN {
+  for (row = 0; row < height; row++) {
+    line = row % 2 ? "................" : "################"
+    from_end = row < height / 2 ? row : height - 3 - row
+    if (from_end >= 0 && from_end % 9 == 0 && from_end < 16 * 9) {
+      at = 15 - from_end / 3 % 16
+      line = substr(line, 1, at) (row % 2 ? "#" : ".") substr(line, at + 2)
+    }
+    if (row >= height - 2) line = (row % 2 ? "X" : "O") substr(line, 2)
+    print line
+  }
+}' > out-of-step.txt
+
+"$PROGRAM" --repeat-up out-of-step.txt > out
+test "$(head -n 1 out)" = "16 stitches by 300 chart rows, with 2,382 changes."
+
 # A development build, which comes with no list of needs, has no vector code and is 30 times slower.
 if [ ! -e "$PROGRAM.needs" ]; then
-  echo "its time limits are for an optimized build, as with --thorough" > "$SKIP_FILE"
+  echo "the time limits of its other pictures are for an optimized build, as with --thorough" > "$SKIP_FILE"
   exit 0
 fi
 

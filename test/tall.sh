@@ -46,22 +46,3 @@ awk -v height=250001 'BEGIN {
 
 "$PROGRAM" --repeat-up checks.txt > out
 test "$(head -n 1 out)" = "16 stitches by 500,002 chart rows, with 2,000,000 changes."
-
-# Two locks force the stripes into the wrong yarns, so every row is in contest with the next, and
-# two dots in each column put them out of step around the ring. The count is the search's own.
-# test/locked.sh times more pictures like this.
-awk -v height=300 'BEGIN {
-  for (row = 0; row < height; row++) {
-    line = row % 2 ? "................" : "################"
-    from_end = row < height / 2 ? row : height - 3 - row
-    if (from_end >= 0 && from_end % 9 == 0 && from_end < 16 * 9) {
-      at = 15 - from_end / 3 % 16
-      line = substr(line, 1, at) (row % 2 ? "#" : ".") substr(line, at + 2)
-    }
-    if (row >= height - 2) line = (row % 2 ? "X" : "O") substr(line, 2)
-    print line
-  }
-}' > locked.txt
-
-"$PROGRAM" --repeat-up locked.txt > out
-test "$(head -n 1 out)" = "16 stitches by 300 chart rows, with 2,382 changes."
