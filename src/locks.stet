@@ -3,26 +3,11 @@
 // Knitting a stitch instead of slipping it can only break a lock. So a design has a legal chart
 // exactly when it's legal to slip what the locks demand, and nothing else.
 import ./chart { Design, drawn, follows_rules, shown }
-import ./picture { Picture }
 import ./stitches { MaxRun, Stitches, Width, exceeds_run, has, has_long_run }
 
 pub type Conflict =
   | stacked(row: Int, stitch: Int)  // The stitch would be slipped in this row and the one below.
   | long_run(row: Int)
-
-// There's no chart to point to, so this counts from the top left, as the picture was typed. Where
-// the picture is repeated, its first line comes again after its last.
-pub fn Conflict.message(self, picture: Picture) -> Text {
-  height = picture.rows.size
-  match self {
-    :stacked(row, stitch) => {
-      upper = height - row % height
-      lower = upper % height + 1
-      "stitch {picture.width - stitch} would be slipped in both rows {upper} and {lower}"
-    }
-    :long_run(row) => "row {height - row % height} would slip too many stitches together"
-  }
-}
 
 // Returns the stitches of a row that every chart has to slip. Rows outside the picture have none.
 pub fn forced_slips(design: Design, row: Int) -> Stitches {

@@ -45,15 +45,3 @@ test "locks can clash across the join, which is named if nothing else clashes" {
   expect repeating_conflict_of(".X.\n...\n...\n.O.", :light) is none
   expect repeating_conflict_of(".XX\n..O\n...\n.O.", :dark) == :stacked(3, 0)
 }
-
-test "a clash is counted in the rows that were typed, in either copy and across either join" {
-  picture = Picture.parse("...\n...\n...")
-  for (row, lines) in [(0, "3 and 1"), (1, "2 and 3"), (2, "1 and 2")] {
-    for start in [0, 3] {
-      expect Conflict.stacked(start + row, 2).message(picture)
-        == "stitch 1 would be slipped in both rows {lines}"
-      expect Conflict.long_run(start + row).message(picture)
-        == "row {lines[..1]} would slip too many stitches together"
-    }
-  }
-}

@@ -55,3 +55,15 @@ test "a refusal to repeat names a clash for each yarn, in the rows that were typ
       == model.refusal(grid, max_run, repeats: true)
   }
 }
+
+test "a clash is counted in the rows that were typed, in either copy and across either join" {
+  picture = Picture.parse("...\n...\n...")
+  for (row, lines) in [(0, "3 and 1"), (1, "2 and 3"), (2, "1 and 2")] {
+    for start in [0, 3] {
+      expect describe(:stacked(start + row, 2), picture)
+        == "stitch 1 would be slipped in both rows {lines}"
+      expect describe(:long_run(start + row), picture)
+        == "row {lines[..1]} would slip too many stitches together"
+    }
+  }
+}

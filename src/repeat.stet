@@ -3,11 +3,12 @@ import ./chart { Chart, Design, Repeat }
 import ./locks { find_repeating_conflict, is_clear_all_around, is_real_in_repeat }
 import ./nearest { changes_early, has_no_chart, is_nearest, prefers_dark }
 import ./picture { Color, Picture }
+import ./refusal { Unworkable }
 import ./ring { Link, narrowed }
 import ./ring_question { Candidate }
 import ./ring_search { nearest_ring }
 import ./row_table { RowTable }
-import ./search { Unworkable, list_choices }
+import ./search { list_choices }
 import ./stitches { MaxRun }
 
 part proofs/repeat
@@ -22,6 +23,10 @@ pub spec fn is_tile_of(picture: Picture, tile: Picture) -> Bool {
     }
 }
 
+pub spec fn repeat_for(picture: Picture) -> Repeat {
+  if picture.rows.size % 2 == 0 { :upward } else { :doubled }
+}
+
 // Tries both yarns in the bottom row. If they tie, it starts with dark.
 pub fn nearest_chart(picture: Picture, max_run: MaxRun) -> Chart {
   claim never panics except ["deep recursion"]
@@ -29,7 +34,7 @@ pub fn nearest_chart(picture: Picture, max_run: MaxRun) -> Chart {
   claim if succeeds {
     is_tile_of(picture, result.design.picture)
       and result.design.max_run == max_run
-      and result.repeat == if picture.rows.size % 2 == 0 { :upward } else { :doubled }
+      and result.repeat == repeat_for(picture)
   }
 
   claim if succeeds {
@@ -38,23 +43,21 @@ pub fn nearest_chart(picture: Picture, max_run: MaxRun) -> Chart {
 
   // A refusal is right, and names a place where the locks really clash, for each yarn.
   claim if fails Unworkable(refusal) {
-    refusal.picture == picture and every charted: Picture {
-      if is_tile_of(picture, charted) {
-        has_no_chart(charted, max_run, :upward)
-          and is_real_in_repeat(
-            Design { picture: charted, first_yarn: :dark, max_run },
-            refusal.dark_first,
-          )
-          and is_real_in_repeat(
-            Design { picture: charted, first_yarn: :light, max_run },
-            refusal.light_first,
-          )
+    refusal.picture == picture
+      and refusal.repeat == repeat_for(picture)
+      and every charted: Picture {
+        if is_tile_of(picture, charted) {
+          has_no_chart(charted, max_run, :upward)
+            and is_real_in_repeat(
+              Design { picture: charted, first_yarn: :dark, max_run },
+              refusal.dark_first,
+            )
+            and is_real_in_repeat(
+              Design { picture: charted, first_yarn: :light, max_run },
+              refusal.light_first,
+            )
+        }
       }
-    }
-  }
-
-  claim if fails Unworkable(refusal) {
-    refusal.repeat == if picture.rows.size % 2 == 0 { :upward } else { :doubled }
   }
 
   // After an odd number of rows, the yarns would be the other way around.

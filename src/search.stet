@@ -3,39 +3,18 @@
 // One pass goes up the rows and builds a subset minimum table for each. A second comes back down,
 // and takes each row's cheapest mask among those that suit the row above.
 import parallel
-import ./chart { Chart, Design, Repeat }
+import ./chart { Chart, Design }
 import ./full_search { chosen, is_cut }
-import ./locks { Conflict, find_conflict, forced_slips, is_clear, is_real }
+import ./locks { find_conflict, forced_slips, is_clear, is_real }
 import ./nearest { changes_early, has_no_chart, is_nearest, prefers_dark }
 import ./picture { Color, Picture }
+import ./refusal { Unworkable }
 import ./row_search { Choices, build_table, cheapest_mask }
 import ./row_table { RowTable, mask_of }
 import ./stitches { MaxRun, Stitches }
 import ./subset_table { SubsetTable }
 
 part proofs/stretch, proofs/parts, proofs/rivals
-
-// Why the locks can't be kept, for each yarn that the bottom row could use.
-pub data Unworkable {
-  picture: Picture,
-  repeat: Repeat,
-  dark_first: Conflict,
-  light_first: Conflict,
-}
-
-pub fn Unworkable.message(self) -> Text {
-  doubling = if @repeat is :doubled {
-    " The picture has an odd number of rows, so the chart would hold it twice, "
-      + "with the yarns swapped in the upper copy. Add or drop a row to avoid that."
-  } else {
-    ""
-  }
-
-  "no chart can keep these locks. "
-    + "With dark yarn in the bottom row, {@dark_first.message(@picture)}. "
-    + "With light, {@light_first.message(@picture)}. "
-    + "Count from the picture's top left.{doubling}"
-}
 
 // Tries both yarns in the bottom row. If they tie, it starts with dark.
 pub fn nearest_chart(take picture: Picture, max_run: MaxRun) -> Chart {
@@ -50,15 +29,8 @@ pub fn nearest_chart(take picture: Picture, max_run: MaxRun) -> Chart {
   claim if succeeds { is_nearest(result) }
   claim if succeeds { prefers_dark(result) and changes_early(result) }
 
-  claim if fails {
-    every first_yarn: Color {
-      find_conflict(Design { picture: old picture, first_yarn, max_run }) is not none
-    }
-  }
-
+  // A refusal is right, and names a place where the locks really clash, for each yarn.
   claim if fails { has_no_chart(old picture, max_run, :once) }
-
-  // A refusal names a place where the locks really clash, for each yarn.
   claim if fails Unworkable(refusal) {
     refusal.picture == picture
       and refusal.repeat is :once
