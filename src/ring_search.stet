@@ -9,9 +9,9 @@ import ./one_row { Limit }
 import ./ring { closes, join_for, narrowed }
 import ./ring_question { Candidate, are_candidates }
 import ./row_table { RowTable }
-import ./search { fit_choices }
 import ./stacks { agree_above, knits_in }
 import ./stitches { Stitches }
+import ./stretch { fit_choices }
 import ./top_search { search_by_tops }
 
 part proofs/ring_search

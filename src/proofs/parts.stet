@@ -1,8 +1,9 @@
 // Why a picture gets the masks of the full search, though it's cut into parts and stretches.
 part of search
 
-import ../full_search { is_part, part_is_chosen_alone }
+import ../full_search { chosen_suits, is_workable }
 import ../locks { is_row_clear }
+import ../one_row { Limit, is_within }
 import ../stitches { whole_row }
 
 pub spec fn limit_of(design: Design) -> Limit {
@@ -112,25 +113,6 @@ pub proof fn clear_is_workable(design: Design) {
   } by {
     clear_row_has_room(design, row)
   }
-}
-
-proof fn part_keeps_its_masks(limit: Limit, all: [Choices], first: Int, part: [Choices]) {
-  require is_workable(limit, all), is_part(all, first, part)
-  claim is_workable(limit, part)
-  claim every at in 0..part.size { chosen(limit, all, first + at) == chosen(limit, part, at) }
-
-  prove every at in 0..part.size { chosen(limit, all, first + at) == chosen(limit, part, at) } by {
-    part_is_chosen_alone(limit, all, first, part, at)
-  }
-}
-
-proof fn lone_row_takes_its_best(limit: Limit, rows: [Choices]) {
-  require rows.size == 1, is_workable(limit, rows)
-  claim chosen(limit, rows, 0) == mask_of(limit.best(rows[0].forced, rows[0].allowed))
-
-  free: [Offer] = [0]
-  table_gives_chosen(limit, rows, 0, free)
-  prove best_on(limit, rows[0], free, 0) == limit.best(rows[0].forced, rows[0].allowed)
 }
 
 proof fn changes_add_up(design: Design, start: Int, middle: Int, end: Int) {

@@ -9,6 +9,7 @@ import ../full_search { least_cost, least_is_least, least_score, least_suits, su
 import ../locks { conflicts_are_real }
 import ../nearest { first_differ_at }
 import ../one_row { allows_fewer, knit_count, offer_has_both }
+import ../row_table { unit_cost }
 import ../stitches { Width, has, has_long_run }
 
 spec fn is_searched(design: Design, slips: [Stitches]) -> Bool {

@@ -1,7 +1,10 @@
 // Why a stretch gets the masks of the full search, though it's built a band at a time.
-part of search
+part of stretch
 
-import ../full_search { chosen_suits, is_table_below, is_workable, next_table, table_gives_least }
+import ../full_search {
+  chosen_suits, is_part, is_table_below, is_workable, next_table, part_is_chosen_alone,
+  table_gives_least,
+}
 import ../one_row { Limit, is_within }
 import ../row_search { best_on, can_contest, can_sit_on, is_built_on }
 import ../row_table { Offer, unit_cost }
@@ -146,4 +149,23 @@ proof fn table_gives_chosen(limit: Limit, stretch: [Choices], row: Int, offers: 
 
   chosen_suits(limit, stretch, row)
   table_gives_least(limit, stretch, row, offers, above)
+}
+
+pub proof fn part_keeps_its_masks(limit: Limit, all: [Choices], first: Int, part: [Choices]) {
+  require is_workable(limit, all), is_part(all, first, part)
+  claim is_workable(limit, part)
+  claim every at in 0..part.size { chosen(limit, all, first + at) == chosen(limit, part, at) }
+
+  prove every at in 0..part.size { chosen(limit, all, first + at) == chosen(limit, part, at) } by {
+    part_is_chosen_alone(limit, all, first, part, at)
+  }
+}
+
+proof fn lone_row_takes_its_best(limit: Limit, rows: [Choices]) {
+  require rows.size == 1, is_workable(limit, rows)
+  claim chosen(limit, rows, 0) == mask_of(limit.best(rows[0].forced, rows[0].allowed))
+
+  free: [Offer] = [0]
+  table_gives_chosen(limit, rows, 0, free)
+  prove best_on(limit, rows[0], free, 0) == limit.best(rows[0].forced, rows[0].allowed)
 }
