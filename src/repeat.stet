@@ -1,5 +1,6 @@
 // Finds the nearest chart that repeats upward.
 import ./chart { Chart, Design, Repeat }
+import ./choices { list_choices }
 import ./locks { find_repeating_conflict, is_clear_all_around, is_real_in_repeat }
 import ./nearest { changes_early, has_no_chart, is_nearest, prefers_dark }
 import ./picture { Color, Picture }
@@ -8,7 +9,6 @@ import ./ring { Link, narrowed }
 import ./ring_question { Candidate }
 import ./ring_search { nearest_ring }
 import ./row_table { RowTable }
-import ./search { list_choices }
 import ./stitches { MaxRun }
 
 part proofs/repeat

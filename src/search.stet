@@ -4,12 +4,12 @@
 // cores. src/stretch.stet finds each part's masks.
 import parallel
 import ./chart { Chart, Design }
+import ./choices { all_choices, clear_is_workable, limit_of, list_choices, wanted }
 import ./full_search { chosen, is_cut }
-import ./locks { find_conflict, forced_slips, is_clear, is_real }
+import ./locks { find_conflict, is_clear, is_real }
 import ./nearest { changes_early, has_no_chart, is_nearest, prefers_dark }
 import ./picture { Color, Picture }
 import ./refusal { Unworkable }
-import ./row_search { Choices }
 import ./row_table { RowTable }
 import ./stitches { MaxRun, Stitches }
 import ./stretch { BandHeight, fit_choices, part_keeps_its_masks }
@@ -186,29 +186,4 @@ simd fn fit_rows(
   }
 
   changes
-}
-
-// A nearest chart never slips a stitch that the picture has in the row's own yarn, since knitting
-// it would be just as legal, and one change nearer.
-pub simd fn list_choices(design: Design, first: Size, count: Size) -> List<Choices> {
-  require first + count <= design.picture.rows.size
-  claim never panics
-  claim result.size == count, every at in 0..count { result[at] == all_choices(design)[first + at] }
-
-  // This has the rows below and above as well.
-  var forced = List.filled(count + 2, u16(0))
-  forced[0] = forced_slips(design, first - 1)
-  forced[count + 1] = forced_slips(design, first + count)
-  for at in 0..count {
-    invariant every done in 0..count + 2 {
-      if done <= at or done == count + 1 { forced[done] == forced_slips(design, first + done - 1) }
-    }
-
-    forced[at + 1] = design.wanted_slips(first + at) & design.picture.rows[first + at].locked
-  }
-
-  List.filled_by(count, at => Choices {
-    forced: forced[at + 1],
-    allowed: design.wanted_slips(first + at) & ~(forced[at] | forced[at + 2]),
-  })
 }

@@ -1,34 +1,9 @@
 // Why a picture gets the masks of the full search, though it's cut into parts and stretches.
 part of search
 
-import ../full_search { chosen_suits, is_workable }
-import ../locks { is_row_clear }
-import ../one_row { Limit, is_within }
-import ../stitches { whole_row }
-
-pub spec fn limit_of(design: Design) -> Limit {
-  Limit { width: design.picture.width, max_run: design.max_run }
-}
-
-pub spec fn wanted(design: Design, row: Int) -> Stitches {
-  if 0 <= row < design.picture.rows.size { design.wanted_slips(row) } else { 0 }
-}
-
-pub spec fn choices_of(design: Design, row: Size) -> Choices {
-  Choices {
-    forced: forced_slips(design, row),
-    allowed: wanted(design, row) & ~(forced_slips(design, row - 1) | forced_slips(design, row + 1)),
-  }
-}
-
-pub spec fn all_choices(design: Design) -> [Choices] {
-  opaque
-
-  claim result.size == design.picture.rows.size
-  claim every row in 0..result.size { result[row] == choices_of(design, row) }
-
-  range_list(0, design.picture.rows.size).map(row => choices_of(design, row))
-}
+import ../choices { choices_of }
+import ../full_search { chosen_suits }
+import ../one_row { is_within }
 
 // A row's mask in the full search.
 spec fn nearest(design: Design, row: Int) -> Stitches {
@@ -67,27 +42,6 @@ spec fn are_cuts(design: Design, bounds: [Int]) -> Bool {
     and every part in 1..bounds.size { bounds[part - 1] <= bounds[part] }
 }
 
-pub proof fn forced_is_wanted(design: Design, row: Size) {
-  require row < design.picture.rows.size
-  claim forced_slips(design, row) == wanted(design, row) & design.picture.rows[row].locked
-  claim is_within(wanted(design, row), whole_row(design.picture.width))
-}
-
-proof fn clear_row_has_room(design: Design, row: Size) {
-  spec height = design.picture.rows.size
-
-  require row < height,
-    is_row_clear(design, row),
-    row + 1 == height or is_row_clear(design, row + 1)
-
-  claim limit_of(design).has_room(choices_of(design, row).forced, choices_of(design, row).allowed)
-
-  forced_is_wanted(design, row)
-  prove forced_slips(design, row + 1) & forced_slips(design, row) == 0
-  prove is_within(forced_slips(design, row), choices_of(design, row).allowed)
-  prove limit_of(design).allows(forced_slips(design, row))
-}
-
 // What one yarn may slip, the other never does.
 proof fn yarns_keep_apart(design: Design, other: Design) {
   require other == Design { ..design, first_yarn: design.first_yarn.other() }
@@ -100,18 +54,6 @@ proof fn yarns_keep_apart(design: Design, other: Design) {
     chosen_suits(limit_of(design), all_choices(design), row)
     prove wanted(design, row) & wanted(other, row) == 0
     prove is_within(nearest(design, row), choices_of(design, row).allowed)
-  }
-}
-
-pub proof fn clear_is_workable(design: Design) {
-  require is_clear(design, design.picture.rows.size)
-  claim is_workable(limit_of(design), all_choices(design))
-
-  all = all_choices(design)
-  prove every row, choices in all {
-    limit_of(design).has_room(choices.forced, choices.allowed)
-  } by {
-    clear_row_has_room(design, row)
   }
 }
 

@@ -5,14 +5,14 @@ import ../chart {
   can_knit, changes_by_masks, distance, distance_below, distance_by_masks, follows_rules,
   is_changed, is_chart, join_by_masks, joins_up, rules_by_masks, stays_in_width,
 }
+import ../choices { all_choices, choices_of, clear_is_workable, forced_is_wanted, limit_of, wanted }
 import ../locks { conflicts_are_real, forced_slips }
 import ../nearest { first_differ_at }
 import ../one_row { is_within }
 import ../ring { closes, is_link, is_ring, narrowing, narrowing_is_ring, narrowing_keeps_to_link }
 import ../ring_search { is_first, is_lower_in_a_tie }
 import ../search {
-  all_choices, changes_are_knits, choices_of, clear_is_workable, forced_is_wanted, limit_of,
-  lower_mask_knits, rival_keeps_locks, rival_suits, same_colors, trimmed, wanted,
+  changes_are_knits, lower_mask_knits, rival_keeps_locks, rival_suits, same_colors, trimmed,
 }
 import ../stacks { agree_above, knits_in }
 import ../stitches { Stitches, whole_row }

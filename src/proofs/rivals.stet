@@ -5,12 +5,13 @@ import ../chart {
   changes_by_masks, distance, distance_below, distance_by_masks, follows_rules, is_changed,
   is_chart, rules_by_masks, shown, stays_in_width,
 }
+import ../choices { forced_is_wanted }
 import ../full_search { least_cost, least_is_least, least_score, least_suits, suits }
-import ../locks { conflicts_are_real }
+import ../locks { conflicts_are_real, forced_slips }
 import ../nearest { first_differ_at }
-import ../one_row { allows_fewer, knit_count, offer_has_both }
+import ../one_row { Limit, allows_fewer, knit_count, offer_has_both }
 import ../row_table { unit_cost }
-import ../stitches { Width, has, has_long_run }
+import ../stitches { Width, has, has_long_run, whole_row }
 
 spec fn is_searched(design: Design, slips: [Stitches]) -> Bool {
   is_clear(design, design.picture.rows.size)
