@@ -42,10 +42,10 @@ pub fn ParseError.message(self) -> Text {
   }
 }
 
+// Only the tests call this, since the command gives a Parser the text as it arrives. Its claims say
+// what a Parser's steps add up to.
 pub fn Picture.parse(text: [u8]) -> Picture {
   claim if succeeds { nothing_typed().after(text).draws(result) }
-
-  // If there's no light stitch, any spaces may have been meant for them.
   claim if succeeds and has_spacing(text) { has_light_stitch(result) }
 
   var parser = Parser.new()
@@ -53,13 +53,15 @@ pub fn Picture.parse(text: [u8]) -> Picture {
   parser.finish()
 }
 
-// Reads a line for each row, from the top down. Blank lines and spaces are skipped. The text can
-// come in pieces, which may end anywhere.
+// Reads a line for each row, from the top down. The text can come in pieces that end anywhere.
+//
+// Blank lines are skipped, and so is spacing, which is spaces and tabs. But a text that has spacing
+// and no light stitch is refused at its end, since the spacing may have been meant for them.
 pub type Parser {
   rows: List<Row> = [],
   width: Width? = none,
   blank_lines: Size = 0,
-  has_spaced_line: Bool = false,
+  pub readonly has_spacing: Bool = false,
   line: Line = Line {},
 }
   claim @width is not none or @rows.is_empty()
@@ -68,19 +70,15 @@ pub spec fn Parser.typed(self) -> Typed {
   Typed { lines: spelled_rows(@rows, @width else 1), open: @line.stitches() }
 }
 
-pub spec fn Parser.has_read_spacing(self) -> Bool { @has_spaced_line or @line.is_spaced }
-
 pub fn Parser.new() -> Parser {
-  claim result.typed() == nothing_typed(), not result.has_read_spacing()
+  claim result.typed() == nothing_typed(), not result.has_spacing
 
   Parser {}
 }
 
 pub fn Parser.add(edit self, piece: [u8]) {
   claim if succeeds { @typed() == (old self).typed().after(piece) }
-  claim if succeeds {
-    @has_read_spacing() == ((old self).has_read_spacing() or has_spacing(piece))
-  }
+  claim if succeeds { @has_spacing == (old @has_spacing or has_spacing(piece)) }
 
   // A line that's too wide is refused before it ends.
   claim if succeeds { @typed().open.size <= max_width }
@@ -88,30 +86,29 @@ pub fn Parser.add(edit self, piece: [u8]) {
   var rest = piece
   while rest.cut('\n') is (line, some(after)) {
     invariant @typed().after(rest) == (old self).typed().after(piece)
-    invariant (@has_read_spacing() or has_spacing(rest))
-      == ((old self).has_read_spacing() or has_spacing(piece))
+    invariant (@has_spacing or has_spacing(rest)) == (old @has_spacing or has_spacing(piece))
 
     proof past_a_line(@typed(), rest, line.size)
-    @line.add(line, @line_number())
+    @add_to_line(line)
     @end_line()
     rest = if @width is some(width) { add_tidy_lines(edit @rows, after, width) } else { after }
   }
 
   proof within_a_line(@typed(), rest)
-  @line.add(rest, @line_number())
+  @add_to_line(rest)
 }
 
 pub fn Parser.finish(take self) -> Picture {
   claim if succeeds { (old self).typed().draws(result) }
-  claim if succeeds and (old self).has_read_spacing() { has_light_stitch(result) }
-  claim if fails ParseError(:spaces_for_light) { (old self).has_read_spacing() }
+  claim if succeeds and old @has_spacing { has_light_stitch(result) }
+  claim if fails ParseError(:spaces_for_light) { old @has_spacing }
 
   if @line.has_return { fail @line.unknown_symbol(@line_number()) }
   @end_line()
   if @rows.is_empty() { fail ParseError.empty }
   @rows.reverse()
   picture = Picture { width: @width else panic("each row sets the width"), rows: take @rows }
-  if @has_spaced_line and is_all_dark(picture) { fail ParseError.spaces_for_light }
+  if @has_spacing and is_all_dark(picture) { fail ParseError.spaces_for_light }
   picture
 }
 
@@ -121,11 +118,19 @@ fn is_all_dark(picture: Picture) -> Bool {
   picture.rows.all(row => whole_row(picture.width) & ~row.dark == 0)
 }
 
+inline fn Parser.add_to_line(edit self, text: [u8]) {
+  claim if succeeds { @typed() == (old self).typed().with(stitches_in(text)) }
+  claim if succeeds { @has_spacing == (old @has_spacing or has_spacing(text)) }
+
+  @line.add(text, @line_number())
+  @has_spacing = @has_spacing or text.any(is_spacing)
+}
+
+inline fn is_spacing(symbol: u8) -> Bool { symbol is ' ' | '\t' }
+
 fn Parser.end_line(edit self) {
   claim if succeeds { @typed() == (old self).typed().ended() }
-  claim if succeeds {
-    @has_spaced_line == (old self).has_read_spacing() and not @line.is_spaced
-  }
+  claim @has_spacing == old @has_spacing
 
   if @line.is_inside_mark() { fail @line.unknown_symbol(@line_number()) }
   if Width.of(@line.count) is some(width) {
@@ -139,7 +144,6 @@ fn Parser.end_line(edit self) {
     @blank_lines += 1
   }
 
-  if @line.is_spaced { @has_spaced_line = true }
   @line = Line {}
 }
 
@@ -151,7 +155,6 @@ type Line {
   count: StitchCount = 0,
   columns: Size = 0,         // its stitches, spaces and tabs
   mark_bytes: Size = 0,      // how much of `marks` came before those
-  is_spaced: Bool = false,   // It has a space or a tab.
   has_return: Bool = false,  // Only a line feed may come next.
 }
 
@@ -165,7 +168,6 @@ const marks = mark.repeat(2)
 fn Line.add(edit self, text: [u8], number: Int) {
   claim never allocates
   claim if succeeds { @stitches() == (old self).stitches() + stitches_in(text) }
-  claim if succeeds { @is_spaced == (old @is_spaced or has_spacing(text)) }
 
   for index, symbol in text {
     invariant @stitches() == (old self).stitches() + stitches_in(text[..index])
@@ -176,7 +178,6 @@ fn Line.add(edit self, text: [u8], number: Int) {
 
 inline fn Line.add_symbol(edit self, symbol: u8, number: Int) {
   claim if succeeds { @stitches() == (old self).stitches() + stitches_in([symbol]) }
-  claim if succeeds { @is_spaced == (old @is_spaced or has_spacing([symbol])) }
 
   if @has_return { fail @unknown_symbol(number) }
   if number == 1 and @columns == 0 and marks.get(@mark_bytes) == symbol {
@@ -190,9 +191,7 @@ inline fn Line.add_symbol(edit self, symbol: u8, number: Int) {
     return
   }
 
-  if symbol is ' ' | '\t' {
-    @is_spaced = true
-  } else {
+  if not is_spacing(symbol) {
     (is_dark, is_locked) = match symbol {
       '#' => (true, false)
       '.' => (false, false)

@@ -2,7 +2,8 @@
 import ./picture { ParseError, Picture, Row }
 import ./stitches { Width }
 
-// Reads a line for each row, from the top down. Blank lines and spaces are skipped.
+// Reads a line for each row, from the top down. Blank lines, spaces and tabs are skipped, but a
+// text with a space or a tab is refused if it has no light stitch.
 pub fn parse(text: Str) -> Picture {
   var rows = List<Row>(), expected_width: Width? = none
   for index, line in text.trim_prefix("\u{feff}").lines() {
