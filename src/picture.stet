@@ -56,7 +56,7 @@ pub fn Picture.parse(text: [u8]) -> Picture {
 // Reads a line for each row, from the top down. The text can come in pieces that end anywhere.
 //
 // Blank lines are skipped, and so is spacing, which is spaces and tabs. But a text that has spacing
-// and no light stitch is refused at its end, since the spacing may have been meant for them.
+// and no light stitch is refused at its end, since the spacing may stand for light stitches.
 pub type Parser {
   rows: List<Row> = [],
   width: Width? = none,
@@ -132,7 +132,7 @@ fn Parser.end_line(edit self) {
   claim if succeeds { @typed() == (old self).typed().ended() }
   claim @has_spacing == old @has_spacing
 
-  if @line.is_inside_mark() { fail @line.unknown_symbol(@line_number()) }
+  if @line.is_inside_bom() { fail @line.unknown_symbol(@line_number()) }
   if Width.of(@line.count) is some(width) {
     if @width is some(expected) and width != expected {
       fail ParseError.uneven(@line_number(), width, expected)
@@ -154,16 +154,17 @@ type Line {
   row: Row = Row { dark: 0, locked: 0 },
   count: StitchCount = 0,
   columns: Size = 0,         // its stitches, spaces and tabs
-  mark_bytes: Size = 0,      // how much of `marks` came before those
+  bom_bytes: Size = 0,       // how much of `leading_boms` came before those
   has_return: Bool = false,  // Only a line feed may come next.
 }
 
 type StitchCount = Int where 0 <= it <= max_width
 
-const mark = "\u{feff}"
+// The byte-order mark.
+const bom = "\u{feff}"
 
-// An editor may have put a second byte-order mark in front of the first.
-const marks = mark.repeat(2)
+// A text may start with two, since an editor may have put another in front of the first.
+const leading_boms = bom.repeat(2)
 
 fn Line.add(edit self, text: [u8], number: Int) {
   claim never allocates
@@ -180,12 +181,12 @@ inline fn Line.add_symbol(edit self, symbol: u8, number: Int) {
   claim if succeeds { @stitches() == (old self).stitches() + stitches_in([symbol]) }
 
   if @has_return { fail @unknown_symbol(number) }
-  if number == 1 and @columns == 0 and marks.get(@mark_bytes) == symbol {
-    @mark_bytes += 1
+  if number == 1 and @columns == 0 and leading_boms.get(@bom_bytes) == symbol {
+    @bom_bytes += 1
     return
   }
 
-  if @is_inside_mark() { fail @unknown_symbol(number) }
+  if @is_inside_bom() { fail @unknown_symbol(number) }
   if symbol == '\r' {
     @has_return = true
     return
@@ -210,7 +211,7 @@ inline fn Line.add_symbol(edit self, symbol: u8, number: Int) {
   @columns += 1
 }
 
-fn Line.is_inside_mark(self) -> Bool { @mark_bytes % mark.size != 0 }
+fn Line.is_inside_bom(self) -> Bool { @bom_bytes % bom.size != 0 }
 
 fn Line.unknown_symbol(self, number: Int) -> ParseError { :unknown_symbol(number, @columns + 1) }
 
@@ -241,6 +242,12 @@ simd fn add_tidy_lines(edit rows: List<Row>, text: [u8], width: Width) -> [u8] {
   text[at..]
 }
 
+// In ASCII, a small letter is its capital with this bit set.
+const case_bit: u8 = 0x20
+
+// Every letter has this bit, and # and . don't. So among stitches, it picks out the locked ones.
+const letter_bit: u8 = 0x40
+
 // Returns the row that a line starts with, if it has nothing else among those stitches.
 inline fn tidy_row(line: [u8], width: Width) -> Row? {
   require line.size == max_width + 2
@@ -250,9 +257,9 @@ inline fn tidy_row(line: [u8], width: Width) -> Row? {
   for stitch in 0..max_width { symbols[stitch] = line[max_width - 1 - stitch] }
 
   spare = max_width - width
-  dark = masks.bitmask_x16(k => (symbols[k] == '#') | (symbols[k] | 0x20 == 'x')) >> spare
-  light = masks.bitmask_x16(k => (symbols[k] == '.') | (symbols[k] | 0x20 == 'o')) >> spare
-  letters = masks.bitmask_x16(k => symbols[k] & 0x40 != 0) >> spare
+  dark = masks.bitmask_x16(k => (symbols[k] == '#') | (symbols[k] | case_bit == 'x')) >> spare
+  light = masks.bitmask_x16(k => (symbols[k] == '.') | (symbols[k] | case_bit == 'o')) >> spare
+  letters = masks.bitmask_x16(k => symbols[k] & letter_bit != 0) >> spare
   if dark | light != whole_row(width) { return none }
   Row { dark, locked: letters }
 }

@@ -110,10 +110,9 @@ test "the plain parser agrees about the start and the end of the text" {
 // stitch may be still to come, and a line isn't uneven until it ends, since that message gives its
 // width.
 fn has_mistake(start: [u8]) -> Bool {
-  mark = "\u{feff}".bytes
   last_line = start.count(byte => byte == '\n') + 1
   [0, 1, 2].all(missing => {
-    text = concat([start, mark.last_items(missing), "\n"]).utf8_lossy()
+    text = concat([start, "\u{feff}".bytes.last_items(missing), "\n"]).utf8_lossy()
     match outcome(() => plain_picture.parse(text)) {
       :parsed(_) | :refused(:empty) | :refused(:spaces_for_light) => false
       :refused(:uneven(line, _, _)) => line < last_line
