@@ -3,7 +3,7 @@ import ./row_table { Offer, mask_of, offer_of, unit_cost }
 import ./stitches { MaxRun, Stitches, Width, has, has_long_run, turn, whole_row }
 
 // All that decides whether a mask has a long run.
-pub data Limit { width: Width, max_run: MaxRun }
+pub spec data Limit { width: Width, max_run: MaxRun }
 
 pub spec fn is_within(part: Stitches, set: Stitches) -> Bool { part & ~set == 0 }
 

@@ -33,14 +33,14 @@ data Top {
 type Span = Int where 0 <= it <= max_width
 
 pub fn search_by_tops(rows: RowTable, candidates: [Candidate]) -> Outcome {
-  proved require are_candidates(rows.limit(), candidates)
+  spec limit = rows.limit()
+  proved require are_candidates(limit, candidates)
   claim never panics except ["deep recursion"]
   claim terminates
-  claim is_best(rows.limit(), candidates, result)
+  claim is_best(limit, candidates, result)
 
-  limit = Limit { width: rows.width, max_run: rows.max_run }
-  costs = list_costs(limit)
-  var tops = list_tops(limit, costs, candidates)
+  costs = list_costs(rows)
+  var tops = list_tops(rows, costs, candidates)
   loop {
     invariant are_sound(limit, candidates, tops),
       covers(limit, candidates, candidates.size, tops),
@@ -60,14 +60,15 @@ pub fn search_by_tops(rows: RowTable, candidates: [Candidate]) -> Outcome {
     if span == 0 {
       tops[at] = go_alone(rows, candidates, leader)
     } else {
-      go_together(limit, costs, candidates, list_leaders(tops, Top { ..leader, span }), edit tops)
+      go_together(rows, costs, candidates, list_leaders(tops, Top { ..leader, span }), edit tops)
     }
 
     proof moves_on(limit, candidates, before, tops, at)
   }
 }
 
-fn list_tops(limit: Limit, costs: [u8], candidates: [Candidate]) -> List<Top> {
+fn list_tops(rows: RowTable, costs: [u8], candidates: [Candidate]) -> List<Top> {
+  spec limit = rows.limit()
   proved require are_candidates(limit, candidates), are_costs(limit, costs)
   claim never panics
   claim terminates
@@ -77,7 +78,7 @@ fn list_tops(limit: Limit, costs: [u8], candidates: [Candidate]) -> List<Top> {
 
   var tops = List<Top>()
   for rank, candidate in candidates {
-    more = tops_of(limit, costs, rank, candidate)
+    more = tops_of(rows, costs, rank, candidate)
     proof one_more_candidate(limit, candidates, rank, tops, more)
     tops.append(more)
   }
@@ -85,23 +86,24 @@ fn list_tops(limit: Limit, costs: [u8], candidates: [Candidate]) -> List<Top> {
   tops
 }
 
-fn tops_of(limit: Limit, costs: [u8], rank: Size, candidate: Candidate) -> List<Top> {
+fn tops_of(rows: RowTable, costs: [u8], rank: Size, candidate: Candidate) -> List<Top> {
+  spec limit = rows.limit()
   proved require are_costs(limit, costs), candidate.ring.size > 0, candidate.drawn_knits >= 0
   claim never panics
   claim terminates
   claim lists_tops(limit, rank, candidate, result, Int(whole_row(limit.width)) + 1)
 
   // This trip is only for its handicaps, which save several later ones.
-  trip = go_around(limit, costs, candidate.ring, false, List.filled(costs.size, u8(0)))
+  trip = go_around(rows, costs, candidate.ring, false, List.filled(costs.size, u8(0)))
   choices = candidate.ring[candidate.ring.size - 1]
   var tops = List<Top>()
-  for number in 0..Int(whole_row(limit.width)) + 1 {
+  for number in 0..Int(whole_row(rows.width)) + 1 {
     invariant lists_tops(limit, rank, candidate, tops, number)
 
     mask = u16(number)
     if choices.forced & ~mask == 0
         and mask & ~choices.allowed == 0
-        and not has_long_run(mask, limit.width, limit.max_run) {
+        and not has_long_run(mask, rows.width, rows.max_run) {
       tops.push(Top {
         rank,
         mask,
@@ -154,12 +156,13 @@ fn list_leaders(tops: [Top], first: Top) -> List<Top> {
 
 // Raises the bounds of each leader's group, and splits it in two for next time.
 fn go_together(
-  limit: Limit,
+  rows: RowTable,
   costs: [u8],
   candidates: [Candidate],
   leaders: [Top],
   edit tops: [Top],
 ) {
+  spec limit = rows.limit()
   proved require are_candidates(limit, candidates),
     are_costs(limit, costs),
     are_sound(limit, candidates, tops)
@@ -174,7 +177,7 @@ fn go_together(
   proof tops_have_costs(limit, candidates, costs, tops)
   trips = parallel.map(
     leaders,
-    leader => trip_of(limit, costs, candidates[leader.rank].ring, leader, tops),
+    leader => trip_of(rows, costs, candidates[leader.rank].ring, leader, tops),
   )
   for at, edit top in tops {
     invariant every done in 0..at {
@@ -195,7 +198,8 @@ fn go_together(
   }
 }
 
-fn trip_of(limit: Limit, costs: [u8], ring: [Choices], leader: Top, tops: [Top]) -> Trip {
+fn trip_of(rows: RowTable, costs: [u8], ring: [Choices], leader: Top, tops: [Top]) -> Trip {
+  spec limit = rows.limit()
   proved require are_costs(limit, costs), ring.size > 0
   proved require every top in tops { top.mask < costs.size }
   claim never panics
@@ -207,7 +211,7 @@ fn trip_of(limit: Limit, costs: [u8], ring: [Choices], leader: Top, tops: [Top])
     if leader.leads(top) { handicaps[top.mask] = top.handicap }
   }
 
-  go_around(limit, costs, ring, leader.goes_up, handicaps)
+  go_around(rows, costs, ring, leader.goes_up, handicaps)
 }
 
 fn go_alone(rows: RowTable, candidates: [Candidate], top: Top) -> Top {

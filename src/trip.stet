@@ -7,18 +7,19 @@ import ./byte_table { add_row, all_stitches, costs_at_most, out_of_reach }
 import ./one_row { Limit, knit_count }
 import ./ring { closes }
 import ./row_search { Choices }
+import ./row_table { RowTable }
 import ./stacks { is_stack, knits_in }
 import ./stitches { Stitches, has_long_run }
 
 part proofs/trip
 
 // Returns what each mask costs a row.
-pub fn list_costs(limit: Limit) -> List<u8> {
+pub fn list_costs(rows: RowTable) -> List<u8> {
   claim never panics
-  claim are_costs(limit, result)
+  claim are_costs(rows.limit(), result)
 
-  List.filled_by(Int(all_stitches(limit.width)) + 1, mask => {
-    is_legal = not has_long_run(u16(mask), limit.width, limit.max_run)
+  List.filled_by(Int(all_stitches(rows.width)) + 1, mask => {
+    is_legal = not has_long_run(u16(mask), rows.width, rows.max_run)
     if is_legal { u8((~u16(mask)).count_ones()) } else { out_of_reach }
   })
 }
@@ -36,12 +37,13 @@ pub type Trip { handicaps: List<u8>, table: List<u8>, base: Int }
 
 // Goes up or down from the top row. The handicaps are by mask.
 pub fn go_around(
-  limit: Limit,
+  rows: RowTable,
   costs: [u8],
   ring: [Choices],
   goes_up: Bool,
   take handicaps: List<u8>,
 ) -> Trip {
+  spec limit = rows.limit()
   proved require are_costs(limit, costs), handicaps.size == costs.size, ring.size > 0
   claim never panics
   claim terminates
