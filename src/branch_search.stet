@@ -3,7 +3,7 @@
 // A ring that's opened at its weakest link gives a bound on its score. If a stitch is in contest
 // there, one of the two rows has to knit it, which makes two branches. The branch with the least
 // bound is split next, and wins once it has nothing left in contest, since its bound is then exact.
-import ./one_row { Limit }
+import ./one_row { RunRule }
 import ./ring { Link, narrowed, opened_score, weakest_link }
 import ./ring_question { Candidate, Outcome, are_candidates, is_best }
 import ./row_table { RowTable }
@@ -17,36 +17,36 @@ data Branch { link: Link, bound: Outcome, effort: Int }
 // The candidates share one queue, so little time goes on a yarn that's plainly worse. Returns none
 // if it takes too much effort.
 pub fn search_by_branches(rows: RowTable, candidates: [Candidate], max_effort: Int) -> Outcome? {
-  spec limit = rows.limit()
-  proved require are_candidates(limit, candidates)
+  spec rule = rows.rule()
+  proved require are_candidates(rule, candidates)
   claim never panics except ["deep recursion"]
   claim terminates
-  claim if result is some(best) { is_best(limit, candidates, best) }
+  claim if result is some(best) { is_best(rule, candidates, best) }
 
   var queue = Heap<Branch>(), effort = 0
   for rank in 0..candidates.size {
-    invariant is_heap(queue.items(), comes_first), are_sound(limit, candidates, queue.items())
-    invariant covers(limit, candidates, rank, queue.items()), queue.size == rank
+    invariant is_heap(queue.items(), comes_first), are_sound(rule, candidates, queue.items())
+    invariant covers(rule, candidates, rank, queue.items()), queue.size == rank
 
     link = weakest_link(candidates[rank].ring)
-    proof own_link_rules_nothing_out(limit, candidates[rank].ring, link.row)
+    proof own_link_rules_nothing_out(rule, candidates[rank].ring, link.row)
     root = branch_of(rows, candidates, rank, link)
     effort = effort.saturating_add(root.effort)
     spec before = queue.items()
     queue.push(root, comes_first)
-    proof root_covers_its_candidate(limit, candidates, before, root, queue.items())
+    proof root_covers_its_candidate(rule, candidates, before, root, queue.items())
   }
 
   loop {
-    invariant is_heap(queue.items(), comes_first), are_sound(limit, candidates, queue.items())
-    invariant covers(limit, candidates, candidates.size, queue.items()), queue.size > 0
+    invariant is_heap(queue.items(), comes_first), are_sound(rule, candidates, queue.items())
+    invariant covers(rule, candidates, candidates.size, queue.items()), queue.size > 0
     decreases work_left(queue.items())
 
     spec before = queue.items()
     branch = queue.pop(comes_first) else panic("a branch is only taken out to be split")
     (rank, link) = (branch.bound.rank, branch.link)
     if link.contested() == 0 {
-      proof first_is_best(limit, candidates, before, branch)
+      proof first_is_best(rule, candidates, before, branch)
       return branch.bound
     }
 
@@ -64,7 +64,7 @@ pub fn search_by_branches(rows: RowTable, candidates: [Candidate], max_effort: I
     proof one_more_branch(rest, upper_knits, between)
     proof one_more_branch(between, lower_knits, queue.items())
     proof split_still_covers(
-      limit,
+      rule,
       candidates,
       before,
       branch,
@@ -77,17 +77,17 @@ pub fn search_by_branches(rows: RowTable, candidates: [Candidate], max_effort: I
 }
 
 fn branch_of(rows: RowTable, candidates: [Candidate], rank: Size, link: Link) -> Branch {
-  spec limit = rows.limit()
-  proved require are_candidates(limit, candidates),
+  spec rule = rows.rule()
+  proved require are_candidates(rule, candidates),
     rank < candidates.size,
     is_link(candidates[rank].ring, link)
   claim never panics except ["deep recursion"]
   claim terminates
-  claim result.bound.rank == rank, result.link == link, is_sound(limit, candidates, result)
+  claim result.bound.rank == rank, result.link == link, is_sound(rule, candidates, result)
 
-  proof narrowing_is_ring(limit, candidates[rank].ring, link)
+  proof narrowing_is_ring(rule, candidates[rank].ring, link)
   score = opened_score(rows, narrowed(candidates[rank].ring, link), link.row)
-  proof score_is_sound(limit, candidates, rank, link, score)
+  proof score_is_sound(rule, candidates, rank, link, score)
   changes = score.knits - candidates[rank].drawn_knits
   Branch { link, bound: Outcome { changes, rank, top: score.top }, effort: score.effort }
 }

@@ -2,7 +2,7 @@
 import ./chart { Design }
 import ./full_search { is_workable }
 import ./locks { forced_slips, is_clear, is_row_clear }
-import ./one_row { Limit, is_within }
+import ./one_row { RunRule, is_within }
 import ./row_search { Choices }
 import ./stitches { Stitches, whole_row }
 
@@ -31,8 +31,8 @@ pub simd fn list_choices(design: Design, first: Size, count: Size) -> List<Choic
   })
 }
 
-pub spec fn limit_of(design: Design) -> Limit {
-  Limit { width: design.picture.width, max_run: design.max_run }
+pub spec fn rule_of(design: Design) -> RunRule {
+  RunRule { width: design.picture.width, max_run: design.max_run }
 }
 
 pub spec fn wanted(design: Design, row: Int) -> Stitches {
@@ -68,22 +68,20 @@ proof fn clear_row_has_room(design: Design, row: Size) {
     is_row_clear(design, row),
     row + 1 == height or is_row_clear(design, row + 1)
 
-  claim limit_of(design).has_room(choices_of(design, row).forced, choices_of(design, row).allowed)
+  claim rule_of(design).has_room(choices_of(design, row).forced, choices_of(design, row).allowed)
 
   forced_is_wanted(design, row)
   prove forced_slips(design, row + 1) & forced_slips(design, row) == 0
   prove is_within(forced_slips(design, row), choices_of(design, row).allowed)
-  prove limit_of(design).allows(forced_slips(design, row))
+  prove rule_of(design).allows(forced_slips(design, row))
 }
 
 pub proof fn clear_is_workable(design: Design) {
   require is_clear(design, design.picture.rows.size)
-  claim is_workable(limit_of(design), all_choices(design))
+  claim is_workable(rule_of(design), all_choices(design))
 
   all = all_choices(design)
-  prove every row, choices in all {
-    limit_of(design).has_room(choices.forced, choices.allowed)
-  } by {
+  prove every row, choices in all { rule_of(design).has_room(choices.forced, choices.allowed) } by {
     clear_row_has_room(design, row)
   }
 }

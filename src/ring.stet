@@ -4,7 +4,7 @@
 // then slip the same stitches. Tables are built from there both ways around, and meet at the top
 // row.
 import ./full_search { is_workable }
-import ./one_row { Limit, is_within }
+import ./one_row { RunRule, is_within }
 import ./row_search { Choices, build_table }
 import ./row_table { Offer, RowTable, mask_of, unit_cost }
 import ./stacks { is_stack, knits_in }
@@ -14,12 +14,12 @@ import ./subset_table { SubsetTable }
 part proofs/ring
 
 // Each row can slip what it has to, and its neighbors leave those stitches alone, all around.
-pub spec fn is_ring(limit: Limit, ring: [Choices]) -> Bool {
-  ring.size >= 2 and is_workable(limit, ring) and is_link(ring, link_below(ring, 0))
+pub spec fn is_ring(rule: RunRule, ring: [Choices]) -> Bool {
+  ring.size >= 2 and is_workable(rule, ring) and is_link(ring, link_below(ring, 0))
 }
 
-pub spec fn closes(limit: Limit, ring: [Choices], slips: [Stitches]) -> Bool {
-  slips.size >= 2 and is_stack(limit, ring, slips) and slips[0] & slips[slips.size - 1] == 0
+pub spec fn closes(rule: RunRule, ring: [Choices], slips: [Stitches]) -> Bool {
+  slips.size >= 2 and is_stack(rule, ring, slips) and slips[0] & slips[slips.size - 1] == 0
 }
 
 // What a row may slip, and what the row below it may.
@@ -87,11 +87,11 @@ pub spec fn narrowing(ring: [Choices], link: Link) -> [Choices] {
   claim result.size == ring.size
   claim every row in 0..ring.size {
     result[row].forced == ring[row].forced
-      and result[row].allowed == ring[row].allowed & limit_at(ring, link, row)
+      and result[row].allowed == ring[row].allowed & allowed_at(ring, link, row)
   }
 
   range_list(0, ring.size)
-    .map(row => Choices { ..ring[row], allowed: ring[row].allowed & limit_at(ring, link, row) })
+    .map(row => Choices { ..ring[row], allowed: ring[row].allowed & allowed_at(ring, link, row) })
 }
 
 // How many stitches all the rows knit, and what the top one slips, which breaks a tie. The effort
@@ -110,20 +110,20 @@ pub spec fn has_score(score: Score, slips: [Stitches]) -> Bool {
 // Returns the least score, if the ring is opened below a row. The closed ring can do no better, and
 // does as well if no stitch is in contest there.
 pub fn opened_score(rows: RowTable, ring: [Choices], row: Size) -> Score {
-  spec limit = rows.limit()
-  proved require is_ring(limit, ring), row < ring.size
+  spec rule = rows.rule()
+  proved require is_ring(rule, ring), row < ring.size
   claim never panics except ["deep recursion"]
   claim terminates
   claim result.knits >= 0
   claim every slips: [Stitches] {
-    if closes(limit, ring, slips) { is_no_worse(result, slips) }
+    if closes(rule, ring, slips) { is_no_worse(result, slips) }
   }
 
   claim if link_below(ring, row).contested() == 0 {
-    any slips: [Stitches] { closes(limit, ring, slips) and has_score(result, slips) }
+    any slips: [Stitches] { closes(rule, ring, slips) and has_score(result, slips) }
   }
 
-  proof both_ways_are_workable(limit, ring, row)
+  proof both_ways_are_workable(rule, ring, row)
   top = ring[ring.size - 1]
   var effort = 0
   (below, knits_below) = last_table(rows, ring[row..], edit effort)
@@ -133,9 +133,9 @@ pub fn opened_score(rows: RowTable, ring: [Choices], row: Size) -> Score {
   best = best_offer_between(rows, top, below, above)
   score = Score { knits: knits_below + knits_above + best / unit_cost, top: mask_of(best), effort }
   proof tables_meet(
-    limit, ring, row, below.offers, knits_below, above.offers, knits_above, best, score,
+    rule, ring, row, below.offers, knits_below, above.offers, knits_above, best, score,
   )
-  proof least_score_is_right(limit, ring, row, score)
+  proof least_score_is_right(rule, ring, row, score)
   score
 }
 
@@ -144,31 +144,31 @@ const effort_of_a_row = 4
 
 // Returns the table below the last of some rows, and the cost that it's counted up from.
 fn last_table(rows: RowTable, line: [Choices], edit effort: Int) -> (SubsetTable, Int) {
-  spec limit = rows.limit()
-  proved require is_workable(limit, line), line.size > 0
+  spec rule = rows.rule()
+  proved require is_workable(rule, line), line.size > 0
   claim never panics except ["deep recursion"]
   claim terminates
-  claim is_counted_from(limit, line, line.size - 1, result.0.offers, result.1)
+  claim is_counted_from(rule, line, line.size - 1, result.0.offers, result.1)
   claim 0 <= result.1 <= 32 * line.size
 
   var below = SubsetTable.free(), built = SubsetTable.free(), base = 0
   for row in 1..line.size {
-    invariant is_counted_from(limit, line, row - 1, below.offers, base), 0 <= base <= 32 * row
+    invariant is_counted_from(rule, line, row - 1, below.offers, base), 0 <= base <= 32 * row
 
     if line[row - 1].allowed & line[row].allowed == 0 {
       best = best_offer_between(rows, line[row - 1], below, SubsetTable.free())
-      proof count_past_cut(limit, line, row, below.offers, base, best)
+      proof count_past_cut(rule, line, row, below.offers, base, best)
       base += best / unit_cost
       below = SubsetTable.free()
     } else {
       build_table(rows, line[row - 1], line[row].allowed, below, edit built)
       spec (before, full) = (below.offers, built.offers)
-      proof built_has_offers(limit, line, row, before, base, full)
+      proof built_has_offers(rule, line, row, before, base, full)
       effort = effort.saturating_add(effort_of_a_row + built.offers.size)
       built.thin()
       least = built.offers.min() else panic("slipping only what's forced is legal")
       below = built.rebased()
-      proof count_past_contest(limit, line, row, full, base, built.offers, least, below.offers)
+      proof count_past_contest(rule, line, row, full, base, built.offers, least, below.offers)
       base += least / unit_cost
     }
   }
@@ -184,40 +184,40 @@ fn best_offer_between(
   below: SubsetTable,
   above: SubsetTable,
 ) -> Offer {
-  spec limit = rows.limit()
-  proved require limit.has_room(choices.forced, choices.allowed)
+  spec rule = rows.rule()
+  proved require rule.has_room(choices.forced, choices.allowed)
   proved require is_small(choices, below.offers), is_small(choices, above.offers)
   claim never panics
   claim terminates
-  claim is_best_between(limit, choices, below.offers, above.offers, result)
+  claim is_best_between(rule, choices, below.offers, above.offers, result)
 
   var best = u32.max_value()
   for at, lower in below.offers {
-    invariant beats_pairs(limit, choices, below.offers[..at], above.offers, best)
+    invariant beats_pairs(rule, choices, below.offers[..at], above.offers, best)
     invariant if at == 0 {
       best == u32.max_value()
     } else {
-      is_reached(limit, choices, below.offers, above.offers, best)
+      is_reached(rule, choices, below.offers, above.offers, best)
     }
 
     for index, upper in above.offers {
       invariant every done in 0..index {
-        best <= pair_offer(limit, choices, lower, above.offers[done])
+        best <= pair_offer(rule, choices, lower, above.offers[done])
       }
 
       invariant if at == 0 and index == 0 {
         best == u32.max_value()
       } else {
-        is_reached(limit, choices, below.offers, above.offers, best)
+        is_reached(rule, choices, below.offers, above.offers, best)
       }
 
-      proof pair_is_reached(limit, choices, below.offers, above.offers, lower, upper)
+      proof pair_is_reached(rule, choices, below.offers, above.offers, lower, upper)
       free = choices.allowed & ~mask_of(lower) & ~mask_of(upper)
       cost = (lower / unit_cost + upper / unit_cost) * unit_cost
       best = min(best, cost + rows.best_between(choices.forced, free))
     }
   }
 
-  proof pairs_are_enough(limit, choices, below.offers, above.offers, best)
+  proof pairs_are_enough(rule, choices, below.offers, above.offers, best)
   best
 }

@@ -2,7 +2,7 @@
 // what should its top row slip?
 //
 // src/branch_search.stet and src/top_search.stet each answer it, with the outcome that `is_best`.
-import ./one_row { Limit }
+import ./one_row { RunRule }
 import ./ring { closes, is_ring }
 import ./row_search { Choices }
 import ./stacks { knits_in }
@@ -12,9 +12,9 @@ import ./stitches { Stitches }
 // rows, and how many knits are no change. A candidate's rank is its place in the list of them.
 pub data Candidate { ring: List<Choices>, drawn_knits: Int }
 
-pub spec fn are_candidates(limit: Limit, candidates: [Candidate]) -> Bool {
+pub spec fn are_candidates(rule: RunRule, candidates: [Candidate]) -> Bool {
   candidates.size > 0 and every candidate in candidates {
-    is_ring(limit, candidate.ring) and candidate.drawn_knits >= 0
+    is_ring(rule, candidate.ring) and candidate.drawn_knits >= 0
   }
 }
 
@@ -23,17 +23,17 @@ pub spec fn are_candidates(limit: Limit, candidates: [Candidate]) -> Bool {
 pub data Outcome { changes: Int, rank: Size, top: Stitches }
 
 // Some masks have this outcome, and none have a better one.
-pub spec fn is_best(limit: Limit, candidates: [Candidate], outcome: Outcome) -> Bool {
-  is_reached(limit, candidates, outcome) and every rank in 0..candidates.size {
+pub spec fn is_best(rule: RunRule, candidates: [Candidate], outcome: Outcome) -> Bool {
+  is_reached(rule, candidates, outcome) and every rank in 0..candidates.size {
     every slips: [Stitches] {
-      if closes(limit, candidates[rank].ring, slips) { bounds(candidates, outcome, rank, slips) }
+      if closes(rule, candidates[rank].ring, slips) { bounds(candidates, outcome, rank, slips) }
     }
   }
 }
 
-pub spec fn is_reached(limit: Limit, candidates: [Candidate], outcome: Outcome) -> Bool {
+pub spec fn is_reached(rule: RunRule, candidates: [Candidate], outcome: Outcome) -> Bool {
   outcome.rank < candidates.size and any slips: [Stitches] {
-    closes(limit, candidates[outcome.rank].ring, slips) and reaches(candidates, outcome, slips)
+    closes(rule, candidates[outcome.rank].ring, slips) and reaches(candidates, outcome, slips)
   }
 }
 

@@ -5,7 +5,7 @@ import masks
 import ./breaks {
   Break, is_break, is_right, is_run, is_settled, is_tight, list_breaks, run_at, run_index,
 }
-import ./one_row { Limit, best_is_least, is_apart, is_within }
+import ./one_row { RunRule, best_is_least, is_apart, is_within }
 import ./stitches {
   MaxRun, Stitches, Width, first_stitches, has, has_long_run, max_width, turn, whole_row,
 }
@@ -34,38 +34,38 @@ pub type RowTable {
   movable: List<Stitches>,
   starts: List<Size>,  // by `run_index`
 }
-  claim has_best_subsets(Limit { width: @width, max_run: @max_run }, @best, @width)
-  claim has_all_breaks(Limit { width: @width, max_run: @max_run }, @knits, @movable, @starts)
+  claim has_best_subsets(RunRule { width: @width, max_run: @max_run }, @best, @width)
+  claim has_all_breaks(RunRule { width: @width, max_run: @max_run }, @knits, @movable, @starts)
 
-pub spec fn RowTable.limit(self) -> Limit { Limit { width: @width, max_run: @max_run } }
+pub spec fn RowTable.rule(self) -> RunRule { RunRule { width: @width, max_run: @max_run } }
 
 // Each mask has the best offer that comes of knitting some of its first `count` stitches.
-spec fn has_best_subsets(limit: Limit, best: [Offer], count: Int) -> Bool {
-  0 <= count <= limit.width
-    and best.size == Int(whole_row(limit.width)) + 1
-    and every mask in 0..best.size { best[mask] == limit.best_by_knitting(0, u16(mask), count) }
+spec fn has_best_subsets(rule: RunRule, best: [Offer], count: Int) -> Bool {
+  0 <= count <= rule.width
+    and best.size == Int(whole_row(rule.width)) + 1
+    and every mask in 0..best.size { best[mask] == rule.best_by_knitting(0, u16(mask), count) }
 }
 
 spec fn has_all_breaks(
-  limit: Limit,
+  rule: RunRule,
   knits: [Stitches],
   movable: [Stitches],
   starts: [Size],
 ) -> Bool {
   knits.size == movable.size
-    and starts.size == limit.width * max_width + 1
+    and starts.size == rule.width * max_width + 1
     and (every start in starts { start + block_size <= knits.size })
-    and every index in 0..limit.width * max_width {
-      if is_run(limit.width, index) {
-        run = run_at(limit.width, index)
-        has_breaks(limit, run, knits, movable, starts[index], starts[index + 1])
+    and every index in 0..rule.width * max_width {
+      if is_run(rule.width, index) {
+        run = run_at(rule.width, index)
+        has_breaks(rule, run, knits, movable, starts[index], starts[index + 1])
       }
     }
 }
 
 // The ways from `start` to `end` are right for a run, and no tight break is missing.
 spec fn has_breaks(
-  limit: Limit,
+  rule: RunRule,
   run: Stitches,
   knits: [Stitches],
   movable: [Stitches],
@@ -76,10 +76,10 @@ spec fn has_breaks(
   end <= knits.size
     and end <= movable.size
     and (every at in start..end {
-      is_right(limit, run, Break { knits: knits[at], movable: movable[at] })
+      is_right(rule, run, Break { knits: knits[at], movable: movable[at] })
     })
     and every tight: Stitches {
-      not is_tight(limit, run, tight) or any at in start..end { knits[at] == tight }
+      not is_tight(rule, run, tight) or any at in start..end { knits[at] == tight }
     }
 }
 
@@ -107,7 +107,7 @@ pub fn RowTable.new(width: Width, max_run: MaxRun) -> RowTable {
 
   knits.grow_by(block_size, 0)
   movable.grow_by(block_size, 0)
-  proof layout_has_all_breaks(Limit { width, max_run }, breaks, knits, movable, starts)
+  proof layout_has_all_breaks(RunRule { width, max_run }, breaks, knits, movable, starts)
   RowTable { width, max_run, best: best_subsets(width, max_run), knits, movable, starts }
 }
 
@@ -115,41 +115,41 @@ pub fn RowTable.new(width: Width, max_run: MaxRun) -> RowTable {
 pub inline fn RowTable.best_within(self, allowed: Stitches) -> Offer {
   proved require is_within(allowed, whole_row(@width))
   claim never panics
-  claim result == @limit().best(0, allowed)
+  claim result == @rule().best(0, allowed)
 
   @best[allowed]
 }
 
 // The same, for masks that slip all that's forced, which has to be legal itself.
 pub inline fn RowTable.best_between(self, forced: Stitches, allowed: Stitches) -> Offer {
-  proved require @limit().has_room(forced, allowed)
+  proved require @rule().has_room(forced, allowed)
   claim never panics
   claim terminates
-  claim result == @limit().best(forced, allowed)
+  claim result == @rule().best(forced, allowed)
 
   best = @best_within(allowed)
-  proof best_keeps_what_it_slips(@limit(), forced, allowed)
+  proof best_keeps_what_it_slips(@rule(), forced, allowed)
   if forced & ~mask_of(best) == 0 { best } else { @restore(forced, allowed) }
 }
 
 // Breaks each run another way, if its best break knits a stitch that's forced.
 simd fn RowTable.restore(self, forced: Stitches, allowed: Stitches) -> Offer {
-  spec limit = @limit()
-  proved require limit.has_room(forced, allowed)
+  spec rule = @rule()
+  proved require rule.has_room(forced, allowed)
   claim never panics
   claim terminates
-  claim result == limit.best(forced, allowed)
+  claim result == rule.best(forced, allowed)
 
   var slips = mask_of(@best_within(allowed))
-  proof best_keeps_what_it_slips(limit, forced, allowed)
+  proof best_keeps_what_it_slips(rule, forced, allowed)
   while forced & ~slips != 0 {
-    invariant is_best_so_far(limit, forced, allowed, slips)
+    invariant is_best_so_far(rule, forced, allowed, slips)
     decreases forced & ~slips
 
     run = @run_around(allowed, (forced & ~slips).trailing_zeros())
-    proof run_has_room(limit, forced, allowed, run.stitches)
+    proof run_has_room(rule, forced, allowed, run.stitches)
     best = @best_of_run(run, forced)
-    proof best_run_keeps_it_best(limit, forced, allowed, slips, run.stitches)
+    proof best_run_keeps_it_best(rule, forced, allowed, slips, run.stitches)
     slips = (slips & ~run.stitches) | mask_of(best)
   }
 
@@ -157,21 +157,21 @@ simd fn RowTable.restore(self, forced: Stitches, allowed: Stitches) -> Offer {
 }
 
 inline fn RowTable.best_of_run(self, run: Run, forced: Stitches) -> Offer {
-  spec limit = @limit()
-  spec wanted = limit.best(forced & run.stitches, run.stitches)
-  proved require @has_run(run), limit.has_room(forced & run.stitches, run.stitches)
+  spec rule = @rule()
+  spec wanted = rule.best(forced & run.stitches, run.stitches)
+  proved require @has_run(run), rule.has_room(forced & run.stitches, run.stitches)
   claim never panics
   claim terminates
   claim result == wanted
 
   var best = u32.max_value(), cursor = @breaks_of(run, forced, 0)
-  proof best_is_tight(limit, forced, run.stitches)
+  proof best_is_tight(rule, forced, run.stitches)
   while @next_break(edit cursor) is some(knits) {
     invariant @can_read(cursor), cursor.run == run, cursor.forced == forced, best >= wanted
     invariant best == wanted or @is_coming(cursor, run.stitches & ~mask_of(wanted))
     decreases cursor.left()
 
-    proof best_is_least(limit, forced & run.stitches, run.stitches, run.stitches & ~knits)
+    proof best_is_least(rule, forced & run.stitches, run.stitches, run.stitches & ~knits)
     best = min(best, offer_of(run.stitches & ~knits))
   }
 
@@ -253,7 +253,7 @@ pub inline fn RowTable.breaks_of(self, run: Run, forced: Stitches, restless: Sti
   claim never panics
   claim @can_read(result), result.run == run, result.forced == forced
   claim every knits: Stitches {
-    if is_settled(@limit(), run.stitches, restless, knits) and knits & forced == 0 {
+    if is_settled(@rule(), run.stitches, restless, knits) and knits & forced == 0 {
       @is_coming(result, knits)
     }
   } by {
@@ -270,7 +270,7 @@ pub inline fn RowTable.next_break(self, edit cursor: Cursor) -> Stitches? {
   claim terminates
   claim @can_read(cursor), cursor.run == old cursor.run, cursor.forced == old cursor.forced
   claim if result is some(knits) {
-    is_break(@limit(), cursor.run.stitches, knits)
+    is_break(@rule(), cursor.run.stitches, knits)
       and knits & cursor.forced == 0
       and cursor.left() < (old cursor).left()
   }
@@ -316,14 +316,14 @@ inline fn RowTable.next_block(self, cursor: Cursor) -> u64 {
 }
 
 simd fn best_subsets(width: Width, max_run: MaxRun) -> List<Offer> {
-  spec limit = Limit { width, max_run }
+  spec rule = RunRule { width, max_run }
   claim never panics
   claim terminates
-  claim has_best_subsets(limit, result, width)
+  claim has_best_subsets(rule, result, width)
 
   var best = List.filled(1 << width, u32(0))
   for mask, edit offer in best {
-    invariant every done in 0..mask { best[done] == limit.best_by_knitting(0, u16(done), 0) }
+    invariant every done in 0..mask { best[done] == rule.best_by_knitting(0, u16(done), 0) }
 
     offer = offer_of(if has_long_run(u16(mask), width, max_run) { 0 } else { u16(mask) })
   }

@@ -4,7 +4,7 @@
 // cores. src/stretch.stet finds each part's masks.
 import parallel
 import ./chart { Chart, Design }
-import ./choices { all_choices, clear_is_workable, limit_of, list_choices, wanted }
+import ./choices { all_choices, clear_is_workable, rule_of, list_choices, wanted }
 import ./full_search { chosen, is_cut }
 import ./locks { find_conflict, is_clear, is_real }
 import ./nearest { changes_early, has_no_chart, is_nearest, prefers_dark }
@@ -166,7 +166,7 @@ simd fn fit_rows(
 
   choices = list_choices(design, first, slips.size)
   proof clear_is_workable(design)
-  proof part_keeps_its_masks(rows.limit(), all, first, choices)
+  proof part_keeps_its_masks(rows.rule(), all, first, choices)
   fit_choices(rows, choices, edit slips, band_height)
   prove has_nearest(design, first, old slips, slips)
 

@@ -21,26 +21,26 @@ pub inline fn fit_choices(
   edit slips: [Stitches],
   band_height: BandHeight = 256,
 ) {
-  spec limit = rows.limit()
-  proved require is_workable(limit, choices), slips.size == choices.size
+  spec rule = rows.rule()
+  proved require is_workable(rule, choices), slips.size == choices.size
   claim never panics except ["deep recursion"]
   claim terminates
-  claim every at in 0..slips.size { slips[at] == (old slips)[at] | chosen(limit, choices, at) }
+  claim every at in 0..slips.size { slips[at] == (old slips)[at] | chosen(rule, choices, at) }
 
   var tables: List<SubsetTable> = [SubsetTable.free()], start = 0
   while start < slips.size {
     // Each stretch starts at a cut, on the free table.
     invariant 0 <= start <= slips.size, starts_free(tables), is_cut(choices, start)
-    invariant every at in 0..start { slips[at] == (old slips)[at] | chosen(limit, choices, at) }
+    invariant every at in 0..start { slips[at] == (old slips)[at] | chosen(rule, choices, at) }
     invariant every at in start..slips.size { slips[at] == (old slips)[at] }
     decreases slips.size - start
 
     var end = start + 1
     while end < slips.size and choices[end - 1].allowed & choices[end].allowed != 0 { end += 1 }
 
-    proof part_keeps_its_masks(limit, choices, start, choices[start..end])
+    proof part_keeps_its_masks(rule, choices, start, choices[start..end])
     if end == start + 1 {
-      proof lone_row_takes_its_best(limit, choices[start..end])
+      proof lone_row_takes_its_best(rule, choices[start..end])
       slips[start] |= mask_of(rows.best_between(choices[start].forced, choices[start].allowed))
     } else {
       fit_stretch(rows, choices[start..end], band_height, edit tables, edit slips[start..end])
@@ -59,27 +59,27 @@ inline fn fit_stretch(
   edit tables: List<SubsetTable>,
   edit slips: [Stitches],
 ) {
-  spec limit = rows.limit()
-  proved require is_stretch(limit, stretch), slips.size == stretch.size, starts_free(tables)
+  spec rule = rows.rule()
+  proved require is_stretch(rule, stretch), slips.size == stretch.size, starts_free(tables)
   claim never panics except ["deep recursion"]
   claim terminates
-  claim starts_free(tables), has_chosen(limit, stretch, 0, old slips, slips)
+  claim starts_free(tables), has_chosen(rule, stretch, 0, old slips, slips)
 
   while tables.size < min(stretch.size, band_height + 1) { tables.push(SubsetTable.free()) }
 
   var bases = List<SubsetTable>(), start = 0
   while stretch.size - start > band_height {
     // The table below each earlier band is saved, and the one below this band comes first.
-    invariant are_bases(limit, stretch, band_height, start, bases)
-    invariant is_base(limit, stretch, start, tables[0].offers)
+    invariant are_bases(rule, stretch, band_height, start, bases)
+    invariant is_base(rule, stretch, start, tables[0].offers)
 
     build_tables(rows, stretch[start..start + band_height + 1], edit tables)
-    proof band_has_table(limit, stretch, start, start + band_height + 1, tables, band_height)
+    proof band_has_table(rule, stretch, start, start + band_height + 1, tables, band_height)
     spec full = tables[band_height].offers
     tables[band_height].thin()
     next = tables[band_height].rebased()
     proof next_base(
-      limit,
+      rule,
       stretch,
       start + band_height,
       full,
@@ -93,19 +93,18 @@ inline fn fit_stretch(
   var end = stretch.size, above: Stitches = 0
   loop {
     invariant 0 <= start < end <= min(stretch.size, start + band_height)
-    invariant are_bases(limit, stretch, band_height, start, bases)
-    invariant is_base(limit, stretch, start, tables[0].offers)
-    invariant above == chosen(limit, stretch, end),
-      has_chosen(limit, stretch, end, old slips, slips)
+    invariant are_bases(rule, stretch, band_height, start, bases)
+    invariant is_base(rule, stretch, start, tables[0].offers)
+    invariant above == chosen(rule, stretch, end), has_chosen(rule, stretch, end, old slips, slips)
     decreases start
 
     build_tables(rows, stretch[start..end], edit tables)
     for row in reverse start..end {
-      invariant above == chosen(limit, stretch, row),
-        has_chosen(limit, stretch, row, old slips, slips)
+      invariant above == chosen(rule, stretch, row),
+        has_chosen(rule, stretch, row, old slips, slips)
 
-      proof band_has_table(limit, stretch, start, end, tables, row - start)
-      proof table_gives_chosen(limit, stretch, row, tables[row - start].offers)
+      proof band_has_table(rule, stretch, start, end, tables, row - start)
+      proof table_gives_chosen(rule, stretch, row, tables[row - start].offers)
       above = cheapest_mask(rows, stretch[row], tables[row - start], above)
       slips[row] |= above
     }
@@ -117,20 +116,20 @@ inline fn fit_stretch(
 
 // Builds the table below each row, given the one below the first.
 inline fn build_tables(rows: RowTable, band: [Choices], edit tables: [SubsetTable]) {
-  spec limit = rows.limit()
-  proved require is_stretch(limit, band), band.size <= min(tables.size, 2049)
+  spec rule = rows.rule()
+  proved require is_stretch(rule, band), band.size <= min(tables.size, 2049)
   proved require is_sound(band, 0, tables[0].offers)
   claim never panics except ["deep recursion"]
   claim terminates
-  claim tables[0] == (old tables)[0], are_built(limit, band, tables, band.size)
+  claim tables[0] == (old tables)[0], are_built(rule, band, tables, band.size)
 
   for row in 1..band.size {
     // The tables so far are right, and the first is as it was given.
-    invariant tables[0] == (old tables)[0], are_built(limit, band, tables, row)
+    invariant tables[0] == (old tables)[0], are_built(rule, band, tables, row)
 
     build_table(rows, band[row - 1], band[row].allowed, tables[row - 1], edit tables[row])
     spec full = tables[row].offers
-    proof built_is_step(limit, band, row, tables[row - 1].offers, full)
+    proof built_is_step(rule, band, row, tables[row - 1].offers, full)
 
     // Thinning seldom helps a table that has neither grown nor lost a stitch. And the last table
     // is only read once, which takes less time than thinning it would.
@@ -138,7 +137,7 @@ inline fn build_tables(rows: RowTable, band: [Choices], edit tables: [SubsetTabl
     has_narrowed = band[row - 1].allowed & ~band[row].allowed != 0
     if tables[row].offers.size > 1 and row + 1 < band.size and (has_grown or has_narrowed) {
       tables[row].thin()
-      proof thinned_is_step(limit, band, row, tables[row - 1].offers, full, tables[row].offers)
+      proof thinned_is_step(rule, band, row, tables[row - 1].offers, full, tables[row].offers)
     }
   }
 }

@@ -6,7 +6,7 @@
 // bound, and wins if that's still the least.
 import parallel
 import ./byte_table { out_of_reach }
-import ./one_row { Limit }
+import ./one_row { RunRule }
 import ./ring { join_for, narrowed, opened_score }
 import ./ring_question { Candidate, Outcome, are_candidates, is_best }
 import ./row_search { Choices }
@@ -33,17 +33,17 @@ data Top {
 type Span = Int where 0 <= it <= max_width
 
 pub fn search_by_tops(rows: RowTable, candidates: [Candidate]) -> Outcome {
-  spec limit = rows.limit()
-  proved require are_candidates(limit, candidates)
+  spec rule = rows.rule()
+  proved require are_candidates(rule, candidates)
   claim never panics except ["deep recursion"]
   claim terminates
-  claim is_best(limit, candidates, result)
+  claim is_best(rule, candidates, result)
 
   costs = list_costs(rows)
   var tops = list_tops(rows, costs, candidates)
   loop {
-    invariant are_sound(limit, candidates, tops),
-      covers(limit, candidates, candidates.size, tops),
+    invariant are_sound(rule, candidates, tops),
+      covers(rule, candidates, candidates.size, tops),
       tops.size > 0
     decreases work_left(tops)
 
@@ -51,7 +51,7 @@ pub fn search_by_tops(rows: RowTable, candidates: [Candidate]) -> Outcome {
       else panic("slipping only what's forced is legal")
     leader = copy tops[at]
     if leader.is_exact {
-      proof leader_is_best(limit, candidates, tops, leader)
+      proof leader_is_best(rule, candidates, tops, leader)
       return Outcome { changes: leader.changes, rank: leader.rank, top: leader.mask }
     }
 
@@ -63,23 +63,23 @@ pub fn search_by_tops(rows: RowTable, candidates: [Candidate]) -> Outcome {
       go_together(rows, costs, candidates, list_leaders(tops, Top { ..leader, span }), edit tops)
     }
 
-    proof moves_on(limit, candidates, before, tops, at)
+    proof moves_on(rule, candidates, before, tops, at)
   }
 }
 
 fn list_tops(rows: RowTable, costs: [u8], candidates: [Candidate]) -> List<Top> {
-  spec limit = rows.limit()
-  proved require are_candidates(limit, candidates), are_costs(limit, costs)
+  spec rule = rows.rule()
+  proved require are_candidates(rule, candidates), are_costs(rule, costs)
   claim never panics
   claim terminates
-  claim are_sound(limit, candidates, result),
-    covers(limit, candidates, candidates.size, result),
+  claim are_sound(rule, candidates, result),
+    covers(rule, candidates, candidates.size, result),
     result.size > 0
 
   var tops = List<Top>()
   for rank, candidate in candidates {
     more = tops_of(rows, costs, rank, candidate)
-    proof one_more_candidate(limit, candidates, rank, tops, more)
+    proof one_more_candidate(rule, candidates, rank, tops, more)
     tops.append(more)
   }
 
@@ -87,18 +87,18 @@ fn list_tops(rows: RowTable, costs: [u8], candidates: [Candidate]) -> List<Top> 
 }
 
 fn tops_of(rows: RowTable, costs: [u8], rank: Size, candidate: Candidate) -> List<Top> {
-  spec limit = rows.limit()
-  proved require are_costs(limit, costs), candidate.ring.size > 0, candidate.drawn_knits >= 0
+  spec rule = rows.rule()
+  proved require are_costs(rule, costs), candidate.ring.size > 0, candidate.drawn_knits >= 0
   claim never panics
   claim terminates
-  claim lists_tops(limit, rank, candidate, result, Int(whole_row(limit.width)) + 1)
+  claim lists_tops(rule, rank, candidate, result, Int(whole_row(rule.width)) + 1)
 
   // This trip is only for its handicaps, which save several later ones.
   trip = go_around(rows, costs, candidate.ring, false, List.filled(costs.size, u8(0)))
   choices = candidate.ring[candidate.ring.size - 1]
   var tops = List<Top>()
   for number in 0..Int(whole_row(rows.width)) + 1 {
-    invariant lists_tops(limit, rank, candidate, tops, number)
+    invariant lists_tops(rule, rank, candidate, tops, number)
 
     mask = u16(number)
     if choices.forced & ~mask == 0
@@ -162,26 +162,26 @@ fn go_together(
   leaders: [Top],
   edit tops: [Top],
 ) {
-  spec limit = rows.limit()
-  proved require are_candidates(limit, candidates),
-    are_costs(limit, costs),
-    are_sound(limit, candidates, tops)
+  spec rule = rows.rule()
+  proved require are_candidates(rule, candidates),
+    are_costs(rule, costs),
+    are_sound(rule, candidates, tops)
   proved require leaders.size > 0
   proved require every leader in leaders { leader.rank < candidates.size and leader.span > 0 }
   claim never panics
   claim terminates
   claim every at in 0..tops.size {
-    has_moved(limit, candidates, leaders[0], (old tops)[at], tops[at])
+    has_moved(rule, candidates, leaders[0], (old tops)[at], tops[at])
   }
 
-  proof tops_have_costs(limit, candidates, costs, tops)
+  proof tops_have_costs(rule, candidates, costs, tops)
   trips = parallel.map(
     leaders,
     leader => trip_of(rows, costs, candidates[leader.rank].ring, leader, tops),
   )
   for at, edit top in tops {
     invariant every done in 0..at {
-      has_moved(limit, candidates, leaders[0], (old tops)[done], tops[done])
+      has_moved(rule, candidates, leaders[0], (old tops)[done], tops[done])
     }
 
     invariant every next in at..tops.size { tops[next] == (old tops)[next] }
@@ -194,17 +194,17 @@ fn go_together(
     top.span = min(top.span, leaders[group].span - 1)
     top.handicap = trips[group].handicap_back(top.mask)
     top.goes_up = not leaders[group].goes_up
-    proof trip_keeps_it_sound(limit, candidates, trips[group], before, top)
+    proof trip_keeps_it_sound(rule, candidates, trips[group], before, top)
   }
 }
 
 fn trip_of(rows: RowTable, costs: [u8], ring: [Choices], leader: Top, tops: [Top]) -> Trip {
-  spec limit = rows.limit()
-  proved require are_costs(limit, costs), ring.size > 0
+  spec rule = rows.rule()
+  proved require are_costs(rule, costs), ring.size > 0
   proved require every top in tops { top.mask < costs.size }
   claim never panics
   claim terminates
-  claim result.size() == costs.size, bounds_ring(limit, ring, result)
+  claim result.size() == costs.size, bounds_ring(rule, ring, result)
 
   var handicaps = List.filled(costs.size, out_of_reach)
   for top in tops {
@@ -215,16 +215,16 @@ fn trip_of(rows: RowTable, costs: [u8], ring: [Choices], leader: Top, tops: [Top
 }
 
 fn go_alone(rows: RowTable, candidates: [Candidate], top: Top) -> Top {
-  spec limit = rows.limit()
-  proved require are_candidates(limit, candidates), is_sound(limit, candidates, top)
+  spec rule = rows.rule()
+  proved require are_candidates(rule, candidates), is_sound(rule, candidates, top)
   claim never panics except ["deep recursion"]
   claim terminates
   claim result == Top { ..top, changes: result.changes, is_exact: true }
-  claim is_sound(limit, candidates, result)
+  claim is_sound(rule, candidates, result)
 
-  proof join_settles_the_ring(limit, candidates, top)
+  proof join_settles_the_ring(rule, candidates, top)
   candidate = candidates[top.rank]
   score = opened_score(rows, narrowed(candidate.ring, join_for(top.mask)), 0)
-  proof score_is_exact(limit, candidates, top, score)
+  proof score_is_exact(rule, candidates, top, score)
   Top { ..top, changes: score.knits - candidate.drawn_knits, is_exact: true }
 }

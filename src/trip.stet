@@ -4,7 +4,7 @@
 // any other. Masks that close the ring leave and come back with the same one. So they knit at least
 // what it costs to come back with that mask, less its handicap, whatever the handicaps are.
 import ./byte_table { add_row, all_stitches, costs_at_most, out_of_reach }
-import ./one_row { Limit, knit_count }
+import ./one_row { RunRule, knit_count }
 import ./ring { closes }
 import ./row_search { Choices }
 import ./row_table { RowTable }
@@ -16,7 +16,7 @@ part proofs/trip
 // Returns what each mask costs a row.
 pub fn list_costs(rows: RowTable) -> List<u8> {
   claim never panics
-  claim are_costs(rows.limit(), result)
+  claim are_costs(rows.rule(), result)
 
   List.filled_by(Int(all_stitches(rows.width)) + 1, mask => {
     is_legal = not has_long_run(u16(mask), rows.width, rows.max_run)
@@ -24,10 +24,10 @@ pub fn list_costs(rows: RowTable) -> List<u8> {
   })
 }
 
-pub spec fn are_costs(limit: Limit, costs: [u8]) -> Bool {
+pub spec fn are_costs(rule: RunRule, costs: [u8]) -> Bool {
   opaque
-  costs.size == Int(all_stitches(limit.width)) + 1 and every slips: Stitches {
-    if limit.allows(slips) { slips < costs.size and costs[slips] == knit_count(slips) }
+  costs.size == Int(all_stitches(rule.width)) + 1 and every slips: Stitches {
+    if rule.allows(slips) { slips < costs.size and costs[slips] == knit_count(slips) }
   }
 }
 
@@ -43,13 +43,13 @@ pub fn go_around(
   goes_up: Bool,
   take handicaps: List<u8>,
 ) -> Trip {
-  spec limit = rows.limit()
-  proved require are_costs(limit, costs), handicaps.size == costs.size, ring.size > 0
+  spec rule = rows.rule()
+  proved require are_costs(rule, costs), handicaps.size == costs.size, ring.size > 0
   claim never panics
   claim terminates
   claim result.size() == costs.size
   claim every slips: [Stitches] {
-    if closes(limit, ring, slips) { result.bounds(slips) }
+    if closes(rule, ring, slips) { result.bounds(slips) }
   }
 
   top = ring.size - 1
@@ -57,16 +57,16 @@ pub fn go_around(
   var below = List.filled(costs.size, u8(0)), built = copy below, base = 0
   for row, choices in line {
     // The table is no higher than what any masks of the rows so far come to, less the base.
-    invariant has_come(limit, line, row, handicaps, below, base)
+    invariant has_come(rule, line, row, handicaps, below, base)
 
     add_row(if row == 0 { handicaps[..] } else { costs }, choices, below, edit built)
-    proof comes_one_further(limit, costs, line, row, handicaps, below, base, built)
+    proof comes_one_further(rule, costs, line, row, handicaps, below, base, built)
     base += below[below.size - 1]
     swap(edit below, edit built)
   }
 
   trip = Trip { handicaps, table: below, base }
-  proof closing_comes_back(limit, ring, goes_up, line, trip)
+  proof closing_comes_back(rule, ring, goes_up, line, trip)
   trip
 }
 

@@ -10,34 +10,34 @@ import ../ring_question { bounds, is_reached }
 import ../row_search { Choices }
 import ../stitches { Stitches }
 
-spec fn is_in(limit: Limit, candidates: [Candidate], branch: Branch, slips: [Stitches]) -> Bool {
+spec fn is_in(rule: RunRule, candidates: [Candidate], branch: Branch, slips: [Stitches]) -> Bool {
   branch.bound.rank < candidates.size
-    and closes(limit, candidates[branch.bound.rank].ring, slips)
+    and closes(rule, candidates[branch.bound.rank].ring, slips)
     and keeps_to(branch.link, slips)
 }
 
-spec fn is_sound(limit: Limit, candidates: [Candidate], branch: Branch) -> Bool {
+spec fn is_sound(rule: RunRule, candidates: [Candidate], branch: Branch) -> Bool {
   opaque
   branch.bound.rank < candidates.size
     and is_link(candidates[branch.bound.rank].ring, branch.link)
     and (every slips: [Stitches] {
-      if is_in(limit, candidates, branch, slips) {
+      if is_in(rule, candidates, branch, slips) {
         bounds(candidates, branch.bound, branch.bound.rank, slips)
       }
     })
-    and (branch.link.contested() != 0 or is_reached(limit, candidates, branch.bound))
+    and (branch.link.contested() != 0 or is_reached(rule, candidates, branch.bound))
 }
 
-spec fn are_sound(limit: Limit, candidates: [Candidate], queue: [Branch]) -> Bool {
-  every branch in queue { is_sound(limit, candidates, branch) }
+spec fn are_sound(rule: RunRule, candidates: [Candidate], queue: [Branch]) -> Bool {
+  every branch in queue { is_sound(rule, candidates, branch) }
 }
 
 // All the masks that close each of the first `count` candidates are in some branch.
-spec fn covers(limit: Limit, candidates: [Candidate], count: Size, queue: [Branch]) -> Bool {
+spec fn covers(rule: RunRule, candidates: [Candidate], count: Size, queue: [Branch]) -> Bool {
   opaque
   count <= candidates.size and every rank in 0..count {
     every slips: [Stitches] {
-      if closes(limit, candidates[rank].ring, slips) { is_covered(queue, rank, slips) }
+      if closes(rule, candidates[rank].ring, slips) { is_covered(queue, rank, slips) }
     }
   }
 }
@@ -47,13 +47,13 @@ spec fn is_covered(queue: [Branch], rank: Size, slips: [Stitches]) -> Bool {
 }
 
 proof fn score_is_sound(
-  limit: Limit,
+  rule: RunRule,
   candidates: [Candidate],
   rank: Size,
   link: Link,
   score: Score,
 ) {
-  require are_candidates(limit, candidates),
+  require are_candidates(rule, candidates),
     rank < candidates.size,
     is_link(candidates[rank].ring, link)
 
@@ -61,11 +61,11 @@ proof fn score_is_sound(
 
   require score.knits >= 0
   require every slips: [Stitches] {
-    if closes(limit, narrow, slips) { is_no_worse(score, slips) }
+    if closes(rule, narrow, slips) { is_no_worse(score, slips) }
   }
 
   require link.contested() != 0
-    or any slips: [Stitches] { closes(limit, narrow, slips) and has_score(score, slips) }
+    or any slips: [Stitches] { closes(rule, narrow, slips) and has_score(score, slips) }
 
   spec changes = score.knits - candidates[rank].drawn_knits
   spec branch = Branch {
@@ -74,12 +74,12 @@ proof fn score_is_sound(
     effort: score.effort,
   }
 
-  claim is_sound(limit, candidates, branch)
+  claim is_sound(rule, candidates, branch)
 
   prove every slips: [Stitches] {
-    closes(limit, narrow, slips) == is_in(limit, candidates, branch, slips)
+    closes(rule, narrow, slips) == is_in(rule, candidates, branch, slips)
   } by {
-    narrowing_keeps_to_link(limit, candidates[rank].ring, link, slips)
+    narrowing_keeps_to_link(rule, candidates[rank].ring, link, slips)
   }
 }
 
@@ -98,25 +98,25 @@ proof fn one_more_branch(fewer: [Branch], branch: Branch, more: [Branch]) {
 }
 
 proof fn root_covers_its_candidate(
-  limit: Limit,
+  rule: RunRule,
   candidates: [Candidate],
   before: [Branch],
   root: Branch,
   after: [Branch],
 ) {
   require root.bound.rank < candidates.size,
-    covers(limit, candidates, root.bound.rank, before),
+    covers(rule, candidates, root.bound.rank, before),
     is_permutation(before + [root], after)
   require every slips: [Stitches] {
-    if closes(limit, candidates[root.bound.rank].ring, slips) { keeps_to(root.link, slips) }
+    if closes(rule, candidates[root.bound.rank].ring, slips) { keeps_to(root.link, slips) }
   }
 
-  claim covers(limit, candidates, root.bound.rank + 1, after)
+  claim covers(rule, candidates, root.bound.rank + 1, after)
 
   one_more_branch(before, root, after)
   prove every rank in 0..root.bound.rank + 1 {
     every slips: [Stitches] {
-      if closes(limit, candidates[rank].ring, slips) { is_covered(after, rank, slips) }
+      if closes(rule, candidates[rank].ring, slips) { is_covered(after, rank, slips) }
     }
   }
 }
@@ -140,7 +140,7 @@ proof fn one_row_knits(upper: Stitches, lower: Stitches, stitch: Stitches) {
 }
 
 proof fn split_still_covers(
-  limit: Limit,
+  rule: RunRule,
   candidates: [Candidate],
   before: [Branch],
   branch: Branch,
@@ -151,7 +151,7 @@ proof fn split_still_covers(
 ) {
   spec link = branch.link
 
-  require covers(limit, candidates, candidates.size, before), stitch.count_ones() == 1
+  require covers(rule, candidates, candidates.size, before), stitch.count_ones() == 1
   require upper_knits.bound.rank == branch.bound.rank,
     upper_knits.link == Link { ..link, upper: link.upper & ~stitch }
   require lower_knits.bound.rank == branch.bound.rank,
@@ -159,11 +159,11 @@ proof fn split_still_covers(
   require after.has(upper_knits), after.has(lower_knits)
   require every other in before { other == branch or after.has(other) }
 
-  claim covers(limit, candidates, candidates.size, after)
+  claim covers(rule, candidates, candidates.size, after)
 
   prove every rank in 0..candidates.size {
     every slips: [Stitches] {
-      if closes(limit, candidates[rank].ring, slips) { is_covered(after, rank, slips) }
+      if closes(rule, candidates[rank].ring, slips) { is_covered(after, rank, slips) }
     }
   } by {
     if keeps_to(link, slips) {
@@ -174,18 +174,16 @@ proof fn split_still_covers(
   }
 }
 
-proof fn first_is_best(limit: Limit, candidates: [Candidate], queue: [Branch], first: Branch) {
-  require covers(limit, candidates, candidates.size, queue),
-    are_sound(limit, candidates, queue),
+proof fn first_is_best(rule: RunRule, candidates: [Candidate], queue: [Branch], first: Branch) {
+  require covers(rule, candidates, candidates.size, queue),
+    are_sound(rule, candidates, queue),
     queue.has(first)
   require first.link.contested() == 0, every other in queue { not comes_first(other, first) }
-  claim is_best(limit, candidates, first.bound)
+  claim is_best(rule, candidates, first.bound)
 
   prove every rank in 0..candidates.size {
     every slips: [Stitches] {
-      if closes(limit, candidates[rank].ring, slips) {
-        bounds(candidates, first.bound, rank, slips)
-      }
+      if closes(rule, candidates[rank].ring, slips) { bounds(candidates, first.bound, rank, slips) }
     }
   } by {
     // Some branch has these masks, which can't beat its bound, and it doesn't come before the

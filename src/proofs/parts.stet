@@ -7,7 +7,7 @@ import ../one_row { is_within }
 
 // A row's mask in the full search.
 spec fn nearest(design: Design, row: Int) -> Stitches {
-  chosen(limit_of(design), all_choices(design), row)
+  chosen(rule_of(design), all_choices(design), row)
 }
 
 // How many changes those masks make to some rows.
@@ -21,7 +21,7 @@ spec fn fewest_changes(design: Design, start: Int, end: Int) -> Int {
 }
 
 spec fn can_search(design: Design, rows: RowTable) -> Bool {
-  rows.limit() == limit_of(design) and is_clear(design, design.picture.rows.size)
+  rows.rule() == rule_of(design) and is_clear(design, design.picture.rows.size)
 }
 
 // These rows, from `first` up, have at most the other yarn's slips.
@@ -51,7 +51,7 @@ proof fn yarns_keep_apart(design: Design, other: Design) {
       and nearest(design, row) & wanted(other, row) == 0
   } by {
     clear_is_workable(design)
-    chosen_suits(limit_of(design), all_choices(design), row)
+    chosen_suits(rule_of(design), all_choices(design), row)
     prove wanted(design, row) & wanted(other, row) == 0
     prove is_within(nearest(design, row), choices_of(design, row).allowed)
   }

@@ -5,7 +5,7 @@ import ../chart {
   can_knit, changes_by_masks, distance, distance_below, distance_by_masks, follows_rules,
   is_changed, is_chart, join_by_masks, joins_up, rules_by_masks, stays_in_width,
 }
-import ../choices { all_choices, choices_of, clear_is_workable, forced_is_wanted, limit_of, wanted }
+import ../choices { all_choices, choices_of, clear_is_workable, forced_is_wanted, rule_of, wanted }
 import ../locks { conflicts_are_real, forced_slips }
 import ../nearest { first_differ_at }
 import ../one_row { is_within }
@@ -29,7 +29,7 @@ spec fn is_candidate_of(design: Design, candidate: Candidate) -> Bool {
   height = design.picture.rows.size
   height % 2 == 0
     and candidate.ring == narrowing(all_choices(design), join_of(design))
-    and is_ring(limit_of(design), candidate.ring)
+    and is_ring(rule_of(design), candidate.ring)
     and candidate.drawn_knits == search.drawn_knits(design, height)
     and candidate.drawn_knits >= 0
 }
@@ -53,11 +53,11 @@ spec fn lists_clear_yarns(picture: Picture, max_run: MaxRun, designs: [Design]) 
 
 proof fn joined_is_ring(design: Design) {
   require design.picture.rows.size % 2 == 0, is_clear_all_around(design)
-  claim is_ring(limit_of(design), narrowing(all_choices(design), join_of(design)))
+  claim is_ring(rule_of(design), narrowing(all_choices(design), join_of(design)))
 
   clear_is_workable(design)
   prove is_link(all_choices(design), join_of(design))
-  narrowing_is_ring(limit_of(design), all_choices(design), join_of(design))
+  narrowing_is_ring(rule_of(design), all_choices(design), join_of(design))
 }
 
 // A chart's changes are at least its extra knits, and just those unless it slips what isn't wanted.
@@ -82,18 +82,18 @@ proof fn changes_by_knits(design: Design, slips: [Stitches], kept: [Stitches], e
 }
 
 proof fn closed_is_chart(design: Design, candidate: Candidate, slips: [Stitches]) {
-  require is_candidate_of(design, candidate), closes(limit_of(design), candidate.ring, slips)
+  require is_candidate_of(design, candidate), closes(rule_of(design), candidate.ring, slips)
   claim is_chart(design, slips), joins_up(design, slips), stays_in_width(design, slips)
   claim every row in 0..slips.size { is_within(slips[row], wanted(design, row)) }
   claim distance(design, slips) == knits_in(slips) - candidate.drawn_knits
 
-  narrowing_keeps_to_link(limit_of(design), all_choices(design), join_of(design), slips)
+  narrowing_keeps_to_link(rule_of(design), all_choices(design), join_of(design), slips)
   prove every row in 0..slips.size {
     follows_rules(design, slips, row)
       and is_within(slips[row], wanted(design, row))
       and is_within(slips[row], whole_row(design.picture.width))
   } by {
-    prove limit_of(design)
+    prove rule_of(design)
       .fits(choices_of(design, row).forced, choices_of(design, row).allowed, slips[row])
     forced_is_wanted(design, row)
     if row > 0 { prove slips[row] & slips[row - 1] == 0 }
@@ -130,7 +130,7 @@ proof fn rival_closes(design: Design, candidate: Candidate, rival: [Stitches]) {
   require is_candidate_of(design, candidate), is_chart(design, rival), joins_up(design, rival)
 
   spec kept = all_trimmed(design, rival)
-  claim closes(limit_of(design), candidate.ring, kept)
+  claim closes(rule_of(design), candidate.ring, kept)
   claim knits_in(kept) - candidate.drawn_knits <= distance(design, rival)
   claim if knits_in(kept) - candidate.drawn_knits == distance(design, rival) {
     every row in 0..rival.size {
@@ -138,9 +138,9 @@ proof fn rival_closes(design: Design, candidate: Candidate, rival: [Stitches]) {
     }
   }
 
-  (limit, all) = (limit_of(design), all_choices(design))
+  (rule, all) = (rule_of(design), all_choices(design))
   prove every row in 0..rival.size {
-    limit.fits(all[row].forced, all[row].allowed, kept[row])
+    rule.fits(all[row].forced, all[row].allowed, kept[row])
       and (row == 0 or kept[row - 1] & kept[row] == 0)
   } by {
     rival_suits(design, rival, row)
@@ -148,7 +148,7 @@ proof fn rival_closes(design: Design, candidate: Candidate, rival: [Stitches]) {
   }
 
   repeat_has_no_conflict(design, rival)
-  prove closes(limit, all, kept)
+  prove closes(rule, all, kept)
   rival_keeps_locks(design, rival, 0)
   rival_keeps_locks(design, rival, rival.size - 1)
   (bottom, top) = (kept[0], kept[rival.size - 1])
@@ -156,7 +156,7 @@ proof fn rival_closes(design: Design, candidate: Candidate, rival: [Stitches]) {
   prove is_within(forced_slips(design, 0), bottom)
     and is_within(forced_slips(design, rival.size - 1), top)
   prove is_within(bottom, join_of(design).upper) and is_within(top, join_of(design).lower)
-  narrowing_keeps_to_link(limit, all, join_of(design), kept)
+  narrowing_keeps_to_link(rule, all, join_of(design), kept)
   changes_by_knits(design, rival, kept, rival.size)
 }
 
@@ -181,7 +181,7 @@ spec fn has_won(designs: [Design], candidates: [Candidate], at: Size, chart: Cha
   chart.repeat is not :once
     and lists_clear_yarns(chart.design.picture, chart.design.max_run, designs)
     and are_candidates_of(designs, candidates)
-    and is_first(limit_of(chart.design), candidates, at, chart.slips)
+    and is_first(rule_of(chart.design), candidates, at, chart.slips)
     and chart.design == designs[at]
 }
 

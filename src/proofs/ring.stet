@@ -15,7 +15,7 @@ import ../subset_table {
   entry, highest_cost, is_lowered, is_thinned, is_unmarked, lowers_each_entry, price, stays_within,
 }
 
-spec fn limit_at(ring: [Choices], link: Link, row: Int) -> Stitches {
+spec fn allowed_at(ring: [Choices], link: Link, row: Int) -> Stitches {
   if row == link.row {
     link.upper
   } else if row == link.row - 1 or row == link.row - 1 + ring.size {
@@ -25,42 +25,47 @@ spec fn limit_at(ring: [Choices], link: Link, row: Int) -> Stitches {
   }
 }
 
-pub proof fn narrowing_is_ring(limit: Limit, line: [Choices], link: Link) {
-  require line.size >= 2, is_workable(limit, line), is_link(line, link)
-  require link.row == 0 or is_ring(limit, line)
-  claim is_ring(limit, narrowing(line, link))
+pub proof fn narrowing_is_ring(rule: RunRule, line: [Choices], link: Link) {
+  require line.size >= 2, is_workable(rule, line), is_link(line, link)
+  require link.row == 0 or is_ring(rule, line)
+  claim is_ring(rule, narrowing(line, link))
   claim is_within(link_below(narrowing(line, link), link.row).contested(), link.contested())
 
   ring = narrowing(line, link)
-  prove every row in 0..ring.size { limit.has_room(ring[row].forced, ring[row].allowed) } by {
-    prove limit.has_room(line[row].forced, line[row].allowed)
-    prove is_within(line[row].forced, limit_at(line, link, row))
+  prove every row in 0..ring.size { rule.has_room(ring[row].forced, ring[row].allowed) } by {
+    prove rule.has_room(line[row].forced, line[row].allowed)
+    prove is_within(line[row].forced, allowed_at(line, link, row))
   }
 }
 
-pub proof fn narrowing_keeps_to_link(limit: Limit, ring: [Choices], link: Link, slips: [Stitches]) {
+pub proof fn narrowing_keeps_to_link(
+  rule: RunRule,
+  ring: [Choices],
+  link: Link,
+  slips: [Stitches],
+) {
   require ring.size >= 2, link.row < ring.size
-  claim closes(limit, narrowing(ring, link), slips)
-    == (closes(limit, ring, slips) and keeps_to(link, slips))
+  claim closes(rule, narrowing(ring, link), slips)
+    == (closes(rule, ring, slips) and keeps_to(link, slips))
 
   narrow = narrowing(ring, link)
   if slips.size == ring.size {
     prove every row in 0..ring.size {
-      limit.fits(narrow[row].forced, narrow[row].allowed, slips[row])
-        == (limit.fits(ring[row].forced, ring[row].allowed, slips[row])
-          and is_within(slips[row], limit_at(ring, link, row)))
+      rule.fits(narrow[row].forced, narrow[row].allowed, slips[row])
+        == (rule.fits(ring[row].forced, ring[row].allowed, slips[row])
+          and is_within(slips[row], allowed_at(ring, link, row)))
     }
 
-    prove limit_at(ring, link, link.row) == link.upper
-    prove limit_at(ring, link, row_below(ring, link.row)) == link.lower
+    prove allowed_at(ring, link, link.row) == link.upper
+    prove allowed_at(ring, link, row_below(ring, link.row)) == link.lower
   }
 }
 
-pub proof fn own_link_rules_nothing_out(limit: Limit, ring: [Choices], row: Size) {
-  require is_ring(limit, ring), row < ring.size
+pub proof fn own_link_rules_nothing_out(rule: RunRule, ring: [Choices], row: Size) {
+  require is_ring(rule, ring), row < ring.size
   claim is_link(ring, link_below(ring, row))
   claim every slips: [Stitches] {
-    if closes(limit, ring, slips) { keeps_to(link_below(ring, row), slips) }
+    if closes(rule, ring, slips) { keeps_to(link_below(ring, row), slips) }
   }
 
   // Each of the two rows allows what it has to slip, and leaves the other's alone.
@@ -81,25 +86,25 @@ spec fn total(below: [Offer], above: [Offer], slips: Stitches) -> Int {
   (entry(below, slips) + entry(above, slips)) * unit_cost + offer_of(slips)
 }
 
-spec fn pair_offer(limit: Limit, choices: Choices, lower: Offer, upper: Offer) -> Int {
+spec fn pair_offer(rule: RunRule, choices: Choices, lower: Offer, upper: Offer) -> Int {
   (lower / unit_cost + upper / unit_cost) * unit_cost
-    + limit.best(choices.forced, choices.allowed & ~mask_of(lower) & ~mask_of(upper))
+    + rule.best(choices.forced, choices.allowed & ~mask_of(lower) & ~mask_of(upper))
 }
 
 spec fn beats_pairs(
-  limit: Limit,
+  rule: RunRule,
   choices: Choices,
   below: [Offer],
   above: [Offer],
   best: Int,
 ) -> Bool {
   every lower in below {
-    every upper in above { best <= pair_offer(limit, choices, lower, upper) }
+    every upper in above { best <= pair_offer(rule, choices, lower, upper) }
   }
 }
 
 spec fn is_reached(
-  limit: Limit,
+  rule: RunRule,
   choices: Choices,
   below: [Offer],
   above: [Offer],
@@ -107,41 +112,41 @@ spec fn is_reached(
 ) -> Bool {
   opaque
   0 <= best < (highest_cost(below) + highest_cost(above) + 17) * unit_cost
-    and limit.fits(choices.forced, choices.allowed, u16(best % unit_cost))
+    and rule.fits(choices.forced, choices.allowed, u16(best % unit_cost))
     and total(below, above, u16(best % unit_cost)) <= best
 }
 
 spec fn is_best_between(
-  limit: Limit,
+  rule: RunRule,
   choices: Choices,
   below: [Offer],
   above: [Offer],
   best: Offer,
 ) -> Bool {
   opaque
-  is_reached(limit, choices, below, above, best) and every slips: Stitches {
-    if limit.fits(choices.forced, choices.allowed, slips) { best <= total(below, above, slips) }
+  is_reached(rule, choices, below, above, best) and every slips: Stitches {
+    if rule.fits(choices.forced, choices.allowed, slips) { best <= total(below, above, slips) }
   }
 }
 
 proof fn pair_is_reached(
-  limit: Limit,
+  rule: RunRule,
   choices: Choices,
   below: [Offer],
   above: [Offer],
   lower: Offer,
   upper: Offer,
 ) {
-  require limit.has_room(choices.forced, choices.allowed)
+  require rule.has_room(choices.forced, choices.allowed)
   require is_small(choices, below), is_small(choices, above), below.has(lower), above.has(upper)
 
   spec free = choices.allowed & ~mask_of(lower) & ~mask_of(upper)
-  claim limit.has_room(choices.forced, free), lower / unit_cost <= 16, upper / unit_cost <= 16
-  claim limit.best(choices.forced, free) < 17 * unit_cost
-  claim is_reached(limit, choices, below, above, pair_offer(limit, choices, lower, upper))
+  claim rule.has_room(choices.forced, free), lower / unit_cost <= 16, upper / unit_cost <= 16
+  claim rule.best(choices.forced, free) < 17 * unit_cost
+  claim is_reached(rule, choices, below, above, pair_offer(rule, choices, lower, upper))
 
-  best_fits(limit, choices.forced, free)
-  slips = mask_of(limit.best(choices.forced, free))
+  best_fits(rule, choices.forced, free)
+  slips = mask_of(rule.best(choices.forced, free))
   prove mask_of(lower) & slips == 0
     and mask_of(upper) & slips == 0
     and is_within(slips, choices.allowed)
@@ -150,21 +155,21 @@ proof fn pair_is_reached(
 
 // A mask that slips what an offer does can knit those stitches instead, for no more.
 proof fn pair_is_no_worse(
-  limit: Limit,
+  rule: RunRule,
   choices: Choices,
   lower: Offer,
   upper: Offer,
   slips: Stitches,
 ) {
-  require limit.has_room(choices.forced, choices.allowed),
-    limit.fits(choices.forced, choices.allowed, slips)
+  require rule.has_room(choices.forced, choices.allowed),
+    rule.fits(choices.forced, choices.allowed, slips)
   require mask_of(lower) & choices.forced == 0, mask_of(upper) & choices.forced == 0
-  claim pair_offer(limit, choices, lower, upper)
+  claim pair_offer(rule, choices, lower, upper)
     <= (price(lower, slips) + price(upper, slips)) * unit_cost + offer_of(slips)
 
   (a, b) = (mask_of(lower), mask_of(upper))
   clear = slips & ~a & ~b
-  best_is_least(limit, choices.forced, choices.allowed & ~a & ~b, clear)
+  best_is_least(rule, choices.forced, choices.allowed & ~a & ~b, clear)
   knitting_both_costs(slips, a, b)
 }
 
@@ -174,103 +179,103 @@ proof fn knitting_both_costs(slips: Stitches, a: Stitches, b: Stitches) {
 }
 
 proof fn pairs_are_enough(
-  limit: Limit,
+  rule: RunRule,
   choices: Choices,
   below: [Offer],
   above: [Offer],
   best: Offer,
 ) {
-  require limit.has_room(choices.forced, choices.allowed),
+  require rule.has_room(choices.forced, choices.allowed),
     is_small(choices, below),
     is_small(choices, above)
-  require beats_pairs(limit, choices, below, above, best),
-    is_reached(limit, choices, below, above, best)
-  claim is_best_between(limit, choices, below, above, best)
+  require beats_pairs(rule, choices, below, above, best),
+    is_reached(rule, choices, below, above, best)
+  claim is_best_between(rule, choices, below, above, best)
 
   prove every slips: Stitches {
-    if limit.fits(choices.forced, choices.allowed, slips) { best <= total(below, above, slips) }
+    if rule.fits(choices.forced, choices.allowed, slips) { best <= total(below, above, slips) }
   } by {
     if below.first_where(offer => price(offer, slips) == entry(below, slips)) is some(lower)
         and above.first_where(offer => price(offer, slips) == entry(above, slips)) is some(upper) {
-      pair_is_no_worse(limit, choices, lower, upper, slips)
+      pair_is_no_worse(rule, choices, lower, upper, slips)
     }
   }
 }
 
 // The table has what the rows below this one cost beneath each of its masks, less the base.
 spec fn is_counted_from(
-  limit: Limit,
+  rule: RunRule,
   line: [Choices],
   row: Int,
   offers: [Offer],
   base: Int,
 ) -> Bool {
-  is_table_below(limit, line, row, offers)
-    and base == base_cost(limit, line, row, offers)
+  is_table_below(rule, line, row, offers)
+    and base == base_cost(rule, line, row, offers)
     and every offer in offers { offer / unit_cost <= 16 }
 }
 
-proof fn counted_is_small(limit: Limit, line: [Choices], row: Int, offers: [Offer], base: Int) {
-  require is_workable(limit, line), is_counted_from(limit, line, row, offers, base)
-  claim 0 <= row < line.size, is_small(line[row], offers), can_sit_on(limit, line[row], offers)
+proof fn counted_is_small(rule: RunRule, line: [Choices], row: Int, offers: [Offer], base: Int) {
+  require is_workable(rule, line), is_counted_from(rule, line, row, offers, base)
+  claim 0 <= row < line.size, is_small(line[row], offers), can_sit_on(rule, line[row], offers)
   claim highest_cost(offers) <= 16
 }
 
 proof fn count_past_cut(
-  limit: Limit,
+  rule: RunRule,
   line: [Choices],
   row: Int,
   offers: [Offer],
   base: Int,
   best: Offer,
 ) {
-  require is_workable(limit, line),
+  require is_workable(rule, line),
     1 <= row < line.size,
     line[row - 1].allowed & line[row].allowed == 0
-  require is_counted_from(limit, line, row - 1, offers, base)
-  require is_best_between(limit, line[row - 1], offers, [0], best)
-  claim is_counted_from(limit, line, row, [0], base + best / unit_cost), best / unit_cost <= 32
+  require is_counted_from(rule, line, row - 1, offers, base)
+  require is_best_between(rule, line[row - 1], offers, [0], best)
+  claim is_counted_from(rule, line, row, [0], base + best / unit_cost), best / unit_cost <= 32
 
   free: [Offer] = [0]
-  counted_is_small(limit, line, row - 1, offers, base)
+  counted_is_small(rule, line, row - 1, offers, base)
   prove highest_cost(free) == 0 and every slips: Stitches { entry(free, slips) == 0 }
-  prove is_reached(limit, line[row - 1], offers, free, best)
-  (found, least) = (mask_of(best), least_mask(limit, line, row - 1, 0))
-  least_suits(limit, line, row - 1, 0)
-  prove limit.fits(line[row - 1].forced, line[row - 1].allowed, found)
-  least_is_least(limit, line, row - 1, 0, found)
-  prove entry(offers, least) + base == least_cost(limit, line, row - 2, least)
+  prove is_reached(rule, line[row - 1], offers, free, best)
+  (found, least) = (mask_of(best), least_mask(rule, line, row - 1, 0))
+  least_suits(rule, line, row - 1, 0)
+  prove rule.fits(line[row - 1].forced, line[row - 1].allowed, found)
+  least_is_least(rule, line, row - 1, 0, found)
+  prove entry(offers, least) + base == least_cost(rule, line, row - 2, least)
   prove every slips: Stitches {
     if is_within(slips, line[row].allowed) {
-      least_cost(limit, line, row - 1, slips) == base + best / unit_cost
+      least_cost(rule, line, row - 1, slips) == base + best / unit_cost
     }
   } by {
-    ignores_whats_not_allowed(limit, line, row - 1, slips)
+    ignores_whats_not_allowed(rule, line, row - 1, slips)
   }
 }
 
 proof fn built_has_offers(
-  limit: Limit,
+  rule: RunRule,
   line: [Choices],
   row: Int,
   below: [Offer],
   base: Int,
   full: [Offer],
 ) {
-  require is_workable(limit, line),
+  require is_workable(rule, line),
     1 <= row < line.size,
-    is_counted_from(limit, line, row - 1, below, base)
-  require is_built_on(limit, line[row - 1], line[row].allowed, below, full)
+    is_counted_from(rule, line, row - 1, below, base)
+  require is_built_on(rule, line[row - 1], line[row].allowed, below, full)
   require stays_within(full, highest_cost(below) + 16, line[row - 1].allowed)
   claim not full.is_empty(), every offer in full { is_unmarked(offer) and offer / unit_cost <= 32 }
-  claim is_table_below(limit, line, row, full), base_cost(limit, line, row, full) == base
+  claim is_table_below(rule, line, row, full), base_cost(rule, line, row, full) == base
 
-  table_gives_least(limit, line, row - 1, below, 0)
-  next_table(limit, line, row - 1, below, full)
+  table_gives_least(rule, line, row - 1, below, 0)
+  next_table(rule, line, row - 1, below, full)
 }
 
 proof fn count_past_contest(
-  limit: Limit,
+  rule: RunRule,
   line: [Choices],
   row: Int,
   full: [Offer],
@@ -279,10 +284,10 @@ proof fn count_past_contest(
   least: Offer,
   lowered: [Offer],
 ) {
-  require is_table_below(limit, line, row, full), base_cost(limit, line, row, full) == base
+  require is_table_below(rule, line, row, full), base_cost(rule, line, row, full) == base
   require is_thinned(full, thinned), thinned.has(least), every offer in thinned { least <= offer }
   require is_lowered(thinned, entry(thinned, 0), lowered)
-  claim is_counted_from(limit, line, row, lowered, base + least / unit_cost), full.has(least)
+  claim is_counted_from(rule, line, row, lowered, base + least / unit_cost), full.has(least)
 
   prove entry(thinned, 0) == least / unit_cost
   prove every slips: Stitches {
@@ -304,33 +309,33 @@ spec fn way_down(ring: [Choices], row: Size) -> [Choices] {
   ring[..row].reversed() + [ring[ring.size - 1]]
 }
 
-proof fn both_ways_are_workable(limit: Limit, ring: [Choices], row: Size) {
-  require is_ring(limit, ring), row < ring.size
-  claim is_workable(limit, ring[row..]), is_workable(limit, way_down(ring, row))
+proof fn both_ways_are_workable(rule: RunRule, ring: [Choices], row: Size) {
+  require is_ring(rule, ring), row < ring.size
+  claim is_workable(rule, ring[row..]), is_workable(rule, way_down(ring, row))
 }
 
 // The fewest knits of the opened ring, if the top row has this mask.
-spec fn knits_around(limit: Limit, ring: [Choices], row: Size, top: Stitches) -> Int {
+spec fn knits_around(rule: RunRule, ring: [Choices], row: Size, top: Stitches) -> Int {
   require row < ring.size
 
-  least_cost(limit, ring[row..], ring.size - row - 2, top)
+  least_cost(rule, ring[row..], ring.size - row - 2, top)
     + knit_count(top)
-    + least_cost(limit, way_down(ring, row), row - 1, top)
+    + least_cost(rule, way_down(ring, row), row - 1, top)
 }
 
-spec fn is_least_score(limit: Limit, ring: [Choices], row: Size, score: Score) -> Bool {
+spec fn is_least_score(rule: RunRule, ring: [Choices], row: Size, score: Score) -> Bool {
   row < ring.size
-    and limit.fits(ring[ring.size - 1].forced, ring[ring.size - 1].allowed, score.top)
-    and score.knits == knits_around(limit, ring, row, score.top)
+    and rule.fits(ring[ring.size - 1].forced, ring[ring.size - 1].allowed, score.top)
+    and score.knits == knits_around(rule, ring, row, score.top)
     and every top: Stitches {
-      if limit.fits(ring[ring.size - 1].forced, ring[ring.size - 1].allowed, top) {
-        score.knits * unit_cost + score.top <= knits_around(limit, ring, row, top) * unit_cost + top
+      if rule.fits(ring[ring.size - 1].forced, ring[ring.size - 1].allowed, top) {
+        score.knits * unit_cost + score.top <= knits_around(rule, ring, row, top) * unit_cost + top
       }
     }
 }
 
 proof fn tables_meet(
-  limit: Limit,
+  rule: RunRule,
   ring: [Choices],
   row: Size,
   below: [Offer],
@@ -341,39 +346,39 @@ proof fn tables_meet(
   score: Score,
 ) {
   require row < ring.size,
-    is_counted_from(limit, ring[row..], ring.size - row - 1, below, knits_below)
-  require is_counted_from(limit, way_down(ring, row), row, above, knits_above)
-  require is_best_between(limit, ring[ring.size - 1], below, above, best)
+    is_counted_from(rule, ring[row..], ring.size - row - 1, below, knits_below)
+  require is_counted_from(rule, way_down(ring, row), row, above, knits_above)
+  require is_best_between(rule, ring[ring.size - 1], below, above, best)
   require score.knits == knits_below + knits_above + best / unit_cost, score.top == mask_of(best)
-  claim is_least_score(limit, ring, row, score)
+  claim is_least_score(rule, ring, row, score)
 
   // The two tables give each top row the knits of the whole ring, less their bases.
   prove every top: Stitches {
-    if limit.fits(ring[ring.size - 1].forced, ring[ring.size - 1].allowed, top) {
+    if rule.fits(ring[ring.size - 1].forced, ring[ring.size - 1].allowed, top) {
       total(below, above, top)
-        == (knits_around(limit, ring, row, top) - knits_below - knits_above) * unit_cost + top
+        == (knits_around(rule, ring, row, top) - knits_below - knits_above) * unit_cost + top
     }
   }
 }
 
 // Masks that close the ring fit both ways around.
-proof fn closed_costs_no_less(limit: Limit, ring: [Choices], row: Size, slips: [Stitches]) {
-  require closes(limit, ring, slips), row < ring.size
-  claim knits_around(limit, ring, row, slips[slips.size - 1]) <= knits_in(slips)
+proof fn closed_costs_no_less(rule: RunRule, ring: [Choices], row: Size, slips: [Stitches]) {
+  require closes(rule, ring, slips), row < ring.size
+  claim knits_around(rule, ring, row, slips[slips.size - 1]) <= knits_in(slips)
 
   last = ring.size - 1
-  stack_costs_no_less(limit, ring[row..], slips[row..], last - row)
+  stack_costs_no_less(rule, ring[row..], slips[row..], last - row)
   one_more_row(slips[row..], last - row)
 
   (line, down) = (way_down(ring, row), slips[..row].reversed() + [slips[last]])
 
-  stack_costs_no_less(limit, line, down, row)
+  stack_costs_no_less(rule, line, down, row)
   knits_reversed(slips[..row])
 }
 
 // Masks that fit both ways around close the ring, if they can't clash where it was opened.
 proof fn both_ways_close(
-  limit: Limit,
+  rule: RunRule,
   ring: [Choices],
   row: Size,
   up: [Stitches],
@@ -381,11 +386,10 @@ proof fn both_ways_close(
   top: Stitches,
 ) {
   require ring.size >= 2, row < ring.size, link_below(ring, row).contested() == 0
-  require is_stack(limit, ring[row..], up + [top]),
-    is_stack(limit, way_down(ring, row), down + [top])
+  require is_stack(rule, ring[row..], up + [top]), is_stack(rule, way_down(ring, row), down + [top])
 
   spec slips = down.reversed() + (up + [top])
-  claim closes(limit, ring, slips), slips.last() == top
+  claim closes(rule, ring, slips), slips.last() == top
   claim knits_in(slips) == knits_in(down) + knits_in(up) + knit_count(top)
 
   (upper, lower) = (up + [top], down + [top])
@@ -401,26 +405,26 @@ proof fn both_ways_close(
   knits_join(up, [top])
 }
 
-proof fn least_score_is_right(limit: Limit, ring: [Choices], row: Size, score: Score) {
-  require is_ring(limit, ring), is_least_score(limit, ring, row, score)
+proof fn least_score_is_right(rule: RunRule, ring: [Choices], row: Size, score: Score) {
+  require is_ring(rule, ring), is_least_score(rule, ring, row, score)
   claim every slips: [Stitches] {
-    if closes(limit, ring, slips) { is_no_worse(score, slips) }
+    if closes(rule, ring, slips) { is_no_worse(score, slips) }
   } by {
-    closed_costs_no_less(limit, ring, row, slips)
-    prove limit.fits(ring[ring.size - 1].forced, ring[ring.size - 1].allowed, slips[slips.size - 1])
+    closed_costs_no_less(rule, ring, row, slips)
+    prove rule.fits(ring[ring.size - 1].forced, ring[ring.size - 1].allowed, slips[slips.size - 1])
   }
 
   claim if link_below(ring, row).contested() == 0 {
-    any slips: [Stitches] { closes(limit, ring, slips) and has_score(score, slips) }
+    any slips: [Stitches] { closes(rule, ring, slips) and has_score(score, slips) }
   }
 
   if link_below(ring, row).contested() == 0 {
-    both_ways_are_workable(limit, ring, row)
+    both_ways_are_workable(rule, ring, row)
     (rising, falling) = (ring[row..], way_down(ring, row))
-    traced_is_stack(limit, rising, rising.size - 1, score.top)
-    traced_is_stack(limit, falling, row, score.top)
+    traced_is_stack(rule, rising, rising.size - 1, score.top)
+    traced_is_stack(rule, falling, row, score.top)
     (up, down) =
-      (traced(limit, rising, rising.size - 1, score.top), traced(limit, falling, row, score.top))
-    both_ways_close(limit, ring, row, up, down, score.top)
+      (traced(rule, rising, rising.size - 1, score.top), traced(rule, falling, row, score.top))
+    both_ways_close(rule, ring, row, up, down, score.top)
   }
 }

@@ -8,89 +8,94 @@ import ../ring_question { Outcome, is_best, reaches }
 import ../row_search { Choices }
 import ../stacks { chosen_comes_first, chosen_is_stack, is_chosen }
 
-proof fn settled_is_workable(limit: Limit, candidates: [Candidate], best: Outcome) {
-  require are_candidates(limit, candidates), is_best(limit, candidates, best)
+proof fn settled_is_workable(rule: RunRule, candidates: [Candidate], best: Outcome) {
+  require are_candidates(rule, candidates), is_best(rule, candidates, best)
 
   spec ring = candidates[best.rank].ring
-  claim is_workable(limit, narrowing(ring, join_for(best.top)))
+  claim is_workable(rule, narrowing(ring, join_for(best.top)))
 
   prove every slips: [Stitches] {
-    if closes(limit, ring, slips) and reaches(candidates, best, slips) {
+    if closes(rule, ring, slips) and reaches(candidates, best, slips) {
       is_link(ring, join_for(best.top))
     }
   } by {
     prove is_within(ring[0].forced, slips[0]) and is_within(ring[ring.size - 1].forced, best.top)
   }
 
-  narrowing_is_ring(limit, ring, join_for(best.top))
+  narrowing_is_ring(rule, ring, join_for(best.top))
 }
 
 proof fn settled_beats(
-  limit: Limit,
+  rule: RunRule,
   ring: [Choices],
   best: Outcome,
   slips: [Stitches],
   rival: [Stitches],
 ) {
-  require ring.size >= 2, is_chosen(limit, narrowing(ring, join_for(best.top)), slips)
-  require closes(limit, ring, rival), rival.last() == best.top
+  require ring.size >= 2, is_chosen(rule, narrowing(ring, join_for(best.top)), slips)
+  require closes(rule, ring, rival), rival.last() == best.top
   claim knits_in(slips) <= knits_in(rival), is_lower_in_a_tie(slips, rival)
 
   line = narrowing(ring, join_for(best.top))
-  narrowing_keeps_to_link(limit, ring, join_for(best.top), rival)
-  chosen_comes_first(limit, line, slips, rival, ring.size - 1)
+  narrowing_keeps_to_link(rule, ring, join_for(best.top), rival)
+  chosen_comes_first(rule, line, slips, rival, ring.size - 1)
   prove every row in 0..slips.size {
     if agree_above(slips, rival, row) {
       knits_in(slips) != knits_in(rival) or slips[row] <= rival[row]
     }
   } by {
-    chosen_comes_first(limit, line, slips, rival, row)
+    chosen_comes_first(rule, line, slips, rival, row)
   }
 }
 
 proof fn settled_reaches_best(
-  limit: Limit,
+  rule: RunRule,
   candidates: [Candidate],
   best: Outcome,
   slips: [Stitches],
 ) {
-  require are_candidates(limit, candidates), is_best(limit, candidates, best)
+  require are_candidates(rule, candidates), is_best(rule, candidates, best)
 
   spec ring = candidates[best.rank].ring
 
-  require is_chosen(limit, narrowing(ring, join_for(best.top)), slips)
+  require is_chosen(rule, narrowing(ring, join_for(best.top)), slips)
 
-  claim closes(limit, ring, slips), reaches(candidates, best, slips)
+  claim closes(rule, ring, slips), reaches(candidates, best, slips)
 
   line = narrowing(ring, join_for(best.top))
-  chosen_is_stack(limit, line, slips)
+  chosen_is_stack(rule, line, slips)
   prove is_within(slips[0], line[0].allowed) and is_within(slips[0], ~best.top)
   prove is_within(slips[ring.size - 1], line[ring.size - 1].allowed)
     and is_within(slips[ring.size - 1], best.top)
-  narrowing_keeps_to_link(limit, ring, join_for(best.top), slips)
-  prove closes(limit, ring, slips)
+  narrowing_keeps_to_link(rule, ring, join_for(best.top), slips)
+  prove closes(rule, ring, slips)
   prove every rival: [Stitches] {
-    if closes(limit, ring, rival) and reaches(candidates, best, rival) {
+    if closes(rule, ring, rival) and reaches(candidates, best, rival) {
       knits_in(slips) <= knits_in(rival)
     }
   } by {
-    settled_beats(limit, ring, best, slips, rival)
+    settled_beats(rule, ring, best, slips, rival)
   }
 }
 
-proof fn settled_is_first(limit: Limit, candidates: [Candidate], best: Outcome, slips: [Stitches]) {
-  require are_candidates(limit, candidates), is_best(limit, candidates, best)
+proof fn settled_is_first(
+  rule: RunRule,
+  candidates: [Candidate],
+  best: Outcome,
+  slips: [Stitches],
+) {
+  require are_candidates(rule, candidates), is_best(rule, candidates, best)
 
   spec ring = candidates[best.rank].ring
 
-  require is_chosen(limit, narrowing(ring, join_for(best.top)), slips)
+  require is_chosen(rule, narrowing(ring, join_for(best.top)), slips)
 
-  claim is_first(limit, candidates, best.rank, slips)
+  claim is_first(rule, candidates, best.rank, slips)
 
-  settled_reaches_best(limit, candidates, best, slips)
+  settled_reaches_best(rule, candidates, best, slips)
   prove every rival: [Stitches] {
-    if closes(limit, ring, rival) { is_lower_in_a_tie(slips, rival) }
+    if closes(rule, ring, rival) { is_lower_in_a_tie(slips, rival) }
   } by {
-    if rival.last() == best.top { settled_beats(limit, ring, best, slips, rival) }
+    if rival.last() == best.top { settled_beats(rule, ring, best, slips, rival) }
   }
 }

@@ -9,7 +9,7 @@ import ../choices { forced_is_wanted }
 import ../full_search { least_cost, least_is_least, least_score, least_suits, suits }
 import ../locks { conflicts_are_real, forced_slips }
 import ../nearest { first_differ_at }
-import ../one_row { Limit, allows_fewer, knit_count, offer_has_both }
+import ../one_row { RunRule, allows_fewer, knit_count, offer_has_both }
 import ../row_table { unit_cost }
 import ../stitches { Width, has, has_long_run, whole_row }
 
@@ -69,7 +69,7 @@ proof fn one_yarn_is_left(light: Design, design: Design, both: [Stitches], slips
 proof fn nearest_suits(design: Design, row: Size) {
   require is_clear(design, design.picture.rows.size), row < design.picture.rows.size
   claim suits(
-    limit_of(design),
+    rule_of(design),
     choices_of(design, row),
     nearest(design, row + 1),
     nearest(design, row),
@@ -77,7 +77,7 @@ proof fn nearest_suits(design: Design, row: Size) {
   claim is_within(nearest(design, row), wanted(design, row))
 
   clear_is_workable(design)
-  chosen_suits(limit_of(design), all_choices(design), row)
+  chosen_suits(rule_of(design), all_choices(design), row)
 }
 
 proof fn nearest_is_chart(design: Design, slips: [Stitches]) {
@@ -118,7 +118,7 @@ proof fn nearest_has_fewest(design: Design, slips: [Stitches], end: Size) {
 proof fn cost_of_nearest(design: Design, end: Size) {
   require is_clear(design, design.picture.rows.size), end <= design.picture.rows.size
   decreases end
-  claim least_cost(limit_of(design), all_choices(design), end - 1, nearest(design, end))
+  claim least_cost(rule_of(design), all_choices(design), end - 1, nearest(design, end))
     == fewest_changes(design, 0, end) + drawn_knits(design, end)
 
   if end > 0 {
@@ -126,8 +126,8 @@ proof fn cost_of_nearest(design: Design, end: Size) {
     cost_of_nearest(design, row)
     clear_is_workable(design)
     nearest_suits(design, row)
-    chosen_suits(limit_of(design), all_choices(design), row)
-    least_suits(limit_of(design), all_choices(design), row, nearest(design, end))
+    chosen_suits(rule_of(design), all_choices(design), row)
+    least_suits(rule_of(design), all_choices(design), row, nearest(design, end))
   }
 }
 
@@ -150,29 +150,29 @@ pub proof fn rival_keeps_locks(design: Design, rival: [Stitches], row: Size) {
   require is_chart(design, rival), row < rival.size
 
   spec slips = trimmed(design, rival, row)
-  claim is_within(forced_slips(design, row), slips), limit_of(design).allows(slips)
+  claim is_within(forced_slips(design, row), slips), rule_of(design).allows(slips)
   claim slips & trimmed(design, rival, row - 1) == 0
 
   width = design.picture.width
   prove follows_rules(design, rival, row)
   rules_by_masks(design, rival, row)
   forced_is_wanted(design, row)
-  prove limit_of(design).allows(rival[row] & whole_row(width)) by {
-    only_the_row_counts(limit_of(design), rival[row])
+  prove rule_of(design).allows(rival[row] & whole_row(width)) by {
+    only_the_row_counts(rule_of(design), rival[row])
   }
 
-  allows_fewer(limit_of(design), slips, rival[row] & whole_row(width))
+  allows_fewer(rule_of(design), slips, rival[row] & whole_row(width))
 }
 
-proof fn only_the_row_counts(limit: Limit, slips: Stitches) {
-  claim limit.allows(slips & whole_row(limit.width))
-    == not has_long_run(slips, limit.width, limit.max_run) by bits
+proof fn only_the_row_counts(rule: RunRule, slips: Stitches) {
+  claim rule.allows(slips & whole_row(rule.width))
+    == not has_long_run(slips, rule.width, rule.max_run) by bits
 }
 
 pub proof fn rival_suits(design: Design, rival: [Stitches], row: Size) {
   require is_chart(design, rival), row < rival.size
   claim suits(
-    limit_of(design),
+    rule_of(design),
     choices_of(design, row),
     trimmed(design, rival, row + 1),
     trimmed(design, rival, row),
@@ -189,7 +189,7 @@ pub proof fn rival_suits(design: Design, rival: [Stitches], row: Size) {
 proof fn cost_of_rival(design: Design, rival: [Stitches], end: Size) {
   require is_chart(design, rival), end <= rival.size
   decreases end
-  claim least_cost(limit_of(design), all_choices(design), end - 1, trimmed(design, rival, end))
+  claim least_cost(rule_of(design), all_choices(design), end - 1, trimmed(design, rival, end))
     <= distance_below(design, rival, end) + drawn_knits(design, end)
 
   if end > 0 {
@@ -199,21 +199,21 @@ proof fn cost_of_rival(design: Design, rival: [Stitches], end: Size) {
 }
 
 proof fn score_of_rival(design: Design, rival: [Stitches], row: Size) {
-  spec limit = limit_of(design)
+  spec rule = rule_of(design)
   spec all = all_choices(design)
   spec slips = trimmed(design, rival, row)
 
   require is_chart(design, rival), row < rival.size
-  require least_cost(limit, all, row - 1, slips)
+  require least_cost(rule, all, row - 1, slips)
     <= distance_below(design, rival, row) + drawn_knits(design, row)
 
   spec cost = distance_below(design, rival, row + 1) + drawn_knits(design, row + 1)
   spec is_trimmed = rival[row] & whole_row(design.picture.width) == slips
-  claim least_score(limit, all, row, trimmed(design, rival, row + 1))
+  claim least_score(rule, all, row, trimmed(design, rival, row + 1))
     <= (cost - Int(not is_trimmed)) * unit_cost + slips
 
   rival_suits(design, rival, row)
-  least_is_least(limit, all, row, trimmed(design, rival, row + 1), slips)
+  least_is_least(rule, all, row, trimmed(design, rival, row + 1), slips)
   forced_is_wanted(design, row)
   distance_by_masks(design, rival, row)
   changes_are_knits(wanted(design, row), rival[row], whole_row(design.picture.width))
@@ -317,16 +317,16 @@ proof fn tie_has_the_lower_mask(design: Design, slips: [Stitches], rival: [Stitc
 
   claim slips[row] <= rival[row] & whole, is_within(rival[row] & whole, wanted(design, row))
 
-  (limit, all) = (limit_of(design), all_choices(design))
+  (rule, all) = (rule_of(design), all_choices(design))
   same_mask_above(design, slips, rival, row + 1)
   same_above(design, slips, rival, row + 1)
   nearest_has_fewest(design, slips, row + 1)
   cost_of_nearest(design, row + 1)
   clear_is_workable(design)
-  chosen_suits(limit, all, row)
+  chosen_suits(rule, all, row)
   cost_of_rival(design, rival, row)
   score_of_rival(design, rival, row)
-  prove least_score(limit, all, row, nearest(design, row + 1))
+  prove least_score(rule, all, row, nearest(design, row + 1))
     == (distance_below(design, rival, row + 1) + drawn_knits(design, row + 1)) * unit_cost
       + slips[row]
   prove rival[row] & whole == trimmed(design, rival, row)

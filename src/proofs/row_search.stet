@@ -13,14 +13,14 @@ import ../subset_table { entry_after_push, is_bounded }
 spec fn cost_beneath(offer: Offer) -> Int { offer / unit_cost - knit_count(mask_of(offer)) }
 
 // The least price that comes of making an offer's mask legal.
-spec fn least_price(limit: Limit, offer: Offer, forced: Stitches, above: Stitches) -> Int {
+spec fn least_price(rule: RunRule, offer: Offer, forced: Stitches, above: Stitches) -> Int {
   opaque
-  cost_beneath(offer) + limit.fewest(forced, mask_of(offer) & ~above)
+  cost_beneath(offer) + rule.fewest(forced, mask_of(offer) & ~above)
 }
 
 // The table has gained what all of an offer's legal masks would give it.
 spec fn has_offered(
-  limit: Limit,
+  rule: RunRule,
   before: [Offer],
   after: [Offer],
   offer: Offer,
@@ -29,7 +29,7 @@ spec fn has_offered(
 ) -> Bool {
   only_adds(before, after, offer) and every above: Stitches {
     if is_within(above, contested) {
-      entry(after, above) == min(entry(before, above), least_price(limit, offer, forced, above))
+      entry(after, above) == min(entry(before, above), least_price(rule, offer, forced, above))
     }
   }
 }
@@ -54,16 +54,16 @@ proof fn adds_in_turn(
 }
 
 proof fn whole_is_offered(
-  limit: Limit,
+  rule: RunRule,
   before: [Offer],
   offer: Offer,
   forced: Stitches,
   contested: Stitches,
 ) {
-  require limit.fits(forced, mask_of(offer), mask_of(offer)), forced & contested == 0
+  require rule.fits(forced, mask_of(offer), mask_of(offer)), forced & contested == 0
 
   spec added = offer & ~u32(~contested)
-  claim has_offered(limit, before, before + [added], offer, forced, contested)
+  claim has_offered(rule, before, before + [added], offer, forced, contested)
 
   slips = mask_of(offer)
   prove added / unit_cost == offer / unit_cost and mask_of(added) == slips & contested by bits
@@ -71,25 +71,25 @@ proof fn whole_is_offered(
   prove every above: Stitches {
     if is_within(above, contested) {
       entry(before + [added], above)
-        == min(entry(before, above), least_price(limit, offer, forced, above))
+        == min(entry(before, above), least_price(rule, offer, forced, above))
     }
   } by {
     entry_after_push(before, added, above)
-    allows_fewer(limit, slips & ~above, slips)
-    legal_is_fewest(limit, forced, slips & ~above)
+    allows_fewer(rule, slips & ~above, slips)
+    legal_is_fewest(rule, forced, slips & ~above)
   }
 }
 
-proof fn legal_is_fewest(limit: Limit, forced: Stitches, slips: Stitches) {
-  require limit.fits(forced, slips, slips)
-  claim limit.fewest(forced, slips) == knit_count(slips)
+proof fn legal_is_fewest(rule: RunRule, forced: Stitches, slips: Stitches) {
+  require rule.fits(forced, slips, slips)
+  claim rule.fewest(forced, slips) == knit_count(slips)
 
-  best_fits(limit, forced, slips)
-  best_is_least(limit, forced, slips, slips)
+  best_fits(rule, forced, slips)
+  best_is_least(rule, forced, slips, slips)
 }
 
 proof fn break_leaves_the_rest(
-  limit: Limit,
+  rule: RunRule,
   offer: Offer,
   marks: Stitches,
   forced: Stitches,
@@ -98,24 +98,24 @@ proof fn break_leaves_the_rest(
 ) {
   spec slips = mask_of(offer)
 
-  require limit.has_room(forced, slips), limit.allows(slips & ~marks)
-  require is_within(run, slips), is_apart(limit.width, run, slips & ~run)
-  require is_break(limit, run, knits), knits & forced == 0, cost_beneath(offer) <= max_cost
+  require rule.has_room(forced, slips), rule.allows(slips & ~marks)
+  require is_within(run, slips), is_apart(rule.width, run, slips & ~run)
+  require is_break(rule, run, knits), knits & forced == 0, cost_beneath(offer) <= max_cost
 
   spec broken = (offer ^ knits) + knits.count_ones() * unit_cost
   claim broken <= u32.max_value(), knitting(offer, knits) == broken
   claim mask_of(knitting(offer, knits)) == slips & ~knits
   claim cost_beneath(knitting(offer, knits)) == cost_beneath(offer)
-  claim limit.has_room(forced, slips & ~knits), limit.allows(slips & ~knits & ~(marks & ~run))
+  claim rule.has_room(forced, slips & ~knits), rule.allows(slips & ~knits & ~(marks & ~run))
 
   prove is_within(knits, slips) and slips & knits == knits
   prove (offer ^ knits) / unit_cost == offer / unit_cost by bits
-  allows_mixed(limit, slips, run, run & ~knits, slips & ~marks)
+  allows_mixed(rule, slips, run, run & ~knits, slips & ~marks)
 }
 
 // A break that the search will try, and that costs nothing more beneath the row above.
 spec fn good_break(
-  limit: Limit,
+  rule: RunRule,
   slips: Stitches,
   run: Stitches,
   forced: Stitches,
@@ -123,13 +123,13 @@ spec fn good_break(
   above: Stitches,
 ) -> Stitches {
   opaque
-  best = mask_of(limit.best(forced, slips & ~above))
-  settle(limit, run, forced, contested, run & ~best)
+  best = mask_of(rule.best(forced, slips & ~above))
+  settle(rule, run, forced, contested, run & ~best)
 }
 
 // Spares a knit or moves one left, until it can do neither.
 spec fn settle(
-  limit: Limit,
+  rule: RunRule,
   run: Stitches,
   forced: Stitches,
   contested: Stitches,
@@ -137,21 +137,21 @@ spec fn settle(
 ) -> Stitches {
   decreases rank(run, contested, knits)
 
-  next = improved(limit, run, restless_stitches(limit.width, forced, contested), knits)
+  next = improved(rule, run, restless_stitches(rule.width, forced, contested), knits)
   if rank(run, contested, next) >= rank(run, contested, knits) { return knits }
-  settle(limit, run, forced, contested, next)
+  settle(rule, run, forced, contested, next)
 }
 
-spec fn improved(limit: Limit, run: Stitches, restless: Stitches, knits: Stitches) -> Stitches {
+spec fn improved(rule: RunRule, run: Stitches, restless: Stitches, knits: Stitches) -> Stitches {
   opaque
   stitches = range_list(0, 16)
-  if stitches.find_where(at => can_spare(limit, run, knits, at)) is some(stitch) {
+  if stitches.find_where(at => can_spare(rule, run, knits, at)) is some(stitch) {
     return knits & ~only(stitch)
   }
 
-  stitch = stitches.find_where(at => has(restless, at) and can_move(limit, run, knits, at))
+  stitch = stitches.find_where(at => has(restless, at) and can_move(rule, run, knits, at))
     else return knits
-  run & moved_left(limit.width, knits, stitch)
+  run & moved_left(rule.width, knits, stitch)
 }
 
 // No knit moves on from a contested stitch, so none can go around the repeat forever. This falls
@@ -166,55 +166,55 @@ spec fn rank(run: Stitches, contested: Stitches, knits: Stitches) -> Int {
 
 // The second break keeps what's forced, and slips as much that the row above leaves alone.
 spec fn is_as_good(
-  limit: Limit,
+  rule: RunRule,
   run: Stitches,
   forced: Stitches,
   above: Stitches,
   knits: Stitches,
   other: Stitches,
 ) -> Bool {
-  is_break(limit, run, other)
+  is_break(rule, run, other)
     and other & forced == 0
     and knit_count(run & ~other & ~above) <= knit_count(run & ~knits & ~above)
 }
 
 proof fn settling_is_harmless(
-  limit: Limit,
+  rule: RunRule,
   run: Stitches,
   forced: Stitches,
   contested: Stitches,
   above: Stitches,
   knits: Stitches,
 ) {
-  require can_contest(limit, forced, contested), is_within(above, contested)
-  require is_within(run | forced, whole_row(limit.width))
-  require is_break(limit, run, knits), knits & forced == 0
+  require can_contest(rule, forced, contested), is_within(above, contested)
+  require is_within(run | forced, whole_row(rule.width))
+  require is_break(rule, run, knits), knits & forced == 0
   decreases rank(run, contested, knits)
 
-  spec restless = restless_stitches(limit.width, forced, contested)
-  spec settled = settle(limit, run, forced, contested, knits)
-  claim is_settled(limit, run, restless, settled)
-  claim is_as_good(limit, run, forced, above, knits, settled)
+  spec restless = restless_stitches(rule.width, forced, contested)
+  spec settled = settle(rule, run, forced, contested, knits)
+  claim is_settled(rule, run, restless, settled)
+  claim is_as_good(rule, run, forced, above, knits, settled)
 
-  next = improved(limit, run, restless, knits)
+  next = improved(rule, run, restless, knits)
   stitches = range_list(0, 16)
-  if stitches.find_where(at => can_spare(limit, run, knits, at)) is some(stitch) {
-    sparing_improves(limit, run, forced, contested, above, knits, stitch)
-    settling_is_harmless(limit, run, forced, contested, above, next)
-  } else if stitches.find_where(at => has(restless, at) and can_move(limit, run, knits, at))
+  if stitches.find_where(at => can_spare(rule, run, knits, at)) is some(stitch) {
+    sparing_improves(rule, run, forced, contested, above, knits, stitch)
+    settling_is_harmless(rule, run, forced, contested, above, next)
+  } else if stitches.find_where(at => has(restless, at) and can_move(rule, run, knits, at))
       is some(stitch) {
-    prove next == run & moved_left(limit.width, knits, stitch)
-    moving_improves(limit, run, forced, contested, above, knits, stitch)
-    settling_is_harmless(limit, run, forced, contested, above, next)
+    prove next == run & moved_left(rule.width, knits, stitch)
+    moving_improves(rule, run, forced, contested, above, knits, stitch)
+    settling_is_harmless(rule, run, forced, contested, above, next)
   } else {
     prove every stitch in 0..16 {
-      stitches[stitch] == stitch and not can_spare(limit, run, knits, stitch)
+      stitches[stitch] == stitch and not can_spare(rule, run, knits, stitch)
     }
   }
 }
 
 proof fn sparing_improves(
-  limit: Limit,
+  rule: RunRule,
   run: Stitches,
   forced: Stitches,
   contested: Stitches,
@@ -222,15 +222,15 @@ proof fn sparing_improves(
   knits: Stitches,
   stitch: Int,
 ) {
-  require is_break(limit, run, knits), knits & forced == 0, can_spare(limit, run, knits, stitch)
+  require is_break(rule, run, knits), knits & forced == 0, can_spare(rule, run, knits, stitch)
 
   spec next = knits & ~only(stitch)
-  claim is_as_good(limit, run, forced, above, knits, next)
+  claim is_as_good(rule, run, forced, above, knits, next)
   claim rank(run, contested, next) < rank(run, contested, knits)
 }
 
 proof fn moving_improves(
-  limit: Limit,
+  rule: RunRule,
   run: Stitches,
   forced: Stitches,
   contested: Stitches,
@@ -238,18 +238,18 @@ proof fn moving_improves(
   knits: Stitches,
   stitch: Int,
 ) {
-  require can_contest(limit, forced, contested), is_within(above, contested)
-  require is_within(run | forced, whole_row(limit.width))
-  require is_break(limit, run, knits), knits & forced == 0, can_move(limit, run, knits, stitch)
-  require has(restless_stitches(limit.width, forced, contested), stitch)
+  require can_contest(rule, forced, contested), is_within(above, contested)
+  require is_within(run | forced, whole_row(rule.width))
+  require is_break(rule, run, knits), knits & forced == 0, can_move(rule, run, knits, stitch)
+  require has(restless_stitches(rule.width, forced, contested), stitch)
 
-  spec next = run & moved_left(limit.width, knits, stitch)
-  claim is_as_good(limit, run, forced, above, knits, next)
+  spec next = run & moved_left(rule.width, knits, stitch)
+  claim is_as_good(rule, run, forced, above, knits, next)
   claim rank(run, contested, next) < rank(run, contested, knits)
 
-  prove stitch < limit.width by bits
-  target = if stitch + 1 < limit.width { stitch + 1 } else { 0 }
-  prove run & ~next == run & ~moved_left(limit.width, knits, stitch)
+  prove stitch < rule.width by bits
+  target = if stitch + 1 < rule.width { stitch + 1 } else { 0 }
+  prove run & ~next == run & ~moved_left(rule.width, knits, stitch)
   prove next == run & ((knits & ~only(stitch)) | only(target))
   prove next & forced == 0 by bits
   trading_improves(run, contested, above, knits, stitch, target)
@@ -273,34 +273,34 @@ proof fn trading_improves(
 }
 
 proof fn good_break_is_good(
-  limit: Limit,
+  rule: RunRule,
   slips: Stitches,
   run: Stitches,
   forced: Stitches,
   contested: Stitches,
   above: Stitches,
 ) {
-  require limit.has_room(forced, slips), can_contest(limit, forced, contested)
-  require is_within(run, slips), is_apart(limit.width, run, slips & ~run)
+  require rule.has_room(forced, slips), can_contest(rule, forced, contested)
+  require is_within(run, slips), is_apart(rule.width, run, slips & ~run)
   require is_within(above, contested)
 
-  spec good = good_break(limit, slips, run, forced, contested, above)
-  claim is_settled(limit, run, restless_stitches(limit.width, forced, contested), good)
+  spec good = good_break(rule, slips, run, forced, contested, above)
+  claim is_settled(rule, run, restless_stitches(rule.width, forced, contested), good)
   claim good & forced == 0
-  claim limit.fewest(forced, slips & ~good & ~above) <= limit.fewest(forced, slips & ~above)
+  claim rule.fewest(forced, slips & ~good & ~above) <= rule.fewest(forced, slips & ~above)
 
-  best = mask_of(limit.best(forced, slips & ~above))
-  best_fits(limit, forced, slips & ~above)
-  allows_fewer(limit, run & ~(run & ~best), best)
-  settling_is_harmless(limit, run, forced, contested, above, run & ~best)
+  best = mask_of(rule.best(forced, slips & ~above))
+  best_fits(rule, forced, slips & ~above)
+  allows_fewer(rule, run & ~(run & ~best), best)
+  settling_is_harmless(rule, run, forced, contested, above, run & ~best)
 
   // The best mask can take the settled break for this run, and be no worse.
   inside = run & ~good & ~above
   mixed = (inside & run) | (best & ~run)
-  allows_fewer(limit, inside, run & ~good)
-  allows_mixed(limit, slips, run, inside, best)
+  allows_fewer(rule, inside, run & ~good)
+  allows_mixed(rule, slips, run, inside, best)
   prove is_within(good, run)
-  best_is_least(limit, forced, slips & ~good & ~above, mixed)
+  best_is_least(rule, forced, slips & ~good & ~above, mixed)
   prove mixed & run == inside and mixed & ~run == best & ~run
   prove best & run == run & ~(run & ~best) & ~above
   knits_add_up(mixed, run)
@@ -308,7 +308,7 @@ proof fn good_break_is_good(
 }
 
 proof fn break_is_no_better(
-  limit: Limit,
+  rule: RunRule,
   offer: Offer,
   broken: Offer,
   run: Stitches,
@@ -318,20 +318,20 @@ proof fn break_is_no_better(
 ) {
   spec slips = mask_of(offer)
 
-  require limit.has_room(forced, slips), can_contest(limit, forced, contested)
-  require is_within(run, slips), is_apart(limit.width, run, slips & ~run), knits & forced == 0
+  require rule.has_room(forced, slips), can_contest(rule, forced, contested)
+  require is_within(run, slips), is_apart(rule.width, run, slips & ~run), knits & forced == 0
   require mask_of(broken) == slips & ~knits, cost_beneath(broken) == cost_beneath(offer)
 
   claim every above: Stitches {
     if is_within(above, contested) {
-      least = least_price(limit, offer, forced, above)
-      least_price(limit, broken, forced, above) >= least
-        and (knits != good_break(limit, slips, run, forced, contested, above)
-          or least_price(limit, broken, forced, above) == least)
+      least = least_price(rule, offer, forced, above)
+      least_price(rule, broken, forced, above) >= least
+        and (knits != good_break(rule, slips, run, forced, contested, above)
+          or least_price(rule, broken, forced, above) == least)
     }
   } by {
-    good_break_is_good(limit, slips, run, forced, contested, above)
-    more_room_is_no_worse(limit, forced, slips & ~knits & ~above, slips & ~above)
+    good_break_is_good(rule, slips, run, forced, contested, above)
+    more_room_is_no_worse(rule, forced, slips & ~knits & ~above, slips & ~above)
   }
 }
 
@@ -340,23 +340,23 @@ proof fn knits_add_up(slips: Stitches, set: Stitches) {
 }
 
 // Says what `build_table` starts from, on top of one offer.
-proof fn free_is_offered(limit: Limit, choices: Choices, beneath: Offer) {
-  require limit.has_room(choices.forced, choices.allowed)
+proof fn free_is_offered(rule: RunRule, choices: Choices, beneath: Offer) {
+  require rule.has_room(choices.forced, choices.allowed)
   require is_bounded(beneath, max_cost, ~choices.forced)
 
   spec free = choices.allowed & ~mask_of(beneath)
   spec offer = cost_of(beneath) + offer_of(free)
-  spec marks = free & ~mask_of(limit.best(0, free))
+  spec marks = free & ~mask_of(rule.best(0, free))
   claim offer <= u32.max_value(), mask_of(offer) == free, cost_beneath(offer) == beneath / unit_cost
-  claim limit.has_room(choices.forced, free), limit.allows(free & ~marks)
+  claim rule.has_room(choices.forced, free), rule.allows(free & ~marks)
 
-  allows_fewer(limit, 0, choices.forced)
-  best_fits(limit, 0, free)
-  prove free & ~marks == mask_of(limit.best(0, free))
+  allows_fewer(rule, 0, choices.forced)
+  best_fits(rule, 0, free)
+  prove free & ~marks == mask_of(rule.best(0, free))
 }
 
 proof fn builds_on_one_more(
-  limit: Limit,
+  rule: RunRule,
   choices: Choices,
   allowed_above: Stitches,
   below: [Offer],
@@ -365,57 +365,57 @@ proof fn builds_on_one_more(
   after: [Offer],
   offer: Offer,
 ) {
-  require 0 <= at < below.size, is_built_on(limit, choices, allowed_above, below[..at], before)
+  require 0 <= at < below.size, is_built_on(rule, choices, allowed_above, below[..at], before)
   require stays_within(before, highest_cost(below) + 16, choices.allowed)
   require mask_of(offer) == choices.allowed & ~mask_of(below[at])
   require cost_beneath(offer) == below[at] / unit_cost
-  require has_offered(limit, before, after, offer, choices.forced, allowed_above)
-  claim is_built_on(limit, choices, allowed_above, below[..at + 1], after)
+  require has_offered(rule, before, after, offer, choices.forced, allowed_above)
+  claim is_built_on(rule, choices, allowed_above, below[..at + 1], after)
   claim stays_within(after, highest_cost(below) + 16, choices.allowed)
 
   prove every above: Stitches {
     if is_within(above, allowed_above) {
-      entry(after, above) == best_on(limit, choices, below[..at + 1], above) / unit_cost
+      entry(after, above) == best_on(rule, choices, below[..at + 1], above) / unit_cost
     }
   } by {
     prove mask_of(offer) & ~above == choices.allowed & ~above & ~mask_of(below[at])
   }
 }
 
-proof fn locks_only_cost(limit: Limit, choices: Choices, beneath: Offer, above: Stitches) {
-  require limit.has_room(choices.forced, choices.allowed), choices.forced & above == 0
+proof fn locks_only_cost(rule: RunRule, choices: Choices, beneath: Offer, above: Stitches) {
+  require rule.has_room(choices.forced, choices.allowed), choices.forced & above == 0
   require is_bounded(beneath, max_cost, ~choices.forced)
 
   spec free = choices.allowed & ~above & ~mask_of(beneath)
-  spec loose = limit.best(0, free)
-  spec locked = limit.best(choices.forced, free)
-  claim limit.has_room(choices.forced, free), loose <= locked < 17 * unit_cost
+  spec loose = rule.best(0, free)
+  spec locked = rule.best(choices.forced, free)
+  claim rule.has_room(choices.forced, free), loose <= locked < 17 * unit_cost
   claim if is_within(choices.forced, mask_of(loose)) { loose == locked }
 
-  best_fits(limit, 0, free)
-  best_fits(limit, choices.forced, free)
-  best_is_least(limit, 0, free, mask_of(locked))
+  best_fits(rule, 0, free)
+  best_fits(rule, choices.forced, free)
+  best_is_least(rule, 0, free, mask_of(locked))
   if is_within(choices.forced, mask_of(loose)) {
-    best_is_least(limit, choices.forced, free, mask_of(loose))
+    best_is_least(rule, choices.forced, free, mask_of(loose))
   }
 }
 
-proof fn kept_locks_cost_nothing(limit: Limit, choices: Choices, below: [Offer], above: Stitches) {
-  require can_sit_on(limit, choices, below), choices.forced & above == 0
+proof fn kept_locks_cost_nothing(rule: RunRule, choices: Choices, below: [Offer], above: Stitches) {
+  require can_sit_on(rule, choices, below), choices.forced & above == 0
 
   spec unlocked = Choices { ..choices, forced: 0 }
-  spec loose = best_on(limit, unlocked, below, above)
-  spec locked = best_on(limit, choices, below, above)
+  spec loose = best_on(rule, unlocked, below, above)
+  spec locked = best_on(rule, choices, below, above)
   claim 0 <= loose <= locked < u32.max_value()
   claim if is_within(choices.forced, mask_of(u32(loose))) { loose == locked }
 
-  if below.first_where(each => best_over(limit, choices, each, above) == locked) is some(beneath) {
-    locks_only_cost(limit, choices, beneath, above)
-    prove loose <= best_over(limit, unlocked, beneath, above)
+  if below.first_where(each => best_over(rule, choices, each, above) == locked) is some(beneath) {
+    locks_only_cost(rule, choices, beneath, above)
+    prove loose <= best_over(rule, unlocked, beneath, above)
   }
 
-  if below.first_where(each => best_over(limit, unlocked, each, above) == loose) is some(beneath) {
-    locks_only_cost(limit, choices, beneath, above)
-    prove locked <= best_over(limit, choices, beneath, above)
+  if below.first_where(each => best_over(rule, unlocked, each, above) == loose) is some(beneath) {
+    locks_only_cost(rule, choices, beneath, above)
+    prove locked <= best_over(rule, choices, beneath, above)
   }
 }

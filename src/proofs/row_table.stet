@@ -27,36 +27,29 @@ spec fn is_laid_out(
 }
 
 proof fn layout_has_all_breaks(
-  limit: Limit,
+  rule: RunRule,
   breaks: [List<Break>],
   knits: [Stitches],
   movable: [Stitches],
   starts: [Size],
 ) {
-  require lists_runs(limit, breaks, breaks.size)
+  require lists_runs(rule, breaks, breaks.size)
   require is_laid_out(breaks, breaks.size, knits, movable, starts)
   require every start in starts { start + block_size <= knits.size }
-  claim has_all_breaks(limit, knits, movable, starts)
+  claim has_all_breaks(rule, knits, movable, starts)
 
   prove every index in 0..breaks.size {
-    if is_run(limit.width, index) {
-      has_breaks(
-        limit,
-        run_at(limit.width, index),
-        knits,
-        movable,
-        starts[index],
-        starts[index + 1],
-      )
+    if is_run(rule.width, index) {
+      has_breaks(rule, run_at(rule.width, index), knits, movable, starts[index], starts[index + 1])
     }
   } by {
-    run = run_at(limit.width, index)
-    stored_breaks(limit, run, breaks[index], knits, movable, starts[index], starts[index + 1])
+    run = run_at(rule.width, index)
+    stored_breaks(rule, run, breaks[index], knits, movable, starts[index], starts[index + 1])
   }
 }
 
 proof fn stored_breaks(
-  limit: Limit,
+  rule: RunRule,
   run: Stitches,
   ways: [Break],
   knits: [Stitches],
@@ -64,17 +57,17 @@ proof fn stored_breaks(
   start: Size,
   end: Size,
 ) {
-  require lists_breaks(limit, run, ways), end == start + ways.size
+  require lists_breaks(rule, run, ways), end == start + ways.size
   require end <= knits.size, knits.size == movable.size
   require every at, way in ways { is_stored(way, knits, movable, start + at) }
-  claim has_breaks(limit, run, knits, movable, start, end)
+  claim has_breaks(rule, run, knits, movable, start, end)
 }
 
 proof fn listed_is_break(rows: RowTable, run: Run, at: Int) {
   require rows.has_run(run), rows.starts[run.index] <= at < rows.starts[run.index + 1]
-  claim is_break(rows.limit(), run.stitches, rows.knits[at])
+  claim is_break(rows.rule(), run.stitches, rows.knits[at])
 
-  prove is_right(rows.limit(), run.stitches, Break {
+  prove is_right(rows.rule(), run.stitches, Break {
     knits: rows.knits[at],
     movable: rows.movable[at],
   })
@@ -83,91 +76,96 @@ proof fn listed_is_break(rows: RowTable, run: Run, at: Int) {
 proof fn settled_is_coming(rows: RowTable, cursor: Cursor, knits: Stitches) {
   require rows.has_run(cursor.run), cursor.next == rows.starts[cursor.run.index]
   require cursor.end == rows.starts[cursor.run.index + 1], knits & cursor.forced == 0
-  require is_settled(rows.limit(), cursor.run.stitches, cursor.restless, knits)
+  require is_settled(rows.rule(), cursor.run.stitches, cursor.restless, knits)
   claim rows.is_coming(cursor, knits)
 
-  limit = rows.limit()
+  rule = rows.rule()
   run = cursor.run.stitches
-  prove has_breaks(limit, run, rows.knits, rows.movable, cursor.next, cursor.end)
+  prove has_breaks(rule, run, rows.knits, rows.movable, cursor.next, cursor.end)
   prove every at in cursor.next..cursor.end {
     if rows.knits[at] == knits { rows.awaits(cursor, at) }
   }
 }
 
 // No mask is better, among those that slip as many of the forced stitches.
-spec fn is_best_so_far(limit: Limit, forced: Stitches, allowed: Stitches, slips: Stitches) -> Bool {
-  limit.fits(forced & slips, allowed, slips)
-    and offer_of(slips) == limit.best(forced & slips, allowed)
+spec fn is_best_so_far(
+  rule: RunRule,
+  forced: Stitches,
+  allowed: Stitches,
+  slips: Stitches,
+) -> Bool {
+  rule.fits(forced & slips, allowed, slips)
+    and offer_of(slips) == rule.best(forced & slips, allowed)
 }
 
-proof fn best_keeps_what_it_slips(limit: Limit, forced: Stitches, allowed: Stitches) {
-  require limit.has_room(forced, allowed)
+proof fn best_keeps_what_it_slips(rule: RunRule, forced: Stitches, allowed: Stitches) {
+  require rule.has_room(forced, allowed)
 
-  spec slips = mask_of(limit.best(0, allowed))
-  claim is_best_so_far(limit, forced, allowed, slips), offer_of(slips) == limit.best(0, allowed)
+  spec slips = mask_of(rule.best(0, allowed))
+  claim is_best_so_far(rule, forced, allowed, slips), offer_of(slips) == rule.best(0, allowed)
 
-  allows_fewer(limit, forced & slips, forced)
-  best_fits(limit, 0, allowed)
-  best_fits(limit, forced & slips, allowed)
-  best_is_least(limit, 0, allowed, mask_of(limit.best(forced & slips, allowed)))
+  allows_fewer(rule, forced & slips, forced)
+  best_fits(rule, 0, allowed)
+  best_fits(rule, forced & slips, allowed)
+  best_is_least(rule, 0, allowed, mask_of(rule.best(forced & slips, allowed)))
 }
 
-proof fn run_has_room(limit: Limit, forced: Stitches, allowed: Stitches, run: Stitches) {
-  require limit.has_room(forced, allowed), is_within(run, allowed)
-  claim limit.has_room(forced & run, run)
+proof fn run_has_room(rule: RunRule, forced: Stitches, allowed: Stitches, run: Stitches) {
+  require rule.has_room(forced, allowed), is_within(run, allowed)
+  claim rule.has_room(forced & run, run)
 
-  allows_fewer(limit, forced & run, forced)
+  allows_fewer(rule, forced & run, forced)
 }
 
 // If the best mask of a run had a knit to spare, slipping that would be better.
-proof fn best_is_tight(limit: Limit, forced: Stitches, run: Stitches) {
-  require limit.has_room(forced & run, run)
+proof fn best_is_tight(rule: RunRule, forced: Stitches, run: Stitches) {
+  require rule.has_room(forced & run, run)
 
-  spec best = limit.best(forced & run, run)
+  spec best = rule.best(forced & run, run)
   spec knits = run & ~mask_of(best)
-  claim is_settled(limit, run, 0, knits), knits & forced == 0, offer_of(run & ~knits) == best
+  claim is_settled(rule, run, 0, knits), knits & forced == 0, offer_of(run & ~knits) == best
 
-  best_fits(limit, forced & run, run)
+  best_fits(rule, forced & run, run)
   prove run & ~knits == mask_of(best)
-  prove every stitch in 0..16 { not can_spare(limit, run, knits, stitch) } by {
-    if can_spare(limit, run, knits, stitch) {
+  prove every stitch in 0..16 { not can_spare(rule, run, knits, stitch) } by {
+    if can_spare(rule, run, knits, stitch) {
       more = run & ~(knits & ~only(stitch))
-      best_is_least(limit, forced & run, run, more)
+      best_is_least(rule, forced & run, run, more)
     }
   }
 }
 
 // The runs are apart, so each can be chosen by itself.
 proof fn best_run_keeps_it_best(
-  limit: Limit,
+  rule: RunRule,
   forced: Stitches,
   allowed: Stitches,
   slips: Stitches,
   run: Stitches,
 ) {
-  require limit.has_room(forced, allowed), is_best_so_far(limit, forced, allowed, slips)
-  require is_within(run, allowed), is_apart(limit.width, run, allowed & ~run)
+  require rule.has_room(forced, allowed), is_best_so_far(rule, forced, allowed, slips)
+  require is_within(run, allowed), is_apart(rule.width, run, allowed & ~run)
 
-  spec inside = mask_of(limit.best(forced & run, run))
+  spec inside = mask_of(rule.best(forced & run, run))
   spec next = (slips & ~run) | inside
-  claim is_best_so_far(limit, forced, allowed, next), forced & ~next == forced & ~slips & ~run
+  claim is_best_so_far(rule, forced, allowed, next), forced & ~next == forced & ~slips & ~run
 
-  run_has_room(limit, forced, allowed, run)
-  best_fits(limit, forced & run, run)
-  allows_mixed(limit, allowed, run, inside, slips)
+  run_has_room(rule, forced, allowed, run)
+  best_fits(rule, forced & run, run)
+  allows_mixed(rule, allowed, run, inside, slips)
   prove next == (inside & run) | (slips & ~run) and next & run == inside
   prove next & ~run == slips & ~run
-  allows_fewer(limit, forced & next, forced)
-  best_is_least(limit, forced & next, allowed, next)
-  best_fits(limit, forced & next, allowed)
+  allows_fewer(rule, forced & next, forced)
+  best_is_least(rule, forced & next, allowed, next)
+  best_fits(rule, forced & next, allowed)
 
   // Any rival is no better inside the run, and no better outside it.
-  rival = mask_of(limit.best(forced & next, allowed))
-  allows_fewer(limit, rival & run, rival)
-  best_is_least(limit, forced & run, run, rival & run)
+  rival = mask_of(rule.best(forced & next, allowed))
+  allows_fewer(rule, rival & run, rival)
+  best_is_least(rule, forced & run, run, rival & run)
   mixed = (slips & run) | (rival & ~run)
-  allows_mixed(limit, allowed, run, slips, rival)
-  best_is_least(limit, forced & slips, allowed, mixed)
+  allows_mixed(rule, allowed, run, slips, rival)
+  best_is_least(rule, forced & slips, allowed, mixed)
   prove mixed & run == slips & run and mixed & ~run == rival & ~run
   offers_add_up(slips, run)
   offers_add_up(mixed, run)

@@ -8,8 +8,8 @@ import ../ring {
 import ../ring_question { bounds, reaches }
 import ../stacks { knits_in }
 
-spec fn can_be_top(limit: Limit, candidate: Candidate, mask: Stitches) -> Bool {
-  candidate.ring.last() is some(choices) and limit.fits(choices.forced, choices.allowed, mask)
+spec fn can_be_top(rule: RunRule, candidate: Candidate, mask: Stitches) -> Bool {
+  candidate.ring.last() is some(choices) and rule.fits(choices.forced, choices.allowed, mask)
 }
 
 spec fn changes_in(candidate: Candidate, slips: [Stitches]) -> Int {
@@ -17,27 +17,27 @@ spec fn changes_in(candidate: Candidate, slips: [Stitches]) -> Int {
 }
 
 // An exact bound is met by masks with that top row, or with a lower one.
-spec fn is_sound(limit: Limit, candidates: [Candidate], top: Top) -> Bool {
+spec fn is_sound(rule: RunRule, candidates: [Candidate], top: Top) -> Bool {
   opaque
   top.rank < candidates.size
-    and can_be_top(limit, candidates[top.rank], top.mask)
+    and can_be_top(rule, candidates[top.rank], top.mask)
     and (every slips: [Stitches] {
-      if closes(limit, candidates[top.rank].ring, slips) and slips.last() == top.mask {
+      if closes(rule, candidates[top.rank].ring, slips) and slips.last() == top.mask {
         top.changes <= changes_in(candidates[top.rank], slips)
       }
     })
     and (not top.is_exact
-      or any slips: [Stitches] { meets(limit, candidates[top.rank], top, slips) })
+      or any slips: [Stitches] { meets(rule, candidates[top.rank], top, slips) })
 }
 
-spec fn meets(limit: Limit, candidate: Candidate, top: Top, slips: [Stitches]) -> Bool {
-  closes(limit, candidate.ring, slips)
+spec fn meets(rule: RunRule, candidate: Candidate, top: Top, slips: [Stitches]) -> Bool {
+  closes(rule, candidate.ring, slips)
     and slips[slips.size - 1] <= top.mask
     and changes_in(candidate, slips) == top.changes
 }
 
-spec fn are_sound(limit: Limit, candidates: [Candidate], tops: [Top]) -> Bool {
-  every top in tops { is_sound(limit, candidates, top) }
+spec fn are_sound(rule: RunRule, candidates: [Candidate], tops: [Top]) -> Bool {
+  every top in tops { is_sound(rule, candidates, top) }
 }
 
 spec fn is_listed(tops: [Top], rank: Int, mask: Stitches) -> Bool {
@@ -45,65 +45,65 @@ spec fn is_listed(tops: [Top], rank: Int, mask: Stitches) -> Bool {
 }
 
 // Every top row of the first `count` candidates is listed.
-spec fn covers(limit: Limit, candidates: [Candidate], count: Size, tops: [Top]) -> Bool {
+spec fn covers(rule: RunRule, candidates: [Candidate], count: Size, tops: [Top]) -> Bool {
   opaque
   count <= candidates.size and every rank in 0..count {
     every mask: Stitches {
-      if can_be_top(limit, candidates[rank], mask) { is_listed(tops, rank, mask) }
+      if can_be_top(rule, candidates[rank], mask) { is_listed(tops, rank, mask) }
     }
   }
 }
 
 // These are a candidate's top rows below `end`, with no knits counted yet.
-spec fn lists_tops(limit: Limit, rank: Size, candidate: Candidate, tops: [Top], end: Int) -> Bool {
+spec fn lists_tops(rule: RunRule, rank: Size, candidate: Candidate, tops: [Top], end: Int) -> Bool {
   (every top in tops {
     top.rank == rank
-      and can_be_top(limit, candidate, top.mask)
+      and can_be_top(rule, candidate, top.mask)
       and top.changes == -candidate.drawn_knits
       and not top.is_exact
   })
     and every mask: Stitches {
-      if mask < end and can_be_top(limit, candidate, mask) { is_listed(tops, rank, mask) }
+      if mask < end and can_be_top(rule, candidate, mask) { is_listed(tops, rank, mask) }
     }
 }
 
 proof fn one_more_candidate(
-  limit: Limit,
+  rule: RunRule,
   candidates: [Candidate],
   rank: Size,
   tops: [Top],
   more: [Top],
 ) {
-  require are_candidates(limit, candidates), rank < candidates.size
-  require are_sound(limit, candidates, tops), covers(limit, candidates, rank, tops)
-  require lists_tops(limit, rank, candidates[rank], more, Int(whole_row(limit.width)) + 1)
-  claim are_sound(limit, candidates, tops + more), covers(limit, candidates, rank + 1, tops + more)
+  require are_candidates(rule, candidates), rank < candidates.size
+  require are_sound(rule, candidates, tops), covers(rule, candidates, rank, tops)
+  require lists_tops(rule, rank, candidates[rank], more, Int(whole_row(rule.width)) + 1)
+  claim are_sound(rule, candidates, tops + more), covers(rule, candidates, rank + 1, tops + more)
   claim more.size > 0
 
   prove every slips: [Stitches] { knits_in(slips) >= 0 }
 }
 
-proof fn tops_have_costs(limit: Limit, candidates: [Candidate], costs: [u8], tops: [Top]) {
-  require are_costs(limit, costs), are_sound(limit, candidates, tops)
+proof fn tops_have_costs(rule: RunRule, candidates: [Candidate], costs: [u8], tops: [Top]) {
+  require are_costs(rule, costs), are_sound(rule, candidates, tops)
   claim every top in tops { top.mask < costs.size }
 }
 
 // It's the same top row, with a bound that's still right and no more trips ahead of it.
-spec fn is_later(limit: Limit, candidates: [Candidate], before: Top, after: Top) -> Bool {
+spec fn is_later(rule: RunRule, candidates: [Candidate], before: Top, after: Top) -> Bool {
   after.rank == before.rank
     and after.mask == before.mask
-    and is_sound(limit, candidates, after)
+    and is_sound(rule, candidates, after)
     and trips_left(after) <= trips_left(before)
 }
 
 spec fn has_moved(
-  limit: Limit,
+  rule: RunRule,
   candidates: [Candidate],
   leader: Top,
   before: Top,
   after: Top,
 ) -> Bool {
-  is_later(limit, candidates, before, after)
+  is_later(rule, candidates, before, after)
     and (before.is_exact or not leader.leads(before) or trips_left(after) <= leader.span)
 }
 
@@ -117,105 +117,111 @@ spec fn work_left(tops: [Top]) -> Int {
   tops.sum(top => trips_left(top))
 }
 
-proof fn moves_on(limit: Limit, candidates: [Candidate], before: [Top], after: [Top], leader: Int) {
-  require covers(limit, candidates, candidates.size, before), after.size == before.size
-  require every at in 0..after.size { is_later(limit, candidates, before[at], after[at]) }
+proof fn moves_on(
+  rule: RunRule,
+  candidates: [Candidate],
+  before: [Top],
+  after: [Top],
+  leader: Int,
+) {
+  require covers(rule, candidates, candidates.size, before), after.size == before.size
+  require every at in 0..after.size { is_later(rule, candidates, before[at], after[at]) }
   require 0 <= leader < after.size, trips_left(after[leader]) < trips_left(before[leader])
-  claim are_sound(limit, candidates, after), covers(limit, candidates, candidates.size, after)
+  claim are_sound(rule, candidates, after), covers(rule, candidates, candidates.size, after)
   claim work_left(after) < work_left(before)
 
   prove every rank in 0..candidates.size {
     every mask: Stitches {
-      if can_be_top(limit, candidates[rank], mask) { is_listed(after, rank, mask) }
+      if can_be_top(rule, candidates[rank], mask) { is_listed(after, rank, mask) }
     }
   }
 }
 
-spec fn bounds_ring(limit: Limit, ring: [Choices], trip: Trip) -> Bool {
+spec fn bounds_ring(rule: RunRule, ring: [Choices], trip: Trip) -> Bool {
   opaque
   every slips: [Stitches] {
-    if closes(limit, ring, slips) { trip.bounds(slips) }
+    if closes(rule, ring, slips) { trip.bounds(slips) }
   }
 }
 
 proof fn trip_keeps_it_sound(
-  limit: Limit,
+  rule: RunRule,
   candidates: [Candidate],
   trip: Trip,
   before: Top,
   after: Top,
 ) {
-  require is_sound(limit, candidates, before),
+  require is_sound(rule, candidates, before),
     before.rank < candidates.size,
     before.mask < trip.size()
   require after.rank == before.rank, after.mask == before.mask, not after.is_exact
 
   spec candidate = candidates[before.rank]
 
-  require bounds_ring(limit, candidate.ring, trip)
+  require bounds_ring(rule, candidate.ring, trip)
   require after.changes
     == max(before.changes, trip.least_knits(before.mask) - candidate.drawn_knits)
 
-  claim is_sound(limit, candidates, after)
+  claim is_sound(rule, candidates, after)
 }
 
-proof fn join_settles_the_ring(limit: Limit, candidates: [Candidate], top: Top) {
-  require are_candidates(limit, candidates), is_sound(limit, candidates, top)
+proof fn join_settles_the_ring(rule: RunRule, candidates: [Candidate], top: Top) {
+  require are_candidates(rule, candidates), is_sound(rule, candidates, top)
   claim top.rank < candidates.size
 
   spec ring = candidates[top.rank].ring
-  claim is_ring(limit, narrowing(ring, join_for(top.mask)))
+  claim is_ring(rule, narrowing(ring, join_for(top.mask)))
   claim link_below(narrowing(ring, join_for(top.mask)), 0).contested() == 0
 
-  narrowing_is_ring(limit, ring, join_for(top.mask))
+  narrowing_is_ring(rule, ring, join_for(top.mask))
 }
 
-proof fn score_is_exact(limit: Limit, candidates: [Candidate], top: Top, score: Score) {
-  require are_candidates(limit, candidates),
+proof fn score_is_exact(rule: RunRule, candidates: [Candidate], top: Top, score: Score) {
+  require are_candidates(rule, candidates),
     top.rank < candidates.size,
-    is_sound(limit, candidates, top)
+    is_sound(rule, candidates, top)
 
   spec candidate = candidates[top.rank]
   spec narrow = narrowing(candidate.ring, join_for(top.mask))
 
   require score.knits >= 0
   require every slips: [Stitches] {
-    if closes(limit, narrow, slips) { is_no_worse(score, slips) }
+    if closes(rule, narrow, slips) { is_no_worse(score, slips) }
   }
 
-  require any slips: [Stitches] { closes(limit, narrow, slips) and has_score(score, slips) }
+  require any slips: [Stitches] { closes(rule, narrow, slips) and has_score(score, slips) }
 
   spec exact = Top { ..top, changes: score.knits - candidate.drawn_knits, is_exact: true }
-  claim is_sound(limit, candidates, exact)
+  claim is_sound(rule, candidates, exact)
 
   prove every slips: [Stitches] {
-    if closes(limit, candidate.ring, slips) and slips.last() == top.mask {
+    if closes(rule, candidate.ring, slips) and slips.last() == top.mask {
       exact.changes <= changes_in(candidate, slips)
     }
   } by {
-    narrowing_keeps_to_link(limit, candidate.ring, join_for(top.mask), slips)
+    narrowing_keeps_to_link(rule, candidate.ring, join_for(top.mask), slips)
   }
 }
 
-proof fn leader_is_best(limit: Limit, candidates: [Candidate], tops: [Top], leader: Top) {
-  require are_sound(limit, candidates, tops), covers(limit, candidates, candidates.size, tops)
-  require is_sound(limit, candidates, leader),
+proof fn leader_is_best(rule: RunRule, candidates: [Candidate], tops: [Top], leader: Top) {
+  require are_sound(rule, candidates, tops), covers(rule, candidates, candidates.size, tops)
+  require is_sound(rule, candidates, leader),
     leader.is_exact,
     every top in tops {
       (leader.changes, leader.rank, leader.mask) <= (top.changes, top.rank, top.mask)
     }
 
   spec best = Outcome { changes: leader.changes, rank: leader.rank, top: leader.mask }
-  claim is_best(limit, candidates, best)
+  claim is_best(rule, candidates, best)
 
   prove every rank in 0..candidates.size {
     every slips: [Stitches] {
-      if closes(limit, candidates[rank].ring, slips) { bounds(candidates, best, rank, slips) }
+      if closes(rule, candidates[rank].ring, slips) { bounds(candidates, best, rank, slips) }
     }
   }
 
   // A lower top row with as few changes would have been the leader.
   prove every slips: [Stitches] {
-    if meets(limit, candidates[leader.rank], leader, slips) { reaches(candidates, best, slips) }
+    if meets(rule, candidates[leader.rank], leader, slips) { reaches(candidates, best, slips) }
   }
 }

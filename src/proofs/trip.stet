@@ -12,7 +12,7 @@ spec fn cost_so_far(handicaps: [u8], slips: [Stitches], end: Int) -> Int {
 
 // The table is no higher than the cost of any stack's rows below `end`, less the base.
 spec fn has_come(
-  limit: Limit,
+  rule: RunRule,
   line: [Choices],
   end: Int,
   handicaps: [u8],
@@ -22,14 +22,14 @@ spec fn has_come(
   opaque
   if end <= 0 { return costs_at_most(table, 0, -base) }
   end <= line.size and every slips: [Stitches] {
-    if is_stack(limit, line, slips) {
+    if is_stack(rule, line, slips) {
       costs_at_most(table, slips[end - 1], cost_so_far(handicaps, slips, end) - base)
     }
   }
 }
 
 proof fn comes_one_further(
-  limit: Limit,
+  rule: RunRule,
   costs: [u8],
   line: [Choices],
   row: Int,
@@ -38,20 +38,20 @@ proof fn comes_one_further(
   base: Int,
   built: [u8],
 ) {
-  require are_costs(limit, costs), 0 <= row < line.size
+  require are_costs(rule, costs), 0 <= row < line.size
   require handicaps.size == costs.size, below.size == costs.size, built.size == costs.size
-  require has_come(limit, line, row, handicaps, below, base)
+  require has_come(rule, line, row, handicaps, below, base)
   require is_built(if row == 0 { handicaps } else { costs }, line[row], below, built, built.size)
 
   spec next = base + below[below.size - 1]
-  claim has_come(limit, line, row + 1, handicaps, built, next)
+  claim has_come(rule, line, row + 1, handicaps, built, next)
 
   prove every slips: [Stitches] {
-    if is_stack(limit, line, slips) {
+    if is_stack(rule, line, slips) {
       costs_at_most(built, slips[row], cost_so_far(handicaps, slips, row + 1) - next)
     }
   } by {
-    prove limit.fits(line[row].forced, line[row].allowed, slips[row])
+    prove rule.fits(line[row].forced, line[row].allowed, slips[row])
     if row == 0 {
       row_adds_its_cost(handicaps, line[row], below, built, 0, -base, slips[row])
     } else {
@@ -74,16 +74,16 @@ spec fn is_route(ring: [Choices], goes_up: Bool, line: [Choices]) -> Bool {
 }
 
 proof fn order_makes_no_difference(
-  limit: Limit,
+  rule: RunRule,
   ring: [Choices],
   goes_up: Bool,
   line: [Choices],
   slips: [Stitches],
 ) {
-  require is_route(ring, goes_up, line), closes(limit, ring, slips)
+  require is_route(ring, goes_up, line), closes(rule, ring, slips)
 
   spec met = in_order(slips, goes_up)
-  claim closes(limit, line, met), knits_in(met) == knits_in(slips), met[0] == slips[slips.size - 1]
+  claim closes(rule, line, met), knits_in(met) == knits_in(slips), met[0] == slips[slips.size - 1]
 
   top = slips.size - 1
   if not goes_up {
@@ -94,21 +94,21 @@ proof fn order_makes_no_difference(
 }
 
 proof fn closing_comes_back(
-  limit: Limit,
+  rule: RunRule,
   ring: [Choices],
   goes_up: Bool,
   line: [Choices],
   trip: Trip,
 ) {
-  require is_route(ring, goes_up, line), trip.size() == Int(all_stitches(limit.width)) + 1
-  require has_come(limit, line, line.size, trip.handicaps, trip.table, trip.base)
+  require is_route(ring, goes_up, line), trip.size() == Int(all_stitches(rule.width)) + 1
+  require has_come(rule, line, line.size, trip.handicaps, trip.table, trip.base)
   claim every slips: [Stitches] {
-    if closes(limit, ring, slips) { trip.bounds(slips) }
+    if closes(rule, ring, slips) { trip.bounds(slips) }
   } by {
-    order_makes_no_difference(limit, ring, goes_up, line, slips)
-    (met, all) = (in_order(slips, goes_up), all_stitches(limit.width))
+    order_makes_no_difference(rule, ring, goes_up, line, slips)
+    (met, all) = (in_order(slips, goes_up), all_stitches(rule.width))
     (top, last) = (met[0], met[met.size - 1])
-    prove limit.allows(top) and limit.allows(last)
+    prove rule.allows(top) and rule.allows(last)
     leaves_room(all, last, top)
     prove costs_at_most(trip.table, last, cost_so_far(trip.handicaps, met, met.size) - trip.base)
     prove trip.table[all - top] <= cost_so_far(trip.handicaps, met, met.size) - trip.base
