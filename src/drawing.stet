@@ -8,7 +8,7 @@ pub const key = """
   . light   L changed to light   O locked light
   """
 
-const doubling_note = "The picture has an odd number of rows, so the chart holds it twice. "
+const doubled_chart_note = "The picture has an odd number of rows, so the chart holds it twice. "
   + "Add or drop a row to avoid that.\n"
 
 pub fn heading(chart: Chart) -> Text {
@@ -16,7 +16,7 @@ pub fn heading(chart: Chart) -> Text {
   height = chart.slips.size
   size = "{width.with_noun("stitch", "stitches")} by {height.with_noun("chart row", "chart rows")}"
   panel = panel_size(chart)
-  note = if chart.repeat is :doubled { doubling_note } else { "" }
+  note = if chart.repeat is :doubled { doubled_chart_note } else { "" }
   "{size}, with {chart.change_count().with_noun("change", "changes")}.\n{note}\n"
     + "{"Chart".pad_end(panel)}{"Changes".pad_end(panel)}{"Rows".pad_end(rows_size(chart))}Yarn\n"
 }

@@ -257,13 +257,13 @@ pub fn refusal(picture: Grid, max_run: Int, repeats: Bool = false) -> Text? {
   })
 
   [dark, light] = clashes else return none
-  ending = if repeats and picture.size % 2 == 1 { doubling_note } else { "" }
+  ending = if repeats and picture.size % 2 == 1 { doubled_refusal_note } else { "" }
   "no chart can keep these locks. With dark yarn in the bottom row, {dark}. "
     + "With light, {light}. Count from the picture's top left.{ending}"
 }
 
 // What a refusal ends with, if the picture was doubled.
-pub const doubling_note =
+pub const doubled_refusal_note =
   " The picture has an odd number of rows, so the chart would hold it twice, "
     + "with the yarns swapped in the upper copy. Add or drop a row to avoid that."
 

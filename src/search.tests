@@ -1,6 +1,6 @@
-import ./dense_search
 import ./model { Grid }
 import ./plain_drawing { grid_of }
+import ./plain_search
 import ./samples { picture_of }
 import ./stitches { Width }
 
@@ -138,7 +138,7 @@ fn compare_with_plain_search(grid: Grid, max_run: MaxRun) -> Int {
     design = Design { picture, first_yarn, max_run }
     if find_conflict(design) is not none { continue }
     chart = fit(design)
-    expect chart.slips == dense_search.nearest_slips(design)
+    expect chart.slips == plain_search.nearest_slips(design)
     charts.push(chart)
   }
 
@@ -186,7 +186,7 @@ test "a contested stretch can cost more than 16 bits can count" {
     max_run: 2,
   }
 
-  expect fit(design).slips == dense_search.nearest_slips(design)
+  expect fit(design).slips == plain_search.nearest_slips(design)
 }
 
 test "the height of the parts makes no difference" (seed: u64, width: Width, part_height: Height) {

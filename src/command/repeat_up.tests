@@ -114,7 +114,7 @@ test "locks that can't be repeated are explained in the rows that were typed" wi
     ),
   )
 
-  note = if input.lines().size == 3 { model.doubling_note } else { "" }
+  note = if input.lines().size == 3 { model.doubled_refusal_note } else { "" }
   with_tool(() => {
     expect run_command("", input: input).exit_code == 0
     expect run_command("--repeat-up", input: input) == refusal(
@@ -132,7 +132,7 @@ test "a refusal says so if the picture was doubled" with scenarios {
       "no chart can keep these locks. "
         + "With dark yarn in the bottom row, row 3 would slip too many stitches together. "
         + "With light, row 3 would slip too many stitches together. "
-        + "Count from the picture's top left.{model.doubling_note}",
+        + "Count from the picture's top left.{model.doubled_refusal_note}",
     )
 
     one_more = run_command("--repeat-up", input: "....\n.##.\n....\nXXXX\n")
@@ -155,7 +155,7 @@ test "a refusal speaks of doubling just when the chart would have had twice the 
       unlocked =
         run_command("-r {max_run} {options}", input: input.replace("X", "#").replace("O", "."))
       note = if unlocked.stdout.contains(" by {2 * height} chart rows") {
-        model.doubling_note
+        model.doubled_refusal_note
       } else {
         ""
       }

@@ -1,4 +1,4 @@
-// Tries every legal slip mask of one row, 32 at a time.
+// The plain version of row_search.stet, which tries every legal slip mask of one row, 32 at a time.
 //
 // A mask costs its own changes, plus the least that the rows below can cost if the one just below
 // slips none of the same stitches. That's one lookup in that row's table, at the mask's complement.
@@ -7,11 +7,11 @@
 // chart below can make room for any mask by knitting at most 16 more stitches, and the mask itself
 // changes at most 16.
 import ./stitches { MaxRun, Stitches, Width, has, has_long_run, max_width }
-import ./dense_table { Block, SubsetTable, impossible, lane_count, lane_stitches }
+import ./plain_subset_table { Block, PlainTable, impossible, lane_count, lane_stitches }
 
 // A row's masks slip all that's forced, and any of what's optional. None of those stitches may be
 // forced in the row below, whose table has to track the ones that are optional in both rows.
-pub data Choices { wanted: Stitches, forced: Stitches, optional: Stitches }
+pub data PlainChoices { wanted: Stitches, forced: Stitches, optional: Stitches }
 
 // For each mask, 0 if its runs are short enough, or else `impossible`.
 pub type RunTable { blocks: List<Block> }
@@ -29,13 +29,13 @@ pub simd fn RunTable.new(width: Width, max_run: MaxRun) -> RunTable {
 }
 
 // Returns the table that the row above will look its masks up in.
-pub simd fn build_table(
-  choices: Choices,
+pub simd fn build_plain_table(
+  choices: PlainChoices,
   runs: RunTable,
-  below: SubsetTable,
+  below: PlainTable,
   tracked: Stitches,
-) -> SubsetTable {
-  var minimums = SubsetTable.filled(tracked, impossible)
+) -> PlainTable {
+  var minimums = PlainTable.filled(tracked, impossible)
   each_block(choices, runs, below, index_bits(minimums, choices), (_, index, costs) => {
     minimums.offer(index, costs)
   })
@@ -45,7 +45,11 @@ pub simd fn build_table(
 }
 
 // Returns the cheapest mask. A tie goes to the lowest, so that the changes in a plain area line up.
-pub simd fn cheapest_mask(choices: Choices, runs: RunTable, below: SubsetTable) -> Stitches {
+pub simd fn plain_cheapest_mask(
+  choices: PlainChoices,
+  runs: RunTable,
+  below: PlainTable,
+) -> Stitches {
   var best_cost = impossible, best_mask: Stitches = 0
   each_block(choices, runs, below, [0; max_width], (first_mask, _, costs) => {
     var least = impossible
@@ -64,9 +68,9 @@ pub simd fn cheapest_mask(choices: Choices, runs: RunTable, below: SubsetTable) 
 // costs. The blocks come in Gray code order, so each step flips one stitch and one bit of each
 // index.
 inline fn each_block(
-  choices: Choices,
+  choices: PlainChoices,
   runs: RunTable,
-  below: SubsetTable,
+  below: PlainTable,
   table_bits: [Int; max_width],
   visit: fn(Stitches, Int, Block),
 ) {
@@ -109,7 +113,7 @@ inline fn left_out_by_lane(set: Stitches) -> Block {
 }
 
 // Returns `impossible` in each lane that isn't one of the choices, and 0 in the rest.
-inline fn barred_lanes(choices: Choices) -> Block {
+inline fn barred_lanes(choices: PlainChoices) -> Block {
   var barred = [u8(0); lane_count]
   for lane in 0..lane_count {
     is_choice = (u16(lane) ^ choices.forced) & ~choices.optional & lane_stitches == 0
@@ -119,12 +123,12 @@ inline fn barred_lanes(choices: Choices) -> Block {
   barred
 }
 
-inline fn index_bits(minimums: SubsetTable, choices: Choices) -> [Int; max_width] {
+inline fn index_bits(minimums: PlainTable, choices: PlainChoices) -> [Int; max_width] {
   for_stepped_stitches(choices, stitch => minimums.index_bit(stitch))
 }
 
 // Lists a value for each optional stitch beyond the lanes, and pads the list with zeros.
-inline fn for_stepped_stitches(choices: Choices, value: fn(Int) -> Int) -> [Int; max_width] {
+inline fn for_stepped_stitches(choices: PlainChoices, value: fn(Int) -> Int) -> [Int; max_width] {
   var values = [0; max_width], count = 0
   for stitch in 0..max_width {
     if not has(choices.optional & ~lane_stitches, stitch) { continue }

@@ -1,8 +1,8 @@
 // The plain version of the search, which tries every mask and keeps each table in full. The real
 // one has to choose the very same masks.
 import ./chart { Design }
-import ./dense_rows { Choices, RunTable, build_table, cheapest_mask }
-import ./dense_table { SubsetTable }
+import ./plain_row_search { PlainChoices, RunTable, build_plain_table, plain_cheapest_mask }
+import ./plain_subset_table { PlainTable }
 import ./locks { forced_slips }
 import ./stitches { Stitches }
 
@@ -19,13 +19,13 @@ pub fn nearest_slips(design: Design, band_height: Size = 256) -> List<Stitches> 
   for band, base in reverse band_bases(design, runs, band_height) {
     start = band * band_height
     end = min(start + band_height, height)
-    var below: List<SubsetTable> = [base]
+    var below: List<PlainTable> = [base]
     for row in start..end - 1 { below.push(table_of(design, runs, row, below[row - start])) }
 
     for row in reverse start..end {
-      var choices = choices_of(design, row)
+      var choices = plain_choices(design, row)
       choices.optional &= ~above
-      above = cheapest_mask(choices, runs, below[row - start])
+      above = plain_cheapest_mask(choices, runs, below[row - start])
       slips[row] = above
     }
   }
@@ -34,12 +34,12 @@ pub fn nearest_slips(design: Design, band_height: Size = 256) -> List<Stitches> 
 }
 
 // Returns the table of the row below each band.
-fn band_bases(design: Design, runs: RunTable, band_height: Size) -> List<SubsetTable> {
+fn band_bases(design: Design, runs: RunTable, band_height: Size) -> List<PlainTable> {
   require band_height > 0
 
   // The foundation slips nothing, so it suits every mask at no cost.
-  var below = SubsetTable.filled(0, 0)
-  var bases: List<SubsetTable> = [below]
+  var below = PlainTable.filled(0, 0)
+  var bases: List<PlainTable> = [below]
   for row in 0..(design.picture.rows.size - 1).round_down(band_height) {
     below = table_of(design, runs, row, below)
     if (row + 1) % band_height == 0 { bases.push(below) }
@@ -50,16 +50,21 @@ fn band_bases(design: Design, runs: RunTable, band_height: Size) -> List<SubsetT
 
 // Only the stitches that are optional in both this row and the next can make one depend on the
 // other.
-fn table_of(design: Design, runs: RunTable, row: Int, below: SubsetTable) -> SubsetTable {
-  choices = choices_of(design, row)
-  build_table(choices, runs, below, choices.optional & choices_of(design, row + 1).optional)
+fn table_of(design: Design, runs: RunTable, row: Int, below: PlainTable) -> PlainTable {
+  choices = plain_choices(design, row)
+  build_plain_table(
+    choices,
+    runs,
+    below,
+    choices.optional & plain_choices(design, row + 1).optional,
+  )
 }
 
 // A nearest chart never slips a stitch that the picture has in the row's own yarn, since knitting
 // it would be just as legal, and one change nearer.
-fn choices_of(design: Design, row: Int) -> Choices {
+fn plain_choices(design: Design, row: Int) -> PlainChoices {
   wanted = design.wanted_slips(row)
   forced = forced_slips(design, row)
   blocked = forced_slips(design, row - 1) | forced_slips(design, row + 1)
-  Choices { wanted, forced, optional: wanted & ~forced & ~blocked }
+  PlainChoices { wanted, forced, optional: wanted & ~forced & ~blocked }
 }

@@ -1,4 +1,5 @@
-// A subset minimum table: for each set of stitches, the least cost of any of its subsets.
+// The plain version of subset_table.stet, which writes out for each set of stitches the least cost
+// of any of its subsets.
 //
 // A cost is one byte. The first five stitches choose a lane in a block of 32, which is one vector.
 // Of the other eleven, a table only tells apart those that it tracks, so it has from 1 to 2,048
@@ -13,17 +14,17 @@ pub const impossible: u8 = 255
 
 pub type Block = [u8; lane_count]
 
-pub type SubsetTable { tracked: Stitches, pub readonly blocks: List<Block> }
+pub type PlainTable { tracked: Stitches, pub readonly blocks: List<Block> }
 
 // Returns a table in which every set has the same cost.
-pub fn SubsetTable.filled(tracked: Stitches, cost: u8) -> SubsetTable {
+pub fn PlainTable.filled(tracked: Stitches, cost: u8) -> PlainTable {
   beyond_lanes = tracked & ~lane_stitches
   blocks = List.filled(1 << beyond_lanes.count_ones(), [cost; lane_count])
-  SubsetTable { tracked: beyond_lanes, blocks }
+  PlainTable { tracked: beyond_lanes, blocks }
 }
 
 // Returns the bit that a stitch sets in a block's index, or 0 if it isn't tracked.
-pub fn SubsetTable.index_bit(self, stitch: Int) -> Int {
+pub fn PlainTable.index_bit(self, stitch: Int) -> Int {
   require 0 <= stitch < max_width
 
   if not has(@tracked, stitch) { return 0 }
@@ -31,12 +32,12 @@ pub fn SubsetTable.index_bit(self, stitch: Int) -> Int {
 }
 
 // Lowers the costs in one block. Call `spread` after the last offer.
-pub inline fn SubsetTable.offer(edit self, index: Int, costs: Block) {
+pub inline fn PlainTable.offer(edit self, index: Int, costs: Block) {
   lower(edit @blocks[index], costs)
 }
 
 // Passes each set's cost on to all of its supersets, one stitch at a time.
-pub simd fn SubsetTable.spread(edit self) {
+pub simd fn PlainTable.spread(edit self) {
   for edit block in @blocks {
     var costs = copy block
     spread_in_block(edit costs, 1)
@@ -61,7 +62,7 @@ pub simd fn SubsetTable.spread(edit self) {
 }
 
 // Returns the least cost of all, which `spread` leaves with the set of every stitch.
-pub fn SubsetTable.least(self) -> u8 { @blocks[@blocks.size - 1][lane_count - 1] }
+pub fn PlainTable.least(self) -> u8 { @blocks[@blocks.size - 1][lane_count - 1] }
 
 // The bit has to be a literal, so that this compiles to one shuffle and one minimum.
 inline fn spread_in_block(edit costs: Block, bit: Int) {
@@ -74,7 +75,7 @@ inline fn lower(edit costs: Block, others: Block) {
   for lane in 0..lane_count { costs[lane] = min(costs[lane], others[lane]) }
 }
 
-fn SubsetTable.index_of(self, set: Stitches) -> Int {
+fn PlainTable.index_of(self, set: Stitches) -> Int {
   var index = 0
   for stitch in 0..max_width {
     if has(set, stitch) { index |= @index_bit(stitch) }
@@ -88,7 +89,7 @@ test "each set gets the least cost among its subsets" (
   offers: List<(Stitches, u8)>,
   extra: Stitches,
 ) {
-  var minimums = SubsetTable.filled(tracked, impossible)
+  var minimums = PlainTable.filled(tracked, impossible)
   for (set, cost) in offers {
     var costs = [impossible; lane_count]
     costs[set % 32] = cost
@@ -105,7 +106,7 @@ test "each set gets the least cost among its subsets" (
 }
 
 test "a table only has room for the stitches that it tracks" {
-  expect SubsetTable.filled(0x001f, 0).blocks.size == 1
-  expect SubsetTable.filled(0x8100, 0).blocks.size == 4
-  expect SubsetTable.filled(0xffff, 0).blocks.size == 2048
+  expect PlainTable.filled(0x001f, 0).blocks.size == 1
+  expect PlainTable.filled(0x8100, 0).blocks.size == 4
+  expect PlainTable.filled(0xffff, 0).blocks.size == 2048
 }
