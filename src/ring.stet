@@ -193,6 +193,7 @@ fn best_offer_between(
 
   var best = u32.max_value()
   for at, lower in below.offers {
+    // The best so far is that of some pair, and no pair with an earlier lower offer beats it.
     invariant beats_pairs(rule, choices, below.offers[..at], above.offers, best)
     invariant if at == 0 {
       best == u32.max_value()

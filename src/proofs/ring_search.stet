@@ -14,14 +14,6 @@ proof fn settled_is_workable(rule: RunRule, candidates: [Candidate], best: Outco
   spec ring = candidates[best.rank].ring
   claim is_workable(rule, narrowing(ring, join_for(best.top)))
 
-  prove every slips: [Stitches] {
-    if closes(rule, ring, slips) and reaches(candidates, best, slips) {
-      is_link(ring, join_for(best.top))
-    }
-  } by {
-    prove is_within(ring[0].forced, slips[0]) and is_within(ring[ring.size - 1].forced, best.top)
-  }
-
   narrowing_is_ring(rule, ring, join_for(best.top))
 }
 

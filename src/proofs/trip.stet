@@ -51,7 +51,6 @@ proof fn comes_one_further(
       costs_at_most(built, slips[row], cost_so_far(handicaps, slips, row + 1) - next)
     }
   } by {
-    prove rule.fits(line[row].forced, line[row].allowed, slips[row])
     if row == 0 {
       row_adds_its_cost(handicaps, line[row], below, built, 0, -base, slips[row])
     } else {
